@@ -1,0 +1,212 @@
+// Convex shapes on the ground, in whole numbers.
+//
+// A shape is stored as how far it reaches in each of 72 directions, five degrees apart. Growing it
+// by a clearance is then an addition, and two shapes are apart if some direction has a gap between
+// them. Boxes are exact. A curve becomes straight sides that lie just outside it.
+
+pub const directions = 72
+pub const degrees_per_turn = 5
+
+// Directions go clockwise on the plan, starting from the right. Down the page is 18.
+pub type Direction = Int where 0 <= it < directions
+
+// The length of a direction's arrow. A reach is in inches times this.
+pub const scale = 100_000
+
+// The cosines of 0°, 5° and so on to 90°, rounded down so that no arrow is longer than `scale`.
+const cosines = [
+  100_000, 99_619, 98_480, 96_592, 93_969, 90_630, 86_602, 81_915, 76_604, 70_710, 64_278, 57_357,
+  50_000, 42_261, 34_202, 25_881, 17_364, 8715, 0,
+]
+
+pub data Point { x: Int, y: Int }
+
+pub fn turned(direction: Int, by: Int) -> Direction { (direction + by).floor_mod(directions) }
+
+pub fn opposite(direction: Direction) -> Direction {
+  if direction < 36 { direction + 36 } else { direction - 36 }
+}
+
+pub fn arrow(direction: Direction) -> Point {
+  claim result.x * result.x + result.y * result.y <= scale * scale
+
+  step = direction % 18
+  (along, across) = (cosines[step], cosines[18 - step])
+  match direction / 18 {
+    0 => Point { x: along, y: across }
+    1 => Point { x: -across, y: along }
+    2 => Point { x: -along, y: -across }
+    else => Point { x: across, y: -along }
+  }
+}
+
+// How far a point lies in a direction, in inches times `scale`.
+pub fn Point.toward(self, direction: Direction) -> Int {
+  @x * arrow(direction).x + @y * arrow(direction).y
+}
+
+// One straight side of a shape, which faces outward in `direction`.
+pub data Wall { direction: Direction, reach: Int }
+
+// The claims speak of points between whole inches too. This one is at (x / parts, y / parts).
+pub spec fn is_behind(wall: Wall, x: Int, y: Int, parts: Int) -> Bool {
+  x * arrow(wall.direction).x + y * arrow(wall.direction).y < wall.reach * parts
+}
+
+pub data Shape { reaches: List<Int> } where reaches.size == directions
+
+pub fn Shape.wall(self, direction: Direction) -> Wall {
+  Wall { direction, reach: @reaches[direction] }
+}
+
+pub fn Shape.walls(self) -> List<Wall> { List.filled_by(directions, at => @wall(at)) }
+
+// A shape's edge isn't part of it, so two shapes may touch without overlapping.
+pub spec fn Shape.holds(self, x: Int, y: Int, parts: Int) -> Bool {
+  every direction in 0..directions { is_behind(@wall(direction), x, y, parts) }
+}
+
+pub fn circle(center: Point, diameter: Int) -> Shape {
+  Shape { reaches: List.filled_by(directions, at => center.toward(at) + diameter * scale / 2) }
+}
+
+// Before it's turned, a box's width runs across the plan and its length runs down it.
+pub fn box(center: Point, turn: Direction, width: Int, length: Int) -> Shape {
+  reaches = List.filled_by(directions, at => {
+    local = arrow(turned(at, -turn))
+    center.toward(at) + (width * local.x.abs() + length * local.y.abs()).ceil_div(2)
+  })
+
+  Shape { reaches }
+}
+
+// Moves a shape by half of `inches`, since the middle of a box may fall between two inches.
+pub fn Shape.moved_by_half(self, inches: Int, direction: Direction) -> Shape {
+  reaches = List.filled_by(directions, at => {
+    @reaches[at] + (inches * arrow(turned(at, -direction)).x).ceil_div(2)
+  })
+
+  Shape { reaches }
+}
+
+pub fn Shape.grown(self, inches: Int) -> Shape {
+  claim every at in 0..directions { result.reaches[at] == @reaches[at] + inches * scale }
+
+  Shape { reaches: @reaches.map(reach => reach + inches * scale) }
+}
+
+pub fn Shape.overlaps(self, other: Shape) -> Bool {
+  claim result == every at in 0..directions { @reaches[at] + other.reaches[opposite(at)] > 0 }
+
+  for at in 0..directions {
+    if @reaches[at] + other.reaches[opposite(at)] <= 0 { return false }
+  }
+
+  true
+}
+
+// Whether the shape stays within a yard whose top left corner is at (0, 0).
+pub fn Shape.is_within(self, width: Int, length: Int) -> Bool {
+  claim every x: Int, y: Int {
+    if result and @holds(x, y, 1) { 0 < x < width and 0 < y < length }
+  }
+
+  @reaches[0] <= width * scale
+    and @reaches[18] <= length * scale
+    and @reaches[36] <= 0
+    and @reaches[54] <= 0
+}
+
+// No overlap is ever missed: if any point at all is in two shapes, they're found to overlap.
+pub proof fn shared_point_is_found(a: Shape, b: Shape, x: Int, y: Int, parts: Int) {
+  require parts > 0 and a.holds(x, y, parts) and b.holds(x, y, parts)
+  claim a.overlaps(b)
+}
+
+// A grown shape holds every point that's within that distance of the original, in a straight line.
+pub proof fn growing_covers(shape: Shape, inches: Int, x: Int, y: Int, dx: Int, dy: Int) {
+  require inches >= 0 and shape.holds(x, y, 1) and dx * dx + dy * dy <= inches * inches
+  claim shape.grown(inches).holds(x + dx, y + dy, 1)
+
+  prove every at in 0..directions { dx * arrow(at).x + dy * arrow(at).y <= inches * scale } by {
+    limit_product(dx, dy, inches, arrow(at).x, arrow(at).y)
+  }
+}
+
+// This is the Cauchy-Schwarz inequality, for a step of at most `inches` and an arrow (a, b).
+proof fn limit_product(dx: Int, dy: Int, inches: Int, a: Int, b: Int) {
+  require inches >= 0 and dx * dx + dy * dy <= inches * inches and a * a + b * b <= scale * scale
+  claim dx * a + dy * b <= inches * scale
+
+  spec along = dx * a + dy * b
+  spec across = dx * b - dy * a
+  prove along * along + across * across == (dx * dx + dy * dy) * (a * a + b * b)
+  prove across * across >= 0
+  prove (dx * dx + dy * dy) * (a * a + b * b) <= (dx * dx + dy * dy) * scale * scale
+  root_keeps_order(along, inches * scale)
+}
+
+proof fn root_keeps_order(low: Int, high: Int) {
+  require high >= 0 and low * low <= high * high
+  claim low <= high
+}
+
+// The whole numbers from `from` up to, but not including, `to`.
+pub data Span { from: Int, to: Int }
+
+// Keeps just the steps at which `start + step * slope` is below zero.
+pub fn Span.keep_below_zero(edit self, start: Int, slope: Int) {
+  claim every step: Int {
+    (@from <= step < @to) == (old @from <= step < old @to and start + step * slope < 0)
+  }
+
+  if slope > 0 {
+    @to = min(@to, (-start).ceil_div(slope))
+  } else if slope < 0 {
+    @from = max(@from, start.floor_div(-slope) + 1)
+  } else if start >= 0 {
+    @to = @from
+  }
+}
+
+// A run is followed in this many steps, which are under half an inch each in the largest yard.
+pub const run_steps = 10_000
+
+spec fn is_step_behind(wall: Wall, from: Point, to: Point, step: Int) -> Bool {
+  x = from.x * run_steps + (to.x - from.x) * step
+  y = from.y * run_steps + (to.y - from.y) * step
+  is_behind(wall, x, y, run_steps)
+}
+
+pub spec fn Shape.holds_step(self, from: Point, to: Point, step: Int) -> Bool {
+  every at in 0..directions { is_step_behind(@wall(at), from, to, step) }
+}
+
+fn Span.keep_steps_behind(edit self, wall: Wall, from: Point, to: Point) {
+  claim every step: Int {
+    (@from <= step < @to) == (old @from <= step < old @to and is_step_behind(wall, from, to, step))
+  }
+
+  start = from.toward(wall.direction)
+  @keep_below_zero((start - wall.reach) * run_steps, to.toward(wall.direction) - start)
+}
+
+// Whether the straight run from one point to another passes through the shape.
+pub fn Shape.is_crossed(self, from: Point, to: Point) -> Bool {
+  claim result == any step in 0..=run_steps { @holds_step(from, to, step) }
+
+  var inside = Span { from: 0, to: run_steps + 1 }
+  for at in 0..directions {
+    invariant every step: Int {
+      (inside.from <= step < inside.to)
+        == (0 <= step <= run_steps
+          and every done in 0..at { is_step_behind(@wall(done), from, to, step) })
+    }
+
+    inside.keep_steps_behind(@wall(at), from, to)
+    if inside.from >= inside.to { return false }
+  }
+
+  prove @holds_step(from, to, inside.from)
+  true
+}
