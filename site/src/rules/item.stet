@@ -1,0 +1,90 @@
+// The things that stand in a yard: play equipment, and the fixtures that it has to fit around.
+import json { Json }
+import ./shape { Direction, Point }
+
+pub const max_inches = 200 * 12
+
+pub type Inches = Int where 0 <= it <= max_inches
+pub type Extent = Int where 1 <= it <= max_inches
+
+pub const max_depth = 36
+
+// A depth of surfacing in inches, once it has settled.
+pub type Depth = Int where 1 <= it <= max_depth
+
+// Children play on equipment, which needs clear space. They also run to a landmark, such as the
+// gate. An obstacle is only in the way.
+pub type Role = equipment | landmark | obstacle
+
+// Where a piece sends a child, beyond the clear space that it has all round.
+pub type Motion = still | to_and_fro | any_way | down_and_out
+
+// The sizes are only a starting point. Heights and clearances have none, since a guess could pass.
+pub table Kind | label: Str | role: Role | motion: Motion | is_round: Bool | width: Extent
+    | length: Extent {
+  swing      | "Swing"        | :equipment | :to_and_fro   | false | 108 | 60
+  tire_swing | "Tire swing"   | :equipment | :any_way      | false | 120 | 48
+  slide      | "Slide"        | :equipment | :down_and_out | false | 24  | 96
+  climber    | "Climber"      | :equipment | :still        | false | 72  | 48
+  dome       | "Dome"         | :equipment | :still        | true  | 84  | 84
+  seesaw     | "Seesaw"       | :equipment | :still        | false | 84  | 18
+  tree       | "Tree"         | :obstacle  | :still        | true  | 72  | 72
+  fence      | "Fence"        | :obstacle  | :still        | false | 144 | 4
+  shed       | "Shed"         | :obstacle  | :still        | false | 96  | 72
+  sandbox    | "Sandbox"      | :landmark  | :still        | false | 60  | 60
+  table      | "Picnic table" | :landmark  | :still        | false | 72  | 54
+  gate       | "Gate"         | :landmark  | :still        | false | 42  | 6
+}
+
+// What a piece's instructions say. A figure is none until someone has entered it.
+pub data Figures {
+  height: Inches? = none,
+  around: Inches? = none,
+  // A swing's arc is measured from its beam, and a slide's run-out from its foot.
+  reach: Inches? = none,
+  // Few instructions ask for a depth, so this one may be left out.
+  depth: Depth? = none,
+}
+
+pub data Item {
+  name: Text,
+  kind: Kind,
+  x: Inches,
+  y: Inches,
+  turn: Direction = 0,
+  // A round item is `width` across, and its length isn't used.
+  width: Extent,
+  length: Extent,
+  figures: Figures = Figures {},
+  is_shareable: Bool = false,
+}
+
+pub Item is Json
+
+pub fn Item.new(kind: Kind, x: Inches, y: Inches) -> Item {
+  claim result.figures == Figures {} and not result.is_shareable
+
+  Item { name: kind.label, kind, x, y, width: kind.width, length: kind.length }
+}
+
+pub fn Item.center(self) -> Point { Point { x: @x, y: @y } }
+
+pub fn Item.is_equipment(self) -> Bool { @kind.role == :equipment }
+
+pub fn Item.is_attraction(self) -> Bool { @kind.role != :obstacle }
+
+pub fn Item.title(self) -> Text {
+  if @name.is_blank() { @kind.label } else { @name }
+}
+
+pub type Figure = height | around | reach
+
+pub fn Item.lacks(self, figure: Figure) -> Bool {
+  @is_equipment() and match figure {
+    :height => @figures.height is none
+    :around => @figures.around is none
+    :reach => @kind.motion != :still and @figures.reach is none
+  }
+}
+
+pub fn Item.is_complete(self) -> Bool { not (@lacks(:height) or @lacks(:around) or @lacks(:reach)) }
