@@ -89,8 +89,12 @@ pub fn Shape.moved_by_half(self, inches: Int, direction: Direction) -> Shape {
   Shape { reaches }
 }
 
+pub spec fn Shape.is_grown_from(self, body: Shape, inches: Int) -> Bool {
+  every at in 0..directions { @reaches[at] == body.reaches[at] + inches * scale }
+}
+
 pub fn Shape.grown(self, inches: Int) -> Shape {
-  claim every at in 0..directions { result.reaches[at] == @reaches[at] + inches * scale }
+  claim result.is_grown_from(self, inches)
 
   Shape { reaches: @reaches.map(reach => reach + inches * scale) }
 }
@@ -124,9 +128,18 @@ pub proof fn shared_point_is_found(a: Shape, b: Shape, x: Int, y: Int, parts: In
 }
 
 // A grown shape holds every point that's within that distance of the original, in a straight line.
-pub proof fn growing_covers(shape: Shape, inches: Int, x: Int, y: Int, dx: Int, dy: Int) {
-  require inches >= 0 and shape.holds(x, y, 1) and dx * dx + dy * dy <= inches * inches
-  claim shape.grown(inches).holds(x + dx, y + dy, 1)
+pub proof fn growing_covers(
+  body: Shape,
+  zone: Shape,
+  inches: Int,
+  x: Int,
+  y: Int,
+  dx: Int,
+  dy: Int,
+) {
+  require inches >= 0 and zone.is_grown_from(body, inches)
+  require body.holds(x, y, 1) and dx * dx + dy * dy <= inches * inches
+  claim zone.holds(x + dx, y + dy, 1)
 
   prove every at in 0..directions { dx * arrow(at).x + dy * arrow(at).y <= inches * scale } by {
     limit_product(dx, dy, inches, arrow(at).x, arrow(at).y)

@@ -15,9 +15,7 @@ pub type Footprint {
   // Every piece of equipment has a zone that's its body grown by its clearance.
   claim @zones.is_empty() == not @item.is_equipment()
   claim if @item.is_equipment() and @item.figures.around is some(inches) {
-    every at in 0..shape.directions {
-      @zones[0].shape.reaches[at] == @body.reaches[at] + inches * shape.scale
-    }
+    @zones[0].shape.is_grown_from(@body, inches)
   }
   // A zone is shareable only if someone has marked it so, and an arc or a run-out never is.
   claim every zone in @zones {

@@ -1,0 +1,156 @@
+// Decides which pieces pass. Items are named by their positions in the plan's list.
+import ./depth
+import ./item { Figure, Item }
+import ./shape
+import ./zones { Footprint, Zone }
+
+pub type Warning =
+  | missing(Figure)
+  | off_the_chart
+  | past_the_fence
+  | obstructed(by: Int)
+  | overlap(other: Int)
+  | crossed(from: Int, to: Int)
+
+// Everything in a yard, with its zones grown.
+pub data Layout { width: Int, length: Int, footprints: List<Footprint> }
+
+pub fn clash(a: Zone, b: Zone) -> Bool {
+  not (a.is_shareable and b.is_shareable) and a.shape.overlaps(b.shape)
+}
+
+fn any_clash(a: Footprint, b: Footprint) -> Bool {
+  a.zones.any(mine => b.zones.any(theirs => clash(mine, theirs)))
+}
+
+// Sharing a zone doesn't let anything solid stand in it.
+fn is_obstructed(piece: Footprint, other: Footprint) -> Bool {
+  piece.zones.any(zone => zone.shape.overlaps(other.body))
+}
+
+pub fn Layout.is_past_the_fence(self, piece: Footprint) -> Bool {
+  piece.zones.any(zone => not zone.shape.is_within(@width, @length))
+}
+
+pub fn is_arc_crossed(swing: Footprint, from: Item, to: Item) -> Bool {
+  from.is_attraction()
+    and to.is_attraction()
+    and swing.zones.any(
+      zone => zone.purpose == :arc and zone.shape.is_crossed(from.center(), to.center())
+    )
+}
+
+// Whether a warning is due for the item at `at`.
+fn Layout.is_due(self, at: Int, warning: Warning) -> Bool {
+  piece = @footprints[at]
+  match warning {
+    :missing(figure) => piece.item.lacks(figure)
+    :off_the_chart => piece.item.is_equipment() and depth.is_off_the_chart(piece.item)
+    :past_the_fence => @is_past_the_fence(piece)
+    :obstructed(by) => by != at and is_obstructed(piece, @footprints[by])
+    :overlap(other) => other != at and any_clash(piece, @footprints[other])
+    // A run to the swing itself has to end in its arc, so that one doesn't count.
+    :crossed(from, to) => from != at
+      and to != at
+      and is_arc_crossed(piece, @footprints[from].item, @footprints[to].item)
+  }
+}
+
+// Every warning that an item could get in a yard of `count` items.
+fn possible_warnings(count: Size) -> List<Warning> {
+  claim every figure: Figure { result.has(:missing(figure)) }
+  claim result.has(:off_the_chart) and result.has(:past_the_fence)
+  claim every other in 0..count {
+    result.has(:obstructed(other)) and result.has(:overlap(other))
+  }
+
+  claim every to in 0..count {
+    every from in 0..to { result.has(:crossed(from, to)) }
+  }
+
+  var all: List<Warning> = [
+    :missing(:height), :missing(:around), :missing(:reach), :off_the_chart, :past_the_fence,
+  ]
+  for other in 0..count {
+    all.push(:obstructed(other))
+    all.push(:overlap(other))
+  }
+
+  for to in 0..count {
+    for from in 0..to { all.push(:crossed(from, to)) }
+  }
+
+  all
+}
+
+// A piece passes if it has no warnings.
+pub fn Layout.warnings(self, at: Size) -> List<Warning> {
+  require at < @footprints.size
+  spec piece = @footprints[at]
+
+  // A piece with a missing figure never passes.
+  claim every figure: Figure { result.has(:missing(figure)) == piece.item.lacks(figure) }
+  claim if piece.item.is_equipment() and result.is_empty() {
+    piece.item.figures.height is not none
+      and piece.item.figures.around is not none
+      and (piece.item.kind is not :swing | :tire_swing | :slide
+        or piece.item.figures.reach is not none)
+  }
+
+  // Zones overlap without a warning only when both are shareable.
+  claim every index, other in @footprints {
+    result.has(:overlap(index))
+      == (index != at and any mine in piece.zones {
+        any theirs in other.zones {
+          mine.shape.overlaps(theirs.shape) and not (mine.is_shareable and theirs.is_shareable)
+        }
+      })
+  }
+
+  // Nothing solid stands in the zones of a piece that passes, and they're all inside the yard.
+  claim every index, other in @footprints {
+    result.has(:obstructed(index))
+      == (index != at and any zone in piece.zones { zone.shape.overlaps(other.body) })
+  }
+
+  claim result.has(:past_the_fence)
+    == any zone in piece.zones { not zone.shape.is_within(@width, @length) }
+
+  // Every run between two other attractions is tried against the piece's arc.
+  claim every to in 0..@footprints.size {
+    every from in 0..to {
+      result.has(:crossed(from, to))
+        == (from != at
+          and to != at
+          and is_arc_crossed(piece, @footprints[from].item, @footprints[to].item))
+    }
+  }
+
+  possible_warnings(@footprints.size).filter(warning => @is_due(at, warning))
+}
+
+// The harm that matters most: a child who falls from a piece that has passed, and lands within its
+// clearance, hits nothing else in the plan. (x, y) is on the piece, and they land (dx, dy) away.
+pub proof fn a_fall_hits_nothing(layout: Layout, at: Size, x: Int, y: Int, dx: Int, dy: Int) {
+  require at < layout.footprints.size and layout.footprints[at].item.is_equipment()
+  require layout.warnings(at).is_empty() and layout.footprints[at].body.holds(x, y, 1)
+  require dx * dx + dy * dy
+    <= clearance_of(layout.footprints[at]) * clearance_of(layout.footprints[at])
+  claim every index, other in layout.footprints {
+    index == at or not other.body.holds(x + dx, y + dy, 1)
+  }
+
+  claim 0 < x + dx < layout.width and 0 < y + dy < layout.length
+
+  piece = layout.footprints[at]
+  shape.growing_covers(piece.body, piece.zones[0].shape, clearance_of(piece), x, y, dx, dy)
+  prove every index, other in layout.footprints {
+    index == at or not other.body.holds(x + dx, y + dy, 1)
+  } by {
+    if other.body.holds(x + dx, y + dy, 1) {
+      shape.shared_point_is_found(piece.zones[0].shape, other.body, x + dx, y + dy, 1)
+    }
+  }
+}
+
+spec fn clearance_of(piece: Footprint) -> Int { piece.item.figures.around else 0 }

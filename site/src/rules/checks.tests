@@ -1,0 +1,77 @@
+import ./item { Kind }
+import ./samples { piece }
+
+// Each item's warnings, in a yard that's 100 feet square.
+fn warnings_of(items: [Item]) -> List<List<Warning>> {
+  layout = Layout { width: 1200, length: 1200, footprints: items.map(item => Footprint(item)) }
+  List.filled_by(items.size, at => layout.warnings(at))
+}
+
+test "two zones may overlap only if both are shareable" {
+  (first, second) = (each(false, true), each(false, true))
+  found = warnings_of([
+    piece(:climber, 300, 300, is_shareable: first),
+    piece(:climber, 480, 300, is_shareable: second),
+  ])
+  if first and second {
+    expect found == [[], []]
+  } else {
+    expect found == [[:overlap(1)], [:overlap(0)]]
+  }
+}
+
+test "zones that only touch are fine, and an inch closer isn't" {
+  expect warnings_of([piece(:climber, 300, 300), piece(:climber, 516, 300)]) == [[], []]
+  expect warnings_of([piece(:climber, 300, 300), piece(:climber, 515, 300)])[0] == [:overlap(1)]
+}
+
+test "a shared zone still can't have the other piece standing in it" {
+  found = warnings_of([
+    piece(:climber, 300, 300, is_shareable: true),
+    piece(:climber, 430, 300, around: 36, is_shareable: true),
+  ])
+  expect found == [[:obstructed(1)], []]
+}
+
+test "an arc or a run-out is never shared, though the space beside it may be" {
+  mover = piece(each(Kind.swing, Kind.slide), 300, 300, reach: 180, is_shareable: true)
+  expect warnings_of([mover, piece(:climber, 300, 560, around: 72, is_shareable: true)])[1]
+    == [:overlap(0)]
+  expect warnings_of([mover, piece(:climber, 470, 200, is_shareable: true)]) == [[], []]
+}
+
+test "a zone has to clear trees and the yard's edge" {
+  expect warnings_of([piece(:climber, 300, 300), Item(:tree, 443, 300)]) == [[:obstructed(1)], []]
+  expect warnings_of([piece(:climber, 300, 300), Item(:tree, 444, 300)]) == [[], []]
+  expect warnings_of([piece(:climber, 107, 300)]) == [[:past_the_fence]]
+  expect warnings_of([piece(:climber, 108, 300)]) == [[]]
+}
+
+test "a new piece is missing every figure that its kind needs" {
+  expect warnings_of([Item(:slide, 300, 300)])
+    == [[:missing(:height), :missing(:around), :missing(:reach)]]
+  expect warnings_of([Item(:dome, 300, 300)]) == [[:missing(:height), :missing(:around)]]
+  expect warnings_of([Item(:shed, 300, 300)]) == [[]]
+}
+
+test "a piece that's taller than the chart needs a depth of its own" {
+  var tower = piece(:climber, 300, 300, height: 121)
+  expect warnings_of([tower]) == [[:off_the_chart]]
+  tower.figures.depth = 15
+  expect warnings_of([tower]) == [[]]
+}
+
+test "a run between two attractions mustn't cross an arc" {
+  swing = piece(:swing, 600, 600)
+  gate = Item(:gate, 100, 710)
+  expect warnings_of([swing, gate, piece(:dome, 1000, 710)]) == [[:crossed(1, 2)], [], []]
+
+  // This run passes just beyond the arc's end, and nobody runs to a tree.
+  expect warnings_of([swing, gate, piece(:dome, 1000, 740)]) == [[], [], []]
+  expect warnings_of([swing, gate, Item(:tree, 1000, 710)]) == [[], [], []]
+}
+
+test "a run to one swing counts if it crosses another" {
+  found = warnings_of([Item(:gate, 50, 600), piece(:swing, 400, 600), piece(:swing, 800, 600)])
+  expect found == [[], [:crossed(0, 2)], []]
+}
