@@ -1,0 +1,78 @@
+// Turns the surfaced area and its outline into things to buy.
+import ./item { Extent }
+import ./surfacing { Layer }
+
+pub type Dollars = Decimal(2)
+pub type Price = Decimal(2) where 0 <= it <= 10_000, "Enter a price from 0 to 10,000."
+pub type BagSize = Decimal(2) where 0.1 <= it <= 100, "Enter a size from 0.1 to 100 cubic feet."
+pub type Percent = Int where 0 <= it <= 100, "Enter a whole number from 0 to 100."
+pub type Families = Int where 1 <= it <= 1000, "Enter a whole number from 1 to 1,000."
+
+pub const cubic_inches_per_foot = 12 * 12 * 12
+
+pub data Supplies {
+  bag_size: BagSize = 2,
+  bag_price: Price = 4.25,
+  // Loose mulch packs down, so more is poured than the depth that has to remain.
+  settling: Percent = 25,
+  board_length: Extent = 96,
+  board_height: Extent = 6,
+  board_price: Price = 12.50,
+  families: Families = 6,
+}
+
+pub data Order {
+  square_inches: Int,
+  // This includes the extra for settling.
+  cubic_inches: Int,
+  bags: Int,
+  edge_inches: Int,
+  rows: Int,
+  boards: Int,
+}
+
+// Whether `count` things of one size are enough for `needed`, with none to spare.
+spec fn is_just_enough(count: Int, size: Int, needed: Int) -> Bool {
+  (count - 1) * size < needed <= count * size
+}
+
+// Boards are stacked in rows to hold the deepest mulch, and their offcuts are used.
+pub fn order(layers: [Layer], edge_inches: Size, supplies: Supplies) -> Order {
+  spec settled = layers.sum(layer => layer.depth * layer.square_inches)
+  spec deepest = layers.map(layer => layer.depth).max() else 0
+
+  // A bag's size is in hundredths of a cubic foot, and the extra for settling is in hundredths too.
+  claim is_just_enough(
+    result.bags,
+    supplies.bag_size.units * cubic_inches_per_foot,
+    settled * (100 + supplies.settling),
+  )
+  claim is_just_enough(result.rows, supplies.board_height, deepest)
+  claim is_just_enough(result.boards, supplies.board_length, edge_inches * result.rows)
+
+  poured = layers.sum(layer => layer.depth * layer.square_inches) * (100 + supplies.settling)
+  rows = (layers.map(layer => layer.depth).max() else 0).ceil_div(supplies.board_height)
+  Order {
+    square_inches: layers.sum(layer => layer.square_inches),
+    cubic_inches: poured.ceil_div(100),
+    bags: poured.ceil_div(supplies.bag_size.units * cubic_inches_per_foot),
+    edge_inches,
+    rows,
+    boards: (edge_inches * rows).ceil_div(supplies.board_length),
+  }
+}
+
+pub data Bill { mulch: Dollars, edging: Dollars, total: Dollars, each_family: Dollars }
+
+pub fn Order.bill(self, supplies: Supplies) -> Bill {
+  claim result.total.units
+    == @bags * supplies.bag_price.units + @boards * supplies.board_price.units
+
+  // The families' shares always cover the bill.
+  claim is_just_enough(result.each_family.units, supplies.families, result.total.units)
+
+  mulch = Dollars.units(@bags * supplies.bag_price.units)
+  edging = Dollars.units(@boards * supplies.board_price.units)
+  total = mulch + edging
+  Bill { mulch, edging, total, each_family: Dollars.units(total.units.ceil_div(supplies.families)) }
+}

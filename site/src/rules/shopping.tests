@@ -1,0 +1,26 @@
+fn layer(depth: Int, square_feet: Int) -> Layer {
+  Layer { depth, square_inches: square_feet * 144 }
+}
+
+test "an order covers each layer, and the extra for settling" {
+  // 240 sq ft at 6 in and 288 at 12 in are 408 cubic feet, or 510 with a quarter more.
+  bought = order([layer(6, 240), layer(12, 288)], 98 * 12, Supplies {})
+  expect bought.cubic_inches == 510 * 1728 and bought.bags == 255
+
+  // Two rows of 98 feet take 24.5 boards.
+  expect bought.rows == 2 and bought.boards == 25
+  expect bought.bill(Supplies {})
+    == Bill { mulch: 1083.75, edging: 312.50, total: 1396.25, each_family: 232.71 }
+}
+
+test "one square inch or one inch of edge too many takes another bag or board" {
+  supplies = Supplies { settling: 0 }
+  exact = order([Layer { depth: 6, square_inches: 576 }], 96, supplies)
+  over = order([Layer { depth: 6, square_inches: 577 }], 97, supplies)
+  expect (exact.bags, exact.boards) == (1, 1) and (over.bags, over.boards) == (2, 2)
+}
+
+test "an empty yard costs nothing" {
+  bought = order([], 0, Supplies {})
+  expect (bought.bags, bought.boards) == (0, 0) and bought.bill(Supplies {}).total == 0
+}
