@@ -23,7 +23,7 @@ fn equipment() -> List<Item> {
       is_shareable: true,
     },
     Item {
-      ..Item(:dome, 306, 132),
+      ..Item(:dome, 294, 126),
       name: "Climbing dome",
       figures: Figures { height: 90, around: 72 },
       is_shareable: true,

@@ -1,0 +1,53 @@
+/* The plan's drawing. Its units are inches, and an em is the size of its lettering. */
+.drawing { display: block; user-select: none; -webkit-user-select: none; stroke-linejoin: round }
+
+.lawn { fill: light-dark(#b9dc94, #55804a) }
+.grid { stroke: #fff; stroke-opacity: .3; stroke-width: .06em }
+.boundary { fill: none; stroke: light-dark(#7a6247, #b39a7a); stroke-width: .35em }
+.ruler { fill: var(--muted-foreground); font-size: .85em }
+
+.bed, .mulch-swatch { --mulch: hsl(30 46% max(26%, 84% - var(--depth) * 2.6%)) }
+.bed { fill: var(--mulch) }
+.chips { fill: none }
+.map .chips { fill: url(#chips) }
+.chip { fill: none; stroke-width: 1.3; stroke-linecap: round }
+.chip.dark { stroke: #4a2a1026 }
+.chip.light { stroke: #fff3 }
+.board { stroke: #6b4423; stroke-width: .6em; stroke-linecap: round }
+
+.zone { fill: #fff2; stroke: #fff; stroke-width: .13em }
+.zone.shareable { stroke-dasharray: .55em .4em }
+.zone.arc { fill: #ffd23f66; stroke: #ffe27a }
+.zone.run_out { fill: #5cc4ff66; stroke: #bfe8ff }
+.zone.unknown { stroke: #b45309; stroke-dasharray: .1em .35em; stroke-linecap: round }
+
+.name {
+  fill: #2a2118;
+  stroke: #fffdf7;
+  stroke-width: .3em;
+  paint-order: stroke;
+  font-weight: 650;
+  text-anchor: middle;
+  pointer-events: none;
+}
+
+/* The equipment, as seen from above. */
+.art { stroke: #0005; stroke-width: .6; filter: drop-shadow(0 0 1.2px #0007) }
+.art .red { color: #dd4a3a }
+.art .yellow { color: #ffcb2e }
+.art .blue { color: #2670cc }
+.art .white { color: #f4f6f8 }
+.art :is(.red, .yellow, .blue) { fill: currentColor }
+.art .tube { fill: none; stroke: currentColor; stroke-width: 4; stroke-linecap: round }
+.art .tube.thin { stroke-width: 2 }
+.art .chain { stroke: #f4f6f8; stroke-width: 1 }
+.art .tire { fill: none; stroke: #2c2c30 }
+.art .underneath { fill: #0000000d; stroke: none }
+.art .shine { fill: #fff5; stroke: none }
+.art .leaves { fill: #2f7440 }
+.art .clump { fill: #62ad5d; fill-opacity: .6; stroke: none }
+.art .timber { fill: #b98a55 }
+.art .joint { stroke: #5b3a1c; stroke-width: 3 }
+.art .roof { fill: #6b7785 }
+.art .sand { fill: #f5e3ae }
+.art .gate { fill: #fffdf7; stroke: #5b3a1c; stroke-width: 1.2 }
