@@ -51,3 +51,21 @@
 .art .roof { fill: #6b7785 }
 .art .sand { fill: #f5e3ae }
 .art .gate { fill: #fffdf7; stroke: #5b3a1c; stroke-width: 1.2 }
+
+/* What's wrong, and where. */
+.clash, .run, .run-edge, .mark { pointer-events: none }
+.clash { fill: #e5202099; stroke: #b91111; stroke-width: .18em }
+.run-edge { stroke: #fffc; stroke-width: .55em; stroke-linecap: round }
+.run { stroke: #d11a1a; stroke-width: .3em; stroke-dasharray: .5em .55em; stroke-linecap: round }
+.mark circle { fill: #d11a1a; stroke: #fff; stroke-width: 1.6 }
+.mark.passes circle { fill: #1d7a41 }
+.mark path { fill: none; stroke: #fff; stroke-width: 2.2; stroke-linecap: round }
+
+.legend { display: flex; flex-wrap: wrap; justify-content: center; gap: .25rem 1rem; margin: 0; padding: 0; font-size: .8rem; color: var(--muted-foreground) }
+.legend li { display: flex; align-items: center; gap: .35rem; margin: 0 }
+.swatch { width: 1.4rem; height: .95rem; border-radius: 4px; background: #c9a075; outline: 1.5px solid #fff; outline-offset: -3.5px }
+.swatch.shared { outline-style: dashed }
+.swatch.arc { background: #e3b654 }
+.swatch.run-out { background: #8fb7cc }
+.swatch.conflict { background: #de5245; outline: none }
+.swatch.risky { height: 0; background: none; border-top: 3px dashed #d11a1a; border-radius: 0; outline: none }

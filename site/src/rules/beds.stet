@@ -69,10 +69,5 @@ pub fn lay(footprints: [Footprint], chart: Chart, outline: Outline) -> List<Bed>
 
 // Cuts a bed off at the edges of the yard, where the boards have to run along the fence.
 pub fn Bed.walls_within(self, width: Int, length: Int) -> List<Wall> {
-  @walls + [
-    Wall { direction: 0, reach: width * shape.scale },
-    Wall { direction: 18, reach: length * shape.scale },
-    Wall { direction: 36, reach: 0 },
-    Wall { direction: 54, reach: 0 },
-  ]
+  @walls + shape.yard_walls(width, length)
 }

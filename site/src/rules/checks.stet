@@ -15,12 +15,19 @@ pub type Warning =
 // Everything in a yard, with its zones grown.
 pub data Layout { width: Int, length: Int, footprints: List<Footprint> }
 
-pub fn clash(a: Zone, b: Zone) -> Bool {
+fn clash(a: Zone, b: Zone) -> Bool {
   not (a.is_shareable and b.is_shareable) and a.shape.overlaps(b.shape)
 }
 
 fn any_clash(a: Footprint, b: Footprint) -> Bool {
   a.zones.any(mine => b.zones.any(theirs => clash(mine, theirs)))
+}
+
+// The pairs of zones that are behind an overlap warning, for showing it.
+pub fn clashes(a: Footprint, b: Footprint) -> List<(Zone, Zone)> {
+  a.zones.flat_map(
+    mine => b.zones.filter(theirs => clash(mine, theirs)).map(theirs => (mine, theirs))
+  )
 }
 
 // Sharing a zone doesn't let anything solid stand in it.

@@ -109,7 +109,16 @@ pub fn Shape.overlaps(self, other: Shape) -> Bool {
   true
 }
 
-// Whether the shape stays within a yard whose top left corner is at (0, 0).
+// A yard has its top left corner at (0, 0).
+pub fn yard_walls(width: Int, length: Int) -> List<Wall> {
+  [
+    Wall { direction: 0, reach: width * scale },
+    Wall { direction: 18, reach: length * scale },
+    Wall { direction: 36, reach: 0 },
+    Wall { direction: 54, reach: 0 },
+  ]
+}
+
 pub fn Shape.is_within(self, width: Int, length: Int) -> Bool {
   claim every x: Int, y: Int {
     if result and @holds(x, y, 1) { 0 < x < width and 0 < y < length }

@@ -1,6 +1,6 @@
 // Each kind of item as it looks from above, drawn in inches around its own center. It fills the
 // item's size, so what's seen is what's checked.
-import ../rules/item { Item }
+import ../rules/item { Item, Kind }
 
 pub view Art(item: Item) {
   (w, l) = (F64(item.width), F64(item.length))
@@ -25,6 +25,15 @@ pub view Art(item: Item) {
     :table => <PicnicTable w={w} l={l}/>
     :gate => <Block w={w} l={l} class="gate"/>
   }
+}
+
+// A small picture of an item's kind, for a button or a list.
+pub view Thumbnail(kind: Kind) {
+  side = F64(max(kind.width, kind.length)) * 1.2
+
+  <svg class="thumbnail" viewBox="{-side / 2.0} {-side / 2.0} {side} {side}" aria-hidden="true">
+    <g class="art"><Art item={Item(kind, 0, 0)}/></g>
+  </svg>
 }
 
 view Block(w: F64, l: F64, x: F64 = 0.0, y: F64 = 0.0, ...rect) {

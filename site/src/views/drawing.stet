@@ -26,7 +26,7 @@ pub fn Sheet.view_box(self) -> Text { "{-@margin} {-@margin} {@width} {@height}"
 
 fn pair(spot: Spot) -> Text { "{spot.x.round_to(1) + 0.0},{spot.y.round_to(1) + 0.0}" }
 
-fn points(walls: [Wall]) -> Text { polygon.corners(walls).map(pair).join(" ") }
+pub fn points(walls: [Wall]) -> Text { polygon.corners(walls).map(pair).join(" ") }
 
 pub view Ground(survey: Survey) {
   <Lawn layout={survey.layout}/>

@@ -1,0 +1,79 @@
+// Puts warnings and quantities into a parent's words.
+import ./checks { Layout, Warning }
+import ./depth { Band }
+import ./item { Figure, Item, Kind }
+import ./length
+import ./shopping { Dollars }
+import ./survey { Survey }
+import ./zones { Footprint, Purpose }
+
+pub table figure_name(figure: Figure, kind: Kind) -> Str {
+  :height | _      => "Fall height"
+  :around | _      => "Clear space all round"
+  :reach  | :slide => "Run-out"
+  :reach  | _      => "Swing arc"
+}
+
+table zone_name(purpose: Purpose) -> Str {
+  :around  => "clear space"
+  :arc     => "arc"
+  :run_out => "run-out"
+}
+
+pub fn explain(layout: Layout, at: Int, warning: Warning) -> Text {
+  piece = layout.footprints[at]
+  match warning {
+    :missing(figure) =>
+      "{figure_name(figure, piece.item.kind)} is missing. Copy it from the instructions."
+    :off_the_chart => "The depth chart stops at {length.show(Band.high.top)}. Enter the mulch depth from the instructions."
+    :past_the_fence => "Its clear space goes past the edge of the yard."
+    :obstructed(by) => "{title(layout, by)} stands in its clear space."
+    :overlap(other) => explain_overlap(piece, layout.footprints[other])
+    :crossed(from, to) =>
+      "The run between {title(layout, from)} and {title(layout, to)} crosses its arc."
+  }
+}
+
+fn title(layout: Layout, at: Int) -> Text { layout.footprints[at].item.title() }
+
+// An arc or a run-out is named first, since no tick in a box would mend that overlap.
+fn explain_overlap(piece: Footprint, other: Footprint) -> Text {
+  (mine, theirs) = checks.clashes(piece, other)
+      .max_by(((a, b)) => (a.purpose != :around, b.purpose != :around))
+    else panic("these zones don't clash")
+  overlap =
+    "Its {zone_name(mine.purpose)} overlaps the {zone_name(theirs.purpose)} of {other.item.title()}"
+  if mine.purpose != :around or theirs.purpose != :around {
+    "{overlap}. Arcs and run-outs are never shared."
+  } else if mine.is_shareable {
+    "{overlap}, which isn't marked as shareable."
+  } else {
+    "{overlap}, and this one isn't marked as shareable."
+  }
+}
+
+pub fn verdict(survey: Survey) -> Text {
+  (failing, pieces) = (survey.failing_count(), survey.piece_count())
+  if pieces == 0 { return "No equipment yet" }
+  if failing == 0 {
+    return if pieces == 1 { "The piece passes" } else { "All {pieces} pieces pass" }
+  }
+
+  "{failing} of {pieces.with_noun("piece", "pieces")} {if failing == 1 { "needs" } else { "need" }} attention"
+}
+
+pub fn size(one: Item) -> Text {
+  if one.kind.is_round { return "{length.show(one.width)} across" }
+  "{length.show(one.width)} × {length.show(one.length)}"
+}
+
+pub fn square_feet(square_inches: Int) -> Text {
+  "{((square_inches + 72) / 144).with_commas()} sq ft"
+}
+
+pub fn money(amount: Dollars) -> Text {
+  "${(amount.units / 100).with_commas()}.{(amount.units % 100).zero_pad(2)}"
+}
+
+expect money(1083.05) == "$1,083.05"
+expect square_feet(144 * 1200 + 72) == "1,201 sq ft"

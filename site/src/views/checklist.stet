@@ -1,0 +1,50 @@
+// Each piece of equipment, with whatever stops it from passing.
+import icons { Icon }
+import ../rules/item { Item }
+import ../rules/survey { Survey }
+import ../rules/wording
+import ../state/yard
+import ./art { Thumbnail }
+
+pub view Checklist() {
+  if yard.survey.piece_count() == 0 {
+    <p class="empty">
+      "Add a swing, a slide or a climber, and its clear space will grow around it."
+    </p>
+  }
+  <ul class="checklist">
+    for at, one in yard.plan.items key at {
+      if not one.is_equipment() { continue }
+      <li>
+        <Heading item={one} passes={yard.survey.passes(at)}/>
+        <Warnings survey={yard.survey} at={at}/>
+      </li>
+    }
+  </ul>
+}
+
+view Heading(item: Item, passes: Bool) {
+  <div class="item-row">
+    <Thumbnail kind={item.kind}/>
+    <span><strong>{item.title()}</strong><small class="muted">{wording.size(item)}</small></span>
+    if passes {
+      <span class="badge success">"Passes"</span>
+    } else {
+      <span class="badge danger">"Not yet"</span>
+    }
+  </div>
+}
+
+pub view Warnings(survey: Survey, at: Size) {
+  if survey.passes(at) { return }
+  <ul class="warnings">
+    for place, warning in survey.warnings[at] key place {
+      <li>
+        <Icon
+          name={if warning is :crossed(_, _) { icons.footprints } else { icons.triangle_alert }}
+        />
+        {wording.explain(survey.layout, at, warning)}
+      </li>
+    }
+  </ul>
+}

@@ -1,0 +1,26 @@
+import test_tabs { css, open_tab }
+
+with test_tabs
+
+test "the example's problems are listed under their pieces" {
+  tab = open_tab("/")
+  expect tab.texts(css(".verdict")) == ["4 of 5 pieces need attention"]
+  expect tab.texts(css(".checklist .badge"))
+    == ["Not yet", "Not yet", "Passes", "Not yet", "Not yet"]
+  expect tab.texts(css(".warnings li")) == [
+    "The run between Climbing dome and Sandbox crosses its arc.",
+    "Its run-out overlaps the clear space of Seesaw. Arcs and run-outs are never shared.",
+    "Its clear space overlaps the run-out of Wavy slide. Arcs and run-outs are never shared.",
+    "Clear space all round is missing. Copy it from the instructions.",
+  ]
+}
+
+test "the drawing shows where they are, and leaves shared space alone" {
+  tab = open_tab("/")
+  expect tab.attribute(css(".run"), "d") == "M294 126L666 390"
+  expect tab.count(css(".clash")) == 1
+
+  // The run-out ends at (186, 270). The seesaw's zone curves 72 inches around (222, 279).
+  expect (tab.attribute(css(".clash"), "points") else "").starts_with("186,216.6 186,270 150.5,270")
+  expect tab.count(css(".mark")) == 5 and tab.count(css(".mark.passes")) == 1
+}

@@ -1,0 +1,77 @@
+// Shows on the drawing where each warning comes from.
+import ../rules/checks { Layout, Warning }
+import ../rules/item { Item }
+import ../rules/shape { Shape, Wall }
+import ../rules/survey { Survey }
+import ./drawing
+
+pub view Trouble(survey: Survey) {
+  for at, warnings in survey.warnings key at {
+    for place, warning in warnings key place {
+      <Cause layout={survey.layout} at={at} warning={warning}/>
+    }
+  }
+}
+
+view Cause(layout: Layout, at: Int, warning: Warning) {
+  piece = layout.footprints[at]
+
+  match warning {
+    // Both pieces have the warning, so only the first draws it.
+    :overlap(other) => if at < other {
+      for place, (mine, theirs) in checks.clashes(piece, layout.footprints[other]) key place {
+        <Patch walls={mine.shape.walls() + theirs.shape.walls()}/>
+      }
+    }
+    :obstructed(by) => for place, zone in piece.zones key place {
+      <Patch walls={zone.shape.walls() + layout.footprints[by].body.walls()}/>
+    }
+    :past_the_fence => for place, zone in piece.zones key place {
+      for edge, wall in outside_of(layout) key edge { <Patch walls={zone.shape.walls() + [wall]}/> }
+    }
+    :crossed(from, to) => <Run from={layout.footprints[from].item} to={layout.footprints[to].item}/>
+    :missing(_) | :off_the_chart => {}
+  }
+}
+
+// The ground beyond each of the yard's four edges.
+fn outside_of(layout: Layout) -> List<Wall> {
+  shape.yard_walls(layout.width, layout.length).map(wall => {
+    Wall { direction: shape.opposite(wall.direction), reach: -wall.reach }
+  })
+}
+
+view Patch(walls: List<Wall>) {
+  corners = drawing.points(walls)
+
+  if not corners.is_empty() { <polygon class="clash" points={corners}/> }
+}
+
+view Run(from: Item, to: Item) {
+  line = "M{from.x} {from.y}L{to.x} {to.y}"
+
+  <path class="run-edge" d={line}/>
+  <path class="run" d={line}/>
+}
+
+// A tick or an exclamation mark, above each piece.
+pub view Marks(survey: Survey) {
+  letter = drawing.Sheet(survey.layout).letter
+
+  for at, one in survey.layout.footprints key at {
+    if not one.item.is_equipment() { continue }
+    (x, y) = top_right(one.body)
+    <g
+      class="mark"
+      class.passes={survey.passes(at)}
+      transform="translate({x} {y}) scale({letter / 10.0})"
+    >
+      <circle r="8.5"/>
+      <path d={if survey.passes(at) { "M-3.5 0l2.5 3l4.5 -6" } else { "M0 -4v4.5M0 4v0.1" }}/>
+    </g>
+  }
+}
+
+fn top_right(body: Shape) -> (Int, Int) {
+  (body.reaches[0] / shape.scale, -body.reaches[54] / shape.scale)
+}
