@@ -1,24 +1,29 @@
 // A planner for a play yard. The rules are in rules/, what the page remembers is in state/, and
 // what it shows is in views/.
 import icons { Icon }
+import widgets/tooltips
 import ./rules/wording
+import ./state/commands
 import ./state/yard
 import ./views/checklist { Checklist }
+import ./views/toolbar { Toolbar }
 import ./views/yard_map { Legend, YardMap }
 
 view Page() {
-  <div class="planner">
+  <div class="planner" on.keydown={commands.press(event)}>
     <header class="top">
       <h1><Icon name={icons.land_plot}/>"Fall Zone Planner"</h1>
       <Verdict/>
+      <Toolbar/>
     </header>
     <main>
       <div class="workspace">
-        <div class="stage"><YardMap/></div>
+        <YardMap/>
         <Legend/>
       </div>
       <aside><Checklist/></aside>
     </main>
+    <tooltips.Tooltips/>
   </div>
 }
 

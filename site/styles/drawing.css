@@ -69,3 +69,11 @@
 .swatch.run-out { background: #8fb7cc }
 .swatch.conflict { background: #de5245; outline: none }
 .swatch.risky { height: 0; background: none; border-top: 3px dashed #d11a1a; border-radius: 0; outline: none }
+
+/* Moving things. */
+.movable { cursor: grab; outline: none; touch-action: none }
+.map.dragging, .map.dragging .movable { cursor: grabbing }
+.target { fill: transparent }
+.movable:hover .target { fill: #fff3 }
+.selection { fill: none; stroke: #1450d2; stroke-width: .2em; pointer-events: none }
+.handle { fill: #fff; outline: none; cursor: alias; pointer-events: all; touch-action: none }

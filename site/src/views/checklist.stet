@@ -13,7 +13,7 @@ pub view Checklist() {
     </p>
   }
   <ul class="checklist">
-    for at, one in yard.plan.items key at {
+    for at, one in yard.current.items key at {
       if not one.is_equipment() { continue }
       <li>
         <Heading item={one} passes={yard.survey.passes(at)}/>

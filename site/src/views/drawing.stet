@@ -78,13 +78,12 @@ view Zones(layout: checks.Layout) {
   }
 }
 
+pub fn placement(item: Item) -> Text {
+  "translate({item.x} {item.y}) rotate({item.turn * shape.degrees_per_turn})"
+}
+
 pub view Standing(item: Item) {
-  <g
-    class="art"
-    transform="translate({item.x} {item.y}) rotate({item.turn * shape.degrees_per_turn})"
-  >
-    <Art item={item}/>
-  </g>
+  <g class="art" transform={placement(item)}><Art item={item}/></g>
 }
 
 // A name goes under its item, or over it if that would be outside the yard.

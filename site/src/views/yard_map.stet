@@ -1,25 +1,106 @@
 // The drawing that people work on.
+import page
+import extra/zoomable { Zoomable }
+import ../rules/item { Item }
+import ../rules/polygon { Spot }
+import ../rules/shape
+import ../state/commands
+import ../state/dragging { Grip }
 import ../state/yard
 import ./drawing
 import ./trouble
 
-pub view YardMap() {
-  sheet = drawing.Sheet(yard.survey.layout)
+live sheet = drawing.Sheet(yard.survey.layout)
 
+// Where a pointer is in the yard, in inches. Measuring the lawn allows for any zoom.
+fn spot_under(event: PointerEvent) -> Spot? {
+  lawn = try page.rect(".map .lawn")
+  if lawn.width <= 0.0 { return none }
+  Spot { x: event.client_x - lawn.x, y: event.client_y - lawn.y }
+    * (F64(yard.current.width) / lawn.width)
+}
+
+// The press stops here, or the frame would take it as the start of a pan.
+fn grab(event: PointerEvent, at: Size, grip: Grip) {
+  if event.button != 0 { return }
+  event.stop_propagation()
+  dragging.begin(at, grip, event.id, spot_under(event) else return)
+}
+
+pub view YardMap() {
+  <div class="stage" style.--aspect={@sheet.width / @sheet.height}>
+    <Zoomable label="Plan of the yard" fills={true}><Picture/></Zoomable>
+  </div>
+}
+
+view Picture() {
   <svg
     class="drawing map"
-    viewBox={sheet.view_box()}
-    font-size={sheet.letter}
-    role="group"
-    aria-label="The yard"
+    class.dragging={dragging.is_dragging}
+    viewBox={@sheet.view_box()}
+    font-size={@sheet.letter}
+    on.pointermove={
+      if dragging.is_dragging and spot_under(event) is some(spot) {
+        dragging.follow(event.id, spot)
+      }
+    }
+    on.keydown={commands.press_on_drawing(event)}
+    on.pointerup={dragging.finish(event.id)}
+    on.pointercancel={dragging.cancel()}
   >
     <drawing.Textures/>
-    <drawing.Ground survey={yard.survey}/>
-    for at, one in yard.plan.items key at { <drawing.Standing item={one}/> }
+    <g on.click={yard.select(none)}><drawing.Ground survey={yard.survey}/></g>
+    for at, one in yard.current.items key at { <Movable item={one} at={at}/> }
     <trouble.Trouble survey={yard.survey}/>
     <drawing.Names survey={yard.survey}/>
     <trouble.Marks survey={yard.survey}/>
+    if yard.selected is some(at) { <Selection item={yard.current.items[at]} at={at}/> }
   </svg>
+}
+
+view Movable(item: Item, at: Size) {
+  <g
+    class="movable"
+    role="button"
+    tabindex="0"
+    aria-label={item.title()}
+    aria-pressed={yard.selected == at}
+    on.focus={if not dragging.is_dragging { yard.select(at) }}
+    on.pointerdown={grab(event, at, :body)}
+    on.pointermove={}
+  >
+    <drawing.Standing item={item}/>
+    <g transform={drawing.placement(item)}><Bounds item={item} class="target"/></g>
+  </g>
+}
+
+// A little larger than the item, so that even a thin fence is easy to take hold of.
+view Bounds(item: Item, ...rect) {
+  width = F64(item.width) + @sheet.letter
+  length = if item.kind.is_round { width } else { F64(item.length) + @sheet.letter }
+  rounding = if item.kind.is_round { width / 2.0 } else { @sheet.letter / 2.0 }
+  <rect x={-width / 2.0} y={-length / 2.0} width={width} height={length} rx={rounding} .../>
+}
+
+view Selection(item: Item, at: Size) {
+  top = -F64(item.length) / 2.0 - @sheet.letter / 2.0
+
+  <g class="selection" transform={drawing.placement(item)}>
+    <Bounds item={item}/>
+    if not item.kind.is_round {
+      <path d="M0 {top}v{-@sheet.letter * 1.5}"/>
+      <circle
+        class="handle"
+        tabindex="-1"
+        cy={top - @sheet.letter * 2.2}
+        r={@sheet.letter * 0.7}
+        on.pointerdown={grab(event, at, :handle)}
+        on.pointermove={}
+      >
+        <title>"Drag to turn"</title>
+      </circle>
+    }
+  </g>
 }
 
 pub view Legend() {

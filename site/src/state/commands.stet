@@ -1,0 +1,47 @@
+// What the keyboard can do. The same list feeds the keys and the help sheet.
+import widgets/shortcuts { Command }
+import ../rules/shape
+import ./dragging
+import ./yard
+
+pub type Action = undo | redo | deselect | turn(steps: Int) | nudge(dx: Int, dy: Int)
+
+pub const all: List<Command<Action>> = [
+  Command { id: :nudge(-6, 0), label: "Move left 6 in", keys: "left" },
+  Command { id: :nudge(6, 0), label: "Move right 6 in", keys: "right" },
+  Command { id: :nudge(0, -6), label: "Move up 6 in", keys: "up" },
+  Command { id: :nudge(0, 6), label: "Move down 6 in", keys: "down" },
+  Command { id: :turn(3), label: "Turn clockwise", keys: "r" },
+  Command { id: :turn(-3), label: "Turn counterclockwise", keys: "shift+r" },
+  Command { id: :deselect, label: "Cancel a drag, or deselect", keys: "escape" },
+  Command { id: :undo, label: "Undo", keys: "mod+z" },
+  Command { id: :redo, label: "Redo", keys: "mod+shift+z" },
+]
+
+var listener = shortcuts.Listener()
+
+// These work anywhere on the page.
+pub fn press(key: KeyEvent) {
+  press_among(key, all.filter(command => command.id is :undo | :redo | :deselect))
+}
+
+// The rest work only on the drawing, since other controls have their own use for the arrows.
+pub fn press_on_drawing(key: KeyEvent) {
+  press_among(key, all.filter(command => command.id is not :undo | :redo | :deselect))
+}
+
+fn press_among(key: KeyEvent, commands: [Command<Action>]) {
+  if @listener.press(key, commands) is some(chosen) { run(chosen) }
+}
+
+pub fn run(chosen: Action) {
+  was_dragging = dragging.is_dragging
+  dragging.cancel()
+  match chosen {
+    :undo => if not was_dragging { yard.go_back() }
+    :redo => if not was_dragging { yard.go_forward() }
+    :deselect => if not was_dragging { yard.select(none) }
+    :turn(steps) => yard.change_selected(it => it.turn = shape.turned(it.turn, steps))
+    :nudge(dx, dy) => yard.change_selected(it => it = yard.current.placed(it, it.x + dx, it.y + dy))
+  }
+}

@@ -1,0 +1,68 @@
+// Moving and turning the selected item with a mouse, a pen or a finger.
+import ../rules/polygon { Spot }
+import ../rules/shape
+import ./yard
+
+// A move is in steps of this many inches, from wherever the item began.
+const snap = 3
+
+pub type Grip = body | handle
+
+// `origin` is where the pointer was first seen in the yard, and `center` where the item was then.
+data Drag { pointer: Int, grip: Grip, center: shape.Point, origin: Spot }
+
+var drag: Drag? = none
+
+pub live is_dragging = @drag is not none
+
+// A second finger is ignored until the first has let go.
+pub fn begin(at: Size, grip: Grip, pointer: Int, origin: Spot) {
+  if @drag is some(held) and held.pointer != pointer { return }
+  yard.select(at)
+  @drag = Drag { pointer, grip, center: yard.current.items[at].center(), origin }
+}
+
+pub fn follow(pointer: Int, spot: Spot) {
+  held = @drag else return
+  if held.pointer != pointer { return }
+  var moved = yard.selected_item() else return
+  match held.grip {
+    :body => {
+      step = spot - held.origin
+      moved =
+        yard.current.placed(moved, held.center.x + snapped(step.x), held.center.y + snapped(step.y))
+    }
+    :handle => moved.turn = turn_toward(spot - Spot { x: F64(moved.x), y: F64(moved.y) })
+  }
+
+  yard.show_preview(moved)
+}
+
+pub fn finish(pointer: Int) {
+  if @drag?.pointer != pointer { return }
+  @drag = none
+  yard.keep_preview()
+}
+
+pub fn cancel() {
+  @drag = none
+  yard.show_preview(none)
+}
+
+// A button that's let go in another window is never reported.
+task cancel_on_leaving {
+  run while @is_dragging
+
+  await Window.wait_for(["blur"])
+  cancel()
+}
+
+fn snapped(inches: F64) -> Int {
+  (inches / F64(snap)).round().to_int_clamped(-10_000, 10_000) * snap
+}
+
+// The handle is straight above an item that hasn't been turned.
+fn turn_toward(offset: Spot) -> shape.Direction {
+  degrees = offset.x.atan2(-offset.y).to_degrees()
+  shape.turned((degrees / F64(shape.degrees_per_turn)).round().to_int_clamped(-36, 36), 0)
+}

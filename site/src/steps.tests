@@ -1,0 +1,22 @@
+// Steps and questions that the page tests share.
+import test_tabs { BrowserTab, css }
+
+pub fn point(tab: BrowserTab, x: Int, y: Int) { tab.point_at(css("svg.map"), F64(x), F64(y)) }
+
+// Drags from one point of the yard to another, in inches.
+pub fn drag(tab: BrowserTab, from: (Int, Int), to: (Int, Int)) {
+  point(tab, from.0, from.1)
+  tab.pointer_down()
+  point(tab, to.0, to.1)
+  tab.pointer_up()
+}
+
+pub fn on_map(name: Str) -> Text { css(".movable[aria-label='{name}']") }
+
+pub fn place_of(tab: BrowserTab, name: Str) -> Text {
+  tab.attribute(css(".movable[aria-label='{name}'] .art"), "transform") else "nowhere"
+}
+
+pub fn verdict(tab: BrowserTab) -> Text { tab.texts(css(".verdict")).join("") }
+
+pub fn warnings(tab: BrowserTab) -> List<Text> { tab.texts(css("aside .warnings li")) }
