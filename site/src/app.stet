@@ -1,12 +1,15 @@
 // A planner for a play yard. The rules are in rules/, what the page remembers is in state/, and
 // what it shows is in views/.
 import icons { Icon }
+import widgets/toasts
 import widgets/tooltips
 import ./rules/wording
 import ./state/commands
 import ./state/yard
 import ./views/checklist { Checklist }
+import ./views/inspector { Inspector }
 import ./views/toolbar { Toolbar }
+import ./views/toy_box { ToyBox }
 import ./views/yard_map { Legend, YardMap }
 
 view Page() {
@@ -18,11 +21,13 @@ view Page() {
     </header>
     <main>
       <div class="workspace">
+        <ToyBox/>
         <YardMap/>
         <Legend/>
       </div>
-      <aside><Checklist/></aside>
+      <aside><Pieces/></aside>
     </main>
+    <toasts.ToastList/>
     <tooltips.Tooltips/>
   </div>
 }
@@ -38,4 +43,12 @@ view Verdict() {
   >
     {wording.verdict(yard.survey)}
   </p>
+}
+
+view Pieces() {
+  if yard.selected is some(at) {
+    <Inspector key={at} one={yard.current.items[at]} at={at}/>
+  } else {
+    <div class="panel"><Checklist/></div>
+  }
 }

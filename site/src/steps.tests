@@ -20,3 +20,8 @@ pub fn place_of(tab: BrowserTab, name: Str) -> Text {
 pub fn verdict(tab: BrowserTab) -> Text { tab.texts(css(".verdict")).join("") }
 
 pub fn warnings(tab: BrowserTab) -> List<Text> { tab.texts(css("aside .warnings li")) }
+
+pub fn enter(tab: BrowserTab, field: Str, text: Str) {
+  tab.type(field, text)
+  tab.press("enter")
+}

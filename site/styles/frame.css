@@ -14,7 +14,7 @@
 
 .workspace { display: flex; flex-direction: column; gap: .4rem; min-height: 0; padding: .6rem 1rem; background: light-dark(#f4f2e8, #161a15) }
 .stage { flex: 1; min-height: 0; container-type: size }
-.stage .map { width: min(100cqw, 100cqh * var(--aspect)); height: auto }
+.stage .map { width: min(100cqw, 100cqh * var(--aspect)); height: auto; margin-inline: auto }
 
 aside { display: flex; flex-direction: column; min-height: 0; border-left: 1px solid var(--border); background: var(--card) }
 

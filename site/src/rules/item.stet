@@ -79,12 +79,25 @@ pub fn Item.title(self) -> Text {
 
 pub type Figure = height | around | reach
 
-pub fn Item.lacks(self, figure: Figure) -> Bool {
-  @is_equipment() and match figure {
-    :height => @figures.height is none
-    :around => @figures.around is none
-    :reach => @kind.motion != :still and @figures.reach is none
+pub fn Figures.get(self, figure: Figure) -> Inches? {
+  match figure {
+    :height => @height
+    :around => @around
+    :reach => @reach
   }
+}
+
+pub fn Figures.set(edit self, figure: Figure, inches: Inches?) {
+  match figure {
+    :height => @height = inches
+    :around => @around = inches
+    :reach => @reach = inches
+  }
+}
+
+pub fn Item.lacks(self, figure: Figure) -> Bool {
+  is_needed = @is_equipment() and (figure != :reach or @kind.motion != :still)
+  is_needed and @figures.get(figure) is none
 }
 
 pub fn Item.is_complete(self) -> Bool { not (@lacks(:height) or @lacks(:around) or @lacks(:reach)) }

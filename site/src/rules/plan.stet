@@ -38,6 +38,19 @@ pub fn Plan.placed(self, one: Item, x: Int, y: Int) -> Item {
   Item { ..one, x: x.clamp(0, @width), y: y.clamp(0, @length) }
 }
 
+// Warnings call items by name, so a second "Swing" becomes "Swing 2".
+pub fn Plan.unused_name(self, wanted: Str) -> Text {
+  (before, last) = wanted.cut_last(' ')
+  stem = if last?.to_int() is not none { before } else { wanted }
+  var name = Text(wanted), number = 1
+  while @items.any(one => one.title() == name) {
+    number += 1
+    name = "{stem} {number}"
+  }
+
+  name
+}
+
 // Does nothing if the plan is full.
 pub fn Plan.add(edit self, one: Item) {
   if not @is_full() { @items.push(@placed(one, one.x, one.y)) }

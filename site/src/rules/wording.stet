@@ -23,8 +23,7 @@ table zone_name(purpose: Purpose) -> Str {
 pub fn explain(layout: Layout, at: Int, warning: Warning) -> Text {
   piece = layout.footprints[at]
   match warning {
-    :missing(figure) =>
-      "{figure_name(figure, piece.item.kind)} is missing. Copy it from the instructions."
+    :missing(figure) => "{figure_name(figure, piece.item.kind)} is missing."
     :off_the_chart => "The depth chart stops at {length.show(Band.high.top)}. Enter the mulch depth from the instructions."
     :past_the_fence => "Its clear space goes past the edge of the yard."
     :obstructed(by) => "{title(layout, by)} stands in its clear space."

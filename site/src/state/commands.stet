@@ -4,7 +4,14 @@ import ../rules/shape
 import ./dragging
 import ./yard
 
-pub type Action = undo | redo | deselect | turn(steps: Int) | nudge(dx: Int, dy: Int)
+pub type Action =
+  | undo
+  | redo
+  | deselect
+  | duplicate
+  | remove
+  | turn(steps: Int)
+  | nudge(dx: Int, dy: Int)
 
 pub const all: List<Command<Action>> = [
   Command { id: :nudge(-6, 0), label: "Move left 6 in", keys: "left" },
@@ -13,6 +20,9 @@ pub const all: List<Command<Action>> = [
   Command { id: :nudge(0, 6), label: "Move down 6 in", keys: "down" },
   Command { id: :turn(3), label: "Turn clockwise", keys: "r" },
   Command { id: :turn(-3), label: "Turn counterclockwise", keys: "shift+r" },
+  Command { id: :duplicate, label: "Duplicate", keys: "d" },
+  Command { id: :remove, label: "Remove", keys: "delete" },
+  Command { id: :remove, label: "Remove", keys: "backspace" },
   Command { id: :deselect, label: "Cancel a drag, or deselect", keys: "escape" },
   Command { id: :undo, label: "Undo", keys: "mod+z" },
   Command { id: :redo, label: "Redo", keys: "mod+shift+z" },
@@ -41,6 +51,10 @@ pub fn run(chosen: Action) {
     :undo => if not was_dragging { yard.go_back() }
     :redo => if not was_dragging { yard.go_forward() }
     :deselect => if not was_dragging { yard.select(none) }
+    :duplicate => if yard.selected_item() is some(one) {
+      yard.add(yard.current.placed(one, one.x + 24, one.y + 24))
+    }
+    :remove => yard.remove_selected()
     :turn(steps) => yard.change_selected(it => it.turn = shape.turned(it.turn, steps))
     :nudge(dx, dy) => yard.change_selected(it => it = yard.current.placed(it, it.x + dx, it.y + dy))
   }

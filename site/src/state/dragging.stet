@@ -9,7 +9,7 @@ const snap = 3
 pub type Grip = body | handle
 
 // `origin` is where the pointer was first seen in the yard, and `center` where the item was then.
-data Drag { pointer: Int, grip: Grip, center: shape.Point, origin: Spot }
+data Drag { at: Size, pointer: Int, grip: Grip, center: shape.Point, origin: Spot }
 
 var drag: Drag? = none
 
@@ -18,14 +18,18 @@ pub live is_dragging = @drag is not none
 // A second finger is ignored until the first has let go.
 pub fn begin(at: Size, grip: Grip, pointer: Int, origin: Spot) {
   if @drag is some(held) and held.pointer != pointer { return }
-  yard.select(at)
-  @drag = Drag { pointer, grip, center: yard.current.items[at].center(), origin }
+
+  // The item is selected when the focus reaches it, and not here. That lets a half-typed field
+  // store its entry first, while its own item is still the selected one.
+  yard.focus(at)
+  @drag = Drag { at, pointer, grip, center: yard.current.items[at].center(), origin }
 }
 
 pub fn follow(pointer: Int, spot: Spot) {
   held = @drag else return
   if held.pointer != pointer { return }
-  var moved = yard.selected_item() else return
+  var moved = copy yard.current.items.get(held.at) else return
+  yard.select(held.at)
   match held.grip {
     :body => {
       step = spot - held.origin

@@ -1,6 +1,7 @@
 // The plan that's being worked on, which is kept in the browser, with its history and selection.
 import storage
 import extra/undo
+import widgets/toasts
 import ../rules/example
 import ../rules/item { Item }
 import ../rules/plan { Plan }
@@ -37,6 +38,9 @@ pub fn select(at: Size?) {
   @selected = at
 }
 
+// Gives the keyboard to an item on the drawing.
+pub fn focus(at: Size) { Window.focus("item-{at}") }
+
 // Makes one change that can be undone.
 pub fn change(make_change: fn(edit Plan)) {
   @preview = none
@@ -57,6 +61,25 @@ pub fn change_selected(make_change: fn(edit Item)) {
   var changed = copy @store.value.items[at]
   make_change(edit changed)
   change(it => it.replace(at, changed))
+}
+
+pub fn add(one: Item) {
+  if @current.is_full() {
+    return toasts.show(
+      "A plan can hold {plan.max_items} items. Remove one to add another.",
+      kind: :warning,
+    )
+  }
+
+  change(it => it.add(Item { ..one, name: it.unused_name(one.title()) }))
+  select(@current.items.size - 1)
+  focus(@current.items.size - 1)
+}
+
+pub fn remove_selected() {
+  at = @selected else return
+  toasts.show("Removed {@current.items[at].title()}. Undo brings it back.")
+  change(it => it.remove(at))
 }
 
 pub fn show_preview(moved: Item?) { @preview = moved }

@@ -14,25 +14,37 @@ pub view Checklist() {
   }
   <ul class="checklist">
     for at, one in yard.current.items key at {
-      if not one.is_equipment() { continue }
-      <li>
-        <Heading item={one} passes={yard.survey.passes(at)}/>
-        <Warnings survey={yard.survey} at={at}/>
-      </li>
+      if one.is_equipment() { <Row item={one} at={at}/> }
     }
   </ul>
+  if yard.current.items.any(one => not one.is_equipment()) {
+    <h2>"Already in the yard"</h2>
+    <ul class="checklist">
+      for at, one in yard.current.items key at {
+        if not one.is_equipment() { <Row item={one} at={at}/> }
+      }
+    </ul>
+  }
 }
 
-view Heading(item: Item, passes: Bool) {
-  <div class="item-row">
-    <Thumbnail kind={item.kind}/>
-    <span><strong>{item.title()}</strong><small class="muted">{wording.size(item)}</small></span>
-    if passes {
-      <span class="badge success">"Passes"</span>
-    } else {
-      <span class="badge danger">"Not yet"</span>
-    }
-  </div>
+view Row(item: Item, at: Size) {
+  <li>
+    <button class="plain item-row" aria-label="Edit {item.title()}" on.click={open(at)}>
+      <Summary item={item} passes={yard.survey.passes(at)}/>
+    </button>
+    <Warnings survey={yard.survey} at={at}/>
+  </li>
+}
+
+pub view Summary(item: Item, passes: Bool) {
+  <Thumbnail kind={item.kind}/>
+  <span><strong>{item.title()}</strong><small class="muted">{wording.size(item)}</small></span>
+  if not item.is_equipment() { return }
+  if passes {
+    <span class="badge success">"Passes"</span>
+  } else {
+    <span class="badge danger">"Not yet"</span>
+  }
 }
 
 pub view Warnings(survey: Survey, at: Size) {
@@ -47,4 +59,9 @@ pub view Warnings(survey: Survey, at: Size) {
       </li>
     }
   </ul>
+}
+
+fn open(at: Size) {
+  yard.select(at)
+  Window.focus("inspector")
 }

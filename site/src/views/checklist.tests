@@ -11,7 +11,7 @@ test "the example's problems are listed under their pieces" {
     "The run between Climbing dome and Sandbox crosses its arc.",
     "Its run-out overlaps the clear space of Seesaw. Arcs and run-outs are never shared.",
     "Its clear space overlaps the run-out of Wavy slide. Arcs and run-outs are never shared.",
-    "Clear space all round is missing. Copy it from the instructions.",
+    "Clear space all round is missing.",
   ]
 }
 

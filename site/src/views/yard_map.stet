@@ -60,12 +60,14 @@ view Picture() {
 
 view Movable(item: Item, at: Size) {
   <g
+    id="item-{at}"
     class="movable"
     role="button"
     tabindex="0"
     aria-label={item.title()}
     aria-pressed={yard.selected == at}
-    on.focus={if not dragging.is_dragging { yard.select(at) }}
+    on.focus={yard.select(at)}
+    on.click={yard.select(at)}
     on.pointerdown={grab(event, at, :body)}
     on.pointermove={}
   >

@@ -1,0 +1,52 @@
+// Fields for lengths, which take feet, inches or meters.
+import ../rules/length { Rounding, Unit }
+
+// What a field accepts. `bare` is the unit of a number that's typed without one.
+pub data Limits { least: Int, most: Int, bare: Unit = :feet, rounding: Rounding = :up }
+
+fn Limits.show(self, inches: Int) -> Text {
+  if @bare == :inches { "{inches} in" } else { length.show(inches) }
+}
+
+// `on.enter` gets a length that's within the limits. A blank field is refused unless
+// `may_be_blank`, and then `on.clear` hears of it.
+pub view LengthField(
+  label: Str,
+  inches: Int?,
+  limits: Limits,
+  on.enter: Int,
+  on.clear,
+  may_be_blank: Bool = false,
+  hint: Str = "",
+  ...input,
+) {
+  var problem: Text? = none
+
+  fn enter(typed: Str) {
+    @problem = none
+    if typed.is_blank() and may_be_blank { return on.clear() }
+    match length.read(typed, bare: limits.bare, rounding: limits.rounding) {
+      some(number) if limits.least <= number <= limits.most => on.enter(number)
+      some(_) => @problem =
+        "Not changed. It has to be from {limits.show(limits.least)} to {limits.show(limits.most)}."
+      none => @problem = "Not changed. Write a length such as 6 ft 3 in, 75 in or 1.9 m."
+    }
+  }
+
+  <div class="field">
+    <label>
+      {label}
+      <input
+        autocomplete="off"
+        value={inches.map(number => limits.show(number)) else ""}
+        on.change={enter(value)}
+        ...
+      />
+    </label>
+    if @problem is some(message) {
+      <small class="danger" role="alert">{message}</small>
+    } else if not hint.is_empty() {
+      <small class="muted">{hint}</small>
+    }
+  </div>
+}

@@ -1,0 +1,167 @@
+// The selected item's sizes and figures.
+import icons { Icon }
+import ../rules/item { Depth, Extent, Figure, Inches, Item, Kind }
+import ../rules/shape
+import ../rules/wording
+import ../state/commands
+import ../state/yard
+import ./checklist
+import ./fields { LengthField, Limits }
+
+const any_size = Limits { least: 1, most: item.max_inches }
+const any_figure = Limits { least: 0, most: item.max_inches }
+pub const any_depth = Limits { least: 1, most: item.max_depth, bare: :inches }
+
+// The warnings are below the fields, which would otherwise jump about as they're filled in.
+pub view Inspector(one: Item, at: Size) {
+  <div class="panel inspector" id="inspector" tabindex="-1">
+    <Actions/>
+    <div class="item-row"><checklist.Summary item={one} passes={yard.survey.passes(at)}/></div>
+    <label>
+      "Name"
+      <input
+        maxlength="40"
+        autocomplete="off"
+        value={one.name}
+        on.change={yard.change_selected(it => it.name = value.trim())}
+      />
+    </label>
+    <Sizes one={one}/>
+    if one.is_equipment() { <Instructions one={one}/> }
+    <Position one={one}/>
+  </div>
+  if not yard.survey.passes(at) {
+    <div class="to-mend"><checklist.Warnings survey={yard.survey} at={at}/></div>
+  }
+}
+
+view Actions() {
+  <div class="actions">
+    <button class="ghost small" on.click={commands.run(:deselect)}>
+      <Icon name={icons.arrow_left}/>"All pieces"
+    </button>
+    <button class="ghost small" on.click={commands.run(:duplicate)}>
+      <Icon name={icons.copy_plus}/>"Duplicate"
+    </button>
+    <button class="ghost small" on.click={commands.run(:remove)}>
+      <Icon name={icons.trash_2}/>"Remove"
+    </button>
+  </div>
+}
+
+table width_name(kind: Kind) -> Str {
+  :swing or :tire_swing => "Along the beam"
+  :dome                 => "Across"
+  :tree                 => "Across the trunk and low branches"
+  :fence or :seesaw     => "Length"
+  else                  => "Width"
+}
+
+table length_name(kind: Kind) -> Str {
+  :swing or :tire_swing => "Front to back"
+  :slide                => "Ladder to foot"
+  :fence or :gate       => "Thickness"
+  :seesaw               => "Width"
+  else                  => "Length"
+}
+
+view Sizes(one: Item) {
+  <div class="pair">
+    <LengthField
+      label={width_name(one.kind)}
+      inches={one.width}
+      limits={any_size}
+      on.enter={yard.change_selected(it => it.width = Extent(value))}
+    />
+    if not one.kind.is_round {
+      <LengthField
+        label={length_name(one.kind)}
+        inches={one.length}
+        limits={any_size}
+        on.enter={yard.change_selected(it => it.length = Extent(value))}
+      />
+    }
+  </div>
+}
+
+table hint_for(figure: Figure, kind: Kind) -> Str {
+  :height | :swing or :tire_swing => "Up to the pivot."
+  :height | _                     => "The highest place to be."
+  :around | _                     => "Out from every side."
+  :reach  | :swing                => "Each way from the beam."
+  :reach  | :tire_swing           => "Every way from the pivot."
+  :reach  | _                     => "On from the slide's foot."
+}
+
+view Instructions(one: Item) {
+  <h2>"From its instructions"</h2>
+  <div class="pair">
+    <FigureField one={one} figure={:height}/>
+    <FigureField one={one} figure={:around}/>
+    if one.kind.motion != :still { <FigureField one={one} figure={:reach}/> }
+    <LengthField
+      label="Mulch depth"
+      placeholder="Optional"
+      hint="It gets {yard.current.chart.depth_under(one)} in."
+      inches={one.figures.depth}
+      limits={any_depth}
+      may_be_blank={true}
+      on.enter={yard.change_selected(it => it.figures.depth = Depth(value))}
+      on.clear={yard.change_selected(it => it.figures.depth = none)}
+    />
+  </div>
+  <label>
+    <input
+      type="checkbox"
+      checked={one.is_shareable}
+      on.change={yard.change_selected(it => it.is_shareable = checked)}
+    />
+    "Its clear space is shareable"
+  </label>
+  <small class="muted">
+    "Two zones may overlap only if both are shareable. A swing's arc and a slide's run-out never are."
+  </small>
+}
+
+view FigureField(one: Item, figure: Figure) {
+  <LengthField
+    label={wording.figure_name(figure, one.kind)}
+    placeholder="Missing"
+    class.lacking={one.lacks(figure)}
+    hint={hint_for(figure, one.kind)}
+    inches={one.figures.get(figure)}
+    limits={any_figure}
+    may_be_blank={true}
+    on.enter={yard.change_selected(it => it.figures.set(figure, Inches(value)))}
+    on.clear={yard.change_selected(it => it.figures.set(figure, none))}
+  />
+}
+
+view Position(one: Item) {
+  <h2>"Where its center is"</h2>
+  <div class="pair">
+    <LengthField
+      label="From the left"
+      inches={one.x}
+      limits={Limits { least: 0, most: yard.current.width }}
+      on.enter={yard.change_selected(it => it.x = Inches(value))}
+    />
+    <LengthField
+      label="From the top"
+      inches={one.y}
+      limits={Limits { least: 0, most: yard.current.length }}
+      on.enter={yard.change_selected(it => it.y = Inches(value))}
+    />
+  </div>
+  if not one.kind.is_round {
+    <div class="actions">
+      <button class="small" on.click={commands.run(:turn(-3))}>
+        <Icon name={icons.rotate_ccw}/>"Turn left"
+      </button>
+      <span class="muted number">"{one.turn * shape.degrees_per_turn}°"</span>
+      <button class="small" on.click={commands.run(:turn(3))}>
+        <Icon name={icons.rotate_cw}/>"Turn right"
+      </button>
+    </div>
+  }
+}

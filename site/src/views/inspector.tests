@@ -1,0 +1,105 @@
+import test_tabs { css, open_tab, role }
+import ../steps { drag, enter, on_map, place_of, verdict, warnings }
+
+with test_tabs
+
+test "a new piece passes only once every figure is in, and stops when one is cleared" {
+  tab = open_tab("/")
+  tab.click("Add slide")
+  enter(tab, "From the left", "28")
+  enter(tab, "From the top", "36")
+  enter(tab, "Ladder to foot", "5")
+  expect warnings(tab).size == 3 and tab.value("Fall height") == ""
+  enter(tab, "Fall height", "1.2 m")
+  enter(tab, "Clear space all round", "2")
+  expect warnings(tab) == ["Run-out is missing."]
+  enter(tab, "Run-out", `3' 6"`)
+  expect tab.texts(css(".inspector .badge")) == ["Passes"]
+  expect (tab.value("Fall height"), tab.value("Run-out")) == ("4 ft", "3 ft 6 in")
+
+  enter(tab, "Clear space all round", " ")
+  expect tab.texts(css(".inspector .badge")) == ["Not yet"]
+}
+
+test "a length that can't be used changes nothing, and says why" {
+  tab = open_tab("/")
+  tab.click("Edit Swings")
+  enter(tab, "Swing arc", "twelve")
+  expect tab.texts(css("aside [role=alert]"))
+    == ["Not changed. Write a length such as 6 ft 3 in, 75 in or 1.9 m."]
+  enter(tab, "Swing arc", "500")
+  expect tab.texts(css("aside [role=alert]")) == ["Not changed. It has to be from 0 ft to 200 ft."]
+  enter(tab, "Along the beam", each("", "0"))
+  expect (tab.value("Swing arc"), tab.value("Along the beam")) == ("12 ft", "9 ft")
+  expect tab.is_disabled("Undo")
+}
+
+test "taking the tick off either piece brings the overlap's warning back" {
+  tab = open_tab("/")
+  tab.click("Edit Climbing dome")
+  tab.click("Its clear space is shareable")
+  expect warnings(tab) == [
+    "Its clear space overlaps the clear space of Wavy slide, and this one isn't marked as shareable.",
+    "Its clear space overlaps the clear space of Seesaw, and this one isn't marked as shareable.",
+  ]
+  tab.click(on_map("Seesaw"))
+  expect warnings(tab)[1]
+    == "Its clear space overlaps the clear space of Climbing dome, which isn't marked as shareable."
+}
+
+test "a tall piece asks for its own depth" {
+  tab = open_tab("/")
+  tab.click("Edit Climbing dome")
+  enter(tab, "Fall height", "11")
+  expect warnings(tab)
+    == ["The depth chart stops at 10 ft. Enter the mulch depth from the instructions."]
+  enter(tab, "Mulch depth", "15")
+  expect warnings(tab).is_empty() and tab.is_visible("It gets 15 in.")
+}
+
+test "a tree in a zone and a zone past the fence are both named and drawn" {
+  tab = open_tab("/")
+  drag(tab, (72, 342), (390, 90))
+  drag(tab, (294, 126), (294, 96))
+  expect warnings(tab)
+    == ["Its clear space goes past the edge of the yard.", "Old maple stands in its clear space."]
+  expect tab.count(css(".clash")) == 3
+}
+
+test "a half-typed figure goes to its own piece when another is pressed" {
+  tab = open_tab("/")
+  tab.click("Edit Toddler cube")
+  tab.type("Clear space all round", "3")
+  if each(false, true) { tab.tap(on_map("Seesaw")) } else { tab.click(on_map("Seesaw")) }
+  expect tab.value("Clear space all round") == "6 ft"
+  tab.click(on_map("Toddler cube"))
+  expect tab.value("Clear space all round") == "3 ft"
+}
+
+test "typing in a field doesn't move, turn or remove the piece" {
+  tab = open_tab("/")
+  tab.click("Edit Seesaw")
+  for key in ["backspace", "r", "left"] { tab.press_in("Name", key) }
+  expect tab.count(css(".movable")) == 9
+  expect tab.attribute(css(".selection"), "transform") == "translate(264 288) rotate(0)"
+}
+
+test "copies are numbered, and the keys then act on the copy" {
+  tab = open_tab("/")
+  tab.click(on_map("Seesaw"))
+  tab.press("d")
+  tab.press("d")
+  tab.press("r")
+  expect place_of(tab, "Seesaw 3").ends_with("rotate(15)")
+    and place_of(tab, "Seesaw 2").ends_with("rotate(0)")
+}
+
+test "a removed piece comes back with an undo, and a second Delete removes nothing" {
+  tab = open_tab("/")
+  tab.click(on_map("Seesaw"))
+  tab.press("delete")
+  tab.press("delete")
+  expect verdict(tab) == "2 of 4 pieces need attention" and tab.count(css(".movable")) == 8
+  tab.press("ctrl+z")
+  expect verdict(tab) == "4 of 5 pieces need attention"
+}
