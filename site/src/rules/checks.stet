@@ -136,6 +136,36 @@ pub fn Layout.warnings(self, at: Size) -> List<Warning> {
   possible_warnings(@footprints.size).filter(warning => @is_due(at, warning))
 }
 
+// Whether moving something could mend this.
+pub fn Warning.is_about_place(self) -> Bool { self is not :missing(_) | :off_the_chart }
+
+// Whether an item is in nothing's way, and nothing is in its way. A search asks this thousands of
+// times, so the cheapest questions come first.
+pub fn Layout.is_clear(self, at: Size) -> Bool {
+  require at < @footprints.size
+  claim if result {
+    every warning in @warnings(at) { not warning.is_about_place() }
+  }
+
+  piece = @footprints[at]
+  if not piece.body.is_within(@width, @length) or @is_past_the_fence(piece) { return false }
+  for index, other in @footprints {
+    if index == at { continue }
+    if piece.body.overlaps(other.body) or is_obstructed(other, piece) or any_clash(piece, other) {
+      return false
+    }
+  }
+
+  for swing in 0..@footprints.size {
+    for other in 0..@footprints.size {
+      if other != at and @is_due(swing, :crossed(at, other)) { return false }
+    }
+  }
+
+  not possible_warnings(@footprints.size)
+    .any(warning => warning.is_about_place() and @is_due(at, warning))
+}
+
 // The harm that matters most: a child who falls from a piece that has passed, and lands within its
 // clearance, hits nothing else in the plan. (x, y) is on the piece, and they land (dx, dy) away.
 pub proof fn a_fall_hits_nothing(layout: Layout, at: Size, x: Int, y: Int, dx: Int, dy: Int) {

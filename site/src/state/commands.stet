@@ -9,6 +9,7 @@ pub type Action =
   | redo
   | deselect
   | duplicate
+  | find_spot
   | remove
   | turn(steps: Int)
   | nudge(dx: Int, dy: Int)
@@ -20,6 +21,7 @@ pub const all: List<Command<Action>> = [
   Command { id: :nudge(0, 6), label: "Move down 6 in", keys: "down" },
   Command { id: :turn(3), label: "Turn clockwise", keys: "r" },
   Command { id: :turn(-3), label: "Turn counterclockwise", keys: "shift+r" },
+  Command { id: :find_spot, label: "Find a clear spot", keys: "f" },
   Command { id: :duplicate, label: "Duplicate", keys: "d" },
   Command { id: :remove, label: "Remove", keys: "delete" },
   Command { id: :remove, label: "Remove", keys: "backspace" },
@@ -51,9 +53,8 @@ pub fn run(chosen: Action) {
     :undo => if not was_dragging { yard.go_back() }
     :redo => if not was_dragging { yard.go_forward() }
     :deselect => if not was_dragging { yard.select(none) }
-    :duplicate => if yard.selected_item() is some(one) {
-      yard.add(yard.current.placed(one, one.x + 24, one.y + 24))
-    }
+    :duplicate => if yard.selected_item() is some(one) { yard.add(one) }
+    :find_spot => yard.move_selected_clear()
     :remove => yard.remove_selected()
     :turn(steps) => yard.change_selected(it => it.turn = shape.turned(it.turn, steps))
     :nudge(dx, dy) => yard.change_selected(it => it = yard.current.placed(it, it.x + dx, it.y + dy))

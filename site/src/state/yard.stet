@@ -5,6 +5,7 @@ import widgets/toasts
 import ../rules/example
 import ../rules/item { Item }
 import ../rules/plan { Plan }
+import ../rules/search
 import ../rules/survey { Survey }
 
 live store = storage.slot("plan", example.yard(), on.outside_change: forget_history())
@@ -41,6 +42,12 @@ pub fn select(at: Size?) {
 // Gives the keyboard to an item on the drawing.
 pub fn focus(at: Size) { Window.focus("item-{at}") }
 
+// Selects an item, and gives the keyboard to its fields.
+pub fn inspect(at: Size) {
+  select(at)
+  Window.focus("inspector")
+}
+
 // Makes one change that can be undone.
 pub fn change(make_change: fn(edit Plan)) {
   @preview = none
@@ -71,9 +78,19 @@ pub fn add(one: Item) {
     )
   }
 
-  change(it => it.add(Item { ..one, name: it.unused_name(one.title()) }))
+  change(it => it.add(Item { ..search.first_spot(it, one), name: it.unused_name(one.title()) }))
   select(@current.items.size - 1)
   focus(@current.items.size - 1)
+}
+
+pub fn move_selected_clear() {
+  at = @selected else return
+  if search.clear_spot(@current, at) is some(moved) {
+    change(it => it.replace(at, moved))
+    focus(at)
+  } else {
+    toasts.show("No clear spot was found. Try moving something else first.", kind: :warning)
+  }
 }
 
 pub fn remove_selected() {

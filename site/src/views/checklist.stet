@@ -29,7 +29,7 @@ pub view Checklist() {
 
 view Row(item: Item, at: Size) {
   <li>
-    <button class="plain item-row" aria-label="Edit {item.title()}" on.click={open(at)}>
+    <button class="plain item-row" aria-label="Edit {item.title()}" on.click={yard.inspect(at)}>
       <Summary item={item} passes={yard.survey.passes(at)}/>
     </button>
     <Warnings survey={yard.survey} at={at}/>
@@ -59,9 +59,4 @@ pub view Warnings(survey: Survey, at: Size) {
       </li>
     }
   </ul>
-}
-
-fn open(at: Size) {
-  yard.select(at)
-  Window.focus("inspector")
 }

@@ -31,7 +31,14 @@ pub view Inspector(one: Item, at: Size) {
     <Position one={one}/>
   </div>
   if not yard.survey.passes(at) {
-    <div class="to-mend"><checklist.Warnings survey={yard.survey} at={at}/></div>
+    <div class="to-mend">
+      <checklist.Warnings survey={yard.survey} at={at}/>
+      if yard.survey.warnings[at].any(warning => warning.is_about_place()) {
+        <button class="primary" on.click={commands.run(:find_spot)}>
+          <Icon name={icons.wand_sparkles}/>"Find a clear spot"
+        </button>
+      }
+    </div>
   }
 }
 

@@ -89,9 +89,9 @@ test "copies are numbered, and the keys then act on the copy" {
   tab.click(on_map("Seesaw"))
   tab.press("d")
   tab.press("d")
-  tab.press("r")
-  expect place_of(tab, "Seesaw 3").ends_with("rotate(15)")
-    and place_of(tab, "Seesaw 2").ends_with("rotate(0)")
+  tab.press("delete")
+  expect tab.is_visible("Removed Seesaw 3. Undo brings it back.")
+  expect tab.is_visible("Edit Seesaw") and tab.is_visible("Edit Seesaw 2")
 }
 
 test "a removed piece comes back with an undo, and a second Delete removes nothing" {
@@ -102,4 +102,24 @@ test "a removed piece comes back with an undo, and a second Delete removes nothi
   expect verdict(tab) == "2 of 4 pieces need attention" and tab.count(css(".movable")) == 8
   tab.press("ctrl+z")
   expect verdict(tab) == "4 of 5 pieces need attention"
+}
+
+test "the example can be mended from end to end" {
+  tab = open_tab("/")
+  tab.click("Edit Seesaw")
+  tab.click("Find a clear spot")
+  drag(tab, (666, 390), (666, 468))
+  tab.click(on_map("Toddler cube"))
+  enter(tab, "Clear space all round", "3")
+  expect verdict(tab) == "All 5 pieces pass"
+  expect tab.count(css(".clash, .run")) == 0 and tab.count(css(".mark.passes")) == 5
+}
+
+test "a piece that fits nowhere stays put, and the page says so" {
+  tab = open_tab("/")
+  tab.click("Edit Seesaw")
+  enter(tab, "Clear space all round", "30")
+  tab.click("Find a clear spot")
+  expect tab.is_visible("No clear spot was found. Try moving something else first.")
+  expect place_of(tab, "Seesaw") == "translate(264 288) rotate(0)"
 }

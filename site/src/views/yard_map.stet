@@ -49,7 +49,7 @@ view Picture() {
     on.pointercancel={dragging.cancel()}
   >
     <drawing.Textures/>
-    <g on.click={yard.select(none)}><drawing.Ground survey={yard.survey}/></g>
+    <g role="presentation" on.click={yard.select(none)}><drawing.Ground survey={yard.survey}/></g>
     for at, one in yard.current.items key at { <Movable item={one} at={at}/> }
     <trouble.Trouble survey={yard.survey}/>
     <drawing.Names survey={yard.survey}/>
@@ -68,6 +68,7 @@ view Movable(item: Item, at: Size) {
     aria-pressed={yard.selected == at}
     on.focus={yard.select(at)}
     on.click={yard.select(at)}
+    on.keydown.enter={yard.inspect(at)}
     on.pointerdown={grab(event, at, :body)}
     on.pointermove={}
   >
