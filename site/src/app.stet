@@ -6,8 +6,8 @@ import widgets/tooltips
 import ./rules/wording
 import ./state/commands
 import ./state/yard
-import ./views/checklist { Checklist }
-import ./views/inspector { Inspector }
+import ./views/materials { Totals }
+import ./views/side_panel { SidePanel }
 import ./views/toolbar { Toolbar }
 import ./views/toy_box { ToyBox }
 import ./views/yard_map { Legend, YardMap }
@@ -24,8 +24,9 @@ view Page() {
         <ToyBox/>
         <YardMap/>
         <Legend/>
+        <Totals survey={yard.survey}/>
       </div>
-      <aside><Pieces/></aside>
+      <SidePanel/>
     </main>
     <toasts.ToastList/>
     <tooltips.Tooltips/>
@@ -43,12 +44,4 @@ view Verdict() {
   >
     {wording.verdict(yard.survey)}
   </p>
-}
-
-view Pieces() {
-  if yard.selected is some(at) {
-    <Inspector key={at} one={yard.current.items[at]} at={at}/>
-  } else {
-    <div class="panel"><Checklist/></div>
-  }
 }

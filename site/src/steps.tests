@@ -1,5 +1,8 @@
 // Steps and questions that the page tests share.
+import json
 import test_tabs { BrowserTab, css }
+import ./rules/item { Item }
+import ./rules/plan { Plan }
 
 pub fn point(tab: BrowserTab, x: Int, y: Int) { tab.point_at(css("svg.map"), F64(x), F64(y)) }
 
@@ -25,3 +28,14 @@ pub fn enter(tab: BrowserTab, field: Str, text: Str) {
   tab.type(field, text)
   tab.press("enter")
 }
+
+// Opens the page with a plan of these items already saved, in a yard that's 50 by 40 feet.
+pub fn open_with(items: [Item]) -> BrowserTab {
+  var saved = Plan("Test yard", 600, 480)
+  for one in items { saved.add(one) }
+  tab = test_tabs.open_tab("/")
+  tab.store(:local, "plan", json.encode(saved))
+  tab
+}
+
+pub fn totals(tab: BrowserTab) -> List<Text> { tab.texts(css(".workspace .totals dd")) }

@@ -11,10 +11,10 @@
 
 .panel { flex: 1; min-height: 0; overflow-y: auto; padding: .6rem 1rem 1.5rem }
 .panel h2 { margin: 1rem 0 0; font-size: .78rem; letter-spacing: .05em; text-transform: uppercase; color: var(--muted-foreground) }
-.inspector { display: grid; align-content: start; outline: none; gap: .6rem }
+.form { display: grid; align-content: start; outline: none; gap: .6rem }
 .to-mend { display: grid; gap: .6rem; padding: .7rem 1rem; border-top: 1px solid var(--border); background: light-dark(#fdf0ed, #3a1c19) }
 .to-mend .warnings { max-height: 24dvh; margin: 0; overflow-y: auto }
-.inspector h2 { margin-top: .5rem }
+.form h2 { margin-top: .5rem }
 .actions { display: flex; align-items: center; justify-content: space-between; gap: .25rem }
 .pair { display: grid; grid-template-columns: repeat(auto-fit, minmax(8.5rem, 1fr)); gap: .6rem .75rem; align-items: start }
 .field { display: grid; gap: .2rem }
@@ -26,3 +26,20 @@ input.lacking { border-color: light-dark(#c01818, #ff9a8f); background: light-da
 .shelf > small { grid-column: 1 / -1; margin: 0 .5rem .15rem; border-bottom: 1px solid var(--border) }
 .shelf button { display: grid; justify-items: center; gap: .1rem; padding: .25rem .15rem; border-radius: var(--radius); font-size: .75rem; white-space: nowrap }
 .shelf button:hover { background: light-dark(#fff, #ffffff14) }
+
+aside [role=tablist] { flex: none; padding-inline: 1rem }
+aside [role=tabpanel] { display: flex; flex-direction: column; flex: 1; min-height: 0; margin: 0; padding: 0 }
+.form .alert { margin: 0 }
+.form .segmented { display: flex; width: 100% }
+.form .segmented button { flex: 1; padding-inline: .3rem }
+
+.receipt { list-style: none; margin: 0; padding: 0 }
+.receipt li { display: grid; grid-template-columns: 1fr auto; gap: .1rem 1rem; margin: 0; padding: .55rem 0; border-bottom: 1px solid var(--border) }
+.receipt small { grid-column: 1 / -1; color: var(--muted-foreground) }
+.layer { display: flex; align-items: center; gap: .4rem }
+.mulch-swatch { width: .85rem; height: .85rem; border-radius: 3px; background: var(--mulch); print-color-adjust: exact }
+
+.totals { display: grid; flex: none; grid-template-columns: repeat(auto-fit, minmax(8.5rem, 1fr)); gap: .5rem; margin: 0 }
+.totals div { padding: .35rem .8rem; border: 1px solid var(--border); border-radius: var(--radius); background: var(--card) }
+.totals dt { margin: 0; font-size: .78rem; font-weight: 400; color: var(--muted-foreground) }
+.totals dd { margin: 0; font-size: 1.15rem; font-weight: 650; line-height: 1.25; font-variant-numeric: tabular-nums }

@@ -58,7 +58,7 @@ pub fn verdict(survey: Survey) -> Text {
     return if pieces == 1 { "The piece passes" } else { "All {pieces} pieces pass" }
   }
 
-  "{failing} of {pieces.with_noun("piece", "pieces")} {if failing == 1 { "needs" } else { "need" }} attention"
+  "{failing} of {count(pieces, "piece")} {if failing == 1 { "needs" } else { "need" }} attention"
 }
 
 pub fn size(one: Item) -> Text {
@@ -70,9 +70,21 @@ pub fn square_feet(square_inches: Int) -> Text {
   "{((square_inches + 72) / 144).with_commas()} sq ft"
 }
 
+pub fn count(number: Int, noun: Str) -> Text {
+  "{number.with_commas()} {noun}{if number == 1 { "" } else { "s" }}"
+}
+
+// Loose mulch is sold by the cubic yard. Both figures are rounded up, as they may be ordered.
+pub fn volume(cubic_inches: Int) -> Text {
+  feet = cubic_inches.ceil_div(shopping.cubic_inches_per_foot)
+  tenths = (cubic_inches * 10).ceil_div(27 * shopping.cubic_inches_per_foot)
+  "{feet.with_commas()} cu ft ({tenths / 10}.{tenths % 10} cu yd)"
+}
+
 pub fn money(amount: Dollars) -> Text {
   "${(amount.units / 100).with_commas()}.{(amount.units % 100).zero_pad(2)}"
 }
 
 expect money(1083.05) == "$1,083.05"
 expect square_feet(144 * 1200 + 72) == "1,201 sq ft"
+expect volume(27 * 1728 + 1) == "28 cu ft (1.1 cu yd)"

@@ -1,8 +1,11 @@
 // Fields for lengths, which take feet, inches or meters.
+import ../rules/item
 import ../rules/length { Rounding, Unit }
 
 // What a field accepts. `bare` is the unit of a number that's typed without one.
 pub data Limits { least: Int, most: Int, bare: Unit = :feet, rounding: Rounding = :up }
+
+pub const any_depth = Limits { least: 1, most: item.max_depth, bare: :inches }
 
 fn Limits.show(self, inches: Int) -> Text {
   if @bare == :inches { "{inches} in" } else { length.show(inches) }

@@ -10,12 +10,11 @@ import ./fields { LengthField, Limits }
 
 const any_size = Limits { least: 1, most: item.max_inches }
 const any_figure = Limits { least: 0, most: item.max_inches }
-pub const any_depth = Limits { least: 1, most: item.max_depth, bare: :inches }
 
 // The warnings are below the fields, which would otherwise jump about as they're filled in.
-pub view Inspector(one: Item, at: Size) {
-  <div class="panel inspector" id="inspector" tabindex="-1">
-    <Actions/>
+pub view Inspector(one: Item, at: Size, on.back) {
+  <div class="panel form inspector" id="inspector" tabindex="-1">
+    <Actions on.back={on.back()}/>
     <div class="item-row"><checklist.Summary item={one} passes={yard.survey.passes(at)}/></div>
     <label>
       "Name"
@@ -42,9 +41,9 @@ pub view Inspector(one: Item, at: Size) {
   }
 }
 
-view Actions() {
+view Actions(on.back) {
   <div class="actions">
-    <button class="ghost small" on.click={commands.run(:deselect)}>
+    <button class="ghost small" on.click={on.back()}>
       <Icon name={icons.arrow_left}/>"All pieces"
     </button>
     <button class="ghost small" on.click={commands.run(:duplicate)}>
@@ -111,7 +110,7 @@ view Instructions(one: Item) {
       placeholder="Optional"
       hint="It gets {yard.current.chart.depth_under(one)} in."
       inches={one.figures.depth}
-      limits={any_depth}
+      limits={fields.any_depth}
       may_be_blank={true}
       on.enter={yard.change_selected(it => it.figures.depth = Depth(value))}
       on.clear={yard.change_selected(it => it.figures.depth = none)}

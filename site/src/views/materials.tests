@@ -1,0 +1,93 @@
+import test_tabs { BrowserTab, css, open_tab }
+import ../rules/samples { piece }
+import ../steps { enter, open_with, place_of, totals, verdict }
+
+with test_tabs
+
+// Two beds of 18 by 16 feet, at 6 and 12 inches, which share a strip that's 3 feet wide.
+fn open_two_beds() -> BrowserTab {
+  tab = open_with([
+    piece(:climber, 200, 240, height: 36, is_shareable: true),
+    piece(:climber, 380, 240, height: 96, is_shareable: true),
+  ])
+  tab.click("Materials")
+  tab.click("Square corners")
+  tab
+}
+
+test "the shopping list matches one worked out by hand" {
+  tab = open_two_beds()
+  expect totals(tab) == ["528 sq ft", "255 bags", "25 boards", "$232.71"]
+  expect tab.texts(css(".receipt strong"))
+    == ["255 bags of mulch", "$1,083.75", "25 boards of 8 ft", "$312.50", "Total", "$1,396.25"]
+  expect tab.texts(css(".receipt small")) == [
+    "240 sq ft at 6 in deep",
+    "288 sq ft at 12 in deep",
+    "510 cu ft (18.9 cu yd), with 25% for settling",
+    "98 ft of edge, 2 boards high, using the offcuts",
+    "$232.71 each for 6 families",
+  ]
+  expect not tab.is_visible(css(".alert")) and tab.is_visible("Each family")
+}
+
+test "the drawing has the same outline, with the deeper bed on top" {
+  tab = open_two_beds()
+  expect tab.count(css(".board")) == 4
+  expect tab.count(css(".board[d='M92,144L488,144']")) == 1
+  expect tab.count(css(".bed[data-depth='6'] ~ .bed[data-depth='12']")) == 1
+  expect tab.attribute(css(".bed[data-depth='12']"), "points") == "488,144 488,336 272,336 272,144"
+}
+
+test "every supply changes the totals" {
+  tab = open_two_beds()
+  enter(tab, "Bag, in cubic feet", "1.5")
+  enter(tab, "Price of a bag, $", "3")
+  enter(tab, "Extra for settling, %", "10")
+  enter(tab, "Board length", "12")
+  enter(tab, "Board height", "5.5")
+  enter(tab, "Price of a board, $", "20")
+  enter(tab, "Families chipping in", "7")
+
+  // 448.8 cubic feet are 299.2 bags, and three rows of 98 feet are 24.5 boards.
+  expect totals(tab) == ["528 sq ft", "300 bags", "25 boards", "$200.00"]
+}
+
+test "a bag of no size, or no families, is refused" {
+  tab = open_two_beds()
+  enter(tab, "Bag, in cubic feet", each("0", "", "big"))
+  enter(tab, "Families chipping in", "0")
+  expect totals(tab) == ["528 sq ft", "255 bags", "25 boards", "$232.71"]
+}
+
+test "the depth chart can be changed, but a higher fall never gets less" {
+  tab = open_two_beds()
+  tab.click("Yard")
+  enter(tab, "Falls up to 4 ft", "18")
+  expect tab.is_visible("It gets 18 in, as a lower fall does.")
+
+  // 528 square feet at 18 inches and a quarter more are 990 cubic feet.
+  expect totals(tab)[1..3] == ["495 bags", "37 boards"]
+}
+
+test "a smaller yard cuts off the beds, and brings in what would be lost" {
+  tab = open_two_beds()
+  tab.click("Yard")
+  enter(tab, "Yard, left to right", "30")
+  expect tab.count(css(".movable .art[transform='translate(360 240) rotate(0)']")) == 1
+
+  // The beds now run from 92 inches to the fence, at 360.
+  expect totals(tab)[0] == "357 sq ft" and verdict(tab) == "1 of 2 pieces needs attention"
+}
+
+test "totals are marked as unfinished while a figure is missing" {
+  tab = open_tab("/")
+  tab.click("Materials")
+  expect tab.is_visible("Some figures are missing, so these totals may change.")
+  expect tab.is_visible("Each family, so far")
+}
+
+test "an empty yard has nothing to buy, and doesn't claim to pass" {
+  tab = open_with([])
+  expect totals(tab) == ["0 sq ft", "0 bags", "0 boards", "$0.00"]
+    and verdict(tab) == "No equipment yet"
+}
