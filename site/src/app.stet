@@ -1,6 +1,7 @@
 // A planner for a play yard. The rules are in rules/, what the page remembers is in state/, and
 // what it shows is in views/.
 import icons { Icon }
+import widgets/dialog
 import widgets/toasts
 import widgets/tooltips
 import ./rules/wording
@@ -21,6 +22,11 @@ view Page() {
     </header>
     <main>
       <div class="workspace">
+        if yard.is_unreadable {
+          <p class="alert warning" role="alert">
+            "The plan that was saved in this browser couldn't be read, so this is the example."
+          </p>
+        }
         <ToyBox/>
         <YardMap/>
         <Legend/>
@@ -28,6 +34,7 @@ view Page() {
       </div>
       <SidePanel/>
     </main>
+    <dialog.ConfirmDialog/>
     <toasts.ToastList/>
     <tooltips.Tooltips/>
   </div>

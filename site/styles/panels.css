@@ -43,3 +43,6 @@ aside [role=tabpanel] { display: flex; flex-direction: column; flex: 1; min-heig
 .totals div { padding: .35rem .8rem; border: 1px solid var(--border); border-radius: var(--radius); background: var(--card) }
 .totals dt { margin: 0; font-size: .78rem; font-weight: 400; color: var(--muted-foreground) }
 .totals dd { margin: 0; font-size: 1.15rem; font-weight: 650; line-height: 1.25; font-variant-numeric: tabular-nums }
+
+.welcome { display: grid; justify-items: start; gap: .5rem; margin: .3rem 0; padding: .7rem .8rem; border-radius: var(--radius); font-size: .9rem; background: light-dark(#e9f4df, #1f3220) }
+.welcome p { margin: 0 }

@@ -20,6 +20,8 @@ var preview: Item? = none
 
 pub live current = with_preview(@store.value, @selected, @preview)
 pub live survey = Survey(@current)
+pub live is_unreadable = @store.is_unreadable
+pub live is_example = @store.value == example.yard()
 pub live can_undo = @history.can_undo()
 pub live can_redo = @history.can_redo()
 

@@ -1,15 +1,16 @@
 // The tabs beside the drawing.
 import widgets/tabs
+import ../state/sharing
 import ../state/yard
 import ./checklist { Checklist }
 import ./inspector { Inspector }
 import ./materials { Materials }
 import ./settings { Settings }
 
-pub table Tab | label: Str {
-  pieces      | "Pieces"
-  materials   | "Materials"
-  yard        | "Yard"
+table Tab   | label: Str {
+  pieces    | "Pieces"
+  materials | "Materials"
+  yard      | "Yard"
 }
 
 var chosen = Tab.pieces
@@ -17,7 +18,7 @@ var chosen = Tab.pieces
 // A selected item is shown over whichever tab was open.
 live shown = if yard.selected is none { @chosen } else { Tab.pieces }
 
-pub fn open(tab: Tab) {
+fn open(tab: Tab) {
   @chosen = tab
   yard.select(none)
 }
@@ -38,11 +39,32 @@ pub view SidePanel() {
         :pieces => if yard.selected is some(at) {
           <Inspector key={at} one={yard.current.items[at]} at={at} on.back={open(:pieces)}/>
         } else {
-          <div class="panel"><Checklist/></div>
+          <div class="panel">
+            if yard.is_example { <Welcome/> }
+            <Checklist/>
+          </div>
         }
         :materials => <Materials/>
         :yard => <Settings/>
       }
     </tabs.Panel>
   </aside>
+}
+
+view Welcome() {
+  <div class="welcome">
+    <p>
+      <strong>"This is an example yard. "</strong>
+      "Drag things around until every piece passes, or pick one to enter its figures."
+    </p>
+    <button
+      class="small"
+      on.click={
+        sharing.start_empty()
+        open(:yard)
+      }
+    >
+      "Start your own yard"
+    </button>
+  </div>
 }

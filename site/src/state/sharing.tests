@@ -1,0 +1,97 @@
+import test_tabs { BrowserTab, css, open_tab }
+import ../steps { drag, enter, place_of, totals, verdict }
+
+with test_tabs
+
+const moved = "translate(324 288) rotate(0)"
+
+fn open_changed() -> BrowserTab {
+  tab = open_tab("/")
+  drag(tab, (264, 288), (324, 288))
+  tab
+}
+
+fn choose(tab: BrowserTab, entry: Str) {
+  tab.click("More")
+  tab.click(entry)
+}
+
+fn link_from(tab: BrowserTab) -> Text {
+  tab.click("Copy link")
+  "/#{(tab.copied() else "").cut('#').1 else ""}"
+}
+
+test "a link opens the same plan in another browser, and only once" {
+  mine = open_changed()
+  theirs = open_tab(link_from(mine), browser: "neighbor")
+  expect place_of(theirs, "Seesaw") == moved and totals(theirs) == totals(mine)
+  drag(theirs, (324, 288), (324, 318))
+  theirs.reload()
+  expect place_of(theirs, "Seesaw") == "translate(324 318) rotate(0)"
+  expect not theirs.is_visible("Open the shared plan?")
+}
+
+test "a link asks before it replaces someone's work" {
+  link = link_from(open_changed())
+  theirs = open_tab("/", browser: "neighbor")
+  drag(theirs, (264, 288), (264, 318))
+  theirs.visit(link)
+  expect theirs.is_visible("Open the shared plan?")
+  theirs.click("Keep mine")
+  expect place_of(theirs, "Seesaw") == "translate(264 318) rotate(0)"
+  theirs.visit(link)
+  theirs.click("Replace it")
+  expect place_of(theirs, "Seesaw") == moved
+}
+
+test "a link that was cut short changes nothing" {
+  tab = open_changed()
+  tab.visit(link_from(tab)[..200])
+  expect tab.is_visible("That link is damaged or cut short.") and place_of(tab, "Seesaw") == moved
+}
+
+test "a saved file opens again, and any other file is refused" {
+  tab = open_changed()
+  choose(tab, "Save to a file")
+  tab.add_file("plan.json", "application/json", tab.downloads()[0].body)
+  tab.add_file("notes.json", "application/json", `{"name": "Notes"}`.bytes)
+  tab.click("Undo")
+
+  choose(tab, "Open a file…")
+  tab.drop_files(css(".drop-zone"), ["notes.json"])
+  expect tab.is_visible("That file isn't a plan from this page.")
+  choose(tab, "Open a file…")
+  tab.drop_files(css(".drop-zone"), ["plan.json"])
+  expect place_of(tab, "Seesaw") == moved
+}
+
+test "starting your own yard goes straight to its size" {
+  tab = open_tab("/")
+  tab.click("Start your own yard")
+  enter(tab, "Yard, left to right", "12 m")
+  expect verdict(tab) == "No equipment yet" and tab.value("Yard, left to right") == "39 ft 4 in"
+}
+
+test "emptying a yard asks first, and can be undone" {
+  tab = open_changed()
+  choose(tab, "Start with an empty yard")
+  tab.click("Replace it")
+  expect tab.count(css(".movable")) == 0
+  tab.click("Undo")
+  expect place_of(tab, "Seesaw") == moved
+}
+
+test "a saved plan that can't be read is reported" {
+  tab = open_tab("/")
+  tab.store(:local, "plan", "scribble")
+  expect tab.is_visible(
+    "The plan that was saved in this browser couldn't be read, so this is the example."
+  )
+}
+
+test "work goes on when the browser can't save, and the page says so" {
+  tab = open_tab("/")
+  tab.set_storage_full(true)
+  drag(tab, (264, 288), (324, 288))
+  expect place_of(tab, "Seesaw") == moved and tab.screen().contains("sav")
+}
