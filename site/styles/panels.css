@@ -46,3 +46,4 @@ aside [role=tabpanel] { display: flex; flex-direction: column; flex: 1; min-heig
 
 .welcome { display: grid; justify-items: start; gap: .5rem; margin: .3rem 0; padding: .7rem .8rem; border-radius: var(--radius); font-size: .9rem; background: light-dark(#e9f4df, #1f3220) }
 .welcome p { margin: 0 }
+.caveat { display: block; margin-top: .5rem }

@@ -7,6 +7,8 @@ import ./shopping { Dollars }
 import ./survey { Survey }
 import ./zones { Footprint, Purpose }
 
+pub const caveat = "A pass means that the figures you entered fit. It isn't a safety inspection."
+
 pub table figure_name(figure: Figure, kind: Kind) -> Str {
   :height | _      => "Fall height"
   :around | _      => "Clear space all round"

@@ -17,6 +17,7 @@ pub view Checklist() {
       if one.is_equipment() { <Row item={one} at={at}/> }
     }
   </ul>
+  if yard.survey.piece_count() > 0 { <small class="caveat muted">{wording.caveat}</small> }
   if yard.current.items.any(one => not one.is_equipment()) {
     <h2>"Already in the yard"</h2>
     <ul class="checklist">

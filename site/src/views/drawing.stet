@@ -2,6 +2,7 @@
 // and measured.
 import ../rules/checks
 import ../rules/item { Item }
+import ../rules/length
 import ../rules/polygon { Spot }
 import ../rules/shape { Wall }
 import ../rules/survey { Survey }
@@ -99,6 +100,20 @@ pub view Names(survey: Survey) {
       y={if below < F64(survey.layout.length) { below } else { above }}
     >
       {one.item.title()}
+    </text>
+  }
+}
+
+// Each side of the edging is labeled just inside the bed, if it's long enough to hold the words.
+pub view EdgeLengths(survey: Survey) {
+  letter = Sheet(survey.layout).letter
+
+  for at, side in survey.outline key at {
+    if side.length() < letter * 4.0 { continue }
+    middle = (side.start() + side.end()) / 2.0 - polygon.heading(side.wall.direction) * letter * 0.8
+    upright = side.wall.direction * shape.degrees_per_turn % 180 - 90
+    <text class="edge-length" transform="translate({pair(middle)}) rotate({upright})">
+      {length.show(side.length().round().to_int_clamped(0, 100_000))}
     </text>
   }
 }

@@ -6,7 +6,7 @@ import ../rules/wording
 import ../state/commands
 import ../state/yard
 import ./checklist
-import ./fields { LengthField, Limits }
+import ./length_field { LengthField, Limits }
 
 const any_size = Limits { least: 1, most: item.max_inches }
 const any_figure = Limits { least: 0, most: item.max_inches }
@@ -110,7 +110,7 @@ view Instructions(one: Item) {
       placeholder="Optional"
       hint="It gets {yard.current.chart.depth_under(one)} in."
       inches={one.figures.depth}
-      limits={fields.any_depth}
+      limits={length_field.any_depth}
       may_be_blank={true}
       on.enter={yard.change_selected(it => it.figures.depth = Depth(value))}
       on.clear={yard.change_selected(it => it.figures.depth = none)}

@@ -6,7 +6,7 @@ import ../rules/shopping { Supplies }
 import ../rules/survey { Survey }
 import ../rules/wording
 import ../state/yard
-import ./fields { LengthField, Limits }
+import ./length_field { LengthField, Limits }
 
 // The figures that stay in sight under the drawing.
 pub view Totals(survey: Survey) {

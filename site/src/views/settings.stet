@@ -4,7 +4,7 @@ import ../rules/item { Depth }
 import ../rules/length
 import ../rules/plan { YardSide }
 import ../state/yard
-import ./fields { LengthField, Limits }
+import ./length_field { LengthField, Limits }
 
 const any_side = Limits { least: plan.min_side, most: item.max_inches, rounding: :down }
 
@@ -43,7 +43,7 @@ pub view Settings() {
           label="Falls up to {length.show(band.top)}"
           hint={hint_for(yard.current.chart, band)}
           inches={yard.current.chart.depth(band)}
-          limits={fields.any_depth}
+          limits={length_field.any_depth}
           on.enter={yard.change(it => it.chart.set(band, Depth(value)))}
         />
       }

@@ -7,10 +7,12 @@ import widgets/shortcuts
 import ../state/commands
 import ../state/sharing
 import ../state/yard
+import ./build_sheet { BuildSheet }
+
+type Popup = build_sheet | open_file | help
 
 pub view Toolbar() {
-  var is_opening = false
-  var is_helping = false
+  var popup: Popup? = none
 
   <div class="toolbar">
     <button
@@ -34,17 +36,28 @@ pub view Toolbar() {
     <button class="ghost" aria-label="Copy link" on.click={sharing.copy_link()}>
       <Icon name={icons.link}/><span class="wide-only">"Copy link"</span>
     </button>
+    <button aria-label="Build sheet" on.click={@popup = :build_sheet}>
+      <Icon name={icons.clipboard_list}/><span class="wide-only">"Build sheet"</span>
+    </button>
     <menus.Menu class="ghost icon" aria-label="More">
       view label() { <Icon name={icons.ellipsis}/> }
       <menus.MenuItem on.click={sharing.start_empty()}>"Start with an empty yard"</menus.MenuItem>
       <menus.MenuItem on.click={sharing.start_example()}>"Go back to the example"</menus.MenuItem>
       <menus.MenuItem on.click={sharing.save_file()}>"Save to a file"</menus.MenuItem>
-      <menus.MenuItem on.click={@is_opening = true}>"Open a file…"</menus.MenuItem>
-      <menus.MenuItem on.click={@is_helping = true}>"Keyboard shortcuts"</menus.MenuItem>
+      <menus.MenuItem on.click={@popup = :open_file}>"Open a file…"</menus.MenuItem>
+      <menus.MenuItem on.click={@popup = :help}>"Keyboard shortcuts"</menus.MenuItem>
     </menus.Menu>
   </div>
-  if @is_opening { <OpenFile on.close={@is_opening = false}/> }
-  if @is_helping { <Help on.close={@is_helping = false}/> }
+  match @popup {
+    some(:build_sheet) => <BuildSheet
+      yard={yard.current}
+      survey={yard.survey}
+      on.close={@popup = none}
+    />
+    some(:open_file) => <OpenFile on.close={@popup = none}/>
+    some(:help) => <Help on.close={@popup = none}/>
+    none => {}
+  }
 }
 
 view OpenFile(on.close) {

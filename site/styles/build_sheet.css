@@ -1,0 +1,13 @@
+dialog.build-sheet { width: min(54rem, 100vw - 1rem); max-width: none }
+.build-sheet > header { display: flex; flex-wrap: wrap; align-items: start; gap: .5rem }
+.build-sheet hgroup { flex: 1; overflow-wrap: anywhere }
+.build-sheet .drawing { width: 100%; max-height: 42rem }
+.build-sheet h3 { font-size: 1rem; break-after: avoid }
+.outstanding { display: grid; grid-template-columns: minmax(6rem, 1fr) 4fr; gap: .75rem; align-items: start; line-height: 1.35; margin-block: .3rem }
+.outstanding .warnings { margin: 0 }
+.edge-length { fill: #33200c; font-size: .75em; font-weight: 600; text-anchor: middle; dominant-baseline: central }
+
+@media print {
+  .build-sheet > header button { display: none }
+  .build-sheet .receipt { break-inside: avoid }
+}
