@@ -21,13 +21,13 @@ view Page() {
       <Toolbar/>
     </header>
     <main>
+      <ToyBox/>
       <div class="workspace">
         if yard.is_unreadable {
           <p class="alert warning" role="alert">
             "The plan that was saved in this browser couldn't be read, so this is the example."
           </p>
         }
-        <ToyBox/>
         <YardMap/>
         <Legend/>
         <Totals survey={yard.survey}/>

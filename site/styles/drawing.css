@@ -47,16 +47,17 @@
 .art .leaves { fill: #2f7440 }
 .art .clump { fill: #62ad5d; fill-opacity: .6; stroke: none }
 .art .timber { fill: #b98a55 }
-.art .joint { stroke: #5b3a1c; stroke-width: 3 }
+.art .rail { fill: #8a5a2b; stroke: #5b3a1c; stroke-width: 1.5 }
+.art .joint { stroke: #5b3a1c; stroke-width: 6; stroke-linecap: round }
 .art .roof { fill: #6b7785 }
 .art .sand { fill: #f5e3ae }
 .art .gate { fill: #fffdf7; stroke: #5b3a1c; stroke-width: 1.2 }
 
 /* What's wrong, and where. */
 .clash, .run, .run-edge, .mark { pointer-events: none }
-.clash { fill: #e5202099; stroke: #b91111; stroke-width: .18em }
-.run-edge { stroke: #fffc; stroke-width: .55em; stroke-linecap: round }
-.run { stroke: #d11a1a; stroke-width: .3em; stroke-dasharray: .5em .55em; stroke-linecap: round }
+.clash { fill: #e5202070; stroke: #b91111; stroke-width: .18em }
+.run-edge { stroke: #fffa; stroke-width: .42em; stroke-linecap: round }
+.run { stroke: #d11a1a; stroke-width: .24em; stroke-dasharray: .5em .55em; stroke-linecap: round }
 .mark circle { fill: #d11a1a; stroke: #fff; stroke-width: 1.6 }
 .mark.passes circle { fill: #1d7a41 }
 .mark path { fill: none; stroke: #fff; stroke-width: 2.2; stroke-linecap: round }
@@ -77,3 +78,11 @@
 .movable:hover .target { fill: #fff3 }
 .selection { fill: none; stroke: #1450d2; stroke-width: .2em; pointer-events: none }
 .handle { fill: #fff; outline: none; cursor: alias; pointer-events: all; touch-action: none }
+
+/* The drawing is small on a phone, so its lettering and its handle are made larger. */
+@media (max-width: 36rem) {
+  .map .name { font-size: 1.6em; dominant-baseline: middle }
+  .map .ruler { font-size: 1.25em }
+  .mark > * { scale: 1.5 }
+  .handle { r: 1.3em }
+}

@@ -7,25 +7,19 @@
 
 .warnings { display: grid; gap: .35rem; margin-top: .45rem; font-size: .87rem; line-height: 1.35 }
 .warnings li { display: flex; gap: .5rem; margin: 0; overflow-wrap: anywhere }
-.warnings svg { flex: none; margin-top: .12rem; color: light-dark(#c01818, #ff9a8f) }
+.warnings svg { flex: none; margin-top: .12rem; color: var(--trouble) }
 
 .panel { flex: 1; min-height: 0; overflow-y: auto; padding: .6rem 1rem 1.5rem }
 .panel h2 { margin: 1rem 0 0; font-size: .78rem; letter-spacing: .05em; text-transform: uppercase; color: var(--muted-foreground) }
 .form { display: grid; align-content: start; outline: none; gap: .6rem }
-.to-mend { display: grid; gap: .6rem; padding: .7rem 1rem; border-top: 1px solid var(--border); background: light-dark(#fdf0ed, #3a1c19) }
+.to-mend { display: grid; gap: .6rem; padding: .7rem 1rem; border-top: 1px solid var(--border); background: var(--trouble-background) }
 .to-mend .warnings { max-height: 24dvh; margin: 0; overflow-y: auto }
 .form h2 { margin-top: .5rem }
 .actions { display: flex; align-items: center; justify-content: space-between; gap: .25rem }
 .pair { display: grid; grid-template-columns: repeat(auto-fit, minmax(8.5rem, 1fr)); gap: .6rem .75rem; align-items: start }
 .field { display: grid; gap: .2rem }
 .field input { width: 100% }
-input.lacking { border-color: light-dark(#c01818, #ff9a8f); background: light-dark(#fdf0ed, #3a1c19) }
-
-.toy-box { display: flex; flex: none; justify-content: safe center; gap: 1.25rem; overflow-x: auto }
-.shelf { display: grid; grid-template-columns: repeat(6, minmax(4.1rem, auto)) }
-.shelf > small { grid-column: 1 / -1; margin: 0 .5rem .15rem; border-bottom: 1px solid var(--border) }
-.shelf button { display: grid; justify-items: center; gap: .1rem; padding: .25rem .15rem; border-radius: var(--radius); font-size: .75rem; white-space: nowrap }
-.shelf button:hover { background: light-dark(#fff, #ffffff14) }
+input.lacking { border-color: var(--trouble); background: var(--trouble-background) }
 
 aside [role=tablist] { flex: none; padding-inline: 1rem }
 aside [role=tabpanel] { display: flex; flex-direction: column; flex: 1; min-height: 0; margin: 0; padding: 0 }

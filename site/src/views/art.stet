@@ -114,7 +114,7 @@ view Tree(radius: F64) {
 view Fence(w: F64, l: F64) {
   bays = (w / 36.0).to_int_clamped(1, 70)
 
-  <Block w={w} l={l} class="timber"/>
+  <Block w={w} l={l} class="rail"/>
   for post in 1..bays {
     <path class="joint" d="M{w * (F64(post) / F64(bays) - 0.5)} {-l / 2.0}v{l}"/>
   }

@@ -6,10 +6,7 @@ import ./art { Thumbnail }
 pub view ToyBox() {
   <div class="toy-box">
     <Shelf label="Add equipment" kinds={Kind.all.filter(kind => kind.role == :equipment)}/>
-    <Shelf
-      label="Add what's already there"
-      kinds={Kind.all.filter(kind => kind.role != :equipment)}
-    />
+    <Shelf label="Add to the yard" kinds={Kind.all.filter(kind => kind.role != :equipment)}/>
   </div>
 }
 

@@ -54,7 +54,7 @@ view Run(from: Item, to: Item) {
   <path class="run" d={line}/>
 }
 
-// A tick or an exclamation mark, above each piece.
+// A tick or an exclamation mark, at the corner of each piece.
 pub view Marks(survey: Survey) {
   letter = drawing.Sheet(survey.layout).letter
 
@@ -64,7 +64,7 @@ pub view Marks(survey: Survey) {
     <g
       class="mark"
       class.passes={survey.passes(at)}
-      transform="translate({x} {y}) scale({letter / 10.0})"
+      transform="translate({F64(x) + letter * 0.7} {F64(y) - letter * 0.7}) scale({letter / 10.0})"
     >
       <circle r="8.5"/>
       <path d={if survey.passes(at) { "M-3.5 0l2.5 3l4.5 -6" } else { "M0 -4v4.5M0 4v0.1" }}/>
