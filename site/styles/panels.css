@@ -20,6 +20,7 @@
 .field { display: grid; gap: .2rem }
 .field input { width: 100% }
 input.lacking { border-color: var(--trouble); background: var(--trouble-background) }
+input.doubtful { border-color: light-dark(#a86400, #f5c06b); background: light-dark(#fff6df, #3a2e14) }
 
 aside [role=tablist] { flex: none; padding-inline: 1rem }
 aside [role=tabpanel] { display: flex; flex-direction: column; flex: 1; min-height: 0; margin: 0; padding: 0 }

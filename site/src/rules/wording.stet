@@ -53,6 +53,19 @@ fn explain_overlap(piece: Footprint, other: Footprint) -> Text {
   }
 }
 
+// The instructions have the last word, but a figure this small may be a slip.
+pub fn doubt(one: Item, figure: Figure) -> Str? {
+  inches = try one.figures.get(figure)
+  if figure == :around and inches < 72 { return "Less than the usual 6 ft." }
+  if figure != :reach { return none }
+  match one.kind.motion {
+    :to_and_fro if inches < 2 * (one.figures.height else 0) =>
+      "Less than the usual twice its height."
+    :any_way | :down_and_out if inches < 72 => "Less than the usual 6 ft."
+    else => none
+  }
+}
+
 pub fn verdict(survey: Survey) -> Text {
   (failing, pieces) = (survey.failing_count(), survey.piece_count())
   if pieces == 0 { return "No equipment yet" }

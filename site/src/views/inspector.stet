@@ -92,7 +92,7 @@ view Sizes(one: Item) {
 
 table hint_for(figure: Figure, kind: Kind) -> Str {
   :height | :swing or :tire_swing => "Up to the pivot."
-  :height | _                     => "The highest place to be."
+  :height | _                     => "Its highest seat or deck."
   :around | _                     => "Out from every side."
   :reach  | :swing                => "Each way from the beam."
   :reach  | :tire_swing           => "Every way from the pivot."
@@ -134,7 +134,8 @@ view FigureField(one: Item, figure: Figure) {
     label={wording.figure_name(figure, one.kind)}
     placeholder="Missing"
     class.lacking={one.lacks(figure)}
-    hint={hint_for(figure, one.kind)}
+    class.doubtful={wording.doubt(one, figure) is not none}
+    hint={wording.doubt(one, figure) else hint_for(figure, one.kind)}
     inches={one.figures.get(figure)}
     limits={any_figure}
     may_be_blank={true}

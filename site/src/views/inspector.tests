@@ -123,3 +123,22 @@ test "a piece that fits nowhere stays put, and the page says so" {
   expect tab.is_visible("No clear spot was found. Try moving something else first.")
   expect place_of(tab, "Seesaw") == "translate(264 288) rotate(0)"
 }
+
+test "a figure that looks too small is questioned" {
+  tab = open_tab("/")
+  tab.click("Edit Swings")
+  expect tab.count(css(".doubtful")) == 0
+  enter(tab, "Swing arc", "11 ft 11 in")
+  enter(tab, "Clear space all round", "6 in")
+  expect tab.is_visible("Less than the usual twice its height.")
+    and tab.is_visible("Less than the usual 6 ft.")
+}
+
+test "a field's complaint goes when its value changes" {
+  tab = open_tab("/")
+  tab.click("Edit Swings")
+  enter(tab, "From the left", "far")
+  expect tab.count(css("aside [role=alert]")) == 1
+  drag(tab, (576, 156), (570, 156))
+  expect tab.count(css("aside [role=alert]")) == 0 and tab.value("From the left") == "47 ft 6 in"
+}

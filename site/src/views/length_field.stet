@@ -25,6 +25,13 @@ pub view LengthField(
 ) {
   var problem: Text? = none
 
+  // A complaint is out of date once an undo or a drag has changed the value.
+  task forget_problem {
+    restart on inches
+
+    @problem = none
+  }
+
   fn enter(typed: Str) {
     @problem = none
     if typed.is_blank() and may_be_blank { return on.clear() }
