@@ -40,6 +40,14 @@ pub fn Layout.is_past_the_fence(self, piece: Footprint) -> Bool {
 }
 
 pub fn is_arc_crossed(swing: Footprint, from: Item, to: Item) -> Bool {
+  spec is_run = from.kind is not :tree | :fence | :shed and to.kind is not :tree | :fence | :shed
+  claim result
+    == (is_run and any zone in swing.zones {
+      zone.purpose == :arc and any step in 0..=shape.run_steps {
+        zone.shape.holds_step(from.center(), to.center(), step)
+      }
+    })
+
   from.is_attraction()
     and to.is_attraction()
     and swing.zones.any(
@@ -109,7 +117,7 @@ pub fn Layout.warnings(self, at: Size) -> List<Warning> {
     result.has(:overlap(index))
       == (index != at and any mine in piece.zones {
         any theirs in other.zones {
-          mine.shape.overlaps(theirs.shape) and not (mine.is_shareable and theirs.is_shareable)
+          mine.shape.meets(theirs.shape) and not (mine.is_shareable and theirs.is_shareable)
         }
       })
   }
@@ -117,7 +125,7 @@ pub fn Layout.warnings(self, at: Size) -> List<Warning> {
   // Nothing solid stands in the zones of a piece that passes, and they're all inside the yard.
   claim every index, other in @footprints {
     result.has(:obstructed(index))
-      == (index != at and any zone in piece.zones { zone.shape.overlaps(other.body) })
+      == (index != at and any zone in piece.zones { zone.shape.meets(other.body) })
   }
 
   claim result.has(:past_the_fence)
@@ -180,14 +188,19 @@ pub proof fn a_fall_hits_nothing(layout: Layout, at: Size, x: Int, y: Int, dx: I
   claim 0 < x + dx < layout.width and 0 < y + dy < layout.length
 
   piece = layout.footprints[at]
-  shape.growing_covers(piece.body, piece.zones[0].shape, clearance_of(piece), x, y, dx, dy)
-  prove every index, other in layout.footprints {
-    index == at or not other.body.holds(x + dx, y + dy, 1)
-  } by {
-    if other.body.holds(x + dx, y + dy, 1) {
-      shape.shared_point_is_found(piece.zones[0].shape, other.body, x + dx, y + dy, 1)
-    }
+  zone = piece.zones[0].shape
+  shape.growing_covers(piece.body, zone, clearance_of(piece), x, y, dx, dy)
+  prove every index, other in layout.footprints { index == at or not zone.meets(other.body) } by {
+    prove not layout.warnings(at).has(:obstructed(index))
   }
+
+  misses_the_others(layout.footprints, at, zone, x + dx, y + dy)
+}
+
+proof fn misses_the_others(footprints: [Footprint], at: Size, zone: shape.Shape, x: Int, y: Int) {
+  require zone.holds(x, y, 1)
+  require every index, other in footprints { index == at or not zone.meets(other.body) }
+  claim every index, other in footprints { index == at or not other.body.holds(x, y, 1) }
 }
 
 spec fn clearance_of(piece: Footprint) -> Int { piece.item.figures.around else 0 }

@@ -69,7 +69,11 @@ pub fn Item.new(kind: Kind, x: Inches, y: Inches) -> Item {
 
 pub fn Item.center(self) -> Point { Point { x: @x, y: @y } }
 
-pub fn Item.is_equipment(self) -> Bool { @kind.role == :equipment }
+pub fn Item.is_equipment(self) -> Bool {
+  claim result == (@kind is :swing | :tire_swing | :slide | :climber | :dome | :seesaw)
+
+  @kind.role == :equipment
+}
 
 pub fn Item.is_attraction(self) -> Bool { @kind.role != :obstacle }
 

@@ -99,8 +99,13 @@ pub fn Shape.grown(self, inches: Int) -> Shape {
   Shape { reaches: @reaches.map(reach => reach + inches * scale) }
 }
 
+// Two shapes meet if there's no direction with a gap between them.
+pub spec fn Shape.meets(self, other: Shape) -> Bool {
+  every at in 0..directions { @reaches[at] + other.reaches[opposite(at)] > 0 }
+}
+
 pub fn Shape.overlaps(self, other: Shape) -> Bool {
-  claim result == every at in 0..directions { @reaches[at] + other.reaches[opposite(at)] > 0 }
+  claim result == @meets(other)
 
   for at in 0..directions {
     if @reaches[at] + other.reaches[opposite(at)] <= 0 { return false }
@@ -130,10 +135,10 @@ pub fn Shape.is_within(self, width: Int, length: Int) -> Bool {
     and @reaches[54] <= 0
 }
 
-// No overlap is ever missed: if any point at all is in two shapes, they're found to overlap.
+// No overlap is ever missed: if any point at all is in two shapes, they meet.
 pub proof fn shared_point_is_found(a: Shape, b: Shape, x: Int, y: Int, parts: Int) {
   require parts > 0 and a.holds(x, y, parts) and b.holds(x, y, parts)
-  claim a.overlaps(b)
+  claim a.meets(b)
 }
 
 // A grown shape holds every point that's within that distance of the original, in a straight line.

@@ -1,8 +1,10 @@
 // Measures the surfacing one square inch at a time, a row after another. A square belongs to a bed
 // if its middle does.
-import ./beds { Bed }
+import ./beds { Bed, Outline, lay }
+import ./depth { Chart }
 import ./item
 import ./shape { Span }
+import ./zones { Footprint }
 
 spec fn covers(bed: Bed, x: Int, y: Int) -> Bool { bed.holds(2 * x + 1, 2 * y + 1, 2) }
 
@@ -11,6 +13,24 @@ pub spec fn is_deepest(beds: [Bed], x: Int, y: Int, depth: Int) -> Bool {
   (every bed in beds {
     if covers(bed, x, y) { bed.depth <= depth }
   }) and (depth == 0 or any bed in beds { covers(bed, x, y) and bed.depth == depth })
+}
+
+// The harm to rule out is thin mulch where a child may land. Whatever else is nearby, a square in a
+// piece's zone is counted at that piece's depth or more.
+pub proof fn no_zone_is_too_shallow(
+  footprints: [Footprint],
+  chart: Chart,
+  outline: Outline,
+  x: Int,
+  y: Int,
+  counted: Int,
+) {
+  require is_deepest(lay(footprints, chart, outline), x, y, counted)
+  claim every piece in footprints {
+    every zone in piece.zones {
+      if zone.shape.holds(2 * x + 1, 2 * y + 1, 2) { counted >= chart.depth_under(piece.item) }
+    }
+  }
 }
 
 fn span_of(bed: Bed, y: Int, width: Size) -> Span {
