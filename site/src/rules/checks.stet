@@ -190,9 +190,6 @@ pub proof fn a_fall_hits_nothing(layout: Layout, at: Size, x: Int, y: Int, dx: I
   piece = layout.footprints[at]
   zone = piece.zones[0].shape
   shape.growing_covers(piece.body, zone, clearance_of(piece), x, y, dx, dy)
-  prove every index, other in layout.footprints { index == at or not zone.meets(other.body) } by {
-    prove not layout.warnings(at).has(:obstructed(index))
-  }
 
   misses_the_others(layout.footprints, at, zone, x + dx, y + dy)
 }

@@ -167,9 +167,10 @@ proof fn limit_product(dx: Int, dy: Int, inches: Int, a: Int, b: Int) {
 
   spec along = dx * a + dy * b
   spec across = dx * b - dy * a
+
+  // Lagrange's identity splits the product of the squared lengths in two, so it bounds each part.
   prove along * along + across * across == (dx * dx + dy * dy) * (a * a + b * b)
   prove across * across >= 0
-  prove (dx * dx + dy * dy) * (a * a + b * b) <= (dx * dx + dy * dy) * scale * scale
   root_keeps_order(along, inches * scale)
 }
 

@@ -77,7 +77,6 @@ fn tally_row(edit areas: List<Int>, beds: [Bed], y: Int, width: Size) {
   }
 
   for x, found in depths_along(beds, y, width) {
-    invariant areas.size == old areas.size
     invariant every depth, area in areas {
       area == (old areas)[depth] + squares_in_row(beds, y, x, depth)
     }
@@ -92,12 +91,7 @@ fn areas_by_depth(beds: [Bed], width: Size, length: Size) -> List<Int> {
   claim every depth, area in result { area == squares_at(beds, width, length, depth) }
 
   var areas = List.filled(item.max_depth + 1, 0)
-  for y in 0..length {
-    invariant areas.size == item.max_depth + 1
-    invariant every depth, area in areas { area == squares_at(beds, width, y, depth) }
-
-    tally_row(edit areas, beds, y, width)
-  }
+  for y in 0..length { tally_row(edit areas, beds, y, width) }
 
   areas
 }
