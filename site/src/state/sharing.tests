@@ -95,3 +95,16 @@ test "work goes on when the browser can't save, and the page says so" {
   drag(tab, (264, 288), (324, 288))
   expect place_of(tab, "Seesaw") == moved and tab.screen().contains("sav")
 }
+
+test "an emptied yard keeps its depths and its prices" {
+  tab = open_tab("/")
+  tab.click("Materials")
+  enter(tab, "Price of a bag, $", "3.10")
+  tab.click("Yard")
+  enter(tab, "Falls up to 7 ft", "10")
+  choose(tab, "Start with an empty yard")
+  tab.click("Replace it")
+  expect tab.value("Falls up to 7 ft") == "10 in"
+  tab.click("Materials")
+  expect tab.value("Price of a bag, $") == "3.10"
+}

@@ -55,6 +55,8 @@ test "a tall piece asks for its own depth" {
     == ["The depth chart stops at 10 ft. Enter the mulch depth from the instructions."]
   enter(tab, "Mulch depth", "15")
   expect warnings(tab).is_empty() and tab.is_visible("It gets 15 in.")
+  enter(tab, "Mulch depth", "")
+  expect warnings(tab).size == 1 and tab.is_visible("It gets 12 in.")
 }
 
 test "a tree in a zone and a zone past the fence are both named and drawn" {
@@ -141,4 +143,17 @@ test "a field's complaint goes when its value changes" {
   expect tab.count(css("aside [role=alert]")) == 1
   drag(tab, (576, 156), (570, 156))
   expect tab.count(css("aside [role=alert]")) == 0 and tab.value("From the left") == "47 ft 6 in"
+}
+
+test "a new name, size and turn show on the drawing and in the warnings" {
+  tab = open_tab("/")
+  tab.click("Edit Sandbox")
+  enter(tab, "Name", " Sand pit ")
+  enter(tab, "Width", "4")
+  enter(tab, "Length", "7")
+  for control in ["Turn left", "Turn left", "Turn right"] { tab.click(control) }
+  expect place_of(tab, "Sand pit") == "translate(666 390) rotate(345)"
+  expect tab.count(css("[aria-label='Sand pit'] .timber[width='48'][height='84']")) == 1
+  tab.click("All pieces")
+  expect warnings(tab)[0] == "The run between Climbing dome and Sand pit crosses its arc."
 }
