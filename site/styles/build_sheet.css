@@ -5,9 +5,12 @@ dialog.build-sheet { width: min(54rem, 100vw - 1rem); max-width: none }
 .build-sheet h3 { font-size: 1rem; break-after: avoid }
 .outstanding { display: grid; grid-template-columns: minmax(6rem, 1fr) 4fr; gap: .75rem; align-items: start; line-height: 1.35; margin-block: .3rem }
 .outstanding .warnings { margin: 0 }
+.build-sheet .receipt + p { margin-top: .75rem }
 .edge-length { fill: #33200c; font-size: .75em; font-weight: 600; text-anchor: middle; dominant-baseline: central }
 
 @media print {
+  /* The planner's own layout rules would otherwise keep it on the paper, under the sheet. */
+  .planner:has(.build-sheet) > main, .top:has(.build-sheet) > :not(.build-sheet) { display: none }
   .build-sheet > header button { display: none }
   .build-sheet .receipt { break-inside: avoid }
 }

@@ -33,3 +33,13 @@ test "a full plan takes nothing more, and its sheet lists every piece" {
   tab.click("Build sheet")
   expect tab.count(css("dialog td")) == 40 * 6
 }
+
+test "only the sheet is printed" {
+  tab = open_tab("/")
+  tab.click("Build sheet")
+  expect tab.is_visible(css(".totals")) and tab.is_visible("Print")
+  tab.set_printing(true)
+  expect not tab.is_visible(css(".totals"))
+    and tab.is_visible("What to buy")
+    and not tab.is_visible("Print")
+}
