@@ -2,7 +2,7 @@
 import json
 import test_tabs { BrowserTab, css }
 import ./rules/item { Item }
-import ./rules/plan { Plan }
+import ./rules/plan { Plan, YardSide }
 
 pub fn point(tab: BrowserTab, x: Int, y: Int) { tab.point_at(css("svg.map"), F64(x), F64(y)) }
 
@@ -29,9 +29,9 @@ pub fn enter(tab: BrowserTab, field: Str, text: Str) {
   tab.press("enter")
 }
 
-// Opens the page with a plan of these items already saved, in a yard that's 50 by 40 feet.
-pub fn open_with(items: [Item]) -> BrowserTab {
-  var saved = Plan("Test yard", 600, 480)
+// Opens the page with a plan of these items already saved.
+pub fn open_with(items: [Item], width: YardSide = 600, length: YardSide = 480) -> BrowserTab {
+  var saved = Plan("Test yard", width, length)
   for one in items { saved.add(one) }
   tab = test_tabs.open_tab("/")
   tab.store(:local, "plan", json.encode(saved))

@@ -1,4 +1,5 @@
 import test_tabs { BrowserTab, css, open_tab }
+import ../rules/item { Item }
 import ../rules/samples { piece }
 import ../steps { enter, open_with, place_of, totals, verdict }
 
@@ -28,6 +29,60 @@ test "the shopping list matches one worked out by hand" {
     "$232.71 each for 6 families",
   ]
   expect not tab.is_visible(css(".alert")) and tab.is_visible("Each family")
+}
+
+// Opens the shopping list for a yard of 60 by 42 feet.
+fn open_list(items: [Item], outline: Str) -> BrowserTab {
+  tab = open_with(items, width: 720, length: 504)
+  tab.click("Materials")
+  tab.click(outline)
+  tab
+}
+
+fn layers_shown(tab: BrowserTab) -> List<Text> { tab.texts(css(".receipt .layer")) }
+
+// Its sizes are odd, so the sides of its bed fall halfway between two inches.
+const odd_climber = Item { ..piece(:climber, 360, 252), width: 73, length: 49 }
+
+test "a bed that ends between two inches is filled to its edge" {
+  // 217 by 193 inches, at 9 deep and a quarter more, are 272.7 cubic feet or 136.3 bags.
+  tab = open_list([odd_climber], "Square corners")
+  expect totals(tab) == ["291 sq ft", "137 bags", "18 boards", "$134.55"]
+  expect tab.is_visible("273 cu ft (10.1 cu yd), with 25% for settling")
+  expect tab.is_visible("$807.25")
+}
+
+test "a bed that takes a whole number of bags gets none to spare" {
+  tab = open_list([piece(:climber, 360, 252)], "Square corners")
+  expect totals(tab)[..3] == ["288 sq ft", "135 bags", "17 boards"]
+}
+
+test "a bed with slanted sides gets enough, and little more" {
+  // It needs 124.75 bags.
+  tab = open_list([odd_climber], "Cut corners")
+  expect totals(tab)[1] is "125 bags" | "126 bags"
+  expect totals(tab)[2] == "16 boards"
+}
+
+test "a turned bed gets enough, and little more" {
+  tab = open_list([Item { ..odd_climber, turn: 9 }], "Square corners")
+  expect totals(tab)[1] is "137 bags" | "138 bags" | "139 bags" | "140 bags"
+  expect totals(tab)[2] == "18 boards"
+}
+
+test "a swing's bed is filled to the ends of its arc" {
+  swing = Item { ..piece(:swing, 360, 252, reach: 192, height: 96), width: 109, length: 61 }
+  tab = open_list([swing], "Square corners")
+  expect layers_shown(tab) == ["496 sq ft at 12 in deep"]
+  expect totals(tab)[1..3] == ["310 bags", "27 boards"]
+}
+
+test "two depths can meet between two inches" {
+  low = piece(:climber, 204, 252, height: 36, is_shareable: true)
+  high = piece(:climber, 384, 252, height: 96, is_shareable: true)
+  tab = open_list([low, high].map(one => Item { ..one, width: 73, length: 49 }), "Square corners")
+  expect layers_shown(tab) == ["241 sq ft at 6 in deep", "291 sq ft at 12 in deep"]
+  expect totals(tab)[1..3] == ["258 bags", "25 boards"]
 }
 
 test "the drawing has the same outline, with the deeper bed on top" {
