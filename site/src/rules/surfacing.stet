@@ -15,6 +15,23 @@ pub spec fn is_deepest(beds: [Bed], x: Int, y: Int, depth: Int) -> Bool {
   }) and (depth == 0 or any bed in beds { covers(bed, x, y) and bed.depth == depth })
 }
 
+// No ground is left out. If a bed holds any point of a square, however near its edge, the square is
+// counted at that bed's depth or more. The point is `right` and `down` parts of the way across it.
+pub proof fn no_bed_is_short(
+  beds: [Bed],
+  x: Int,
+  y: Int,
+  counted: Int,
+  right: Int,
+  down: Int,
+  parts: Int,
+) {
+  require is_deepest(beds, x, y, counted) and 0 <= right < parts and 0 <= down < parts
+  claim every bed in beds {
+    if bed.holds(x * parts + right, y * parts + down, parts) { counted >= bed.depth }
+  }
+}
+
 // The harm to rule out is thin mulch where a child may land. Whatever else is nearby, a square in a
 // piece's zone is counted at that piece's depth or more.
 pub proof fn no_zone_is_too_shallow(

@@ -1,8 +1,136 @@
+import ./beds { Outline }
 import ./example
+import ./item { Figures, Item, Kind }
+import ./polygon { Spot }
+import ./samples
+import ./shape { Direction, Wall }
+import ./shopping { Percent, Supplies }
 
 test "the example has an overlap, a crossed arc and a missing figure" {
   survey = Survey(example.yard())
   expect survey.warnings[..5]
     == [[:crossed(2, 8)], [:overlap(3)], [], [:overlap(1)], [:missing(:around)]]
   expect (survey.failing_count(), survey.piece_count()) == (4, 5) and survey.is_provisional()
+}
+
+// The model below measures the beds as polygons, and knows nothing of rows or squares.
+
+// What's left of a convex polygon behind a wall.
+fn clipped(corners: [Spot], wall: Wall) -> List<Spot> {
+  arrow = shape.arrow(wall.direction)
+  beyond = corners.map(spot => spot.x * F64(arrow.x) + spot.y * F64(arrow.y) - F64(wall.reach))
+  var kept = List<Spot>()
+  for at, spot in corners {
+    next = (at + 1) % corners.size
+    if beyond[at] < 0.0 { kept.push(spot) }
+    if (beyond[at] < 0.0) != (beyond[next] < 0.0) {
+      kept.push(spot + (corners[next] - spot) * (beyond[at] / (beyond[at] - beyond[next])))
+    }
+  }
+
+  kept
+}
+
+fn area_of(corners: [Spot]) -> F64 {
+  var doubled = 0.0
+  for at, spot in corners {
+    next = corners[(at + 1) % corners.size]
+    doubled += spot.x * next.y - spot.y * next.x
+  }
+
+  doubled / 2.0
+}
+
+// The cubic inches that the beds hold within a polygon, down to `limit`. Each bed adds its own
+// volume, less what it shares with the beds after it.
+fn volume_within(ground: [Spot], laid: [Bed], limit: Int) -> F64 {
+  var volume = 0.0
+  for at, bed in laid {
+    var part: List<Spot> = ground
+    for wall in bed.walls { part = clipped(part, wall) }
+    if part.is_empty() { continue }
+    depth = min(limit, bed.depth)
+    volume += F64(depth) * area_of(part) - volume_within(part, laid[at + 1..], depth)
+  }
+
+  volume
+}
+
+// The cubic inches in a strip that's one inch wide along each slanted side.
+fn slanted_strips(laid: [Bed], yard: Plan) -> F64 {
+  laid.sum(bed => {
+    sides = polygon.sides(bed.walls_within(yard.width, yard.length))
+    slanted = sides.filter(side => side.wall.direction % 18 != 0)
+    F64(bed.depth) * slanted.sum(side => side.length())
+  })
+}
+
+// The model's own error, in cubic inches.
+const float_error = 0.000_01
+
+fn expect_enough_mulch(yard: Plan) {
+  survey = Survey(yard)
+  (width, length) = (F64(yard.width), F64(yard.length))
+  ground = [(0.0, 0.0), (width, 0.0), (width, length), (0.0, length)].map(((x, y)) => Spot { x, y })
+  extra = F64(100 + yard.supplies.settling) / 100.0
+  needed = volume_within(ground, survey.beds, item.max_depth) * extra
+  (least, most) =
+    (needed - float_error, needed + slanted_strips(survey.beds, yard) * extra + float_error)
+  bag = F64(yard.supplies.bag_size.units) * 17.28
+  expect least <= F64(survey.order.cubic_inches) <= most.ceil()
+  expect (least / bag).ceil() <= F64(survey.order.bags) <= (most / bag).ceil()
+}
+
+data Drawn { kind: Kind, x: u8, y: u8, turn: Direction, width: u8, length: u8, figures: [u8; 3] }
+
+// The yard is small, so that its beds often meet each other and the fence.
+data Yard { pieces: [Drawn; 3], width: u8, length: u8, settling: Percent }
+
+fn Yard.plan(self, outline: Outline, turns_apart: Int = 1) -> Plan {
+  var yard = Plan("Yard", 60 + 2 * Int(@width), 60 + 2 * Int(@length))
+  yard.outline = outline
+  yard.supplies = Supplies { settling: @settling }
+  for one in @pieces {
+    [height, around, reach] = one.figures
+    yard.add(Item {
+      ..Item(one.kind, one.x, one.y),
+      turn: shape.turned(0, one.turn * turns_apart),
+      width: 1 + Int(one.width),
+      length: 1 + Int(one.length),
+      figures: Figures { height: height / 2, around: around / 3, reach },
+    })
+  }
+
+  yard
+}
+
+test "the order fills the beds, with at most an inch over along a slanted side" (
+  yard: Yard,
+  outline: Outline,
+) {
+  expect_enough_mulch(yard.plan(outline))
+}
+
+test "beds that are square to the yard get just what they hold" (yard: Yard) {
+  expect_enough_mulch(yard.plan(:square, turns_apart: 18))
+}
+
+test "a piece gets enough at every turn" {
+  var yard = Plan("Yard", 300, 300)
+  yard.outline = each(Outline.snug, Outline.square, Outline.single)
+  yard.add(Item { ..Item(:slide, 150, 150), width: 25, length: 97 })
+  for turn in 0..shape.directions {
+    figures = Figures { height: 60, around: turn % 3 * 9, reach: turn }
+    yard.replace(0, Item { ..yard.items[0], turn: Direction(turn), figures })
+    expect_enough_mulch(yard)
+  }
+}
+
+// The fence cuts off every slanted side, and leaves two that end at no round fraction of an inch.
+test "a turned piece's straight sides are measured exactly" {
+  (width, length) = each((60, 900), (900, 60))
+  var yard = Plan("Yard", width, length)
+  yard.add(Item { ..samples.piece(:climber, width / 2, length / 2, around: 200), turn: 9 })
+  expect slanted_strips(Survey(yard).beds, yard) == 0.0
+  expect_enough_mulch(yard)
 }
