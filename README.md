@@ -35,8 +35,9 @@ All of these are in `site/src/rules`, which has no state and no views.
 | A piece with a missing figure never passes. | It always has a warning, and a new piece starts with no figures. | That the page shows a piece with a warning as not passing. |
 | A fall hits nothing. | If a piece passes, a fall from it that lands within its all-round clearance is inside the yard and on no other item, measuring in whole inches. Anything that stands in an arc or a run-out gets a warning too. | That each item, arc and run-out has the right shape and place. |
 | A run across a swing's arc gets a warning. | The run between the centers of any two other attractions gets one exactly when one of its 10,000 steps is inside the arc. | The line that's drawn for it. |
-| Where zones meet, the surfacing takes the greater depth. | Every square inch is counted once, at the greatest depth of the beds over it. One whose middle is in a zone gets at least that piece's depth, and a higher fall never gets less from the chart. | That the beds are no larger or deeper than they need to be. |
-| Bags and boards are rounded up to whole numbers. | Each is the least whole number that covers the areas and the edge that it's given. The families' shares cover the bill. | Tracing and measuring the edge, and passing the measurements to the order. |
+| Where zones meet, the surfacing takes the greater depth. | All of the yard is counted once, at the greatest depth of the beds over it. Ground in a zone gets at least that piece's depth, and a higher fall never gets less from the chart. | That the beds are no larger or deeper than they need to be. |
+| The bags on the list fill every bed. | No point of a bed is counted at less than the bed's depth. Nothing is counted beyond a side that runs along or across the yard, or more than an inch beyond a slanted one. The bags are the fewest that hold what's counted, with the extra for settling. | That the count matches the beds' volume as polygons, and turning it into square feet, cubic feet and yards. |
+| Bags and boards are rounded up to whole numbers. | Each is the least whole number that covers the areas and the edge that it's given. The families' shares cover the bill. | Tracing and measuring the edge, and passing its length to the order. |
 
 It's also proved that **Find a clear spot** never changes a piece's size or figures. That the spot is
 clear is checked on every call. The search tries a grid of places, so it can miss a tight fit.
@@ -56,8 +57,10 @@ everything that's drawn or worded are only tested.
   mulch, and a missing clearance is drawn as zero. A piece over 10 ft needs a depth of its own.
 - **Lengths** are whole inches. A piece's figures are rounded up, and the yard and boards down.
 - **Mulch** is counted under the equipment too. It stops at the yard's edge, but doesn't go around a
-  tree or a shed. **Edging** runs round every bed and any lawn that the beds enclose. It's stacked to
-  the deepest settled depth, and its offcuts are used.
+  tree or a shed. The count is exact where a bed's sides run along or across the yard. A slanted side
+  adds up to an inch along its length, so turning a piece can add a few bags.
+- **Edging** runs round every bed and any lawn that the beds enclose. It's stacked to the deepest
+  settled depth, and its offcuts are used.
 - **A yard** is a rectangle from 5 to 200 ft each way, with up to 40 items. Dragging gets choppy near
   those limits.
 

@@ -70,7 +70,7 @@ test "the outline encloses the area that was measured" (placed: [Placed; 3], sty
     (a.x * b.y - a.y * b.x) / 2.0
   })
 
-  measured = surfacing.layers(laid, 260, 260).sum(layer => layer.square_inches)
+  measured = surfacing.layers(laid, 260, 260).sum(layer => layer.specks) / surfacing.square_inch
   expect enclosed.is_near(F64(measured), F64(total_inches(sides)) / 2.0 + 1.0)
 
   // The sides close up, so they lead back to where they began.

@@ -1,6 +1,6 @@
 // Turns the surfaced area and its outline into things to buy.
 import ./item { Extent }
-import ./surfacing { Layer }
+import ./surfacing { Layer, square_inch }
 
 pub type Dollars = Decimal(2)
 pub type Price = Decimal(2) where 0 <= it <= 10_000, "Enter a price from 0 to 10,000."
@@ -22,7 +22,7 @@ pub data Supplies {
 }
 
 pub data Order {
-  square_inches: Int,
+  specks: Int,
   // This includes the extra for settling.
   cubic_inches: Int,
   bags: Int,
@@ -32,28 +32,32 @@ pub data Order {
 }
 
 // Whether `count` things of one size are enough for `needed`, with none to spare.
-spec fn is_just_enough(count: Int, size: Int, needed: Int) -> Bool {
+pub spec fn is_just_enough(count: Int, size: Int, needed: Int) -> Bool {
   (count - 1) * size < needed <= count * size
 }
 
 // Boards are stacked in rows to hold the deepest mulch, and their offcuts are used.
 pub fn order(layers: [Layer], edge_inches: Size, supplies: Supplies) -> Order {
-  spec settled = layers.sum(layer => layer.depth * layer.square_inches)
+  spec settled = layers.sum(layer => layer.depth * layer.specks)
   spec deepest = layers.map(layer => layer.depth).max() else 0
 
   // A bag's size is in hundredths of a cubic foot, and the extra for settling is in hundredths too.
   claim is_just_enough(
     result.bags,
-    supplies.bag_size.units * cubic_inches_per_foot,
+    supplies.bag_size.units * cubic_inches_per_foot * square_inch,
     settled * (100 + supplies.settling),
   )
+  claim is_just_enough(result.cubic_inches, 100 * square_inch, settled * (100 + supplies.settling))
   claim is_just_enough(result.rows, supplies.board_height, deepest)
   claim is_just_enough(result.boards, supplies.board_length, edge_inches * result.rows)
 
-  poured = layers.sum(layer => layer.depth * layer.square_inches) * (100 + supplies.settling)
+  exact = i128(layers.sum(layer => layer.depth * layer.specks)) * (100 + supplies.settling)
+
+  // This is in hundredths of a cubic inch, rounded up.
+  poured = Int((exact + square_inch - 1).floor_div(square_inch))
   rows = (layers.map(layer => layer.depth).max() else 0).ceil_div(supplies.board_height)
   Order {
-    square_inches: layers.sum(layer => layer.square_inches),
+    specks: layers.sum(layer => layer.specks),
     cubic_inches: poured.ceil_div(100),
     bags: poured.ceil_div(supplies.bag_size.units * cubic_inches_per_foot),
     edge_inches,

@@ -1,5 +1,5 @@
 fn layer(depth: Int, square_feet: Int) -> Layer {
-  Layer { depth, square_inches: square_feet * 144 }
+  Layer { depth, specks: square_feet * 144 * square_inch }
 }
 
 test "an order covers each layer, and the extra for settling" {
@@ -13,10 +13,10 @@ test "an order covers each layer, and the extra for settling" {
     == Bill { mulch: 1083.75, edging: 312.50, total: 1396.25, each_family: 232.71 }
 }
 
-test "one square inch or one inch of edge too many takes another bag or board" {
+test "one speck or one inch of edge too many takes another bag or board" {
   supplies = Supplies { settling: 0 }
-  exact = order([Layer { depth: 6, square_inches: 576 }], 96, supplies)
-  over = order([Layer { depth: 6, square_inches: 577 }], 97, supplies)
+  exact = order([Layer { depth: 6, specks: 576 * square_inch }], 96, supplies)
+  over = order([Layer { depth: 6, specks: 576 * square_inch + 1 }], 97, supplies)
   expect (exact.bags, exact.boards) == (1, 1) and (over.bags, over.boards) == (2, 2)
 }
 

@@ -1,26 +1,53 @@
-// Measures the surfacing one square inch at a time, a row after another. A square belongs to a bed
-// if its middle does.
+// Measures the surfacing in specks, which are squares so small that a wall along or across the yard
+// always runs between two of them. A slanted wall is measured as a flight of steps, each an inch
+// tall, that lies just outside it.
 import ./beds { Bed, Outline, lay }
 import ./depth { Chart }
-import ./item
-import ./shape { Span }
+import ./item { Inches }
+import ./shape { Span, Wall }
 import ./zones { Footprint }
 
-spec fn covers(bed: Bed, x: Int, y: Int) -> Bool { bed.holds(2 * x + 1, 2 * y + 1, 2) }
+// Positions and areas here are in specks.
+pub const inch = shape.scale
+pub const square_inch = inch * inch
 
-// Whether `depth` is the greatest that any bed asks for at a square, or zero if it's bare.
-pub spec fn is_deepest(beds: [Bed], x: Int, y: Int, depth: Int) -> Bool {
+// A row or a column of specks.
+type Place = Int where 0 <= it <= item.max_inches * inch
+
+// The height at which a wall is tried for a row: the top or the bottom of the row's step, whichever
+// lets more in. A wall that runs from left to right needs no steps, so it's tried at the row
+// itself.
+fn height_tried(arrow: shape.Point, y: Place) -> Int {
+  if arrow.x == 0 {
+    return if arrow.y < 0 { y + 1 } else { y }
+  }
+
+  top = y - y % inch
+  if arrow.y < 0 { top + inch } else { top }
+}
+
+spec fn lets_in(wall: Wall, x: Int, y: Place) -> Bool {
+  arrow = shape.arrow(wall.direction)
+  shape.is_behind(wall, if arrow.x < 0 { x + 1 } else { x }, height_tried(arrow, y), inch)
+}
+
+spec fn covers(bed: Bed, x: Int, y: Place) -> Bool {
+  every wall in bed.walls { lets_in(wall, x, y) }
+}
+
+// Whether `depth` is the greatest that any bed asks for at a speck, or zero if it's bare.
+pub spec fn is_deepest(beds: [Bed], x: Int, y: Place, depth: Int) -> Bool {
   (every bed in beds {
     if covers(bed, x, y) { bed.depth <= depth }
   }) and (depth == 0 or any bed in beds { covers(bed, x, y) and bed.depth == depth })
 }
 
-// No ground is left out. If a bed holds any point of a square, however near its edge, the square is
+// No ground is left out. If a bed holds any point of a speck, however near its edge, the speck is
 // counted at that bed's depth or more. The point is `right` and `down` parts of the way across it.
 pub proof fn no_bed_is_short(
   beds: [Bed],
   x: Int,
-  y: Int,
+  y: Place,
   counted: Int,
   right: Int,
   down: Int,
@@ -28,29 +55,44 @@ pub proof fn no_bed_is_short(
 ) {
   require is_deepest(beds, x, y, counted) and 0 <= right < parts and 0 <= down < parts
   claim every bed in beds {
-    if bed.holds(x * parts + right, y * parts + down, parts) { counted >= bed.depth }
+    if bed.holds(x * parts + right, y * parts + down, inch * parts) { counted >= bed.depth }
   }
 }
 
-// The harm to rule out is thin mulch where a child may land. Whatever else is nearby, a square in a
+// Little is added. A speck is only counted at the depth of a bed that would hold its middle, if the
+// bed's slanted walls were moved out by an inch and its other walls stayed where they are.
+pub proof fn only_slants_are_generous(beds: [Bed], x: Int, y: Place, counted: Int) {
+  require is_deepest(beds, x, y, counted) and counted > 0
+  claim any bed in beds {
+    bed.depth == counted and every wall in bed.walls {
+      arrow = shape.arrow(wall.direction)
+      leeway = if wall.direction % 18 == 0 { 0 } else { shape.scale }
+      (2 * x + 1) * arrow.x + (2 * y + 1) * arrow.y < (wall.reach + leeway) * 2 * inch
+    }
+  }
+}
+
+// The harm to rule out is thin mulch where a child may land. Whatever else is nearby, a speck in a
 // piece's zone is counted at that piece's depth or more.
 pub proof fn no_zone_is_too_shallow(
   footprints: [Footprint],
   chart: Chart,
   outline: Outline,
   x: Int,
-  y: Int,
+  y: Place,
   counted: Int,
 ) {
   require is_deepest(lay(footprints, chart, outline), x, y, counted)
   claim every piece in footprints {
     every zone in piece.zones {
-      if zone.shape.holds(2 * x + 1, 2 * y + 1, 2) { counted >= chart.depth_under(piece.item) }
+      if zone.shape.holds(2 * x + 1, 2 * y + 1, 2 * inch) {
+        counted >= chart.depth_under(piece.item)
+      }
     }
   }
 }
 
-fn span_of(bed: Bed, y: Int, width: Size) -> Span {
+fn span_of(bed: Bed, y: Place, width: Place) -> Span {
   claim every x: Int {
     (result.from <= x < result.to) == (0 <= x < width and covers(bed, x, y))
   }
@@ -58,79 +100,210 @@ fn span_of(bed: Bed, y: Int, width: Size) -> Span {
   var span = Span { from: 0, to: width }
   for wall in bed.walls {
     arrow = shape.arrow(wall.direction)
-    span.keep_below_zero(arrow.x + (2 * y + 1) * arrow.y - 2 * wall.reach, 2 * arrow.x)
+    start = min(arrow.x, 0) + height_tried(arrow, y) * arrow.y - wall.reach * inch
+    span.keep_below_zero(start, arrow.x)
+    if span.from >= span.to { break }
   }
 
   span
 }
 
-// Where beds meet, a square takes the greater depth.
-fn depths_along(beds: [Bed], y: Int, width: Size) -> List<u8> {
-  claim result.size == width
-  claim every x, depth in result { depth <= item.max_depth and is_deepest(beds, x, y, depth) }
+// Part of a row, and its depth.
+data Stretch { span: Span, depth: Int }
 
-  var depths = List.filled(width, u8(0))
-  for bed in beds {
-    span = span_of(bed, y, width)
-    for x in span.from..span.to { depths[x] = max(depths[x], u8(bed.depth)) }
-  }
-
-  depths
+fn stretches_along(beds: [Bed], y: Place, width: Place) -> List<Stretch> {
+  beds
+    .map(bed => Stretch { span: span_of(bed, y, width), depth: bed.depth })
+    .filter(one => one.span.from < one.span.to)
 }
 
-spec fn squares_in_row(beds: [Bed], y: Int, width: Size, depth: Int) -> Int {
+// The depth at `x`, and a place up to which it stays the same. Where beds meet, the deeper one
+// wins.
+fn depth_from(stretches: [Stretch], x: Place, width: Place) -> (Int, Place) {
+  require x < width
+  claim x < result.1 <= width
+  claim every at in x..result.1 {
+    every one in stretches {
+      if one.span.from <= at < one.span.to { one.depth <= result.0 }
+    }
+  }
+
+  claim result.0 == 0 or any one in stretches {
+    one.depth == result.0 and one.span.from <= x and result.1 <= one.span.to
+  }
+
+  var depth = 0, until = width
+  for one in stretches {
+    if one.depth <= depth or one.span.to <= x { continue }
+    if one.span.from > x {
+      until = min(until, one.span.from)
+    } else {
+      depth = one.depth
+      until = min(until, one.span.to)
+    }
+  }
+
+  (depth, until)
+}
+
+spec fn specks_in_row(beds: [Bed], y: Place, width: Int, depth: Int) -> Int {
   range_list(0, width).count(x => is_deepest(beds, x, y, depth))
 }
 
-pub spec fn squares_at(beds: [Bed], width: Size, length: Size, depth: Int) -> Int {
-  range_list(0, length).sum(y => squares_in_row(beds, y, width, depth))
-}
+// The specks of a row that get each depth.
+fn tally_row(beds: [Bed], y: Place, width: Place) -> List<Int> {
+  claim result.size == item.max_depth + 1
+  claim every depth, count in result { count == specks_in_row(beds, y, width, depth) }
 
-fn tally_row(edit areas: List<Int>, beds: [Bed], y: Int, width: Size) {
-  require areas.size == item.max_depth + 1
-  claim areas.size == old areas.size
-  claim every depth, area in areas {
-    area == (old areas)[depth] + squares_in_row(beds, y, width, depth)
-  }
+  stretches = stretches_along(beds, y, width)
+  var counts = List.filled(item.max_depth + 1, 0), x: Place = 0
+  while x < width {
+    invariant counts.size == item.max_depth + 1 and x <= width
+    invariant every depth, count in counts { count == specks_in_row(beds, y, x, depth) }
 
-  for x, found in depths_along(beds, y, width) {
-    invariant every depth, area in areas {
-      area == (old areas)[depth] + squares_in_row(beds, y, x, depth)
+    (found, until) = depth_from(stretches, x, width)
+    prove every at in x..until { is_deepest(beds, at, y, found) }
+    prove every depth in 0..=item.max_depth {
+      specks_in_row(beds, y, until, depth)
+        == specks_in_row(beds, y, x, depth) + if depth == found { until - x } else { 0 }
+    } by {
+      count_stretch(beds, y, x, until, found, depth)
     }
 
-    areas[found] += 1
+    counts[found] += until - x
+    x = until
+  }
+
+  counts
+}
+
+proof fn count_stretch(beds: [Bed], y: Place, from: Int, to: Int, found: Int, depth: Int) {
+  require 0 <= from <= to and every x in from..to { is_deepest(beds, x, y, found) }
+  claim specks_in_row(beds, y, to, depth)
+    == specks_in_row(beds, y, from, depth) + if depth == found { to - from } else { 0 }
+  decreases to - from
+
+  if from < to { count_stretch(beds, y, from, to - 1, found, depth) }
+}
+
+// A ledge is a height at which a wall runs from left to right.
+fn ledges_of(beds: [Bed]) -> List<Int> {
+  claim every bed in beds {
+    every wall in bed.walls {
+      (wall.direction != 18 or result.has(wall.reach))
+        and (wall.direction != 54 or result.has(-wall.reach))
+    }
+  }
+
+  var ledges = List<Int>()
+  for bed in beds {
+    for wall in bed.walls {
+      if wall.direction == 18 { ledges.push(wall.reach) }
+      if wall.direction == 54 { ledges.push(-wall.reach) }
+    }
+  }
+
+  ledges
+}
+
+// Rows are alike until the next whole inch or ledge.
+fn alike_until(ledges: [Int], y: Place, length: Place) -> Place {
+  require y < length
+  claim y < result <= length and result <= y - y % inch + inch
+  claim every ledge in ledges { ledge <= y or ledge >= result }
+
+  var until = min(y - y % inch + inch, length)
+  for ledge in ledges {
+    if y < ledge < until { until = ledge }
+  }
+
+  until
+}
+
+spec fn are_alike(beds: [Bed], y: Place, other: Place) -> Bool {
+  every bed in beds {
+    every wall in bed.walls {
+      every x: Int { lets_in(wall, x, y) == lets_in(wall, x, other) }
+    }
   }
 }
 
-// The square inches of a yard that get each depth. Position 0 has the bare ground.
-fn areas_by_depth(beds: [Bed], width: Size, length: Size) -> List<Int> {
-  claim result.size == item.max_depth + 1
-  claim every depth, area in result { area == squares_at(beds, width, length, depth) }
+proof fn count_rows(beds: [Bed], width: Int, from: Place, to: Place, depth: Int) {
+  require from <= to and every y in from..to { are_alike(beds, from, y) }
+  claim specks_at(beds, width, to, depth)
+    == specks_at(beds, width, from, depth) + specks_in_row(beds, from, width, depth) * (to - from)
+  decreases to - from
 
-  var areas = List.filled(item.max_depth + 1, 0)
-  for y in 0..length { tally_row(edit areas, beds, y, width) }
+  if from < to {
+    count_rows(beds, width, from, to - 1, depth)
+    count_same(
+      range_list(0, width),
+      x => is_deepest(beds, x, from, depth),
+      x => is_deepest(beds, x, to - 1, depth),
+    )
+  }
+}
+
+pub spec fn specks_at(beds: [Bed], width: Int, length: Place, depth: Int) -> Int {
+  range_list(0, length).sum(y => specks_in_row(beds, y, width, depth))
+}
+
+// The specks of a yard that get each depth. Position 0 has the bare ground.
+fn areas_by_depth(beds: [Bed], width: Place, length: Place) -> List<Int> {
+  claim result.size == item.max_depth + 1
+  claim every depth, area in result { 0 <= area == specks_at(beds, width, length, depth) }
+
+  ledges = ledges_of(beds)
+  var areas = List.filled(item.max_depth + 1, 0), y: Place = 0
+  while y < length {
+    invariant areas.size == item.max_depth + 1 and y <= length
+    invariant every depth, area in areas { area == specks_at(beds, width, y, depth) }
+
+    until = alike_until(ledges, y, length)
+    prove every row in y..until { are_alike(beds, y, row) }
+    prove every depth in 0..=item.max_depth {
+      specks_at(beds, width, until, depth)
+        == specks_at(beds, width, y, depth) + specks_in_row(beds, y, width, depth) * (until - y)
+    } by {
+      count_rows(beds, width, y, until, depth)
+    }
+
+    for depth, count in tally_row(beds, y, width) { areas[depth] += count * (until - y) }
+    y = until
+  }
 
   areas
 }
 
-pub data Layer { key depth: Int, square_inches: Int }
+pub data Layer { key depth: Int, specks: Int }
+
+// The mulch that a yard's beds are counted to hold, in specks times inches of depth.
+pub spec fn volume(beds: [Bed], width: Inches, length: Inches) -> Int {
+  range_list(1, item.max_depth + 1)
+    .sum(depth => depth * specks_at(beds, width * inch, length * inch, depth))
+}
 
 // The depths that are in use, shallowest first.
-pub fn layers(beds: [Bed], width: Size, length: Size) -> List<Layer> {
+pub fn layers(beds: [Bed], width: Inches, length: Inches) -> List<Layer> {
   claim every layer in result {
-    layer.square_inches == squares_at(beds, width, length, layer.depth)
+    layer.specks == specks_at(beds, width * inch, length * inch, layer.depth)
   }
 
   claim every depth in 1..=item.max_depth {
-    squares_at(beds, width, length, depth) <= 0 or result.any(layer => layer.depth == depth)
+    specks_at(beds, width * inch, length * inch, depth) <= 0
+      or result.any(layer => layer.depth == depth)
   }
 
   claim every at in 1..result.size { result[at - 1].depth < result[at].depth }
+  claim result.sum(layer => layer.depth * layer.specks) == volume(beds, width, length)
 
-  areas = areas_by_depth(beds, width, length)
+  areas = areas_by_depth(beds, width * inch, length * inch)
   var found = List<Layer>()
   for depth in 1..=item.max_depth {
-    if areas[depth] > 0 { found.push(Layer { depth, square_inches: areas[depth] }) }
+    invariant found.sum(layer => layer.depth * layer.specks)
+      == range_list(1, depth).sum(done => done * specks_at(beds, width * inch, length * inch, done))
+
+    if areas[depth] > 0 { found.push(Layer { depth, specks: areas[depth] }) }
   }
 
   found

@@ -7,7 +7,7 @@ import ./zones { Footprint }
 // Each depth and its area in square feet, in a yard that's 50 feet square.
 fn square_feet(items: [Item], outline: Outline) -> List<(Int, Int)> {
   laid = beds.lay(items.map(one => Footprint(one)), Chart {}, outline)
-  layers(laid, 600, 600).map(layer => (layer.depth, (layer.square_inches + 72) / 144))
+  layers(laid, 600, 600).map(layer => (layer.depth, (layer.specks / square_inch + 72) / 144))
 }
 
 test "a 6 by 4 foot climber with 6 feet around it needs 18 by 16 feet" {
@@ -16,12 +16,18 @@ test "a 6 by 4 foot climber with 6 feet around it needs 18 by 16 feet" {
 
 test "cutting the corners saves four triangles" {
   // Each has legs of 6 × (2 - √2) feet, which makes 24.7 square feet in all.
-  expect square_feet([piece(:climber, 300, 300)], :snug) == [(9, 263)]
+  // That leaves 263.3, and an inch along the four cuts would add 1.7.
+  expect square_feet([piece(:climber, 300, 300)], :snug) is [(9, 263..=265)]
 }
 
-test "turning a piece doesn't change its area" {
-  turned = Item { ..piece(:climber, 300, 300), turn: each(1, 7, 18, 40) }
+test "a quarter turn doesn't change a piece's area" {
+  turned = Item { ..piece(:climber, 300, 300), turn: each(18, 36, 54) }
   expect square_feet([turned], :square) == [(9, 288)]
+}
+
+test "any other turn adds at most an inch along the 68 feet of edge" {
+  turned = Item { ..piece(:climber, 300, 300), turn: each(1, 7, 40) }
+  expect square_feet([turned], :square) is [(9, 288..=294)]
 }
 
 test "where two beds meet, the deeper one wins, whichever comes first" {

@@ -35,6 +35,13 @@ pub fn Survey.new(plan: Plan) -> Survey {
   claim result.warnings.size == plan.items.size
   claim every at, one in plan.items { one.is_complete() or not result.warnings[at].is_empty() }
 
+  // The bags on the list fill the beds that are drawn, with the extra for settling.
+  claim shopping.is_just_enough(
+    result.order.bags,
+    plan.supplies.bag_size.units * shopping.cubic_inches_per_foot * surfacing.square_inch,
+    surfacing.volume(result.beds, plan.width, plan.length) * (100 + plan.supplies.settling),
+  )
+
   layout = layout_of(plan)
   warnings = List.filled_by(plan.items.size, at => layout.warnings(at))
   laid = beds.lay(layout.footprints, plan.chart, plan.outline)

@@ -4,6 +4,7 @@ import ./depth { Band }
 import ./item { Figure, Item, Kind }
 import ./length
 import ./shopping { Dollars }
+import ./surfacing { square_inch }
 import ./survey { Survey }
 import ./zones { Footprint, Purpose }
 
@@ -81,8 +82,8 @@ pub fn size(one: Item) -> Text {
   "{length.show(one.width)} × {length.show(one.length)}"
 }
 
-pub fn square_feet(square_inches: Int) -> Text {
-  "{((square_inches + 72) / 144).with_commas()} sq ft"
+pub fn square_feet(specks: Int) -> Text {
+  "{((specks / square_inch + 72) / 144).with_commas()} sq ft"
 }
 
 pub fn count(number: Int, noun: Str) -> Text {
@@ -101,5 +102,6 @@ pub fn money(amount: Dollars) -> Text {
 }
 
 expect money(1083.05) == "$1,083.05"
-expect square_feet(144 * 1200 + 72) == "1,201 sq ft"
+expect square_feet((144 * 1200 + 72) * square_inch) == "1,201 sq ft"
+expect square_feet(72 * square_inch - 1) == "0 sq ft"
 expect volume(27 * 1728 + 1) == "28 cu ft (1.1 cu yd)"

@@ -11,7 +11,7 @@ import ./length_field { LengthField, Limits }
 // The figures that stay in sight under the drawing.
 pub view Totals(survey: Survey) {
   <dl class="totals">
-    <div><dt>"Surfaced"</dt><dd>{wording.square_feet(survey.order.square_inches)}</dd></div>
+    <div><dt>"Surfaced"</dt><dd>{wording.square_feet(survey.order.specks)}</dd></div>
     <div><dt>"Mulch"</dt><dd>{wording.count(survey.order.bags, "bag")}</dd></div>
     <div><dt>"Edging"</dt><dd>{wording.count(survey.order.boards, "board")}</dd></div>
     <div>
@@ -53,7 +53,7 @@ pub view ShoppingList(survey: Survey, supplies: Supplies) {
       for layer in survey.layers {
         <small class="layer">
           <span class="mulch-swatch" style.--depth={layer.depth}></span>
-          "{wording.square_feet(layer.square_inches)} at {layer.depth} in deep"
+          "{wording.square_feet(layer.specks)} at {layer.depth} in deep"
         </small>
       }
       <small>"{wording.volume(order.cubic_inches)}, with {supplies.settling}% for settling"</small>

@@ -85,6 +85,19 @@ test "two depths can meet between two inches" {
   expect totals(tab)[1..3] == ["258 bags", "25 boards"]
 }
 
+test "the largest yard can be filled to the greatest depth" {
+  whole_yard = piece(:climber, 1200, 1200, around: 2400)
+  tab = open_with([whole_yard], width: 2400, length: 2400)
+  tab.click("Yard")
+  enter(tab, "Falls up to 4 ft", "36")
+  tab.click("Materials")
+  enter(tab, "Extra for settling, %", "100")
+  enter(tab, "Bag, in cubic feet", "0.1")
+
+  // 200 by 200 by 3 feet, twice over, are 240,000 cubic feet.
+  expect totals(tab)[..2] == ["40,000 sq ft", "2,400,000 bags"]
+}
+
 test "the drawing has the same outline, with the deeper bed on top" {
   tab = open_two_beds()
   expect tab.count(css(".board")) == 4
