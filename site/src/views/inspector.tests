@@ -34,6 +34,35 @@ test "a length that can't be used changes nothing, and says why" {
   expect tab.is_disabled("Undo")
 }
 
+test "a length can be copied as the instructions print it" {
+  tab = open_tab("/")
+  tab.click("Edit Toddler cube")
+  for (typed, shown) in [
+    ("72 in.", "6 ft"),
+    ("6 ft. 3 in.", "6 ft 3 in"),
+    (`6'-3"`, "6 ft 3 in"),
+    (`74-1/2"`, "6 ft 3 in"),
+    (`6'-2-1/2"`, "6 ft 3 in"),
+  ] {
+    enter(tab, "Clear space all round", "1")
+    enter(tab, "Clear space all round", typed)
+    expect tab.value("Clear space all round") == shown
+  }
+
+  tab.click("Yard")
+  enter(tab, "Yard, left to right", `40'-6-1/2"`)
+  expect tab.value("Yard, left to right") == "40 ft 6 in"
+}
+
+test "a range or a minus sign is refused, and the figure stays as it was" {
+  tab = open_tab("/")
+  tab.click("Edit Swings")
+  enter(tab, "Clear space all round", each("6-3", "6-8 ft", "6 ft - 8 ft", "6'-8'", "6'-", "-6"))
+  expect tab.texts(css("aside [role=alert]"))
+    == ["Not changed. Write a length such as 6 ft 3 in, 75 in or 1.9 m."]
+  expect tab.value("Clear space all round") == "6 ft" and tab.is_disabled("Undo")
+}
+
 test "taking the tick off either piece brings the overlap's warning back" {
   tab = open_tab("/")
   tab.click("Edit Climbing dome")
