@@ -31,6 +31,92 @@ test "what could be misread isn't read at all" {
   }
 }
 
+table FootMark | text: Str {
+  prime        | "'"
+  bare         | "ft"
+  stopped      | " ft."
+  shouted      | " FT."
+}
+
+table InchMark | text: Str {
+  unmarked     | ""
+  quote        | "\""
+  bare         | " in"
+  stopped      | " in."
+}
+
+table Joint | text: Str {
+  space     | " "
+  hyphen    | "-"
+  spaced    | " - "
+}
+
+type UnderAFoot = Int where 0 <= it < 12
+type Sixteenths = Int where 0 <= it < 16
+
+// A length, and one of the ways to print it.
+data Printed {
+  feet: (u8, FootMark, Joint)?,
+  inches: UnderAFoot,
+  sixteenths: Sixteenths,
+  is_fraction_joined: Bool,
+  mark: InchMark,
+}
+
+fn Printed.text(self) -> Text {
+  feet = @feet.map(((count, mark, joint)) => "{count}{mark.text}{joint.text}") else ""
+  joint = if @is_fraction_joined { "-" } else { " " }
+  fraction = if @sixteenths == 0 { "" } else { "{joint}{@sixteenths}/16" }
+  "{feet}{@inches}{fraction}{@mark.text}"
+}
+
+test "a length is read however it's printed" (printed: Printed) {
+  whole = Int(printed.feet.map(feet => feet.0) else 0) * 12 + printed.inches
+  expect read(printed.text(), bare: :inches, rounding: :down) == whole
+  expect read(printed.text(), bare: :inches) == whole + min(printed.sixteenths, 1)
+}
+
+test "a hyphen in any place is refused, or means what a space would" (printed: Printed) {
+  text = printed.text()
+  expect read("-{text}") is none and read("{text}-") is none
+  for at in 1..text.size {
+    hyphened = read("{text[..at]}-{text[at..]}") else continue
+    expect read("{text[..at]} {text[at..]}") == hyphened
+  }
+}
+
+test "a range is never read as a length" (low: u8, high: u8) {
+  for hyphen in ["-", " - ", " -", "- "] {
+    for unit in ["'", " ft", " ft.", "\"", " in", " in.", " m", " cm"] {
+      expect read("{low}{hyphen}{high}") is none
+      expect read("{low}{hyphen}{high}{unit}") is none
+      expect read("{low}{unit}{hyphen}{high}{unit}") is none
+      expect read("{low}{unit}{hyphen}1/2{unit}") is none
+    }
+  }
+}
+
+test "full stops and hyphens go with fractions of a foot or an inch" {
+  expect read("6 1/2 ft.") == 78 and read("6-1/2 ft.") == 78 and read("6-1/2") == 78
+  expect read(`6'-1/2"`) == 73 and read("6 ft.-1/2 in.", rounding: :down) == 72
+  expect read("6 ft. .5 in.") == 73 and read(`6'-2.5"`) == 75 and read(`6'-15"`) == 87
+}
+
+test "any other hyphen or full stop is refused" {
+  for text in [
+    `6' -3"`, "6 ft. -3 in.", `74 -1/2"`, `74 - 1/2"`, `6'--3"`, "6.5-1/2", "6.-1/2", "1/4-1/2",
+    "6-3/2", "6'-3 cm", "1 m-80 cm", `3"-6'`, "6-ft", "1 ft-18 in", `5'-72"`, "1.9 m.", `72".`,
+    "72 inches.", "72 in..", "72 in.5", "6 ft..8", "6 ft.3 in.", "6 ft.3-1/2 in",
+  ] {
+    expect (text, read(text)) == (text, none)
+  }
+}
+
+test "a point that's part of a number is a decimal point, even after a unit" {
+  for text in ["6 ft .5 in", "6 ft.5 in", "6 ft. 1/2 in"] { expect read(text) == 73 }
+  for text in ["6.", "6 ft.", "6 feet.", "6'.", "6 ft. in"] { expect read(text) == 72 }
+}
+
 expect [show(0), show(9), show(72), show(75)] == ["0 ft", "9 in", "6 ft", "6 ft 3 in"]
 
 test "a length reads back as it's shown" (inches: u16) { expect read(show(inches)) == Int(inches) }
