@@ -11,12 +11,17 @@ It's written in Stet, whose pages are experimental. This one has been tried only
     stet prove          # proves the claims
     stet release        # writes the site to site/dist
 
+## An open question
+
+Should `6 ft.3 in`, with no space after the point, be refused? It's read as 6 ft and 0.3 in, because
+a form that has been accepted must keep its meaning. But whoever types it may well mean 6 ft 3 in.
+
 ## Using it
 
 1. The first visit opens an example with three problems to mend. **Start your own yard** clears it.
 2. Add the trees, fences and other things that are already there, and then the equipment.
 3. Copy each piece's size, height and clear space from its instructions. A field takes `6`,
-   `6 ft 3 in`, `74 1/2"` or `1.9 m`.
+   `6 ft 3 in`, `74 1/2"` or `1.9 m`, and printed forms such as `6 ft. 3 in.` and `6'-2-1/2"`.
 4. Drag and turn the pieces until they all pass, or press **Find a clear spot**.
 5. **Materials** has the shopping list. **Build sheet** is for printing, and **Copy link** puts the
    whole plan in a link for the other families. The ⋯ menu has files and the keyboard shortcuts.
@@ -56,6 +61,11 @@ everything that's drawn or worded are only tested.
 - **A missing height** counts as a missing figure. Until it's entered the piece gets the deepest
   mulch, and a missing clearance is drawn as zero. A piece over 10 ft needs a depth of its own.
 - **Lengths** are whole inches. A piece's figures are rounded up, and the yard and boards down.
+- **A hyphen** in a length may join feet to inches, as in `6'-3"` or `6' - 3"`, or a whole number to
+  its fraction, as in `74-1/2"`. It's refused where it may be a minus sign, as in `6' -3"` and
+  `74 - 1/2"`, or a range, as in `6-8 ft` and `1 ft-18 in`.
+- **A full stop** may follow "ft" or "in", but a point that touches the next digit is a decimal
+  point. So `6 ft.3 in` is 6 ft and 0.3 in, and `6 ft.3 in.` is refused, since it could be either.
 - **Mulch** is counted under the equipment too. It stops at the yard's edge, but doesn't go around a
   tree or a shed. The count is exact where a bed's sides run along or across the yard. A slanted side
   adds up to an inch along its length, so turning a piece can add a few bags.

@@ -66,18 +66,68 @@ fn measure(tokens: [Token], bare: Unit) -> Int? {
   }
 }
 
-// Reads a length such as "6", "6 ft 3 in", `74 1/2"` or "1.8 m", and returns it in inches. A number
-// with no unit is in `bare`.
-pub fn read(text: Str, bare: Unit = :feet, rounding: Rounding = :up) -> Int? {
+fn tokens_of(text: Str) -> List<Token>? {
   var tokens = List<Token>()
   for word in words_of(text) { tokens.push(try read_token(word)) }
+  tokens
+}
 
-  exact = match tokens {
+// Measures text that has no hyphens, and in which every point is a decimal point.
+fn measure_plain(text: Str, bare: Unit) -> Int? {
+  tokens = try tokens_of(text)
+  match tokens {
     [:whole(feet), :unit(:feet), _, ..] =>
       feet * Unit.feet.steps + (try measure(tokens[2..], :inches))
-    else => try measure(tokens, bare)
+    else => measure(tokens, bare)
+  }
+}
+
+// Takes out the full stops after "ft" and "in". One that touches the next number could be that
+// number's decimal point, so "6 ft.3 in." is refused.
+fn without_stops(text: Str) -> Text? {
+  var plain = text.lower_ascii()
+  for unit in ["ft", "in"] {
+    if "0123456789.".bytes.any(next => plain.contains("{unit}.{Char(next)}")) { return none }
+    plain = plain.replace("{unit}.", unit)
   }
 
+  plain
+}
+
+// Turns "74-1/2" into "74 1/2". A fraction comes last, so only the last hyphen can be its own.
+fn with_fraction_apart(text: Str) -> Text {
+  (before, some(after)) = text.cut_last('-') else return text
+  whole = words_of(before).last() else return text
+  fraction = words_of(after).first() else return text
+  is_mixed_number = whole.bytes.all(digit => digit.is_digit()) and fraction.has('/')
+  is_touching = before.ends_with(whole) and after.starts_with(fraction)
+  if is_mixed_number and is_touching { "{before} {after}" } else { text }
+}
+
+// Measures the two sides of a hyphen, if they're feet and the inches that follow.
+fn measure_joined(before: Str, after: Str) -> Int? {
+  is_minus_sign = before.trim_end() != before and after.trim_start() == after
+  if is_minus_sign or not after.bytes.any(digit => digit.is_digit()) { return none }
+  [:whole(count), :unit(:feet)] = (try tokens_of(before)) else return none
+  rest = try tokens_of(after)
+  if rest.last() is some(:unit(unit)) and unit != :inches { return none }
+  (feet, inches) = (count * Unit.feet.steps, try measure(rest, :inches))
+
+  // "1 ft-18 in" may be a range.
+  if inches > max(feet, parts * Unit.feet.steps) { none } else { feet + inches }
+}
+
+// Measures text that has the full stops and hyphens of print.
+fn measure_printed(text: Str, bare: Unit) -> Int? {
+  plain = with_fraction_apart(try without_stops(text))
+  (before, some(after)) = plain.cut('-') else return measure_plain(plain, bare)
+  measure_joined(before, after)
+}
+
+// Reads a length such as "6", "6 ft. 3 in.", `6'-2-1/2"` or "1.8 m", and returns it in inches. A
+// number with no unit is in `bare`.
+pub fn read(text: Str, bare: Unit = :feet, rounding: Rounding = :up) -> Int? {
+  exact = measure_plain(text, bare) else try measure_printed(text, bare)
   inch = Unit.inches.steps * parts
   if rounding == :up { exact.ceil_div(inch) } else { exact / inch }
 }
