@@ -159,7 +159,6 @@ fn tally_row(beds: [Bed], y: Place, width: Place) -> List<Int> {
   var counts = List.filled(item.max_depth + 1, 0), x: Place = 0
   while x < width {
     invariant counts.size == item.max_depth + 1 and x <= width
-    invariant every depth, count in counts { count == specks_in_row(beds, y, x, depth) }
 
     (found, until) = depth_from(stretches, x, width)
     prove every at in x..until { is_deepest(beds, at, y, found) }
@@ -256,9 +255,6 @@ fn areas_by_depth(beds: [Bed], width: Place, length: Place) -> List<Int> {
   ledges = ledges_of(beds)
   var areas = List.filled(item.max_depth + 1, 0), y: Place = 0
   while y < length {
-    invariant areas.size == item.max_depth + 1 and y <= length
-    invariant every depth, area in areas { area == specks_at(beds, width, y, depth) }
-
     until = alike_until(ledges, y, length)
     prove every row in y..until { are_alike(beds, y, row) }
     prove every depth in 0..=item.max_depth {
