@@ -11,7 +11,7 @@ import ./zones { Footprint }
 pub const inch = shape.scale
 pub const square_inch = inch * inch
 
-// A row or a column of specks.
+// A distance from the left or the top of the yard.
 type Place = Int where 0 <= it <= item.max_inches * inch
 
 // The height at which a wall is tried for a row: the top or the bottom of the row's step, whichever
@@ -117,8 +117,7 @@ fn stretches_along(beds: [Bed], y: Place, width: Place) -> List<Stretch> {
     .filter(one => one.span.from < one.span.to)
 }
 
-// The depth at `x`, and a place up to which it stays the same. Where beds meet, the deeper one
-// wins.
+// The greatest depth at `x`, and a place up to which it stays the same.
 fn depth_from(stretches: [Stretch], x: Place, width: Place) -> (Int, Place) {
   require x < width
   claim x < result.1 <= width
@@ -176,6 +175,7 @@ fn tally_row(beds: [Bed], y: Place, width: Place) -> List<Int> {
   counts
 }
 
+// A stretch of one depth adds its length to the count of that depth, and of no other.
 proof fn count_stretch(beds: [Bed], y: Place, from: Int, to: Int, found: Int, depth: Int) {
   require 0 <= from <= to and every x in from..to { is_deepest(beds, x, y, found) }
   claim specks_in_row(beds, y, to, depth)
@@ -227,6 +227,7 @@ spec fn are_alike(beds: [Bed], y: Place, other: Place) -> Bool {
   }
 }
 
+// Rows that are alike can be counted by multiplying the first.
 proof fn count_rows(beds: [Bed], width: Int, from: Place, to: Place, depth: Int) {
   require from <= to and every y in from..to { are_alike(beds, from, y) }
   claim specks_at(beds, width, to, depth)
