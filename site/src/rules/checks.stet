@@ -39,14 +39,17 @@ pub fn Layout.is_past_the_fence(self, piece: Footprint) -> Bool {
   piece.zones.any(zone => not zone.shape.is_within(@width, @length))
 }
 
+spec fn run_crosses_arc(swing: Footprint, from: Item, to: Item) -> Bool {
+  is_run = from.kind is not :tree | :fence | :shed and to.kind is not :tree | :fence | :shed
+  is_run and any zone in swing.zones {
+    zone.purpose == :arc and any step in 0..=shape.run_steps {
+      zone.shape.holds_step(from.center(), to.center(), step)
+    }
+  }
+}
+
 pub fn is_arc_crossed(swing: Footprint, from: Item, to: Item) -> Bool {
-  spec is_run = from.kind is not :tree | :fence | :shed and to.kind is not :tree | :fence | :shed
-  claim result
-    == (is_run and any zone in swing.zones {
-      zone.purpose == :arc and any step in 0..=shape.run_steps {
-        zone.shape.holds_step(from.center(), to.center(), step)
-      }
-    })
+  claim result == run_crosses_arc(swing, from, to)
 
   from.is_attraction()
     and to.is_attraction()
@@ -57,6 +60,10 @@ pub fn is_arc_crossed(swing: Footprint, from: Item, to: Item) -> Bool {
 
 // Whether a warning is due for the item at `at`.
 fn Layout.is_due(self, at: Int, warning: Warning) -> Bool {
+  claim if 0 <= at < @footprints.size and is_possible(warning, @footprints.size) {
+    result == @deserves(at, warning)
+  }
+
   piece = @footprints[at]
   match warning {
     :missing(figure) => piece.item.lacks(figure)
@@ -71,31 +78,80 @@ fn Layout.is_due(self, at: Int, warning: Warning) -> Bool {
   }
 }
 
+spec fn is_possible(warning: Warning, count: Int) -> Bool {
+  match warning {
+    :obstructed(other) | :overlap(other) => 0 <= other < count
+    :crossed(from, to) => 0 <= from < to < count
+    else => true
+  }
+}
+
 // Every warning that an item could get in a yard of `count` items.
 fn possible_warnings(count: Size) -> List<Warning> {
-  claim every figure: Figure { result.has(:missing(figure)) }
-  claim result.has(:off_the_chart) and result.has(:past_the_fence)
-  claim every other in 0..count {
-    result.has(:obstructed(other)) and result.has(:overlap(other))
-  }
-
-  claim every to in 0..count {
-    every from in 0..to { result.has(:crossed(from, to)) }
-  }
+  claim every warning: Warning { result.has(warning) == is_possible(warning, count) }
 
   var all: List<Warning> = [
     :missing(:height), :missing(:around), :missing(:reach), :off_the_chart, :past_the_fence,
   ]
   for other in 0..count {
+    invariant every warning: Warning {
+      all.has(warning) == (is_possible(warning, other) and warning is not :crossed(_, _))
+    }
+
     all.push(:obstructed(other))
     all.push(:overlap(other))
   }
 
   for to in 0..count {
-    for from in 0..to { all.push(:crossed(from, to)) }
+    invariant every warning: Warning {
+      all.has(warning) == (is_possible(warning, count) and if warning is :crossed(_, b) { b < to })
+    }
+
+    for from in 0..to {
+      invariant every warning: Warning {
+        all.has(warning)
+          == (is_possible(warning, count)
+            and if warning is :crossed(a, b) { b < to or (b == to and a < from) })
+      }
+
+      all.push(:crossed(from, to))
+    }
   }
 
   all
+}
+
+// The rules for warnings, as the brief gives them. `is_due` is the code that's held to these.
+pub spec fn Layout.deserves(self, at: Size, warning: Warning) -> Bool {
+  require at < @footprints.size
+
+  piece = @footprints[at]
+  figures = piece.item.figures
+  is_equipment = piece.item.kind is :swing | :tire_swing | :slide | :climber | :dome | :seesaw
+  match warning {
+    :missing(:height) => is_equipment and figures.height is none
+    :missing(:around) => is_equipment and figures.around is none
+    :missing(:reach) => piece.item.kind is :swing | :tire_swing | :slide and figures.reach is none
+    :off_the_chart => is_equipment and figures.depth is none and (figures.height else 0) > 10 * 12
+    :past_the_fence => any zone in piece.zones { zone.shape.sticks_out_of(@width, @length) }
+    :obstructed(by) => @is_another(at, by)
+      and any zone in piece.zones { zone.shape.meets(@footprints[by].body) }
+    // Zones overlap without a warning only when both are shareable.
+    :overlap(other) => @is_another(at, other) and any mine in piece.zones {
+      any theirs in @footprints[other].zones {
+        mine.shape.meets(theirs.shape) and not (mine.is_shareable and theirs.is_shareable)
+      }
+    }
+    // Each run between two other items is named once.
+    :crossed(from, to) => from < to
+      and @is_another(at, from)
+      and @is_another(at, to)
+      and run_crosses_arc(piece, @footprints[from].item, @footprints[to].item)
+  }
+}
+
+spec fn Layout.is_another(self, at: Int, other: Int) -> Bool {
+  0 <= other < @footprints.size and other != at
 }
 
 // A piece passes if it has no warnings.
@@ -103,42 +159,14 @@ pub fn Layout.warnings(self, at: Size) -> List<Warning> {
   require at < @footprints.size
   spec piece = @footprints[at]
 
+  claim every warning: Warning { result.has(warning) == @deserves(at, warning) }
+
   // A piece with a missing figure never passes.
-  claim every figure: Figure { result.has(:missing(figure)) == piece.item.lacks(figure) }
   claim if piece.item.is_equipment() and result.is_empty() {
     piece.item.figures.height is not none
       and piece.item.figures.around is not none
       and (piece.item.kind is not :swing | :tire_swing | :slide
         or piece.item.figures.reach is not none)
-  }
-
-  // Zones overlap without a warning only when both are shareable.
-  claim every index, other in @footprints {
-    result.has(:overlap(index))
-      == (index != at and any mine in piece.zones {
-        any theirs in other.zones {
-          mine.shape.meets(theirs.shape) and not (mine.is_shareable and theirs.is_shareable)
-        }
-      })
-  }
-
-  // Nothing solid stands in the zones of a piece that passes, and they're all inside the yard.
-  claim every index, other in @footprints {
-    result.has(:obstructed(index))
-      == (index != at and any zone in piece.zones { zone.shape.meets(other.body) })
-  }
-
-  claim result.has(:past_the_fence)
-    == any zone in piece.zones { not zone.shape.is_within(@width, @length) }
-
-  // Every run between two other attractions is tried against the piece's arc.
-  claim every to in 0..@footprints.size {
-    every from in 0..to {
-      result.has(:crossed(from, to))
-        == (from != at
-          and to != at
-          and is_arc_crossed(piece, @footprints[from].item, @footprints[to].item))
-    }
   }
 
   possible_warnings(@footprints.size).filter(warning => @is_due(at, warning))
@@ -191,6 +219,8 @@ pub proof fn a_fall_hits_nothing(layout: Layout, at: Size, x: Int, y: Int, dx: I
   zone = piece.zones[0].shape
   shape.growing_covers(piece.body, zone, clearance_of(piece), x, y, dx, dy)
 
+  prove not layout.deserves(at, :past_the_fence)
+  prove every index, _ in layout.footprints { not layout.deserves(at, :obstructed(index)) }
   misses_the_others(layout.footprints, at, zone, x + dx, y + dy)
 }
 

@@ -124,7 +124,15 @@ pub fn yard_walls(width: Int, length: Int) -> List<Wall> {
   ]
 }
 
+pub spec fn Shape.sticks_out_of(self, width: Int, length: Int) -> Bool {
+  @reaches[0] > width * scale
+    or @reaches[18] > length * scale
+    or @reaches[36] > 0
+    or @reaches[54] > 0
+}
+
 pub fn Shape.is_within(self, width: Int, length: Int) -> Bool {
+  claim result == not @sticks_out_of(width, length)
   claim every x: Int, y: Int {
     if result and @holds(x, y, 1) { 0 < x < width and 0 < y < length }
   }

@@ -50,6 +50,7 @@ pub fn order(layers: [Layer], edge_inches: Size, supplies: Supplies) -> Order {
   claim is_just_enough(result.cubic_inches, 100 * square_inch, settled * (100 + supplies.settling))
   claim is_just_enough(result.rows, supplies.board_height, deepest)
   claim is_just_enough(result.boards, supplies.board_length, edge_inches * result.rows)
+  claim result.specks == layers.sum(layer => layer.specks) and result.edge_inches == edge_inches
 
   exact = i128(layers.sum(layer => layer.depth * layer.specks)) * (100 + supplies.settling)
 
@@ -69,6 +70,8 @@ pub fn order(layers: [Layer], edge_inches: Size, supplies: Supplies) -> Order {
 pub data Bill { mulch: Dollars, edging: Dollars, total: Dollars, each_family: Dollars }
 
 pub fn Order.bill(self, supplies: Supplies) -> Bill {
+  claim result.mulch.units == @bags * supplies.bag_price.units
+  claim result.edging.units == @boards * supplies.board_price.units
   claim result.total.units
     == @bags * supplies.bag_price.units + @boards * supplies.board_price.units
 

@@ -7,17 +7,24 @@ import ./polygon { Side }
 import ./shopping { Bill, Order }
 import ./surfacing { Layer }
 import ./zones { Footprint }
+import ./item
 
-pub data Survey {
-  layout: Layout,
+// Only this file can make or change one, so what the page shows is what `Survey.new` claims.
+pub type Survey {
+  pub readonly layout: Layout,
   // Each item's warnings are at its own position.
-  warnings: List<List<Warning>>,
-  beds: List<Bed>,
-  layers: List<Layer>,
-  outline: List<Side>,
-  order: Order,
-  bill: Bill,
+  pub readonly warnings: List<List<Warning>>,
+  pub readonly beds: List<Bed>,
+  pub readonly layers: List<Layer>,
+  pub readonly outline: List<Side>,
+  pub readonly order: Order,
+  pub readonly bill: Bill,
 }
+  // Each item has all of the warnings that it deserves, and no others.
+  claim @warnings.size == @layout.footprints.size
+  claim every at, found in @warnings {
+    every warning: Warning { found.has(warning) == @layout.deserves(at, warning) }
+  }
 
 pub fn layout_of(plan: Plan) -> Layout {
   claim result.width == plan.width and result.length == plan.length
@@ -31,15 +38,42 @@ pub fn layout_of(plan: Plan) -> Layout {
   }
 }
 
+// Whether it has the plan's own yard, and all of its items in order.
+spec fn Survey.is_of(self, plan: Plan) -> Bool {
+  @layout.width == plan.width
+    and @layout.length == plan.length
+    and @layout.footprints.size == plan.items.size
+    and every at, one in plan.items { @layout.footprints[at].item == one }
+}
+
 pub fn Survey.new(plan: Plan) -> Survey {
-  claim result.warnings.size == plan.items.size
+  claim result.is_of(plan)
   claim every at, one in plan.items { one.is_complete() or not result.warnings[at].is_empty() }
+
+  // Each part is worked out from the one before it, by the function whose claims say what it is.
+  claim result.beds == beds.lay(result.layout.footprints, plan.chart, plan.outline)
+  claim result.layers == surfacing.layers(result.beds, plan.width, plan.length)
+  claim identical(result.outline, edging.outline(result.beds, plan.width, plan.length))
+  claim result.order
+    == shopping.order(result.layers, edging.total_inches(result.outline), plan.supplies)
+  claim result.bill == result.order.bill(plan.supplies)
 
   // The bags on the list fill the beds that are drawn, with the extra for settling.
   claim shopping.is_just_enough(
     result.order.bags,
     plan.supplies.bag_size.units * shopping.cubic_inches_per_foot * surfacing.square_inch,
     surfacing.volume(result.beds, plan.width, plan.length) * (100 + plan.supplies.settling),
+  )
+
+  // The boards go round the outline, in enough rows to hold the deepest mulch that's counted.
+  claim every layer in result.layers {
+    layer.depth <= result.order.rows * plan.supplies.board_height
+  }
+
+  claim shopping.is_just_enough(
+    result.order.boards,
+    plan.supplies.board_length,
+    edging.total_inches(result.outline) * result.order.rows,
   )
 
   layout = layout_of(plan)
@@ -51,13 +85,32 @@ pub fn Survey.new(plan: Plan) -> Survey {
   Survey { layout, warnings, beds: laid, layers, outline, order, bill: order.bill(plan.supplies) }
 }
 
-pub fn Survey.passes(self, at: Size) -> Bool { @warnings[at].is_empty() }
+pub fn Survey.passes(self, at: Size) -> Bool {
+  require at < @warnings.size
+  claim result == every warning: Warning { not @layout.deserves(at, warning) }
+
+  @warnings[at].is_empty()
+}
 
 pub fn Survey.piece_count(self) -> Int { @layout.footprints.count(one => one.item.is_equipment()) }
 
-pub fn Survey.failing_count(self) -> Int { @warnings.count(found => not found.is_empty()) }
+pub fn Survey.failing_count(self) -> Int {
+  claim (result == 0) == every at in 0..@warnings.size { @passes(at) }
+
+  @warnings.count(found => not found.is_empty())
+}
 
 // Until every piece has its figures and a known depth, the totals may be too low.
 pub fn Survey.is_provisional(self) -> Bool {
+  claim result == any at, one in @layout.footprints {
+    not one.item.is_complete() or @layout.deserves(at, :off_the_chart)
+  }
+
+  prove every at, one in @layout.footprints {
+    every figure: item.Figure {
+      @warnings[at].has(:missing(figure)) == one.item.lacks(figure)
+    }
+  }
+
   @warnings.any(found => found.any(warning => warning is :missing(_) | :off_the_chart))
 }
