@@ -4,6 +4,8 @@
 // by a clearance is then an addition, and two shapes are apart if some direction has a gap between
 // them. Boxes are exact. A curve becomes straight sides that lie just outside it.
 
+part proofs/shape
+
 pub const directions = 72
 pub const degrees_per_turn = 5
 
@@ -61,17 +63,65 @@ pub fn Shape.wall(self, direction: Direction) -> Wall {
 
 pub fn Shape.walls(self) -> List<Wall> { List.filled_by(directions, at => @wall(at)) }
 
+spec fn Shape.reach_from(self, center: Point, direction: Direction) -> Int {
+  @reaches[direction] - center.x * arrow(direction).x - center.y * arrow(direction).y
+}
+
 // A shape's edge isn't part of it, so two shapes may touch without overlapping.
 pub spec fn Shape.holds(self, x: Int, y: Int, parts: Int) -> Bool {
   every direction in 0..directions { is_behind(@wall(direction), x, y, parts) }
 }
 
+pub spec fn Shape.is_circle(self, center: Point, diameter: Int) -> Bool {
+  every at in 0..directions { 2 * @reach_from(center, at) == diameter * scale }
+}
+
 pub fn circle(center: Point, diameter: Int) -> Shape {
+  claim result.is_circle(center, diameter)
+
   Shape { reaches: List.filled_by(directions, at => center.toward(at) + diameter * scale / 2) }
+}
+
+// A rectangle that's turned about `center`. Before it's turned, its width runs across the plan, and
+// it runs from `back` to `front` half inches down the plan from there.
+pub spec data Rectangle { center: Point, turn: Direction, width: Int, back: Int, front: Int }
+
+// Whether a point is inside by more than `margin`, which is in inches times `scale`.
+pub spec fn Rectangle.holds(self, x: Int, y: Int, parts: Int, margin: Int) -> Bool {
+  (right, down, heading) = (x - @center.x * parts, y - @center.y * parts, arrow(@turn))
+  (across, along) = (right * heading.x + down * heading.y, down * heading.x - right * heading.y)
+  2 * across.abs() < (@width * scale - 2 * margin) * parts
+    and (@back * scale + 2 * margin) * parts < 2 * along < (@front * scale - 2 * margin) * parts
+}
+
+// A run-out can be as wide as the largest slide with the largest clearance on each side.
+const max_span = 3 * 200 * 12
+
+pub spec fn Rectangle.is_yard_sized(self) -> Bool {
+  @width <= max_span and -max_span <= @back and @front <= max_span
+}
+
+// The arrows are rounded, so a slanted rectangle's shape may miss this much of its corners.
+pub spec fn Rectangle.leeway(self) -> Int {
+  if @turn % 18 == 0 { 0 } else { scale / 5 }
+}
+
+// Each of the shape's walls touches the rectangle's farthest corner, but for rounding outward.
+pub spec fn Shape.is_rectangle(self, outline: Rectangle) -> Bool {
+  every at in 0..directions {
+    local = arrow(turned(at, -outline.turn))
+    corner = outline.width * local.x.abs() + max(outline.back * local.y, outline.front * local.y)
+    rounding = if local.x == 0 or local.y == 0 { 0 } else { 2 }
+    corner <= 2 * @reach_from(outline.center, at) <= corner + rounding
+  }
 }
 
 // Before it's turned, a box's width runs across the plan and its length runs down it.
 pub fn box(center: Point, turn: Direction, width: Int, length: Int) -> Shape {
+  claim if length >= 0 {
+    result.is_rectangle(Rectangle { center, turn, width, back: -length, front: length })
+  }
+
   reaches = List.filled_by(directions, at => {
     local = arrow(turned(at, -turn))
     center.toward(at) + (width * local.x.abs() + length * local.y.abs()).ceil_div(2)

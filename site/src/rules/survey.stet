@@ -2,12 +2,12 @@
 import ./beds { Bed }
 import ./checks { Layout, Warning }
 import ./edging
+import ./item
 import ./plan { Plan }
 import ./polygon { Side }
 import ./shopping { Bill, Order }
 import ./surfacing { Layer }
 import ./zones { Footprint }
-import ./item
 
 // Only this file can make or change one, so what the page shows is what `Survey.new` claims.
 pub type Survey {

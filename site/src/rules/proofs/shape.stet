@@ -1,0 +1,300 @@
+// Shows which points a circle's or a rectangle's shape holds, by geometry that the code doesn't
+// use.
+part of shape
+
+// A circle's shape holds every point that's less than its radius from its center.
+pub proof fn circle_is_filled(
+  ground: Shape,
+  center: Point,
+  diameter: Int,
+  x: Int,
+  y: Int,
+  parts: Int,
+) {
+  spec dx = x - center.x * parts
+  spec dy = y - center.y * parts
+
+  require ground.is_circle(center, diameter) and diameter >= 0 and parts > 0
+  require 4 * (dx * dx + dy * dy) < (diameter * parts) * (diameter * parts)
+
+  claim ground.holds(x, y, parts)
+
+  prove every at in 0..directions { is_behind(ground.wall(at), x, y, parts) } by {
+    limit_product_strictly(2 * dx, 2 * dy, diameter * parts, arrow(at).x, arrow(at).y)
+    multiply_both_sides(2 * ground.reach_from(center, at), diameter * scale, parts)
+  }
+}
+
+// This is `limit_product`, for a step that's shorter than the limit.
+proof fn limit_product_strictly(dx: Int, dy: Int, limit: Int, a: Int, b: Int) {
+  require limit >= 0 and dx * dx + dy * dy < limit * limit and a * a + b * b <= scale * scale
+  claim dx * a + dy * b < limit * scale
+
+  spec along = dx * a + dy * b
+  spec across = dx * b - dy * a
+  prove along * along + across * across == (dx * dx + dy * dy) * (a * a + b * b)
+  prove across * across >= 0
+  mul_monotonic(a * a + b * b, scale * scale, dx * dx + dy * dy)
+  prove along * along < (limit * scale) * (limit * scale)
+  root_keeps_order(along, limit * scale)
+}
+
+// A rectangle's shape holds nothing outside the rectangle.
+pub proof fn rectangle_is_not_exceeded(
+  ground: Shape,
+  outline: Rectangle,
+  x: Int,
+  y: Int,
+  parts: Int,
+) {
+  require ground.is_rectangle(outline) and outline.back <= outline.front and parts > 0
+  require ground.holds(x, y, parts)
+  claim outline.holds(x, y, parts, 0)
+
+  side_is_exact(ground, outline, 0, parts)
+  side_is_exact(ground, outline, 18, parts)
+  side_is_exact(ground, outline, 36, parts)
+  side_is_exact(ground, outline, 54, parts)
+}
+
+// A rectangle's shape holds all of the rectangle, but for the leeway.
+pub proof fn rectangle_is_filled(ground: Shape, outline: Rectangle, x: Int, y: Int, parts: Int) {
+  require ground.is_rectangle(outline) and parts > 0
+  require outline.is_yard_sized()
+  require outline.holds(x, y, parts, outline.leeway())
+  claim ground.holds(x, y, parts)
+
+  prove every at in 0..directions { is_behind(ground.wall(at), x, y, parts) } by {
+    is_behind_one_wall(ground, outline, at, x, y, parts)
+  }
+}
+
+// The four walls that are square to a rectangle are its own sides.
+proof fn side_is_exact(ground: Shape, outline: Rectangle, quarter: Int, parts: Int) {
+  require ground.is_rectangle(outline)
+    and outline.back <= outline.front
+    and quarter is 0 | 18 | 36 | 54
+
+  spec at = turned(outline.turn, quarter)
+  spec u = arrow(outline.turn)
+  claim arrow(at).x
+    == if quarter == 0 {
+      u.x
+    } else if quarter == 18 {
+      -u.y
+    } else if quarter == 36 {
+      -u.x
+    } else {
+      u.y
+    }
+
+  claim arrow(at).y
+    == if quarter == 0 {
+      u.y
+    } else if quarter == 18 {
+      u.x
+    } else if quarter == 36 {
+      -u.y
+    } else {
+      -u.x
+    }
+
+  spec half_inches = if quarter == 18 {
+    outline.front
+  } else if quarter == 54 {
+    -outline.back
+  } else {
+    outline.width
+  }
+
+  claim 2 * ground.reach_from(outline.center, at) * parts == half_inches * scale * parts
+
+  prove turned(at, -outline.turn) == quarter
+  prove 2 * ground.reach_from(outline.center, at) == half_inches * scale by { cases quarter }
+  multiply_both_sides(2 * ground.reach_from(outline.center, at), half_inches * scale, parts)
+}
+
+// The point is measured in the rectangle's own frame, where it's plainly no farther than a corner.
+proof fn is_behind_one_wall(
+  ground: Shape,
+  outline: Rectangle,
+  at: Direction,
+  x: Int,
+  y: Int,
+  parts: Int,
+) {
+  require ground.is_rectangle(outline) and parts > 0
+  require outline.is_yard_sized()
+  require outline.holds(x, y, parts, outline.leeway())
+  claim is_behind(ground.wall(at), x, y, parts)
+
+  spec right = x - outline.center.x * parts
+  spec down = y - outline.center.y * parts
+  spec u = arrow(outline.turn)
+  spec a = arrow(at)
+  spec local = arrow(turned(at, -outline.turn))
+  spec across = right * u.x + down * u.y
+  spec along = down * u.x - right * u.y
+  spec error = turning_error(outline.turn)
+  spec corner = outline.width * local.x.abs() + max(outline.back * local.y, outline.front * local.y)
+
+  arrows_agree(outline.turn, at)
+  measure_in_own_frame(right, down, u.x, u.y, a.x, a.y, local.x, local.y, error)
+  arrow_is_long(turned(at, -outline.turn))
+  corner_is_farthest(
+    across,
+    along,
+    local.x,
+    local.y,
+    outline.width,
+    outline.back,
+    outline.front,
+    outline.leeway(),
+    error,
+    parts,
+  )
+  prove corner <= 2 * ground.reach_from(outline.center, at)
+  mul_monotonic(corner, 2 * ground.reach_from(outline.center, at), parts)
+}
+
+proof fn arrow_is_long(at: Direction) {
+  claim arrow(at).x.abs() + arrow(at).y.abs() >= scale by { cases at }
+}
+
+spec fn turning_error(turn: Direction) -> Int {
+  if turn % 18 == 0 { 0 } else { 2 }
+}
+
+// Whether an arrow, measured against a turned one, is nearly the arrow for the angle between them.
+spec fn turning_agrees(turn: Direction, at: Direction) -> Bool {
+  (u, a, local) = (arrow(turn), arrow(at), arrow(turned(at, -turn)))
+  norm = u.x * u.x + u.y * u.y
+  norm > 0
+    and ((u.x * a.x + u.y * a.y) * scale - norm * local.x).abs() <= turning_error(turn) * norm
+    and ((u.x * a.y - u.y * a.x) * scale - norm * local.y).abs() <= turning_error(turn) * norm
+}
+
+// Each pair in the first quarter is worked out, and the rest follow by turning.
+proof fn arrows_agree(turn: Direction, at: Direction) {
+  claim turning_agrees(turn, at)
+  decreases (turn, at)
+
+  if turn >= 18 {
+    arrows_agree(turn - 18, turned(at, -18))
+    quarter_turn(turn - 18)
+    quarter_turn(turned(at, -18))
+    prove turned(turned(at, -18), 18) == at and turned(turn - 18, 18) == turn
+    prove turned(turned(at, -18), 18 - turn) == turned(at, -turn)
+  } else if at >= 18 {
+    arrows_agree(turn, at - 18)
+    quarter_turn(at - 18)
+    quarter_turn(turned(at - 18, -turn))
+    prove turned(at - 18, 18) == at and turned(turned(at - 18, -turn), 18) == turned(at, -turn)
+  } else {
+    first_quarter_agrees(turn, at)
+  }
+}
+
+proof fn first_quarter_agrees(turn: Direction, at: Direction) {
+  require turn < 18 and at < 18
+  claim turning_agrees(turn, at) by {
+    cases turn
+    cases at
+  }
+}
+
+proof fn quarter_turn(at: Direction) {
+  claim arrow(turned(at, 18)).x == -arrow(at).y and arrow(turned(at, 18)).y == arrow(at).x by {
+    cases at
+  }
+}
+
+// How far (x, y) lies toward (a, b) can be found in the frame of (u, v), where that arrow is (p,
+// q).
+proof fn measure_in_own_frame(
+  x: Int,
+  y: Int,
+  u: Int,
+  v: Int,
+  a: Int,
+  b: Int,
+  p: Int,
+  q: Int,
+  error: Int,
+) {
+  spec norm = u * u + v * v
+  spec across = x * u + y * v
+  spec along = y * u - x * v
+  spec off_across = (u * a + v * b) * scale - norm * p
+  spec off_along = (u * b - v * a) * scale - norm * q
+
+  require norm > 0 and off_across.abs() <= error * norm and off_along.abs() <= error * norm
+
+  claim (x * a + y * b) * scale <= across * p + along * q + error * (across.abs() + along.abs())
+
+  spec excess = (x * a + y * b) * scale - across * p - along * q
+  prove excess * norm == across * off_across + along * off_along
+  limit_by_size(off_across, error * norm, across)
+  limit_by_size(off_along, error * norm, along)
+  prove excess * norm <= error * (across.abs() + along.abs()) * norm
+  cancel_factor(excess, error * (across.abs() + along.abs()), norm)
+}
+
+proof fn limit_by_size(value: Int, limit: Int, factor: Int) {
+  require value.abs() <= limit
+  claim value * factor <= limit * factor.abs()
+}
+
+proof fn cancel_factor(low: Int, high: Int, factor: Int) {
+  require factor > 0 and low * factor <= high * factor
+  claim low <= high
+}
+
+// The margin makes up for the error, so no point inside it is as far toward (p, q) as a corner is.
+proof fn corner_is_farthest(
+  across: Int,
+  along: Int,
+  p: Int,
+  q: Int,
+  width: Int,
+  back: Int,
+  front: Int,
+  margin: Int,
+  error: Int,
+  parts: Int,
+) {
+  require parts > 0 and p.abs() + q.abs() >= scale
+  require (margin == 0 and error == 0) or (margin == scale / 5 and error == 2)
+  require width <= max_span and -max_span <= back and front <= max_span
+
+  spec side = (width * scale - 2 * margin) * parts
+  spec low = (back * scale + 2 * margin) * parts
+  spec high = (front * scale - 2 * margin) * parts
+
+  require 2 * across.abs() < side and low < 2 * along < high
+
+  claim 2 * (across * p + along * q + error * (across.abs() + along.abs()))
+    < (width * p.abs() + max(back * q, front * q)) * parts * scale
+
+  limit_by_size(2 * across, side - 1, p)
+  prove back <= front by { cancel_factor(back, front, parts) }
+  if q >= 0 {
+    mul_monotonic(2 * along, high - 1, q)
+    mul_monotonic(back, front, q)
+  } else {
+    mul_monotonic(low + 1, 2 * along, -q)
+    mul_monotonic(back, front, -q)
+  }
+
+  mul_monotonic(width, max_span, parts)
+  mul_monotonic(-max_span, back, parts)
+  mul_monotonic(front, max_span, parts)
+  mul_monotonic(scale, p.abs() + q.abs(), parts)
+  prove 2 * (across.abs() + along.abs()) <= 2 * max_span * scale * parts by { cases margin == 0 }
+  prove 2 * (across * p + along * q)
+      < (width * p.abs() + max(back * q, front * q)) * parts * scale
+        - 2 * margin * parts * (p.abs() + q.abs()) by {
+    cases q >= 0
+    cases p >= 0
+  }
+}
