@@ -106,20 +106,25 @@ pub spec fn Rectangle.leeway(self) -> Int {
   if @turn % 18 == 0 { 0 } else { scale / 5 }
 }
 
-// Each of the shape's walls touches the rectangle's farthest corner, but for rounding outward.
-pub spec fn Shape.is_rectangle(self, outline: Rectangle) -> Bool {
+// Making a box rounds once, and moving it rounds again.
+pub spec fn Shape.is_rectangle(self, outline: Rectangle) -> Bool { @touches_corners(outline, 2) }
+
+// Whether each wall is at the rectangle's farthest corner, after rounding outward this many times.
+pub spec fn Shape.touches_corners(self, outline: Rectangle, rounding: Int) -> Bool {
   every at in 0..directions {
     local = arrow(turned(at, -outline.turn))
     corner = outline.width * local.x.abs() + max(outline.back * local.y, outline.front * local.y)
-    rounding = if local.x == 0 or local.y == 0 { 0 } else { 2 }
-    corner <= 2 * @reach_from(outline.center, at) <= corner + rounding
+    is_square_on = local.x == 0 or local.y == 0
+    corner
+      <= 2 * @reach_from(outline.center, at)
+      <= corner + if is_square_on { 0 } else { rounding }
   }
 }
 
 // Before it's turned, a box's width runs across the plan and its length runs down it.
 pub fn box(center: Point, turn: Direction, width: Int, length: Int) -> Shape {
   claim if length >= 0 {
-    result.is_rectangle(Rectangle { center, turn, width, back: -length, front: length })
+    result.touches_corners(Rectangle { center, turn, width, back: -length, front: length }, 1)
   }
 
   reaches = List.filled_by(directions, at => {
@@ -130,8 +135,41 @@ pub fn box(center: Point, turn: Direction, width: Int, length: Int) -> Shape {
   Shape { reaches }
 }
 
+// A patch of ground as a person would measure it out, with no walls.
+pub spec type Ground = circle(center: Point, diameter: Int) | rectangle(Rectangle)
+
+pub spec fn Ground.is_traced_by(self, traced: Shape) -> Bool {
+  match self {
+    :circle(center, diameter) => diameter >= 0 and traced.is_circle(center, diameter)
+    :rectangle(outline) => outline.is_yard_sized() and traced.is_rectangle(outline)
+  }
+}
+
+pub spec fn Ground.holds(self, x: Int, y: Int, parts: Int) -> Bool {
+  match self {
+    :circle(center, diameter) => {
+      (dx, dy) = (x - center.x * parts, y - center.y * parts)
+      4 * (dx * dx + dy * dy) < (diameter * parts) * (diameter * parts)
+    }
+    :rectangle(outline) => outline.holds(x, y, parts, outline.leeway())
+  }
+}
+
+pub spec fn Shape.is_moved_from(
+  self,
+  before: Shape,
+  half_inches: Int,
+  direction: Direction,
+) -> Bool {
+  every at in 0..directions {
+    @reaches[at] == before.reaches[at] + (half_inches * arrow(turned(at, -direction)).x).ceil_div(2)
+  }
+}
+
 // Moves a shape by half of `inches`, since the middle of a box may fall between two inches.
 pub fn Shape.moved_by_half(self, inches: Int, direction: Direction) -> Shape {
+  claim result.is_moved_from(self, inches, direction)
+
   reaches = List.filled_by(directions, at => {
     @reaches[at] + (inches * arrow(turned(at, -direction)).x).ceil_div(2)
   })

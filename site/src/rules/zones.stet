@@ -1,10 +1,44 @@
 // Grows the clear space around each piece of equipment.
 import ./item { Item }
-import ./shape { Shape }
+import ./shape { Ground, Rectangle, Shape }
 
 pub type Purpose = around | arc | run_out
 
 pub data Zone { purpose: Purpose, shape: Shape, is_shareable: Bool }
+
+// Where an item stands, by its size, place and turn. These two name the kinds themselves, so that a
+// slip in the table of kinds can't change them too.
+pub spec fn ground_under(item: Item) -> Ground {
+  if item.kind is :dome | :tree { return :circle(center_of(item), item.width) }
+  :rectangle(Rectangle {
+    center: center_of(item),
+    turn: item.turn,
+    width: item.width,
+    back: -item.length,
+    front: item.length,
+  })
+}
+
+// A swing's arc or a slide's run-out. A rectangle's back and front are in half inches.
+pub spec fn ground_swept_by(item: Item) -> Ground? {
+  (center, turn) = (center_of(item), item.turn)
+  (around, reach) = (item.figures.around else 0, item.figures.reach else 0)
+  match item.kind {
+    :swing =>
+      :rectangle(Rectangle { center, turn, width: item.width, back: -2 * reach, front: 2 * reach })
+    :tire_swing => :circle(center, 2 * reach)
+    :slide => :rectangle(Rectangle {
+      center,
+      turn,
+      width: item.width + 2 * around,
+      back: item.length,
+      front: item.length + 2 * reach,
+    })
+    else => none
+  }
+}
+
+pub spec fn center_of(item: Item) -> shape.Point { shape.Point { x: item.x, y: item.y } }
 
 // An item, with the ground that it stands on and the ground that it needs kept clear.
 pub type Footprint {
@@ -12,10 +46,19 @@ pub type Footprint {
   pub readonly body: Shape,
   pub readonly zones: List<Zone>,
 }
+  claim ground_under(@item).is_traced_by(@body)
+  // A piece has its all-round space, and then the one arc or run-out that its kind needs.
+  claim match ground_swept_by(@item) {
+    some(swept) => @zones.size == 2
+      and swept.is_traced_by(@zones[1].shape)
+      and @zones[1].purpose == if @item.kind == :slide { :run_out } else { :arc }
+    none => @zones.size <= 1
+  }
+  claim if @item.is_equipment() { @zones[0].purpose == :around }
   // Every piece of equipment has a zone that's its body grown by its clearance.
   claim @zones.is_empty() == not @item.is_equipment()
-  claim if @item.is_equipment() and @item.figures.around is some(inches) {
-    @zones[0].shape.is_grown_from(@body, inches)
+  claim if @item.is_equipment() {
+    @zones[0].shape.is_grown_from(@body, @item.figures.around else 0)
   }
   // A zone is shareable only if someone has marked it so, and an arc or a run-out never is.
   claim every zone in @zones {
@@ -61,7 +104,21 @@ fn moving_zone(item: Item) -> (Purpose, Shape)? {
 
 // A run-out starts at the foot of the slide, and is as wide as the slide with its side clearance.
 fn run_out_of(slide: Item, reach: Int) -> Shape {
+  proved require slide.kind == :slide and reach == (slide.figures.reach else 0)
+  claim ground_swept_by(slide) is some(swept) and swept.is_traced_by(result)
+
   width = Int(slide.width) + 2 * (slide.figures.around else 0)
   downhill = shape.turned(slide.turn, shape.directions / 4)
-  shape.box(slide.center(), slide.turn, width, reach).moved_by_half(slide.length + reach, downhill)
+  centered = shape.box(slide.center(), slide.turn, width, reach)
+  run_out = centered.moved_by_half(slide.length + reach, downhill)
+  spec outline = Rectangle {
+    center: slide.center(),
+    turn: slide.turn,
+    width,
+    back: -reach,
+    front: reach,
+  }
+
+  proof shape.moving_keeps_rectangle(centered, run_out, outline, slide.length + reach)
+  run_out
 }

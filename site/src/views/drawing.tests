@@ -1,5 +1,7 @@
 import test_tabs { css, open_tab }
-import ../steps { enter }
+import ../rules/item { Item }
+import ../rules/samples { piece }
+import ../steps { enter, open_with, place_of }
 
 with test_tabs
 
@@ -12,6 +14,27 @@ test "the example's zones are drawn to its figures" {
 
   // The slide's foot is at 15 ft 6 in, and its run-out is 7 ft long and 14 ft wide.
   expect tab.attribute(css(".zone.run_out"), "points") == "186,186 186,270 18,270 18,186"
+}
+
+test "an arc and a run-out turn the same way as their piece's picture" {
+  swing = Item { ..piece(:swing, 300, 240, reach: 100), width: 100, turn: 6 }
+  slide = Item { ..piece(:slide, 300, 240, around: 8, reach: 100), length: 100, turn: 6 }
+  tab = open_with([swing, slide])
+  expect place_of(tab, "Swing") == "translate(300 240) rotate(30)"
+
+  // At 30°, 100 inches across go to (86.6, 50), and 100 inches down to (-50, 86.6).
+  expect corners_of(tab, ".zone.arc")
+    == ["206.7,301.6", "293.3,351.6", "306.7,128.4", "393.3,178.4"]
+
+  // The run-out is 40 inches wide, and lies from 50 to 150 inches down from the center.
+  expect corners_of(tab, ".zone.run_out")
+    == ["207.7,359.9", "242.3,379.9", "257.7,273.3", "292.3,293.3"]
+}
+
+// Rounding can leave a tiny side at a corner, which is drawn as the same point twice.
+fn corners_of(tab: test_tabs.BrowserTab, zone: Str) -> List<Text> {
+  points = tab.attribute(css(zone), "points") else ""
+  Set.of(points.words().list().map(point => Text(point))).keys().sorted()
 }
 
 test "the lawn and its rulers follow the yard's size" {

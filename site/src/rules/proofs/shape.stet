@@ -2,6 +2,17 @@
 // use.
 part of shape
 
+// No part of a patch of ground is missing from its shape.
+pub proof fn ground_is_held(ground: Ground, traced: Shape, x: Int, y: Int, parts: Int) {
+  require ground.is_traced_by(traced) and parts > 0 and ground.holds(x, y, parts)
+  claim traced.holds(x, y, parts)
+
+  match ground {
+    :circle(center, diameter) => circle_is_filled(traced, center, diameter, x, y, parts)
+    :rectangle(outline) => rectangle_is_filled(traced, outline, x, y, parts)
+  }
+}
+
 // A circle's shape holds every point that's less than its radius from its center.
 pub proof fn circle_is_filled(
   ground: Shape,
@@ -66,6 +77,29 @@ pub proof fn rectangle_is_filled(ground: Shape, outline: Rectangle, x: Int, y: I
 
   prove every at in 0..directions { is_behind(ground.wall(at), x, y, parts) } by {
     is_behind_one_wall(ground, outline, at, x, y, parts)
+  }
+}
+
+// Moving a box along its own length gives a rectangle that starts and ends that much farther on.
+pub proof fn moving_keeps_rectangle(
+  before: Shape,
+  after: Shape,
+  outline: Rectangle,
+  half_inches: Int,
+) {
+  require before.touches_corners(outline, 1)
+  require after.is_moved_from(before, half_inches, turned(outline.turn, 18))
+  claim after.is_rectangle(Rectangle {
+    ..outline,
+    back: outline.back + half_inches,
+    front: outline.front + half_inches,
+  })
+
+  prove every at in 0..directions {
+    arrow(turned(at, -turned(outline.turn, 18))).x == arrow(turned(at, -outline.turn)).y
+  } by {
+    quarter_turn(turned(at, -turned(outline.turn, 18)))
+    prove turned(turned(at, -turned(outline.turn, 18)), 18) == turned(at, -outline.turn)
   }
 }
 
