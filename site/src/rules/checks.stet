@@ -217,7 +217,7 @@ pub proof fn a_fall_hits_nothing(layout: Layout, at: Size, x: Int, y: Int, dx: I
 
   piece = layout.footprints[at]
   zone = piece.zones[0].shape
-  shape.growing_covers(piece.body, zone, clearance_of(piece), x, y, dx, dy)
+  shape.growing_covers(piece.body, zone, clearance_of(piece), x, y, dx, dy, 1)
 
   prove not layout.deserves(at, :past_the_fence)
   prove every index, _ in layout.footprints { not layout.deserves(at, :obstructed(index)) }

@@ -246,14 +246,22 @@ pub proof fn growing_covers(
   y: Int,
   dx: Int,
   dy: Int,
+  parts: Int,
 ) {
-  require inches >= 0 and zone.is_grown_from(body, inches)
-  require body.holds(x, y, 1) and dx * dx + dy * dy <= inches * inches
-  claim zone.holds(x + dx, y + dy, 1)
+  require inches >= 0 and parts > 0 and zone.is_grown_from(body, inches)
+  require body.holds(x, y, parts) and dx * dx + dy * dy <= (inches * parts) * (inches * parts)
+  claim zone.holds(x + dx, y + dy, parts)
 
-  prove every at in 0..directions { dx * arrow(at).x + dy * arrow(at).y <= inches * scale } by {
-    limit_product(dx, dy, inches, arrow(at).x, arrow(at).y)
+  prove every at in 0..directions { is_behind(zone.wall(at), x + dx, y + dy, parts) } by {
+    limit_product(dx, dy, inches * parts, arrow(at).x, arrow(at).y)
+    multiply_both_sides(zone.reaches[at], body.reaches[at] + inches * scale, parts)
   }
+}
+
+// A shape that doesn't stick out has no point outside the yard.
+pub proof fn stays_in_the_yard(ground: Shape, width: Int, length: Int, x: Int, y: Int, parts: Int) {
+  require parts > 0 and not ground.sticks_out_of(width, length) and ground.holds(x, y, parts)
+  claim 0 < x < width * parts and 0 < y < length * parts
 }
 
 // This is the Cauchy-Schwarz inequality, for a step of at most `inches` and an arrow (a, b).

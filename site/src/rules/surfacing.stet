@@ -12,7 +12,7 @@ pub const inch = shape.scale
 pub const square_inch = inch * inch
 
 // A distance from the left or the top of the yard.
-type Place = Int where 0 <= it <= item.max_inches * inch
+pub type Place = Int where 0 <= it <= item.max_inches * inch
 
 // The height at which a wall is tried for a row: the top or the bottom of the row's step, whichever
 // lets more in. A wall that runs from left to right needs no steps, so it's tried at the row

@@ -7,7 +7,10 @@ import ./plan { Plan }
 import ./polygon { Side }
 import ./shopping { Bill, Order }
 import ./surfacing { Layer }
+import ./shape
 import ./zones { Footprint }
+
+part proofs/survey
 
 // Only this file can make or change one, so what the page shows is what `Survey.new` claims.
 pub type Survey {
@@ -39,7 +42,7 @@ pub fn layout_of(plan: Plan) -> Layout {
 }
 
 // Whether it has the plan's own yard, and all of its items in order.
-spec fn Survey.is_of(self, plan: Plan) -> Bool {
+pub spec fn Survey.is_of(self, plan: Plan) -> Bool {
   @layout.width == plan.width
     and @layout.length == plan.length
     and @layout.footprints.size == plan.items.size
