@@ -54,5 +54,8 @@ fn joined(sides: [Side]) -> List<Side> {
 
 // Rounds up to a whole inch, except that a twentieth of an inch is taken for a rounding error.
 pub fn total_inches(sides: [Side]) -> Size {
+  spec measured = sides.sum(side => side.length())
+  claim if 0.0 <= measured <= 1e9 { measured - 0.051 <= F64(result) <= measured + 0.951 }
+
   (sides.sum(side => side.length()) - 0.05).ceil().to_int_clamped(0, 1 << 40)
 }

@@ -1,5 +1,9 @@
-// Equipment for the tests to place. Positions are in inches.
+// Equipment and yards for the tests. Positions are in inches.
+import ./beds { Outline }
 import ./item { Figures, Inches, Item, Kind }
+import ./plan { Plan }
+import ./shape { Direction }
+import ./shopping { Percent, Supplies }
 
 pub fn piece(
   kind: Kind,
@@ -11,4 +15,35 @@ pub fn piece(
   is_shareable: Bool = false,
 ) -> Item {
   Item { ..Item(kind, x, y), figures: Figures { height, around, reach }, is_shareable }
+}
+
+pub data Drawn {
+  kind: Kind,
+  x: u8,
+  y: u8,
+  turn: Direction,
+  width: u8,
+  length: u8,
+  figures: [u8; 3],
+}
+
+// The yard is small, so that its beds often meet each other and the fence.
+pub data Yard { pieces: [Drawn; 3], width: u8, length: u8, settling: Percent }
+
+pub fn Yard.plan(self, outline: Outline, turns_apart: Int = 1) -> Plan {
+  var yard = Plan("Yard", 60 + 2 * Int(@width), 60 + 2 * Int(@length))
+  yard.outline = outline
+  yard.supplies = Supplies { settling: @settling }
+  for one in @pieces {
+    [height, around, reach] = one.figures
+    yard.add(Item {
+      ..Item(one.kind, one.x, one.y),
+      turn: shape.turned(0, one.turn * turns_apart),
+      width: 1 + Int(one.width),
+      length: 1 + Int(one.length),
+      figures: Figures { height: height / 2, around: around / 3, reach },
+    })
+  }
+
+  yard
 }

@@ -1,10 +1,10 @@
 import ./beds { Outline }
+import ./cutouts
 import ./example
-import ./item { Figures, Item, Kind }
+import ./item { Figures, Item }
 import ./polygon { Spot }
-import ./samples
-import ./shape { Direction, Wall }
-import ./shopping { Percent, Supplies }
+import ./samples { Yard }
+import ./shape { Direction }
 
 test "the example has an overlap, a crossed arc and a missing figure" {
   survey = Survey(example.yard())
@@ -15,42 +15,15 @@ test "the example has an overlap, a crossed arc and a missing figure" {
 
 // The model below measures the beds as polygons, and knows nothing of rows or squares.
 
-// What's left of a convex polygon behind a wall.
-fn clipped(corners: [Spot], wall: Wall) -> List<Spot> {
-  arrow = shape.arrow(wall.direction)
-  beyond = corners.map(spot => spot.x * F64(arrow.x) + spot.y * F64(arrow.y) - F64(wall.reach))
-  var kept = List<Spot>()
-  for at, spot in corners {
-    next = (at + 1) % corners.size
-    if beyond[at] < 0.0 { kept.push(spot) }
-    if (beyond[at] < 0.0) != (beyond[next] < 0.0) {
-      kept.push(spot + (corners[next] - spot) * (beyond[at] / (beyond[at] - beyond[next])))
-    }
-  }
-
-  kept
-}
-
-fn area_of(corners: [Spot]) -> F64 {
-  var doubled = 0.0
-  for at, spot in corners {
-    next = corners[(at + 1) % corners.size]
-    doubled += spot.x * next.y - spot.y * next.x
-  }
-
-  doubled / 2.0
-}
-
 // The cubic inches that the beds hold within a polygon, down to `limit`. Each bed adds its own
 // volume, less what it shares with the beds after it.
 fn volume_within(ground: [Spot], laid: [Bed], limit: Int) -> F64 {
   var volume = 0.0
   for at, bed in laid {
-    var part: List<Spot> = ground
-    for wall in bed.walls { part = clipped(part, wall) }
+    part = cutouts.within(ground, bed.walls)
     if part.is_empty() { continue }
     depth = min(limit, bed.depth)
-    volume += F64(depth) * area_of(part) - volume_within(part, laid[at + 1..], depth)
+    volume += F64(depth) * cutouts.area(part) - volume_within(part, laid[at + 1..], depth)
   }
 
   volume
@@ -70,8 +43,7 @@ const float_error = 0.000_01
 
 fn expect_enough_mulch(yard: Plan) {
   survey = Survey(yard)
-  (width, length) = (F64(yard.width), F64(yard.length))
-  ground = [(0.0, 0.0), (width, 0.0), (width, length), (0.0, length)].map(((x, y)) => Spot { x, y })
+  ground = cutouts.yard(yard.width, yard.length)
   extra = F64(100 + yard.supplies.settling) / 100.0
   needed = volume_within(ground, survey.beds, item.max_depth) * extra
   (least, most) =
@@ -79,29 +51,6 @@ fn expect_enough_mulch(yard: Plan) {
   bag = F64(yard.supplies.bag_size.units) * 17.28
   expect least <= F64(survey.order.cubic_inches) <= most.ceil()
   expect (least / bag).ceil() <= F64(survey.order.bags) <= (most / bag).ceil()
-}
-
-data Drawn { kind: Kind, x: u8, y: u8, turn: Direction, width: u8, length: u8, figures: [u8; 3] }
-
-// The yard is small, so that its beds often meet each other and the fence.
-data Yard { pieces: [Drawn; 3], width: u8, length: u8, settling: Percent }
-
-fn Yard.plan(self, outline: Outline, turns_apart: Int = 1) -> Plan {
-  var yard = Plan("Yard", 60 + 2 * Int(@width), 60 + 2 * Int(@length))
-  yard.outline = outline
-  yard.supplies = Supplies { settling: @settling }
-  for one in @pieces {
-    [height, around, reach] = one.figures
-    yard.add(Item {
-      ..Item(one.kind, one.x, one.y),
-      turn: shape.turned(0, one.turn * turns_apart),
-      width: 1 + Int(one.width),
-      length: 1 + Int(one.length),
-      figures: Figures { height: height / 2, around: around / 3, reach },
-    })
-  }
-
-  yard
 }
 
 test "the order fills the beds, with at most an inch over along a slanted side" (
