@@ -24,23 +24,98 @@ spec fn Bed.surrounds(self, zone: Shape) -> Bool {
   every wall in @walls { wall.reach == zone.reaches[wall.direction] }
 }
 
+// Whether it has all of the walls that its outline calls for, evenly spaced and square to its
+// piece.
+spec fn Bed.has_sides(self, turn: Direction, outline: Outline) -> Bool {
+  (count, apart) = match outline {
+    :square => (4, 18)
+    :snug => (8, 9)
+    :single => (72, 1)
+  }
+
+  @walls.size == count
+    and every side, wall in @walls { wall.direction == (turn + side * apart) % 72 }
+}
+
+pub spec fn Bed.is_under(
+  self,
+  piece: Footprint,
+  zone: Shape,
+  chart: Chart,
+  outline: Outline,
+) -> Bool {
+  @surrounds(zone)
+    and @has_sides(piece.item.turn, outline)
+    and @depth == chart.depth_under(piece.item)
+}
+
+spec fn is_outermost(wall: Wall, beds: [Bed]) -> Bool {
+  (any bed in beds { bed.walls.has(wall) }) and every bed in beds {
+    every inner in bed.walls {
+      inner.direction != wall.direction or inner.reach <= wall.reach
+    }
+  }
+}
+
+// Whether it's the smallest octagon around some beds, and as deep as the shallowest.
+pub spec fn Bed.is_around(self, beds: [Bed]) -> Bool {
+  @has_sides(0, :snug)
+    and (every wall in @walls { is_outermost(wall, beds) })
+    and (every bed in beds { @depth <= bed.depth })
+    and any bed in beds { @depth == bed.depth }
+}
+
+spec fn Bed.faces_every_way(self) -> Bool {
+  opaque
+  every direction in 0..72 {
+    any wall in @walls { wall.direction == direction }
+  }
+}
+
 fn bed_under(zone: Shape, turn: Direction, outline: Outline, depth: Depth) -> Bed {
-  claim result.surrounds(zone) and result.depth == depth
+  claim result.surrounds(zone) and result.has_sides(turn, outline) and result.depth == depth
+  claim if outline == :single { result.faces_every_way() }
 
   walls = List.filled_by(shape.directions / outline.stride, side => {
     zone.wall(shape.turned(turn, side * outline.stride))
   })
 
+  prove if outline == :single {
+    every direction in 0..72 { walls[shape.turned(direction, -turn)].direction == direction }
+  }
+
   Bed { walls, depth }
+}
+
+fn outermost(beds: [Bed], direction: Direction) -> Wall? {
+  claim if result is some(wall) { wall.direction == direction and is_outermost(wall, beds) }
+  claim (result is none) == every bed in beds {
+    every wall in bed.walls { wall.direction != direction }
+  }
+
+  facing = beds.flat_map(bed => bed.walls.filter(wall => wall.direction == direction))
+  prove every bed in beds {
+    every wall in bed.walls {
+      if wall.direction == direction { facing.has(wall) }
+    }
+  }
+
+  prove every wall in facing {
+    wall.direction == direction and any bed in beds { bed.walls.has(wall) }
+  }
+
+  facing.max_by(wall => wall.reach)
 }
 
 // An octagon around all of the beds, which is as deep as the shallowest of them.
 fn bed_around(beds: [Bed]) -> Bed? {
+  claim if result is some(whole) { whole.is_around(beds) }
+  claim if beds.size > 0 and beds[0].faces_every_way() { result is not none }
+
   depth = try beds.map(bed => bed.depth).min()
   var walls = List<Wall>()
   for direction in 0..shape.directions by Outline.snug.stride {
-    facing = beds.flat_map(bed => bed.walls.filter(wall => wall.direction == direction))
-    walls.push(try facing.max_by(wall => wall.reach))
+    walls.push(try outermost(beds, direction))
   }
 
   Bed { walls, depth }
@@ -50,15 +125,32 @@ pub fn lay(footprints: [Footprint], chart: Chart, outline: Outline) -> List<Bed>
   // Every zone lies in a bed that has its piece's depth.
   claim every piece in footprints {
     every zone in piece.zones {
-      any bed in result {
-        bed.surrounds(zone.shape) and bed.depth == chart.depth_under(piece.item)
-      }
+      any bed in result { bed.is_under(piece, zone.shape, chart, outline) }
     }
+  }
+
+  claim if outline == :single and result.last() is some(whole) {
+    whole.is_around(result[..result.size - 1])
+  }
+
+  // There are no other beds, but for one big bed at the end.
+  claim every at, bed in result {
+    (any piece in footprints {
+      any zone in piece.zones { bed.is_under(piece, zone.shape, chart, outline) }
+    }) or (outline == :single and at == result.size - 1 and bed.is_around(result[..at]))
   }
 
   var beds = List<Bed>()
   for piece in footprints {
+    invariant if outline == :single {
+      every bed in beds { bed.faces_every_way() }
+    }
+
     for zone in piece.zones {
+      invariant if outline == :single {
+        every bed in beds { bed.faces_every_way() }
+      }
+
       beds.push(bed_under(zone.shape, piece.item.turn, outline, chart.depth_under(piece.item)))
     }
   }

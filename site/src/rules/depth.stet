@@ -32,6 +32,11 @@ pub fn Chart.depth_for_fall(self, height: Inches) -> Depth {
     if Band.all.all(lower => lower.top >= band.top or height > lower.top) { result >= @depth(band) }
   }
 
+  // It's the depth of a band that the fall reaches into, so it's no deeper than it needs to be.
+  claim result == @low
+    or (height > 4 * 12 and result == @middle)
+    or (height > 7 * 12 and result == @high)
+
   if height <= Band.low.top { return @low }
   if height <= Band.middle.top { return max(@low, @middle) }
   max(@low, max(@middle, @high))
@@ -49,6 +54,9 @@ pub fn Chart.depth_under(self, piece: Item) -> Depth {
   claim if piece.figures.height is none {
     every band: Band { result >= @depth(band) }
   }
+
+  claim result == piece.figures.depth
+    or result == @depth_for_fall(piece.figures.height else item.max_inches)
 
   max(@depth_for_fall(piece.figures.height else Band.high.top), piece.figures.depth else 1)
 }
