@@ -143,11 +143,17 @@ pub spec fn Layout.deserves(self, at: Size, warning: Warning) -> Bool {
       }
     }
     // Each run between two other items is named once.
-    :crossed(from, to) => from < to
-      and @is_another(at, from)
-      and @is_another(at, to)
-      and run_crosses_arc(piece, @footprints[from].item, @footprints[to].item)
+    :crossed(from, to) => from < to and @run_crosses(at, from, to)
   }
+}
+
+spec fn Layout.run_crosses(self, at: Size, from: Int, to: Int) -> Bool {
+  require at < @footprints.size
+
+  from != to
+    and @is_another(at, from)
+    and @is_another(at, to)
+    and run_crosses_arc(@footprints[at], @footprints[from].item, @footprints[to].item)
 }
 
 spec fn Layout.is_another(self, at: Int, other: Int) -> Bool {
@@ -175,6 +181,27 @@ pub fn Layout.warnings(self, at: Size) -> List<Warning> {
 // Whether moving something could mend this.
 pub fn Warning.is_about_place(self) -> Bool { self is not :missing(_) | :off_the_chart }
 
+spec fn Warning.blames(self, at: Int) -> Bool {
+  match self {
+    :obstructed(other) | :overlap(other) => other == at
+    :crossed(from, to) => from == at or to == at
+    else => false
+  }
+}
+
+// Whether no warning in the yard is due to where one item is.
+pub spec fn Layout.is_well_placed(self, at: Size) -> Bool {
+  require at < @footprints.size
+
+  every index in 0..@footprints.size {
+    every warning: Warning {
+      if @deserves(index, warning) {
+        not warning.blames(at) and (index != at or warning is :missing(_) | :off_the_chart)
+      }
+    }
+  }
+}
+
 // Whether an item is in nothing's way, and nothing is in its way. A search asks this thousands of
 // times, so the cheapest questions come first.
 pub fn Layout.is_clear(self, at: Size) -> Bool {
@@ -183,9 +210,15 @@ pub fn Layout.is_clear(self, at: Size) -> Bool {
     every warning in @warnings(at) { not warning.is_about_place() }
   }
 
+  claim if result { @is_well_placed(at) }
+
   piece = @footprints[at]
   if not piece.body.is_within(@width, @length) or @is_past_the_fence(piece) { return false }
   for index, other in @footprints {
+    invariant every done in 0..index {
+      not @deserves(done, :obstructed(at)) and not @deserves(at, :overlap(done))
+    }
+
     if index == at { continue }
     if piece.body.overlaps(other.body) or is_obstructed(other, piece) or any_clash(piece, other) {
       return false
@@ -193,13 +226,73 @@ pub fn Layout.is_clear(self, at: Size) -> Bool {
   }
 
   for swing in 0..@footprints.size {
+    invariant every done in 0..swing {
+      every other in 0..@footprints.size { not @run_crosses(done, at, other) }
+    }
+
     for other in 0..@footprints.size {
+      invariant every done in 0..other { not @run_crosses(swing, at, done) }
+
       if other != at and @is_due(swing, :crossed(at, other)) { return false }
     }
   }
 
+  proof blame_goes_both_ways(self, at)
   not possible_warnings(@footprints.size)
     .any(warning => warning.is_about_place() and @is_due(at, warning))
+}
+
+// `is_clear` tries each overlap and each run in one order only, which is enough.
+proof fn blame_goes_both_ways(layout: Layout, at: Size) {
+  spec count = layout.footprints.size
+
+  require at < count
+  require every index in 0..count {
+    not layout.deserves(index, :obstructed(at)) and not layout.deserves(at, :overlap(index))
+  }
+
+  require every index in 0..count {
+    every other in 0..count { not layout.run_crosses(index, at, other) }
+  }
+
+  claim every index in 0..count {
+    every warning: Warning { not (layout.deserves(index, warning) and warning.blames(at)) }
+  }
+
+  prove every index in 0..count { not layout.deserves(index, :overlap(at)) } by {
+    prove not layout.deserves(at, :overlap(index))
+    prove every mine in layout.footprints[index].zones {
+      every theirs in layout.footprints[at].zones {
+        if mine.shape.meets(theirs.shape) { theirs.shape.meets(mine.shape) }
+      }
+    } by {
+      shape.meeting_is_mutual(mine.shape, theirs.shape)
+    }
+  }
+
+  prove every index in 0..count {
+    every other in 0..count { not layout.run_crosses(index, other, at) }
+  } by {
+    prove not layout.run_crosses(index, at, other)
+    run_goes_both_ways(
+      layout.footprints[index],
+      layout.footprints[other].item,
+      layout.footprints[at].item,
+    )
+  }
+}
+
+// A run is the same from either end, so the order of the list makes no difference.
+proof fn run_goes_both_ways(swing: Footprint, from: Item, to: Item) {
+  claim if run_crosses_arc(swing, from, to) { run_crosses_arc(swing, to, from) }
+
+  prove every zone in swing.zones {
+    every step in 0..=shape.run_steps {
+      if zone.shape.holds_step(from.center(), to.center(), step) {
+        zone.shape.holds_step(to.center(), from.center(), shape.run_steps - step)
+      }
+    }
+  }
 }
 
 // The harm that matters most: a child who falls from a piece that has passed, and lands within its

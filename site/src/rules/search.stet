@@ -1,4 +1,5 @@
 // Looks for somewhere to put an item. The search only proposes, and the checks decide.
+import ./checks
 import ./item { Figures, Item }
 import ./plan { Plan }
 import ./shape { Point }
@@ -30,6 +31,12 @@ fn turns_for(one: Item) -> List<shape.Direction> {
   [one.turn] + square.filter(turn => turn != one.turn)
 }
 
+// The layout that the page will survey, once an item has been replaced.
+fn layout_with(take yard: Plan, at: Size, moved: Item) -> checks.Layout {
+  yard.replace(at, moved)
+  survey.layout_of(yard)
+}
+
 // Returns the item at `at`, moved to the nearest clear place that was tried.
 pub fn clear_spot(yard: Plan, at: Size) -> Item? {
   require at < yard.items.size
@@ -40,11 +47,28 @@ pub fn clear_spot(yard: Plan, at: Size) -> Item? {
     moved == Item { ..before, x: moved.x, y: moved.y, turn: moved.turn }
   }
 
+  // Once it's there, no warning in the yard is due to its place.
+  claim if result is some(moved) { layout_with(yard, at, moved).is_well_placed(at) }
+
   one = yard.items[at]
   turns = turns_for(one)
   var layout = survey.layout_of(yard)
   for place in places_near(one.center(), yard) {
+    invariant layout.width == yard.width
+      and layout.length == yard.length
+      and layout.footprints.size == yard.items.size
+    invariant every index, other in yard.items {
+      index == at or layout.footprints[index] == Footprint(other)
+    }
+
     for turn in turns {
+      invariant layout.width == yard.width
+        and layout.length == yard.length
+        and layout.footprints.size == yard.items.size
+      invariant every index, other in yard.items {
+        index == at or layout.footprints[index] == Footprint(other)
+      }
+
       moved = Item { ..yard.placed(one, place.x, place.y), turn }
       layout.footprints[at] = Footprint(moved)
       if layout.is_clear(at) { return moved }

@@ -237,6 +237,15 @@ pub proof fn shared_point_is_found(a: Shape, b: Shape, x: Int, y: Int, parts: In
   claim a.meets(b)
 }
 
+pub proof fn meeting_is_mutual(a: Shape, b: Shape) {
+  require a.meets(b)
+  claim b.meets(a)
+
+  prove every at in 0..directions {
+    a.reaches[opposite(at)] + b.reaches[opposite(opposite(at))] > 0
+  }
+}
+
 // A grown shape holds every point that's within that distance of the original, in a straight line.
 pub proof fn growing_covers(
   body: Shape,
