@@ -19,6 +19,10 @@ pub fn Chart.depth(self, band: Band) -> Depth {
 }
 
 pub fn Chart.set(edit self, band: Band, depth: Depth) {
+  claim every other: Band {
+    @depth(other) == if other == band { depth } else { (old self).depth(other) }
+  }
+
   match band {
     :low => @low = depth
     :middle => @middle = depth

@@ -219,6 +219,22 @@ test "so is the edge of a swing or a slide, at every turn" {
   }
 }
 
+// At a slant, whole inches put two beds any small distance apart, or into each other. The fence
+// cuts across the gap, so that two of its boards almost meet.
+test "so is the edge of beds that nearly touch" {
+  turn = shape.Direction(each(1, 2, 5, 7))
+  first = Item { ..piece(:climber, 100, 0, around: 0), width: 20, length: 200, turn }
+  for x in 108..=122 {
+    for y in 0..=20 {
+      var yard = Plan("Yard", 300, 300)
+      yard.outline = :square
+      yard.add(first)
+      yard.add(Item { ..first, x, y })
+      expect_true_edge(yard)
+    }
+  }
+}
+
 test "so is the edge of the largest yard, when it's full" {
   var yard = Plan("Yard", item.max_inches, item.max_inches)
   yard.outline = each(Outline.all)

@@ -92,6 +92,12 @@ pub fn Figures.get(self, figure: Figure) -> Inches? {
 }
 
 pub fn Figures.set(edit self, figure: Figure, inches: Inches?) {
+  claim every other: Figure {
+    @get(other) == if other == figure { inches } else { (old self).get(other) }
+  }
+
+  claim @depth == old @depth
+
   match figure {
     :height => @height = inches
     :around => @around = inches

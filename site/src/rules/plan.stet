@@ -33,8 +33,18 @@ pub fn Plan.new(name: Str, width: YardSide, length: YardSide) -> Plan {
 
 pub fn Plan.is_full(self) -> Bool { @items.size >= max_items }
 
+// Whether `after` is `before` with nothing changed but its place, which is (x, y) if that's in the
+// yard, and otherwise on the nearest edge.
+spec fn is_only_moved(before: Item, after: Item, x: Int, y: Int, width: Int, length: Int) -> Bool {
+  after == Item { ..before, x: after.x, y: after.y }
+    and after.x == max(0, min(x, width))
+    and after.y == max(0, min(y, length))
+}
+
 // The item with its center at (x, y), or as near to there as the yard allows.
 pub fn Plan.placed(self, one: Item, x: Int, y: Int) -> Item {
+  claim is_only_moved(one, result, x, y, @width, @length)
+
   Item { ..one, x: x.clamp(0, @width), y: y.clamp(0, @length) }
 }
 
@@ -53,23 +63,35 @@ pub fn Plan.unused_name(self, wanted: Str) -> Text {
 
 // Does nothing if the plan is full.
 pub fn Plan.add(edit self, one: Item) {
+  claim @items.size == min((old @items).size + 1, max_items)
+  claim every at, before in old @items { @items[at] == before }
+  claim if not old @is_full() { @items.last() == @placed(one, one.x, one.y) }
+
   if not @is_full() { @items.push(@placed(one, one.x, one.y)) }
 }
 
 pub fn Plan.replace(edit self, at: Size, one: Item) {
   require at < @items.size
+  claim @items.size == (old @items).size and @items[at] == @placed(one, one.x, one.y)
+  claim every other, before in old @items { other == at or @items[other] == before }
 
   @items[at] = @placed(one, one.x, one.y)
 }
 
 pub fn Plan.remove(edit self, at: Size) {
   require at < @items.size
+  claim @items == (old @items)[..at] + (old @items)[at + 1..]
 
   @items.remove(at)
 }
 
 // Items that a smaller yard would leave outside are brought in to its edge.
 pub fn Plan.resize(edit self, width: YardSide, length: YardSide) {
+  claim @width == width and @length == length and @items.size == (old @items).size
+  claim every at, before in old @items {
+    is_only_moved(before, @items[at], before.x, before.y, width, length)
+  }
+
   @items = @items.map(one => Item { ..one, x: min(one.x, width), y: min(one.y, length) })
   (@width, @length) = (width, length)
 }
@@ -87,4 +109,13 @@ test "a saved plan reads back, unless it has an item outside the yard" {
   saved = json.encode(plan)
   expect json.try_decode<Plan>(saved) == plan
   expect json.try_decode<Plan>(saved.replace("500", "601")) is none
+}
+
+// An older or a hand-made file may leave things out, and nothing that's left out may help it pass.
+test "a figure or a tick that a saved plan leaves out is missing" {
+  piece =
+    `{"name":"","kind":"slide","x":300,"y":300,"width":24,"length":96,"figures":{"height":60}}`
+  [slide] = json.decode<Plan>(`{"name":"","width":600,"length":600,"items":[` + piece + "]\}").items
+    else panic("one item")
+  expect slide.lacks(:around) and slide.lacks(:reach) and not slide.is_shareable
 }

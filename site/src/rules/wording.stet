@@ -68,6 +68,9 @@ pub fn doubt(one: Item, figure: Figure) -> Str? {
 }
 
 pub fn verdict(survey: Survey) -> Text {
+  // It never says that all is well while any piece has a warning.
+  claim result.ends_with(" attention") == (survey.failing_count() > 0)
+
   (failing, pieces) = (survey.failing_count(), survey.piece_count())
   if pieces == 0 { return "No equipment yet" }
   if failing == 0 {

@@ -135,6 +135,13 @@ pub proof fn a_runner_meets_no_swing(
   }
 }
 
+// Those steps are under half an inch long, so no more of a run than that can be in the arc.
+pub proof fn a_runner_takes_short_steps(start: item.Item, end: item.Item) {
+  spec dx = end.x - start.x
+  spec dy = end.y - start.y
+  claim 4 * (dx * dx + dy * dy) < shape.run_steps * shape.run_steps
+}
+
 // Wherever a child can land, the mulch is counted at that piece's depth or more, whether or not the
 // piece passes. The child lands in the middle of the speck at (x, y).
 pub proof fn a_child_lands_on_mulch(
