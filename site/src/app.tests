@@ -1,6 +1,66 @@
 import test_tabs { css, open_tab }
+import ./rules/item { Figures, Item }
+import ./rules/samples { piece }
+import ./steps { open_with, verdict, warnings }
 
 with test_tabs
+
+const swing = piece(:swing, 300, 240)
+
+// Each yard gives the swing just one warning, and there's one of every kind.
+const faults: List<(List<Item>, Text)> = [
+  ([Item { ..swing, figures: Figures { around: 72, reach: 120 } }], "Fall height is missing."),
+  (
+    [Item { ..swing, figures: Figures { height: 60, reach: 120 } }],
+    "Clear space all round is missing.",
+  ),
+  ([Item { ..swing, figures: Figures { height: 60, around: 72 } }], "Swing arc is missing."),
+  (
+    [piece(:swing, 300, 240, height: 121)],
+    "The depth chart stops at 10 ft. Enter the mulch depth from the instructions.",
+  ),
+  ([Item { ..swing, y: 119 }], "Its clear space goes past the edge of the yard."),
+  ([swing, Item(:tree, 450, 240)], "Tree stands in its clear space."),
+  (
+    [swing, piece(:dome, 490, 240, around: 30)],
+    "Its clear space overlaps the clear space of Dome, and this one isn't marked as shareable.",
+  ),
+  (
+    [swing, Item(:gate, 30, 240), Item(:sandbox, 550, 240)],
+    "The run between Gate and Sandbox crosses its arc.",
+  ),
+]
+
+const tick = "M-3.5 0l2.5 3l4.5 -6"
+
+test "one warning of any kind stops a piece from passing, wherever the page shows it" {
+  (items, warning) = each(faults)
+  tab = open_with(items)
+  expect verdict(tab).ends_with("attention")
+    and tab.count(css(".verdict.failing:not(.passing)")) == 1
+  expect tab.texts(css(".checklist .badge"))[0] == "Not yet" and warnings(tab)[0] == warning
+  expect tab.count(css(".mark.passes")) == 0 and tab.count(css(".mark path[d='{tick}']")) == 0
+
+  tab.click("Edit Swing")
+  expect tab.texts(css(".inspector .badge")) == ["Not yet"] and warnings(tab) == [warning]
+
+  tab.click("Build sheet")
+  expect tab.texts(css(".outstanding strong"))[0] == "Swing"
+  expect tab.texts(css(".outstanding li"))[0] == warning
+}
+
+test "with no warning, the same piece passes in all of those places" {
+  tab = open_with([swing])
+  expect tab.texts(css(".verdict.passing:not(.failing)")) == ["The piece passes"]
+  expect tab.texts(css(".checklist .badge")) == ["Passes"]
+  expect tab.count(css(".mark.passes path[d='{tick}']")) == 1
+
+  tab.click("Edit Swing")
+  expect tab.texts(css(".inspector .badge")) == ["Passes"] and warnings(tab).is_empty()
+
+  tab.click("Build sheet")
+  expect tab.count(css(".outstanding")) == 0
+}
 
 test "every panel fits a phone" {
   tab = open_tab("/")

@@ -1,5 +1,5 @@
 import test_tabs { css, open_tab }
-import ../rules/item { Item }
+import ../rules/item { Figures, Item }
 import ../rules/samples { piece }
 import ../steps { open_with }
 
@@ -13,6 +13,13 @@ test "the sheet says where each piece goes, and what's still wrong" {
   cells = tab.texts(css("dialog td"))
   expect cells[..6] == ["Swings", "48 ft", "13 ft", "0°", "6 ft all round, 12 ft swing arc", "9 in"]
   expect cells[24..] == ["Toddler cube", "38 ft 6 in", "33 ft 6 in", "0°", "Missing", "6 in"]
+}
+
+test "the sheet has the depth that a piece asks for, and doesn't guess at a missing run-out" {
+  figures = Figures { height: 40, around: 72, depth: 14 }
+  tab = open_with([Item { ..Item(:slide, 300, 240), figures }])
+  tab.click("Build sheet")
+  expect tab.texts(css("dialog td")) == ["Slide", "25 ft", "20 ft", "0°", "Missing", "14 in"]
 }
 
 test "each side of the edging has its length" {

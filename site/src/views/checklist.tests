@@ -1,4 +1,6 @@
 import test_tabs { css, open_tab }
+import ../rules/item { Item }
+import ../steps { open_with, warnings }
 
 with test_tabs
 
@@ -23,4 +25,15 @@ test "the drawing shows where they are, and leaves shared space alone" {
   // The run-out ends at (186, 270). The seesaw's zone curves 72 inches around (222, 279).
   expect (tab.attribute(css(".clash"), "points") else "").starts_with("186,216.6 186,270 150.5,270")
   expect tab.count(css(".mark")) == 5 and tab.count(css(".mark.passes")) == 1
+}
+
+test "a piece with many warnings has them all listed" {
+  tab = open_with([Item(:slide, 5, 240), Item(:tree, 30, 240)])
+  expect warnings(tab) == [
+    "Fall height is missing.",
+    "Clear space all round is missing.",
+    "Run-out is missing.",
+    "Its clear space goes past the edge of the yard.",
+    "Tree stands in its clear space.",
+  ]
 }

@@ -120,6 +120,14 @@ test "every supply changes the totals" {
   expect totals(tab) == ["528 sq ft", "300 bags", "25 boards", "$200.00"]
 }
 
+test "a board's length is rounded down, so that the order isn't short" {
+  tab = open_two_beds()
+  enter(tab, "Board length", `97 1/2"`)
+
+  // Two rows of 98 feet would be just 24 boards of 98 inches.
+  expect tab.value("Board length") == "8 ft 1 in" and totals(tab)[2] == "25 boards"
+}
+
 test "a bag of no size, or no families, is refused" {
   tab = open_two_beds()
   enter(tab, "Bag, in cubic feet", each("0", "", "big"))
