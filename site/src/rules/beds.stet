@@ -94,16 +94,6 @@ fn outermost(beds: [Bed], direction: Direction) -> Wall? {
   }
 
   facing = beds.flat_map(bed => bed.walls.filter(wall => wall.direction == direction))
-  prove every bed in beds {
-    every wall in bed.walls {
-      if wall.direction == direction { facing.has(wall) }
-    }
-  }
-
-  prove every wall in facing {
-    wall.direction == direction and any bed in beds { bed.walls.has(wall) }
-  }
-
   facing.max_by(wall => wall.reach)
 }
 
@@ -147,10 +137,6 @@ pub fn lay(footprints: [Footprint], chart: Chart, outline: Outline) -> List<Bed>
     }
 
     for zone in piece.zones {
-      invariant if outline == :single {
-        every bed in beds { bed.faces_every_way() }
-      }
-
       beds.push(bed_under(zone.shape, piece.item.turn, outline, chart.depth_under(piece.item)))
     }
   }

@@ -94,19 +94,11 @@ fn possible_warnings(count: Size) -> List<Warning> {
     :missing(:height), :missing(:around), :missing(:reach), :off_the_chart, :past_the_fence,
   ]
   for other in 0..count {
-    invariant every warning: Warning {
-      all.has(warning) == (is_possible(warning, other) and warning is not :crossed(_, _))
-    }
-
     all.push(:obstructed(other))
     all.push(:overlap(other))
   }
 
   for to in 0..count {
-    invariant every warning: Warning {
-      all.has(warning) == (is_possible(warning, count) and if warning is :crossed(_, b) { b < to })
-    }
-
     for from in 0..to {
       invariant every warning: Warning {
         all.has(warning)
@@ -259,21 +251,11 @@ proof fn blame_goes_both_ways(layout: Layout, at: Size) {
     every warning: Warning { not (layout.deserves(index, warning) and warning.blames(at)) }
   }
 
-  prove every index in 0..count { not layout.deserves(index, :overlap(at)) } by {
-    prove not layout.deserves(at, :overlap(index))
-    prove every mine in layout.footprints[index].zones {
-      every theirs in layout.footprints[at].zones {
-        if mine.shape.meets(theirs.shape) { theirs.shape.meets(mine.shape) }
-      }
-    } by {
-      shape.meeting_is_mutual(mine.shape, theirs.shape)
-    }
-  }
+  prove every index in 0..count { not layout.deserves(index, :overlap(at)) }
 
   prove every index in 0..count {
     every other in 0..count { not layout.run_crosses(index, other, at) }
   } by {
-    prove not layout.run_crosses(index, at, other)
     run_goes_both_ways(
       layout.footprints[index],
       layout.footprints[other].item,

@@ -54,17 +54,11 @@ pub fn clear_spot(yard: Plan, at: Size) -> Item? {
   turns = turns_for(one)
   var layout = survey.layout_of(yard)
   for place in places_near(one.center(), yard) {
-    invariant layout.width == yard.width
-      and layout.length == yard.length
-      and layout.footprints.size == yard.items.size
     invariant every index, other in yard.items {
       index == at or layout.footprints[index] == Footprint(other)
     }
 
     for turn in turns {
-      invariant layout.width == yard.width
-        and layout.length == yard.length
-        and layout.footprints.size == yard.items.size
       invariant every index, other in yard.items {
         index == at or layout.footprints[index] == Footprint(other)
       }

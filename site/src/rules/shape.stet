@@ -237,15 +237,6 @@ pub proof fn shared_point_is_found(a: Shape, b: Shape, x: Int, y: Int, parts: In
   claim a.meets(b)
 }
 
-pub proof fn meeting_is_mutual(a: Shape, b: Shape) {
-  require a.meets(b)
-  claim b.meets(a)
-
-  prove every at in 0..directions {
-    a.reaches[opposite(at)] + b.reaches[opposite(opposite(at))] > 0
-  }
-}
-
 // A grown shape holds every point that's within that distance of the original, in a straight line.
 pub proof fn growing_covers(
   body: Shape,
@@ -263,7 +254,6 @@ pub proof fn growing_covers(
 
   prove every at in 0..directions { is_behind(zone.wall(at), x + dx, y + dy, parts) } by {
     limit_product(dx, dy, inches * parts, arrow(at).x, arrow(at).y)
-    multiply_both_sides(zone.reaches[at], body.reaches[at] + inches * scale, parts)
   }
 }
 

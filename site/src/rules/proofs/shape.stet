@@ -32,7 +32,6 @@ pub proof fn circle_is_filled(
 
   prove every at in 0..directions { is_behind(ground.wall(at), x, y, parts) } by {
     limit_product_strictly(2 * dx, 2 * dy, diameter * parts, arrow(at).x, arrow(at).y)
-    multiply_both_sides(2 * ground.reach_from(center, at), diameter * scale, parts)
   }
 }
 
@@ -43,10 +42,10 @@ proof fn limit_product_strictly(dx: Int, dy: Int, limit: Int, a: Int, b: Int) {
 
   spec along = dx * a + dy * b
   spec across = dx * b - dy * a
+
+  // Lagrange's identity bounds each part, as it does there.
   prove along * along + across * across == (dx * dx + dy * dy) * (a * a + b * b)
   prove across * across >= 0
-  mul_monotonic(a * a + b * b, scale * scale, dx * dx + dy * dy)
-  prove along * along < (limit * scale) * (limit * scale)
   root_keeps_order(along, limit * scale)
 }
 
@@ -144,8 +143,7 @@ proof fn side_is_exact(ground: Shape, outline: Rectangle, quarter: Int, parts: I
   claim 2 * ground.reach_from(outline.center, at) * parts == half_inches * scale * parts
 
   prove turned(at, -outline.turn) == quarter
-  prove 2 * ground.reach_from(outline.center, at) == half_inches * scale by { cases quarter }
-  multiply_both_sides(2 * ground.reach_from(outline.center, at), half_inches * scale, parts)
+  prove 2 * ground.reach_from(outline.center, at) == half_inches * scale
 }
 
 // The point is measured in the rectangle's own frame, where it's plainly no farther than a corner.
@@ -188,12 +186,9 @@ proof fn is_behind_one_wall(
     parts,
   )
   prove corner <= 2 * ground.reach_from(outline.center, at)
-  mul_monotonic(corner, 2 * ground.reach_from(outline.center, at), parts)
 }
 
-proof fn arrow_is_long(at: Direction) {
-  claim arrow(at).x.abs() + arrow(at).y.abs() >= scale by { cases at }
-}
+proof fn arrow_is_long(at: Direction) { claim arrow(at).x.abs() + arrow(at).y.abs() >= scale }
 
 spec fn turning_error(turn: Direction) -> Int {
   if turn % 18 == 0 { 0 } else { 2 }
@@ -223,28 +218,21 @@ proof fn arrows_agree(turn: Direction, at: Direction) {
     arrows_agree(turn, at - 18)
     quarter_turn(at - 18)
     quarter_turn(turned(at - 18, -turn))
-    prove turned(at - 18, 18) == at and turned(turned(at - 18, -turn), 18) == turned(at, -turn)
   } else {
-    first_quarter_agrees(turn, at)
-  }
-}
-
-proof fn first_quarter_agrees(turn: Direction, at: Direction) {
-  require turn < 18 and at < 18
-  claim turning_agrees(turn, at) by {
-    cases turn
-    cases at
+    // These are tried one by one.
+    prove turning_agrees(turn, at) by {
+      cases turn
+      cases at
+    }
   }
 }
 
 proof fn quarter_turn(at: Direction) {
-  claim arrow(turned(at, 18)).x == -arrow(at).y and arrow(turned(at, 18)).y == arrow(at).x by {
-    cases at
-  }
+  claim arrow(turned(at, 18)).x == -arrow(at).y and arrow(turned(at, 18)).y == arrow(at).x
 }
 
-// How far (x, y) lies toward (a, b) can be found in the frame of (u, v), where that arrow is (p,
-// q).
+// In a frame that's turned toward (u, v), the arrow (a, b) is nearly (p, q). So either frame gives
+// nearly the same answer for how far (x, y) lies toward it.
 proof fn measure_in_own_frame(
   x: Int,
   y: Int,
@@ -270,18 +258,11 @@ proof fn measure_in_own_frame(
   prove excess * norm == across * off_across + along * off_along
   limit_by_size(off_across, error * norm, across)
   limit_by_size(off_along, error * norm, along)
-  prove excess * norm <= error * (across.abs() + along.abs()) * norm
-  cancel_factor(excess, error * (across.abs() + along.abs()), norm)
 }
 
 proof fn limit_by_size(value: Int, limit: Int, factor: Int) {
   require value.abs() <= limit
   claim value * factor <= limit * factor.abs()
-}
-
-proof fn cancel_factor(low: Int, high: Int, factor: Int) {
-  require factor > 0 and low * factor <= high * factor
-  claim low <= high
 }
 
 // The margin makes up for the error, so no point inside it is as far toward (p, q) as a corner is.
@@ -311,24 +292,9 @@ proof fn corner_is_farthest(
     < (width * p.abs() + max(back * q, front * q)) * parts * scale
 
   limit_by_size(2 * across, side - 1, p)
-  prove back <= front by { cancel_factor(back, front, parts) }
-  if q >= 0 {
-    mul_monotonic(2 * along, high - 1, q)
-    mul_monotonic(back, front, q)
-  } else {
-    mul_monotonic(low + 1, 2 * along, -q)
-    mul_monotonic(back, front, -q)
-  }
 
-  mul_monotonic(width, max_span, parts)
-  mul_monotonic(-max_span, back, parts)
-  mul_monotonic(front, max_span, parts)
+  // The farthest corner is at the front or the back, by which way the arrow leans.
+  if q >= 0 { mul_monotonic(2 * along, high - 1, q) } else { mul_monotonic(low + 1, 2 * along, -q) }
+
   mul_monotonic(scale, p.abs() + q.abs(), parts)
-  prove 2 * (across.abs() + along.abs()) <= 2 * max_span * scale * parts by { cases margin == 0 }
-  prove 2 * (across * p + along * q)
-      < (width * p.abs() + max(back * q, front * q)) * parts * scale
-        - 2 * margin * parts * (p.abs() + q.abs()) by {
-    cases q >= 0
-    cases p >= 0
-  }
 }

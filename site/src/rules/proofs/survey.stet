@@ -183,6 +183,7 @@ proof fn zone_holds_landing(piece: Footprint, from: Position, landing: Position)
   if zones.ground_swept_by(piece.item) is some(swept) and sweeps(piece.item, landing) {
     shape.ground_is_held(swept, piece.zones[1].shape, landing.x, landing.y, landing.parts)
   } else {
+    // The body holds the point that the child falls from, and the zone is the body grown.
     shape.ground_is_held(zones.ground_under(piece.item), piece.body, from.x, from.y, from.parts)
     shape.growing_covers(
       piece.body,
