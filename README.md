@@ -32,23 +32,35 @@ standard.
 
 ## The rules that it keeps
 
-All of these are in `site/src/rules`, which has no state and no views.
+All of these are in `site/src/rules`, which has no state and no views. The page shows a `Survey` of
+the plan. It's proved that this has the plan's own items, that each has exactly the warnings that it
+deserves, and that its beds, layers, order and bill are the ones below. The harms that a plan must
+never lead to are in `proofs/survey.stet` there, which is a good place to start reading.
 
 | Rule | What's proved | What's only tested |
 |-|-|-|
-| Zones overlap without a warning only when both are marked as shareable. | Two pieces get the warning exactly when a pair of their zones meet and aren't both shareable. Zones that have any point in common do meet. | That zones which are clearly apart don't meet. |
-| A piece with a missing figure never passes. | It always has a warning, and a new piece starts with no figures. | That the page shows a piece with a warning as not passing. |
-| A fall hits nothing. | If a piece passes, a fall from it that lands within its all-round clearance is inside the yard and on no other item, measuring in whole inches. Anything that stands in an arc or a run-out gets a warning too. | That each item, arc and run-out has the right shape and place. |
-| A run across a swing's arc gets a warning. | The run between the centers of any two other attractions gets one exactly when one of its 10,000 steps is inside the arc. | The line that's drawn for it. |
-| Where zones meet, the surfacing takes the greater depth. | All of the yard is counted once, at the greatest depth of the beds over it. Ground in a zone gets at least that piece's depth, and a higher fall never gets less from the chart. | That the beds are no larger or deeper than they need to be. |
+| Each item has the right ground. | Every body, arc and run-out is the circle or the rectangle that its item's kind, size, place, turn and figures give. The all-round space is the body grown by the clearance. | That the 72 directions are really five degrees apart, and that a curve's straight sides lie only just outside it. |
+| Zones overlap without a warning only when both are marked as shareable. | Two pieces get the warning exactly when a pair of their zones meet and aren't both shareable. If a piece passes, a child from it can land on the same ground as one from another piece only when both are marked, and never in an arc or a run-out. | That zones which are clearly apart don't meet. |
+| A piece with a missing figure never passes. | It has a warning for each figure that its kind needs and lacks, and a new piece starts with no figures. The verdict asks for attention exactly when something has a warning. The totals count as unfinished exactly when a figure or a depth is missing. | That the badges, the marks and the build sheet show a piece with any kind of warning as not passing. |
+| A fall hits nothing. | If a piece passes, a child who lands within its all-round clearance, or in its arc or run-out, is inside the yard and on no other item. | |
+| A run across a swing's arc gets a warning. | The run between the centers of any two other attractions gets one exactly when one of its 10,000 steps is inside the arc. A step is under half an inch, so a run that clips less than that can be missed. | The line that's drawn for it. |
+| Where zones meet, the surfacing takes the greater depth. | All of the yard is counted once, at the greatest depth of the beds over it. Wherever a child can land in the yard gets at least that piece's depth, and a higher fall never gets less from the chart. Each bed's sides touch its zone, and its depth is the chart's or the instructions', whichever is greater. The only other bed is the one big bed, which is the smallest octagon around the rest, at the shallowest of their depths. | |
 | The bags on the list fill every bed. | No point of a bed is counted at less than the bed's depth. Nothing is counted beyond a side that runs along or across the yard, or more than an inch beyond a slanted one. The bags are the fewest that hold what's counted, with the extra for settling. | That the count matches the beds' volume as polygons, and turning it into square feet, cubic feet and yards. |
-| Bags and boards are rounded up to whole numbers. | Each is the least whole number that covers the areas and the edge that it's given. The families' shares cover the bill. | Tracing and measuring the edge, and passing its length to the order. |
+| Bags and boards are rounded up to whole numbers. | The boards are the fewest that cover the traced edge in whole inches, in the fewest rows that hold the deepest mulch. The bill is their price and the bags', and the families' shares cover it. | Tracing and measuring the edge. In drawn yards its length agrees with a separate model to a hundredth of an inch, plus 1 part in 90,000, and its boards have mulch on the inside only. |
 
-It's also proved that **Find a clear spot** never changes a piece's size or figures. That the spot is
-clear is checked on every call. The search tries a grid of places, so it can miss a tight fit.
+It's also proved that adding, moving or removing an item, or resizing the yard, changes no size,
+turn, figure or tick, and that **Find a clear spot** changes only a piece's place and turn. That the
+spot is clear is checked on every call, and it's proved that this check misses no warning that the
+piece would get or cause there. The search tries a grid of places, so it can miss a tight fit.
 
-The proofs are about calls that return. Reading lengths, dragging, undo, saving, sharing, and
-everything that's drawn or worded are only tested.
+Where the proofs stop:
+
+- **Slanted rectangles.** Directions are rounded, so the claims about where a child lands leave out
+  the outermost fifth of an inch of any body, arc or run-out that's a rectangle at a slant. They
+  leave out nothing of a circle, or of a rectangle that's square to the yard, but the edge itself.
+- **Calls that return.** Nothing is proved about a call that panics or never ends.
+- **The page.** That it surveys the current plan is only tested. So are reading lengths, dragging,
+  undo, saving, sharing, where a new item lands, and everything else that's drawn or worded.
 
 ## Where the brief was silent
 
@@ -70,7 +82,8 @@ everything that's drawn or worded are only tested.
   tree or a shed. The count is exact where a bed's sides run along or across the yard. A slanted side
   adds up to an inch along its length, so turning a piece can add a few bags.
 - **Edging** runs round every bed and any lawn that the beds enclose. It's stacked to the deepest
-  settled depth, and its offcuts are used.
+  settled depth, and its offcuts are used. Its length is rounded up to a whole inch, except that up
+  to a twentieth of an inch over is taken for a rounding error.
 - **A yard** is a rectangle from 5 to 200 ft each way, with up to 40 items. Dragging gets choppy near
   those limits.
 

@@ -2,7 +2,8 @@
 //
 // A shape is stored as how far it reaches in each of 72 directions, five degrees apart. Growing it
 // by a clearance is then an addition, and two shapes are apart if some direction has a gap between
-// them. Boxes are exact. A curve becomes straight sides that lie just outside it.
+// them. A box is exact, but for the rounding of slanted arrows. A curve becomes straight sides that
+// lie just outside it.
 
 part proofs/shape
 
