@@ -46,12 +46,14 @@ never lead to are in `proofs/survey.stet` there, which is a good place to start 
 | A run across a swing's arc gets a warning. | The run between the centers of any two other attractions gets one exactly when one of its 10,000 steps is inside the arc. A step is under half an inch, so a run that clips less than that can be missed. | The line that's drawn for it. |
 | Where zones meet, the surfacing takes the greater depth. | All of the yard is counted once, at the greatest depth of the beds over it. Wherever a child can land in the yard gets at least that piece's depth, and a higher fall never gets less from the chart. Each bed's sides touch its zone, and its depth is the chart's or the instructions', whichever is greater. The only other bed is the one big bed, which is the smallest octagon around the rest, at the shallowest of their depths. | |
 | The bags on the list fill every bed. | No point of a bed is counted at less than the bed's depth. Nothing is counted beyond a side that runs along or across the yard, or more than an inch beyond a slanted one. The bags are the fewest that hold what's counted, with the extra for settling. | That the count matches the beds' volume as polygons, and turning it into square feet, cubic feet and yards. |
-| Bags and boards are rounded up to whole numbers. | The boards are the fewest that cover the traced edge in whole inches, in the fewest rows that hold the deepest mulch. The bill is their price and the bags', and the families' shares cover it. | Tracing and measuring the edge. In drawn yards its length agrees with a separate model to a hundredth of an inch, plus 1 part in 90,000, and its boards have mulch on the inside only. |
+| Bags and boards are rounded up to whole numbers. | The boards are the fewest that cover the traced edge in whole inches, in the fewest rows that hold the deepest mulch. The bill is their price and the bags', and the families' shares cover it. | Tracing and measuring the edge. In random yards its length agrees with a separate model to a hundredth of an inch, plus 1 part in 90,000, and its boards have mulch on the inside only. |
 
-It's also proved that adding, moving or removing an item, or resizing the yard, changes no size,
-turn, figure or tick, and that **Find a clear spot** changes only a piece's place and turn. That the
-spot is clear is checked on every call, and it's proved that this check misses no warning that the
-piece would get or cause there. The search tries a grid of places, so it can miss a tight fit.
+It's also proved that a plan stores an item as it's given, but for keeping its center in the yard,
+that adding, replacing or removing one leaves the others alone, and that resizing the yard only
+moves them. **Find a clear spot** is proved to change only a piece's place and turn. That the spot is
+clear is checked on every call, and it's proved that this check misses no warning that the piece
+would get or cause there. Finding a spot is only tested. The search tries a grid of places, so it can
+miss a tight fit.
 
 Where the proofs stop:
 
