@@ -63,6 +63,14 @@ test "a range or a minus sign is refused, and the figure stays as it was" {
   expect tab.value("Clear space all round") == "6 ft" and tab.is_disabled("Undo")
 }
 
+test "a stray full stop doesn't stand in for a missing figure" {
+  tab = open_tab("/")
+  tab.click("Edit Toddler cube")
+  enter(tab, "Clear space all round", each(".", ". ft"))
+  expect tab.texts(css(".inspector .badge")) == ["Not yet"]
+  expect warnings(tab) == ["Clear space all round is missing."]
+}
+
 test "taking the tick off either piece brings the overlap's warning back" {
   tab = open_tab("/")
   tab.click("Edit Climbing dome")
