@@ -117,6 +117,14 @@ test "a point that's part of a number is a decimal point, even after a unit" {
   for text in ["6.", "6 ft.", "6 feet.", "6'.", "6 ft. in"] { expect read(text) == 72 }
 }
 
+const scraps = ["", " ", ".", "/", "-", "2", "'", "\"", "ft", "in", "m"]
+
+// Zero counts as a figure, so a piece could pass on one that nobody meant.
+test "a length is zero only if someone has typed a zero" {
+  text = each(scraps) + each(scraps) + each(scraps)
+  for last in scraps { expect read(text + last) != 0 }
+}
+
 expect [show(0), show(9), show(72), show(75)] == ["0 ft", "9 in", "6 ft", "6 ft 3 in"]
 
 test "a length reads back as it's shown" (inches: u16) { expect read(show(inches)) == Int(inches) }
