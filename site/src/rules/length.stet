@@ -31,6 +31,8 @@ table unit_named(word: Str) -> Unit? {
 
 fn is_numeric(letter: Char) -> Bool { letter is '0'..='9' | '.' | '/' }
 
+fn has_digit(text: Str) -> Bool { text.bytes.any(byte => byte.is_digit()) }
+
 // Splits text at spaces, and wherever a number meets a unit.
 fn words_of(text: Str) -> List<Text> {
   var spaced = "", was_numeric = false
@@ -44,6 +46,7 @@ fn words_of(text: Str) -> List<Text> {
 }
 
 fn read_number(word: Str) -> Int? {
+  if not has_digit(word) { return none }
   number = try Number.read(if word.starts_with(".") { "0{word}" } else { word })
   if 0 <= number.units <= 100_000 * parts { number.units } else { none }
 }
@@ -68,7 +71,12 @@ fn measure(tokens: [Token], bare: Unit) -> Int? {
 
 fn tokens_of(text: Str) -> List<Token>? {
   var tokens = List<Token>()
-  for word in words_of(text) { tokens.push(try read_token(word)) }
+  for word in words_of(text) {
+    // A full stop after the feet, as in "6 feet.", stands for no inches.
+    is_stop = word == "." and tokens.last() is some(:unit(:feet))
+    tokens.push(if is_stop { :whole(0) } else { try read_token(word) })
+  }
+
   tokens
 }
 
@@ -107,7 +115,7 @@ fn with_fraction_apart(text: Str) -> Text {
 // Measures the two sides of a hyphen, if they're feet and the inches that follow.
 fn measure_joined(before: Str, after: Str) -> Int? {
   is_minus_sign = before.trim_end() != before and after.trim_start() == after
-  if is_minus_sign or not after.bytes.any(digit => digit.is_digit()) { return none }
+  if is_minus_sign or not has_digit(after) { return none }
   [:whole(count), :unit(:feet)] = (try tokens_of(before)) else return none
   rest = try tokens_of(after)
   if rest.last() is some(:unit(unit)) and unit != :inches { return none }
