@@ -63,6 +63,14 @@ test "a range or a minus sign is refused, and the figure stays as it was" {
   expect tab.value("Clear space all round") == "6 ft" and tab.is_disabled("Undo")
 }
 
+test "a length that's copied in two units isn't doubled" {
+  tab = open_tab("/")
+  tab.click("Yard")
+  enter(tab, "Yard, left to right", each("40 ft 12.2 m", `40'-480"`, "40'6'"))
+  expect tab.value("Yard, left to right") == "60 ft"
+  expect tab.count(css("aside [role=alert]")) == 1
+}
+
 test "a stray full stop doesn't stand in for a missing figure" {
   tab = open_tab("/")
   tab.click("Edit Toddler cube")
