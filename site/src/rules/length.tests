@@ -96,6 +96,29 @@ test "a range is never read as a length" (low: u8, high: u8) {
   }
 }
 
+test "a length that's printed twice is refused" (count: u8, mark: FootMark, joint: Joint) {
+  feet = 1 + Int(count)
+  millimeters = F64(feet) * 304.8
+  for again in [
+    "{feet} ft",
+    "{feet * 12} in",
+    "{feet * 12}\"",
+    "{millimeters.to_fixed(0)} mm",
+    "{(millimeters / 10.0).to_fixed(0)} cm",
+    "{(millimeters / 1000.0).to_fixed(2)} m",
+  ] {
+    for text in ["{feet}{mark.text}{joint.text}{again}", "{again}{joint.text}{feet}{mark.text}"] {
+      expect (text, read(text)) == (text, none)
+    }
+  }
+}
+
+test "only inches may follow the feet" (feet: u8, rest: u8, mark: FootMark, joint: Joint) {
+  for unit in ["'", " ft", " feet", " m", " cm", " mm"] {
+    expect read("{feet}{mark.text}{joint.text}{rest}{unit}") is none
+  }
+}
+
 test "full stops and hyphens go with fractions of a foot or an inch" {
   expect read("6 1/2 ft.") == 78 and read("6-1/2 ft.") == 78 and read("6-1/2") == 78
   expect read(`6'-1/2"`) == 73 and read("6 ft.-1/2 in.", rounding: :down) == 72
