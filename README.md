@@ -75,6 +75,8 @@ Where the proofs stop:
 - **A missing height** counts as a missing figure. Until it's entered the piece gets the deepest
   mulch, and a missing clearance is drawn as zero. A piece over 10 ft needs a depth of its own.
 - **Lengths** are whole inches. A piece's figures are rounded up, and the yard and boards down.
+- **Only inches may follow feet.** A length that's given twice, as in `6 ft 183 cm` or `6 ft 72 in`,
+  is refused.
 - **A hyphen** in a length may join feet to inches, as in `6'-3"` or `6' - 3"`, or a whole number to
   its fraction, as in `74-1/2"`. It's refused where it may be a minus sign, as in `6' -3"` and
   `74 - 1/2"`, or a range, as in `6-8 ft` and `1 ft-18 in`.

@@ -69,6 +69,14 @@ fn measure(tokens: [Token], bare: Unit) -> Int? {
   }
 }
 
+// Measures the inches that follow some feet. Instructions often print a length twice, as in
+// "6 ft 183 cm" or "6 ft 72 in", and those mustn't be added up.
+fn inches_after(feet: Int, tokens: [Token]) -> Int? {
+  if tokens.last() is some(:unit(unit)) and unit != :inches { return none }
+  inches = try measure(tokens, :inches)
+  if feet > 0 and inches == feet { none } else { inches }
+}
+
 fn tokens_of(text: Str) -> List<Token>? {
   var tokens = List<Token>()
   for word in words_of(text) {
@@ -83,11 +91,9 @@ fn tokens_of(text: Str) -> List<Token>? {
 // Measures text that has no hyphens, and in which every point is a decimal point.
 fn measure_plain(text: Str, bare: Unit) -> Int? {
   tokens = try tokens_of(text)
-  match tokens {
-    [:whole(feet), :unit(:feet), _, ..] =>
-      feet * Unit.feet.steps + (try measure(tokens[2..], :inches))
-    else => measure(tokens, bare)
-  }
+  [:whole(count), :unit(:feet), _, ..] = tokens else return measure(tokens, bare)
+  feet = count * Unit.feet.steps
+  feet + (try inches_after(feet, tokens[2..]))
 }
 
 // Takes out the full stops after "ft" and "in". One that touches the next number could be that
@@ -117,9 +123,8 @@ fn measure_joined(before: Str, after: Str) -> Int? {
   is_minus_sign = before.trim_end() != before and after.trim_start() == after
   if is_minus_sign or not has_digit(after) { return none }
   [:whole(count), :unit(:feet)] = (try tokens_of(before)) else return none
-  rest = try tokens_of(after)
-  if rest.last() is some(:unit(unit)) and unit != :inches { return none }
-  (feet, inches) = (count * Unit.feet.steps, try measure(rest, :inches))
+  feet = count * Unit.feet.steps
+  inches = try inches_after(feet, try tokens_of(after))
 
   // "1 ft-18 in" may be a range.
   if inches > max(feet, parts * Unit.feet.steps) { none } else { feet + inches }
