@@ -23,6 +23,8 @@ test "a length between two inches is rounded the way that's asked for" {
   expect read("254 cm") == 100 and read("2540mm", rounding: :down) == 100
 }
 
+test "a third of a foot is four inches" { expect read("6 1/3 ft") == 76 and read("6 2/3") == 80 }
+
 test "what could be misread isn't read at all" {
   for text in [
     "", "ft", "six", "-6", "6 3", "1,8 m", "6 yd", "1/0", "6..2", "99999999999999999999",
