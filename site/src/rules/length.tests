@@ -25,6 +25,17 @@ test "a length between two inches is rounded the way that's asked for" {
 
 test "a third of a foot is four inches" { expect read("6 1/3 ft") == 76 and read("6 2/3") == 80 }
 
+test "any fraction of a foot is rounded from its exact length" {
+  feet = each(0, 6, 199)
+  for below in 2..=64 {
+    for above in 0..below {
+      (text, whole) = ("{feet} {above}/{below} ft", 12 * feet)
+      expect (text, read(text)) == (text, some(whole + (12 * above).ceil_div(below)))
+      expect (text, read(text, rounding: :down)) == (text, some(whole + 12 * above / below))
+    }
+  }
+}
+
 test "what could be misread isn't read at all" {
   for text in [
     "", "ft", "six", "-6", "6 3", "1,8 m", "6 yd", "1/0", "6..2", "99999999999999999999",
