@@ -14,8 +14,8 @@ pub table Unit | steps: Int {
 // makes room that isn't there.
 pub type Rounding = up | down
 
-// Numbers are read in parts this small, so that decimals and sixteenths are both exact.
-const parts = 10_000
+// Numbers are read in parts this small, so that decimals, sixteenths and twelfths are all exact.
+const parts = 30_000
 
 type Number = Decimal(4)
 type Token = whole(Int) | fraction(Int) | unit(Unit)
@@ -48,7 +48,7 @@ fn words_of(text: Str) -> List<Text> {
 fn read_number(word: Str) -> Int? {
   if not has_digit(word) { return none }
   number = try Number.read(if word.starts_with(".") { "0{word}" } else { word })
-  if 0 <= number.units <= 100_000 * parts { number.units } else { none }
+  if 0 <= number <= 100_000 { number.units * parts / Number(1).units } else { none }
 }
 
 fn read_token(word: Str) -> Token? {
