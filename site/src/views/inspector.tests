@@ -34,6 +34,16 @@ test "a length that can't be used changes nothing, and says why" {
   expect tab.is_disabled("Undo")
 }
 
+test "a refused figure is reported, though the click that leaves it closes its panel" {
+  tab = open_tab("/")
+  tab.click("Edit Climbing dome")
+  tab.type("Clear space all round", "8 ft (2.4 m)")
+  tab.click("All pieces")
+  expect tab.is_visible(
+    "Clear space all round: Not changed. Write a length such as 6 ft 3 in, 75 in or 1.9 m."
+  )
+}
+
 test "a length can be copied as the instructions print it" {
   tab = open_tab("/")
   tab.click("Edit Toddler cube")
