@@ -22,6 +22,7 @@ a form that has been accepted must keep its meaning. But whoever types it may we
 2. Add the trees, fences and other things that are already there, and then the equipment.
 3. Copy each piece's size, height and clear space from its instructions. A field takes `6`,
    `6 ft 3 in`, `74 1/2"` or `1.9 m`, and printed forms such as `6 ft. 3 in.` and `6'-2-1/2"`.
+   An entry that's refused changes nothing, and a notice says so as you leave its field.
 4. Drag and turn the pieces until they all pass, or press **Find a clear spot**.
 5. **Materials** has the shopping list. **Build sheet** is for printing, and **Copy link** puts the
    whole plan in a link for the other families. The ⋯ menu has files and the keyboard shortcuts.

@@ -1,4 +1,5 @@
 // Fields for lengths, which take feet, inches or meters.
+import widgets/toasts
 import ../rules/item
 import ../rules/length { Rounding, Unit }
 
@@ -43,6 +44,11 @@ pub view LengthField(
     }
   }
 
+  // The click that leaves a field may also hide it, along with its complaint.
+  fn report_problem() {
+    if @problem is some(message) { toasts.show("{label}: {message}", kind: :error) }
+  }
+
   <div class="field">
     <label>
       {label}
@@ -50,6 +56,7 @@ pub view LengthField(
         autocomplete="off"
         value={inches.map(number => limits.show(number)) else ""}
         on.change={enter(value)}
+        on.blur={report_problem()}
         ...
       />
     </label>

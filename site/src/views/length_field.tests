@@ -48,9 +48,9 @@ test "every length field reports an entry that's out of its range" {
   expect fields.size >= 2
   for field in fields {
     tab.type(field, "999 ft")
-    tab.click("Pieces")
+    tab.click(if panel == "Yard" { "Materials" } else { "Yard" })
     expect is_reported(tab, field)
-    test_tabs.wait(1m)
+    tab.reload()
     tab.click(panel)
   }
 }
