@@ -1,5 +1,6 @@
 import test_tabs { css, open_tab }
-import ../steps { drag, on_map, place_of, point, verdict }
+import ../rules/item { Item }
+import ../steps { drag, on_map, open_with, place_of, point, verdict }
 
 with test_tabs
 
@@ -57,6 +58,13 @@ test "the handle turns a piece, and so do the keys" {
   expect place_of(tab, "Seesaw") == "translate(264 288) rotate(90)"
   for key in ["r", "r", "shift+r", "right", "up", "up"] { tab.press(key) }
   expect place_of(tab, "Seesaw") == "translate(270 276) rotate(105)"
+}
+
+test "the keyboard can square up a piece that the handle left at a slant" {
+  tab = open_with([Item { ..Item(:slide, 300, 240), turn: 1 }])
+  tab.focus(on_map("Slide"))
+  tab.press("shift+t")
+  expect place_of(tab, "Slide") == "translate(300 240) rotate(0)"
 }
 
 test "the keyboard can select a piece, and a click on the lawn lets go of it" {
