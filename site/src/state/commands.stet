@@ -19,8 +19,10 @@ pub const all: List<Command<Action>> = [
   Command { id: :nudge(6, 0), label: "Move right 6 in", keys: "right" },
   Command { id: :nudge(0, -6), label: "Move up 6 in", keys: "up" },
   Command { id: :nudge(0, 6), label: "Move down 6 in", keys: "down" },
-  Command { id: :turn(3), label: "Turn clockwise", keys: "r" },
-  Command { id: :turn(-3), label: "Turn counterclockwise", keys: "shift+r" },
+  Command { id: :turn(3), label: "Turn clockwise 15°", keys: "r" },
+  Command { id: :turn(-3), label: "Turn counterclockwise 15°", keys: "shift+r" },
+  Command { id: :turn(1), label: "Turn clockwise 5°", keys: "t" },
+  Command { id: :turn(-1), label: "Turn counterclockwise 5°", keys: "shift+t" },
   Command { id: :find_spot, label: "Find a clear spot", keys: "f" },
   Command { id: :duplicate, label: "Duplicate", keys: "d" },
   Command { id: :remove, label: "Remove", keys: "delete" },
