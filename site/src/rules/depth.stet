@@ -36,6 +36,11 @@ pub fn Chart.depth_for_fall(self, height: Inches) -> Depth {
     if Band.all.all(lower => lower.top >= band.top or height > lower.top) { result >= @depth(band) }
   }
 
+  // These heights are written out, so that a slip in the table of bands can't change them too.
+  claim result >= @low
+    and (height <= 4 * 12 or result >= @middle)
+    and (height <= 7 * 12 or result >= @high)
+
   // It's the depth of a band that the fall reaches into, so it's no deeper than it needs to be.
   claim result == @low
     or (height > 4 * 12 and result == @middle)

@@ -41,6 +41,16 @@ spec fn is_only_moved(before: Item, after: Item, x: Int, y: Int, width: Int, len
     and after.y == max(0, min(y, length))
 }
 
+// An edit that put the chart back to its starting depths would thin the mulch with no warning.
+spec fn Plan.keeps_settings_of(self, before: Plan) -> Bool {
+  (@name, @chart, @outline, @supplies)
+    == (before.name, before.chart, before.outline, before.supplies)
+}
+
+spec fn Plan.keeps_yard_of(self, before: Plan) -> Bool {
+  @width == before.width and @length == before.length
+}
+
 // The item with its center at (x, y), or as near to there as the yard allows.
 pub fn Plan.placed(self, one: Item, x: Int, y: Int) -> Item {
   claim is_only_moved(one, result, x, y, @width, @length)
@@ -66,6 +76,7 @@ pub fn Plan.add(edit self, one: Item) {
   claim @items.size == min((old @items).size + 1, max_items)
   claim every at, before in old @items { @items[at] == before }
   claim if not old @is_full() { @items.last() == @placed(one, one.x, one.y) }
+  claim @keeps_settings_of(old self) and @keeps_yard_of(old self)
 
   if not @is_full() { @items.push(@placed(one, one.x, one.y)) }
 }
@@ -74,6 +85,7 @@ pub fn Plan.replace(edit self, at: Size, one: Item) {
   require at < @items.size
   claim @items.size == (old @items).size and @items[at] == @placed(one, one.x, one.y)
   claim every other, before in old @items { other == at or @items[other] == before }
+  claim @keeps_settings_of(old self) and @keeps_yard_of(old self)
 
   @items[at] = @placed(one, one.x, one.y)
 }
@@ -81,6 +93,7 @@ pub fn Plan.replace(edit self, at: Size, one: Item) {
 pub fn Plan.remove(edit self, at: Size) {
   require at < @items.size
   claim @items == (old @items)[..at] + (old @items)[at + 1..]
+  claim @keeps_settings_of(old self) and @keeps_yard_of(old self)
 
   @items.remove(at)
 }
@@ -91,6 +104,8 @@ pub fn Plan.resize(edit self, width: YardSide, length: YardSide) {
   claim every at, before in old @items {
     is_only_moved(before, @items[at], before.x, before.y, width, length)
   }
+
+  claim @keeps_settings_of(old self)
 
   @items = @items.map(one => Item { ..one, x: min(one.x, width), y: min(one.y, length) })
   (@width, @length) = (width, length)

@@ -74,7 +74,7 @@ pub fn clear_spot(yard: Plan, at: Size) -> Item? {
 
 // Places an item that's about to be added. A blank piece is given room to grow if there is any.
 pub fn first_spot(yard: Plan, one: Item) -> Item {
-  claim result.figures == one.figures
+  claim result == Item { ..one, x: result.x, y: result.y, turn: result.turn }
 
   if yard.is_full() { return one }
   roomy = Figures { around: one.figures.around else 72, reach: one.figures.reach else 96 }
