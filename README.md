@@ -11,10 +11,26 @@ It's written in Stet, whose pages are experimental. This one has been tried only
     stet prove          # proves the claims
     stet release        # writes the site to site/dist
 
-## An open question
+## Open questions
 
-Should `6 ft.3 in`, with no space after the point, be refused? It's read as 6 ft and 0.3 in, because
-a form that has been accepted must keep its meaning. But whoever types it may well mean 6 ft 3 in.
+The first four can let an unsafe piece pass, so they should be settled before a release.
+
+1. **Should `6 ft.11 in`, with no space after the point, be refused?** It's read as 6 ft and 0.11 in,
+   because a form that has been accepted must keep its meaning. But whoever types it surely means
+   6 ft 11 in, and their piece then passes with 10 in too little clear space.
+2. **Should a figure of 0 count as missing?** An 8 ft swing with 0 for its clear space and its arc
+   passes, with no run across it flagged. Its fields question those figures, but the checklist and
+   the build sheet don't.
+3. **Should a run to a swing count if it comes along that swing's arc?** A gate an inch beyond the
+   end of the arc gets no warning. Every run to a swing ends in its arc, so this needs a rule for
+   which approaches are safe.
+4. **Should there be a way to mark ground as not ours?** The page says to fence off the rest of a
+   yard that isn't a rectangle, but it doesn't know which side of a fence is which. A piece on the
+   far side passes, and a new piece or **Find a clear spot** can put one there.
+5. **Should the boards hold the mulch as it's poured?** They're stacked to the settled depth, so a
+   6 in bed gets one 6 in board, and 7½ in of fresh mulch.
+6. **Should One big bed leave out a shed or a tree?** It buys mulch for the ground under them, which
+   is 15 bags for a shed of 8 ft by 6 ft in a 6 in bed.
 
 ## Using it
 
@@ -50,11 +66,12 @@ never lead to are in `proofs/survey.stet` there, which is a good place to start 
 | Bags and boards are rounded up to whole numbers. | The boards are the fewest that cover the traced edge in whole inches, in the fewest rows that hold the deepest mulch. The bill is their price and the bags', and the families' shares cover it. | Tracing and measuring the edge. In random yards its length agrees with a separate model to a hundredth of an inch, plus 1 part in 90,000, and its boards have mulch on the inside only. |
 
 It's also proved that a plan stores an item as it's given, but for keeping its center in the yard,
-that adding, replacing or removing one leaves the others alone, and that resizing the yard only
-moves them. **Find a clear spot** is proved to change only a piece's place and turn. That the spot is
-clear is checked on every call, and it's proved that this check misses no warning that the piece
-would get or cause there. Finding a spot is only tested. The search tries a grid of places, so it can
-miss a tight fit.
+that adding, replacing or removing one leaves the rest of the plan alone, and that resizing the yard
+only moves them. **Find a clear spot**, and the search for a new item's place, are proved to change
+only its place and turn. That a spot is clear is checked on every call, and it's proved that this
+check misses no warning that the piece would get or cause there. Finding a spot is only tested. The
+search tries a grid of places, so it can miss a tight fit, and a new item that fits nowhere is added
+anyway.
 
 Where the proofs stop:
 
@@ -90,7 +107,7 @@ Where the proofs stop:
   settled depth, and its offcuts are used. Its length is rounded up to a whole inch, except that up
   to a twentieth of an inch over is taken for a rounding error.
 - **A yard** is a rectangle from 5 to 200 ft each way, with up to 40 items. Dragging gets choppy near
-  those limits.
+  those limits, and adding a piece can take two seconds.
 
 ## Stet's parts
 
