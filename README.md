@@ -11,31 +11,11 @@ It's written in Stet, whose pages are experimental. This one has been tried only
     stet prove          # proves the claims
     stet release        # writes the site to site/dist
 
-## Open questions
-
-The first four can let an unsafe piece pass, so they should be settled before a release.
-
-1. **Should `6 ft.11 in`, with no space after the point, be refused?** It's read as 6 ft and 0.11 in,
-   because a form that has been accepted must keep its meaning. But whoever types it surely means
-   6 ft 11 in, and their piece then passes with 10 in too little clear space.
-2. **Should a figure of 0 count as missing?** An 8 ft swing with 0 for its clear space and its arc
-   passes, with no run across it flagged. Its fields question those figures, but the checklist and
-   the build sheet don't.
-3. **Should a run to a swing count if it comes along that swing's arc?** A gate an inch beyond the
-   end of the arc gets no warning. Every run to a swing ends in its arc, so this needs a rule for
-   which approaches are safe.
-4. **Should there be a way to mark ground as not ours?** The page says to fence off the rest of a
-   yard that isn't a rectangle, but it doesn't know which side of a fence is which. A piece on the
-   far side passes, and a new piece or **Find a clear spot** can put one there.
-5. **Should the boards hold the mulch as it's poured?** They're stacked to the settled depth, so a
-   6 in bed gets one 6 in board, and 7½ in of fresh mulch.
-6. **Should One big bed leave out a shed or a tree?** It buys mulch for the ground under them, which
-   is 15 bags for a shed of 8 ft by 6 ft in a 6 in bed.
-
 ## Using it
 
 1. The first visit opens an example with three problems to mend. **Start your own yard** clears it.
-2. Add the trees, fences and other things that are already there, and then the equipment.
+2. Add the trees, fences and other things that are already there, and then the equipment. If the
+   yard isn't a rectangle, cover the rest with **Off limits**.
 3. Copy each piece's size, height and clear space from its instructions. A field takes `6`,
    `6 ft 3 in`, `74 1/2"` or `1.9 m`, and printed forms such as `6 ft. 3 in.` and `6'-2-1/2"`.
    An entry that's refused changes nothing, and a notice says so as you leave its field.
@@ -89,9 +69,16 @@ Where the proofs stop:
 - **A swing's arc** is as wide as its frame, and a tire swing's is a circle. **A run-out** is as wide
   as the slide with its side clearance.
 - **Attractions** are the equipment, sandboxes, picnic tables and gates. A crossed arc stops the
-  swing from passing, even if a fence would block the run. Runs to the swing itself don't count.
+  swing from passing, even if a fence would block the run. A run to a swing doesn't count against
+  that swing's own arc, from any side.
+- **Off limits** is a rectangle of ground that isn't yours, and is handled like a shed. A piece
+  doesn't pass if any of its zones reaches into it or lies in it, though they may touch. It isn't an
+  attraction, and doesn't stop a run. A fence is only in the way, and doesn't rule out the ground
+  beyond it.
 - **A missing height** counts as a missing figure. Until it's entered the piece gets the deepest
   mulch, and a missing clearance is drawn as zero. A piece over 10 ft needs a depth of its own.
+- **A figure that's less than usual** gets a hint in its field, under its piece in the list and on
+  the build sheet. A hint changes no verdict or total.
 - **Lengths** are whole inches. A piece's figures are rounded up, and the yard and boards down.
 - **Only inches may follow feet.** A length that's given twice, as in `6 ft 183 cm` or `6 ft 72 in`,
   is refused.
@@ -101,8 +88,9 @@ Where the proofs stop:
 - **A full stop** may follow "ft" or "in", but a point that touches the next digit is a decimal
   point. So `6 ft.3 in` is 6 ft and 0.3 in, and `6 ft.3 in.` is refused, since it could be either.
 - **Mulch** is counted under the equipment too. It stops at the yard's edge, but doesn't go around a
-  tree or a shed. The count is exact where a bed's sides run along or across the yard. A slanted side
-  adds up to an inch along its length, so turning a piece can add a few bags.
+  tree, a shed or off-limits ground. The shopping list names each of those that a bed covers part of,
+  and not one that a bed only touches. The count is exact where a bed's sides run along or across the
+  yard. A slanted side adds up to an inch along its length, so turning a piece can add a few bags.
 - **Edging** runs round every bed and any lawn that the beds enclose. It's stacked to the deepest
   settled depth, and its offcuts are used. Its length is rounded up to a whole inch, except that up
   to a twentieth of an inch over is taken for a rounding error.
