@@ -1,5 +1,6 @@
+import codec
 import test_tabs { BrowserTab, css, open_tab }
-import ../steps { drag, enter, place_of, totals, verdict }
+import ../steps { drag, enter, place_of, totals, verdict, warnings }
 
 with test_tabs
 
@@ -63,6 +64,34 @@ test "a saved file opens again, and any other file is refused" {
   choose(tab, "Open a file…")
   tab.drop_files(css(".drop-zone"), ["plan.json"])
   expect place_of(tab, "Seesaw") == moved
+}
+
+// This is what the page saved when a figure of 0 could still pass.
+const swing_with_zeros = """
+  \{"name":"Yard","width":600,"length":480,"items":[\{"name":"Swing","kind":"swing","x":300,"y":240,
+  "turn":0,"width":108,"length":60,"figures":\{"height":96,"around":0,"reach":0},
+  "is_shareable":false}],"chart":\{"low":6,"middle":9,"high":12},"outline":"snug",
+  "supplies":\{"bag_size":2.00,"bag_price":4.25,"settling":25,"board_length":96,"board_height":6,
+  "board_price":12.50,"families":6}}
+  """
+
+type Source = browser | link | file
+
+test "a 0 is missing in a plan that was saved, linked or sent as a file" {
+  tab = open_tab("/")
+  match each(Source.all) {
+    :browser => tab.store(:local, "plan", swing_with_zeros)
+    :link => tab.visit("/#plan={codec.base64_url(swing_with_zeros)}")
+    :file => {
+      tab.add_file("plan.json", "application/json", swing_with_zeros.bytes)
+      choose(tab, "Open a file…")
+      tab.drop_files(css(".drop-zone"), ["plan.json"])
+    }
+  }
+
+  expect verdict(tab) == "1 of 1 piece needs attention"
+  expect warnings(tab) == ["Clear space all round is missing.", "Swing arc is missing."]
+  expect not tab.screen().contains("than the usual") and tab.is_visible("Each family, so far")
 }
 
 test "starting your own yard goes straight to its size" {

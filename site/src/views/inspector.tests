@@ -1,5 +1,5 @@
 import test_tabs { css, open_tab, role }
-import ../steps { drag, enter, on_map, place_of, verdict, warnings }
+import ../steps { drag, enter, on_map, open_with, place_of, verdict, warnings }
 
 with test_tabs
 
@@ -19,6 +19,18 @@ test "a new piece passes only once every figure is in, and stops when one is cle
 
   enter(tab, "Clear space all round", " ")
   expect tab.texts(css(".inspector .badge")) == ["Not yet"]
+}
+
+test "a swing doesn't pass with 0 typed for its clear space and its arc" {
+  tab = open_with([])
+  tab.click("Add swing")
+  expect place_of(tab, "Swing") == "translate(300 240) rotate(0)"
+  enter(tab, "Fall height", "8")
+  enter(tab, "Clear space all round", "0")
+  enter(tab, "Swing arc", "0")
+  expect tab.texts(css(".inspector .badge")) == ["Not yet"]
+  expect warnings(tab) == ["Clear space all round is missing.", "Swing arc is missing."]
+  expect not tab.screen().contains("than the usual") and tab.is_visible("Each family, so far")
 }
 
 test "a length that can't be used changes nothing, and says why" {
