@@ -121,9 +121,10 @@ pub spec fn Layout.deserves(self, at: Size, warning: Warning) -> Bool {
   figures = piece.item.figures
   is_equipment = piece.item.kind is :swing | :tire_swing | :slide | :climber | :dome | :seesaw
   match warning {
-    :missing(:height) => is_equipment and figures.height is none
-    :missing(:around) => is_equipment and figures.around is none
-    :missing(:reach) => piece.item.kind is :swing | :tire_swing | :slide and figures.reach is none
+    :missing(:height) => is_equipment and (figures.height else 0) == 0
+    :missing(:around) => is_equipment and (figures.around else 0) == 0
+    :missing(:reach) => piece.item.kind is :swing | :tire_swing | :slide
+      and (figures.reach else 0) == 0
     :off_the_chart => is_equipment and figures.depth is none and (figures.height else 0) > 10 * 12
     :past_the_fence => any zone in piece.zones { zone.shape.sticks_out_of(@width, @length) }
     :obstructed(by) => @is_another(at, by)
@@ -159,12 +160,12 @@ pub fn Layout.warnings(self, at: Size) -> List<Warning> {
 
   claim every warning: Warning { result.has(warning) == @deserves(at, warning) }
 
-  // A piece with a missing figure never passes.
+  // A piece with a figure that's blank or 0 never passes.
   claim if piece.item.is_equipment() and result.is_empty() {
-    piece.item.figures.height is not none
-      and piece.item.figures.around is not none
+    (piece.item.figures.height else 0) > 0
+      and (piece.item.figures.around else 0) > 0
       and (piece.item.kind is not :swing | :tire_swing | :slide
-        or piece.item.figures.reach is not none)
+        or (piece.item.figures.reach else 0) > 0)
   }
 
   possible_warnings(@footprints.size).filter(warning => @is_due(at, warning))

@@ -58,14 +58,16 @@ pub proof fn taller_is_never_shallower(chart: Chart, lower: Inches, higher: Inch
 
 // A piece of unknown height is given the deepest figure, so that the order isn't short.
 pub fn Chart.depth_under(self, piece: Item) -> Depth {
+  spec entered = piece.figures.height else 0
+
   claim if piece.figures.depth is some(asked_for) { result >= asked_for }
   claim if piece.figures.height is some(height) { result >= @depth_for_fall(height) }
-  claim if piece.figures.height is none {
+  claim if entered == 0 {
     every band: Band { result >= @depth(band) }
   }
 
   claim result == piece.figures.depth
-    or result == @depth_for_fall(piece.figures.height else item.max_inches)
+    or result == @depth_for_fall(if entered == 0 { item.max_inches } else { entered })
 
   max(@depth_for_fall(piece.figures.height else Band.high.top), piece.figures.depth else 1)
 }

@@ -1,16 +1,51 @@
 import ./beds { Outline }
 import ./cutouts
 import ./example
-import ./item { Figures, Item }
+import ./item { Figure, Figures, Item }
 import ./polygon { Spot }
 import ./samples { Yard }
+import ./search
 import ./shape { Direction }
+import ./wording
 
 test "the example has an overlap, a crossed arc and a missing figure" {
   survey = Survey(example.yard())
   expect survey.warnings[..5]
     == [[:crossed(2, 8)], [:overlap(3)], [], [:overlap(1)], [:missing(:around)]]
   expect (survey.failing_count(), survey.piece_count()) == (4, 5) and survey.is_provisional()
+}
+
+// All that's worked out for a plan, once one figure of its first item has been changed.
+fn outcome_with(take yard: Plan, figure: Figure, inches: item.Inches?) -> Outcome {
+  var one = copy yard.items[0]
+  one.figures.set(figure, inches)
+  yard.replace(0, one)
+  survey = Survey(yard)
+  Outcome {
+    warnings: survey.warnings,
+    is_provisional: survey.is_provisional(),
+    beds: survey.beds,
+    order: survey.order,
+    is_doubted: Figure.all.map(other => wording.doubt(one, other) is not none),
+    place_of_copy: search.first_spot(yard, one).center(),
+  }
+}
+
+data Outcome {
+  warnings: List<List<Warning>>,
+  is_provisional: Bool,
+  beds: List<Bed>,
+  order: Order,
+  is_doubted: List<Bool>,
+  place_of_copy: shape.Point,
+}
+
+test "a figure of 0 has just the effects of a blank one" {
+  var yard = Plan("Yard", 720, 600)
+  yard.add(samples.piece(each(item.Kind.all), 200, 200, height: 40))
+  yard.add(Item(:tree, 320, 200))
+  figure = each(Figure.all)
+  expect outcome_with(yard, figure, 0) == outcome_with(yard, figure, none)
 }
 
 // The model below measures the beds as polygons, and knows nothing of rows or squares.
