@@ -38,7 +38,7 @@ never lead to are in `proofs/survey.stet` there, which is a good place to start 
 |-|-|-|
 | Each item has the right ground. | Every body, arc and run-out is the circle or the rectangle that its item's kind, size, place, turn and figures give. The all-round space is the body grown by the clearance. | That the 72 directions are really five degrees apart, and that a curve's straight sides lie only just outside it. |
 | Zones overlap without a warning only when both are marked as shareable. | Two pieces get the warning exactly when a pair of their zones meet and aren't both shareable. If a piece passes, a child from it can land on the same ground as one from another piece only when both are marked, and never in an arc or a run-out. | That zones which are clearly apart don't meet. |
-| A piece with a missing figure never passes. | It has a warning for each figure that its kind needs and lacks, and a new piece starts with no figures. The verdict asks for attention exactly when something has a warning. The totals count as unfinished exactly when a figure or a depth is missing. | That the badges, the marks and the build sheet show a piece with any kind of warning as not passing. |
+| A piece with a figure that's blank or 0 never passes. | It has a warning for each such figure that its kind needs, and a new piece starts with no figures. A height that's blank or 0 gets the chart's deepest mulch. The verdict asks for attention exactly when something has a warning. The totals count as unfinished exactly when a figure or a depth is missing. | That the badges, the marks and the build sheet show a piece with any kind of warning as not passing. |
 | A fall hits nothing. | If a piece passes, a child who lands within its all-round clearance, or in its arc or run-out, is inside the yard and on no other item. | |
 | A run across a swing's arc gets a warning. | The run between the centers of any two other attractions gets one exactly when one of its 10,000 steps is inside the arc. A step is under half an inch, so a run that clips less than that can be missed. | The line that's drawn for it. |
 | Where zones meet, the surfacing takes the greater depth. | All of the yard is counted once, at the greatest depth of the beds over it. Wherever a child can land in the yard gets at least that piece's depth, and a higher fall never gets less from the chart. Each bed's sides touch its zone, and its depth is the chart's or the instructions', whichever is greater. The only other bed is the one big bed, which is the smallest octagon around the rest, at the shallowest of their depths. | |
@@ -75,8 +75,9 @@ Where the proofs stop:
   doesn't pass if any of its zones reaches into it or lies in it, though they may touch. It isn't an
   attraction, and doesn't stop a run. A fence is only in the way, and doesn't rule out the ground
   beyond it.
-- **A missing height** counts as a missing figure. Until it's entered the piece gets the deepest
-  mulch, and a missing clearance is drawn as zero. A piece over 10 ft needs a depth of its own.
+- **A figure is missing** if it's blank or 0, whether it was typed or came in a saved plan, a file or
+  a link. A piece with no fall height gets the deepest mulch, and a missing clearance is drawn as
+  zero. A piece over 10 ft needs a depth of its own.
 - **A figure that's less than usual** gets a hint in its field, under its piece in the list and on
   the build sheet. A hint changes no verdict or total.
 - **Lengths** are whole inches. A piece's figures are rounded up, and the yard and boards down.

@@ -123,8 +123,8 @@ pub spec fn Layout.deserves(self, at: Size, warning: Warning) -> Bool {
   match warning {
     :missing(:height) => is_equipment and (figures.height else 0) == 0
     :missing(:around) => is_equipment and (figures.around else 0) == 0
-    :missing(:reach) => piece.item.kind is :swing | :tire_swing | :slide
-      and (figures.reach else 0) == 0
+    :missing(:reach) =>
+      piece.item.kind is :swing | :tire_swing | :slide and (figures.reach else 0) == 0
     :off_the_chart => is_equipment and figures.depth is none and (figures.height else 0) > 10 * 12
     :past_the_fence => any zone in piece.zones { zone.shape.sticks_out_of(@width, @length) }
     :obstructed(by) => @is_another(at, by)

@@ -69,7 +69,7 @@ pub fn Chart.depth_under(self, piece: Item) -> Depth {
   claim result == piece.figures.depth
     or result == @depth_for_fall(if entered == 0 { item.max_inches } else { entered })
 
-  max(@depth_for_fall(piece.figures.height else Band.high.top), piece.figures.depth else 1)
+  max(@depth_for_fall(piece.figures.known(:height) else Band.high.top), piece.figures.depth else 1)
 }
 
 // The chart says nothing about a fall from above its top, so such a piece needs a depth of its own.

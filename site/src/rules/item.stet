@@ -91,6 +91,11 @@ pub fn Figures.get(self, figure: Figure) -> Inches? {
   }
 }
 
+// Someone who has lost the instructions will type 0, so that says no more than a blank does.
+pub fn Figures.known(self, figure: Figure) -> Inches? {
+  if @get(figure) == 0 { none } else { @get(figure) }
+}
+
 pub fn Figures.set(edit self, figure: Figure, inches: Inches?) {
   claim every other: Figure {
     @get(other) == if other == figure { inches } else { (old self).get(other) }
@@ -107,7 +112,7 @@ pub fn Figures.set(edit self, figure: Figure, inches: Inches?) {
 
 pub fn Item.lacks(self, figure: Figure) -> Bool {
   is_needed = @is_equipment() and (figure != :reach or @kind.motion != :still)
-  is_needed and @figures.get(figure) is none
+  is_needed and @figures.known(figure) is none
 }
 
 pub fn Item.is_complete(self) -> Bool { not (@lacks(:height) or @lacks(:around) or @lacks(:reach)) }

@@ -155,7 +155,6 @@ test "a point that's part of a number is a decimal point, even after a unit" {
 
 const scraps = ["", " ", ".", "/", "-", "2", "'", "\"", "ft", "in", "m"]
 
-// Zero counts as a figure, so a piece could pass on one that nobody meant.
 test "a length is zero only if someone has typed a zero" {
   text = each(scraps) + each(scraps) + each(scraps)
   for last in scraps { expect read(text + last) != 0 }

@@ -77,7 +77,11 @@ pub fn first_spot(yard: Plan, one: Item) -> Item {
   claim result == Item { ..one, x: result.x, y: result.y, turn: result.turn }
 
   if yard.is_full() { return one }
-  roomy = Figures { around: one.figures.around else 72, reach: one.figures.reach else 96 }
+  roomy = Figures {
+    around: one.figures.known(:around) else 72,
+    reach: one.figures.known(:reach) else 96,
+  }
+
   for figures in [roomy, one.figures] {
     var trial = copy yard
     trial.add(Item { ..one, figures })

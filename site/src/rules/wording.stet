@@ -56,7 +56,7 @@ fn explain_overlap(piece: Footprint, other: Footprint) -> Text {
 
 // The instructions have the last word, but a figure this small may be a slip.
 pub fn doubt(one: Item, figure: Figure) -> Str? {
-  inches = try one.figures.get(figure)
+  inches = try one.figures.known(figure)
   if figure == :around and inches < 72 { return "Less than the usual 6 ft." }
   if figure != :reach { return none }
   match one.kind.motion {
