@@ -56,6 +56,7 @@ fn explain_overlap(piece: Footprint, other: Footprint) -> Text {
 
 // The instructions have the last word, but a figure this small may be a slip.
 pub fn doubt(one: Item, figure: Figure) -> Str? {
+  if not one.is_equipment() { return none }
   inches = try one.figures.known(figure)
   if figure == :around and inches < 72 { return "Less than the usual 6 ft." }
   if figure != :reach { return none }
@@ -65,6 +66,13 @@ pub fn doubt(one: Item, figure: Figure) -> Str? {
     :any_way | :down_and_out if inches < 72 => "Less than the usual 6 ft."
     else => none
   }
+}
+
+// Each doubt about a piece with its figure's name, for showing away from the field.
+pub fn doubts(one: Item) -> List<Text> {
+  Figure.all.filter_map(figure => {
+    "{figure_name(figure, one.kind)} is {(try doubt(one, figure)).lower_ascii()}"
+  })
 }
 
 pub fn verdict(survey: Survey) -> Text {

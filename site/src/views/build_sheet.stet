@@ -28,6 +28,7 @@ pub view BuildSheet(yard: Plan, survey: Survey, on.close) {
     </header>
     <Picture survey={survey}/>
     if survey.failing_count() > 0 { <Outstanding survey={survey}/> }
+    <Doubts yard={yard}/>
     <h3>"Where each piece goes"</h3>
     <Placings yard={yard}/>
     <h3>"What to buy"</h3>
@@ -61,6 +62,19 @@ view Outstanding(survey: Survey) {
     <div class="outstanding">
       <strong>{one.item.title()}</strong>
       <checklist.Warnings survey={survey} at={at}/>
+    </div>
+  }
+}
+
+view Doubts(yard: Plan) {
+  doubted = yard.items.filter(one => not wording.doubts(one).is_empty())
+
+  if doubted.is_empty() { return }
+  <h3>"Worth checking against the instructions"</h3>
+  for at, one in doubted key at {
+    <div class="doubted">
+      <strong>{one.title()}</strong>
+      <checklist.Hints item={one}/>
     </div>
   }
 }

@@ -1,4 +1,4 @@
-// Each piece of equipment, with whatever stops it from passing.
+// Each piece of equipment, with whatever stops it from passing and any figure that looks small.
 import icons { Icon }
 import ../rules/item { Item }
 import ../rules/survey { Survey }
@@ -34,6 +34,7 @@ view Row(item: Item, at: Size) {
       <Summary item={item} passes={yard.survey.passes(at)}/>
     </button>
     <Warnings survey={yard.survey} at={at}/>
+    <Hints item={item}/>
   </li>
 }
 
@@ -59,5 +60,14 @@ pub view Warnings(survey: Survey, at: Size) {
         {wording.explain(survey.layout, at, warning)}
       </li>
     }
+  </ul>
+}
+
+pub view Hints(item: Item) {
+  doubts = wording.doubts(item)
+
+  if doubts.is_empty() { return }
+  <ul class="hints muted">
+    for doubt in doubts { <li><Icon name={icons.info}/>{doubt}</li> }
   </ul>
 }

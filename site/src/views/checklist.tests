@@ -1,6 +1,7 @@
 import test_tabs { css, open_tab }
 import ../rules/item { Item }
-import ../steps { open_with, warnings }
+import ../rules/samples { piece }
+import ../steps { enter, open_with, verdict, warnings }
 
 with test_tabs
 
@@ -36,4 +37,48 @@ test "a piece with many warnings has them all listed" {
     "Its clear space goes past the edge of the yard.",
     "Tree stands in its clear space.",
   ]
+}
+
+const small_swing = piece(:swing, 300, 240, around: 60, reach: 120, height: 96)
+
+const small_swing_hints: List<Text> = [
+  "Clear space all round is less than the usual 6 ft.",
+  "Swing arc is less than the usual twice its height.",
+]
+
+test "a small figure passes, with a hint in the list and on the build sheet" {
+  tab = open_with([small_swing])
+  expect verdict(tab) == "The piece passes" and warnings(tab).is_empty()
+  expect tab.texts(css(".checklist .hints li")) == small_swing_hints
+  expect tab.is_visible("Each family")
+
+  tab.click("Build sheet")
+  expect tab.texts(css("dialog .hints li")) == small_swing_hints
+  expect tab.count(css(".outstanding")) == 0
+}
+
+test "the usual figures get no hint" {
+  tab = open_with([small_swing])
+  tab.click("Edit Swing")
+  enter(tab, "Clear space all round", "6")
+  enter(tab, "Swing arc", "16")
+  tab.click("All pieces")
+  tab.click("Build sheet")
+  expect verdict(tab) == "The piece passes" and tab.count(css(".hints, .doubted")) == 0
+}
+
+// Only a hand-made file can give a shed figures.
+test "a hint goes under its own piece, whether or not that passes" {
+  tab = open_with([
+    piece(:shed, 540, 420, around: 6),
+    piece(:dome, 460, 130),
+    piece(:slide, 20, 240, reach: 71),
+  ])
+  hint = "Run-out is less than the usual 6 ft."
+  expect tab.texts(css(".hints li")) == [hint]
+  expect tab.texts(css("[aria-label='Edit Slide'] ~ .hints li")) == [hint]
+  expect warnings(tab) == ["Its clear space goes past the edge of the yard."]
+
+  tab.click("Build sheet")
+  expect tab.texts(css(".doubted strong")) == ["Slide"] and tab.texts(css(".doubted li")) == [hint]
 }
