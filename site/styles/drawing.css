@@ -50,6 +50,9 @@
 .art .rail { fill: #8a5a2b; stroke: #5b3a1c; stroke-width: 1.5 }
 .art .joint { stroke: #5b3a1c; stroke-width: 6; stroke-linecap: round }
 .art .roof { fill: #6b7785 }
+.art .barred { fill: #e4e1dab0; stroke: #57534e; stroke-width: 1.5 }
+.art .hatch { stroke: #57534e; stroke-width: 1.5 }
+.art:has(.hatch) { filter: none }
 .art .sand { fill: #f5e3ae }
 .art .gate { fill: #fffdf7; stroke: #5b3a1c; stroke-width: 1.2 }
 

@@ -30,7 +30,7 @@ pub fn clashes(a: Footprint, b: Footprint) -> List<(Zone, Zone)> {
   )
 }
 
-// Sharing a zone doesn't let anything solid stand in it.
+// Sharing a zone doesn't let anything solid stand in it, or let it take in off-limits ground.
 fn is_obstructed(piece: Footprint, other: Footprint) -> Bool {
   piece.zones.any(zone => zone.shape.overlaps(other.body))
 }
@@ -40,7 +40,8 @@ pub fn Layout.is_past_the_fence(self, piece: Footprint) -> Bool {
 }
 
 spec fn run_crosses_arc(swing: Footprint, from: Item, to: Item) -> Bool {
-  is_run = from.kind is not :tree | :fence | :shed and to.kind is not :tree | :fence | :shed
+  is_run = from.kind is not :tree | :fence | :shed | :off_limits
+    and to.kind is not :tree | :fence | :shed | :off_limits
   is_run and any zone in swing.zones {
     zone.purpose == :arc and any step in 0..=shape.run_steps {
       zone.shape.holds_step(from.center(), to.center(), step)

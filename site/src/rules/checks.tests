@@ -1,5 +1,5 @@
 import ./item { Kind }
-import ./samples { piece }
+import ./samples { next_door, piece }
 
 // Each item's warnings, in a yard that's 100 feet square.
 fn warnings_of(items: [Item]) -> List<List<Warning>> {
@@ -45,6 +45,35 @@ test "a zone has to clear trees and the yard's edge" {
   expect warnings_of([piece(:climber, 300, 300), Item(:tree, 444, 300)]) == [[], []]
   expect warnings_of([piece(:climber, 107, 300)]) == [[:past_the_fence]]
   expect warnings_of([piece(:climber, 108, 300)]) == [[]]
+}
+
+test "a zone may touch off-limits ground, but not reach into it or lie in it" {
+  for x in [360, 133] {
+    expect warnings_of([piece(:climber, x, 180, is_shareable: each(false, true)), next_door])
+      == [[:obstructed(1)], []]
+  }
+
+  expect warnings_of([piece(:climber, 132, 180), next_door]) == [[], []]
+}
+
+test "an arc or a run-out has to clear off-limits ground too, however that's turned" {
+  // Each of these ends at y = 480, well beyond its piece's all-round space.
+  mover = each(
+    piece(:swing, 600, 300, reach: 180),
+    piece(:tire_swing, 600, 300, reach: 180),
+    piece(:slide, 600, 300, reach: 132),
+  )
+  ground = Item { ..Item(:off_limits, 600, 500), width: 40, length: 300, turn: 18 }
+  expect warnings_of([mover, ground]) == [[], []]
+  expect warnings_of([mover, Item { ..ground, y: 499 }]) == [[:obstructed(1)], []]
+  expect warnings_of([mover, Item { ..ground, turn: 19 }]) == [[:obstructed(1)], []]
+}
+
+test "nobody runs to off-limits ground, and it doesn't stop a run" {
+  (swing, gate) = (piece(:swing, 600, 600), Item(:gate, 100, 600))
+  expect warnings_of([swing, gate, Item(:off_limits, 1000, 600)]) == [[], [], []]
+  expect warnings_of([swing, gate, Item(:sandbox, 1000, 600), Item(:off_limits, 300, 600)])
+    == [[:crossed(1, 2)], [], [], []]
 }
 
 test "a new piece is missing every figure that its kind needs" {

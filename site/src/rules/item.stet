@@ -31,6 +31,7 @@ pub table Kind | label: Str | role: Role | motion: Motion | is_round: Bool | wid
   tree       | "Tree"         | :obstacle  | :still        | true  | 72  | 72
   fence      | "Fence"        | :obstacle  | :still        | false | 144 | 4
   shed       | "Shed"         | :obstacle  | :still        | false | 96  | 72
+  off_limits | "Off limits"   | :obstacle  | :still        | false | 120 | 120
   sandbox    | "Sandbox"      | :landmark  | :still        | false | 60  | 60
   table      | "Picnic table" | :landmark  | :still        | false | 72  | 54
   gate       | "Gate"         | :landmark  | :still        | false | 42  | 6

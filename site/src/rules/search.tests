@@ -1,7 +1,7 @@
 import ./checks { Warning }
 import ./example
 import ./item { Kind }
-import ./samples { piece }
+import ./samples { next_door, piece }
 
 fn warnings_in(yard: Plan) -> List<List<Warning>> {
   layout = survey.layout_of(yard)
@@ -27,6 +27,18 @@ test "a swing is turned if it only fits the other way, and is left if it can't f
   expect clear_spot(yard, 0)?.turn == 18
   yard.resize(350, 260)
   expect clear_spot(yard, 0) is none
+}
+
+test "a piece is moved off ground that's off limits, and a new one isn't put there" {
+  var yard = Plan("", 480, 360)
+  yard.add(next_door)
+  expect first_spot(yard, Item(:climber, 360, 180)).center() == Point { x: 144, y: 180 }
+
+  yard.add(piece(:climber, 360, 180, height: 48))
+  moved = clear_spot(yard, 1) else panic("the left half is clear")
+  yard.replace(1, moved)
+  expect moved.center() == Point { x: 144, y: 180 } and moved.turn == 18
+  expect warnings_in(yard) == [[], []]
 }
 
 test "a new item gets no figures from the search, and causes no warning for any other" (

@@ -68,7 +68,7 @@ fn patches_of(one: Item) -> List<Patch> {
     :tire_swing => [body, clear, disk(reach)]
     :slide => [body, clear, oblong(width + 2.0 * around, half_length, half_length + reach)]
     :climber | :dome | :seesaw => [body, clear]
-    :tree | :fence | :shed | :sandbox | :table | :gate => [body]
+    :tree | :fence | :shed | :off_limits | :sandbox | :table | :gate => [body]
   }
 }
 

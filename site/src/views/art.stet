@@ -21,6 +21,7 @@ pub view Art(item: Item) {
     :tree => <Tree radius={w / 2.0}/>
     :fence => <Fence w={w} l={l}/>
     :shed => <Shed w={w} l={l}/>
+    :off_limits => <Hatching w={w} l={l}/>
     :sandbox => <Sandbox w={w} l={l}/>
     :table => <PicnicTable w={w} l={l}/>
     :gate => <Block w={w} l={l} class="gate"/>
@@ -123,6 +124,19 @@ view Fence(w: F64, l: F64) {
 view Shed(w: F64, l: F64) {
   <Block w={w} l={l} class="roof"/>
   <Block y={-l / 4.0} w={w} l={l / 2.0} class="shine"/>
+}
+
+// The stripes are lines, since a pattern from the map would be missing from the printed sheet.
+view Hatching(w: F64, l: F64) {
+  count = ((w + l) / 18.0).to_int_clamped(4, 300)
+  stripes = List.filled_by(count, stripe => {
+    along = (F64(stripe) + 0.5) / F64(count) * (w + l)
+    (x, y) = (min(along, w), min(along, l))
+    "M{x - w / 2.0} {along - x - l / 2.0}L{along - y - w / 2.0} {y - l / 2.0}"
+  })
+
+  <Block w={w} l={l} class="barred"/>
+  <path class="hatch" d={stripes.join("")}/>
 }
 
 view Sandbox(w: F64, l: F64) {

@@ -70,6 +70,33 @@ pub proof fn a_child_hits_nothing(
   }
 }
 
+// Nor do they land on off-limits ground, which is the whole rectangle that was measured out for it.
+pub proof fn a_child_never_lands_off_limits(
+  yard: Plan,
+  survey: Survey,
+  at: Size,
+  from: Position,
+  landing: Position,
+) {
+  require survey.is_of(yard) and at < yard.items.size and survey.passes(at)
+  require can_land(yard.items[at], from, landing)
+  claim every ground in yard.items {
+    plot = shape.Rectangle {
+      center: zones.center_of(ground),
+      turn: ground.turn,
+      width: ground.width,
+      back: -ground.length,
+      front: ground.length,
+    }
+
+    if ground.kind == :off_limits {
+      not plot.holds(landing.x, landing.y, landing.parts, plot.leeway())
+    }
+  }
+
+  a_child_hits_nothing(yard, survey, at, from, landing)
+}
+
 // If one of two pieces passes, their children can only land on the same ground when both pieces are
 // marked as shareable, and never in an arc or a run-out.
 pub proof fn children_collide_only_where_shared(
@@ -123,7 +150,8 @@ pub proof fn a_runner_meets_no_swing(
   }
 
   require yard.items[at].kind is :swing | :tire_swing and survey.passes(at)
-  require start.kind is not :tree | :fence | :shed and end.kind is not :tree | :fence | :shed
+  require start.kind is not :tree | :fence | :shed | :off_limits
+  require end.kind is not :tree | :fence | :shed | :off_limits
 
   claim not sweeps(yard.items[at], runner)
 
