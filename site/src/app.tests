@@ -22,6 +22,10 @@ const faults: List<(List<Item>, Text)> = [
   ([Item { ..swing, y: 119 }], "Its clear space goes past the edge of the yard."),
   ([swing, Item(:tree, 450, 240)], "Tree stands in its clear space."),
   (
+    [swing, Item { ..Item(:off_limits, 480, 240), name: "Lane" }],
+    "Its clear space reaches into off-limits ground: Lane.",
+  ),
+  (
     [swing, piece(:dome, 490, 240, around: 30)],
     "Its clear space overlaps the clear space of Dome, and this one isn't marked as shareable.",
   ),

@@ -29,6 +29,8 @@ pub fn explain(layout: Layout, at: Int, warning: Warning) -> Text {
     :missing(figure) => "{figure_name(figure, piece.item.kind)} is missing."
     :off_the_chart => "The depth chart stops at {length.show(Band.high.top)}. Enter the mulch depth from the instructions."
     :past_the_fence => "Its clear space goes past the edge of the yard."
+    :obstructed(by) if layout.footprints[by].item.kind == :off_limits =>
+      "Its clear space reaches into off-limits ground: {title(layout, by)}."
     :obstructed(by) => "{title(layout, by)} stands in its clear space."
     :overlap(other) => explain_overlap(piece, layout.footprints[other])
     :crossed(from, to) =>

@@ -32,6 +32,18 @@ test "a link opens the same plan in another browser, and only once" {
   expect not theirs.is_visible("Open the shared plan?")
 }
 
+test "off-limits ground goes in a link, with its name, size and turn" {
+  mine = open_tab("/")
+  mine.click("Add off limits")
+  enter(mine, "Name", "Lane")
+  enter(mine, "Width", "4")
+  mine.click("Turn right")
+  theirs = open_tab(link_from(mine), browser: "neighbor")
+  expect place_of(theirs, "Lane") == place_of(mine, "Lane")
+    and place_of(theirs, "Lane").ends_with("rotate(15)")
+  expect theirs.count(css("[aria-label='Lane'] .barred[width='48'][height='120']")) == 1
+}
+
 test "a link asks before it replaces someone's work" {
   link = link_from(open_changed())
   theirs = open_tab("/", browser: "neighbor")

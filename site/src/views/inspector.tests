@@ -1,4 +1,5 @@
 import test_tabs { css, open_tab, role }
+import ../rules/samples { next_door, piece }
 import ../steps { drag, enter, on_map, open_with, place_of, verdict, warnings }
 
 with test_tabs
@@ -182,6 +183,20 @@ test "the example can be mended from end to end" {
   enter(tab, "Clear space all round", "3")
   expect verdict(tab) == "All 5 pieces pass"
   expect tab.count(css(".clash, .run")) == 0 and tab.count(css(".mark.passes")) == 5
+}
+
+test "a piece on off-limits ground passes once it's been moved to just touch it" {
+  tab = open_with([piece(:climber, 360, 180, height: 48), next_door], width: 480, length: 360)
+  tab.click("Edit Climber")
+  tab.click("Find a clear spot")
+  expect verdict(tab) == "The piece passes" and tab.value("From the left") == "12 ft"
+
+  tab.click("Undo")
+  enter(tab, "From the left", "11 ft 1 in")
+  expect warnings(tab) == ["Its clear space reaches into off-limits ground: Next door."]
+  expect tab.count(css(".clash")) == 1
+  enter(tab, "From the left", "11 ft")
+  expect verdict(tab) == "The piece passes" and tab.count(css(".clash")) == 0
 }
 
 test "a piece that fits nowhere stays put, and the page says so" {

@@ -34,7 +34,7 @@ pub view Settings() {
       />
     </div>
     <small class="muted">
-      "Measure inside the fence. If the yard isn't a rectangle, block off the rest with sheds and fences."
+      "Measure to the edges of your ground. If the yard isn't a rectangle, cover the rest with Off limits."
     </small>
     <h2>"Mulch depth, once it has settled"</h2>
     <div class="pair">
