@@ -50,7 +50,7 @@
 .art .rail { fill: #8a5a2b; stroke: #5b3a1c; stroke-width: 1.5 }
 .art .joint { stroke: #5b3a1c; stroke-width: 6; stroke-linecap: round }
 .art .roof { fill: #6b7785 }
-.art .barred { fill: #e4e1dab0; stroke: #57534e; stroke-width: 1.5 }
+.art .barred { fill: #e4e1da80; stroke: #57534e; stroke-width: 1.5 }
 .art .hatch { stroke: #57534e; stroke-width: 1.5 }
 .art:has(.hatch) { filter: none }
 .art .sand { fill: #f5e3ae }
@@ -71,6 +71,7 @@
 .swatch.shared { outline-style: dashed }
 .swatch.arc { background: #e3b654 }
 .swatch.run-out { background: #8fb7cc }
+.swatch.barred { background: repeating-linear-gradient(135deg, #57534e 0 1px, #e4e1da 1px 5px); outline: none }
 .swatch.conflict { background: #de5245; outline: none }
 .swatch.risky { height: 0; background: none; border-top: 3px dashed #d11a1a; border-radius: 0; outline: none }
 

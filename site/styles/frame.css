@@ -30,7 +30,7 @@ aside { display: flex; flex-direction: column; min-height: 0; border-left: 1px s
 @media (max-width: 62rem) {
   .planner, .planner > main { display: block; height: auto }
   .toy-box { flex-direction: row; gap: .25rem; padding: .4rem; border-right: none }
-  .shelf { grid-template-columns: repeat(6, 4.2rem) }
+  .shelf { grid-template-columns: repeat(var(--count), 4.2rem) }
   .shelf .thumbnail { width: 2.4rem; height: 2.4rem }
   .workspace { padding: .25rem .5rem .5rem }
   .stage { flex: none; height: min(70dvh, 100vw / var(--aspect) + 4rem) }

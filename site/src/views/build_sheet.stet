@@ -26,7 +26,7 @@ pub view BuildSheet(yard: Plan, survey: Survey, on.close) {
       <button class="primary" on.click={Window.print()}><Icon name={icons.printer}/>"Print"</button>
       <button on.click={on.close()}>"Close"</button>
     </header>
-    <Picture survey={survey}/>
+    <Picture yard={yard} survey={survey}/>
     if survey.failing_count() > 0 { <Outstanding survey={survey}/> }
     <Doubts yard={yard}/>
     <h3>"Where each piece goes"</h3>
@@ -37,7 +37,7 @@ pub view BuildSheet(yard: Plan, survey: Survey, on.close) {
   </dialog.Dialog>
 }
 
-view Picture(survey: Survey) {
+view Picture(yard: Plan, survey: Survey) {
   sheet = drawing.Sheet(survey.layout)
 
   <svg
@@ -48,7 +48,9 @@ view Picture(survey: Survey) {
     aria-label="The yard, with the length of each side of the edging"
   >
     <drawing.Ground survey={survey}/>
-    for at, one in survey.layout.footprints key at { <drawing.Standing item={one.item}/> }
+    for at in drawing.stacking_order(yard.items) key at {
+      <drawing.Standing item={yard.items[at]}/>
+    }
     <trouble.Trouble survey={survey}/>
     <drawing.Names survey={survey}/>
     <drawing.EdgeLengths survey={survey}/>

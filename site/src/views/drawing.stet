@@ -83,21 +83,29 @@ pub fn placement(item: Item) -> Text {
   "translate({item.x} {item.y}) rotate({item.turn * shape.degrees_per_turn})"
 }
 
+// The positions of the items in the order that they're drawn, with off-limits ground beneath the
+// rest.
+pub fn stacking_order(items: [Item]) -> List<Size> {
+  List.filled_by(items.size, at => Size(at)).sorted_by(at => items[at].kind != :off_limits)
+}
+
 pub view Standing(item: Item) {
   <g class="art" transform={placement(item)}><Art item={item}/></g>
 }
 
-// A name goes under its item, or over it if that would be outside the yard.
+// A name goes under its item, or over it if that would be outside the yard. Off-limits ground often
+// runs to the yard's edges, so its name goes on it.
 pub view Names(survey: Survey) {
   letter = Sheet(survey.layout).letter
 
   for at, one in survey.layout.footprints key at {
     below = F64(one.body.reaches[18]) / F64(shape.scale) + letter * 1.4
     above = -F64(one.body.reaches[54]) / F64(shape.scale) - letter * 0.7
+    beside = if below < F64(survey.layout.length) { below } else { above }
     <text
       class="name"
       x={one.item.x}
-      y={if below < F64(survey.layout.length) { below } else { above }}
+      y={if one.item.kind == :off_limits { F64(one.item.y) + letter * 0.3 } else { beside }}
     >
       {one.item.title()}
     </text>

@@ -1,7 +1,7 @@
 import test_tabs { css, open_tab }
 import ../rules/item { Item }
-import ../rules/samples { piece }
-import ../steps { enter, open_with, place_of }
+import ../rules/samples { next_door, piece }
+import ../steps { drag, enter, open_with, place_of }
 
 with test_tabs
 
@@ -45,4 +45,21 @@ test "the lawn and its rulers follow the yard's size" {
   expect tab.count(css(".lawn[width='192'][height='120']")) == 1
   expect tab.texts(css(".ruler")) == ["0′", "5′", "10′", "15′", "0′", "5′", "10′"]
   expect tab.texts(css(".ruler[x='180']")) == ["15′"]
+}
+
+test "off-limits ground is hatched from side to side" {
+  tab = open_with([Item { ..next_door, width: 48, length: 24 }])
+  expect tab.attribute(css(".map .hatch"), "d")
+    == "M-15 -12L-24 -3M3 -12L-21 12M21 -12L-3 12M24 3L15 12"
+}
+
+test "off-limits ground lies beneath the other items, even those that were there first" {
+  tab = open_with([piece(:climber, 360, 180), next_door, Item(:shed, 400, 300)])
+  drag(tab, (360, 180), (330, 180))
+  expect place_of(tab, "Climber") == "translate(330 180) rotate(0)"
+  drag(tab, (450, 30), (456, 36))
+  expect place_of(tab, "Next door") == "translate(366 186) rotate(0)"
+
+  tab.click("Build sheet")
+  expect tab.count(css("dialog .art:has(.hatch) ~ .art")) == 2
 }

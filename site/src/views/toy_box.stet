@@ -11,7 +11,7 @@ pub view ToyBox() {
 }
 
 view Shelf(label: Str, kinds: List<Kind>) {
-  <div class="shelf" role="group" aria-label={label}>
+  <div class="shelf" role="group" aria-label={label} style.--count={kinds.size}>
     <small class="muted">{label}</small>
     for kind in kinds {
       <button class="plain" aria-label="Add {kind.label.lower_ascii()}" on.click={add(kind)}>

@@ -50,7 +50,9 @@ view Picture() {
   >
     <drawing.Textures/>
     <g role="presentation" on.click={yard.select(none)}><drawing.Ground survey={yard.survey}/></g>
-    for at, one in yard.current.items key at { <Movable item={one} at={at}/> }
+    for at in drawing.stacking_order(yard.current.items) key at {
+      <Movable item={yard.current.items[at]} at={at}/>
+    }
     <trouble.Trouble survey={yard.survey}/>
     <drawing.Names survey={yard.survey}/>
     <trouble.Marks survey={yard.survey}/>
@@ -112,6 +114,7 @@ pub view Legend() {
     <li><span class="swatch shared"></span>"Shareable"</li>
     <li><span class="swatch arc"></span>"Swing arc"</li>
     <li><span class="swatch run-out"></span>"Slide run-out"</li>
+    <li><span class="swatch barred"></span>"Off limits"</li>
     <li><span class="swatch conflict"></span>"Conflict"</li>
     <li><span class="swatch risky"></span>"Risky run"</li>
   </ul>
