@@ -148,8 +148,15 @@ test "any other hyphen or full stop is refused" {
   }
 }
 
-test "a point that's part of a number is a decimal point, even after a unit" {
-  for text in ["6 ft .5 in", "6 ft.5 in", "6 ft. 1/2 in"] { expect read(text) == 73 }
+test "a point between a unit and a digit is refused" {
+  for text in ["6 ft.11 in", "6 ft.3", "6ft.5", "6 ft.5 in", `6'.5"`] {
+    expect (text, read(text)) == (text, none)
+  }
+}
+
+test "a point that touches only its unit or only its digits is read" {
+  expect read("6 ft. 11 in.") == 83 and read(".5 m") == 20
+  for text in ["6 ft 0.5 in", "6 ft .5 in", "6 ft. 1/2 in", `6'-.5"`] { expect read(text) == 73 }
   for text in ["6.", "6 ft.", "6 feet.", "6'.", "6 ft. in"] { expect read(text) == 72 }
 }
 
