@@ -89,6 +89,30 @@ test "a length is read however it's printed" (printed: Printed) {
   expect read(printed.text(), bare: :inches) == whole + min(printed.sixteenths, 1)
 }
 
+test "leaving out a space after a unit never changes a length" (printed: Printed) {
+  text = printed.text()
+  for mark in FootMark.all {
+    closed_up = read(text.replace("{mark.text} ", mark.text)) else continue
+    expect closed_up == read(text)
+  }
+}
+
+const unit_words = [
+  "'", "′", "’", "ft", "FT", "foot", "feet", "\"", "''", "\u{2033}", "”", "in", "inch", "inches",
+  "m", "cm", "mm",
+]
+
+test "no length has a point that touches both a unit and a digit" (count: u8, digits: u8) {
+  for unit in unit_words {
+    for start in ["{count}", "{count} ", "{count} 1/2 ", "{count} ft 3 ", "{count}'-3"] {
+      for end in ["", "\"", " in", " in.", "/16 in", " 1/2", "-1/2 in"] {
+        text = "{start}{unit}.{digits}{end}"
+        expect (text, read(text)) == (text, none)
+      }
+    }
+  }
+}
+
 test "a hyphen in any place is refused, or means what a space would" (printed: Printed) {
   text = printed.text()
   expect read("-{text}") is none and read("{text}-") is none
