@@ -86,8 +86,8 @@ Where the proofs stop:
 - **A hyphen** in a length may join feet to inches, as in `6'-3"` or `6' - 3"`, or a whole number to
   its fraction, as in `74-1/2"`. It's refused where it may be a minus sign, as in `6' -3"` and
   `74 - 1/2"`, or a range, as in `6-8 ft` and `1 ft-18 in`.
-- **A full stop** may follow "ft" or "in", but a point that touches the next digit is a decimal
-  point. So `6 ft.3 in` is 6 ft and 0.3 in, and `6 ft.3 in.` is refused, since it could be either.
+- **A full stop** may follow "ft" or "in". A point that touches both the unit before it and a digit
+  after it is refused, as in `6 ft.11 in` or `6'.5"`, since it could be a decimal point instead.
 - **Mulch** is counted under the equipment too. It stops at the yard's edge, but doesn't go around a
   tree, a shed or off-limits ground. The shopping list names each of those that a bed covers part of,
   and not one that a bed only touches. The count is exact where a bed's sides run along or across the

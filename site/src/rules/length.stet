@@ -96,12 +96,23 @@ fn measure_plain(text: Str, bare: Unit) -> Int? {
   feet + (try inches_after(feet, tokens[2..]))
 }
 
-// Takes out the full stops after "ft" and "in". One that touches the next number could be that
-// number's decimal point, so "6 ft.3 in." is refused.
+// A point that touches both a unit and a digit, as in "6 ft.11 in", could be the unit's full stop
+// or the number's decimal point.
+fn has_unclear_point(text: Str) -> Bool {
+  for at in 1..text.size - 1 {
+    before = text[at - 1]
+    is_after_unit = not (is_numeric(Char(before)) or before.is_space() or before == '-')
+    if is_after_unit and text[at] == '.' and text[at + 1].is_digit() { return true }
+  }
+
+  false
+}
+
+// Takes out the full stops after "ft" and "in".
 fn without_stops(text: Str) -> Text? {
   var plain = text.lower_ascii()
   for unit in ["ft", "in"] {
-    if "0123456789.".bytes.any(next => plain.contains("{unit}.{Char(next)}")) { return none }
+    if plain.contains("{unit}..") { return none }
     plain = plain.replace("{unit}.", unit)
   }
 
@@ -140,6 +151,7 @@ fn measure_printed(text: Str, bare: Unit) -> Int? {
 // Reads a length such as "6", "6 ft. 3 in.", `6'-2-1/2"` or "1.8 m", and returns it in inches. A
 // number with no unit is in `bare`.
 pub fn read(text: Str, bare: Unit = :feet, rounding: Rounding = :up) -> Int? {
+  if has_unclear_point(text) { return none }
   exact = measure_plain(text, bare) else try measure_printed(text, bare)
   inch = Unit.inches.steps * parts
   if rounding == :up { exact.ceil_div(inch) } else { exact / inch }
