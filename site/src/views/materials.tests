@@ -1,7 +1,7 @@
 import test_tabs { BrowserTab, css, open_tab }
 import ../rules/item { Item }
 import ../rules/samples { piece }
-import ../steps { enter, open_with, place_of, totals, verdict }
+import ../steps { enter, open_with, place_of, totals, verdict, warnings }
 
 with test_tabs
 
@@ -83,6 +83,48 @@ test "two depths can meet between two inches" {
   tab = open_list([low, high].map(one => Item { ..one, width: 73, length: 49 }), "Square corners")
   expect layers_shown(tab) == ["241 sq ft at 6 in deep", "291 sq ft at 12 in deep"]
   expect totals(tab)[1..3] == ["258 bags", "25 boards"]
+}
+
+// Its bed is 18 by 16 feet, with 68 feet of edge.
+fn open_climber(height: item.Inches) -> BrowserTab {
+  tab = open_with([piece(:climber, 300, 240, height: height)])
+  tab.click("Materials")
+  tab.click("Square corners")
+  tab
+}
+
+fn has_rows(tab: BrowserTab, rows: Str) -> Bool {
+  tab.is_visible("68 ft of edge, {rows} high, using the offcuts")
+}
+
+test "a 6 inch bed is poured 7½ inches deep, and takes two rows of 6 inch boards" {
+  tab = open_climber(48)
+  expect totals(tab)[1..3] == ["90 bags", "17 boards"] and has_rows(tab, "2 boards")
+  expect tab.is_visible("$595.00")
+}
+
+test "one row does if it's taller, or is just level with the mulch" {
+  tab = open_climber(48)
+  (field, entry) = each(("Board height", "8"), ("Extra for settling, %", "0"))
+  enter(tab, field, entry)
+  expect totals(tab)[2] == "9 boards" and has_rows(tab, "1 board")
+}
+
+test "a pour that's over the top by a fraction of an inch takes another row" {
+  // 9 inches are poured 11.97 deep with 33% more, and 12.06 with 34%.
+  tab = open_climber(60)
+  enter(tab, "Extra for settling, %", "33")
+  expect totals(tab)[2] == "17 boards" and has_rows(tab, "2 boards")
+  enter(tab, "Extra for settling, %", "34")
+  expect totals(tab)[2] == "26 boards" and has_rows(tab, "3 boards")
+}
+
+test "a fall height of 0 gets the deepest mulch, and boards to hold it" {
+  tab = open_climber(0)
+  expect layers_shown(tab) == ["288 sq ft at 12 in deep"]
+  expect totals(tab)[1..3] == ["180 bags", "26 boards"] and has_rows(tab, "3 boards")
+  tab.click("Pieces")
+  expect warnings(tab) == ["Fall height is missing."]
 }
 
 test "the largest yard can be filled to the greatest depth" {
