@@ -18,8 +18,12 @@ pub fn piece(
 }
 
 // The right half of a yard that's 40 by 30 feet.
-pub const next_door =
-  Item { ..Item(:off_limits, 360, 180), name: "Next door", width: 240, length: 360 }
+pub const next_door = Item {
+  ..Item(:off_limits, 360, 180),
+  name: "Next door",
+  width: 240,
+  length: 360,
+}
 
 pub data Drawn {
   kind: Kind,

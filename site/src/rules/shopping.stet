@@ -48,7 +48,11 @@ pub fn order(layers: [Layer], edge_inches: Size, supplies: Supplies) -> Order {
     settled * (100 + supplies.settling),
   )
   claim is_just_enough(result.cubic_inches, 100 * square_inch, settled * (100 + supplies.settling))
-  claim is_just_enough(result.rows, supplies.board_height, deepest)
+  claim is_just_enough(
+    result.rows,
+    100 * supplies.board_height,
+    deepest * (100 + supplies.settling),
+  )
   claim is_just_enough(result.boards, supplies.board_length, edge_inches * result.rows)
   claim result.specks == layers.sum(layer => layer.specks) and result.edge_inches == edge_inches
 

@@ -248,6 +248,24 @@ pub spec fn specks_at(beds: [Bed], width: Int, length: Place, depth: Int) -> Int
   range_list(0, length).sum(y => specks_in_row(beds, y, width, depth))
 }
 
+// Even a single speck puts its depth among those that are in use.
+pub proof fn no_speck_is_left_out(
+  beds: [Bed],
+  width: Place,
+  length: Place,
+  x: Int,
+  y: Place,
+  depth: Int,
+) {
+  require 0 <= x < width and y < length and is_deepest(beds, x, y, depth)
+  claim specks_at(beds, width, length, depth) > 0
+
+  prove range_list(0, width)[x] == x and range_list(0, length)[y] == y
+
+  count_range(range_list(0, width), at => is_deepest(beds, at, y, depth))
+  prove specks_in_row(beds, y, width, depth) > 0
+}
+
 // The specks of a yard that get each depth. Position 0 has the bare ground.
 fn areas_by_depth(beds: [Bed], width: Place, length: Place) -> List<Int> {
   claim result.size == item.max_depth + 1

@@ -68,9 +68,10 @@ pub fn Survey.new(plan: Plan) -> Survey {
     surfacing.volume(result.beds, plan.width, plan.length) * (100 + plan.supplies.settling),
   )
 
-  // The boards go round the outline, in enough rows to hold the deepest mulch that's counted.
+  // The boards go round the outline, in enough rows to hold the deepest mulch as it's poured.
   claim every layer in result.layers {
-    layer.depth <= result.order.rows * plan.supplies.board_height
+    layer.depth * (100 + plan.supplies.settling)
+      <= 100 * result.order.rows * plan.supplies.board_height
   }
 
   claim shopping.is_just_enough(

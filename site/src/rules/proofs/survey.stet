@@ -197,6 +197,30 @@ pub proof fn a_child_lands_on_mulch(
   )
 }
 
+// On the day that it's poured, the mulch is nowhere higher than the boards on the list. The speck
+// at (x, y) is any in the yard that gets mulch, and is to be `counted` inches deep once it has
+// settled.
+pub proof fn mulch_never_spills(yard: Plan, x: Int, y: surfacing.Place, counted: Int) {
+  spec survey = Survey(yard)
+
+  require 0 <= x < yard.width * surfacing.inch and y < yard.length * surfacing.inch
+  require surfacing.is_deepest(survey.beds, x, y, counted) and counted > 0
+
+  claim counted * (100 + yard.supplies.settling)
+    <= 100 * survey.order.rows * yard.supplies.board_height
+
+  surfacing.no_speck_is_left_out(
+    survey.beds,
+    yard.width * surfacing.inch,
+    yard.length * surfacing.inch,
+    x,
+    y,
+    counted,
+  )
+
+  prove survey.layers.any(layer => layer.depth == counted)
+}
+
 spec fn zone_for(piece: Footprint, landing: Position) -> zones.Zone {
   require piece.item.is_equipment()
 
