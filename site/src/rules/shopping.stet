@@ -27,6 +27,8 @@ pub data Order {
   cubic_inches: Int,
   bags: Int,
   edge_inches: Int,
+  // How deep the deepest mulch is as it's poured, in hundredths of an inch.
+  deepest_pour: Int,
   rows: Int,
   boards: Int,
 }
@@ -36,7 +38,7 @@ pub spec fn is_just_enough(count: Int, size: Int, needed: Int) -> Bool {
   (count - 1) * size < needed <= count * size
 }
 
-// Boards are stacked in rows to hold the deepest mulch, and their offcuts are used.
+// Boards are stacked in rows to hold the deepest mulch as it's poured, and their offcuts are used.
 pub fn order(layers: [Layer], edge_inches: Size, supplies: Supplies) -> Order {
   spec settled = layers.sum(layer => layer.depth * layer.specks)
   spec deepest = layers.map(layer => layer.depth).max() else 0
@@ -48,11 +50,8 @@ pub fn order(layers: [Layer], edge_inches: Size, supplies: Supplies) -> Order {
     settled * (100 + supplies.settling),
   )
   claim is_just_enough(result.cubic_inches, 100 * square_inch, settled * (100 + supplies.settling))
-  claim is_just_enough(
-    result.rows,
-    100 * supplies.board_height,
-    deepest * (100 + supplies.settling),
-  )
+  claim result.deepest_pour == deepest * (100 + supplies.settling)
+  claim is_just_enough(result.rows, 100 * supplies.board_height, result.deepest_pour)
   claim is_just_enough(result.boards, supplies.board_length, edge_inches * result.rows)
   claim result.specks == layers.sum(layer => layer.specks) and result.edge_inches == edge_inches
 
@@ -60,12 +59,14 @@ pub fn order(layers: [Layer], edge_inches: Size, supplies: Supplies) -> Order {
 
   // This is in hundredths of a cubic inch, rounded up.
   poured = Int((exact + square_inch - 1).floor_div(square_inch))
-  rows = (layers.map(layer => layer.depth).max() else 0).ceil_div(supplies.board_height)
+  deepest_pour = (layers.map(layer => layer.depth).max() else 0) * (100 + supplies.settling)
+  rows = deepest_pour.ceil_div(100 * supplies.board_height)
   Order {
     specks: layers.sum(layer => layer.specks),
     cubic_inches: poured.ceil_div(100),
     bags: poured.ceil_div(supplies.bag_size.units * cubic_inches_per_foot),
     edge_inches,
+    deepest_pour,
     rows,
     boards: (edge_inches * rows).ceil_div(supplies.board_length),
   }

@@ -7,10 +7,10 @@ test "an order covers each layer, and the extra for settling" {
   bought = order([layer(6, 240), layer(12, 288)], 98 * 12, Supplies {})
   expect bought.cubic_inches == 510 * 1728 and bought.bags == 255
 
-  // Two rows of 98 feet take 24.5 boards.
-  expect bought.rows == 2 and bought.boards == 25
+  // The deeper layer is poured 15 inches deep, and three rows of 98 feet take 36.75 boards.
+  expect bought.rows == 3 and bought.boards == 37
   expect bought.bill(Supplies {})
-    == Bill { mulch: 1083.75, edging: 312.50, total: 1396.25, each_family: 232.71 }
+    == Bill { mulch: 1083.75, edging: 462.50, total: 1546.25, each_family: 257.71 }
 }
 
 test "one speck or one inch of edge too many takes another bag or board" {

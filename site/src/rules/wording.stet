@@ -110,10 +110,17 @@ pub fn volume(cubic_inches: Int) -> Text {
   "{feet.with_commas()} cu ft ({tenths / 10}.{tenths % 10} cu yd)"
 }
 
+pub fn exact_inches(hundredths: Int) -> Text {
+  (whole, part) = (hundredths / 100, hundredths % 100)
+  if part == 0 { return "{whole} in" }
+  if part % 10 == 0 { "{whole}.{part / 10} in" } else { "{whole}.{part.zero_pad(2)} in" }
+}
+
 pub fn money(amount: Dollars) -> Text {
   "${(amount.units / 100).with_commas()}.{(amount.units % 100).zero_pad(2)}"
 }
 
+expect [1500, 750, 1206].map(exact_inches) == ["15 in", "7.5 in", "12.06 in"]
 expect money(1083.05) == "$1,083.05"
 expect square_feet((144 * 1200 + 72) * square_inch) == "1,201 sq ft"
 expect square_feet(72 * square_inch - 1) == "0 sq ft"

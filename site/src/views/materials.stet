@@ -65,6 +65,12 @@ pub view ShoppingList(survey: Survey, supplies: Supplies) {
       <small>
         "{length.show(order.edge_inches)} of edge, {wording.count(order.rows, "board")} high, using the offcuts"
       </small>
+      if order.rows > 0 {
+        <small class="pour">
+          "They hold a pour up to {order.rows * supplies.board_height} in deep. "
+          "The deepest here is {wording.exact_inches(order.deepest_pour)}."
+        </small>
+      }
     </Line>
     <Line title="Total" cost={bill.total}>
       <small>

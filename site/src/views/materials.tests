@@ -18,15 +18,16 @@ fn open_two_beds() -> BrowserTab {
 
 test "the shopping list matches one worked out by hand" {
   tab = open_two_beds()
-  expect totals(tab) == ["528 sq ft", "255 bags", "25 boards", "$232.71"]
+  expect totals(tab) == ["528 sq ft", "255 bags", "37 boards", "$257.71"]
   expect tab.texts(css(".receipt strong"))
-    == ["255 bags of mulch", "$1,083.75", "25 boards of 8 ft", "$312.50", "Total", "$1,396.25"]
+    == ["255 bags of mulch", "$1,083.75", "37 boards of 8 ft", "$462.50", "Total", "$1,546.25"]
   expect tab.texts(css(".receipt small")) == [
     "240 sq ft at 6 in deep",
     "288 sq ft at 12 in deep",
     "510 cu ft (18.9 cu yd), with 25% for settling",
-    "98 ft of edge, 2 boards high, using the offcuts",
-    "$232.71 each for 6 families",
+    "98 ft of edge, 3 boards high, using the offcuts",
+    "They hold a pour up to 18 in deep. The deepest here is 15 in.",
+    "$257.71 each for 6 families",
   ]
   expect not tab.is_visible(css(".alert")) and tab.is_visible("Each family")
 }
@@ -74,7 +75,7 @@ test "a swing's bed is filled to the ends of its arc" {
   swing = Item { ..piece(:swing, 360, 252, reach: 192, height: 96), width: 109, length: 61 }
   tab = open_list([swing], "Square corners")
   expect layers_shown(tab) == ["496 sq ft at 12 in deep"]
-  expect totals(tab)[1..3] == ["310 bags", "27 boards"]
+  expect totals(tab)[1..3] == ["310 bags", "40 boards"]
 }
 
 test "two depths can meet between two inches" {
@@ -82,7 +83,7 @@ test "two depths can meet between two inches" {
   high = piece(:climber, 384, 252, height: 96, is_shareable: true)
   tab = open_list([low, high].map(one => Item { ..one, width: 73, length: 49 }), "Square corners")
   expect layers_shown(tab) == ["241 sq ft at 6 in deep", "291 sq ft at 12 in deep"]
-  expect totals(tab)[1..3] == ["258 bags", "25 boards"]
+  expect totals(tab)[1..3] == ["258 bags", "37 boards"]
 }
 
 // Its bed is 18 by 16 feet, with 68 feet of edge.
@@ -101,6 +102,9 @@ test "a 6 inch bed is poured 7½ inches deep, and takes two rows of 6 inch board
   tab = open_climber(48)
   expect totals(tab)[1..3] == ["90 bags", "17 boards"] and has_rows(tab, "2 boards")
   expect tab.is_visible("$595.00")
+  tab.click("Build sheet")
+  expect tab.texts(css("dialog .pour"))
+    == ["They hold a pour up to 12 in deep. The deepest here is 7.5 in."]
 }
 
 test "one row does if it's taller, or is just level with the mulch" {
@@ -117,6 +121,8 @@ test "a pour that's over the top by a fraction of an inch takes another row" {
   expect totals(tab)[2] == "17 boards" and has_rows(tab, "2 boards")
   enter(tab, "Extra for settling, %", "34")
   expect totals(tab)[2] == "26 boards" and has_rows(tab, "3 boards")
+  expect tab.texts(css(".pour"))
+    == ["They hold a pour up to 18 in deep. The deepest here is 12.06 in."]
 }
 
 test "a fall height of 0 gets the deepest mulch, and boards to hold it" {
@@ -166,15 +172,15 @@ test "a board's length is rounded down, so that the order isn't short" {
   tab = open_two_beds()
   enter(tab, "Board length", `97 1/2"`)
 
-  // Two rows of 98 feet would be just 24 boards of 98 inches.
-  expect tab.value("Board length") == "8 ft 1 in" and totals(tab)[2] == "25 boards"
+  // Three rows of 98 feet would be just 36 boards of 98 inches.
+  expect tab.value("Board length") == "8 ft 1 in" and totals(tab)[2] == "37 boards"
 }
 
 test "a bag of no size, or no families, is refused" {
   tab = open_two_beds()
   enter(tab, "Bag, in cubic feet", each("0", "", "big"))
   enter(tab, "Families chipping in", "0")
-  expect totals(tab) == ["528 sq ft", "255 bags", "25 boards", "$232.71"]
+  expect totals(tab) == ["528 sq ft", "255 bags", "37 boards", "$257.71"]
 }
 
 test "the depth chart can be changed, but a higher fall never gets less" {
@@ -183,8 +189,8 @@ test "the depth chart can be changed, but a higher fall never gets less" {
   enter(tab, "Falls up to 4 ft", "18")
   expect tab.is_visible("It gets 18 in, as a lower fall does.")
 
-  // 528 square feet at 18 inches and a quarter more are 990 cubic feet.
-  expect totals(tab)[1..3] == ["495 bags", "37 boards"]
+  // 528 square feet at 18 inches and a quarter more are 990 cubic feet, behind four rows.
+  expect totals(tab)[1..3] == ["495 bags", "49 boards"]
 }
 
 test "a smaller yard cuts off the beds, and brings in what would be lost" {
@@ -208,4 +214,6 @@ test "an empty yard has nothing to buy, and doesn't claim to pass" {
   tab = open_with([])
   expect totals(tab) == ["0 sq ft", "0 bags", "0 boards", "$0.00"]
     and verdict(tab) == "No equipment yet"
+  tab.click("Materials")
+  expect tab.count(css(".pour")) == 0
 }
