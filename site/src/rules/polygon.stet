@@ -30,6 +30,12 @@ pub fn Side.end(self) -> Spot { spot_on(@wall, @to) }
 
 pub fn Side.length(self) -> F64 { @to - @from }
 
+pub fn Side.distance_to(self, spot: Spot) -> F64 {
+  (offset, stretch) = (spot - @start(), @end() - @start())
+  gap = offset - stretch * (offset.dot(stretch) / stretch.dot(stretch)).clamp(0.0, 1.0)
+  gap.x.hypot(gap.y)
+}
+
 // Returns the part of this side that's behind all of the walls, or lies exactly on one.
 pub fn Side.behind(self, walls: [Wall]) -> Side? {
   origin = spot_on(@wall, 0.0)

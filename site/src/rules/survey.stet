@@ -1,6 +1,7 @@
 // Everything that follows from a plan: its warnings, its surfacing and what there is to buy.
 import ./beds { Bed }
 import ./checks { Layout, Warning }
+import ./covering
 import ./edging
 import ./item
 import ./plan { Plan }
@@ -19,6 +20,8 @@ pub type Survey {
   pub readonly warnings: List<List<Warning>>,
   pub readonly beds: List<Bed>,
   pub readonly layers: List<Layer>,
+  // The trees, sheds and off-limits ground that the layers are counted under.
+  pub readonly covered: List<item.Item>,
   pub readonly outline: List<Side>,
   pub readonly order: Order,
   pub readonly bill: Bill,
@@ -84,9 +87,10 @@ pub fn Survey.new(plan: Plan) -> Survey {
   warnings = List.filled_by(plan.items.size, at => layout.warnings(at))
   laid = beds.lay(layout.footprints, plan.chart, plan.outline)
   layers = surfacing.layers(laid, plan.width, plan.length)
+  covered = covering.covered_items(layout, laid)
   outline = edging.outline(laid, plan.width, plan.length)
   order = shopping.order(layers, edging.total_inches(outline), plan.supplies)
-  Survey { layout, warnings, beds: laid, layers, outline, order, bill: order.bill(plan.supplies) }
+  Survey { layout, warnings, beds: laid, layers, covered, outline, order, bill: order.bill(plan.supplies) }
 }
 
 pub fn Survey.passes(self, at: Size) -> Bool {
