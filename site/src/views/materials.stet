@@ -57,6 +57,9 @@ pub view ShoppingList(survey: Survey, supplies: Supplies) {
         </small>
       }
       <small>"{wording.volume(order.cubic_inches)}, with {supplies.settling}% for settling"</small>
+      for at, one in survey.covered key at {
+        <small class="covered">"The ground under {one.title()} is counted."</small>
+      }
     </Line>
     <Line
       title="{wording.count(order.boards, "board")} of {length.show(supplies.board_length)}"

@@ -133,6 +133,28 @@ test "a fall height of 0 gets the deepest mulch, and boards to hold it" {
   expect warnings(tab) == ["Fall height is missing."]
 }
 
+test "the ground under a shed is counted in one big bed, and the list and the sheet say so" {
+  (left, right) = (piece(:climber, 144, 180, height: 48), piece(:climber, 576, 180, height: 48))
+  tab = open_with([left, right, Item(:shed, 360, 180)], width: 720, length: 360)
+  tab.click("Materials")
+  expect totals(tab)[1] == "165 bags" and tab.count(css(".covered")) == 0
+
+  tab.click("One big bed")
+  expect totals(tab)[1] == "263 bags" and verdict(tab) == "All 2 pieces pass"
+  expect tab.texts(css("aside .covered")) == ["The ground under Shed is counted."]
+  tab.click("Build sheet")
+  expect tab.texts(css("dialog .covered")) == ["The ground under Shed is counted."]
+}
+
+test "each item that's covered has a line of its own" {
+  lane = Item { ..Item(:off_limits, 520, 400), name: "Lane" }
+  items = [piece(:climber, 360, 252), lane, Item(:tree, 240, 140), Item(:shed, 600, 100)]
+  tab = open_list(items, "Square corners")
+  expect verdict(tab) == "The piece passes"
+  expect tab.texts(css(".covered"))
+    == ["The ground under Lane is counted.", "The ground under Tree is counted."]
+}
+
 test "the largest yard can be filled to the greatest depth" {
   whole_yard = piece(:climber, 1200, 1200, around: 2400)
   tab = open_with([whole_yard], width: 2400, length: 2400)
