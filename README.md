@@ -38,11 +38,11 @@ never lead to are in `proofs/survey.stet` there, which is a good place to start 
 |-|-|-|
 | Each item has the right ground. | Every body, arc and run-out is the circle or the rectangle that its item's kind, size, place, turn and figures give. The all-round space is the body grown by the clearance. | That the 72 directions are really five degrees apart, and that a curve's straight sides lie only just outside it. |
 | Zones overlap without a warning only when both are marked as shareable. | Two pieces get the warning exactly when a pair of their zones meet and aren't both shareable. If a piece passes, a child from it can land on the same ground as one from another piece only when both are marked, and never in an arc or a run-out. | That zones which are clearly apart don't meet. |
-| A piece with a figure that's blank or 0 never passes. | It has a warning for each such figure that its kind needs, and a new piece starts with no figures. A height that's blank or 0 gets the chart's deepest mulch. The verdict asks for attention exactly when something has a warning. The totals count as unfinished exactly when a figure or a depth is missing. | That the badges, the marks and the build sheet show a piece with any kind of warning as not passing. |
+| A piece with a figure that's blank or 0 never passes. | It has a warning for each such figure that its kind needs, and a new piece starts with no figures. A height that's blank or 0 gets the chart's deepest mulch. The verdict asks for attention exactly when something has a warning. The totals count as unfinished exactly when a figure or a depth is missing. | That the badges, the marks and the build sheet show a piece with any kind of warning as not passing. The hints about usual figures. |
 | A fall hits nothing. | If a piece passes, a child who lands within its all-round clearance, or in its arc or run-out, is inside the yard, on no other item and on no off-limits ground. | |
 | A run across a swing's arc gets a warning. | The run between the centers of any two other attractions gets one exactly when one of its 10,000 steps is inside the arc. A step is under half an inch, so a run that clips less than that can be missed. | The line that's drawn for it. |
 | Where zones meet, the surfacing takes the greater depth. | All of the yard is counted once, at the greatest depth of the beds over it. Wherever a child can land in the yard gets at least that piece's depth, and a higher fall never gets less from the chart. Each bed's sides touch its zone, and its depth is the chart's or the instructions', whichever is greater. The only other bed is the one big bed, which is the smallest octagon around the rest, at the shallowest of their depths. | |
-| The bags on the list fill every bed. | No point of a bed is counted at less than the bed's depth. Nothing is counted beyond a side that runs along or across the yard, or more than an inch beyond a slanted one. The bags are the fewest that hold what's counted, with the extra for settling. | That the count matches the beds' volume as polygons, and turning it into square feet, cubic feet and yards. |
+| The bags on the list fill every bed. | No point of a bed is counted at less than the bed's depth. Nothing is counted beyond a side that runs along or across the yard, or more than an inch beyond a slanted one. The bags are the fewest that hold what's counted, with the extra for settling. | That the count matches the beds' volume as polygons, and turning it into square feet, cubic feet and yards. Finding the trees, sheds and off-limits ground that a bed covers, which agrees with a separate model to a fiftieth of an inch. |
 | Bags and boards are rounded up to whole numbers. | The boards are the fewest that cover the traced edge in whole inches, in the fewest rows that hold the deepest mulch as it's poured. No mulch in the yard is poured higher than those rows. The bill is their price and the bags', and the families' shares cover it. | Tracing and measuring the edge. In random yards its length agrees with a separate model to a hundredth of an inch, plus 1 part in 90,000, and its boards have mulch on the inside only. |
 
 It's also proved that a plan stores an item as it's given, but for keeping its center in the yard,
@@ -56,8 +56,9 @@ anyway.
 Where the proofs stop:
 
 - **Slanted rectangles.** Directions are rounded, so the claims about where a child lands leave out
-  the outermost fifth of an inch of any body, arc or run-out that's a rectangle at a slant. They
-  leave out nothing of a circle, or of a rectangle that's square to the yard, but the edge itself.
+  the outermost fifth of an inch of any body, arc, run-out or off-limits ground that's a rectangle
+  at a slant. They leave out nothing of a circle, or of a rectangle that's square to the yard, but
+  the edge itself.
 - **Calls that return.** Nothing is proved about a call that panics or never ends.
 - **The page.** That it surveys the current plan is only tested. So are reading lengths, dragging,
   undo, saving, sharing, where a new item lands, and everything else that's drawn or worded.
