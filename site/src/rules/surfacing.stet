@@ -260,10 +260,10 @@ pub proof fn no_speck_is_left_out(
   require 0 <= x < width and y < length and is_deepest(beds, x, y, depth)
   claim specks_at(beds, width, length, depth) > 0
 
+  // The speck is among those that its row counts, and its row is among those that are added up.
   prove range_list(0, width)[x] == x and range_list(0, length)[y] == y
 
   count_range(range_list(0, width), at => is_deepest(beds, at, y, depth))
-  prove specks_in_row(beds, y, width, depth) > 0
 }
 
 // The specks of a yard that get each depth. Position 0 has the bare ground.

@@ -90,7 +90,16 @@ pub fn Survey.new(plan: Plan) -> Survey {
   covered = covering.covered_items(layout, laid)
   outline = edging.outline(laid, plan.width, plan.length)
   order = shopping.order(layers, edging.total_inches(outline), plan.supplies)
-  Survey { layout, warnings, beds: laid, layers, covered, outline, order, bill: order.bill(plan.supplies) }
+  Survey {
+    layout,
+    warnings,
+    beds: laid,
+    layers,
+    covered,
+    outline,
+    order,
+    bill: order.bill(plan.supplies),
+  }
 }
 
 pub fn Survey.passes(self, at: Size) -> Bool {
