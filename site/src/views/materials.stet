@@ -70,8 +70,10 @@ pub view ShoppingList(survey: Survey, supplies: Supplies) {
       </small>
       if order.rows > 0 {
         <small class="pour">
-          "They hold a pour up to {order.rows * supplies.board_height} in deep. "
-          "The deepest here is {wording.exact_inches(order.deepest_pour)}."
+          "They hold a pour up to {order.rows * supplies.board_height} in deep."
+        </small>
+        <small class="pour">
+          "The deepest pour here is {wording.exact_inches(order.deepest_pour)}."
         </small>
       }
     </Line>

@@ -26,7 +26,8 @@ test "the shopping list matches one worked out by hand" {
     "288 sq ft at 12 in deep",
     "510 cu ft (18.9 cu yd), with 25% for settling",
     "98 ft of edge, 3 boards high, using the offcuts",
-    "They hold a pour up to 18 in deep. The deepest here is 15 in.",
+    "They hold a pour up to 18 in deep.",
+    "The deepest pour here is 15 in.",
     "$257.71 each for 6 families",
   ]
   expect not tab.is_visible(css(".alert")) and tab.is_visible("Each family")
@@ -104,7 +105,7 @@ test "a 6 inch bed is poured 7½ inches deep, and takes two rows of 6 inch board
   expect tab.is_visible("$595.00")
   tab.click("Build sheet")
   expect tab.texts(css("dialog .pour"))
-    == ["They hold a pour up to 12 in deep. The deepest here is 7.5 in."]
+    == ["They hold a pour up to 12 in deep.", "The deepest pour here is 7.5 in."]
 }
 
 test "one row does if it's taller, or is just level with the mulch" {
@@ -122,7 +123,7 @@ test "a pour that's over the top by a fraction of an inch takes another row" {
   enter(tab, "Extra for settling, %", "34")
   expect totals(tab)[2] == "26 boards" and has_rows(tab, "3 boards")
   expect tab.texts(css(".pour"))
-    == ["They hold a pour up to 18 in deep. The deepest here is 12.06 in."]
+    == ["They hold a pour up to 18 in deep.", "The deepest pour here is 12.06 in."]
 }
 
 test "a fall height of 0 gets the deepest mulch, and boards to hold it" {
