@@ -27,6 +27,37 @@ A pass means that the figures you entered fit. It isn't a safety inspection. The
 prices, and the hints about "usual" figures, are rules of thumb and haven't been checked against a
 standard.
 
+## Playsets
+
+A playset is two or more pieces of equipment that are bolted together. This is how the rules on the
+rest of this page read for one.
+
+- **It's one piece.** It has a name and one badge, and counts once in the verdict. It passes only if
+  neither it nor any part has a warning. Each part keeps its name, figures, hints and tick, and
+  counts toward the 40 items.
+- **Joining and detaching** move nothing, and change no bed, bag or board. Joined playsets merge,
+  under the name of the one that was picked. **Remove** takes out one part, and a last part becomes
+  an ordinary piece.
+- **Its own parts** may touch, overlap and stand in each other's all-round space, and their zones may
+  overlap, whatever the ticks. But no part may stand in another's arc or lane, and no two arcs or
+  lanes may overlap, though they may touch. A slide's lane is its run-out at just its own width.
+- **It has come apart** unless every part can be reached from every other, part by part, over gaps of
+  6 in or less.
+- **Toward everything else,** each part is checked as a piece is, with its full run-out, and is an
+  attraction. A run between two of its parts, or to one of its swings or tire swings, doesn't count
+  against its own arcs. It still counts against any other.
+- **It moves whole,** and turns about the selected part's center, unless **This part alone** is
+  chosen. That choice lasts until something else is selected. The yard's edge, or a smaller yard,
+  moves it just enough to keep every center inside, and a change that leaves no room for that is
+  refused with a notice.
+- **At a slant,** each part's place is rounded to the nearest inch each way, and the part remembers
+  what was rounded off. Its own parts are checked against each other at their exact places, so
+  turning changes neither its shape nor those warnings. Everything else goes by the rounded places,
+  which are the ones on the build sheet. What was rounded off is forgotten when a part is detached,
+  or when a part is moved alone and that leaves them all square to the yard.
+- **Find a clear spot** and **Duplicate** act on the whole, and warnings between its own parts don't
+  stop the search. Adding or duplicating one adds every part or, with a notice, none.
+
 ## The rules that it keeps
 
 All of these are in `site/src/rules`, which has no state and no views. The page shows a `Survey` of
@@ -97,6 +128,10 @@ Where the proofs stop:
   rows that hold the deepest mulch as it's poured, which is its settled depth plus the extra for
   settling. Level with the top is enough, and the offcuts are used. Its length is rounded up to a
   whole inch, except that up to a twentieth of an inch over is taken for a rounding error.
+- **A name** on the drawing goes under its item. If it would be outside the yard there, or against
+  another name or item, it goes over its item or on it, or else nearby with a line to it.
+- **Every side of the edging** has its length on the build sheet, to the nearest inch. A side with no
+  room for that has a letter, and its length is listed under the drawing.
 - **A yard** is a rectangle from 5 to 200 ft each way, with up to 40 items. Dragging gets choppy near
   those limits, and adding a piece can take two seconds.
 
