@@ -47,6 +47,13 @@ pub data Figures {
   depth: Depth? = none,
 }
 
+// The number tells apart two playsets that have the same name.
+pub data Playset { number: Int, name: Text }
+
+pub fn Playset.title(self) -> Text {
+  if @name.is_blank() { "Playset" } else { @name }
+}
+
 pub data Item {
   name: Text,
   kind: Kind,
@@ -58,12 +65,14 @@ pub data Item {
   length: Extent,
   figures: Figures = Figures {},
   is_shareable: Bool = false,
-}
+  // The playset that it's a part of.
+  playset: Playset? = none,
+} where playset is none or kind.role == :equipment
 
 pub Item is Json
 
 pub fn Item.new(kind: Kind, x: Inches, y: Inches) -> Item {
-  claim result.figures == Figures {} and not result.is_shareable
+  claim result.figures == Figures {} and not result.is_shareable and result.playset is none
 
   Item { name: kind.label, kind, x, y, width: kind.width, length: kind.length }
 }
@@ -81,6 +90,15 @@ pub fn Item.is_attraction(self) -> Bool { @kind.role != :obstacle }
 pub fn Item.title(self) -> Text {
   if @name.is_blank() { @kind.label } else { @name }
 }
+
+pub fn Item.is_joined_to(self, other: Item) -> Bool {
+  @playset is not none and @playset == other.playset
+}
+
+// The name of the playset that it's a part of, or else its own.
+pub fn Item.piece_title(self) -> Text { @playset?.title() else @title() }
+
+pub fn Item.detached(self) -> Item { Item { ..self, playset: none } }
 
 pub type Figure = height | around | reach
 

@@ -2,7 +2,7 @@
 import json { Json }
 import ./beds { Outline }
 import ./depth { Chart }
-import ./item { Inches, Item }
+import ./item { Inches, Item, Playset }
 import ./shopping { Supplies }
 
 // Every run is tried against every swing at each move, which limits how much a yard can hold.
@@ -63,7 +63,7 @@ pub fn Plan.unused_name(self, wanted: Str) -> Text {
   (before, last) = wanted.cut_last(' ')
   stem = if last?.to_int() is not none { before } else { wanted }
   var name = Text(wanted), number = 1
-  while @items.any(one => one.title() == name) {
+  while @items.any(one => one.title() == name or one.piece_title() == name) {
     number += 1
     name = "{stem} {number}"
   }
@@ -92,10 +92,100 @@ pub fn Plan.replace(edit self, at: Size, one: Item) {
 
 pub fn Plan.remove(edit self, at: Size) {
   require at < @items.size
-  claim @items == (old @items)[..at] + (old @items)[at + 1..]
+  claim @items.size == (old @items).size - 1
+  claim every index, before in old @items {
+    index == at
+      or @items[if index < at { index } else { index - 1 }]
+        == if (old self).is_freed_with(at, index) { before.detached() } else { before }
+  }
+
   claim @keeps_settings_of(old self) and @keeps_yard_of(old self)
 
+  @detach(at)
   @items.remove(at)
+}
+
+// Whether two items are the same one, or are parts of one playset.
+pub fn Plan.is_one_piece(self, at: Size, other: Size) -> Bool {
+  require at < @items.size and other < @items.size
+
+  at == other or @items[at].is_joined_to(@items[other])
+}
+
+// The positions of all the parts of an item's playset, or else just its own.
+pub fn Plan.parts_of(self, at: Size) -> List<Size> {
+  require at < @items.size
+  claim every other: Size {
+    result.has(other) == (other < @items.size and @is_one_piece(at, other))
+  }
+
+  List.filled_by(@items.size, other => Size(other)).filter(other => @is_one_piece(at, other))
+}
+
+fn Plan.new_playset(self, wanted: Str) -> Playset {
+  claim every one in @items { one.playset != result }
+
+  var number = 1
+  while @items.any(one => one.playset?.number == number) { number += 1 }
+  Playset { number, name: @unused_name(wanted) }
+}
+
+// Makes one playset of two pieces. It keeps the name of `other`'s playset, or else of `at`'s.
+pub fn Plan.join(edit self, at: Size, other: Size) {
+  require at < @items.size and other < @items.size and at != other
+  require @items[at].is_equipment() and @items[other].is_equipment()
+  claim @items.size == (old @items).size and @items[at].is_joined_to(@items[other])
+  claim every index, before in old @items {
+    if (old self).is_one_piece(at, index) or (old self).is_one_piece(other, index) {
+      @items[index] == Item { ..before, playset: @items[at].playset }
+    } else {
+      @items[index] == before and not @is_one_piece(at, index)
+    }
+  }
+
+  claim @keeps_settings_of(old self) and @keeps_yard_of(old self)
+
+  playset = @items[other].playset else @items[at].playset else @new_playset("Playset")
+  @items = List.filled_by(@items.size, index => {
+    is_part = @is_one_piece(at, index) or @is_one_piece(other, index)
+    if is_part { Item { ..@items[index], playset } } else { @items[index] }
+  })
+}
+
+// Whether an item is no part of a playset once the one at `at` has left. A last part isn't.
+fn Plan.is_freed_with(self, at: Size, index: Size) -> Bool {
+  require at < @items.size and index < @items.size
+  claim result
+    == (index == at
+      or (@is_one_piece(at, index) and every third in 0..@items.size {
+        third == at or third == index or not @is_one_piece(at, third)
+      }))
+
+  index == at
+    or (@is_one_piece(at, index) and @parts_of(at).all(part => part == at or part == index))
+}
+
+pub fn Plan.detach(edit self, at: Size) {
+  require at < @items.size
+  claim @items.size == (old @items).size
+  claim every index, before in old @items {
+    @items[index] == if (old self).is_freed_with(at, index) { before.detached() } else { before }
+  }
+
+  claim @keeps_settings_of(old self) and @keeps_yard_of(old self)
+
+  @items = List.filled_by(@items.size, index => {
+    if @is_freed_with(at, index) { @items[index].detached() } else { @items[index] }
+  })
+}
+
+pub fn Plan.rename_playset(edit self, at: Size, name: Str) {
+  require at < @items.size
+
+  named = copy @items[at].playset else return
+  @items = @items.map(one => {
+    if one.playset == named { Item { ..one, playset: Playset { ..named, name } } } else { one }
+  })
 }
 
 // Items that a smaller yard would leave outside are brought in to its edge.

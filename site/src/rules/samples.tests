@@ -25,6 +25,20 @@ pub const next_door = Item {
   length: 360,
 }
 
+// The three parts that the playset's tests start from. The slide and the swing touch the tower.
+pub const tower = Item { ..piece(:climber, 240, 240), name: "Tower", width: 48, length: 48 }
+pub const slide = piece(:slide, 240, 312, reach: 72)
+pub const swing = piece(:swing, 318, 240, reach: 168, height: 84)
+
+// A yard of 60 by 50 feet, with a playset of some parts and then some other items.
+pub fn yard_with(parts: [Item], others: [Item] = []) -> Plan {
+  var yard = Plan("Yard", 720, 600)
+  for one in parts { yard.add(one) }
+  for at in 1..parts.size { yard.join(at, 0) }
+  for one in others { yard.add(one) }
+  yard
+}
+
 pub data Drawn {
   kind: Kind,
   x: u8,
