@@ -1,6 +1,7 @@
 // Decides which pieces pass. Items are named by their positions in the plan's list.
 import ./depth
 import ./item { Figure, Item }
+import ./parts
 import ./shape
 import ./zones { Footprint, Zone }
 
@@ -11,6 +12,10 @@ pub type Warning =
   | obstructed(by: Int)
   | overlap(other: Int)
   | crossed(from: Int, to: Int)
+  // These three are between a playset's own parts. A path is an arc or a lane.
+  | path_blocked(by: Int)
+  | paths_overlap(other: Int)
+  | come_apart
 
 // Everything in a yard, with its zones grown.
 pub data Layout { width: Int, length: Int, footprints: List<Footprint> }
@@ -59,6 +64,36 @@ pub fn is_arc_crossed(swing: Footprint, from: Item, to: Item) -> Bool {
     )
 }
 
+// A run within a playset, or to one of its swings, doesn't count against its own arcs.
+fn is_own_run(swing: Item, from: Item, to: Item) -> Bool {
+  claim result == belongs_to_playset(swing, from, to)
+
+  (is_from_part, is_to_part) = (swing.is_joined_to(from), swing.is_joined_to(to))
+  (is_from_part and is_to_part)
+    or (is_from_part and from.has_arc())
+    or (is_to_part and to.has_arc())
+}
+
+pub spec fn belongs_to_playset(swing: Item, from: Item, to: Item) -> Bool {
+  swing.playset is some(own)
+    and ((from.playset == own and to.playset == own)
+      or (from.playset == own and from.kind is :swing | :tire_swing)
+      or (to.playset == own and to.kind is :swing | :tire_swing))
+}
+
+// Whether two items are the same one, or are parts of one playset.
+pub fn Layout.is_one_piece(self, at: Int, other: Int) -> Bool {
+  at == other or @footprints[at].item.is_joined_to(@footprints[other].item)
+}
+
+// A playset's first part stands for it, so that it's counted, listed and warned just once.
+pub fn Layout.is_first_part(self, at: Size) -> Bool {
+  require at < @footprints.size
+  claim result == every earlier in 0..at { not @is_one_piece(at, earlier) }
+
+  not @footprints[..at].any(earlier => @footprints[at].item.is_joined_to(earlier.item))
+}
+
 // Whether a warning is due for the item at `at`.
 fn Layout.is_due(self, at: Int, warning: Warning) -> Bool {
   claim if 0 <= at < @footprints.size and is_possible(warning, @footprints.size) {
@@ -70,18 +105,25 @@ fn Layout.is_due(self, at: Int, warning: Warning) -> Bool {
     :missing(figure) => piece.item.lacks(figure)
     :off_the_chart => piece.item.is_equipment() and depth.is_off_the_chart(piece.item)
     :past_the_fence => @is_past_the_fence(piece)
-    :obstructed(by) => by != at and is_obstructed(piece, @footprints[by])
-    :overlap(other) => other != at and any_clash(piece, @footprints[other])
+    :obstructed(by) => not @is_one_piece(at, by) and is_obstructed(piece, @footprints[by])
+    :overlap(other) => not @is_one_piece(at, other) and any_clash(piece, @footprints[other])
     // A run to the swing itself has to end in its arc, so that one doesn't count.
     :crossed(from, to) => from != at
       and to != at
       and is_arc_crossed(piece, @footprints[from].item, @footprints[to].item)
+      and not is_own_run(piece.item, @footprints[from].item, @footprints[to].item)
+    :path_blocked(by) =>
+      by != at and @is_one_piece(at, by) and parts.stands_in_path(piece, @footprints[by])
+    :paths_overlap(other) =>
+      at < other and @is_one_piece(at, other) and parts.do_paths_overlap(piece, @footprints[other])
+    :come_apart => @is_first_part(at) and parts.has_come_apart(@footprints, at)
   }
 }
 
 spec fn is_possible(warning: Warning, count: Int) -> Bool {
   match warning {
     :obstructed(other) | :overlap(other) => 0 <= other < count
+    :path_blocked(other) | :paths_overlap(other) => 0 <= other < count
     :crossed(from, to) => 0 <= from < to < count
     else => true
   }
@@ -93,10 +135,13 @@ fn possible_warnings(count: Size) -> List<Warning> {
 
   var all: List<Warning> = [
     :missing(:height), :missing(:around), :missing(:reach), :off_the_chart, :past_the_fence,
+    :come_apart,
   ]
   for other in 0..count {
     all.push(:obstructed(other))
     all.push(:overlap(other))
+    all.push(:path_blocked(other))
+    all.push(:paths_overlap(other))
   }
 
   for to in 0..count {
@@ -128,16 +173,22 @@ pub spec fn Layout.deserves(self, at: Size, warning: Warning) -> Bool {
       piece.item.kind is :swing | :tire_swing | :slide and (figures.reach else 0) == 0
     :off_the_chart => is_equipment and figures.depth is none and (figures.height else 0) > 10 * 12
     :past_the_fence => any zone in piece.zones { zone.shape.sticks_out_of(@width, @length) }
-    :obstructed(by) => @is_another(at, by)
+    :obstructed(by) => @is_outside(at, by)
       and any zone in piece.zones { zone.shape.meets(@footprints[by].body) }
     // Zones overlap without a warning only when both are shareable.
-    :overlap(other) => @is_another(at, other) and any mine in piece.zones {
+    :overlap(other) => @is_outside(at, other) and any mine in piece.zones {
       any theirs in @footprints[other].zones {
         mine.shape.meets(theirs.shape) and not (mine.is_shareable and theirs.is_shareable)
       }
     }
     // Each run between two other items is named once.
     :crossed(from, to) => from < to and @run_crosses(at, from, to)
+    :path_blocked(by) => @is_fellow(at, by) and parts.stands_in_path(piece, @footprints[by])
+    // The warning names both parts, so only the earlier one gets it.
+    :paths_overlap(other) =>
+      at < other and @is_fellow(at, other) and parts.do_paths_overlap(piece, @footprints[other])
+    :come_apart => (every earlier in 0..at { not @is_fellow(at, earlier) })
+      and any group: List<Size> { parts.is_cut_off(@footprints, at, group) }
   }
 }
 
@@ -148,6 +199,22 @@ spec fn Layout.run_crosses(self, at: Size, from: Int, to: Int) -> Bool {
     and @is_another(at, from)
     and @is_another(at, to)
     and run_crosses_arc(@footprints[at], @footprints[from].item, @footprints[to].item)
+    and not belongs_to_playset(@footprints[at].item, @footprints[from].item, @footprints[to].item)
+}
+
+// Whether `other` is another part of the same playset.
+spec fn Layout.is_fellow(self, at: Size, other: Int) -> Bool {
+  require at < @footprints.size
+
+  @is_another(at, other)
+    and @footprints[at].item.playset is some(own)
+    and @footprints[other].item.playset == own
+}
+
+spec fn Layout.is_outside(self, at: Size, other: Int) -> Bool {
+  require at < @footprints.size
+
+  @is_another(at, other) and not @is_fellow(at, other)
 }
 
 spec fn Layout.is_another(self, at: Int, other: Int) -> Bool {
@@ -172,8 +239,14 @@ pub fn Layout.warnings(self, at: Size) -> List<Warning> {
   possible_warnings(@footprints.size).filter(warning => @is_due(at, warning))
 }
 
-// Whether moving something could mend this.
-pub fn Warning.is_about_place(self) -> Bool { self is not :missing(_) | :off_the_chart }
+pub fn Warning.is_between_parts(self) -> Bool {
+  self is :path_blocked(_) | :paths_overlap(_) | :come_apart
+}
+
+// Whether moving a whole piece could mend this.
+pub fn Warning.is_about_place(self) -> Bool {
+  self is not :missing(_) | :off_the_chart and not @is_between_parts()
+}
 
 spec fn Warning.blames(self, at: Int) -> Bool {
   match self {
@@ -190,7 +263,8 @@ pub spec fn Layout.is_well_placed(self, at: Size) -> Bool {
   every index in 0..@footprints.size {
     every warning: Warning {
       if @deserves(index, warning) {
-        not warning.blames(at) and (index != at or warning is :missing(_) | :off_the_chart)
+        not warning.blames(at)
+          and (index != at or warning is :missing(_) | :off_the_chart or warning.is_between_parts())
       }
     }
   }
@@ -213,7 +287,7 @@ pub fn Layout.is_clear(self, at: Size) -> Bool {
       not @deserves(done, :obstructed(at)) and not @deserves(at, :overlap(done))
     }
 
-    if index == at { continue }
+    if @is_one_piece(at, index) { continue }
     if piece.body.overlaps(other.body) or is_obstructed(other, piece) or any_clash(piece, other) {
       return false
     }
@@ -280,14 +354,15 @@ proof fn run_goes_both_ways(swing: Footprint, from: Item, to: Item) {
 }
 
 // The harm that matters most: a child who falls from a piece that has passed, and lands within its
-// clearance, hits nothing else in the plan. (x, y) is on the piece, and they land (dx, dy) away.
+// clearance, hits nothing in the plan but its own playset. (x, y) is on the piece, and they land
+// (dx, dy) away.
 pub proof fn a_fall_hits_nothing(layout: Layout, at: Size, x: Int, y: Int, dx: Int, dy: Int) {
   require at < layout.footprints.size and layout.footprints[at].item.is_equipment()
   require layout.warnings(at).is_empty() and layout.footprints[at].body.holds(x, y, 1)
   require dx * dx + dy * dy
     <= clearance_of(layout.footprints[at]) * clearance_of(layout.footprints[at])
   claim every index, other in layout.footprints {
-    index == at or not other.body.holds(x + dx, y + dy, 1)
+    layout.is_one_piece(at, index) or not other.body.holds(x + dx, y + dy, 1)
   }
 
   claim 0 < x + dx < layout.width and 0 < y + dy < layout.length
@@ -298,13 +373,18 @@ pub proof fn a_fall_hits_nothing(layout: Layout, at: Size, x: Int, y: Int, dx: I
 
   prove not layout.deserves(at, :past_the_fence)
   prove every index, _ in layout.footprints { not layout.deserves(at, :obstructed(index)) }
-  misses_the_others(layout.footprints, at, zone, x + dx, y + dy)
+  misses_the_others(layout, at, zone, x + dx, y + dy)
 }
 
-proof fn misses_the_others(footprints: [Footprint], at: Size, zone: shape.Shape, x: Int, y: Int) {
-  require zone.holds(x, y, 1)
-  require every index, other in footprints { index == at or not zone.meets(other.body) }
-  claim every index, other in footprints { index == at or not other.body.holds(x, y, 1) }
+proof fn misses_the_others(layout: Layout, at: Size, zone: shape.Shape, x: Int, y: Int) {
+  require at < layout.footprints.size and zone.holds(x, y, 1)
+  require every index, other in layout.footprints {
+    layout.is_one_piece(at, index) or not zone.meets(other.body)
+  }
+
+  claim every index, other in layout.footprints {
+    layout.is_one_piece(at, index) or not other.body.holds(x, y, 1)
+  }
 }
 
 spec fn clearance_of(piece: Footprint) -> Int { piece.item.figures.around else 0 }

@@ -87,6 +87,8 @@ pub fn Item.is_equipment(self) -> Bool {
 
 pub fn Item.is_attraction(self) -> Bool { @kind.role != :obstacle }
 
+pub fn Item.has_arc(self) -> Bool { @kind.motion is :to_and_fro | :any_way }
+
 pub fn Item.title(self) -> Text {
   if @name.is_blank() { @kind.label } else { @name }
 }

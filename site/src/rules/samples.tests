@@ -4,6 +4,8 @@ import ./item { Figures, Inches, Item, Kind }
 import ./plan { Plan }
 import ./shape { Direction }
 import ./shopping { Percent, Supplies }
+import ./survey { Survey }
+import ./wording
 
 pub fn piece(
   kind: Kind,
@@ -37,6 +39,17 @@ pub fn yard_with(parts: [Item], others: [Item] = []) -> Plan {
   for at in 1..parts.size { yard.join(at, 0) }
   for one in others { yard.add(one) }
   yard
+}
+
+// Every warning in a yard, as it's worded.
+pub fn complaints(yard: Plan) -> List<Text> {
+  found = Survey(yard)
+  var worded = List<Text>()
+  for at, warnings in found.warnings {
+    for warning in warnings { worded.push(wording.explain(found.layout, at, warning)) }
+  }
+
+  worded
 }
 
 pub data Drawn {

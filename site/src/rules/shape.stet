@@ -203,6 +203,19 @@ pub fn Shape.overlaps(self, other: Shape) -> Bool {
   true
 }
 
+// Whether the gap between two shapes is this many inches or less.
+pub fn Shape.is_near(self, other: Shape, inches: Int) -> Bool {
+  claim result == every at in 0..directions {
+    @reaches[at] + other.reaches[opposite(at)] >= -inches * scale
+  }
+
+  for at in 0..directions {
+    if @reaches[at] + other.reaches[opposite(at)] < -inches * scale { return false }
+  }
+
+  true
+}
+
 // A yard has its top left corner at (0, 0).
 pub fn yard_walls(width: Int, length: Int) -> List<Wall> {
   [

@@ -3,6 +3,7 @@ import ./checks { Layout, Warning }
 import ./depth { Band }
 import ./item { Figure, Item, Kind }
 import ./length
+import ./parts
 import ./shopping { Dollars }
 import ./surfacing { square_inch }
 import ./survey { Survey }
@@ -35,7 +36,15 @@ pub fn explain(layout: Layout, at: Int, warning: Warning) -> Text {
     :overlap(other) => explain_overlap(piece, layout.footprints[other])
     :crossed(from, to) =>
       "The run between {title(layout, from)} and {title(layout, to)} crosses its arc."
+    :path_blocked(by) => "{title(layout, by)} stands in {path_name(piece.item)}."
+    :paths_overlap(other) =>
+      "{path_name(piece.item)} overlaps {path_name(layout.footprints[other].item)}."
+    :come_apart => "{piece.item.piece_title()} has come apart. Its parts have to connect, with gaps of {parts.max_gap} in or less."
   }
+}
+
+fn path_name(one: Item) -> Text {
+  "{one.title()}'s {if one.has_arc() { "arc" } else { "lane" }}"
 }
 
 fn title(layout: Layout, at: Int) -> Text { layout.footprints[at].item.title() }

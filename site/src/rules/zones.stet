@@ -1,5 +1,5 @@
 // Grows the clear space around each piece of equipment.
-import ./item { Item }
+import ./item { Figures, Item }
 import ./shape { Ground, Rectangle, Shape }
 
 pub type Purpose = around | arc | run_out
@@ -38,6 +38,20 @@ pub spec fn ground_swept_by(item: Item) -> Ground? {
   }
 }
 
+// A part's path, which the rest of its playset keeps out of. That's a swing's arc, or a slide's
+// lane, which is its run-out at just its own width.
+pub spec fn ground_of_path(item: Item) -> Ground? {
+  if item.playset is none { return none }
+  if item.kind != :slide { return ground_swept_by(item) }
+  :rectangle(Rectangle {
+    center: center_of(item),
+    turn: item.turn,
+    width: item.width,
+    back: item.length,
+    front: item.length + 2 * (item.figures.reach else 0),
+  })
+}
+
 pub spec fn center_of(item: Item) -> shape.Point { shape.Point { x: item.x, y: item.y } }
 
 // An item, with the ground that it stands on and the ground that it needs kept clear.
@@ -45,8 +59,13 @@ pub type Footprint {
   pub readonly item: Item,
   pub readonly body: Shape,
   pub readonly zones: List<Zone>,
+  pub readonly path: Shape?,
 }
   claim ground_under(@item).is_traced_by(@body)
+  claim match ground_of_path(@item) {
+    some(ground) => @path is some(traced) and ground.is_traced_by(traced)
+    none => @path is none
+  }
   // A piece has its all-round space, and then the one arc or run-out that its kind needs.
   claim match ground_swept_by(@item) {
     some(swept) => @zones.size == 2
@@ -71,7 +90,7 @@ pub fn Footprint.new(item: Item) -> Footprint {
   claim result.item == item
 
   body = body_of(item)
-  if not item.is_equipment() { return Footprint { item, body, zones: [] } }
+  if not item.is_equipment() { return Footprint { item, body, zones: [], path: none } }
 
   around = body.grown(item.figures.around else 0)
   var zones: List<Zone> = [
@@ -81,7 +100,13 @@ pub fn Footprint.new(item: Item) -> Footprint {
     zones.push(Zone { purpose, shape: ground, is_shareable: false })
   }
 
-  Footprint { item, body, zones }
+  Footprint { item, body, zones, path: path_of(item) }
+}
+
+fn path_of(item: Item) -> Shape? {
+  if item.playset is none { return none }
+  (_, path) = try moving_zone(Item { ..item, figures: Figures { ..item.figures, around: none } })
+  path
 }
 
 fn body_of(item: Item) -> Shape {

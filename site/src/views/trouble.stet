@@ -30,7 +30,13 @@ view Cause(layout: Layout, at: Int, warning: Warning) {
       for edge, wall in outside_of(layout) key edge { <Patch walls={zone.shape.walls() + [wall]}/> }
     }
     :crossed(from, to) => <Run from={layout.footprints[from].item} to={layout.footprints[to].item}/>
-    :missing(_) | :off_the_chart => {}
+    :path_blocked(by) => if piece.path is some(path) {
+      <Patch walls={path.walls() + layout.footprints[by].body.walls()}/>
+    }
+    :paths_overlap(other) => if (piece.path, layout.footprints[other].path) is (some(a), some(b)) {
+      <Patch walls={a.walls() + b.walls()}/>
+    }
+    :missing(_) | :off_the_chart | :come_apart => {}
   }
 }
 

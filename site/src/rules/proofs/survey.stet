@@ -43,7 +43,8 @@ pub proof fn a_turned_slide_has_its_ground(slide: item.Item) {
     and not sweeps(slide, Position { x: 224, y: 371, parts: 1 })
 }
 
-// A child who comes off a piece that passes lands inside the yard, and on no other item.
+// A child who comes off a piece that passes lands inside the yard, and on no other item, but for
+// the parts of its own playset.
 pub proof fn a_child_hits_nothing(
   yard: Plan,
   survey: Survey,
@@ -54,7 +55,9 @@ pub proof fn a_child_hits_nothing(
   require survey.is_of(yard) and at < yard.items.size and survey.passes(at)
   require can_land(yard.items[at], from, landing)
   claim 0 < landing.x < yard.width * landing.parts and 0 < landing.y < yard.length * landing.parts
-  claim every index, other in yard.items { index == at or not stands_on(other, landing) }
+  claim every index, other in yard.items {
+    yard.is_one_piece(at, index) or not stands_on(other, landing)
+  }
 
   spec piece = survey.layout.footprints[at]
   spec zone = zone_for(piece, landing)
@@ -62,7 +65,9 @@ pub proof fn a_child_hits_nothing(
   prove not survey.layout.deserves(at, :past_the_fence)
   shape.stays_in_the_yard(zone.shape, yard.width, yard.length, landing.x, landing.y, landing.parts)
   prove every index, other in yard.items {
-    if index != at and stands_on(other, landing) { survey.layout.deserves(at, :obstructed(index)) }
+    if not yard.is_one_piece(at, index) and stands_on(other, landing) {
+      survey.layout.deserves(at, :obstructed(index))
+    }
   } by {
     spec body = survey.layout.footprints[index].body
     shape.ground_is_held(zones.ground_under(other), body, landing.x, landing.y, landing.parts)
@@ -108,7 +113,8 @@ pub proof fn children_collide_only_where_shared(
   other_from: Position,
   landing: Position,
 ) {
-  require survey.is_of(yard) and at < yard.items.size and other < yard.items.size and at != other
+  require survey.is_of(yard) and at < yard.items.size and other < yard.items.size
+  require not yard.is_one_piece(at, other)
   require can_land(yard.items[at], from, landing)
     and can_land(yard.items[other], other_from, landing)
   require survey.passes(at)
@@ -129,7 +135,8 @@ pub proof fn children_collide_only_where_shared(
   prove not survey.layout.deserves(at, :overlap(other))
 }
 
-// No step of the run between two other attractions is in the arc of a swing that passes.
+// No step of the run between two other attractions is in the arc of a swing that passes, unless
+// the run is within its playset or to one of that playset's swings.
 pub proof fn a_runner_meets_no_swing(
   yard: Plan,
   survey: Survey,
@@ -152,6 +159,7 @@ pub proof fn a_runner_meets_no_swing(
   require yard.items[at].kind is :swing | :tire_swing and survey.passes(at)
   require start.kind is not :tree | :fence | :shed | :off_limits
   require end.kind is not :tree | :fence | :shed | :off_limits
+  require not checks.belongs_to_playset(yard.items[at], start, end)
 
   claim not sweeps(yard.items[at], runner)
 
