@@ -1,7 +1,7 @@
 import test_tabs { css, open_tab }
 import ./rules/item { Figures, Item }
-import ./rules/samples { piece }
-import ./steps { open_with, verdict, warnings }
+import ./rules/samples { piece, slide, tower, yard_with }
+import ./steps { open_plan, open_with, verdict, warnings }
 
 with test_tabs
 
@@ -51,6 +51,30 @@ test "one warning of any kind stops a piece from passing, wherever the page show
   tab.click("Build sheet")
   expect tab.texts(css(".outstanding strong"))[0] == "Swing"
   expect tab.texts(css(".outstanding li"))[0] == warning
+}
+
+// Each is a last part that gives its playset just one warning.
+const faulty_parts: List<(Item, Text)> = [
+  (Item { ..slide, figures: Figures { height: 60, around: 72 } }, "Run-out is missing."),
+  (Item { ..slide, turn: 36 }, "Tower stands in Slide's lane."),
+  (
+    Item { ..slide, y: 319 },
+    "Playset has come apart. Its parts have to connect, with gaps of 6 in or less.",
+  ),
+]
+
+test "one warning on any part stops a playset from passing, wherever the page shows it" {
+  (part, warning) = each(faulty_parts)
+  tab = open_plan(yard_with([tower, part]))
+  expect verdict(tab) == "1 of 1 piece needs attention" and warnings(tab) == [warning]
+  expect tab.texts(css(".checklist .badge")) == ["Not yet"]
+  expect tab.count(css(".mark")) == 1 and tab.count(css(".mark.passes")) == 0
+
+  tab.click("Edit Tower")
+  expect warnings(tab) == [warning]
+
+  tab.click("Build sheet")
+  expect tab.texts(css(".outstanding :is(strong, li)")) == ["Playset", warning]
 }
 
 test "with no warning, the same piece passes in all of those places" {

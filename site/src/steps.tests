@@ -33,6 +33,10 @@ pub fn enter(tab: BrowserTab, field: Str, text: Str) {
 pub fn open_with(items: [Item], width: YardSide = 600, length: YardSide = 480) -> BrowserTab {
   var saved = Plan("Test yard", width, length)
   for one in items { saved.add(one) }
+  open_plan(saved)
+}
+
+pub fn open_plan(saved: Plan) -> BrowserTab {
   tab = test_tabs.open_tab("/")
   tab.store(:local, "plan", json.encode(saved))
   tab

@@ -4,6 +4,8 @@ dialog.build-sheet { width: min(54rem, 100vw - 1rem); max-width: none }
 .build-sheet .drawing { width: 100%; max-height: 42rem }
 .build-sheet h3 { font-size: 1rem; break-after: avoid }
 .outstanding, .doubted { display: grid; grid-template-columns: minmax(6rem, 1fr) 4fr; gap: .75rem; align-items: start; line-height: 1.35; margin-block: .3rem }
+.build-sheet h4 { margin: 1rem 0 .25rem; font-size: .95rem; overflow-wrap: anywhere; break-after: avoid }
+.outstanding > div, .doubted > div { display: grid; gap: .25rem }
 .outstanding .warnings, .doubted .hints { margin: 0 }
 .build-sheet .receipt + p { margin-top: .75rem }
 .edge-length { fill: #33200c; font-size: .75em; font-weight: 600; text-anchor: middle; dominant-baseline: central }

@@ -2,6 +2,10 @@
 
 .checklist, .warnings, .hints { list-style: none; margin: 0; padding: 0 }
 .checklist > li { margin: 0; padding: .6rem 0; border-bottom: 1px solid var(--border) }
+.checklist.parts { margin: .4rem 0 0 1.15rem; padding-inline-start: .8rem; border-inline-start: 2px solid var(--border) }
+.checklist.parts > li { padding: .3rem 0; border: none }
+.parts .thumbnail { width: 1.9rem; height: 1.9rem }
+.part-name { font-size: .87rem; font-weight: 600; line-height: 1.35; overflow-wrap: anywhere }
 .item-row { display: flex; align-items: center; gap: .7rem; width: 100%; text-align: start }
 .item-row > span:not(.badge) { flex: 1; display: grid; line-height: 1.3; overflow-wrap: anywhere }
 
@@ -15,7 +19,8 @@
 .panel h2 { margin: 1rem 0 0; font-size: .78rem; letter-spacing: .05em; text-transform: uppercase; color: var(--muted-foreground) }
 .form { display: grid; align-content: start; outline: none; gap: .6rem }
 .to-mend { display: grid; gap: .6rem; padding: .7rem 1rem; border-top: 1px solid var(--border); background: var(--trouble-background) }
-.to-mend .warnings { max-height: 24dvh; margin: 0; overflow-y: auto }
+.to-mend .found { display: grid; gap: .35rem; max-height: 24dvh; overflow-y: auto }
+.to-mend .warnings { margin: 0 }
 .form h2 { margin-top: .5rem }
 .actions { display: flex; align-items: center; justify-content: space-between; gap: .25rem }
 .pair { display: grid; grid-template-columns: repeat(auto-fit, minmax(8.5rem, 1fr)); gap: .6rem .75rem; align-items: start }

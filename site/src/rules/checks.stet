@@ -86,6 +86,10 @@ pub fn Layout.is_one_piece(self, at: Int, other: Int) -> Bool {
   at == other or @footprints[at].item.is_joined_to(@footprints[other].item)
 }
 
+pub fn Layout.parts_of(self, at: Size) -> List<Size> {
+  List.filled_by(@footprints.size, other => Size(other)).filter(other => @is_one_piece(at, other))
+}
+
 // A playset's first part stands for it, so that it's counted, listed and warned just once.
 pub fn Layout.is_first_part(self, at: Size) -> Bool {
   require at < @footprints.size

@@ -77,6 +77,18 @@ pub fn Item.new(kind: Kind, x: Inches, y: Inches) -> Item {
   Item { name: kind.label, kind, x, y, width: kind.width, length: kind.length }
 }
 
+// The parts of a new playset, with its tower at (x, y). They've yet to be joined.
+pub fn new_playset(x: Inches, y: Inches) -> List<Item> {
+  require x <= max_inches - 78 and y <= max_inches - 72
+  claim every part in result { part.figures == Figures {} and not part.is_shareable }
+
+  [
+    Item { ..Item(:climber, x, y), name: "Tower", width: 48, length: 48 },
+    Item(:slide, x, y + 72),
+    Item(:swing, x + 78, y),
+  ]
+}
+
 pub fn Item.center(self) -> Point { Point { x: @x, y: @y } }
 
 pub fn Item.is_equipment(self) -> Bool {

@@ -122,6 +122,8 @@ pub fn Plan.parts_of(self, at: Size) -> List<Size> {
   List.filled_by(@items.size, other => Size(other)).filter(other => @is_one_piece(at, other))
 }
 
+pub fn Plan.items_of(self, at: Size) -> List<Item> { @parts_of(at).map(part => @items[part]) }
+
 fn Plan.new_playset(self, wanted: Str) -> Playset {
   claim every one in @items { one.playset != result }
 

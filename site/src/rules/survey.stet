@@ -102,19 +102,38 @@ pub fn Survey.new(plan: Plan) -> Survey {
   }
 }
 
+// Whether an item's piece passes. For a part, that's its whole playset.
 pub fn Survey.passes(self, at: Size) -> Bool {
   require at < @warnings.size
-  claim result == every warning: Warning { not @layout.deserves(at, warning) }
+  claim result == every part in 0..@warnings.size {
+    if @layout.is_one_piece(at, part) {
+      every warning: Warning { not @layout.deserves(part, warning) }
+    }
+  }
 
-  @warnings[at].is_empty()
+  for part, found in @warnings {
+    if @layout.is_one_piece(at, part) and not found.is_empty() { return false }
+  }
+
+  true
 }
 
-pub fn Survey.piece_count(self) -> Int { @layout.footprints.count(one => one.item.is_equipment()) }
+// A position for each piece of equipment. A playset has just its first part's.
+pub fn Survey.pieces(self) -> List<Size> {
+  claim every at: Size {
+    result.has(at) == (at < @warnings.size and @layout.footprints[at].item.is_equipment() and @layout.is_first_part(at))
+  }
+
+  List.filled_by(@warnings.size, at => Size(at))
+    .filter(at => @layout.footprints[at].item.is_equipment() and @layout.is_first_part(at))
+}
+
+pub fn Survey.piece_count(self) -> Int { @pieces().size }
 
 pub fn Survey.failing_count(self) -> Int {
   claim (result == 0) == every at in 0..@warnings.size { @passes(at) }
 
-  @warnings.count(found => not found.is_empty())
+  @pieces().count(at => not @passes(at))
 }
 
 // Until every piece has its figures and a known depth, the totals may be too low.

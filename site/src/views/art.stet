@@ -37,6 +37,14 @@ pub view Thumbnail(kind: Kind) {
   </svg>
 }
 
+pub view PlaysetThumbnail() {
+  <svg class="thumbnail" viewBox="-36 -63 180 210" aria-hidden="true">
+    for at, one in item.new_playset(0, 0) key at {
+      <g class="art" transform="translate({one.x} {one.y})"><Art item={one}/></g>
+    }
+  </svg>
+}
+
 view Block(w: F64, l: F64, x: F64 = 0.0, y: F64 = 0.0, ...rect) {
   <rect x={x - w / 2.0} y={y - l / 2.0} width={w} height={l} rx={min(2.0, min(w, l) / 4.0)} .../>
 }

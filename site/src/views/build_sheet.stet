@@ -3,6 +3,7 @@ import fields
 import icons { Icon }
 import extra/data_table { Query }
 import widgets/dialog
+import ../rules/depth { Chart }
 import ../rules/item { Item }
 import ../rules/length
 import ../rules/plan { Plan }
@@ -28,9 +29,9 @@ pub view BuildSheet(yard: Plan, survey: Survey, on.close) {
     </header>
     <Picture yard={yard} survey={survey}/>
     if survey.failing_count() > 0 { <Outstanding survey={survey}/> }
-    <Doubts yard={yard}/>
+    <Doubts yard={yard} pieces={survey.pieces()}/>
     <h3>"Where each piece goes"</h3>
-    <Placings yard={yard}/>
+    <AllPlacings yard={yard} pieces={survey.pieces()}/>
     <h3>"What to buy"</h3>
     <ShoppingList survey={survey} supplies={yard.supplies}/>
     <p class="muted">{wording.caveat}</p>
@@ -59,24 +60,33 @@ view Picture(yard: Plan, survey: Survey) {
 
 view Outstanding(survey: Survey) {
   <h3>"Sort these out before you build"</h3>
-  for at, one in survey.layout.footprints key at {
+  for at in survey.pieces() key at {
     if survey.passes(at) { continue }
     <div class="outstanding">
-      <strong>{one.item.title()}</strong>
-      <checklist.Warnings survey={survey} at={at}/>
+      <strong>{survey.layout.footprints[at].item.piece_title()}</strong>
+      <div><checklist.PieceWarnings survey={survey} at={at}/></div>
     </div>
   }
 }
 
-view Doubts(yard: Plan) {
-  doubted = yard.items.filter(one => not wording.doubts(one).is_empty())
+fn doubted_parts(yard: Plan, at: Size) -> List<Item> {
+  yard.items_of(at).filter(one => not wording.doubts(one).is_empty())
+}
+
+view Doubts(yard: Plan, pieces: List<Size>) {
+  doubted = pieces.filter(at => not doubted_parts(yard, at).is_empty())
 
   if doubted.is_empty() { return }
   <h3>"Worth checking against the instructions"</h3>
-  for at, one in doubted key at {
+  for at in doubted key at {
     <div class="doubted">
-      <strong>{one.title()}</strong>
-      <checklist.Hints item={one}/>
+      <strong>{yard.items[at].piece_title()}</strong>
+      <div>
+        for place, one in doubted_parts(yard, at) key place {
+          if one.playset is not none { <b class="part-name">{one.title()}</b> }
+          <checklist.Hints item={one}/>
+        }
+      </div>
     </div>
   }
 }
@@ -84,10 +94,9 @@ view Doubts(yard: Plan) {
 data Placing { id: Text, piece: Text, left: Text, top: Text, turn: Text, space: Text, depth: Text }
 Placing is fields.Fields
 
-fn placings(yard: Plan) -> List<Placing> {
+fn placings(items: [Item], chart: Chart) -> List<Placing> {
   var rows = List<Placing>()
-  for at, one in yard.items {
-    if not one.is_equipment() { continue }
+  for at, one in items {
     rows.push(Placing {
       id: "{at}",
       piece: one.title(),
@@ -95,7 +104,7 @@ fn placings(yard: Plan) -> List<Placing> {
       top: length.show(one.y),
       turn: "{one.turn * shape.degrees_per_turn}°",
       space: clear_space(one),
-      depth: "{yard.chart.depth_under(one)} in",
+      depth: "{chart.depth_under(one)} in",
     })
   }
 
@@ -109,17 +118,36 @@ fn clear_space(one: Item) -> Text {
   "{around}, {length.show(one.figures.reach else 0)} {wording.figure_name(:reach, one.kind).lower_ascii()}"
 }
 
-view Placings(yard: Plan) {
+// Each playset's parts have a table of their own, under its name.
+view AllPlacings(yard: Plan, pieces: List<Size>) {
+  loose = yard.items.filter(one => one.is_equipment() and one.playset is none)
+
+  if pieces.is_empty() or not loose.is_empty() {
+    <Placings label="Where each piece goes" noun="Piece" rows={placings(loose, yard.chart)}/>
+  }
+  for at in pieces key at {
+    playset = yard.items[at].playset else continue
+    <div class="playset">
+      <h4>{playset.title()}</h4>
+      <Placings
+        label="Where each part of {playset.title()} goes"
+        noun="Part"
+        rows={placings(yard.items_of(at), yard.chart)}
+      />
+    </div>
+  }
+}
+
+view Placings(label: Str, noun: Str, rows: List<Placing>) {
   live columns = [
-    data_table.column("piece", "Piece", sortable: false),
+    data_table.column("piece", noun, sortable: false),
     data_table.column("left", "Center from left", sortable: false),
     data_table.column("top", "Center from top", sortable: false),
     data_table.column("turn", "Turned", sortable: false),
     data_table.column("space", "Clear space", sortable: false),
     data_table.column("depth", "Mulch", sortable: false),
   ]
-  live table =
-    data_table.table(placings(yard), row => row.id, @columns, Query { page_size: plan.max_items })
+  live table = data_table.table(rows, row => row.id, @columns, Query { page_size: plan.max_items })
 
-  <data_table.Table table={@table} label="Where each piece goes" empty="There's no equipment yet."/>
+  <data_table.Table table={@table} label={label} empty="There's no equipment yet."/>
 }

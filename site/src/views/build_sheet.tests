@@ -1,7 +1,7 @@
 import test_tabs { css, open_tab }
 import ../rules/item { Figures, Item }
-import ../rules/samples { piece }
-import ../steps { open_with }
+import ../rules/samples { piece, slide, swing, tower, yard_with }
+import ../steps { open_plan, open_with }
 
 with test_tabs
 
@@ -49,4 +49,29 @@ test "only the sheet is printed" {
   expect not tab.is_visible(css(".totals"))
     and tab.is_visible("What to buy")
     and not tab.is_visible("Print")
+}
+
+test "a playset's places, warnings and hints are grouped under its name" {
+  var yard = yard_with(
+    [tower],
+    [piece(:dome, 590, 470), swing, Item { ..slide, figures: Figures { around: 72, reach: 60 } }],
+  )
+  for at in [2, 3] { yard.join(at, 0) }
+  yard.rename_playset(0, "Fort")
+  tab = open_plan(yard)
+  tab.click("Build sheet")
+  expect tab.texts(css("dialog .playset h4")) == ["Fort"]
+  expect tab.texts(css("dialog td:first-child")) == ["Dome", "Tower", "Swing", "Slide"]
+  expect tab.texts(css("dialog .playset td"))[6..12]
+    == ["Swing", "26 ft 6 in", "20 ft", "0°", "6 ft all round, 14 ft swing arc", "9 in"]
+  expect tab.texts(css(".outstanding :is(strong, b, li)")) == [
+    "Fort",
+    "Swing",
+    "The run between Tower and Dome crosses its arc.",
+    "The run between Dome and Slide crosses its arc.",
+    "Slide",
+    "Fall height is missing.",
+  ]
+  expect tab.texts(css(".doubted :is(strong, b, li)"))
+    == ["Fort", "Slide", "Run-out is less than the usual 6 ft."]
 }

@@ -1,10 +1,11 @@
 // Each piece of equipment, with whatever stops it from passing and any figure that looks small.
 import icons { Icon }
+import ../rules/checks { Warning }
 import ../rules/item { Item }
 import ../rules/survey { Survey }
 import ../rules/wording
 import ../state/yard
-import ./art { Thumbnail }
+import ./art { PlaysetThumbnail, Thumbnail }
 
 pub view Checklist() {
   if yard.survey.piece_count() == 0 {
@@ -13,8 +14,9 @@ pub view Checklist() {
     </p>
   }
   <ul class="checklist">
-    for at, one in yard.current.items key at {
-      if one.is_equipment() { <Row item={one} at={at}/> }
+    for at in yard.survey.pieces() key at {
+      one = yard.current.items[at]
+      if one.playset is none { <Row item={one} at={at}/> } else { <PlaysetRow at={at}/> }
     }
   </ul>
   if yard.survey.piece_count() > 0 { <small class="caveat muted">{wording.caveat}</small> }
@@ -38,10 +40,41 @@ view Row(item: Item, at: Size) {
   </li>
 }
 
+view PlaysetRow(at: Size) {
+  <li class="playset">
+    <button
+      class="plain item-row"
+      aria-label="Edit {yard.current.items[at].piece_title()}"
+      on.click={yard.inspect(at)}
+    >
+      <PlaysetSummary survey={yard.survey} at={at}/>
+    </button>
+    <PlaysetWarnings survey={yard.survey} at={at}/>
+    <ul class="checklist parts">
+      for part in yard.current.parts_of(at) key part {
+        <Row item={yard.current.items[part]} at={part}/>
+      }
+    </ul>
+  </li>
+}
+
+// A part has no badge, since its playset has the one for all of them.
 pub view Summary(item: Item, passes: Bool) {
   <Thumbnail kind={item.kind}/>
   <span><strong>{item.title()}</strong><small class="muted">{wording.size(item)}</small></span>
-  if not item.is_equipment() { return }
+  if item.is_equipment() and item.playset is none { <Badge passes={passes}/> }
+}
+
+pub view PlaysetSummary(survey: Survey, at: Size) {
+  <PlaysetThumbnail/>
+  <span>
+    <strong>{survey.layout.footprints[at].item.piece_title()}</strong>
+    <small class="muted">{wording.count(survey.layout.parts_of(at).size, "part")}</small>
+  </span>
+  <Badge passes={survey.passes(at)}/>
+}
+
+view Badge(passes: Bool) {
   if passes {
     <span class="badge success">"Passes"</span>
   } else {
@@ -49,10 +82,40 @@ pub view Summary(item: Item, passes: Bool) {
   }
 }
 
-pub view Warnings(survey: Survey, at: Size) {
-  if survey.passes(at) { return }
+// All of a piece's warnings. A part's go under its name.
+pub view PieceWarnings(survey: Survey, at: Size) {
+  parts = survey.layout.parts_of(at)
+
+  <PlaysetWarnings survey={survey} at={parts[0]}/>
+  for part in parts key part {
+    one = survey.layout.footprints[part].item
+    if own_warnings(survey, part).is_empty() { continue }
+    if one.playset is not none { <b class="part-name">{one.title()}</b> }
+    <Warnings survey={survey} at={part}/>
+  }
+}
+
+// A playset's first part holds the warning that's about the whole of it.
+view PlaysetWarnings(survey: Survey, at: Size) {
+  <WarningList
+    survey={survey}
+    at={at}
+    warnings={survey.warnings[at].filter(warning => warning == :come_apart)}
+  />
+}
+
+fn own_warnings(survey: Survey, at: Size) -> List<Warning> {
+  survey.warnings[at].filter(warning => warning != :come_apart)
+}
+
+view Warnings(survey: Survey, at: Size) {
+  <WarningList survey={survey} at={at} warnings={own_warnings(survey, at)}/>
+}
+
+view WarningList(survey: Survey, at: Size, warnings: List<Warning>) {
+  if warnings.is_empty() { return }
   <ul class="warnings">
-    for place, warning in survey.warnings[at] key place {
+    for place, warning in warnings key place {
       <li>
         <Icon
           name={if warning is :crossed(_, _) { icons.footprints } else { icons.triangle_alert }}

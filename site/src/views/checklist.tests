@@ -1,7 +1,7 @@
 import test_tabs { css, open_tab }
 import ../rules/item { Item }
-import ../rules/samples { piece }
-import ../steps { enter, open_with, verdict, warnings }
+import ../rules/samples { piece, slide, swing, tower, yard_with }
+import ../steps { enter, open_plan, open_with, verdict, warnings }
 
 with test_tabs
 
@@ -81,4 +81,26 @@ test "a hint goes under its own piece, whether or not that passes" {
 
   tab.click("Build sheet")
   expect tab.texts(css(".doubted strong")) == ["Slide"] and tab.texts(css(".doubted li")) == [hint]
+}
+
+test "a playset is one piece, with one badge and its parts under its name" {
+  tab = open_plan(yard_with([tower, slide, swing], [Item(:tree, 660, 540)]))
+  expect verdict(tab) == "The piece passes" and tab.count(css(".clash, .run")) == 0
+  expect tab.texts(css(".playset > .item-row strong")) == ["Playset"]
+  expect tab.texts(css(".playset .parts strong")) == ["Tower", "Slide", "Swing"]
+  expect tab.texts(css(".checklist .badge")) == ["Passes"]
+  expect tab.count(css(".mark")) == 1 and tab.count(css(".mark.passes")) == 1
+}
+
+test "a warning between two parts is listed under one of them, and drawn" {
+  tab = open_plan(yard_with([tower, slide, Item { ..swing, x: 317 }]))
+  expect tab.texts(css("[aria-label='Edit Swing'] ~ .warnings li"))
+    == ["Tower stands in Swing's arc."]
+  expect tab.attribute(css(".clash"), "points") == "264,216 264,264 263,264 263,216"
+}
+
+test "coming apart is listed under the playset, and a hint under its part" {
+  tab = open_plan(yard_with([Item { ..small_swing, x: 420 }, tower]))
+  expect warnings(tab).size == 1 and tab.count(css(".playset > .warnings li")) == 1
+  expect tab.texts(css("[aria-label='Edit Swing'] ~ .hints li")) == small_swing_hints
 }

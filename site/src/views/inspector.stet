@@ -31,14 +31,18 @@ pub view Inspector(one: Item, at: Size, on.back) {
   </div>
   if not yard.survey.passes(at) {
     <div class="to-mend">
-      <checklist.Warnings survey={yard.survey} at={at}/>
-      if yard.survey.warnings[at].any(warning => warning.is_about_place()) {
+      <div class="found"><checklist.PieceWarnings survey={yard.survey} at={at}/></div>
+      if is_misplaced(at) {
         <button class="primary" on.click={commands.run(:find_spot)}>
           <Icon name={icons.wand_sparkles}/>"Find a clear spot"
         </button>
       }
     </div>
   }
+}
+
+fn is_misplaced(at: Size) -> Bool {
+  yard.current.parts_of(at).any(part => yard.survey.warnings[part].any(warning => warning.is_about_place()))
 }
 
 view Actions(on.back) {

@@ -64,9 +64,9 @@ view Run(from: Item, to: Item) {
 pub view Marks(survey: Survey) {
   letter = drawing.Sheet(survey.layout).letter
 
-  for at, one in survey.layout.footprints key at {
-    if not one.item.is_equipment() { continue }
-    (x, y) = top_right(one.body)
+  for at in survey.pieces() key at {
+    corners = survey.layout.parts_of(at).map(part => top_right(survey.layout.footprints[part].body))
+    (x, y) = corners.max_by(((right, top)) => right - top) else continue
     <g
       class="mark"
       class.passes={survey.passes(at)}
