@@ -187,10 +187,10 @@ pub spec fn Layout.deserves(self, at: Size, warning: Warning) -> Bool {
     }
     // Each run between two other items is named once.
     :crossed(from, to) => from < to and @run_crosses(at, from, to)
-    :path_blocked(by) => @is_fellow(at, by) and parts.stands_in_path(piece, @footprints[by])
+    :path_blocked(by) => @is_fellow(at, by) and parts.is_path_blocked(piece, @footprints[by])
     // The warning names both parts, so only the earlier one gets it.
     :paths_overlap(other) =>
-      at < other and @is_fellow(at, other) and parts.do_paths_overlap(piece, @footprints[other])
+      at < other and @is_fellow(at, other) and parts.paths_meet(piece, @footprints[other])
     :come_apart => (every earlier in 0..at { not @is_fellow(at, earlier) })
       and any group: List<Size> { parts.is_cut_off(@footprints, at, group) }
   }

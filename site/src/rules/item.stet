@@ -54,6 +54,13 @@ pub fn Playset.title(self) -> Text {
   if @name.is_blank() { "Playset" } else { @name }
 }
 
+// Less than an inch, in inches times the scale of a reach.
+pub type Leftover = Int where -shape.scale < it < shape.scale
+
+// How far a part's exact place lies from its rounded one, in each direction for half a turn. It's
+// empty if nothing was rounded off.
+pub type Rounding = List<Leftover> where it.size == 0 or it.size == 36
+
 pub data Item {
   name: Text,
   kind: Kind,
@@ -67,6 +74,7 @@ pub data Item {
   is_shareable: Bool = false,
   // The playset that it's a part of.
   playset: Playset? = none,
+  rounding: Rounding = [],
 } where playset is none or kind.role == :equipment
 
 pub Item is Json
@@ -91,6 +99,21 @@ pub fn new_playset(x: Inches, y: Inches) -> List<Item> {
 
 pub fn Item.center(self) -> Point { Point { x: @x, y: @y } }
 
+pub fn Item.rounded_off(self, direction: Direction) -> Int {
+  if @rounding.is_empty() { return 0 }
+  if direction < 36 { @rounding[direction] } else { -@rounding[direction - 36] }
+}
+
+// How far its exact center lies in a direction, in inches times the scale.
+pub fn Item.exactly_toward(self, direction: Direction) -> Int {
+  @center().toward(direction) + @rounded_off(direction)
+}
+
+// Where an item is wanted, which may be outside the yard.
+pub data Pose { x: Int, y: Int, turn: Direction }
+
+pub fn Item.pose(self) -> Pose { Pose { x: @x, y: @y, turn: @turn } }
+
 pub fn Item.is_equipment(self) -> Bool {
   claim result == (@kind is :swing | :tire_swing | :slide | :climber | :dome | :seesaw)
 
@@ -112,7 +135,7 @@ pub fn Item.is_joined_to(self, other: Item) -> Bool {
 // The name of the playset that it's a part of, or else its own.
 pub fn Item.piece_title(self) -> Text { @playset?.title() else @title() }
 
-pub fn Item.detached(self) -> Item { Item { ..self, playset: none } }
+pub fn Item.detached(self) -> Item { Item { ..self, playset: none, rounding: [] } }
 
 pub type Figure = height | around | reach
 

@@ -1,33 +1,64 @@
-// The rules between a playset's own parts.
-import ./shape
+// The rules between a playset's own parts, which go by their exact places.
+import ./item { Item }
+import ./shape { Shape }
 import ./zones { Footprint }
 
 // The widest gap between two parts that are bolted together, in inches.
 pub const max_gap = 6
 
-pub fn stands_in_path(owner: Footprint, other: Footprint) -> Bool {
-  claim result == (owner.path is some(path) and path.meets(other.body))
+// One of a part's shapes, moved from its rounded place to its exact one.
+pub fn exactly(ground: Shape, part: Item) -> Shape {
+  claim every at in 0..shape.directions {
+    result.reaches[at] == ground.reaches[at] + part.rounded_off(at)
+  }
 
-  owner.path is some(path) and path.overlaps(other.body)
+  Shape {
+    reaches: List.filled_by(shape.directions, at => ground.reaches[at] + part.rounded_off(at)),
+  }
+}
+
+// The gap that a direction has between two parts' shapes, which is less than 0 if it has none.
+spec fn gap_toward(mine: Shape, a: Item, theirs: Shape, b: Item, at: shape.Direction) -> Int {
+  back = shape.opposite(at)
+  -(mine.reaches[at] + a.rounded_off(at) + theirs.reaches[back] + b.rounded_off(back))
+}
+
+spec fn meet_exactly(mine: Shape, a: Item, theirs: Shape, b: Item) -> Bool {
+  every at in 0..shape.directions { gap_toward(mine, a, theirs, b, at) < 0 }
+}
+
+pub spec fn is_path_blocked(owner: Footprint, other: Footprint) -> Bool {
+  owner.path is some(path) and meet_exactly(path, owner.item, other.body, other.item)
+}
+
+pub fn stands_in_path(owner: Footprint, other: Footprint) -> Bool {
+  claim result == is_path_blocked(owner, other)
+
+  owner.path is some(path) and exactly(path, owner.item).overlaps(exactly(other.body, other.item))
+}
+
+pub spec fn paths_meet(a: Footprint, b: Footprint) -> Bool {
+  a.path is some(mine) and b.path is some(theirs) and meet_exactly(mine, a.item, theirs, b.item)
 }
 
 pub fn do_paths_overlap(a: Footprint, b: Footprint) -> Bool {
-  claim result == (a.path is some(mine) and b.path is some(theirs) and mine.meets(theirs))
+  claim result == paths_meet(a, b)
 
-  a.path is some(mine) and b.path is some(theirs) and mine.overlaps(theirs)
+  a.path is some(mine)
+    and b.path is some(theirs)
+    and exactly(mine, a.item).overlaps(exactly(theirs, b.item))
 }
 
-// No direction has a gap of more than 6 inches between them.
 spec fn are_close(a: Footprint, b: Footprint) -> Bool {
   every at in 0..shape.directions {
-    a.body.reaches[at] + b.body.reaches[shape.opposite(at)] >= -6 * shape.scale
+    gap_toward(a.body, a.item, b.body, b.item, at) <= 6 * shape.scale
   }
 }
 
 fn is_bolted(a: Footprint, b: Footprint) -> Bool {
   claim result == (a.item.is_joined_to(b.item) and are_close(a, b))
 
-  a.item.is_joined_to(b.item) and a.body.is_near(b.body, max_gap)
+  a.item.is_joined_to(b.item) and exactly(a.body, a.item).is_near(exactly(b.body, b.item), max_gap)
 }
 
 // Whether a group that has the part at `at` leaves out another part, and is close to none of those.

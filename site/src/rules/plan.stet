@@ -2,7 +2,9 @@
 import json { Json }
 import ./beds { Outline }
 import ./depth { Chart }
-import ./item { Inches, Item, Playset }
+import ./item { Inches, Item, Playset, Pose }
+import ./rigid
+import ./shape { Direction, Point }
 import ./shopping { Supplies }
 
 // Every run is tried against every swing at each move, which limits how much a yard can hold.
@@ -188,6 +190,95 @@ pub fn Plan.rename_playset(edit self, at: Size, name: Str) {
   @items = @items.map(one => {
     if one.playset == named { Item { ..one, playset: Playset { ..named, name } } } else { one }
   })
+}
+
+// Where the center of the item at `at` can go, as near to `wanted` as keeps all of its piece in the
+// yard once that's been turned. It's none if the parts are then too far apart for the yard.
+fn Plan.center_near(self, at: Size, wanted: Point, steps: Direction) -> Point? {
+  require at < @items.size
+
+  var left = 0, right = 0, up = 0, down = 0
+  for index, part in @items {
+    if not @is_one_piece(at, index) { continue }
+    offset = rigid.offset(@items[at], part, steps)
+    (left, right) = (max(left, -offset.x), max(right, offset.x))
+    (up, down) = (max(up, -offset.y), max(down, offset.y))
+  }
+
+  if left + right > @width or up + down > @length { return none }
+  Point { x: wanted.x.clamp(left, @width - right), y: wanted.y.clamp(up, @length - down) }
+}
+
+// Moves and turns an item, with the rest of its playset. It returns false, and does nothing, if the
+// yard can't hold all of their centers at that turn.
+pub fn Plan.move(edit self, at: Size, to: Pose) -> Bool {
+  require at < @items.size
+  spec steps = shape.turned(to.turn, -(old @items)[at].turn)
+  claim if not result { identical(self, old self) and steps != 0 }
+  claim if result { @is_carried_from(old self, at, steps) }
+
+  // It goes where it's wanted, unless that would take some part past an edge.
+  claim if result { @is_nearest(at, to) }
+  claim @keeps_settings_of(old self) and @keeps_yard_of(old self)
+
+  turn = shape.turned(to.turn, -@items[at].turn)
+  center = @center_near(at, Point { x: to.x, y: to.y }, turn) else return false
+  var moved = List<Item>()
+  for index, one in @items {
+    if @is_one_piece(at, index) {
+      moved.push(rigid.carried(@items[at], one, center, turn) else return false)
+    } else {
+      moved.push(one)
+    }
+  }
+
+  @items = moved
+  true
+}
+
+// Whether one piece has been moved and turned in the same shape, and nothing else has changed.
+pub spec fn Plan.is_carried_from(self, before: Plan, at: Size, steps: Direction) -> Bool {
+  require at < before.items.size
+
+  @items.size == before.items.size and every index, one in before.items {
+    if before.is_one_piece(at, index) {
+      rigid.keep_shape(before.items[at], one, @items[at], @items[index], steps)
+    } else {
+      @items[index] == one
+    }
+  }
+}
+
+spec fn Plan.is_nearest(self, at: Size, to: Pose) -> Bool {
+  require at < @items.size
+
+  (x, y) = (@items[at].x, @items[at].y)
+  (x <= to.x or any index, part in @items { @is_one_piece(at, index) and part.x == 0 })
+    and (x >= to.x or any index, part in @items { @is_one_piece(at, index) and part.x == @width })
+    and (y <= to.y or any index, part in @items { @is_one_piece(at, index) and part.y == 0 })
+    and (y >= to.y or any index, part in @items { @is_one_piece(at, index) and part.y == @length })
+}
+
+// Moves and turns one part. If that leaves them all square to the yard, the places that are shown
+// become the exact ones, so that two parts which look as if they touch do.
+pub fn Plan.move_alone(edit self, at: Size, to: Pose) {
+  require at < @items.size
+  claim @items.size == (old @items).size
+  claim every index, before in old @items {
+    @items[index] == Item {
+      ..if index == at { Item { ..@placed(before, to.x, to.y), turn: to.turn } } else { before },
+      rounding: @items[index].rounding,
+    }
+  }
+
+  claim @keeps_settings_of(old self) and @keeps_yard_of(old self)
+
+  @replace(at, Item { ..@placed(@items[at], to.x, to.y), turn: to.turn })
+  if @items_of(at).all(part => part.kind.is_round or part.turn % 18 == 0) {
+    @items = List.filled_by(@items.size, index => {
+      if @is_one_piece(at, index) { Item { ..@items[index], rounding: [] } } else { @items[index] }
+    })
+  }
 }
 
 // Items that a smaller yard would leave outside are brought in to its edge.

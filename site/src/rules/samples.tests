@@ -62,6 +62,18 @@ pub data Drawn {
   figures: [u8; 3],
 }
 
+// A piece of equipment that's near enough to others like it to be in their way, now and then.
+pub fn Drawn.part(self) -> Item {
+  [height, around, reach] = @figures
+  Item {
+    ..Item(Kind.all[Int(@kind) % 6], 200 + Int(@x) / 2, 200 + Int(@y) / 2),
+    turn: @turn,
+    width: 1 + Int(@width) / 2,
+    length: 1 + Int(@length) / 2,
+    figures: Figures { height: height / 2, around: around / 3, reach: reach / 2 },
+  }
+}
+
 // The yard is small, so that its beds often meet each other and the fence.
 pub data Yard { pieces: [Drawn; 3], width: u8, length: u8, settling: Percent }
 

@@ -121,10 +121,14 @@ pub fn Survey.passes(self, at: Size) -> Bool {
 // A position for each piece of equipment. A playset has just its first part's.
 pub fn Survey.pieces(self) -> List<Size> {
   claim every at: Size {
-    result.has(at) == (at < @warnings.size and @layout.footprints[at].item.is_equipment() and @layout.is_first_part(at))
+    result.has(at)
+      == (at < @warnings.size
+        and @layout.footprints[at].item.is_equipment()
+        and @layout.is_first_part(at))
   }
 
-  List.filled_by(@warnings.size, at => Size(at))
+  List
+    .filled_by(@warnings.size, at => Size(at))
     .filter(at => @layout.footprints[at].item.is_equipment() and @layout.is_first_part(at))
 }
 

@@ -1,8 +1,10 @@
 // Shows on the drawing where each warning comes from.
 import ../rules/checks { Layout, Warning }
 import ../rules/item { Item }
+import ../rules/parts
 import ../rules/shape { Shape, Wall }
 import ../rules/survey { Survey }
+import ../rules/zones { Footprint }
 import ./drawing
 
 pub view Trouble(survey: Survey) {
@@ -30,14 +32,17 @@ view Cause(layout: Layout, at: Int, warning: Warning) {
       for edge, wall in outside_of(layout) key edge { <Patch walls={zone.shape.walls() + [wall]}/> }
     }
     :crossed(from, to) => <Run from={layout.footprints[from].item} to={layout.footprints[to].item}/>
-    :path_blocked(by) => if piece.path is some(path) {
-      <Patch walls={path.walls() + layout.footprints[by].body.walls()}/>
+    :path_blocked(by) => {
+      other = layout.footprints[by]
+      <Patch walls={path_walls(piece) + parts.exactly(other.body, other.item).walls()}/>
     }
-    :paths_overlap(other) => if (piece.path, layout.footprints[other].path) is (some(a), some(b)) {
-      <Patch walls={a.walls() + b.walls()}/>
-    }
+    :paths_overlap(other) => <Patch walls={path_walls(piece) + path_walls(layout.footprints[other])}/>
     :missing(_) | :off_the_chart | :come_apart => {}
   }
+}
+
+fn path_walls(part: Footprint) -> List<Wall> {
+  parts.exactly(part.path else panic("it has no arc or lane"), part.item).walls()
 }
 
 // The ground beyond each of the yard's four edges.
