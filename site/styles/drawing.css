@@ -81,6 +81,7 @@
 .target { fill: transparent }
 .movable:hover .target { fill: #fff3 }
 .selection { fill: none; stroke: #1450d2; stroke-width: .2em; pointer-events: none }
+.carried { fill: none; stroke: #1450d2; stroke-width: .12em; stroke-dasharray: .35em .3em; pointer-events: none }
 .handle { fill: #fff; outline: none; cursor: alias; pointer-events: all; touch-action: none }
 
 /* The drawing is small on a phone, so its lettering and its handle are made larger. */

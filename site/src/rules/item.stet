@@ -135,6 +135,9 @@ pub fn Item.is_joined_to(self, other: Item) -> Bool {
 // The name of the playset that it's a part of, or else its own.
 pub fn Item.piece_title(self) -> Text { @playset?.title() else @title() }
 
+// A round part is still something to turn its playset about.
+pub fn Item.can_turn(self) -> Bool { not @kind.is_round or @playset is not none }
+
 pub fn Item.detached(self) -> Item { Item { ..self, playset: none, rounding: [] } }
 
 pub type Figure = height | around | reach

@@ -281,23 +281,30 @@ pub fn Plan.move_alone(edit self, at: Size, to: Pose) {
   }
 }
 
-// Items that a smaller yard would leave outside are brought in to its edge.
-pub fn Plan.resize(edit self, width: YardSide, length: YardSide) {
-  claim @width == width and @length == length and @items.size == (old @items).size
+// Pieces that a smaller yard would leave outside are brought in to its edge. It returns false, and
+// does nothing, if a playset's parts are too far apart for it.
+pub fn Plan.resize(edit self, width: YardSide, length: YardSide) -> Bool {
+  claim result == rigid.can_fit(old @items, width, length)
+  claim if not result { identical(self, old self) }
+  claim if result { @width == width and @length == length }
+  claim if result { rigid.are_brought_in(old @items, @items, width, length) }
   claim every at, before in old @items {
-    is_only_moved(before, @items[at], before.x, before.y, width, length)
+    if result and before.playset is none {
+      is_only_moved(before, @items[at], before.x, before.y, width, length)
+    }
   }
 
   claim @keeps_settings_of(old self)
 
-  @items = @items.map(one => Item { ..one, x: min(one.x, width), y: min(one.y, length) })
+  @items = rigid.brought_in(@items, width, length) else return false
   (@width, @length) = (width, length)
+  true
 }
 
 test "a smaller yard brings its items in with it" {
   var plan = Plan("Yard", 600, 600)
   plan.add(Item(:tree, 500, 100))
-  plan.resize(300, 400)
+  expect plan.resize(300, 400)
   expect (plan.items[0].x, plan.items[0].y) == (300, 100)
 }
 

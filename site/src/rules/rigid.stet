@@ -2,7 +2,7 @@
 //
 // An exact place is how far it lies in each of the 72 directions, so a turn only renumbers the
 // directions, and there's nothing to round. A part's own place is the nearest whole inch to that.
-import ./item { Inches, Item, Leftover, Rounding }
+import ./item { Extent, Inches, Item, Leftover, Rounding }
 import ./shape { Direction, Point }
 
 // Whether a part has been turned by `steps`, and has had nothing else changed but its place.
@@ -68,4 +68,63 @@ pub fn carried(pivot: Item, part: Item, center: Point, steps: Direction) -> Item
     turn: shape.turned(part.turn, steps),
     rounding: try rounding_after(pivot, part, steps),
   }
+}
+
+// Whether a yard has room for the centers of all the parts of each playset.
+pub spec fn can_fit(items: [Item], width: Int, length: Int) -> Bool {
+  every a in items {
+    every b in items {
+      if a.is_joined_to(b) { a.x - b.x <= width and a.y - b.y <= length }
+    }
+  }
+}
+
+// Whether `over` is how far the farthest center of an item's piece lies beyond each far edge.
+spec fn is_overshoot(items: [Item], one: Item, width: Int, length: Int, over: Point) -> Bool {
+  over.x >= max(0, one.x - width)
+    and over.y >= max(0, one.y - length)
+    and (every part in items {
+      if one.is_joined_to(part) { over.x >= part.x - width and over.y >= part.y - length }
+    })
+    and (over.x == max(0, one.x - width)
+      or any part in items { one.is_joined_to(part) and over.x == part.x - width })
+    and (over.y == max(0, one.y - length)
+      or any part in items { one.is_joined_to(part) and over.y == part.y - length })
+}
+
+fn overshoot(items: [Item], one: Item, width: Extent, length: Extent) -> Point {
+  claim is_overshoot(items, one, width, length, result)
+
+  var over = Point { x: max(0, one.x - width), y: max(0, one.y - length) }
+  for part in items {
+    if one.is_joined_to(part) {
+      over = Point { x: max(over.x, part.x - width), y: max(over.y, part.y - length) }
+    }
+  }
+
+  over
+}
+
+// Whether each piece has been moved back whole, by just as much as it was outside the yard.
+pub spec fn are_brought_in(before: [Item], after: [Item], width: Int, length: Int) -> Bool {
+  after.size == before.size and every at, one in before {
+    after[at] == Item { ..one, x: after[at].x, y: after[at].y }
+      and is_overshoot(before, one, width, length, Point {
+        x: one.x - after[at].x,
+        y: one.y - after[at].y,
+      })
+  }
+}
+
+pub fn brought_in(items: [Item], width: Extent, length: Extent) -> List<Item>? {
+  claim (result is not none) == can_fit(items, width, length)
+  claim if result is some(moved) { are_brought_in(items, moved, width, length) }
+
+  var moved = List<Item>()
+  for one in items {
+    over = overshoot(items, one, width, length)
+    moved.push(Item { ..one, x: try Inches.of(one.x - over.x), y: try Inches.of(one.y - over.y) })
+  }
+
+  moved
 }

@@ -59,6 +59,15 @@ test "a turn that the yard can't hold is refused" {
   expect not yard.move(0, Pose { x: 0, y: 240, turn: 18 }) and yard == before
 }
 
+test "a smaller yard brings each playset in whole, or else is refused" {
+  var yard = yard_with([tower, slide, swing], [Item(:tree, 250, 100)])
+  expect yard.resize(78, 300)
+  expect poses(yard) == [(0, 228, 0), (0, 300, 0), (78, 228, 0), (78, 100, 0)]
+
+  before = copy yard
+  expect not yard.resize(77, 300) and not yard.resize(720, 71) and yard == before
+}
+
 test "at a slant, moving one part leaves the others' shape alone, and can be taken back" {
   var yard = turned_playset(each(1..18))
   pose = yard.items[1].pose()

@@ -25,7 +25,7 @@ test "a swing is turned if it only fits the other way, and is left if it can't f
   var yard = Plan("", 400, 260)
   yard.add(piece(:swing, 200, 130, reach: 180))
   expect clear_spot(yard, 0)?.turn == 18
-  yard.resize(350, 260)
+  expect yard.resize(350, 260)
   expect clear_spot(yard, 0) is none
 }
 

@@ -58,7 +58,7 @@ pub fn run(chosen: Action) {
     :duplicate => if yard.selected_item() is some(one) { yard.add(one) }
     :find_spot => yard.move_selected_clear()
     :remove => yard.remove_selected()
-    :turn(steps) => yard.change_selected(it => it.turn = shape.turned(it.turn, steps))
-    :nudge(dx, dy) => yard.change_selected(it => it = yard.current.placed(it, it.x + dx, it.y + dy))
+    :turn(steps) => yard.move_selected(it => it.turn = shape.turned(it.turn, steps))
+    :nudge(dx, dy) => yard.move_selected(it => (it.x, it.y) = (it.x + dx, it.y + dy))
   }
 }

@@ -28,13 +28,12 @@ pub fn begin(at: Size, grip: Grip, pointer: Int, origin: Spot) {
 pub fn follow(pointer: Int, spot: Spot) {
   held = @drag else return
   if held.pointer != pointer { return }
-  var moved = copy yard.current.items.get(held.at) else return
+  var moved = yard.saved_pose(held.at) else return
   yard.select(held.at)
   match held.grip {
     :body => {
       step = spot - held.origin
-      moved =
-        yard.current.placed(moved, held.center.x + snapped(step.x), held.center.y + snapped(step.y))
+      (moved.x, moved.y) = (held.center.x + snapped(step.x), held.center.y + snapped(step.y))
     }
     :handle => moved.turn = turn_toward(spot - Spot { x: F64(moved.x), y: F64(moved.y) })
   }

@@ -1,6 +1,9 @@
 import codec
 import test_tabs { BrowserTab, css, open_tab }
-import ../steps { drag, enter, place_of, totals, verdict, warnings }
+import ../rules/samples { slide, swing, tower, yard_with }
+import ../steps {
+  drag, enter, on_map, open_plan, place_of, places_of_parts, totals, verdict, warnings,
+}
 
 with test_tabs
 
@@ -148,4 +151,28 @@ test "an emptied yard keeps its depths and its prices" {
   expect tab.value("Falls up to 7 ft") == "10 in"
   tab.click("Materials")
   expect tab.value("Price of a bag, $") == "3.10"
+}
+
+test "a playset at a slant keeps its exact shape when it's saved, linked or sent as a file" {
+  mine = open_plan(yard_with([tower, slide, swing]))
+  mine.focus(on_map("Tower"))
+  for key in ["r", "r", "t"] { mine.press(key) }
+
+  tab = open_tab("/", browser: "neighbor")
+  match each(Source.all) {
+    :browser => tab.store(:local, "plan", mine.stored(:local, "plan") else "")
+    :link => tab.visit(link_from(mine))
+    :file => {
+      choose(mine, "Save to a file")
+      tab.add_file("plan.json", "application/json", mine.downloads()[0].body)
+      choose(tab, "Open a file…")
+      tab.drop_files(css(".drop-zone"), ["plan.json"])
+    }
+  }
+
+  expect verdict(tab) == "The piece passes"
+  expect places_of_parts(tab) == ["(240 240) (35)", "(199 299) (35)", "(304 285) (35)"]
+  tab.focus(on_map("Tower"))
+  for key in ["shift+t", "shift+r", "shift+r"] { tab.press(key) }
+  expect places_of_parts(tab) == ["(240 240) (0)", "(240 312) (0)", "(318 240) (0)"]
 }

@@ -3,8 +3,8 @@ import storage
 import extra/undo
 import widgets/toasts
 import ../rules/example
-import ../rules/item { Item }
-import ../rules/plan { Plan }
+import ../rules/item { Item, Pose }
+import ../rules/plan { Plan, YardSide }
 import ../rules/search
 import ../rules/survey { Survey }
 
@@ -15,8 +15,8 @@ var history = undo.History<Plan>.new(max_steps: 200)
 // The position of the selected item. Anything that may shift the items clears it.
 pub var selected: Size? = none
 
-// The selected item as it would be if the drag ended now. It's shown and checked, but not saved.
-var preview: Item? = none
+// Where the selected item would go if the drag ended now. It's shown and checked, but not saved.
+var preview: Pose? = none
 
 pub live current = with_preview(@store.value, @selected, @preview)
 pub live survey = Survey(@current)
@@ -25,8 +25,9 @@ pub live is_example = @store.value == example.yard()
 pub live can_undo = @history.can_undo()
 pub live can_redo = @history.can_redo()
 
-fn with_preview(take saved: Plan, at: Size?, moved: Item?) -> Plan {
-  if at is some(position) and moved is some(one) { saved.replace(position, one) }
+fn with_preview(take saved: Plan, at: Size?, moved: Pose?) -> Plan {
+  // A turn that would be refused isn't shown, and gets its notice when the drag ends.
+  if at is some(position) and moved is some(to) { _ = saved.move(position, to) }
   saved
 }
 
@@ -58,6 +59,13 @@ pub fn change(make_change: fn(edit Plan)) {
   save(changed)
 }
 
+// Makes a change that the plan may refuse, and says why if it does.
+fn attempt(make_change: fn(edit Plan) -> Bool, refusal: Str) {
+  var is_made = true
+  change(it => is_made = make_change(edit it))
+  if not is_made { toasts.show(refusal, kind: :warning) }
+}
+
 fn save(changed: Plan) {
   if changed.items.size != @store.value.items.size { select(none) }
   if changed != @store.value { @store.set(changed) }
@@ -65,11 +73,27 @@ fn save(changed: Plan) {
 
 pub fn selected_item() -> Item? { @current.items.get(try @selected) }
 
+// Where an item is, leaving aside any drag.
+pub fn saved_pose(at: Size) -> Pose? { @store.value.items.get(at)?.pose() }
+
 pub fn change_selected(make_change: fn(edit Item)) {
   at = @selected else return
   var changed = copy @store.value.items[at]
   make_change(edit changed)
   change(it => it.replace(at, changed))
+}
+
+// Moves or turns the selected item, with the rest of its playset.
+pub fn move_selected(change_pose: fn(edit Pose)) {
+  at = @selected else return
+  one = copy @store.value.items[at]
+  var to = one.pose()
+  change_pose(edit to)
+  attempt(it => it.move(at, to), "{one.piece_title()} doesn't fit in the yard at that turn.")
+}
+
+pub fn resize(width: YardSide, length: YardSide) {
+  attempt(it => it.resize(width, length), "Not changed. A yard of that size is too small for a playset that's in it.")
 }
 
 pub fn add(one: Item) {
@@ -101,11 +125,11 @@ pub fn remove_selected() {
   change(it => it.remove(at))
 }
 
-pub fn show_preview(moved: Item?) { @preview = moved }
+pub fn show_preview(moved: Pose?) { @preview = moved }
 
 pub fn keep_preview() {
   moved = @preview else return
-  change_selected(it => it = copy moved)
+  move_selected(it => it = moved)
 }
 
 pub fn go_back() {

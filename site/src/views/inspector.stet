@@ -42,7 +42,8 @@ pub view Inspector(one: Item, at: Size, on.back) {
 }
 
 fn is_misplaced(at: Size) -> Bool {
-  yard.current.parts_of(at).any(part => yard.survey.warnings[part].any(warning => warning.is_about_place()))
+  yard.current.parts_of(at)
+    .any(part => yard.survey.warnings[part].any(warning => warning.is_about_place()))
 }
 
 view Actions(on.back) {
@@ -155,16 +156,16 @@ view Position(one: Item) {
       label="From the left"
       inches={one.x}
       limits={Limits { least: 0, most: yard.current.width }}
-      on.enter={yard.change_selected(it => it.x = Inches(value))}
+      on.enter={yard.move_selected(it => it.x = value)}
     />
     <LengthField
       label="From the top"
       inches={one.y}
       limits={Limits { least: 0, most: yard.current.length }}
-      on.enter={yard.change_selected(it => it.y = Inches(value))}
+      on.enter={yard.move_selected(it => it.y = value)}
     />
   </div>
-  if not one.kind.is_round {
+  if one.can_turn() {
     <div class="actions">
       <button class="small" on.click={commands.run(:turn(-3))}>
         <Icon name={icons.rotate_ccw}/>"Turn left"

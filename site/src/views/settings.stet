@@ -24,13 +24,13 @@ pub view Settings() {
         label="Yard, left to right"
         inches={yard.current.width}
         limits={any_side}
-        on.enter={yard.change(it => it.resize(YardSide(value), it.length))}
+        on.enter={yard.resize(YardSide(value), yard.current.length)}
       />
       <LengthField
         label="Yard, top to bottom"
         inches={yard.current.length}
         limits={any_side}
-        on.enter={yard.change(it => it.resize(it.width, YardSide(value)))}
+        on.enter={yard.resize(yard.current.width, YardSide(value))}
       />
     </div>
     <small class="muted">

@@ -88,11 +88,16 @@ view Bounds(item: Item, ...rect) {
 }
 
 view Selection(item: Item, at: Size) {
-  top = -F64(item.length) / 2.0 - @sheet.letter / 2.0
+  top = -F64(if item.kind.is_round { item.width } else { item.length }) / 2.0 - @sheet.letter / 2.0
 
+  for part in yard.current.parts_of(at) key part {
+    if part == at { continue }
+    other = yard.current.items[part]
+    <g class="carried" transform={drawing.placement(other)}><Bounds item={other}/></g>
+  }
   <g class="selection" transform={drawing.placement(item)}>
     <Bounds item={item}/>
-    if not item.kind.is_round {
+    if item.can_turn() {
       <path d="M0 {top}v{-@sheet.letter * 1.5}"/>
       <circle
         class="handle"

@@ -1,6 +1,10 @@
 import test_tabs { css, open_tab }
 import ../rules/item { Item }
-import ../steps { drag, on_map, open_with, place_of, point, verdict }
+import ../rules/plan { Plan }
+import ../rules/samples { piece, slide, swing, tower, yard_with }
+import ../steps {
+  drag, enter, on_map, open_plan, open_with, place_of, places_of_parts, point, verdict,
+}
 
 with test_tabs
 
@@ -105,4 +109,53 @@ test "another tab's change arrives, and can't be undone from here" {
   drag(second, (666, 390), (666, 450))
   expect place_of(first, "Sandbox") == "translate(666 450) rotate(0)" and first.is_disabled("Undo")
   expect place_of(second, "Seesaw") == "translate(324 288) rotate(0)"
+}
+
+const parts_at_first: List<Text> = ["(240 240) (0)", "(240 312) (0)", "(318 240) (0)"]
+
+test "a playset stops whole at the yard's edge, and comes in whole with a smaller yard" {
+  tab = open_plan(yard_with([tower, slide, swing]))
+  drag(tab, (240, 240), (740, 240))
+  expect places_of_parts(tab) == ["(642 240) (0)", "(642 312) (0)", "(720 240) (0)"]
+
+  tab.click("Yard")
+  enter(tab, "Yard, left to right", "25")
+  narrowed: List<Text> = ["(222 240) (0)", "(222 312) (0)", "(300 240) (0)"]
+  expect places_of_parts(tab) == narrowed
+
+  enter(tab, "Yard, left to right", "6")
+  expect tab.is_visible("Not changed. A yard of that size is too small for a playset that's in it.")
+  expect places_of_parts(tab) == narrowed and tab.value("Yard, left to right") == "25 ft"
+  for _ in 0..2 { tab.click("Undo") }
+  expect places_of_parts(tab) == parts_at_first and tab.is_disabled("Undo")
+}
+
+test "the handle, the keys and the place fields act on a whole playset" {
+  tab = open_plan(yard_with([tower, slide, swing]))
+  tab.click(on_map("Tower"))
+  expect tab.count(css(".carried")) == 2
+  tab.hover(css(".handle"))
+  tab.pointer_down()
+  for y in [100, 170, 240] { point(tab, 400, y) }
+  tab.pointer_up()
+  expect places_of_parts(tab) == ["(240 240) (90)", "(168 240) (90)", "(240 318) (90)"]
+
+  tab.press("right")
+  enter(tab, "From the top", "50")
+  expect places_of_parts(tab) == ["(246 522) (90)", "(174 522) (90)", "(246 600) (90)"]
+  expect tab.value("From the top") == "43 ft 6 in"
+  for _ in 0..3 { tab.click("Undo") }
+  expect places_of_parts(tab) == parts_at_first and tab.is_disabled("Undo")
+}
+
+test "a playset turns about a round part too, unless the yard has no room for it" {
+  var narrow = Plan("Narrow", 60, 600)
+  for one in [piece(:dome, 30, 240), Item { ..tower, x: 30, y: 306 }] { narrow.add(one) }
+  narrow.join(0, 1)
+  tab = open_plan(narrow)
+  tab.click("Edit Dome")
+  for _ in 0..5 { tab.click("Turn left") }
+  expect place_of(tab, "Dome") == "translate(3 240) rotate(300)"
+  expect place_of(tab, "Tower") == "translate(60 273) rotate(300)"
+  expect tab.is_visible("Playset doesn't fit in the yard at that turn.")
 }
