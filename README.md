@@ -46,8 +46,8 @@ rest of this page read for one.
 - **Toward everything else,** each part is checked as a piece is, with its full run-out, and is an
   attraction. A run between two of its parts, or to one of its swings or tire swings, doesn't count
   against its own arcs. It still counts against any other.
-- **It moves whole,** and turns about the selected part's center, unless **This part alone** is
-  chosen. That choice lasts until something else is selected. The yard's edge, or a smaller yard,
+- **It moves whole,** and turns about the selected part's center, unless **Move this part alone**
+  is chosen. That choice lasts until something else is selected. The yard's edge, or a smaller yard,
   moves it just enough to keep every center inside, and a change that leaves no room for that is
   refused with a notice.
 - **At a slant,** each part's place is rounded to the nearest inch each way, and the part remembers

@@ -21,6 +21,7 @@
 .to-mend { display: grid; gap: .6rem; padding: .7rem 1rem; border-top: 1px solid var(--border); background: var(--trouble-background) }
 .to-mend .found { display: grid; gap: .35rem; max-height: 24dvh; overflow-y: auto }
 .to-mend .warnings { margin: 0 }
+.playset-fields { display: grid; gap: .6rem; padding: .6rem; border: 1px solid var(--border); border-radius: var(--radius) }
 .form h2 { margin-top: .5rem }
 .actions { display: flex; align-items: center; justify-content: space-between; gap: .25rem }
 .pair { display: grid; grid-template-columns: repeat(auto-fit, minmax(8.5rem, 1fr)); gap: .6rem .75rem; align-items: start }

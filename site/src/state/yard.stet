@@ -15,20 +15,28 @@ var history = undo.History<Plan>.new(max_steps: 200)
 // The position of the selected item. Anything that may shift the items clears it.
 pub var selected: Size? = none
 
+// Whether the selected part moves without the rest of its playset.
+pub var is_alone = false
+
 // Where the selected item would go if the drag ended now. It's shown and checked, but not saved.
 var preview: Pose? = none
 
-pub live current = with_preview(@store.value, @selected, @preview)
+pub live current = with_preview(@store.value, @selected, @preview, @is_alone)
 pub live survey = Survey(@current)
 pub live is_unreadable = @store.is_unreadable
 pub live is_example = @store.value == example.yard()
 pub live can_undo = @history.can_undo()
 pub live can_redo = @history.can_redo()
 
-fn with_preview(take saved: Plan, at: Size?, moved: Pose?) -> Plan {
+fn with_preview(take saved: Plan, at: Size?, moved: Pose?, alone: Bool) -> Plan {
   // A turn that would be refused isn't shown, and gets its notice when the drag ends.
-  if at is some(position) and moved is some(to) { _ = saved.move(position, to) }
+  if at is some(position) and moved is some(to) { _ = move(edit saved, position, to, alone) }
   saved
+}
+
+fn move(edit changed: Plan, at: Size, to: Pose, alone: Bool) -> Bool {
+  if alone { changed.move_alone(at, to) }
+  alone or changed.move(at, to)
 }
 
 // Another tab has changed the plan, and an undo here would erase its work.
@@ -39,7 +47,14 @@ fn forget_history() {
 
 pub fn select(at: Size?) {
   @preview = none
+  if at != @selected { @is_alone = false }
   @selected = at
+}
+
+// The keyboard goes back to the drawing, where the arrows move the part.
+pub fn set_alone(alone: Bool) {
+  @is_alone = alone
+  focus(@selected else return)
 }
 
 // Gives the keyboard to an item on the drawing.
@@ -68,6 +83,7 @@ fn attempt(make_change: fn(edit Plan) -> Bool, refusal: Str) {
 
 fn save(changed: Plan) {
   if changed.items.size != @store.value.items.size { select(none) }
+  if @selected is some(at) and changed.items[at].playset is none { @is_alone = false }
   if changed != @store.value { @store.set(changed) }
 }
 
@@ -83,13 +99,26 @@ pub fn change_selected(make_change: fn(edit Item)) {
   change(it => it.replace(at, changed))
 }
 
-// Moves or turns the selected item, with the rest of its playset.
+// Moves or turns the selected item, with the rest of its playset unless it's to move alone.
 pub fn move_selected(change_pose: fn(edit Pose)) {
   at = @selected else return
   one = copy @store.value.items[at]
   var to = one.pose()
   change_pose(edit to)
-  attempt(it => it.move(at, to), "{one.piece_title()} doesn't fit in the yard at that turn.")
+  alone = @is_alone
+  attempt(it => move(edit it, at, to, alone), "{one.piece_title()} doesn't fit in the yard at that turn.")
+}
+
+pub fn join_selected(other: Size) {
+  at = @selected else return
+  change(it => it.join(at, other))
+  inspect(at)
+}
+
+pub fn detach_selected() {
+  at = @selected else return
+  change(it => it.detach(at))
+  inspect(at)
 }
 
 pub fn resize(width: YardSide, length: YardSide) {

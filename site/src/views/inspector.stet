@@ -6,6 +6,7 @@ import ../rules/wording
 import ../state/commands
 import ../state/yard
 import ./checklist
+import ./joining
 import ./length_field { LengthField, Limits }
 
 const any_size = Limits { least: 1, most: item.max_inches }
@@ -14,7 +15,8 @@ const any_figure = Limits { least: 0, most: item.max_inches }
 // The warnings are below the fields, which would otherwise jump about as they're filled in.
 pub view Inspector(one: Item, at: Size, on.back) {
   <div class="panel form inspector" id="inspector" tabindex="-1">
-    <Actions on.back={on.back()}/>
+    <Actions is_part={one.playset is not none} on.back={on.back()}/>
+    if one.playset is some(playset) { <joining.PlaysetFields playset={playset} at={at}/> }
     <div class="item-row"><checklist.Summary item={one} passes={yard.survey.passes(at)}/></div>
     <label>
       "Name"
@@ -28,6 +30,7 @@ pub view Inspector(one: Item, at: Size, on.back) {
     <Sizes one={one}/>
     if one.is_equipment() { <Instructions one={one}/> }
     <Position one={one}/>
+    if one.is_equipment() { <joining.Joining one={one} at={at}/> }
   </div>
   if not yard.survey.passes(at) {
     <div class="to-mend">
@@ -46,7 +49,7 @@ fn is_misplaced(at: Size) -> Bool {
     .any(part => yard.survey.warnings[part].any(warning => warning.is_about_place()))
 }
 
-view Actions(on.back) {
+view Actions(is_part: Bool, on.back) {
   <div class="actions">
     <button class="ghost small" on.click={on.back()}>
       <Icon name={icons.arrow_left}/>"All pieces"
@@ -55,7 +58,7 @@ view Actions(on.back) {
       <Icon name={icons.copy_plus}/>"Duplicate"
     </button>
     <button class="ghost small" on.click={commands.run(:remove)}>
-      <Icon name={icons.trash_2}/>"Remove"
+      <Icon name={icons.trash_2}/>{if is_part { "Remove part" } else { "Remove" }}
     </button>
   </div>
 }
@@ -151,6 +154,11 @@ view FigureField(one: Item, figure: Figure) {
 
 view Position(one: Item) {
   <h2>"Where its center is"</h2>
+  if one.playset is not none {
+    <small class="muted">
+      if yard.is_alone { "These move this part alone." } else { "These move the whole playset." }
+    </small>
+  }
   <div class="pair">
     <LengthField
       label="From the left"

@@ -91,7 +91,7 @@ view Selection(item: Item, at: Size) {
   top = -F64(if item.kind.is_round { item.width } else { item.length }) / 2.0 - @sheet.letter / 2.0
 
   for part in yard.current.parts_of(at) key part {
-    if part == at { continue }
+    if part == at or yard.is_alone { continue }
     other = yard.current.items[part]
     <g class="carried" transform={drawing.placement(other)}><Bounds item={other}/></g>
   }

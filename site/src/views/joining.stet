@@ -1,0 +1,53 @@
+// The parts of an item's panel that are about its playset.
+import icons { Icon }
+import widgets/menus
+import ../rules/item { Item, Playset }
+import ../state/yard
+import ./checklist
+
+pub view PlaysetFields(playset: Playset, at: Size) {
+  <div class="playset-fields">
+    <div class="item-row"><checklist.PlaysetSummary survey={yard.survey} at={at}/></div>
+    <label>
+      "Name of the playset"
+      <input
+        maxlength="40"
+        autocomplete="off"
+        value={playset.name}
+        on.change={yard.change(it => it.rename_playset(at, value.trim()))}
+      />
+    </label>
+    <div class="segmented" role="group" aria-label="What to move and turn">
+      <button aria-pressed={not yard.is_alone} on.click={yard.set_alone(false)}>
+        "Move it whole"
+      </button>
+      <button aria-pressed={yard.is_alone} on.click={yard.set_alone(true)}>
+        "Move this part alone"
+      </button>
+    </div>
+  </div>
+}
+
+pub view Joining(one: Item, at: Size) {
+  others = yard.survey.pieces().filter(other => not yard.current.is_one_piece(at, other))
+
+  <h2>"What it's bolted to"</h2>
+  <div class="row">
+    <menus.Menu class="small" disabled={others.is_empty()} popup_label="Pieces to join">
+      view label() { <Icon name={icons.link_2}/>"Join to…" }
+      for other in others key other {
+        <menus.MenuItem on.click={yard.join_selected(other)}>
+          {yard.current.items[other].piece_title()}
+        </menus.MenuItem>
+      }
+    </menus.Menu>
+    if one.playset is not none {
+      <button class="small" on.click={yard.detach_selected()}>
+        <Icon name={icons.unlink_2}/>"Detach this part"
+      </button>
+    }
+  </div>
+  <small class="muted">
+    "Join only what's bolted together. Joined parts may stand in each other's all-round space."
+  </small>
+}
