@@ -274,8 +274,7 @@ pub spec fn Layout.is_well_placed(self, at: Size) -> Bool {
   }
 }
 
-// Whether an item is in nothing's way, and nothing is in its way. A search asks this thousands of
-// times, so the cheapest questions come first.
+// Whether an item is in nothing's way, and nothing is in its way, apart from its own playset.
 pub fn Layout.is_clear(self, at: Size) -> Bool {
   require at < @footprints.size
   claim if result {
@@ -283,6 +282,22 @@ pub fn Layout.is_clear(self, at: Size) -> Bool {
   }
 
   claim if result { @is_well_placed(at) }
+
+  if not @has_room(at) or not @has_safe_runs(at) { return false }
+  proof blame_goes_both_ways(self, at)
+  not possible_warnings(@footprints.size)
+    .any(warning => warning.is_about_place() and @is_due(at, warning))
+}
+
+// A search asks this thousands of times, so the cheapest questions come first. The answer doesn't
+// depend on where the rest of its playset is.
+pub fn Layout.has_room(self, at: Size) -> Bool {
+  require at < @footprints.size
+  claim if result {
+    every index in 0..@footprints.size {
+      not @deserves(index, :obstructed(at)) and not @deserves(at, :overlap(index))
+    }
+  }
 
   piece = @footprints[at]
   if not piece.body.is_within(@width, @length) or @is_past_the_fence(piece) { return false }
@@ -294,6 +309,18 @@ pub fn Layout.is_clear(self, at: Size) -> Bool {
     if @is_one_piece(at, index) { continue }
     if piece.body.overlaps(other.body) or is_obstructed(other, piece) or any_clash(piece, other) {
       return false
+    }
+  }
+
+  true
+}
+
+// Whether no run to an item crosses an arc that it counts against.
+fn Layout.has_safe_runs(self, at: Size) -> Bool {
+  require at < @footprints.size
+  claim if result {
+    every swing in 0..@footprints.size {
+      every other in 0..@footprints.size { not @run_crosses(swing, at, other) }
     }
   }
 
@@ -309,9 +336,7 @@ pub fn Layout.is_clear(self, at: Size) -> Bool {
     }
   }
 
-  proof blame_goes_both_ways(self, at)
-  not possible_warnings(@footprints.size)
-    .any(warning => warning.is_about_place() and @is_due(at, warning))
+  true
 }
 
 // `is_clear` tries each overlap and each run in one order only, which is enough.

@@ -1,6 +1,6 @@
 // Looks for somewhere to put an item. The search only proposes, and the checks decide.
 import ./checks
-import ./item { Figures, Item }
+import ./item { Figures, Inches, Item }
 import ./plan { Plan }
 import ./shape { Point }
 import ./survey
@@ -25,19 +25,66 @@ fn places_near(center: Point, yard: Plan) -> List<Point> {
   places.sorted_by(place => (place.x - center.x).pow(2) + (place.y - center.y).pow(2))
 }
 
-// The item's own turn comes first, and then those that are square with the yard.
-fn turns_for(one: Item) -> List<shape.Direction> {
-  square: List<shape.Direction> = if one.kind.is_round { [] } else { [0, 18, 36, 54] }
+// The item's own turn comes first, and then those that are square with the yard. A playset is
+// squared by one of its parts that has sides, if the item has none.
+fn turns_for(yard: Plan, at: Size) -> List<shape.Direction> {
+  one = yard.items[at]
+  sided = ([one] + yard.items_of(at)).first_where(part => not part.kind.is_round) else one
+  quarters: List<Int> = if one.can_turn() { [0, 18, 36, 54] } else { [] }
+  square = quarters.map(quarter => shape.turned(quarter, one.turn - sided.turn))
   [one.turn] + square.filter(turn => turn != one.turn)
 }
 
-// The layout that the page will survey, once an item has been replaced.
-fn layout_with(take yard: Plan, at: Size, moved: Item) -> checks.Layout {
-  yard.replace(at, moved)
-  survey.layout_of(yard)
+// The plan once a piece has been moved to where `moved` is, if there's room for that.
+fn plan_with(yard: Plan, at: Size, moved: Item) -> Plan? {
+  require at < yard.items.size
+
+  var after = copy yard
+  if after.move(at, moved.pose()) { after } else { none }
 }
 
-// Returns the item at `at`, moved to the nearest clear place that was tried.
+// Moves the parts of a piece in a layout, and says whether they're all clear. It gives up at the
+// first that isn't, and puts that one first, since it's the likeliest to be in the way next time.
+fn try_place(
+  edit layout: checks.Layout,
+  edit parts: List<Size>,
+  items: [Item],
+  shift: Point,
+) -> Bool {
+  for rank in 0..parts.size {
+    one = items[parts[rank]]
+    (some(x), some(y)) = (Inches.of(one.x + shift.x), Inches.of(one.y + shift.y)) else return false
+    layout.footprints[parts[rank]] = Footprint(Item { ..one, x, y })
+    if not layout.has_room(parts[rank]) {
+      parts.swap(0, rank)
+      return false
+    }
+  }
+
+  blocked = parts.find_where(part => not layout.is_clear(part)) else return true
+  parts.swap(0, blocked)
+  false
+}
+
+spec fn is_piece_well_placed(yard: Plan, at: Size) -> Bool {
+  require at < yard.items.size
+
+  every part in 0..yard.items.size {
+    if yard.is_one_piece(at, part) { survey.layout_of(yard).is_well_placed(part) }
+  }
+}
+
+// This asks of the very layout that the page will survey.
+fn is_piece_clear(yard: Plan, at: Size) -> Bool {
+  require at < yard.items.size
+  claim if result { is_piece_well_placed(yard, at) }
+
+  layout = survey.layout_of(yard)
+  yard.parts_of(at).all(part => layout.is_clear(part))
+}
+
+// Returns the item at `at`, moved to the nearest place that was tried where all of its piece is
+// clear.
 pub fn clear_spot(yard: Plan, at: Size) -> Item? {
   require at < yard.items.size
   spec before = yard.items[at]
@@ -47,25 +94,21 @@ pub fn clear_spot(yard: Plan, at: Size) -> Item? {
     moved == Item { ..before, x: moved.x, y: moved.y, turn: moved.turn }
   }
 
-  // Once it's there, no warning in the yard is due to its place.
-  claim if result is some(moved) { layout_with(yard, at, moved).is_well_placed(at) }
+  // Once it's there, no warning in the yard is due to the place of any of its parts.
+  claim if result is some(moved) {
+    plan_with(yard, at, moved) is some(after) and is_piece_well_placed(after, at)
+  }
 
   one = yard.items[at]
-  turns = turns_for(one)
-  var layout = survey.layout_of(yard)
+  turned_plans = turns_for(yard, at).filter_map(turn => plan_with(yard, at, Item { ..one, turn }))
+  var layout = survey.layout_of(yard), parts = yard.parts_of(at)
   for place in places_near(one.center(), yard) {
-    invariant every index, other in yard.items {
-      index == at or layout.footprints[index] == Footprint(other)
-    }
-
-    for turn in turns {
-      invariant every index, other in yard.items {
-        index == at or layout.footprints[index] == Footprint(other)
-      }
-
-      moved = Item { ..yard.placed(one, place.x, place.y), turn }
-      layout.footprints[at] = Footprint(moved)
-      if layout.is_clear(at) { return moved }
+    for turned in turned_plans {
+      pivot = turned.items[at]
+      shift = Point { x: place.x - pivot.x, y: place.y - pivot.y }
+      if not try_place(edit layout, edit parts, turned.items, shift) { continue }
+      moved = Item { ..yard.placed(one, place.x, place.y), turn: pivot.turn }
+      if plan_with(yard, at, moved) is some(after) and is_piece_clear(after, at) { return moved }
     }
   }
 

@@ -1,7 +1,7 @@
 import ./checks { Warning }
 import ./example
 import ./item { Kind }
-import ./samples { next_door, piece }
+import ./samples { complaints, next_door, piece, slide, swing, tower, yard_with }
 
 fn warnings_in(yard: Plan) -> List<List<Warning>> {
   layout = survey.layout_of(yard)
@@ -51,4 +51,34 @@ test "a new item gets no figures from the search, and causes no warning for any 
   expect after[..before.size] == before
   expect after[before.size].all(warning => warning is :missing(_))
   expect yard.items[before.size].figures == Figures {}
+}
+
+fn move_clear(edit yard: Plan, at: Size) {
+  expect clear_spot(yard, at) is some(moved) and yard.move(at, moved.pose())
+}
+
+test "a playset is moved clear in the same shape, though its own parts are in each other's way" {
+  before = yard_with(
+    [tower, slide, Item { ..swing, x: 317 }],
+    [Item(:gate, 600, 240), Item(:tree, 162, 432)],
+  )
+  var yard = copy before
+  move_clear(edit yard, each(0, 1, 2))
+  expect complaints(before).size == 4 and complaints(yard) == ["Tower stands in Swing's arc."]
+  expect yard.move(0, tower.pose()) and yard == before
+}
+
+test "a playset is squared to fit, whichever part is selected" {
+  var yard = yard_with([tower, swing])
+  expect yard.move(0, Item { ..tower, turn: 4 }.pose())
+  yard.add(piece(:dome, 240, 240, around: 12))
+  yard.join(2, 0)
+  yard.replace(2, Item { ..yard.items[2], width: 24 })
+
+  // It needs 300 inches along the beam, and 336 for the arc.
+  expect yard.resize(340, 310)
+  move_clear(edit yard, each(0, 2))
+  expect complaints(yard).is_empty() and yard.items[1].turn is 18 | 54
+
+  expect yard.resize(335, 310) and clear_spot(yard, 0) is none
 }

@@ -141,7 +141,7 @@ pub fn add(one: Item) {
 pub fn move_selected_clear() {
   at = @selected else return
   if search.clear_spot(@current, at) is some(moved) {
-    change(it => it.replace(at, moved))
+    change(it => _ = it.move(at, moved.pose()))
     focus(at)
   } else {
     toasts.show("No clear spot was found. Try moving something else first.", kind: :warning)

@@ -115,3 +115,19 @@ test "a part is dragged and nudged alone only until another is selected" {
   drag(tab, (240, 240), (252, 240))
   expect places_of_parts(tab) == ["(252 240) (0)", "(252 312) (0)", "(336 228) (0)"]
 }
+
+test "a playset is moved clear of a tree in its slide's run-out, and fails on a run-out of 0" {
+  tree = Item { ..Item(:tree, 162, 432), name: "Birch", width: 24 }
+  tab = open_plan(yard_with([tower, slide, swing], [tree]))
+  tab.click("Edit Tower")
+  expect tab.texts(css(".to-mend :is(b, li)")) == ["Slide", "Birch stands in its clear space."]
+  tab.click("Find a clear spot")
+  expect verdict(tab) == "The piece passes"
+
+  // A half turn is enough, so the selected part stays where it is.
+  expect places_of_parts(tab) == ["(240 240) (180)", "(240 168) (180)", "(162 240) (180)"]
+
+  tab.click(on_map("Slide"))
+  enter(tab, "Run-out", "0")
+  expect verdict(tab) == "1 of 1 piece needs attention" and tab.is_visible("Each family, so far")
+}
