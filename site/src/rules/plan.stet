@@ -83,6 +83,36 @@ pub fn Plan.add(edit self, one: Item) {
   if not @is_full() { @items.push(@placed(one, one.x, one.y)) }
 }
 
+pub fn Plan.has_room_for(self, count: Size) -> Bool { @items.size + count <= max_items }
+
+// Adds some equipment as a separate playset. It returns false, and adds none of it, if that's too
+// many items or the parts are too far apart for the yard.
+pub fn Plan.add_playset(edit self, name: Str, parts: [Item]) -> Bool {
+  require parts.all(part => part.is_equipment())
+  spec count = (old @items).size
+  claim if result { @items.size == count + parts.size } else { identical(self, old self) }
+  claim every at, before in old @items { @items[at] == before }
+  claim every at, part in parts {
+    if result {
+      added = @items[count + at]
+      added == Item { ..part, name: added.name, x: added.x, y: added.y, playset: added.playset }
+        and added.x - part.x == @items[count].x - parts[0].x
+        and added.y - part.y == @items[count].y - parts[0].y
+        and added.is_joined_to(@items[count])
+        and every before in old @items { not added.is_joined_to(before) }
+    }
+  }
+
+  claim @keeps_settings_of(old self) and @keeps_yard_of(old self)
+
+  if not @has_room_for(parts.size) { return false }
+  playset = @new_playset(name)
+  joined = parts.map(part => Item { ..part, playset })
+  inside = rigid.brought_in(joined, @width, @length) else return false
+  for part in inside { @items.push(Item { ..part, name: @unused_name(part.title()) }) }
+  true
+}
+
 pub fn Plan.replace(edit self, at: Size, one: Item) {
   require at < @items.size
   claim @items.size == (old @items).size and @items[at] == @placed(one, one.x, one.y)

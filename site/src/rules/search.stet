@@ -1,6 +1,6 @@
 // Looks for somewhere to put an item. The search only proposes, and the checks decide.
 import ./checks
-import ./item { Figures, Inches, Item }
+import ./item { Figures, Inches, Item, Pose }
 import ./plan { Plan }
 import ./shape { Point }
 import ./survey
@@ -115,23 +115,33 @@ pub fn clear_spot(yard: Plan, at: Size) -> Item? {
   none
 }
 
-// Places an item that's about to be added. A blank piece is given room to grow if there is any.
+// Places a piece that has just been added. A blank part is given room to grow if there is any.
+pub fn roomy_spot(yard: Plan, at: Size) -> Pose? {
+  require at < yard.items.size
+
+  var roomy = copy yard
+  for part in yard.parts_of(at) {
+    one = yard.items[part]
+    figures = Figures {
+      ..one.figures,
+      around: one.figures.known(:around) else 72,
+      reach: one.figures.known(:reach) else 96,
+    }
+
+    roomy.replace(part, Item { ..one, figures })
+  }
+
+  if roomy != yard and clear_spot(roomy, at) is some(found) { return found.pose() }
+  clear_spot(yard, at)?.pose()
+}
+
+// Places an item that's about to be added.
 pub fn first_spot(yard: Plan, one: Item) -> Item {
   claim result == Item { ..one, x: result.x, y: result.y, turn: result.turn }
 
   if yard.is_full() { return one }
-  roomy = Figures {
-    around: one.figures.known(:around) else 72,
-    reach: one.figures.known(:reach) else 96,
-  }
-
-  for figures in [roomy, one.figures] {
-    var trial = copy yard
-    trial.add(Item { ..one, figures })
-    if clear_spot(trial, yard.items.size) is some(found) {
-      return Item { ..found, figures: one.figures }
-    }
-  }
-
-  one
+  var trial = copy yard
+  trial.add(one)
+  found = roomy_spot(trial, yard.items.size) else return one
+  Item { ..yard.placed(one, found.x, found.y), turn: found.turn }
 }

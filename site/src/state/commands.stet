@@ -55,7 +55,7 @@ pub fn run(chosen: Action) {
     :undo => if not was_dragging { yard.go_back() }
     :redo => if not was_dragging { yard.go_forward() }
     :deselect => if not was_dragging { yard.select(none) }
-    :duplicate => if yard.selected_item() is some(one) { yard.add(one) }
+    :duplicate => yard.duplicate_selected()
     :find_spot => yard.move_selected_clear()
     :remove => yard.remove_selected()
     :turn(steps) => yard.move_selected(it => it.turn = shape.turned(it.turn, steps))

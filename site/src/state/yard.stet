@@ -87,8 +87,6 @@ fn save(changed: Plan) {
   if changed != @store.value { @store.set(changed) }
 }
 
-pub fn selected_item() -> Item? { @current.items.get(try @selected) }
-
 // Where an item is, leaving aside any drag.
 pub fn saved_pose(at: Size) -> Pose? { @store.value.items.get(at)?.pose() }
 
@@ -136,6 +134,36 @@ pub fn add(one: Item) {
   change(it => it.add(Item { ..search.first_spot(it, one), name: it.unused_name(one.title()) }))
   select(@current.items.size - 1)
   focus(@current.items.size - 1)
+}
+
+pub fn add_playset(name: Str, parts: [Item]) {
+  if not @current.has_room_for(parts.size) {
+    return toasts.show(
+      "A plan can hold {plan.max_items} items, and each of a playset's parts is one. Make room for {parts.size} to add it.",
+      kind: :warning,
+    )
+  }
+
+  first = @current.items.size
+  attempt(
+    it => {
+      if not it.add_playset(name, parts) { return false }
+      if search.roomy_spot(it, first) is some(spot) { _ = it.move(first, spot) }
+      true
+    },
+    "The yard is too small for a playset.",
+  )
+
+  if first < @current.items.size {
+    select(first)
+    focus(first)
+  }
+}
+
+pub fn duplicate_selected() {
+  at = @selected else return
+  one = copy @current.items[at]
+  if one.playset is none { add(one) } else { add_playset(one.piece_title(), @current.items_of(at)) }
 }
 
 pub fn move_selected_clear() {

@@ -1,17 +1,19 @@
 // A button to add each kind of item.
 import ../rules/item { Item, Kind }
 import ../state/yard
-import ./art { Thumbnail }
+import ./art { PlaysetThumbnail, Thumbnail }
 
 pub view ToyBox() {
   <div class="toy-box">
-    <Shelf label="Add equipment" kinds={Kind.all.filter(kind => kind.role == :equipment)}/>
+    <Shelf has_playset={true} label="Add equipment" kinds={Kind.all.filter(kind => kind.role == :equipment)}/>
     <Shelf label="Add to the yard" kinds={Kind.all.filter(kind => kind.role != :equipment)}/>
   </div>
 }
 
-view Shelf(label: Str, kinds: List<Kind>) {
-  <div class="shelf" role="group" aria-label={label} style.--count={kinds.size}>
+view Shelf(label: Str, kinds: List<Kind>, has_playset: Bool = false) {
+  count = kinds.size + if has_playset { 1 } else { 0 }
+
+  <div class="shelf" role="group" aria-label={label} style.--count={count}>
     <small class="muted">{label}</small>
     for kind in kinds {
       <button class="plain" aria-label="Add {kind.label.lower_ascii()}" on.click={add(kind)}>
@@ -19,9 +21,19 @@ view Shelf(label: Str, kinds: List<Kind>) {
         {kind.label}
       </button>
     }
+    if has_playset {
+      <button class="plain" aria-label="Add playset" on.click={add_playset()}>
+        <PlaysetThumbnail/>
+        "Playset"
+      </button>
+    }
   </div>
 }
 
 fn add(kind: Kind) {
   yard.add(Item(kind, yard.current.width / 2, yard.current.length / 2))
+}
+
+fn add_playset() {
+  yard.add_playset("Playset", item.new_playset(yard.current.width / 2, yard.current.length / 2))
 }
