@@ -129,7 +129,8 @@ Where the proofs stop:
   settling. Level with the top is enough, and the offcuts are used. Its length is rounded up to a
   whole inch, except that up to a twentieth of an inch over is taken for a rounding error.
 - **A name** on the drawing goes under its item. If it would be outside the yard there, or against
-  another name or item, it goes over its item or on it, or else nearby with a line to it.
+  another name or item, it goes on its item or over it, or else nearby with a line to it. Names cover
+  one another only if the drawing has no room left.
 - **Every side of the edging** has its length on the build sheet, to the nearest inch. A side with no
   room for that has a letter, and its length is listed under the drawing.
 - **A yard** is a rectangle from 5 to 200 ft each way, with up to 40 items. Dragging gets choppy near

@@ -28,8 +28,12 @@
   paint-order: stroke;
   font-weight: 650;
   text-anchor: middle;
+  dominant-baseline: central;
   pointer-events: none;
 }
+
+.leader { stroke: #2a2118; stroke-width: .09em; stroke-linecap: round; pointer-events: none }
+.leader.end { stroke-width: .35em }
 
 /* The equipment, as seen from above. */
 .art { stroke: #0005; stroke-width: .6; filter: drop-shadow(0 0 1.2px #0007) }
@@ -86,7 +90,6 @@
 
 /* The drawing is small on a phone, so its lettering and its handle are made larger. */
 @media (max-width: 36rem) {
-  .map .name { font-size: 1.6em; dominant-baseline: middle }
   .map .ruler { font-size: 1.25em }
   .mark > * { scale: 1.5 }
   .handle { r: 1.3em }

@@ -8,6 +8,7 @@ import ../rules/shape { Wall }
 import ../rules/survey { Survey }
 import ../rules/zones { Footprint }
 import ./art { Art }
+import ./labels { Label }
 
 // The drawing's frame. Lettering and margins grow with the yard, so they look the same in any yard.
 pub data Sheet { letter: F64, margin: F64, width: F64, height: F64 }
@@ -93,23 +94,25 @@ pub view Standing(item: Item) {
   <g class="art" transform={placement(item)}><Art item={item}/></g>
 }
 
-// A name goes under its item, or over it if that would be outside the yard. Off-limits ground often
-// runs to the yard's edges, so its name goes on it.
-pub view Names(survey: Survey) {
-  letter = Sheet(survey.layout).letter
+// `scale` makes the names larger than the rest of the lettering.
+pub view Names(survey: Survey, scale: F64 = 1.0) {
+  sheet = Sheet(survey.layout)
+  names = labels.names(survey, sheet.letter, sheet.margin, sheet.letter * scale)
 
-  for at, one in survey.layout.footprints key at {
-    below = F64(one.body.reaches[18]) / F64(shape.scale) + letter * 1.4
-    above = -F64(one.body.reaches[54]) / F64(shape.scale) - letter * 0.7
-    beside = if below < F64(survey.layout.length) { below } else { above }
-    <text
-      class="name"
-      x={one.item.x}
-      y={if one.item.kind == :off_limits { F64(one.item.y) + letter * 0.3 } else { beside }}
-    >
-      {one.item.title()}
-    </text>
-  }
+  <g font-size={sheet.letter * scale}>
+    for at, label in names key at { <Leader label={label}/> }
+    for at, label in names key at {
+      <text class="name" x={label.frame.center.x} y={label.frame.center.y}>{label.text}</text>
+    }
+  </g>
+}
+
+// The line from a label to what it names.
+view Leader(label: Label) {
+  spot = label.points_to else return
+
+  <path class="leader" d="M{pair(label.frame.nearest_to(spot))}L{pair(spot)}"/>
+  <path class="leader end" d="M{pair(spot)}h0"/>
 }
 
 // Each side of the edging is labeled just inside the bed, if it's long enough to hold the words.

@@ -1,7 +1,7 @@
 import test_tabs { css, open_tab }
 import ../rules/item { Item }
-import ../rules/samples { next_door, piece }
-import ../steps { drag, enter, open_with, place_of }
+import ../rules/samples { next_door, piece, tower, yard_with }
+import ../steps { drag, enter, open_plan, open_with, place_of }
 
 with test_tabs
 
@@ -62,4 +62,51 @@ test "off-limits ground lies beneath the other items, even those that were there
 
   tab.click("Build sheet")
   expect tab.count(css("dialog .art:has(.hatch) ~ .art")) == 2
+}
+
+fn name_at(tab: test_tabs.BrowserTab, name: Str) -> List<Int> {
+  ["x", "y"].map(axis => {
+    (tab.attribute(css(".map .name", text: name), axis)?.to_float() else -1.0).round()
+      .to_int_clamped(-99, 9999)
+  })
+}
+
+test "in the example, the shed's name is on the shed, and the tree's is under the tree" {
+  tab = open_tab("/")
+  expect name_at(tab, "Shed") == [60, 462] and name_at(tab, "Old maple") == [72, 402]
+  expect name_at(tab, "Gate") == [258, 486] and tab.count(css(".leader")) == 0
+}
+
+test "a name that would read as another item's has a line to its own" {
+  tab = open_with([Item(:gate, 300, 477), Item(:tree, 300, 410)])
+  expect tab.attribute(css(".leader.end"), "d") == "M300,477h0"
+}
+
+// These are measured in a real browser, since the page only estimates how wide its lettering is.
+test "a playset's names don't cover one another, at any turn, on a desktop or a phone" {
+  set_time_limit(2m)
+  parts = [
+    Item { ..tower, name: "Tall wooden tower" },
+    Item { ..samples.slide, name: "WAVY MAMMOTH SLIDE" },
+    Item { ..samples.swing, name: "Two swings and a trapeze" },
+    Item { ..tower, name: "Lower deck" },
+    Item { ..tower, name: "Crow's nest", x: 230 },
+  ]
+
+  tab = open_plan(yard_with(parts))
+  tab.resize(each(1280, 360), 800)
+  tab.focus(steps.on_map("Lower deck"))
+  for _ in 0..8 {
+    boxes = parts.map(part => tab.bounding_box(css(".map .name", text: part.name)))
+    for at, a in boxes {
+      for b in boxes[..at] {
+        expect a.x + a.width <= b.x
+          or b.x + b.width <= a.x
+          or a.y + a.height <= b.y
+          or b.y + b.height <= a.y
+      }
+    }
+
+    for _ in 0..3 { tab.press("r") }
+  }
 }

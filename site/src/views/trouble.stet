@@ -2,10 +2,11 @@
 import ../rules/checks { Layout, Warning }
 import ../rules/item { Item }
 import ../rules/parts
-import ../rules/shape { Shape, Wall }
+import ../rules/shape { Wall }
 import ../rules/survey { Survey }
 import ../rules/zones { Footprint }
 import ./drawing
+import ./labels
 
 pub view Trouble(survey: Survey) {
   for at, warnings in survey.warnings key at {
@@ -70,19 +71,14 @@ pub view Marks(survey: Survey) {
   letter = drawing.Sheet(survey.layout).letter
 
   for at in survey.pieces() key at {
-    corners = survey.layout.parts_of(at).map(part => top_right(survey.layout.footprints[part].body))
-    (x, y) = corners.max_by(((right, top)) => right - top) else continue
+    spot = labels.mark_for(survey.layout, at, letter)
     <g
       class="mark"
       class.passes={survey.passes(at)}
-      transform="translate({F64(x) + letter * 0.7} {F64(y) - letter * 0.7}) scale({letter / 10.0})"
+      transform="translate({spot.x} {spot.y}) scale({letter / 10.0})"
     >
       <circle r="8.5"/>
       <path d={if survey.passes(at) { "M-3.5 0l2.5 3l4.5 -6" } else { "M0 -4v4.5M0 4v0.1" }}/>
     </g>
   }
-}
-
-fn top_right(body: Shape) -> (Int, Int) {
-  (body.reaches[0] / shape.scale, -body.reaches[54] / shape.scale)
 }

@@ -1,5 +1,6 @@
 // The drawing that people work on.
 import page
+import viewport
 import extra/zoomable { Zoomable }
 import ../rules/item { Item }
 import ../rules/polygon { Spot }
@@ -11,6 +12,9 @@ import ./drawing
 import ./trouble
 
 live sheet = drawing.Sheet(yard.survey.layout)
+
+// The drawing is small on a phone, so its names are made larger.
+live name_scale = if viewport.width <= 576 { 1.6 } else { 1.0 }
 
 // Where a pointer is in the yard, in inches. Measuring the lawn allows for any zoom.
 fn spot_under(event: PointerEvent) -> Spot? {
@@ -54,7 +58,7 @@ view Picture() {
       <Movable item={yard.current.items[at]} at={at}/>
     }
     <trouble.Trouble survey={yard.survey}/>
-    <drawing.Names survey={yard.survey}/>
+    <drawing.Names survey={yard.survey} scale={@name_scale}/>
     <trouble.Marks survey={yard.survey}/>
     if yard.selected is some(at) { <Selection item={yard.current.items[at]} at={at}/> }
   </svg>

@@ -1,0 +1,154 @@
+// Finds room on the drawing for its lettering, so that no label covers another. Sizes are in inches.
+import ../rules/checks { Layout }
+import ../rules/polygon { Spot }
+import ../rules/shape { Shape }
+import ../rules/survey { Survey }
+
+// The ground that a label takes up. `half` is half of its width and of its height.
+pub data Frame { center: Spot, half: Spot }
+
+// A label that's away from what it names has a line to there.
+pub data Label { text: Text, frame: Frame, points_to: Spot? = none }
+
+pub fn Frame.overlaps(self, other: Frame) -> Bool {
+  (@center.x - other.center.x).abs() < @half.x + other.half.x
+    and (@center.y - other.center.y).abs() < @half.y + other.half.y
+}
+
+pub fn Frame.nearest_to(self, spot: Spot) -> Spot {
+  (low, high) = (@center - @half * 0.8, @center + @half * 0.8)
+  Spot { x: spot.x.clamp(low.x, high.x), y: spot.y.clamp(low.y, high.y) }
+}
+
+fn Frame.grown(self, inches: F64) -> Frame {
+  Frame { center: @center, half: @half + Spot { x: inches, y: inches } }
+}
+
+fn reach(body: Shape, direction: shape.Direction) -> F64 {
+  F64(body.reaches[direction]) / F64(shape.scale)
+}
+
+// Every third direction is plenty for this, and the yard's own four rule out most pairs.
+fn Frame.meets(self, body: Shape) -> Bool {
+  for stride in [18, 3] {
+    for direction in 0..shape.directions by stride {
+      way = polygon.heading(direction)
+      nearest = @center.x * way.x + @center.y * way.y - @half.x * way.x.abs() - @half.y * way.y.abs()
+      if nearest >= reach(body, direction) { return false }
+    }
+  }
+
+  true
+}
+
+// A generous width for bold lettering, since the font is whichever the device has.
+table ems_for(letter: Char) -> F64 {
+  ' ' or 'i' or 'j' or 'l' or '.' or ',' or '\'' => 0.38
+  'f' or 'r' or 't' or 'I'                       => 0.5
+  'm' or 'w' or 'M' or 'W' or '@' or '%'         => 1.1
+  'a'..='z' or '0'..='9'                         => 0.72
+  '!'..='~' or 'À'..='ÿ'                         => 0.87
+  else                                           => 1.3
+}
+
+// `em` is the size of the lettering.
+fn half_of(text: Str, em: F64) -> Spot {
+  var ems = 0.0
+  for letter in text.chars { ems += ems_for(letter) }
+  Spot { x: ems / 2.0 + 0.15, y: 0.7 } * em
+}
+
+// The yard with its margin, and the parts of it that already have lettering.
+data Board { layout: read Layout, margin: F64, em: F64, taken: List<Frame> }
+
+// Slides a frame sideways, if it would be cut off at the side of the drawing.
+fn Board.frame_at(self, center: Spot, half: Spot) -> Frame {
+  middle = F64(@layout.width) / 2.0
+  play = max(0.0, middle + @margin - half.x)
+  Frame { center: Spot { x: center.x.clamp(middle - play, middle + play), y: center.y }, half }
+}
+
+fn Board.is_free(self, frame: Frame) -> Bool {
+  frame.half.y - @margin <= frame.center.y <= F64(@layout.length) + @margin - frame.half.y
+    and not @taken.any(other => other.overlaps(frame))
+}
+
+// Whether it's on any item but `own`. Off-limits ground is only ground.
+fn Board.is_on_an_item(self, frame: Frame, own: Size?) -> Bool {
+  for at, one in @layout.footprints {
+    if own != at and one.item.kind != :off_limits and frame.meets(one.body) { return true }
+  }
+
+  false
+}
+
+// The nearest free frame around a spot, starting from one direction. It keeps off the items if it
+// can do that nearby, and only covers another label if the drawing has no room left.
+fn Board.frame_near(self, spot: Spot, half: Spot, first: shape.Direction) -> Frame {
+  for (rings, may_cover) in [(6, false), (70, true)] {
+    for ring in 1..=rings {
+      for step in 0..24 {
+        way = polygon.heading(shape.turned(first, if step % 2 == 0 { step / 2 * 3 } else { (step + 1) / 2 * -3 }))
+        gap = F64(ring) * @em * 0.8
+        frame = @frame_at(spot + Spot { x: way.x * (half.x + gap), y: way.y * (half.y + gap) }, half)
+        if @is_free(frame) and (may_cover or not @is_on_an_item(frame, none)) { return frame }
+      }
+    }
+  }
+
+  @frame_at(spot, half)
+}
+
+// A name goes under its item, or else on it or over it. Off-limits ground often runs to the yard's
+// edges, so its name goes on it.
+fn Board.name_for(self, at: Size) -> Label {
+  one = @layout.footprints[at]
+  (text, center) = (one.item.title(), Spot { x: F64(one.item.x), y: F64(one.item.y) })
+  half = half_of(text, @em)
+  (top, bottom) = (-reach(one.body, 54), reach(one.body, 18))
+  below = @frame_at(Spot { x: center.x, y: bottom + @em * 1.05 }, half)
+  upon = @frame_at(center, half)
+  above = @frame_at(Spot { x: center.x, y: top - @em * 1.05 }, half)
+  is_ground = one.item.kind == :off_limits
+
+  is_inside = below.center.y + @em * 0.35 < F64(@layout.length)
+  if not is_ground and is_inside and @is_free(below) and not @is_on_an_item(below.grown(@em * 0.3), at) {
+    return Label { text, frame: below }
+  }
+
+  if (is_ground or bottom - top > 2.0 * half.y) and @is_free(upon) { return Label { text, frame: upon } }
+
+  // A name that's at all close under another item would be read as that one's.
+  headroom = Frame { ..above, center: above.center - Spot { x: 0.0, y: @em * 2.0 } }
+  if @is_free(above) and not [above, headroom].any(frame => @is_on_an_item(frame.grown(@em * 0.3), at)) {
+    return Label { text, frame: above }
+  }
+
+  Label { text, frame: @frame_near(center, half, 18), points_to: center }
+}
+
+// Where a piece's tick or exclamation mark goes, which is off its top right corner.
+pub fn mark_for(layout: Layout, at: Size, letter: F64) -> Spot {
+  corners = layout.parts_of(at).map(part => {
+    body = layout.footprints[part].body
+    Spot { x: reach(body, 0) + letter * 0.7, y: -reach(body, 54) - letter * 0.7 }
+  })
+
+  corners.max_by(corner => corner.x - corner.y) else panic("a piece has at least one part")
+}
+
+// Each item's name, in the plan's order. `letter` is the drawing's usual size of lettering.
+pub fn names(survey: Survey, letter: F64, margin: F64, em: F64) -> List<Label> {
+  marks = survey.pieces().map(at => {
+    Frame { center: mark_for(survey.layout, at, letter), half: Spot { x: 0.8, y: 0.8 } * em }
+  })
+
+  var board = Board { layout: survey.layout, margin, em, taken: marks }, placed = List<Label>()
+  for at in 0..survey.layout.footprints.size {
+    label = board.name_for(at)
+    board.taken.push(label.frame)
+    placed.push(label)
+  }
+
+  placed
+}
