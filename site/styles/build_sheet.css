@@ -8,7 +8,12 @@ dialog.build-sheet { width: min(54rem, 100vw - 1rem); max-width: none }
 .outstanding > div, .doubted > div { display: grid; gap: .25rem }
 .outstanding .warnings, .doubted .hints { margin: 0 }
 .build-sheet .receipt + p { margin-top: .75rem }
-.edge-length { fill: #33200c; font-size: .75em; font-weight: 600; text-anchor: middle; dominant-baseline: central }
+.edge-length, .edge-tag { fill: #33200c; font-size: .75em; font-weight: 600; text-anchor: middle; dominant-baseline: central }
+.edge-tag { font-weight: 750; stroke: #fffdf7; stroke-width: .35em; paint-order: stroke }
+.cuts { display: grid; grid-template-columns: repeat(auto-fill, minmax(7.5rem, 1fr)); gap: .15rem .5rem; margin: 0; font-size: .9rem }
+.cuts div { display: flex; align-items: baseline; gap: .5rem }
+.cuts dt { min-width: 1em; margin: 0; font-weight: 700 }
+.cuts dd { margin: 0 }
 
 @media print {
   /* The planner's own layout rules would otherwise keep it on the paper, under the sheet. */

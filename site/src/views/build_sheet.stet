@@ -12,6 +12,7 @@ import ../rules/survey { Survey }
 import ../rules/wording
 import ./checklist
 import ./drawing
+import ./labels
 import ./materials { ShoppingList }
 import ./trouble
 
@@ -40,6 +41,7 @@ pub view BuildSheet(yard: Plan, survey: Survey, on.close) {
 
 view Picture(yard: Plan, survey: Survey) {
   sheet = drawing.Sheet(survey.layout)
+  cuts = labels.cuts(survey, sheet.letter, sheet.margin)
 
   <svg
     class="drawing"
@@ -53,9 +55,17 @@ view Picture(yard: Plan, survey: Survey) {
       <drawing.Standing item={yard.items[at]}/>
     }
     <trouble.Trouble survey={survey}/>
+    <drawing.EdgeLengths cuts={cuts}/>
     <drawing.Names survey={survey}/>
-    <drawing.EdgeLengths survey={survey}/>
   </svg>
+  if cuts.any(cut => cut.tag is not none) {
+    <h3>"The lettered sides of the edging"</h3>
+    <dl class="cuts">
+      for at, cut in cuts key at {
+        if cut.tag is some(tag) { <div><dt>{tag.text}</dt><dd>{cut.length}</dd></div> }
+      }
+    </dl>
+  }
 }
 
 view Outstanding(survey: Survey) {

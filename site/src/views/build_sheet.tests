@@ -75,3 +75,19 @@ test "a playset's places, warnings and hints are grouped under its name" {
   expect tab.texts(css(".doubted :is(strong, b, li)"))
     == ["Fort", "Slide", "Run-out is less than the usual 6 ft."]
 }
+
+// Worked out by hand from the zones' corners. They come to 110 feet, as the shopping list says.
+test "a side that's too short to hold its length has a letter, and is listed" {
+  var yard = yard_with([tower, slide, swing])
+  yard.outline = :square
+  tab = open_plan(yard)
+  tab.click("Build sheet")
+  expect tab.texts(css(".edge-length")).sorted() == [
+    "14 ft", "16 ft", "17 ft", "5 ft 6 in", "5 ft 6 in", "5 ft 6 in", "6 ft", "6 ft", "6 ft",
+    "8 ft", "9 ft",
+  ]
+  expect tab.texts(css(".edge-tag")) == ["A", "B", "C", "D", "E"]
+  expect tab.texts(css(".cuts dt")) == tab.texts(css(".edge-tag"))
+  expect tab.texts(css(".cuts dd")) == ["6 in", "4 ft", "1 ft", "4 ft", "2 ft"]
+  expect tab.is_visible("110 ft of edge, 2 boards high, using the offcuts")
+}

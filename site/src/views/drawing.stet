@@ -2,13 +2,12 @@
 // and measured.
 import ../rules/checks
 import ../rules/item { Item }
-import ../rules/length
 import ../rules/polygon { Spot }
 import ../rules/shape { Wall }
 import ../rules/survey { Survey }
 import ../rules/zones { Footprint }
 import ./art { Art }
-import ./labels { Label }
+import ./labels { Cut, Label }
 
 // The drawing's frame. Lettering and margins grow with the yard, so they look the same in any yard.
 pub data Sheet { letter: F64, margin: F64, width: F64, height: F64 }
@@ -115,17 +114,18 @@ view Leader(label: Label) {
   <path class="leader end" d="M{pair(spot)}h0"/>
 }
 
-// Each side of the edging is labeled just inside the bed, if it's long enough to hold the words.
-pub view EdgeLengths(survey: Survey) {
-  letter = Sheet(survey.layout).letter
-
-  for at, side in survey.outline key at {
-    if side.length() < letter * 4.0 { continue }
-    middle = (side.start() + side.end()) / 2.0 - polygon.heading(side.wall.direction) * letter * 0.8
-    upright = side.wall.direction * shape.degrees_per_turn % 180 - 90
-    <text class="edge-length" transform="translate({pair(middle)}) rotate({upright})">
-      {length.show(side.length().round().to_int_clamped(0, 100_000))}
-    </text>
+// Each side of the edging has its length just inside the bed, or else a letter that points to it.
+pub view EdgeLengths(cuts: List<Cut>) {
+  for at, tag in cuts.filter_map(cut => cut.tag) key at { <Leader label={tag}/> }
+  for at, cut in cuts key at {
+    if cut.tag is some(tag) {
+      <text class="edge-tag" x={cut.center.x} y={cut.center.y}>{tag.text}</text>
+    } else {
+      upright = cut.side.wall.direction * shape.degrees_per_turn % 180 - 90
+      <text class="edge-length" transform="translate({pair(cut.center)}) rotate({upright})">
+        {cut.length}
+      </text>
+    }
   }
 }
 

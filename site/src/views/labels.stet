@@ -1,6 +1,8 @@
-// Finds room on the drawing for its lettering, so that no label covers another. Sizes are in inches.
+// Finds room on the drawing for its lettering, so that no label covers another. Sizes are in
+// inches.
 import ../rules/checks { Layout }
-import ../rules/polygon { Spot }
+import ../rules/length
+import ../rules/polygon { Side, Spot }
 import ../rules/shape { Shape }
 import ../rules/survey { Survey }
 
@@ -33,7 +35,8 @@ fn Frame.meets(self, body: Shape) -> Bool {
   for stride in [18, 3] {
     for direction in 0..shape.directions by stride {
       way = polygon.heading(direction)
-      nearest = @center.x * way.x + @center.y * way.y - @half.x * way.x.abs() - @half.y * way.y.abs()
+      nearest =
+        @center.x * way.x + @center.y * way.y - @half.x * way.x.abs() - @half.y * way.y.abs()
       if nearest >= reach(body, direction) { return false }
     }
   }
@@ -44,11 +47,11 @@ fn Frame.meets(self, body: Shape) -> Bool {
 // A generous width for bold lettering, since the font is whichever the device has.
 table ems_for(letter: Char) -> F64 {
   ' ' or 'i' or 'j' or 'l' or '.' or ',' or '\'' => 0.38
-  'f' or 'r' or 't' or 'I'                       => 0.5
-  'm' or 'w' or 'M' or 'W' or '@' or '%'         => 1.1
-  'a'..='z' or '0'..='9'                         => 0.72
-  '!'..='~' or 'À'..='ÿ'                         => 0.87
-  else                                           => 1.3
+  'f' or 'r' or 't' or 'I'               => 0.5
+  'm' or 'w' or 'M' or 'W' or '@' or '%' => 1.1
+  'a'..='z' or '0'..='9'                 => 0.72
+  '!'..='~' or 'À'..='ÿ'                 => 0.87
+  else                                   => 1.3
 }
 
 // `em` is the size of the lettering.
@@ -88,9 +91,12 @@ fn Board.frame_near(self, spot: Spot, half: Spot, first: shape.Direction) -> Fra
   for (rings, may_cover) in [(6, false), (70, true)] {
     for ring in 1..=rings {
       for step in 0..24 {
-        way = polygon.heading(shape.turned(first, if step % 2 == 0 { step / 2 * 3 } else { (step + 1) / 2 * -3 }))
+        way = polygon.heading(
+          shape.turned(first, if step % 2 == 0 { step / 2 * 3 } else { (step + 1) / 2 * -3 })
+        )
         gap = F64(ring) * @em * 0.8
-        frame = @frame_at(spot + Spot { x: way.x * (half.x + gap), y: way.y * (half.y + gap) }, half)
+        frame =
+          @frame_at(spot + Spot { x: way.x * (half.x + gap), y: way.y * (half.y + gap) }, half)
         if @is_free(frame) and (may_cover or not @is_on_an_item(frame, none)) { return frame }
       }
     }
@@ -112,15 +118,21 @@ fn Board.name_for(self, at: Size) -> Label {
   is_ground = one.item.kind == :off_limits
 
   is_inside = below.center.y + @em * 0.35 < F64(@layout.length)
-  if not is_ground and is_inside and @is_free(below) and not @is_on_an_item(below.grown(@em * 0.3), at) {
+  if not is_ground
+      and is_inside
+      and @is_free(below)
+      and not @is_on_an_item(below.grown(@em * 0.3), at) {
     return Label { text, frame: below }
   }
 
-  if (is_ground or bottom - top > 2.0 * half.y) and @is_free(upon) { return Label { text, frame: upon } }
+  if (is_ground or bottom - top > 2.0 * half.y) and @is_free(upon) {
+    return Label { text, frame: upon }
+  }
 
   // A name that's at all close under another item would be read as that one's.
   headroom = Frame { ..above, center: above.center - Spot { x: 0.0, y: @em * 2.0 } }
-  if @is_free(above) and not [above, headroom].any(frame => @is_on_an_item(frame.grown(@em * 0.3), at)) {
+  if @is_free(above)
+      and not [above, headroom].any(frame => @is_on_an_item(frame.grown(@em * 0.3), at)) {
     return Label { text, frame: above }
   }
 
@@ -151,4 +163,71 @@ pub fn names(survey: Survey, letter: F64, margin: F64, em: F64) -> List<Label> {
   }
 
   placed
+}
+
+// A side of the edging. Its length is written along it at `center`, unless there's no room for
+// that, and then it has a letter for a `tag`.
+pub data Cut { side: Side, length: Text, center: Spot, tag: Label? }
+
+// The lengths are this much smaller than the names.
+const cut_scale = 0.75
+
+// Goes on from Z to AA.
+fn letters_for(number: Size) -> Text {
+  last = "{Char(u8('A') + u8(number % 26))}"
+  if number < 26 { last } else { letters_for(number / 26 - 1) + last }
+}
+
+expect [0, 25, 26, 701, 702].map(number => letters_for(number)) == ["A", "Z", "AA", "ZZ", "AAA"]
+
+fn middle_of(side: Side) -> Spot { (side.start() + side.end()) / 2.0 }
+
+fn length_of(side: Side) -> Text {
+  if side.length() < 0.5 { return "Under 1 in" }
+  length.show(side.length().round().to_int_clamped(0, 100_000))
+}
+
+// Every side of the edging, with the letters going down the drawing. As in the total, a twentieth
+// of an inch is taken for a rounding error.
+pub fn cuts(survey: Survey, letter: F64, margin: F64) -> List<Cut> {
+  em = letter * cut_scale
+  taken = names(survey, letter, margin, letter).map(name => name.frame)
+  var board = Board { layout: survey.layout, margin, em, taken }
+  var found = List<Cut>()
+  var short = List<Side>()
+  for side in survey.outline.filter(side => side.length() > 0.05) {
+    (text, outward) = (length_of(side), polygon.heading(side.wall.direction))
+    (upright, across, down) = (half_of(text, em), outward.x.abs(), outward.y.abs())
+    frame = Frame {
+      center: middle_of(side) - outward * letter * 0.8,
+      half: Spot {
+        x: upright.x * down + upright.y * across,
+        y: upright.x * across + upright.y * down,
+      },
+    }
+
+    if side.length() >= letter * 4.0 and board.is_free(frame) {
+      board.taken.push(frame)
+      found.push(Cut { side, length: text, center: frame.center, tag: none })
+    } else {
+      short.push(side)
+    }
+  }
+
+  short.sort_with((a, b) => middle_of(a).y < middle_of(b).y - polygon.sliver)
+
+  // A letter mustn't hide the spot that another one points to.
+  for side in short {
+    board.taken.push(Frame { center: middle_of(side), half: Spot { x: 0.6, y: 0.6 } * em })
+  }
+
+  for number, side in short {
+    text = letters_for(number)
+    frame = board.frame_near(middle_of(side), half_of(text, em), side.wall.direction)
+    board.taken.push(frame)
+    tag = Label { text, frame, points_to: middle_of(side) }
+    found.push(Cut { side, length: length_of(side), center: frame.center, tag })
+  }
+
+  found
 }

@@ -1,0 +1,23 @@
+import ../rules/beds { Outline }
+import ../rules/samples { Drawn, yard_with }
+import ./drawing { Sheet }
+
+test "every side has its length or a letter, and no name or letter covers another" (
+  drawn: [Drawn; 5],
+  outline: Outline,
+) {
+  var yard = yard_with(drawn.map(one => one.part()))
+  yard.outline = outline
+  survey = Survey(yard)
+  sheet = Sheet(survey.layout)
+  found = cuts(survey, sheet.letter, sheet.margin)
+  for side in survey.outline {
+    expect side.length() <= 0.05 or found.count(cut => cut.side == side) == 1
+  }
+
+  printed =
+    names(survey, sheet.letter, sheet.margin, sheet.letter) + found.filter_map(cut => cut.tag)
+  for at, label in printed {
+    expect not printed[..at].any(other => other.frame.overlaps(label.frame))
+  }
+}
