@@ -19,6 +19,7 @@
 .zone.shareable { stroke-dasharray: .55em .4em }
 .zone.arc { fill: #ffd23f66; stroke: #ffe27a }
 .zone.run_out { fill: #5cc4ff66; stroke: #bfe8ff }
+.drawing .lane { fill: #1f8fe070 }
 .zone.unknown { stroke: #b45309; stroke-dasharray: .1em .35em; stroke-linecap: round }
 
 .name {
@@ -75,6 +76,7 @@
 .swatch.shared { outline-style: dashed }
 .swatch.arc { background: #e3b654 }
 .swatch.run-out { background: #8fb7cc }
+.swatch.lane { background: #5ea5d5; outline: none }
 .swatch.barred { background: repeating-linear-gradient(135deg, #57534e 0 1px, #e4e1da 1px 5px); outline: none }
 .swatch.conflict { background: #de5245; outline: none }
 .swatch.risky { height: 0; background: none; border-top: 3px dashed #d11a1a; border-radius: 0; outline: none }

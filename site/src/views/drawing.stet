@@ -76,6 +76,9 @@ view Zones(layout: checks.Layout) {
         points={points(zone.shape.walls())}
       />
     }
+    if piece.item.kind == :slide and piece.path is some(lane) {
+      <polygon class="lane" points={points(lane.walls())}/>
+    }
   }
 }
 

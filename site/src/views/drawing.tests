@@ -110,3 +110,13 @@ test "a playset's names don't cover one another, at any turn, on a desktop or a 
     for _ in 0..3 { tab.press("r") }
   }
 }
+
+test "a slide's lane is drawn only while it's part of a playset" {
+  tab = open_plan(yard_with([tower, samples.slide]))
+  expect corners_of(tab, ".map .lane") == ["228,360", "228,432", "252,360", "252,432"]
+  expect tab.is_visible("Slide lane")
+
+  tab.click("Edit Slide")
+  tab.click("Detach this part")
+  expect tab.count(css(".lane")) == 0 and not tab.is_visible("Slide lane")
+}

@@ -123,6 +123,9 @@ pub view Legend() {
     <li><span class="swatch shared"></span>"Shareable"</li>
     <li><span class="swatch arc"></span>"Swing arc"</li>
     <li><span class="swatch run-out"></span>"Slide run-out"</li>
+    if yard.current.items.any(one => one.kind == :slide and one.playset is not none) {
+      <li><span class="swatch lane"></span>"Slide lane"</li>
+    }
     <li><span class="swatch barred"></span>"Off limits"</li>
     <li><span class="swatch conflict"></span>"Conflict"</li>
     <li><span class="swatch risky"></span>"Risky run"</li>
