@@ -32,6 +32,9 @@ pub view Joining(one: Item, at: Size) {
   others = yard.survey.pieces().filter(other => not yard.current.is_one_piece(at, other))
 
   <h2>"What it's bolted to"</h2>
+  <small class="muted">
+    "Join only what's bolted together. Joined parts may stand in each other's all-round space, whatever their ticks."
+  </small>
   <div class="row">
     <menus.Menu class="small" disabled={others.is_empty()} popup_label="Pieces to join">
       view label() { <Icon name={icons.link_2}/>"Join to…" }
@@ -47,7 +50,4 @@ pub view Joining(one: Item, at: Size) {
       </button>
     }
   </div>
-  <small class="muted">
-    "Join only what's bolted together. Joined parts may stand in each other's all-round space."
-  </small>
 }

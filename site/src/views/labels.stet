@@ -85,15 +85,16 @@ fn Board.is_on_an_item(self, frame: Frame, own: Size?) -> Bool {
   false
 }
 
+// A line that leaves a side squarely is the easiest to follow, so those come first.
+const turns_to_try = [0, 36, 4, -4, 32, -32, 9, -9, 27, -27, 13, -13, 23, -23, 18, -18]
+
 // The nearest free frame around a spot, starting from one direction. It keeps off the items if it
 // can do that nearby, and only covers another label if the drawing has no room left.
 fn Board.frame_near(self, spot: Spot, half: Spot, first: shape.Direction) -> Frame {
   for (rings, may_cover) in [(6, false), (70, true)] {
     for ring in 1..=rings {
-      for step in 0..24 {
-        way = polygon.heading(
-          shape.turned(first, if step % 2 == 0 { step / 2 * 3 } else { (step + 1) / 2 * -3 })
-        )
+      for turn in turns_to_try {
+        way = polygon.heading(shape.turned(first, turn))
         gap = F64(ring) * @em * 0.8
         frame =
           @frame_at(spot + Spot { x: way.x * (half.x + gap), y: way.y * (half.y + gap) }, half)
