@@ -99,7 +99,7 @@ pub fn Layout.is_first_part(self, at: Size) -> Bool {
 }
 
 // Whether a warning is due for the item at `at`.
-fn Layout.is_due(self, at: Int, warning: Warning) -> Bool {
+pub fn Layout.is_due(self, at: Int, warning: Warning) -> Bool {
   claim if 0 <= at < @footprints.size and is_possible(warning, @footprints.size) {
     result == @deserves(at, warning)
   }

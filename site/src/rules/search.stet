@@ -43,27 +43,61 @@ fn plan_with(yard: Plan, at: Size, moved: Item) -> Plan? {
   if after.move(at, moved.pose()) { after } else { none }
 }
 
-// Moves the parts of a piece in a layout, and says whether they're all clear. It gives up at the
-// first that isn't, and puts that one first, since it's the likeliest to be in the way next time.
-fn try_place(
-  edit layout: checks.Layout,
-  edit parts: List<Size>,
-  items: [Item],
-  shift: Point,
-) -> Bool {
-  for rank in 0..parts.size {
-    one = items[parts[rank]]
-    (some(x), some(y)) = (Inches.of(one.x + shift.x), Inches.of(one.y + shift.y)) else return false
-    layout.footprints[parts[rank]] = Footprint(Item { ..one, x, y })
-    if not layout.has_room(parts[rank]) {
-      parts.swap(0, rank)
-      return false
+data Crossing { swing: Size, from: Size, to: Size }
+
+// A run that's to a part or across its arc, and that gets a warning.
+fn crossing_at(layout: checks.Layout, part: Size) -> Crossing? {
+  for swing, one in layout.footprints {
+    if not one.item.has_arc() { continue }
+    for from in 0..layout.footprints.size {
+      if swing != part and from != part { continue }
+      for to in 0..layout.footprints.size {
+        if from != to and layout.is_due(swing, :crossed(from, to)) {
+          return Crossing { swing, from, to }
+        }
+      }
     }
   }
 
-  blocked = parts.find_where(part => not layout.is_clear(part)) else return true
-  parts.swap(0, blocked)
-  false
+  none
+}
+
+// A layout in which one piece is tried at place after place. Whatever ruled out one place is likely
+// to rule out the next, so it's asked about first: that's the first of `parts`, and `crossing`.
+data Trial { layout: checks.Layout, parts: List<Size>, crossing: Crossing? = none }
+
+fn Trial.put(edit self, part: Size, one: Item, shift: Point) -> Bool {
+  (some(x), some(y)) = (Inches.of(one.x + shift.x), Inches.of(one.y + shift.y)) else return false
+  @layout.footprints[part] = Footprint(Item { ..one, x, y })
+  true
+}
+
+// Whether the piece is clear when its parts are `shift` away from where `items` has them.
+fn Trial.fits(edit self, items: [Item], shift: Point) -> Bool {
+  for rank in 0..@parts.size {
+    part = @parts[rank]
+    if not @put(part, items[part], shift) or not @layout.has_room(part) {
+      @parts.swap(0, rank)
+      return false
+    }
+
+    if rank == 0 and @crossing is some(Crossing { swing, from, to }) {
+      for other in [swing, from, to] {
+        if other != part and @parts.has(other) and not @put(other, items[other], shift) {
+          return false
+        }
+      }
+
+      if @layout.is_due(swing, :crossed(from, to)) { return false }
+    }
+  }
+
+  for rank in 0..@parts.size {
+    @crossing = crossing_at(@layout, @parts[rank])
+    if @crossing is not none { return false }
+  }
+
+  true
 }
 
 spec fn is_piece_well_placed(yard: Plan, at: Size) -> Bool {
@@ -101,12 +135,12 @@ pub fn clear_spot(yard: Plan, at: Size) -> Item? {
 
   one = yard.items[at]
   turned_plans = turns_for(yard, at).filter_map(turn => plan_with(yard, at, Item { ..one, turn }))
-  var layout = survey.layout_of(yard), parts = yard.parts_of(at)
+  var trial = Trial { layout: survey.layout_of(yard), parts: yard.parts_of(at) }
   for place in places_near(one.center(), yard) {
     for turned in turned_plans {
       pivot = turned.items[at]
       shift = Point { x: place.x - pivot.x, y: place.y - pivot.y }
-      if not try_place(edit layout, edit parts, turned.items, shift) { continue }
+      if not trial.fits(turned.items, shift) { continue }
       moved = Item { ..yard.placed(one, place.x, place.y), turn: pivot.turn }
       if plan_with(yard, at, moved) is some(after) and is_piece_clear(after, at) { return moved }
     }
