@@ -22,7 +22,9 @@ pub fn place_of(tab: BrowserTab, name: Str) -> Text {
 
 // The places of the three parts that the playset's tests start from.
 pub fn places_of_parts(tab: BrowserTab) -> List<Text> {
-  ["Tower", "Slide", "Swing"].map(name => place_of(tab, name).replace("translate", "").replace("rotate", ""))
+  ["Tower", "Slide", "Swing"].map(
+    name => place_of(tab, name).replace("translate", "").replace("rotate", "")
+  )
 }
 
 pub fn verdict(tab: BrowserTab) -> Text { tab.texts(css(".verdict")).join("") }

@@ -82,6 +82,33 @@ spec fn is_closed(footprints: [Footprint], group: List<Size>) -> Bool {
   }
 }
 
+// Whether the parts that have been reached are all in any closed group that has the first.
+spec fn are_all_tied(footprints: [Footprint], at: Size, reached: List<Size>) -> Bool {
+  reached.has(at)
+    and (every part in reached { part < footprints.size })
+    and every group: List<Size> {
+      if group.has(at) and is_closed(footprints, group) {
+        every part in reached { group.has(part) }
+      }
+    }
+}
+
+// Whether every part before `limit` that's bolted to one part has been reached.
+spec fn has_neighbors(
+  footprints: [Footprint],
+  reached: List<Size>,
+  part: Size,
+  limit: Int,
+) -> Bool {
+  part < footprints.size and every index, other in footprints {
+    if index < limit
+        and footprints[part].item.is_joined_to(other.item)
+        and are_close(footprints[part], other) {
+      reached.has(Size(index))
+    }
+  }
+}
+
 // Whether some part of its playset can't be reached from the one at `at`.
 pub fn has_come_apart(footprints: [Footprint], at: Size) -> Bool {
   require at < footprints.size
@@ -89,7 +116,19 @@ pub fn has_come_apart(footprints: [Footprint], at: Size) -> Bool {
 
   var reached: List<Size> = [at], next = 0
   while next < reached.size {
+    invariant are_all_tied(footprints, at, reached)
+    invariant every done in 0..next {
+      has_neighbors(footprints, reached, reached[done], footprints.size)
+    }
+
     for index, other in footprints {
+      invariant next < reached.size and are_all_tied(footprints, at, reached)
+      invariant every done in 0..next {
+        has_neighbors(footprints, reached, reached[done], footprints.size)
+      }
+
+      invariant has_neighbors(footprints, reached, reached[next], index)
+
       if not reached.has(index) and is_bolted(footprints[reached[next]], other) {
         reached.push(index)
       }
@@ -98,8 +137,27 @@ pub fn has_come_apart(footprints: [Footprint], at: Size) -> Bool {
     next += 1
   }
 
+  prove is_closed(footprints, reached)
   for index, other in footprints {
-    if footprints[at].item.is_joined_to(other.item) and not reached.has(index) { return true }
+    invariant every done in 0..index {
+      if footprints[at].item.is_joined_to(footprints[done].item) { reached.has(Size(done)) }
+    }
+
+    if footprints[at].item.is_joined_to(other.item) and not reached.has(index) {
+      prove is_cut_off(footprints, at, reached)
+      return true
+    }
+  }
+
+  prove every group: List<Size> { not is_cut_off(footprints, at, group) } by {
+    if group.has(at) and is_closed(footprints, group) {
+      prove every part in reached { group.has(part) }
+      prove every index, one in footprints {
+        if footprints[at].item.is_joined_to(one.item) {
+          reached.has(Size(index)) and group.has(Size(index))
+        }
+      }
+    }
   }
 
   false

@@ -109,7 +109,16 @@ pub fn Plan.add_playset(edit self, name: Str, parts: [Item]) -> Bool {
   playset = @new_playset(name)
   joined = parts.map(part => Item { ..part, playset })
   inside = rigid.brought_in(joined, @width, @length) else return false
-  for part in inside { @items.push(Item { ..part, name: @unused_name(part.title()) }) }
+  for rank, part in inside {
+    invariant @items.size == count + rank
+    invariant every at, before in old @items { @items[at] == before }
+    invariant every done in 0..rank {
+      @items[count + done] == Item { ..inside[done], name: @items[count + done].name }
+    }
+
+    @items.push(Item { ..part, name: @unused_name(part.title()) })
+  }
+
   true
 }
 
@@ -222,13 +231,50 @@ pub fn Plan.rename_playset(edit self, at: Size, name: Str) {
   })
 }
 
+spec type Axis = across | down
+
+// Whether some part lies this far from the one at `at`, once they've been turned.
+spec fn Plan.has_offset(self, at: Size, steps: Direction, axis: Axis, inches: Int) -> Bool {
+  require at < @items.size
+
+  any index, part in @items {
+    offset = rigid.offset(@items[at], part, steps)
+    @is_one_piece(at, index) and inches == if axis == :across { offset.x } else { offset.y }
+  }
+}
+
 // Where the center of the item at `at` can go, as near to `wanted` as keeps all of its piece in the
 // yard once that's been turned. It's none if the parts are then too far apart for the yard.
 fn Plan.center_near(self, at: Size, wanted: Point, steps: Direction) -> Point? {
   require at < @items.size
+  claim if steps == 0 { result is not none }
+  claim if result is some(center) {
+    every index, part in @items {
+      offset = rigid.offset(@items[at], part, steps)
+      if @is_one_piece(at, index) {
+        0 <= center.x + offset.x <= @width and 0 <= center.y + offset.y <= @length
+      }
+    }
+  }
 
+  claim if result is some(center) {
+    (center.x <= wanted.x or @has_offset(at, steps, :across, -center.x))
+      and (center.x >= wanted.x or @has_offset(at, steps, :across, @width - center.x))
+      and (center.y <= wanted.y or @has_offset(at, steps, :down, -center.y))
+      and (center.y >= wanted.y or @has_offset(at, steps, :down, @length - center.y))
+  }
+
+  prove rigid.offset(@items[at], @items[at], steps) == Point { x: 0, y: 0 }
   var left = 0, right = 0, up = 0, down = 0
   for index, part in @items {
+    invariant every done in 0..index {
+      seen = rigid.offset(@items[at], @items[done], steps)
+      if @is_one_piece(at, done) { -left <= seen.x <= right and -up <= seen.y <= down }
+    }
+
+    invariant @has_offset(at, steps, :across, -left) and @has_offset(at, steps, :across, right)
+    invariant @has_offset(at, steps, :down, -up) and @has_offset(at, steps, :down, down)
+
     if not @is_one_piece(at, index) { continue }
     offset = rigid.offset(@items[at], part, steps)
     (left, right) = (max(left, -offset.x), max(right, offset.x))
@@ -255,11 +301,27 @@ pub fn Plan.move(edit self, at: Size, to: Pose) -> Bool {
   center = @center_near(at, Point { x: to.x, y: to.y }, turn) else return false
   var moved = List<Item>()
   for index, one in @items {
+    invariant moved.size == index and every done in 0..index {
+      if @is_one_piece(at, done) {
+        rigid.is_carried(@items[at], @items[done], moved[done], center, turn)
+      } else {
+        moved[done] == @items[done]
+      }
+    }
+
     if @is_one_piece(at, index) {
       moved.push(rigid.carried(@items[at], one, center, turn) else return false)
     } else {
       moved.push(one)
     }
+  }
+
+  prove every index, one in @items {
+    if @is_one_piece(at, index) {
+      rigid.keep_shape(@items[at], one, moved[at], moved[index], turn)
+    }
+  } by {
+    rigid.carrying_keeps_shape(@items[at], one, moved[at], moved[index], center, turn)
   }
 
   @items = moved

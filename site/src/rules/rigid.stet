@@ -5,6 +5,8 @@
 import ./item { Extent, Inches, Item, Leftover, Rounding }
 import ./shape { Direction, Point }
 
+part proofs/rigid
+
 // Whether a part has been turned by `steps`, and has had nothing else changed but its place.
 pub spec fn is_only_carried(before: Item, after: Item, steps: Direction) -> Bool {
   after == Item {
@@ -45,6 +47,17 @@ pub fn offset(pivot: Item, part: Item, steps: Direction) -> Point {
 
 // It's none only if the part's own rounding is that of no real place, as in a hand-made file.
 fn rounding_after(pivot: Item, part: Item, steps: Direction) -> Rounding? {
+  spec step = offset(pivot, part, steps)
+  claim if steps == 0 { result == part.rounding }
+  claim if steps != 0 and result is some(rounding) {
+    every at in 0..36 {
+      (if rounding.is_empty() { 0 } else { rounding[at] })
+        == offset_toward(pivot, part, steps, at)
+          - step.x * shape.arrow(at).x
+          - step.y * shape.arrow(at).y
+    }
+  }
+
   if steps == 0 { return part.rounding }
   whole = offset(pivot, part, steps)
   var left = List<Leftover>()
@@ -58,8 +71,40 @@ fn rounding_after(pivot: Item, part: Item, steps: Direction) -> Rounding? {
   left
 }
 
+// Whether `moved` is at the nearest inch to where the pivot takes a part, and has kept the rest.
+pub spec fn is_carried(
+  pivot: Item,
+  part: Item,
+  moved: Item,
+  center: Point,
+  steps: Direction,
+) -> Bool {
+  step = offset(pivot, part, steps)
+  is_only_carried(part, moved, steps)
+    and moved.x == center.x + step.x
+    and moved.y == center.y + step.y
+    and if steps == 0 {
+      moved.rounding == part.rounding
+    } else {
+      every at in 0..36 {
+        moved.rounded_off(at)
+          == offset_toward(pivot, part, steps, at)
+            - step.x * shape.arrow(at).x
+            - step.y * shape.arrow(at).y
+      }
+    }
+}
+
 // A part as it is once the pivot has been turned by `steps`, and moved to `center`.
 pub fn carried(pivot: Item, part: Item, center: Point, steps: Direction) -> Item? {
+  spec step = offset(pivot, part, steps)
+  claim if result is some(moved) { is_carried(pivot, part, moved, center, steps) }
+  claim if steps == 0
+      and 0 <= center.x + step.x <= item.max_inches
+      and 0 <= center.y + step.y <= item.max_inches {
+    result is not none
+  }
+
   whole = offset(pivot, part, steps)
   Item {
     ..part,

@@ -137,6 +137,14 @@ pub fn Survey.piece_count(self) -> Int { @pieces().size }
 pub fn Survey.failing_count(self) -> Int {
   claim (result == 0) == every at in 0..@warnings.size { @passes(at) }
 
+  prove every at in 0..@warnings.size {
+    if not @passes(at) {
+      any first in @pieces() { not @passes(first) }
+    }
+  } by {
+    failing_piece_is_counted(self, at)
+  }
+
   @pieces().count(at => not @passes(at))
 }
 

@@ -104,7 +104,10 @@ pub fn move_selected(change_pose: fn(edit Pose)) {
   var to = one.pose()
   change_pose(edit to)
   alone = @is_alone
-  attempt(it => move(edit it, at, to, alone), "{one.piece_title()} doesn't fit in the yard at that turn.")
+  attempt(
+    it => move(edit it, at, to, alone),
+    "{one.piece_title()} doesn't fit in the yard at that turn.",
+  )
 }
 
 pub fn join_selected(other: Size) {
@@ -120,7 +123,10 @@ pub fn detach_selected() {
 }
 
 pub fn resize(width: YardSide, length: YardSide) {
-  attempt(it => it.resize(width, length), "Not changed. A yard of that size is too small for a playset that's in it.")
+  attempt(
+    it => it.resize(width, length),
+    "Not changed. A yard of that size is too small for a playset that's in it.",
+  )
 }
 
 pub fn add(one: Item) {

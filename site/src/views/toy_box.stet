@@ -5,7 +5,11 @@ import ./art { PlaysetThumbnail, Thumbnail }
 
 pub view ToyBox() {
   <div class="toy-box">
-    <Shelf has_playset={true} label="Add equipment" kinds={Kind.all.filter(kind => kind.role == :equipment)}/>
+    <Shelf
+      has_playset={true}
+      label="Add equipment"
+      kinds={Kind.all.filter(kind => kind.role == :equipment)}
+    />
     <Shelf label="Add to the yard" kinds={Kind.all.filter(kind => kind.role != :equipment)}/>
   </div>
 }

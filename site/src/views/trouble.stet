@@ -37,7 +37,9 @@ view Cause(layout: Layout, at: Int, warning: Warning) {
       other = layout.footprints[by]
       <Patch walls={path_walls(piece) + parts.exactly(other.body, other.item).walls()}/>
     }
-    :paths_overlap(other) => <Patch walls={path_walls(piece) + path_walls(layout.footprints[other])}/>
+    :paths_overlap(other) => <Patch
+      walls={path_walls(piece) + path_walls(layout.footprints[other])}
+    />
     :missing(_) | :off_the_chart | :come_apart => {}
   }
 }

@@ -229,6 +229,25 @@ pub proof fn mulch_never_spills(yard: Plan, x: Int, y: surfacing.Place, counted:
   prove survey.layers.any(layer => layer.depth == counted)
 }
 
+// A piece that fails is equipment, and has a first part that fails with it.
+proof fn failing_piece_is_counted(survey: Survey, at: Size) {
+  require at < survey.warnings.size
+  claim if not survey.passes(at) {
+    any first in survey.pieces() { not survey.passes(first) }
+  }
+
+  decreases at
+
+  spec parts = survey.layout.footprints
+  if parts[..at].find_where(one => parts[at].item.is_joined_to(one.item)) is some(earlier) {
+    failing_piece_is_counted(survey, earlier)
+    prove survey.passes(earlier) == survey.passes(at)
+  } else if not survey.passes(at) {
+    prove parts[at].item.is_equipment()
+    prove survey.pieces().has(at)
+  }
+}
+
 spec fn zone_for(piece: Footprint, landing: Position) -> zones.Zone {
   require piece.item.is_equipment()
 

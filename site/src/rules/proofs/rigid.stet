@@ -1,0 +1,59 @@
+// Shows that parts which are each carried by one pivot lie exactly as they did from it.
+part of rigid
+
+pub proof fn carrying_keeps_shape(
+  pivot: Item,
+  part: Item,
+  new_pivot: Item,
+  new_part: Item,
+  center: Point,
+  steps: Direction,
+) {
+  require is_carried(pivot, pivot, new_pivot, center, steps)
+  require is_carried(pivot, part, new_part, center, steps)
+  claim keep_shape(pivot, part, new_pivot, new_part, steps)
+
+  prove every at in 0..shape.directions {
+    new_part.exactly_toward(shape.turned(at, steps))
+        - new_pivot.exactly_toward(shape.turned(at, steps))
+      == part.exactly_toward(at) - pivot.exactly_toward(at)
+  } by {
+    if steps != 0 {
+      lies_as_far(pivot, part, new_part, center, steps, shape.turned(at, steps))
+      lies_as_far(pivot, pivot, new_pivot, center, steps, shape.turned(at, steps))
+      prove shape.turned(shape.turned(at, steps), -steps) == at
+    } else {
+      prove shape.turned(at, steps) == at
+    }
+  }
+}
+
+// Only half of the directions are stored, and the others are their opposites.
+proof fn lies_as_far(
+  pivot: Item,
+  part: Item,
+  moved: Item,
+  center: Point,
+  steps: Direction,
+  at: Direction,
+) {
+  require steps != 0 and is_carried(pivot, part, moved, center, steps)
+  claim moved.exactly_toward(at)
+    == center.x * shape.arrow(at).x
+      + center.y * shape.arrow(at).y
+      + offset_toward(pivot, part, steps, at)
+
+  if at >= 36 {
+    spec back = shape.turned(at - 36, -steps)
+    prove shape.turned(at, -steps) == shape.opposite(back)
+    is_as_far_back(pivot, back)
+    is_as_far_back(part, back)
+    is_as_far_back(moved, at - 36)
+  }
+}
+
+pub proof fn is_as_far_back(one: Item, at: Direction) {
+  claim one.exactly_toward(shape.opposite(at)) == -one.exactly_toward(at)
+  claim shape.arrow(shape.opposite(at)).x == -shape.arrow(at).x
+  claim shape.arrow(shape.opposite(at)).y == -shape.arrow(at).y
+}
