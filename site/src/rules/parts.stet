@@ -1,7 +1,10 @@
 // The rules between a playset's own parts, which go by their exact places.
 import ./item { Item }
-import ./shape { Shape }
+import ./rigid
+import ./shape { Direction, Shape }
 import ./zones { Footprint }
+
+part proofs/parts
 
 // The widest gap between two parts that are bolted together, in inches.
 pub const max_gap = 6
@@ -18,7 +21,7 @@ pub fn exactly(ground: Shape, part: Item) -> Shape {
 }
 
 // The gap that a direction has between two parts' shapes, which is less than 0 if it has none.
-spec fn gap_toward(mine: Shape, a: Item, theirs: Shape, b: Item, at: shape.Direction) -> Int {
+spec fn gap_toward(mine: Shape, a: Item, theirs: Shape, b: Item, at: Direction) -> Int {
   back = shape.opposite(at)
   -(mine.reaches[at] + a.rounded_off(at) + theirs.reaches[back] + b.rounded_off(back))
 }
@@ -49,10 +52,12 @@ pub fn do_paths_overlap(a: Footprint, b: Footprint) -> Bool {
     and exactly(mine, a.item).overlaps(exactly(theirs, b.item))
 }
 
+spec fn are_within_gap(mine: Shape, a: Item, theirs: Shape, b: Item) -> Bool {
+  every at in 0..shape.directions { gap_toward(mine, a, theirs, b, at) <= 6 * shape.scale }
+}
+
 spec fn are_close(a: Footprint, b: Footprint) -> Bool {
-  every at in 0..shape.directions {
-    gap_toward(a.body, a.item, b.body, b.item, at) <= 6 * shape.scale
-  }
+  are_within_gap(a.body, a.item, b.body, b.item)
 }
 
 fn is_bolted(a: Footprint, b: Footprint) -> Bool {

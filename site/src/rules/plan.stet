@@ -173,19 +173,27 @@ fn Plan.new_playset(self, wanted: Str) -> Playset {
   Playset { number, name: @unused_name(wanted) }
 }
 
+// Whether two pieces have become one playset, and nothing else about any item has changed.
+pub spec fn Plan.is_joined_from(self, before: Plan, at: Size, other: Size) -> Bool {
+  require at < before.items.size and other < before.items.size
+
+  @keeps_yard_of(before)
+    and @items.size == before.items.size
+    and @items[at].is_joined_to(@items[other])
+    and every index, one in before.items {
+      if before.is_one_piece(at, index) or before.is_one_piece(other, index) {
+        @items[index] == Item { ..one, playset: @items[at].playset }
+      } else {
+        @items[index] == one and not @is_one_piece(at, index)
+      }
+    }
+}
+
 // Makes one playset of two pieces. It keeps the name of `other`'s playset, or else of `at`'s.
 pub fn Plan.join(edit self, at: Size, other: Size) {
   require at < @items.size and other < @items.size and at != other
   require @items[at].is_equipment() and @items[other].is_equipment()
-  claim @items.size == (old @items).size and @items[at].is_joined_to(@items[other])
-  claim every index, before in old @items {
-    if (old self).is_one_piece(at, index) or (old self).is_one_piece(other, index) {
-      @items[index] == Item { ..before, playset: @items[at].playset }
-    } else {
-      @items[index] == before and not @is_one_piece(at, index)
-    }
-  }
-
+  claim @is_joined_from(old self, at, other)
   claim @keeps_settings_of(old self) and @keeps_yard_of(old self)
 
   playset = @items[other].playset else @items[at].playset else @new_playset("Playset")

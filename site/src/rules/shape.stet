@@ -56,6 +56,10 @@ pub spec fn is_behind(wall: Wall, x: Int, y: Int, parts: Int) -> Bool {
   x * arrow(wall.direction).x + y * arrow(wall.direction).y < wall.reach * parts
 }
 
+pub spec fn is_behind_by(wall: Wall, inches: Int, x: Int, y: Int, parts: Int) -> Bool {
+  x * arrow(wall.direction).x + y * arrow(wall.direction).y <= (wall.reach - inches * scale) * parts
+}
+
 pub data Shape { reaches: List<Int> } where reaches.size == directions
 
 pub fn Shape.wall(self, direction: Direction) -> Wall {
@@ -64,7 +68,7 @@ pub fn Shape.wall(self, direction: Direction) -> Wall {
 
 pub fn Shape.walls(self) -> List<Wall> { List.filled_by(directions, at => @wall(at)) }
 
-spec fn Shape.reach_from(self, center: Point, direction: Direction) -> Int {
+pub spec fn Shape.reach_from(self, center: Point, direction: Direction) -> Int {
   @reaches[direction] - center.x * arrow(direction).x - center.y * arrow(direction).y
 }
 
@@ -144,6 +148,25 @@ pub spec fn Ground.is_traced_by(self, traced: Shape) -> Bool {
     :circle(center, diameter) => diameter >= 0 and traced.is_circle(center, diameter)
     :rectangle(outline) => outline.is_yard_sized() and traced.is_rectangle(outline)
   }
+}
+
+// How far a patch's shape reaches from its center, with the very rounding that it's given.
+pub spec fn Ground.reach(self, at: Direction) -> Int {
+  match self {
+    :circle(_, diameter) => diameter * scale / 2
+    :rectangle(outline) => {
+      local = arrow(turned(at, -outline.turn))
+      (length, middle) = ((outline.front - outline.back) / 2, (outline.front + outline.back) / 2)
+      (outline.width * local.x.abs() + length * local.y.abs()).ceil_div(2)
+        + (middle * local.y).ceil_div(2)
+    }
+  }
+}
+
+// Unlike `is_traced_by`, this is true of just one shape, so two footprints can be compared by it.
+pub spec fn Shape.is_exactly(self, ground: Ground, center: Point) -> Bool {
+  opaque
+  every at in 0..directions { @reach_from(center, at) == ground.reach(at) }
 }
 
 pub spec fn Ground.holds(self, x: Int, y: Int, parts: Int) -> Bool {

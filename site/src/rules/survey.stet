@@ -4,13 +4,16 @@ import ./checks { Layout, Warning }
 import ./covering
 import ./edging
 import ./item
+import ./parts
 import ./plan { Plan }
 import ./polygon { Side }
+import ./rigid
 import ./shopping { Bill, Order }
 import ./surfacing { Layer }
 import ./shape
 import ./zones { Footprint }
 
+part proofs/playset
 part proofs/survey
 
 // Only this file can make or change one, so what the page shows is what `Survey.new` claims.

@@ -1,6 +1,9 @@
 // Grows the clear space around each piece of equipment.
 import ./item { Figures, Item }
+import ./rigid
 import ./shape { Ground, Rectangle, Shape }
+
+part proofs/zones
 
 pub type Purpose = around | arc | run_out
 
@@ -66,6 +69,13 @@ pub type Footprint {
     some(ground) => @path is some(traced) and ground.is_traced_by(traced)
     none => @path is none
   }
+  claim @body.is_exactly(ground_under(@item), center_of(@item))
+  claim if ground_of_path(@item) is some(ground) and @path is some(traced) {
+    traced.is_exactly(ground, center_of(@item))
+  }
+  claim if ground_swept_by(@item) is some(swept) and @zones.size == 2 {
+    @zones[1].shape.is_exactly(swept, center_of(@item))
+  }
   // A piece has its all-round space, and then the one arc or run-out that its kind needs.
   claim match ground_swept_by(@item) {
     some(swept) => @zones.size == 2
@@ -110,6 +120,9 @@ fn path_of(item: Item) -> Shape? {
 }
 
 fn body_of(item: Item) -> Shape {
+  claim ground_under(item).is_traced_by(result)
+  claim result.is_exactly(ground_under(item), center_of(item))
+
   if item.kind.is_round {
     shape.circle(item.center(), item.width)
   } else {
@@ -118,6 +131,14 @@ fn body_of(item: Item) -> Shape {
 }
 
 fn moving_zone(item: Item) -> (Purpose, Shape)? {
+  claim match ground_swept_by(item) {
+    some(swept) => result is some((purpose, traced))
+      and purpose == (if item.kind == :slide { :run_out } else { :arc })
+      and swept.is_traced_by(traced)
+      and traced.is_exactly(swept, center_of(item))
+    none => result is none
+  }
+
   reach: Int = item.figures.reach else 0
   match item.kind.motion {
     :still => none
@@ -131,6 +152,7 @@ fn moving_zone(item: Item) -> (Purpose, Shape)? {
 fn run_out_of(slide: Item, reach: Int) -> Shape {
   proved require slide.kind == :slide and reach == (slide.figures.reach else 0)
   claim ground_swept_by(slide) is some(swept) and swept.is_traced_by(result)
+  claim ground_swept_by(slide) is some(swept) and result.is_exactly(swept, center_of(slide))
 
   width = Int(slide.width) + 2 * (slide.figures.around else 0)
   downhill = shape.turned(slide.turn, shape.directions / 4)

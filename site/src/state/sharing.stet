@@ -12,7 +12,7 @@ import ./yard
 // The plan goes after the #, which a browser never sends to the site's host.
 const link_prefix = "plan="
 
-// A full plan is about ten kilobytes.
+// A full plan is ten or twenty kilobytes.
 const max_file_bytes = 1_000_000
 
 pub action copy_link() {

@@ -57,3 +57,37 @@ pub proof fn is_as_far_back(one: Item, at: Direction) {
   claim shape.arrow(shape.opposite(at)).x == -shape.arrow(at).x
   claim shape.arrow(shape.opposite(at)).y == -shape.arrow(at).y
 }
+
+// Two parts that have each kept their shape with the pivot have kept it with each other.
+pub proof fn shape_is_kept_between(
+  pivot: Item,
+  a: Item,
+  b: Item,
+  new_pivot: Item,
+  new_a: Item,
+  new_b: Item,
+  steps: Direction,
+) {
+  require keep_shape(pivot, a, new_pivot, new_a, steps)
+    and keep_shape(pivot, b, new_pivot, new_b, steps)
+  claim keep_shape(a, b, new_a, new_b, steps)
+}
+
+pub proof fn stillness_keeps_shape(a: Item, b: Item) { claim keep_shape(a, b, a, b, 0) }
+
+// A smaller yard moves all of a playset's parts by the same amount.
+pub proof fn bringing_in_keeps_shape(
+  before: [Item],
+  after: [Item],
+  width: Int,
+  length: Int,
+  a: Size,
+  b: Size,
+) {
+  require are_brought_in(before, after, width, length) and a < before.size and b < before.size
+  require before[a].is_joined_to(before[b])
+  claim keep_shape(before[a], before[b], after[a], after[b], 0)
+
+  prove after[a].x - before[a].x == after[b].x - before[b].x
+  prove after[a].y - before[a].y == after[b].y - before[b].y
+}
