@@ -127,11 +127,6 @@ pub fn has_come_apart(footprints: [Footprint], at: Size) -> Bool {
     }
 
     for index, other in footprints {
-      invariant next < reached.size and are_all_tied(footprints, at, reached)
-      invariant every done in 0..next {
-        has_neighbors(footprints, reached, reached[done], footprints.size)
-      }
-
       invariant has_neighbors(footprints, reached, reached[next], index)
 
       if not reached.has(index) and is_bolted(footprints[reached[next]], other) {
@@ -142,27 +137,14 @@ pub fn has_come_apart(footprints: [Footprint], at: Size) -> Bool {
     next += 1
   }
 
+  // So if any part is left over, the ones that were reached are a group that's cut off from it.
   prove is_closed(footprints, reached)
   for index, other in footprints {
     invariant every done in 0..index {
       if footprints[at].item.is_joined_to(footprints[done].item) { reached.has(Size(done)) }
     }
 
-    if footprints[at].item.is_joined_to(other.item) and not reached.has(index) {
-      prove is_cut_off(footprints, at, reached)
-      return true
-    }
-  }
-
-  prove every group: List<Size> { not is_cut_off(footprints, at, group) } by {
-    if group.has(at) and is_closed(footprints, group) {
-      prove every part in reached { group.has(part) }
-      prove every index, one in footprints {
-        if footprints[at].item.is_joined_to(one.item) {
-          reached.has(Size(index)) and group.has(Size(index))
-        }
-      }
-    }
+    if footprints[at].item.is_joined_to(other.item) and not reached.has(index) { return true }
   }
 
   false

@@ -111,7 +111,6 @@ pub fn Plan.add_playset(edit self, name: Str, parts: [Item]) -> Bool {
   inside = rigid.brought_in(joined, @width, @length) else return false
   for rank, part in inside {
     invariant @items.size == count + rank
-    invariant every at, before in old @items { @items[at] == before }
     invariant every done in 0..rank {
       @items[count + done] == Item { ..inside[done], name: @items[count + done].name }
     }
@@ -272,7 +271,6 @@ fn Plan.center_near(self, at: Size, wanted: Point, steps: Direction) -> Point? {
       and (center.y >= wanted.y or @has_offset(at, steps, :down, @length - center.y))
   }
 
-  prove rigid.offset(@items[at], @items[at], steps) == Point { x: 0, y: 0 }
   var left = 0, right = 0, up = 0, down = 0
   for index, part in @items {
     invariant every done in 0..index {

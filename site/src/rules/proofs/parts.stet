@@ -65,8 +65,6 @@ proof fn gaps_are_kept(
   prove every at in 0..shape.directions {
     gap_toward(new_mine, new_a, new_theirs, new_b, at)
       == gap_toward(mine, a, theirs, b, shape.turned(at, -steps))
-  } by {
-    prove shape.turned(shape.turned(at, -steps), steps) == at
   }
 }
 
@@ -87,8 +85,6 @@ proof fn gap_is_kept(
     and zones.is_turned(theirs, b, new_theirs, new_b, steps)
   claim gap_toward(mine, a, theirs, b, at)
     == gap_toward(new_mine, new_a, new_theirs, new_b, shape.turned(at, steps))
-
-  prove shape.turned(shape.opposite(at), steps) == shape.opposite(shape.turned(at, steps))
 
   rigid.is_as_far_back(b, at)
   rigid.is_as_far_back(new_b, shape.turned(at, steps))

@@ -77,6 +77,7 @@ pub proof fn no_part_stands_in_a_path(
       shape.shared_point_is_found(path, theirs.body, spot.x, spot.y, spot.parts)
     }
 
+    // Either part may be the earlier one, which gets the warning.
     if zones.ground_of_path(theirs.item) is some(second)
         and theirs.path is some(traced)
         and is_in_path(theirs.item, spot) {
@@ -119,7 +120,6 @@ pub proof fn rounding_hides_no_part_in_a_path(
       }
     } by {
       rigid.is_as_far_back(mine.item, direction)
-      prove shape.is_behind(theirs.body.wall(shape.opposite(direction)), spot.x, spot.y, spot.parts)
     }
   }
 }
@@ -152,6 +152,7 @@ pub proof fn moving_keeps_own_warnings(
     }
   } by {
     if before.is_one_piece(moved, a) {
+      // The move's own claim only compares each part with the one that was selected.
       rigid.shape_is_kept_between(
         was[moved].item,
         was[a].item,

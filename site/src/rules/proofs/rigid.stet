@@ -22,8 +22,6 @@ pub proof fn carrying_keeps_shape(
       lies_as_far(pivot, part, new_part, center, steps, shape.turned(at, steps))
       lies_as_far(pivot, pivot, new_pivot, center, steps, shape.turned(at, steps))
       prove shape.turned(shape.turned(at, steps), -steps) == at
-    } else {
-      prove shape.turned(at, steps) == at
     }
   }
 }

@@ -241,10 +241,6 @@ proof fn failing_piece_is_counted(survey: Survey, at: Size) {
   spec all = survey.layout.footprints
   if all[..at].find_where(one => all[at].item.is_joined_to(one.item)) is some(earlier) {
     failing_piece_is_counted(survey, earlier)
-    prove survey.passes(earlier) == survey.passes(at)
-  } else if not survey.passes(at) {
-    prove all[at].item.is_equipment()
-    prove survey.pieces().has(at)
   }
 }
 

@@ -6,7 +6,8 @@ pub proof fn joining_keeps_ground(before: Footprint, after: Footprint) {
   claim after.body == before.body and after.zones == before.zones
 
   is_only_one(before.body, after.body, ground_under(before.item), center_of(before.item))
-  if before.item.is_equipment() { prove after.zones[0].shape == before.zones[0].shape }
+
+  // The all-round space follows from the body, and the arc or the run-out from its own ground.
   if ground_swept_by(before.item) is some(swept) {
     is_only_one(before.zones[1].shape, after.zones[1].shape, swept, center_of(before.item))
   }
@@ -15,10 +16,6 @@ pub proof fn joining_keeps_ground(before: Footprint, after: Footprint) {
 proof fn is_only_one(a: Shape, b: Shape, ground: Ground, center: shape.Point) {
   require a.is_exactly(ground, center) and b.is_exactly(ground, center)
   claim a == b
-
-  prove every at in 0..shape.directions { a.reaches[at] == b.reaches[at] } by {
-    prove a.reach_from(center, at) == b.reach_from(center, at)
-  }
 }
 
 // Whether a shape has been turned about its item's center, wherever that has gone.
@@ -45,8 +42,6 @@ pub proof fn carrying_turns_ground(before: Footprint, after: Footprint, steps: s
 
   prove every at in 0..shape.directions {
     ground_under(after.item).reach(shape.turned(at, steps)) == ground_under(before.item).reach(at)
-  } by {
-    turns_cancel(before.item.turn, steps, at)
   }
 
   if ground_of_path(before.item) is some(path) and ground_of_path(after.item) is some(moved) {
