@@ -15,7 +15,8 @@ It's written in Stet, whose pages are experimental. This one has been tried only
 
 1. The first visit opens an example with three problems to mend. **Start your own yard** clears it.
 2. Add the trees, fences and other things that are already there, and then the equipment. If the
-   yard isn't a rectangle, cover the rest with **Off limits**.
+   yard isn't a rectangle, cover the rest with **Off limits**. For pieces that are bolted together,
+   add a **Playset**, or use **Join to…** at the foot of a piece's panel.
 3. Copy each piece's size, height and clear space from its instructions. A field takes `6`,
    `6 ft 3 in`, `74 1/2"` or `1.9 m`, and printed forms such as `6 ft. 3 in.` and `6'-2-1/2"`.
    An entry that's refused changes nothing, and a notice says so as you leave its field.
@@ -63,33 +64,38 @@ rest of this page read for one.
 All of these are in `site/src/rules`, which has no state and no views. The page shows a `Survey` of
 the plan. It's proved that this has the plan's own items, that each has exactly the warnings that it
 deserves, and that its beds, layers, order and bill are the ones below. The harms that a plan must
-never lead to are in `proofs/survey.stet` there, which is a good place to start reading.
+never lead to are in `proofs/survey.stet` and `proofs/playset.stet` there, which are a good place to
+start reading.
 
 | Rule | What's proved | What's only tested |
 |-|-|-|
-| Each item has the right ground. | Every body, arc and run-out is the circle or the rectangle that its item's kind, size, place, turn and figures give. The all-round space is the body grown by the clearance. | That the 72 directions are really five degrees apart, and that a curve's straight sides lie only just outside it. |
-| Zones overlap without a warning only when both are marked as shareable. | Two pieces get the warning exactly when a pair of their zones meet and aren't both shareable. If a piece passes, a child from it can land on the same ground as one from another piece only when both are marked, and never in an arc or a run-out. | That zones which are clearly apart don't meet. |
+| Each item has the right ground. | Every body, arc, run-out and lane is the circle or the rectangle that its item's kind, size, place, turn and figures give. The all-round space is the body grown by the clearance. | That the 72 directions are really five degrees apart, and that a curve's straight sides lie only just outside it. |
+| Zones overlap without a warning only when both are marked as shareable. | Two items that aren't in one playset get the warning exactly when a pair of their zones meet and aren't both shareable. If a piece passes, a child from it can land on the same ground as one from another piece only when both are marked, and never in an arc or a run-out. | That zones which are clearly apart don't meet. |
 | A piece with a figure that's blank or 0 never passes. | It has a warning for each such figure that its kind needs, and a new piece starts with no figures. A height that's blank or 0 gets the chart's deepest mulch. The verdict asks for attention exactly when something has a warning. The totals count as unfinished exactly when a figure or a depth is missing. | That the badges, the marks and the build sheet show a piece with any kind of warning as not passing. The hints about usual figures. |
-| A fall hits nothing. | If a piece passes, a child who lands within its all-round clearance, or in its arc or run-out, is inside the yard, on no other item and on no off-limits ground. | |
-| A run across a swing's arc gets a warning. | The run between the centers of any two other attractions gets one exactly when one of its 10,000 steps is inside the arc. A step is under half an inch, so a run that clips less than that can be missed. | The line that's drawn for it. |
+| A fall hits nothing. | If a piece passes, a child who lands within its all-round clearance, or in its arc or run-out, is inside the yard, on no other item outside its own playset, and on no off-limits ground. | |
+| A run across a swing's arc gets a warning. | The run between the centers of any two other attractions gets one exactly when one of its 10,000 steps is inside the arc, unless it's between two parts of that swing's playset or to one of that playset's swings. A step is under half an inch, so a run that clips less than that can be missed. | The line that's drawn for it. |
+| Joining hides nothing outside the playset. | Joining changes nothing about any item but which playset it's in. A part keeps every warning for a missing figure or depth, for the yard's edge and for anything outside the playset, but for the runs that don't count, and any of them stops the whole playset from passing. | That joining and detaching change no bed, bag or board. The names, and that a playset counts once in the verdict. |
+| In a playset that passes, no part stands in another's arc or lane. | At their exact places, no part meets another's arc or lane. If neither of two parts is rounded, no point of one, or of its arc or lane, is in the other's arc or lane. If they are, then as they're drawn, no point of one is as much as 2 inches inside. A playset is warned that it has come apart exactly when its parts fall into two groups, with a gap of over 6 in between each part of one and each of the other. | That parts which only touch get no warning. A gap is measured in the 72 directions, so one between two corners can read a hundredth of an inch short. |
+| Moving or turning a whole playset never changes its shape, or the warnings between its own parts. | Each part keeps its exact place and turn relative to the others, nothing else moves, and those warnings stay the same. It goes where it's wanted unless a part's center is on the yard's edge, and only a turn can be refused. A smaller yard moves its parts all alike, by just enough, and is refused exactly when two are too far apart for it. | That a turn is refused only when it doesn't fit, that it's rounded to the nearest inch, and that turning back restores the rounded places too. |
 | Where zones meet, the surfacing takes the greater depth. | All of the yard is counted once, at the greatest depth of the beds over it. Wherever a child can land in the yard gets at least that piece's depth, and a higher fall never gets less from the chart. Each bed's sides touch its zone, and its depth is the chart's or the instructions', whichever is greater. The only other bed is the one big bed, which is the smallest octagon around the rest, at the shallowest of their depths. | |
 | The bags on the list fill every bed. | No point of a bed is counted at less than the bed's depth. Nothing is counted beyond a side that runs along or across the yard, or more than an inch beyond a slanted one. The bags are the fewest that hold what's counted, with the extra for settling. | That the count matches the beds' volume as polygons, and turning it into square feet, cubic feet and yards. Finding the trees, sheds and off-limits ground that a bed covers, which agrees with a separate model to a fiftieth of an inch. |
 | Bags and boards are rounded up to whole numbers. | The boards are the fewest that cover the traced edge in whole inches, in the fewest rows that hold the deepest mulch as it's poured. No mulch in the yard is poured higher than those rows. The bill is their price and the bags', and the families' shares cover it. | Tracing and measuring the edge. In random yards its length agrees with a separate model to a hundredth of an inch, plus 1 part in 90,000, and its boards have mulch on the inside only. |
 
 It's also proved that a plan stores an item as it's given, but for keeping its center in the yard,
-that adding, replacing or removing one leaves the rest of the plan alone, and that resizing the yard
-only moves them. **Find a clear spot**, and the search for a new item's place, are proved to change
-only its place and turn. That a spot is clear is checked on every call, and it's proved that this
-check misses no warning that the piece would get or cause there. Finding a spot is only tested. The
-search tries a grid of places, so it can miss a tight fit, and a new item that fits nowhere is added
-anyway.
+that adding, replacing, detaching or removing one leaves the rest of the plan alone, but for freeing
+a playset's last part, and that resizing the yard only moves them. A playset is proved to be added
+whole and separate, or not at all. **Find a clear spot**, and the search for a new item's place, are
+proved to change only its place and turn. That a spot is clear is checked on every call, and it's
+proved that this check misses no warning that the piece would get or cause there, other than those
+between its own parts. Finding a spot is only tested. The search tries a grid of places, so it can
+miss a tight fit, and a new item that fits nowhere is added anyway.
 
 Where the proofs stop:
 
 - **Slanted rectangles.** Directions are rounded, so the claims about where a child lands leave out
-  the outermost fifth of an inch of any body, arc, run-out or off-limits ground that's a rectangle
-  at a slant. They leave out nothing of a circle, or of a rectangle that's square to the yard, but
-  the edge itself.
+  the outermost fifth of an inch of any body, arc, run-out, lane or off-limits ground that's a
+  rectangle at a slant. They leave out nothing of a circle, or of a rectangle that's square to the
+  yard, but the edge itself.
 - **Calls that return.** Nothing is proved about a call that panics or never ends.
 - **The page.** That it surveys the current plan is only tested. So are reading lengths, dragging,
   undo, saving, sharing, where a new item lands, and everything else that's drawn or worded.
@@ -97,7 +103,7 @@ Where the proofs stop:
 ## Where the brief was silent
 
 - **Shareable** is a tick on a piece's all-round space. A swing's arc and a slide's run-out are never
-  shared, and no piece may stand in another's zone.
+  shared, and no piece may stand in another's zone, unless they're parts of one playset.
 - **A swing's arc** is as wide as its frame, and a tire swing's is a circle. **A run-out** is as wide
   as the slide with its side clearance.
 - **Attractions** are the equipment, sandboxes, picnic tables and gates. A crossed arc stops the
@@ -132,13 +138,16 @@ Where the proofs stop:
   another name or item, it goes on its item or over it, or else nearby with a line to it. Names cover
   one another only if the drawing has no room left.
 - **Every side of the edging** has its length on the build sheet, to the nearest inch. A side with no
-  room for that has a letter, and its length is listed under the drawing.
+  room for that has a letter, and its length is listed under the drawing. A twentieth of an inch is
+  taken for a rounding error, and not for a side.
 - **A yard** is a rectangle from 5 to 200 ft each way, with up to 40 items. Dragging gets choppy near
-  those limits, and adding a piece can take two seconds.
+  those limits, and adding a piece or a playset can take two or three seconds.
 
 ## Stet's parts
 
 The page uses the starter's look, icons, tabs, menus, dialogs, toasts, tooltips, shortcuts, uploads,
 extra/zoomable, extra/undo and extra/data_table. It leaves out extra/panes, since the panels have one
 useful width and are stacked on a phone. The shopping list is a receipt with notes under each line,
-so it's a list and not a data table.
+so it's a list and not a data table, and so is the key to the edging's letters. Each playset has a
+table of its own on the build sheet, in place of data_table's groups, which fold and draw only the
+rows in view. The list of pieces isn't extra/tree_view, since its rows hold warnings and never fold.
