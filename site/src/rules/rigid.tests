@@ -1,4 +1,5 @@
 import json
+import random
 import ./checks
 import ./item { Pose }
 import ./plan { Plan }
@@ -137,4 +138,19 @@ test "no moves or turns, about any parts, change a playset's shape or its own wa
 
   expect yard.move(0, before.items[0].pose())
   expect yard == before
+}
+
+// A turn would be refused if what's rounded off ever came to an inch.
+test "rounding doesn't build up, though parts are moved alone between turns" {
+  var yard = turned_playset(0), rng = random.new(1)
+  for _ in 0..1000 {
+    at = Size(rng.below(3))
+
+    // It stays near another part, so that the yard has room for every turn.
+    near = yard.items[(at + 1) % 3]
+    (x, y) = (near.x + rng.below(201) - 100, near.y + rng.below(201) - 100)
+    yard.move_alone(at, Pose { x, y, turn: yard.items[at].turn })
+    turn(edit yard, Size(rng.below(3)), 1 + rng.below(71))
+    expect yard.items.all(part => part.rounding.all(over => over.abs() < 80_000))
+  }
 }
