@@ -34,13 +34,13 @@ A playset is two or more pieces of equipment that are bolted together. This is h
 rest of this page read for one.
 
 - **It's one piece.** It has a name and one badge, and counts once in the verdict. It passes only if
-  neither it nor any part has a warning. Each part keeps its name, figures, hints and tick, and
+  neither it nor any part has a warning. Each part keeps its name, figures, hints and ticks, and
   counts toward the 40 items.
 - **Joining and detaching** move nothing, and change no bed, bag or board. Joined playsets merge,
   under the name of the one that was picked. **Remove** takes out one part, and a last part becomes
   an ordinary piece.
 - **Its own parts** may touch, overlap and stand in each other's all-round space, and their zones may
-  overlap, whatever the ticks. But no part may stand in another's arc or lane, and no two arcs or
+  overlap, shareable or not. But no part may stand in another's arc or lane, and no two arcs or
   lanes may overlap, though they may touch. A slide's lane is its run-out at just its own width.
 - **It has come apart** unless every part can be reached from every other, part by part, over gaps of
   6 in or less.
@@ -58,6 +58,27 @@ rest of this page read for one.
   or when a part is moved alone and that leaves them all square to the yard.
 - **Find a clear spot** and **Duplicate** act on the whole, and warnings between its own parts don't
   stop the search. Adding or duplicating one adds every part or, with a notice, none.
+
+## Mulch that's already down
+
+Each piece of equipment, and each part of a playset, has a tick: **Its mulch is already down**. It
+means that the piece's own beds, as they're drawn now, are full to that piece's depth. Those are the
+beds under its all-round space and its arc or run-out, as far as the yard's edge.
+
+- **That mulch isn't bought again.** The bags, the volume, the cost and each family's share leave it
+  out, even where another piece shares the ground. A piece that needs it deeper there gets just the
+  difference. With **One big bed**, the mulch between the zones is still bought.
+- **The shopping list and the build sheet** name the ticked pieces, and say how many fewer bags that
+  makes. The square feet, the edging, the warnings and the verdict are as they are without the ticks.
+- **Mulch stays where it was put.** A change that alters any of a ticked piece's own beds, or its
+  depth, clears its tick, with a notice that names it. One Undo takes back the change and restores
+  the tick. During a drag, the totals are those that letting go would give.
+- **Other changes keep it.** That goes by the ground that each bed covers. So a square climber keeps
+  its tick through a quarter turn, and a new size of yard clears one only if its edge then cuts more
+  or less off a bed. A bed counts even if it lies inside another, as a short run-out's can.
+- **A new piece or a duplicate isn't ticked,** and removing a piece forgets its mulch.
+- **Ticks are saved** with the plan, in files and in links, and ticking is one step to undo. An older
+  plan opens with nothing ticked.
 
 ## The rules that it keeps
 
