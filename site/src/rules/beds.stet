@@ -111,6 +111,21 @@ fn bed_around(beds: [Bed]) -> Bed? {
   Bed { walls, depth }
 }
 
+// A piece's own beds, which are one under each of its zones.
+pub fn under(piece: Footprint, chart: Chart, outline: Outline) -> List<Bed> {
+  claim result.size == piece.zones.size
+  claim every at, zone in piece.zones { result[at].is_under(piece, zone.shape, chart, outline) }
+
+  piece.zones.map(zone => {
+    bed_under(zone.shape, piece.item.turn, outline, chart.depth_under(piece.item))
+  })
+}
+
+// The beds whose mulch is already down. The one big bed is no piece's own, so it's never among them.
+pub fn already_full(footprints: [Footprint], chart: Chart, outline: Outline) -> List<Bed> {
+  footprints.filter(piece => piece.item.is_mulched).flat_map(piece => under(piece, chart, outline))
+}
+
 pub fn lay(footprints: [Footprint], chart: Chart, outline: Outline) -> List<Bed> {
   // Every zone lies in a bed that has its piece's depth.
   claim every piece in footprints {
@@ -130,17 +145,7 @@ pub fn lay(footprints: [Footprint], chart: Chart, outline: Outline) -> List<Bed>
     }) or (outline == :single and at == result.size - 1 and bed.is_around(result[..at]))
   }
 
-  var beds = List<Bed>()
-  for piece in footprints {
-    invariant if outline == :single {
-      every bed in beds { bed.faces_every_way() }
-    }
-
-    for zone in piece.zones {
-      beds.push(bed_under(zone.shape, piece.item.turn, outline, chart.depth_under(piece.item)))
-    }
-  }
-
+  var beds = footprints.flat_map(piece => under(piece, chart, outline))
   if outline == :single and bed_around(beds) is some(whole) { beds.push(whole) }
   beds
 }

@@ -75,12 +75,15 @@ pub data Item {
   // The playset that it's a part of.
   playset: Playset? = none,
   rounding: Rounding = [],
+  // Whether its own beds are already full to its depth.
+  is_mulched: Bool = false,
 } where playset is none or kind.role == :equipment
 
 pub Item is Json
 
 pub fn Item.new(kind: Kind, x: Inches, y: Inches) -> Item {
   claim result.figures == Figures {} and not result.is_shareable and result.playset is none
+  claim not result.is_mulched
 
   Item { name: kind.label, kind, x, y, width: kind.width, length: kind.length }
 }

@@ -32,6 +32,12 @@ pub const tower = Item { ..piece(:climber, 240, 240), name: "Tower", width: 48, 
 pub const slide = piece(:slide, 240, 312, reach: 72)
 pub const swing = piece(:swing, 318, 240, reach: 168, height: 84)
 
+// The two climbers that the tests of mulch that's already down start from.
+pub const red = Item { ..tower, name: "Red", x: 180, y: 180, is_shareable: true }
+pub const blue = Item { ..red, name: "Blue", x: 480 }
+
+pub fn ticked(one: Item) -> Item { Item { ..one, is_mulched: true } }
+
 // A yard of 60 by 50 feet, with a playset of some parts and then some other items.
 pub fn yard_with(parts: [Item], others: [Item] = []) -> Plan {
   var yard = Plan("Yard", 720, 600)

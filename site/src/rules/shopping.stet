@@ -26,6 +26,8 @@ pub data Order {
   // This includes the extra for settling.
   cubic_inches: Int,
   bags: Int,
+  // How many more bags it would take if no mulch were already down.
+  bags_saved: Int,
   edge_inches: Int,
   // How deep the deepest mulch is as it's poured, in hundredths of an inch.
   deepest_pour: Int,
@@ -38,9 +40,17 @@ pub spec fn is_just_enough(count: Int, size: Int, needed: Int) -> Bool {
   (count - 1) * size < needed <= count * size
 }
 
+// What has to be poured for a settled volume, in hundredths of a cubic inch, rounded up.
+fn pour_for(settled: Int, supplies: Supplies) -> Int {
+  exact = i128(settled) * (100 + supplies.settling)
+  Int((exact + square_inch - 1).floor_div(square_inch))
+}
+
 // Boards are stacked in rows to hold the deepest mulch as it's poured, and their offcuts are used.
-pub fn order(layers: [Layer], edge_inches: Size, supplies: Supplies) -> Order {
-  spec settled = layers.sum(layer => layer.depth * layer.specks)
+// `down` is the part of the layers' mulch that's already there.
+pub fn order(layers: [Layer], down: [Layer], edge_inches: Size, supplies: Supplies) -> Order {
+  spec whole = layers.sum(layer => layer.depth * layer.specks)
+  spec settled = whole - down.sum(layer => layer.depth * layer.specks)
   spec deepest = layers.map(layer => layer.depth).max() else 0
 
   // A bag's size is in hundredths of a cubic foot, and the extra for settling is in hundredths too.
@@ -49,22 +59,28 @@ pub fn order(layers: [Layer], edge_inches: Size, supplies: Supplies) -> Order {
     supplies.bag_size.units * cubic_inches_per_foot * square_inch,
     settled * (100 + supplies.settling),
   )
+  claim is_just_enough(
+    result.bags + result.bags_saved,
+    supplies.bag_size.units * cubic_inches_per_foot * square_inch,
+    whole * (100 + supplies.settling),
+  )
   claim is_just_enough(result.cubic_inches, 100 * square_inch, settled * (100 + supplies.settling))
   claim result.deepest_pour == deepest * (100 + supplies.settling)
   claim is_just_enough(result.rows, 100 * supplies.board_height, result.deepest_pour)
   claim is_just_enough(result.boards, supplies.board_length, edge_inches * result.rows)
   claim result.specks == layers.sum(layer => layer.specks) and result.edge_inches == edge_inches
 
-  exact = i128(layers.sum(layer => layer.depth * layer.specks)) * (100 + supplies.settling)
-
-  // This is in hundredths of a cubic inch, rounded up.
-  poured = Int((exact + square_inch - 1).floor_div(square_inch))
+  needed = layers.sum(layer => layer.depth * layer.specks)
+  poured = pour_for(needed - down.sum(layer => layer.depth * layer.specks), supplies)
+  bag = supplies.bag_size.units * cubic_inches_per_foot
+  bags = poured.ceil_div(bag)
   deepest_pour = (layers.map(layer => layer.depth).max() else 0) * (100 + supplies.settling)
   rows = deepest_pour.ceil_div(100 * supplies.board_height)
   Order {
     specks: layers.sum(layer => layer.specks),
     cubic_inches: poured.ceil_div(100),
-    bags: poured.ceil_div(supplies.bag_size.units * cubic_inches_per_foot),
+    bags,
+    bags_saved: pour_for(needed, supplies).ceil_div(bag) - bags,
     edge_inches,
     deepest_pour,
     rows,

@@ -23,6 +23,8 @@ pub type Survey {
   pub readonly warnings: List<List<Warning>>,
   pub readonly beds: List<Bed>,
   pub readonly layers: List<Layer>,
+  // The beds whose mulch is already down, which the order leaves out.
+  pub readonly full_beds: List<Bed>,
   // The trees, sheds and off-limits ground that the layers are counted under.
   pub readonly covered: List<item.Item>,
   pub readonly outline: List<Side>,
@@ -62,14 +64,29 @@ pub fn Survey.new(plan: Plan) -> Survey {
   // Each part is worked out from the one before it, by the function whose claims say what it is.
   claim result.beds == beds.lay(result.layout.footprints, plan.chart, plan.outline)
   claim result.layers == surfacing.layers(result.beds, plan.width, plan.length)
+  claim result.full_beds == beds.already_full(result.layout.footprints, plan.chart, plan.outline)
   claim identical(result.outline, edging.outline(result.beds, plan.width, plan.length))
-  claim result.order
-    == shopping.order(result.layers, edging.total_inches(result.outline), plan.supplies)
+  claim result.order == shopping.order(
+    result.layers,
+    surfacing.layers(result.full_beds, plan.width, plan.length),
+    edging.total_inches(result.outline),
+    plan.supplies,
+  )
   claim result.bill == result.order.bill(plan.supplies)
 
-  // The bags on the list fill the beds that are drawn, with the extra for settling.
+  // The bags on the list fill what's still empty of the beds that are drawn, with the extra for
+  // settling. With the bags that are saved, they'd fill all of them.
   claim shopping.is_just_enough(
     result.order.bags,
+    plan.supplies.bag_size.units * shopping.cubic_inches_per_foot * surfacing.square_inch,
+    (
+      surfacing.volume(result.beds, plan.width, plan.length)
+        - surfacing.volume(result.full_beds, plan.width, plan.length)
+    ) * (100 + plan.supplies.settling),
+  )
+
+  claim shopping.is_just_enough(
+    result.order.bags + result.order.bags_saved,
     plan.supplies.bag_size.units * shopping.cubic_inches_per_foot * surfacing.square_inch,
     surfacing.volume(result.beds, plan.width, plan.length) * (100 + plan.supplies.settling),
   )
@@ -90,14 +107,17 @@ pub fn Survey.new(plan: Plan) -> Survey {
   warnings = List.filled_by(plan.items.size, at => layout.warnings(at))
   laid = beds.lay(layout.footprints, plan.chart, plan.outline)
   layers = surfacing.layers(laid, plan.width, plan.length)
+  full_beds = beds.already_full(layout.footprints, plan.chart, plan.outline)
+  down = surfacing.layers(full_beds, plan.width, plan.length)
   covered = covering.covered_items(layout, laid)
   outline = edging.outline(laid, plan.width, plan.length)
-  order = shopping.order(layers, edging.total_inches(outline), plan.supplies)
+  order = shopping.order(layers, down, edging.total_inches(outline), plan.supplies)
   Survey {
     layout,
     warnings,
     beds: laid,
     layers,
+    full_beds,
     covered,
     outline,
     order,

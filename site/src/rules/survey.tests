@@ -3,7 +3,7 @@ import ./cutouts
 import ./example
 import ./item { Figure, Figures, Item }
 import ./polygon { Spot }
-import ./samples { Yard }
+import ./samples { Yard, blue, red, ticked, yard_with }
 import ./search
 import ./shape { Direction }
 import ./wording
@@ -117,4 +117,75 @@ test "a turned piece's straight sides are measured exactly" {
   yard.add(Item { ..samples.piece(:climber, width / 2, length / 2, around: 200), turn: 9 })
   expect slanted_strips(Survey(yard).beds, yard) == 0.0
   expect_enough_mulch(yard)
+}
+
+fn order_for(items: [Item], outline: Outline = :square) -> Order {
+  var yard = yard_with([], items)
+  yard.outline = outline
+  Survey(yard).order
+}
+
+test "ground that two pieces share is only topped up to the greater depth" {
+  // They share 64 of the 256 square feet that each has. Red needs 9 inches, and this one 12.
+  tall = Item { ..blue, x: 324, figures: Figures { height: 96, around: 72 } }
+  expect order_for([red, tall]).bags == 250
+
+  // 192 square feet at 12 inches and 64 at 3, with a quarter more, are 260 cubic feet.
+  expect order_for([ticked(red), tall]).cubic_inches == 260 * 1728
+  expect order_for([red, ticked(tall)]).bags == 90
+  expect order_for([ticked(red), ticked(tall)]).bags == 0
+}
+
+test "ticking a piece that lies within another's full bed saves nothing more" {
+  small = Item { ..red, figures: Figures { height: 30, around: 12 } }
+  expect order_for([ticked(red), ticked(small), blue]) == order_for([ticked(red), small, blue])
+}
+
+fn with_ticks(take yard: Plan, ticks: [Bool; 3]) -> Plan {
+  for at, is_mulched in ticks { yard.replace(at, Item { ..yard.items[at], is_mulched }) }
+  yard
+}
+
+// The mulch that's down is measured in a yard that has only the ticked pieces, and no big bed.
+fn expect_only_the_rest(plain: Plan, ticks: [Bool; 3]) {
+  var alone = copy plain
+  for at in reverse 0..ticks.size {
+    if not ticks[at] { alone.remove(at) }
+  }
+
+  own = Survey(alone).layout.footprints.sum(one => one.zones.size)
+  (before, after) = (Survey(plain), Survey(with_ticks(plain, ticks)))
+  full = Survey(alone).beds[..own].list()
+  ground = cutouts.yard(plain.width, plain.length)
+  extra = F64(100 + plain.supplies.settling) / 100.0
+  empty =
+    volume_within(ground, before.beds, item.max_depth) - volume_within(ground, full, item.max_depth)
+  least = (empty - slanted_strips(full, plain)) * extra - float_error
+  most = (empty + slanted_strips(before.beds, plain)) * extra + float_error
+  expect max(least, 0.0) <= F64(after.order.cubic_inches) <= most.ceil()
+
+  expect 0 <= after.order.bags <= before.order.bags and before.order.bags_saved == 0
+  expect after.order == Order {
+    ..before.order,
+    cubic_inches: after.order.cubic_inches,
+    bags: after.order.bags,
+    bags_saved: before.order.bags - after.order.bags,
+  }
+
+  expect (after.warnings, after.beds, after.layers) == (before.warnings, before.beds, before.layers)
+}
+
+test "ticks leave out the mulch that's down, and change nothing else" (
+  yard: Yard,
+  outline: Outline,
+  ticks: [Bool; 3],
+) {
+  expect_only_the_rest(yard.plan(outline), ticks)
+}
+
+test "beds that are square to the yard get just what they still lack" (
+  yard: Yard,
+  ticks: [Bool; 3],
+) {
+  expect_only_the_rest(yard.plan(:square, turns_apart: 18), ticks)
 }
