@@ -39,7 +39,7 @@ aside [role=tabpanel] { display: flex; flex-direction: column; flex: 1; min-heig
 .receipt { list-style: none; margin: 0; padding: 0 }
 .receipt li { display: grid; grid-template-columns: 1fr auto; gap: .1rem 1rem; margin: 0; padding: .55rem 0; border-bottom: 1px solid var(--border) }
 .receipt small { grid-column: 1 / -1; color: var(--muted-foreground) }
-.covered { overflow-wrap: anywhere }
+.covered, .already-down { overflow-wrap: anywhere }
 .layer { display: flex; align-items: center; gap: .4rem }
 .mulch-swatch { width: .85rem; height: .85rem; border-radius: 3px; background: var(--mulch); print-color-adjust: exact }
 

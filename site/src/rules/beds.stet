@@ -121,7 +121,8 @@ pub fn under(piece: Footprint, chart: Chart, outline: Outline) -> List<Bed> {
   })
 }
 
-// The beds whose mulch is already down. The one big bed is no piece's own, so it's never among them.
+// The beds whose mulch is already down. The one big bed is no piece's own, so it's never among
+// them.
 pub fn already_full(footprints: [Footprint], chart: Chart, outline: Outline) -> List<Bed> {
   footprints.filter(piece => piece.item.is_mulched).flat_map(piece => under(piece, chart, outline))
 }

@@ -34,12 +34,12 @@ fn is_empty(walls: [Wall]) -> Bool {
   polygon.sides(walls).is_empty() and walls.any(wall => stands_clear(reversed(wall), walls))
 }
 
-fn reversed(wall: Wall) -> Wall { Wall { direction: shape.opposite(wall.direction), reach: -wall.reach } }
+fn reversed(wall: Wall) -> Wall {
+  Wall { direction: shape.opposite(wall.direction), reach: -wall.reach }
+}
 
 fn is_within(inner: [Wall], outer: [Wall]) -> Bool {
   outer.all(wall => stands_clear(wall, inner)) or is_empty(inner)
 }
 
-pub fn are_same(a: [Wall], b: [Wall]) -> Bool {
-  a == b or (is_within(a, b) and is_within(b, a))
-}
+pub fn are_same(a: [Wall], b: [Wall]) -> Bool { a == b or (is_within(a, b) and is_within(b, a)) }

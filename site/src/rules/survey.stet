@@ -171,6 +171,11 @@ pub fn Survey.failing_count(self) -> Int {
   @pieces().count(at => not @passes(at))
 }
 
+// The pieces and parts whose mulch is already down.
+pub fn Survey.mulched(self) -> List<item.Item> {
+  @layout.footprints.map(one => one.item).filter(one => one.is_equipment() and one.is_mulched)
+}
+
 // Until every piece has its figures and a known depth, the totals may be too low.
 pub fn Survey.is_provisional(self) -> Bool {
   claim result == any at, one in @layout.footprints {

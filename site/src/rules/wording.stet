@@ -99,6 +99,21 @@ pub fn verdict(survey: Survey) -> Text {
   "{failing} of {count(pieces, "piece")} {if failing == 1 { "needs" } else { "need" }} attention"
 }
 
+fn names(items: [Item]) -> Text {
+  titles = items.map(one => one.title())
+  if titles.size < 2 { return titles.join("") }
+  "{titles[..titles.size - 1].join(", ")} and {titles[titles.size - 1]}"
+}
+
+pub fn mulch_down(pieces: [Item], bags_saved: Int) -> Text {
+  "The mulch is already down under {names(pieces)}. That makes {count(bags_saved, "fewer bag")}."
+}
+
+pub fn ticks_cleared(pieces: [Item]) -> Text {
+  whose = if pieces.size == 1 { "its" } else { "their" }
+  "The mulch tick is cleared for {names(pieces)}, as {whose} beds or depth changed. Undo brings it back."
+}
+
 pub fn size(one: Item) -> Text {
   if one.kind.is_round { return "{length.show(one.width)} across" }
   "{length.show(one.width)} × {length.show(one.length)}"

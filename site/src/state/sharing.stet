@@ -92,5 +92,5 @@ fn adopt(next: Plan, question: Str) {
   }
 
   yard.select(none)
-  yard.change(it => it = copy next)
+  yard.replace_plan(next)
 }

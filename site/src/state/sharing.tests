@@ -1,6 +1,6 @@
 import codec
 import test_tabs { BrowserTab, css, open_tab }
-import ../rules/samples { slide, swing, tower, yard_with }
+import ../rules/samples { blue, red, slide, swing, tower, yard_with }
 import ../steps {
   drag, enter, on_map, open_plan, place_of, places_of_parts, totals, verdict, warnings,
 }
@@ -107,6 +107,8 @@ test "a 0 is missing in a plan that was saved, linked or sent as a file" {
   expect verdict(tab) == "1 of 1 piece needs attention"
   expect warnings(tab) == ["Clear space all round is missing.", "Swing arc is missing."]
   expect not tab.screen().contains("than the usual") and tab.is_visible("Each family, so far")
+  tab.click("Edit Swing")
+  expect not tab.is_checked("Its mulch is already down")
 }
 
 test "starting your own yard goes straight to its size" {
@@ -153,13 +155,9 @@ test "an emptied yard keeps its depths and its prices" {
   expect tab.value("Price of a bag, $") == "3.10"
 }
 
-test "a playset at a slant keeps its exact shape when it's saved, linked or sent as a file" {
-  mine = open_plan(yard_with([tower, slide, swing]))
-  mine.focus(on_map("Tower"))
-  for key in ["r", "r", "t"] { mine.press(key) }
-
+fn open_elsewhere(mine: BrowserTab, source: Source) -> BrowserTab {
   tab = open_tab("/", browser: "neighbor")
-  match each(Source.all) {
+  match source {
     :browser => tab.store(:local, "plan", mine.stored(:local, "plan") else "")
     :link => tab.visit(link_from(mine))
     :file => {
@@ -170,6 +168,30 @@ test "a playset at a slant keeps its exact shape when it's saved, linked or sent
     }
   }
 
+  tab
+}
+
+// The plan that it replaces has other beds, which mustn't be taken for a change to these.
+test "a tick is kept when a plan is saved, linked or sent as a file" {
+  set_time_limit(2m)
+  mine = open_plan(yard_with([], [red, blue]))
+  mine.click("Materials")
+  mine.click("Square corners")
+  mine.click(on_map("Red"))
+  mine.click("Its mulch is already down")
+
+  tab = open_elsewhere(mine, each(Source.all))
+  expect totals(tab) == ["512 sq ft", "120 bags", "32 boards", "$151.67"]
+  tab.click("Materials")
+  expect tab.is_visible("The mulch is already down under Red. That makes 120 fewer bags.")
+}
+
+test "a playset at a slant keeps its exact shape when it's saved, linked or sent as a file" {
+  mine = open_plan(yard_with([tower, slide, swing]))
+  mine.focus(on_map("Tower"))
+  for key in ["r", "r", "t"] { mine.press(key) }
+
+  tab = open_elsewhere(mine, each(Source.all))
   expect verdict(tab) == "The piece passes"
   expect places_of_parts(tab) == ["(240 240) (35)", "(199 299) (35)", "(304 285) (35)"]
   tab.focus(on_map("Tower"))

@@ -7,6 +7,8 @@ import ../rules/item { Item, Pose }
 import ../rules/plan { Plan, YardSide }
 import ../rules/search
 import ../rules/survey { Survey }
+import ../rules/ticks
+import ../rules/wording
 
 live store = storage.slot("plan", example.yard(), on.outside_change: forget_history())
 
@@ -28,10 +30,14 @@ pub live is_example = @store.value == example.yard()
 pub live can_undo = @history.can_undo()
 pub live can_redo = @history.can_redo()
 
-fn with_preview(take saved: Plan, at: Size?, moved: Pose?, alone: Bool) -> Plan {
-  // A turn that would be refused isn't shown, and gets its notice when the drag ends.
-  if at is some(position) and moved is some(to) { _ = move(edit saved, position, to, alone) }
-  saved
+fn with_preview(saved: Plan, at: Size?, moved: Pose?, alone: Bool) -> Plan {
+  (some(position), some(to)) = (at, moved) else return saved
+  var shown = copy saved
+
+  // A turn that would be refused isn't shown. That and a lost tick get a notice when the drag ends.
+  _ = move(edit shown, position, to, alone)
+  _ = ticks.clear_stale(edit shown, saved)
+  shown
 }
 
 fn move(edit changed: Plan, at: Size, to: Pose, alone: Bool) -> Bool {
@@ -66,11 +72,21 @@ pub fn inspect(at: Size) {
   Window.focus("inspector")
 }
 
-// Makes one change that can be undone.
+// Makes one change that can be undone, along with the loss of any tick that it makes untrue. It has
+// to leave each item at its position in the list.
 pub fn change(make_change: fn(edit Plan)) {
+  var changed = copy @store.value
+  make_change(edit changed)
+  cleared = ticks.clear_stale(edit changed, @store.value)
+  replace_plan(changed)
+  if not cleared.is_empty() { toasts.show(wording.ticks_cleared(cleared), kind: :warning) }
+}
+
+// Puts another plan in this one's place, with the ticks that it has, as one step to undo.
+pub fn replace_plan(next: Plan) {
   @preview = none
   var changed = copy @store.value
-  @history.change(edit changed, make_change)
+  @history.change(edit changed, it => it = copy next)
   save(changed)
 }
 
@@ -185,7 +201,11 @@ pub fn move_selected_clear() {
 pub fn remove_selected() {
   at = @selected else return
   toasts.show("Removed {@current.items[at].title()}. Undo brings it back.")
-  change(it => it.remove(at))
+
+  // The other items shift along the list, but their beds stay as they are.
+  var rest = copy @store.value
+  rest.remove(at)
+  replace_plan(rest)
 }
 
 pub fn show_preview(moved: Pose?) { @preview = moved }

@@ -28,7 +28,10 @@ pub view Inspector(one: Item, at: Size, on.back) {
       />
     </label>
     <Sizes one={one}/>
-    if one.is_equipment() { <Instructions one={one}/> }
+    if one.is_equipment() {
+      <Instructions one={one}/>
+      <MulchTick one={one}/>
+    }
     <Position one={one}/>
     if one.is_equipment() { <joining.Joining one={one} at={at}/> }
   </div>
@@ -134,6 +137,20 @@ view Instructions(one: Item) {
   </label>
   <small class="muted">
     "Two zones may overlap only if both are shareable. A swing's arc and a slide's run-out never are."
+  </small>
+}
+
+view MulchTick(one: Item) {
+  <label>
+    <input
+      type="checkbox"
+      checked={one.is_mulched}
+      on.change={yard.change_selected(it => it.is_mulched = checked)}
+    />
+    "Its mulch is already down"
+  </label>
+  <small class="muted">
+    "Tick this if its own beds, as they're drawn now, are full to {yard.current.chart.depth_under(one)} in. Changing them or that depth clears the tick."
   </small>
 }
 

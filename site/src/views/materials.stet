@@ -44,6 +44,7 @@ pub view Materials() {
 
 pub view ShoppingList(survey: Survey, supplies: Supplies) {
   (order, bill) = (survey.order, survey.bill)
+  mulched = survey.mulched()
 
   if survey.is_provisional() {
     <p class="alert warning">"Some figures are missing, so these totals may change."</p>
@@ -55,6 +56,9 @@ pub view ShoppingList(survey: Survey, supplies: Supplies) {
           <span class="mulch-swatch" style.--depth={layer.depth}></span>
           "{wording.square_feet(layer.specks)} at {layer.depth} in deep"
         </small>
+      }
+      if not mulched.is_empty() {
+        <small class="already-down">{wording.mulch_down(mulched, order.bags_saved)}</small>
       }
       <small>"{wording.volume(order.cubic_inches)}, with {supplies.settling}% for settling"</small>
       for at, one in survey.covered key at {
