@@ -141,6 +141,7 @@ view Instructions(one: Item) {
 }
 
 view MulchTick(one: Item) {
+  <h2>"What's under it"</h2>
   <label>
     <input
       type="checkbox"
@@ -150,7 +151,7 @@ view MulchTick(one: Item) {
     "Its mulch is already down"
   </label>
   <small class="muted">
-    "Tick this if its own beds, as they're drawn now, are full to {yard.current.chart.depth_under(one)} in. Changing them or that depth clears the tick."
+    "Tick this if its own beds, as they're drawn now, are full to its depth. A change to those beds or that depth clears the tick."
   </small>
 }
 

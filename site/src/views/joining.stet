@@ -33,7 +33,7 @@ pub view Joining(one: Item, at: Size) {
 
   <h2>"What it's bolted to"</h2>
   <small class="muted">
-    "Join only what's bolted together. Joined parts may stand in each other's all-round space, whatever their ticks."
+    "Join only what's bolted together. Joined parts may stand in each other's all-round space, shareable or not."
   </small>
   <div class="row">
     <menus.Menu class="small" disabled={others.is_empty()} popup_label="Pieces to join">
