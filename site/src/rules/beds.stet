@@ -124,6 +124,12 @@ pub fn under(piece: Footprint, chart: Chart, outline: Outline) -> List<Bed> {
 // The beds whose mulch is already down. The one big bed is no piece's own, so it's never among
 // them.
 pub fn already_full(footprints: [Footprint], chart: Chart, outline: Outline) -> List<Bed> {
+  claim every bed: Bed {
+    result.has(bed) == any piece in footprints {
+      piece.item.is_mulched and under(piece, chart, outline).has(bed)
+    }
+  }
+
   footprints.filter(piece => piece.item.is_mulched).flat_map(piece => under(piece, chart, outline))
 }
 
@@ -133,6 +139,10 @@ pub fn lay(footprints: [Footprint], chart: Chart, outline: Outline) -> List<Bed>
     every zone in piece.zones {
       any bed in result { bed.is_under(piece, zone.shape, chart, outline) }
     }
+  }
+
+  claim every piece in footprints {
+    every bed in under(piece, chart, outline) { result.has(bed) }
   }
 
   claim if outline == :single and result.last() is some(whole) {
@@ -149,6 +159,32 @@ pub fn lay(footprints: [Footprint], chart: Chart, outline: Outline) -> List<Bed>
   var beds = footprints.flat_map(piece => under(piece, chart, outline))
   if outline == :single and bed_around(beds) is some(whole) { beds.push(whole) }
   beds
+}
+
+// Ticking more pieces changes no bed, and leaves full every bed that was.
+pub proof fn ticks_only_fill(was: [Footprint], now: [Footprint], chart: Chart, outline: Outline) {
+  require now.size == was.size and every at, one in was {
+    now[at].item
+      == item.Item { ..one.item, is_mulched: one.item.is_mulched or now[at].item.is_mulched }
+  }
+
+  claim lay(now, chart, outline) == lay(was, chart, outline)
+  claim every bed in already_full(was, chart, outline) {
+    already_full(now, chart, outline).has(bed)
+  }
+
+  prove every at in 0..was.size {
+    identical(under(was[at], chart, outline), under(now[at], chart, outline))
+  } by {
+    zones.ticking_keeps_ground(was[at], now[at])
+  }
+
+  flat_map_same(
+    was,
+    piece => under(piece, chart, outline),
+    now,
+    piece => under(piece, chart, outline),
+  )
 }
 
 // Cuts a bed off at the edges of the yard, where the boards have to run along the fence.

@@ -53,6 +53,16 @@ spec fn Plan.keeps_yard_of(self, before: Plan) -> Bool {
   @width == before.width and @length == before.length
 }
 
+// Whether nothing differs but which pieces have their mulch down.
+pub spec fn Plan.is_but_for_ticks(self, other: Plan) -> Bool {
+  @keeps_settings_of(other)
+    and @keeps_yard_of(other)
+    and @items.size == other.items.size
+    and every at, one in other.items {
+      @items[at] == Item { ..one, is_mulched: @items[at].is_mulched }
+    }
+}
+
 // The item with its center at (x, y), or as near to there as the yard allows.
 pub fn Plan.placed(self, one: Item, x: Int, y: Int) -> Item {
   claim is_only_moved(one, result, x, y, @width, @length)

@@ -88,6 +88,18 @@ pub fn order(layers: [Layer], down: [Layer], edge_inches: Size, supplies: Suppli
   }
 }
 
+pub proof fn only_mulch_is_saved(
+  layers: [Layer],
+  down: [Layer],
+  other: [Layer],
+  edge_inches: Size,
+  supplies: Supplies,
+) {
+  spec a = order(layers, down, edge_inches, supplies)
+  spec b = order(layers, other, edge_inches, supplies)
+  claim a.boards == b.boards and a.specks == b.specks
+}
+
 pub data Bill { mulch: Dollars, edging: Dollars, total: Dollars, each_family: Dollars }
 
 pub fn Order.bill(self, supplies: Supplies) -> Bill {

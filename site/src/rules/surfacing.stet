@@ -7,6 +7,8 @@ import ./item { Inches }
 import ./shape { Span, Wall }
 import ./zones { Footprint }
 
+part proofs/surfacing
+
 // Positions and areas here are in specks.
 pub const inch = shape.scale
 pub const square_inch = inch * inch
@@ -296,6 +298,22 @@ pub data Layer { key depth: Int, specks: Int }
 pub spec fn volume(beds: [Bed], width: Inches, length: Inches) -> Int {
   range_list(1, item.max_depth + 1)
     .sum(depth => depth * specks_at(beds, width * inch, length * inch, depth))
+}
+
+spec fn depth_at(beds: [Bed], x: Int, y: Place) -> Int {
+  claim is_deepest(beds, x, y, result) and 0 <= result <= item.max_depth
+
+  beds.filter(bed => covers(bed, x, y)).map(bed => bed.depth).max() else 0
+}
+
+// What it takes to bring every speck up to its depth, if some beds are full already. Mulch that's
+// deeper than it has to be in one place makes up for none elsewhere.
+pub spec fn shortfall(beds: [Bed], full: [Bed], width: Inches, length: Inches) -> Int {
+  range_list(0, length * inch).sum(y => shortfall_in_row(beds, full, y, width * inch))
+}
+
+spec fn shortfall_in_row(beds: [Bed], full: [Bed], y: Place, width: Int) -> Int {
+  range_list(0, width).sum(x => max(0, depth_at(beds, x, y) - depth_at(full, x, y)))
 }
 
 // The depths that are in use, shallowest first.

@@ -15,6 +15,7 @@ import ./zones { Footprint }
 
 part proofs/playset
 part proofs/survey
+part proofs/ticks
 
 // Only this file can make or change one, so what the page shows is what `Survey.new` claims.
 pub type Survey {
@@ -173,6 +174,13 @@ pub fn Survey.failing_count(self) -> Int {
 
 // The pieces and parts whose mulch is already down.
 pub fn Survey.mulched(self) -> List<item.Item> {
+  claim every one: item.Item {
+    result.has(one)
+      == (one.is_equipment()
+        and one.is_mulched
+        and any piece in @layout.footprints { piece.item == one })
+  }
+
   @layout.footprints.map(one => one.item).filter(one => one.is_equipment() and one.is_mulched)
 }
 

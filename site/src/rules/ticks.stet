@@ -3,6 +3,7 @@ import ./beds { Bed }
 import ./item { Item }
 import ./plan { Plan }
 import ./region
+import ./shape
 import ./zones { Footprint }
 
 fn own_beds(yard: Plan, at: Size) -> List<Bed> {
@@ -12,8 +13,31 @@ fn own_beds(yard: Plan, at: Size) -> List<Bed> {
 }
 
 // Whether each of a piece's beds covers the same ground in two plans, to the same depth.
+spec fn has_same_beds(before: Plan, after: Plan, at: Size) -> Bool {
+  require at < before.items.size and at < after.items.size
+
+  (was, now) = (own_beds(before, at), own_beds(after, at))
+  was.size == now.size and every rank, bed in was {
+    bed.depth == now[rank].depth
+      and region.hold_same_points(
+        bed.walls + shape.yard_walls(before.width, before.length),
+        now[rank].walls + shape.yard_walls(after.width, after.length),
+      )
+  }
+}
+
+// Whether a piece has the very same beds, in a yard of the same size.
+spec fn is_untouched(before: Plan, after: Plan, at: Size) -> Bool {
+  require at < before.items.size and at < after.items.size
+
+  (before.width, before.length) == (after.width, after.length)
+    and own_beds(before, at) == own_beds(after, at)
+}
+
 fn keeps_beds(before: Plan, after: Plan, at: Size) -> Bool {
   require at < before.items.size and at < after.items.size
+  claim if result { has_same_beds(before, after, at) }
+  claim if is_untouched(before, after, at) { result }
 
   (was, now) = (own_beds(before, at), own_beds(after, at))
   if was.size != now.size { return false }
@@ -32,6 +56,23 @@ fn keeps_beds(before: Plan, after: Plan, at: Size) -> Bool {
 // Items are matched by position, and any that are new start with no tick.
 pub fn clear_stale(edit yard: Plan, before: Plan) -> List<Item> {
   require yard.items.size >= before.items.size
+  claim yard.is_but_for_ticks(old yard)
+
+  // No tick outlasts a change to its piece's beds or depth, and no new item has one.
+  claim every at, one in yard.items {
+    if one.is_mulched {
+      (old yard).items[at].is_mulched
+        and at < before.items.size
+        and has_same_beds(before, old yard, at)
+    }
+  }
+
+  claim every at in 0..before.items.size {
+    one = (old yard).items[at]
+    if one.is_mulched and not yard.items[at].is_mulched {
+      result.has(one) and not is_untouched(before, old yard, at)
+    }
+  }
 
   changed = copy yard
   var cleared = List<Item>()

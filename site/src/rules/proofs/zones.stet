@@ -1,4 +1,4 @@
-// Compares an item's footprints, before and after it's joined or carried along.
+// Compares an item's footprints, before and after it's joined, ticked or carried along.
 part of zones
 
 pub proof fn joining_keeps_ground(before: Footprint, after: Footprint) {
@@ -10,6 +10,22 @@ pub proof fn joining_keeps_ground(before: Footprint, after: Footprint) {
   // The all-round space follows from the body, and the arc or the run-out from its own ground.
   if ground_swept_by(before.item) is some(swept) {
     is_only_one(before.zones[1].shape, after.zones[1].shape, swept, center_of(before.item))
+  }
+}
+
+pub proof fn ticking_keeps_ground(before: Footprint, after: Footprint) {
+  require after.item == Item { ..before.item, is_mulched: after.item.is_mulched }
+  claim after.body == before.body and after.zones == before.zones and after.path == before.path
+
+  is_only_one(before.body, after.body, ground_under(before.item), center_of(before.item))
+  if ground_swept_by(before.item) is some(swept) {
+    is_only_one(before.zones[1].shape, after.zones[1].shape, swept, center_of(before.item))
+  }
+
+  if ground_of_path(before.item) is some(ground)
+      and before.path is some(was)
+      and after.path is some(now) {
+    is_only_one(was, now, ground, center_of(before.item))
   }
 }
 

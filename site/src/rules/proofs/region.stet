@@ -1,0 +1,55 @@
+// A point that's behind two walls is behind any third that they meet behind.
+part of region
+
+proof fn corner_is_behind(left: Wall, right: Wall, wall: Wall, x: Int, y: Int, parts: Int) {
+  require parts > 0 and meet_behind(left, right, wall)
+  require shape.is_behind(left, x, y, parts) and shape.is_behind(right, x, y, parts)
+  claim shape.is_behind(wall, x, y, parts)
+
+  spec a = shape.arrow(left.direction)
+  spec b = shape.arrow(right.direction)
+  spec c = shape.arrow(wall.direction)
+  arrows_mix(a, b, c, x, y)
+  mix_keeps_order(
+    cross(wall, right),
+    cross(left, wall),
+    cross(left, right),
+    x * a.x + y * a.y,
+    x * b.x + y * b.y,
+    x * c.x + y * c.y,
+    left.reach,
+    right.reach,
+    wall.reach,
+    parts,
+  )
+}
+
+// How far a point lies along one arrow is a mix of how far it lies along two others.
+proof fn arrows_mix(a: shape.Point, b: shape.Point, c: shape.Point, x: Int, y: Int) {
+  claim (a.x * b.y - a.y * b.x) * (x * c.x + y * c.y)
+    == (c.x * b.y - c.y * b.x) * (x * a.x + y * a.y) + (a.x * c.y - a.y * c.x) * (x * b.x + y * b.y)
+}
+
+proof fn mix_keeps_order(
+  a_weight: Int,
+  b_weight: Int,
+  c_weight: Int,
+  a: Int,
+  b: Int,
+  c: Int,
+  a_reach: Int,
+  b_reach: Int,
+  c_reach: Int,
+  parts: Int,
+) {
+  require a_weight > 0 and b_weight > 0 and c_weight > 0 and parts > 0
+  require c_weight * c == a_weight * a + b_weight * b
+  require a_weight * a_reach + b_weight * b_reach <= c_weight * c_reach
+  require a < a_reach * parts and b < b_reach * parts
+  claim c < c_reach * parts
+
+  prove a_weight * a < a_weight * (a_reach * parts)
+  prove b_weight * b < b_weight * (b_reach * parts)
+  prove (a_weight * a_reach + b_weight * b_reach) * parts <= (c_weight * c_reach) * parts
+  prove c_weight * c < c_weight * (c_reach * parts)
+}

@@ -1,0 +1,112 @@
+// What must hold of mulch that's already down. That no tick outlasts a change to its piece's beds
+// is claimed by `ticks.clear_stale`.
+part of survey
+
+// The harm to rule out is mulch that's left off the list, and isn't there. The bags are the fewest
+// that bring every speck up to its depth, from whatever the ticked pieces' own beds have put on it.
+pub proof fn the_bags_top_up_every_speck(yard: Plan) {
+  spec survey = Survey(yard)
+  claim survey.order.bags >= 0
+    and shopping.is_just_enough(
+      survey.order.bags,
+      yard.supplies.bag_size.units * shopping.cubic_inches_per_foot * surfacing.square_inch,
+      surfacing.shortfall(survey.beds, survey.full_beds, yard.width, yard.length)
+        * (100 + yard.supplies.settling),
+    )
+
+  prove every bed in survey.full_beds { survey.beds.has(bed) }
+  surfacing.the_rest_is_the_shortfall(survey.beds, survey.full_beds, yard.width, yard.length)
+}
+
+// With nothing ticked, the order is the one for all of the layers.
+pub proof fn no_tick_leaves_nothing_out(yard: Plan) {
+  require every one in yard.items { not one.is_mulched }
+
+  spec survey = Survey(yard)
+  claim survey.order.bags_saved == 0 and survey.mulched().is_empty()
+  claim survey.order
+    == shopping.order(survey.layers, [], edging.total_inches(survey.outline), yard.supplies)
+
+  prove survey.full_beds.is_empty()
+  surfacing.no_beds_hold_nothing(survey.full_beds, yard.width, yard.length)
+}
+
+// More ticks never add a bag, and the list says just how many they save.
+pub proof fn a_tick_only_saves_bags(before: Plan, after: Plan) {
+  require after.is_but_for_ticks(before)
+  require every at, one in before.items { after.items[at].is_mulched or not one.is_mulched }
+
+  spec was = Survey(before)
+  spec now = Survey(after)
+  claim now.order.bags <= was.order.bags
+  claim now.order.bags + now.order.bags_saved == was.order.bags + was.order.bags_saved
+
+  beds.ticks_only_fill(was.layout.footprints, now.layout.footprints, before.chart, before.outline)
+  surfacing.the_rest_is_the_shortfall(now.full_beds, was.full_beds, before.width, before.length)
+  prove now.beds == was.beds and now.layers == was.layers
+
+  spec bag = before.supplies.bag_size.units * shopping.cubic_inches_per_foot * surfacing.square_inch
+  spec extra = 100 + before.supplies.settling
+  spec whole = surfacing.volume(was.beds, before.width, before.length)
+  spec was_down = surfacing.volume(was.full_beds, before.width, before.length)
+  spec now_down = surfacing.volume(now.full_beds, before.width, before.length)
+  spec was_all = was.order.bags + was.order.bags_saved
+  spec now_all = now.order.bags + now.order.bags_saved
+  less_takes_no_more(now.order.bags, was.order.bags, bag, whole - now_down, whole - was_down, extra)
+  less_takes_no_more(now_all, was_all, bag, whole, whole, extra)
+  less_takes_no_more(was_all, now_all, bag, whole, whole, extra)
+}
+
+proof fn less_takes_no_more(few: Int, many: Int, bag: Int, less: Int, more: Int, extra: Int) {
+  require bag > 0 and extra > 0 and less <= more
+  require shopping.is_just_enough(few, bag, less * extra)
+  require shopping.is_just_enough(many, bag, more * extra)
+  claim few <= many
+}
+
+pub proof fn a_tick_changes_no_bed_or_board(before: Plan, after: Plan) {
+  require after.is_but_for_ticks(before)
+  require every at, one in before.items { after.items[at].is_mulched or not one.is_mulched }
+
+  spec was = Survey(before)
+  spec now = Survey(after)
+  claim now.beds == was.beds and now.layers == was.layers and identical(now.outline, was.outline)
+  claim now.order.boards == was.order.boards and now.order.specks == was.order.specks
+
+  beds.ticks_only_fill(was.layout.footprints, now.layout.footprints, before.chart, before.outline)
+  prove now.beds == was.beds and now.layers == was.layers and identical(now.outline, was.outline)
+  shopping.only_mulch_is_saved(
+    was.layers,
+    surfacing.layers(was.full_beds, before.width, before.length),
+    surfacing.layers(now.full_beds, before.width, before.length),
+    edging.total_inches(was.outline),
+    before.supplies,
+  )
+}
+
+pub proof fn a_tick_changes_no_warning(
+  before: Plan,
+  after: Plan,
+  old_survey: Survey,
+  survey: Survey,
+  at: Size,
+  warning: Warning,
+) {
+  require after.is_but_for_ticks(before) and at < before.items.size
+  require old_survey.is_of(before) and survey.is_of(after)
+  claim survey.warnings[at].has(warning) == old_survey.warnings[at].has(warning)
+
+  spec was = old_survey.layout.footprints
+  spec now = survey.layout.footprints
+  prove every index, one in was {
+    now[index].body == one.body and now[index].zones == one.zones and now[index].path == one.path
+  } by {
+    zones.ticking_keeps_ground(one, now[index])
+  }
+
+  prove every group: List<Size> {
+    parts.is_cut_off(now, at, group) == parts.is_cut_off(was, at, group)
+  }
+
+  prove survey.layout.deserves(at, warning) == old_survey.layout.deserves(at, warning)
+}
