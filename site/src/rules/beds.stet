@@ -115,6 +115,7 @@ fn bed_around(beds: [Bed]) -> Bed? {
 pub fn under(piece: Footprint, chart: Chart, outline: Outline) -> List<Bed> {
   claim result.size == piece.zones.size
   claim every at, zone in piece.zones { result[at].is_under(piece, zone.shape, chart, outline) }
+  claim every bed in result { outline != :single or bed.faces_every_way() }
 
   piece.zones.map(zone => {
     bed_under(zone.shape, piece.item.turn, outline, chart.depth_under(piece.item))
@@ -157,6 +158,9 @@ pub fn lay(footprints: [Footprint], chart: Chart, outline: Outline) -> List<Bed>
   }
 
   var beds = footprints.flat_map(piece => under(piece, chart, outline))
+
+  // So there's a wall for each side of the one big bed.
+  prove if outline == :single and beds.size > 0 { beds[0].faces_every_way() }
   if outline == :single and bed_around(beds) is some(whole) { beds.push(whole) }
   beds
 }

@@ -9,7 +9,8 @@ proof fn corner_is_behind(left: Wall, right: Wall, wall: Wall, x: Int, y: Int, p
   spec a = shape.arrow(left.direction)
   spec b = shape.arrow(right.direction)
   spec c = shape.arrow(wall.direction)
-  arrows_mix(a, b, c, x, y)
+
+  // How far a point lies along the wall's arrow is a mix of how far it lies along the other two.
   mix_keeps_order(
     cross(wall, right),
     cross(left, wall),
@@ -22,12 +23,6 @@ proof fn corner_is_behind(left: Wall, right: Wall, wall: Wall, x: Int, y: Int, p
     wall.reach,
     parts,
   )
-}
-
-// How far a point lies along one arrow is a mix of how far it lies along two others.
-proof fn arrows_mix(a: shape.Point, b: shape.Point, c: shape.Point, x: Int, y: Int) {
-  claim (a.x * b.y - a.y * b.x) * (x * c.x + y * c.y)
-    == (c.x * b.y - c.y * b.x) * (x * a.x + y * a.y) + (a.x * c.y - a.y * c.x) * (x * b.x + y * b.y)
 }
 
 proof fn mix_keeps_order(
@@ -48,8 +43,5 @@ proof fn mix_keeps_order(
   require a < a_reach * parts and b < b_reach * parts
   claim c < c_reach * parts
 
-  prove a_weight * a < a_weight * (a_reach * parts)
-  prove b_weight * b < b_weight * (b_reach * parts)
   prove (a_weight * a_reach + b_weight * b_reach) * parts <= (c_weight * c_reach) * parts
-  prove c_weight * c < c_weight * (c_reach * parts)
 }

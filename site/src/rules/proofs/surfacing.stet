@@ -18,11 +18,7 @@ pub proof fn no_beds_hold_nothing(beds: [Bed], width: Inches, length: Inches) {
   claim volume(beds, width, length) == 0
 
   volume_by_rows(beds, width * inch, length * inch)
-  prove every y in 0..length * inch { volume_in_row(beds, y, width * inch) == 0 } by {
-    sum_bounds(range_list(0, width * inch), x => depth_at(beds, x, y), 0, 0)
-  }
-
-  sum_bounds(range_list(0, length * inch), y => volume_in_row(beds, y, width * inch), 0, 0)
+  prove every y in 0..length * inch { volume_in_row(beds, y, width * inch) == 0 }
 }
 
 spec fn volume_in_row(beds: [Bed], y: Place, width: Int) -> Int {
@@ -65,9 +61,7 @@ proof fn volume_by_rows(beds: [Bed], width: Place, length: Place) {
 
   decreases length
 
-  if length == 0 {
-    sum_bounds(depths, depth => depth * specks_at(beds, width, length, depth), 0, 0)
-  } else {
+  if length > 0 {
     volume_by_rows(beds, width, length - 1)
     add_row(beds, width, length, item.max_depth + 1)
     row_by_specks(beds, length - 1, width)
@@ -101,17 +95,9 @@ proof fn row_by_specks(beds: [Bed], y: Place, width: Place) {
 
   decreases width
 
-  if width == 0 {
-    sum_bounds(depths, depth => depth * specks_in_row(beds, y, width, depth), 0, 0)
-  } else {
+  if width > 0 {
     spec found = depth_at(beds, width - 1, y)
     row_by_specks(beds, y, width - 1)
-    prove every depth in depths {
-      specks_in_row(beds, y, width, depth)
-        == specks_in_row(beds, y, width - 1, depth) + if depth == found { 1 } else { 0 }
-    } by {
-      count_stretch(beds, y, width - 1, width, found, depth)
-    }
 
     sum_differs_at(
       depths,

@@ -27,6 +27,9 @@ pub proof fn no_tick_leaves_nothing_out(yard: Plan) {
   claim survey.order
     == shopping.order(survey.layers, [], edging.total_inches(survey.outline), yard.supplies)
 
+  // The list of ticked pieces can have no first item, and there are no full beds to measure.
+  prove every piece in survey.layout.footprints { not piece.item.is_mulched }
+  prove if survey.mulched().first() is some(one) { survey.mulched().has(one) }
   prove survey.full_beds.is_empty()
   surfacing.no_beds_hold_nothing(survey.full_beds, yard.width, yard.length)
 }
@@ -74,7 +77,6 @@ pub proof fn a_tick_changes_no_bed_or_board(before: Plan, after: Plan) {
   claim now.order.boards == was.order.boards and now.order.specks == was.order.specks
 
   beds.ticks_only_fill(was.layout.footprints, now.layout.footprints, before.chart, before.outline)
-  prove now.beds == was.beds and now.layers == was.layers and identical(now.outline, was.outline)
   shopping.only_mulch_is_saved(
     was.layers,
     surfacing.layers(was.full_beds, before.width, before.length),

@@ -18,15 +18,6 @@ pub proof fn ticking_keeps_ground(before: Footprint, after: Footprint) {
   claim after.body == before.body and after.zones == before.zones and after.path == before.path
 
   is_only_one(before.body, after.body, ground_under(before.item), center_of(before.item))
-  if ground_swept_by(before.item) is some(swept) {
-    is_only_one(before.zones[1].shape, after.zones[1].shape, swept, center_of(before.item))
-  }
-
-  if ground_of_path(before.item) is some(ground)
-      and before.path is some(was)
-      and after.path is some(now) {
-    is_only_one(was, now, ground, center_of(before.item))
-  }
 }
 
 proof fn is_only_one(a: Shape, b: Shape, ground: Ground, center: shape.Point) {
