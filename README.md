@@ -74,8 +74,8 @@ beds under its all-round space and its arc or run-out, as far as the yard's edge
   depth, clears its tick, with a notice that names it. One Undo takes back the change and restores
   the tick. During a drag, the totals are those that letting go would give.
 - **Other changes keep it.** That goes by the ground that each bed covers. So a square climber keeps
-  its tick through a quarter turn, and a new size of yard clears one only if its edge then cuts more
-  or less off a bed. A bed counts even if it lies inside another, as a short run-out's can.
+  its tick through a quarter turn, and a new size of yard clears one only if it moves the piece, or
+  cuts more or less off a bed. A bed counts even if it's inside another, as a short run-out's can be.
 - **A new piece or a duplicate isn't ticked,** and removing a piece forgets its mulch.
 - **Ticks are saved** with the plan, in files and in links, and ticking is one step to undo. An older
   plan opens with nothing ticked.
@@ -85,8 +85,8 @@ beds under its all-round space and its arc or run-out, as far as the yard's edge
 All of these are in `site/src/rules`, which has no state and no views. The page shows a `Survey` of
 the plan. It's proved that this has the plan's own items, that each has exactly the warnings that it
 deserves, and that its beds, layers, order and bill are the ones below. The harms that a plan must
-never lead to are in `proofs/survey.stet` and `proofs/playset.stet` there, which are a good place to
-start reading.
+never lead to are in `proofs/survey.stet`, `proofs/playset.stet` and `proofs/ticks.stet` there, which
+are a good place to start reading.
 
 | Rule | What's proved | What's only tested |
 |-|-|-|
@@ -99,7 +99,9 @@ start reading.
 | In a playset that passes, no part stands in another's arc or lane. | At their exact places, no part meets another's arc or lane. If neither of two parts is rounded, no point of one, or of its arc or lane, is in the other's arc or lane. If they are, then as they're drawn, no point of one is as much as 2 inches inside. A playset is warned that it has come apart exactly when its parts fall into two groups, with a gap of over 6 in between each part of one and each of the other. | That parts which only touch get no warning. A gap is measured in the 72 directions, so one between two corners can read a hundredth of an inch short. |
 | Moving or turning a whole playset never changes its shape, or the warnings between its own parts. | Each part keeps its exact place and turn relative to the others, nothing else moves, and those warnings stay the same. It goes where it's wanted unless a part's center is on the yard's edge, and only a turn can be refused. A smaller yard moves its parts all alike, by just enough, and is refused exactly when two are too far apart for it. | That a turn is refused only when it doesn't fit, that it's rounded to the nearest inch, and that turning back restores the rounded places too. |
 | Where zones meet, the surfacing takes the greater depth. | All of the yard is counted once, at the greatest depth of the beds over it. Wherever a child can land in the yard gets at least that piece's depth, and a higher fall never gets less from the chart. Each bed's sides touch its zone, and its depth is the chart's or the instructions', whichever is greater. The only other bed is the one big bed, which is the smallest octagon around the rest, at the shallowest of their depths. | |
-| The bags on the list fill every bed. | No point of a bed is counted at less than the bed's depth. Nothing is counted beyond a side that runs along or across the yard, or more than an inch beyond a slanted one. The bags are the fewest that hold what's counted, with the extra for settling. | That the count matches the beds' volume as polygons, and turning it into square feet, cubic feet and yards. Finding the trees, sheds and off-limits ground that a bed covers, which agrees with a separate model to a fiftieth of an inch. |
+| The bags on the list fill every bed, with the mulch that's already down. | No point of a bed is counted at less than the bed's depth. Nothing is counted beyond a side that runs along or across the yard, or more than an inch beyond a slanted one. The bags are the fewest that bring all that's counted up to its depth, with the extra for settling. Only the ticked pieces' own beds are taken to be full, and deeper mulch in one place makes up for none in another. | That the count matches the beds' volume as polygons, and turning it into square feet, cubic feet and yards. Finding the trees, sheds and off-limits ground that a bed covers, which agrees with a separate model to a fiftieth of an inch. |
+| A tick never adds a bag, and changes no warning, bed or board. | Ticking more pieces never gives more bags, and gives the same warnings, beds, surfaced area, edge and boards. The bags and the number saved add up to the same, whatever is ticked. With nothing ticked, none are saved, and the order is the one for all of the mulch. The pieces to be named are just the ticked ones. | How the list and the sheet word that. |
+| No tick outlasts a change to its piece's beds or depth. | When a changed plan is checked against the one before, a piece keeps its tick only if each of its beds has the same depth, and holds just the same points of the yard. A new item never has one. A piece whose beds and yard are untouched keeps its tick, each that loses one is reported, and nothing else is changed. | That the page makes this check on every edit and drag. It makes none on removing a piece or opening a plan. That a tick is kept whenever a bed covers the same ground with other sides or in another size of yard, which agrees with a separate model. The notice. |
 | Bags and boards are rounded up to whole numbers. | The boards are the fewest that cover the traced edge in whole inches, in the fewest rows that hold the deepest mulch as it's poured. No mulch in the yard is poured higher than those rows. The bill is their price and the bags', and the families' shares cover it. | Tracing and measuring the edge. In random yards its length agrees with a separate model to a hundredth of an inch, plus 1 part in 90,000, and its boards have mulch on the inside only. |
 
 It's also proved that a plan stores an item as it's given, but for keeping its center in the yard,
