@@ -82,46 +82,41 @@ beds under its all-round space and its arc or run-out, as far as the yard's edge
 
 ## The rules that it keeps
 
-All of these are in `site/src/rules`, which has no state and no views. The page shows a `Survey` of
-the plan. It's proved that this has the plan's own items, that each has exactly the warnings that it
-deserves, and that its beds, layers, order and bill are the ones below. The harms that a plan must
-never lead to are in `proofs/survey.stet`, `proofs/playset.stet` and `proofs/ticks.stet` there, which
-are a good place to start reading.
+It's proved that the warnings, the beds, the order and the bill are worked out from the plan's own
+items as this table says. The gaps that several rules share are under
+[Where the proofs stop](#where-the-proofs-stop).
 
 | Rule | What's proved | What's only tested |
 |-|-|-|
-| Each item has the right ground. | Every body, arc, run-out and lane is the circle or the rectangle that its item's kind, size, place, turn and figures give. The all-round space is the body grown by the clearance. | That the 72 directions are really five degrees apart, and that a curve's straight sides lie only just outside it. |
-| Zones overlap without a warning only when both are marked as shareable. | Two items that aren't in one playset get the warning exactly when a pair of their zones meet and aren't both shareable. If a piece passes, a child from it can land on the same ground as one from another piece only when both are marked, and never in an arc or a run-out. | That zones which are clearly apart don't meet. |
-| A piece with a figure that's blank or 0 never passes. | It has a warning for each such figure that its kind needs, and a new piece starts with no figures. A height that's blank or 0 gets the chart's deepest mulch. The verdict asks for attention exactly when something has a warning. The totals count as unfinished exactly when a figure or a depth is missing. | That the badges, the marks and the build sheet show a piece with any kind of warning as not passing. The hints about usual figures. |
-| A fall hits nothing. | If a piece passes, a child who lands within its all-round clearance, or in its arc or run-out, is inside the yard, on no other item outside its own playset, and on no off-limits ground. | |
-| A run across a swing's arc gets a warning. | The run between the centers of any two other attractions gets one exactly when one of its 10,000 steps is inside the arc, unless it's between two parts of that swing's playset or to one of that playset's swings. A step is under half an inch, so a run that clips less than that can be missed. | The line that's drawn for it. |
-| Joining hides nothing outside the playset. | Joining changes nothing about any item but which playset it's in. A part keeps every warning for a missing figure or depth, for the yard's edge and for anything outside the playset, but for the runs that don't count, and any of them stops the whole playset from passing. | That joining and detaching change no bed, bag or board. The names, and that a playset counts once in the verdict. |
-| In a playset that passes, no part stands in another's arc or lane. | At their exact places, no part meets another's arc or lane. If neither of two parts is rounded, no point of one, or of its arc or lane, is in the other's arc or lane. If they are, then as they're drawn, no point of one is as much as 2 inches inside. A playset is warned that it has come apart exactly when its parts fall into two groups, with a gap of over 6 in between each part of one and each of the other. | That parts which only touch get no warning. A gap is measured in the 72 directions, so one between two corners can read a hundredth of an inch short. |
-| Moving or turning a whole playset never changes its shape, or the warnings between its own parts. | Each part keeps its exact place and turn relative to the others, nothing else moves, and those warnings stay the same. It goes where it's wanted unless a part's center is on the yard's edge, and only a turn can be refused. A smaller yard moves its parts all alike, by just enough, and is refused exactly when two are too far apart for it. | That a turn is refused only when it doesn't fit, that it's rounded to the nearest inch, and that turning back restores the rounded places too. |
-| Where zones meet, the surfacing takes the greater depth. | All of the yard is counted once, at the greatest depth of the beds over it. Wherever a child can land in the yard gets at least that piece's depth, and a higher fall never gets less from the chart. Each bed's sides touch its zone, and its depth is the chart's or the instructions', whichever is greater. The only other bed is the one big bed, which is the smallest octagon around the rest, at the shallowest of their depths. | |
-| The bags on the list fill every bed, with the mulch that's already down. | No point of a bed is counted at less than the bed's depth. Nothing is counted beyond a side that runs along or across the yard, or more than an inch beyond a slanted one. The bags are the fewest that bring all that's counted up to its depth, with the extra for settling. Only the ticked pieces' own beds are taken to be full, and deeper mulch in one place makes up for none in another. | That the count matches the beds' volume as polygons, and turning it into square feet, cubic feet and yards. Finding the trees, sheds and off-limits ground that a bed covers, which agrees with a separate model to a fiftieth of an inch. |
-| A tick never adds a bag, and changes no warning, bed or board. | Ticking more pieces never gives more bags, and gives the same warnings, beds, surfaced area, edge and boards. The bags and the number saved add up to the same, whatever is ticked. With nothing ticked, none are saved, and the order is the one for all of the mulch. The pieces to be named are just the ticked ones. | How the list and the sheet word that. |
-| No tick outlasts a change to its piece's beds or depth. | When a changed plan is checked against the one before, a piece keeps its tick only if each of its beds has the same depth, and holds just the same points of the yard. A new item never has one. A piece whose beds and yard are untouched keeps its tick, each that loses one is reported, and nothing else is changed. | That the page makes this check on every edit and drag. It makes none on removing a piece or opening a plan. That a tick is kept whenever a bed covers the same ground with other sides or in another size of yard, which agrees with a separate model. The notice. |
-| Bags and boards are rounded up to whole numbers. | The boards are the fewest that cover the traced edge in whole inches, in the fewest rows that hold the deepest mulch as it's poured. No mulch in the yard is poured higher than those rows. The bill is their price and the bags', and the families' shares cover it. | Tracing and measuring the edge. In random yards its length agrees with a separate model to a hundredth of an inch, plus 1 part in 90,000, and its boards have mulch on the inside only. |
+| Each item has the right ground. | Every item, arc, run-out and lane is the circle or rectangle that its size, place, turn and figures give. The all-round space reaches out from the piece by its clear space. | That each step of a turn is five degrees, and that the 72 straight sides which stand in for a curve lie only just outside it. |
+| Zones overlap without a warning only when both are marked as shareable. | Two separate pieces get the warning exactly when their zones meet and aren't both shareable. If either passes, their children can land on the same ground only when both are marked, and never in an arc or a run-out. | That zones which are clearly apart get no warning. |
+| A piece with a figure that's blank or 0 never passes. | It gets a warning for each such figure that it needs, and a new piece starts with none filled in. With no height, it gets the chart's deepest mulch. The verdict asks for attention exactly when something has a warning. The totals count as unfinished exactly when a figure is missing, or a piece over 10 ft has no depth of its own. | The hints about usual figures. |
+| A fall hits nothing. | If a piece passes, a child who lands in its all-round space, arc or run-out is inside the yard, off any off-limits ground, and on no other item but a part of its own playset. | |
+| A run across a swing's arc gets a warning. | The swing gets one exactly when the straight run between the centers of two other attractions enters its arc, apart from the runs that [a playset](#playsets) doesn't count. A run is checked in steps of under half an inch, so one that clips less than that can be missed. | |
+| Joining hides nothing outside the playset. | Joining changes only which playset an item is in. A part keeps every warning about a missing figure or depth, the yard's edge or anything outside the playset, apart from those same runs. Any of them stops the whole playset from passing. | That joining and detaching change no bed, bag or board, and that a playset counts once in the verdict. |
+| In a playset that passes, no part stands in another's arc or lane. | That holds at the parts' exact places, and no two arcs or lanes overlap there. Once its places are rounded to the inch, a part may be drawn inside an arc or a lane, but by less than 2 in. A playset is warned that it has come apart exactly when a gap of over 6 in splits its parts in two. | That parts which only touch get no warning. A gap between two corners can read a hundredth of an inch short. |
+| Moving or turning a whole playset never changes its shape, or the warnings between its own parts. | Its exact shape and those warnings stay the same, and no other item moves. It goes where it's wanted unless the yard's edge stops a part's center, and a move with no turn is never refused. A smaller yard moves it whole, by just enough, and is refused exactly when its parts' centers can't all fit. | That a turn is refused only when it doesn't fit, that places are rounded to the nearest inch, and that turning back restores them. |
+| Where zones meet, the surfacing takes the greater depth. | Each spot is counted once, at the greatest depth of the beds over it. Wherever a child can land in the yard gets at least that piece's depth. That's the chart's or the instructions', whichever is greater, and a higher fall never gets less from the chart. Each bed's sides touch its zone. **One big bed** adds the smallest octagon around the beds, at the shallowest of their depths. | |
+| The bags on the list fill every bed, with the mulch that's already down. | With nothing ticked, there are enough bags, with the extra for settling. They're the fewest that fill the beds as measured, which is exact but for up to an inch extra along a slanted side. With ticks, they're the fewest that bring each spot up to its depth. But a ticked bed's extra inch is taken to be full too, so **it isn't proved that they're enough, and they can be a few bags short** ([REVIEWS.md](REVIEWS.md), bug 1). | The square feet, cubic feet and yards. Finding the trees, sheds and off-limits ground that a bed covers, which agrees with a separate model to a fiftieth of an inch. |
+| A tick never adds a bag, and changes no warning, bed or board. | Ticking more pieces never gives more bags, and gives the same warnings, beds, area, edge and boards. The bags to buy and the bags saved always add up to the order with nothing ticked. The pieces to be named on the list are just the ticked ones. | |
+| No tick outlasts a change to its piece's beds or depth. | The check after a change keeps a tick only if each of its piece's beds covers just the same ground, at the same depth. It leaves no new item ticked, reports each piece that loses its tick, and changes nothing else. It always keeps a tick if the piece's beds and the yard's size are untouched. | That the page makes this check on every edit and drag. It makes none on removing a piece or opening a plan. That a tick survives a quarter turn or a new size of yard which leaves its beds on the same ground. |
+| Bags and boards are rounded up to whole numbers. | The boards are the fewest that cover the measured edge, in the fewest rows that hold the deepest mulch as it's poured. No mulch is poured higher than those rows. The bill is the price of the bags and the boards, and the families' shares cover it. | Finding and measuring the edge. In random yards its length agrees with a separate model to a hundredth of an inch, plus 1 part in 90,000, and its boards have mulch on the inside only. |
+| An edit changes only what it's meant to. | An item is stored as it's given, with its center kept in the yard. Adding, changing, detaching or removing one leaves the rest of the plan alone, except that a playset's last part becomes an ordinary piece. Resizing the yard only moves items. A playset is added whole and separate, or not at all. | That a playset is added whenever there's room for it. |
+| **Find a clear spot** picks a spot that's clear. | It changes only the piece's place and turn, as does the search for a new item's place. The spot is checked on every call, and that check misses no warning that the piece would get or cause by being there, other than those between its own parts. | That it finds a spot. It tries a grid of places, so it can miss a tight fit. That a new item lands clear, if it can. One that fits nowhere is added anyway. |
 
-It's also proved that a plan stores an item as it's given, but for keeping its center in the yard,
-that adding, replacing, detaching or removing one leaves the rest of the plan alone, but for freeing
-a playset's last part, and that resizing the yard only moves them. A playset is proved to be added
-whole and separate, or not at all. **Find a clear spot**, and the search for a new item's place, are
-proved to change only its place and turn. That a spot is clear is checked on every call, and it's
-proved that this check misses no warning that the piece would get or cause there, other than those
-between its own parts. Finding a spot is only tested. The search tries a grid of places, so it can
-miss a tight fit, and a new item that fits nowhere is added anyway.
+### Where the proofs stop
 
-Where the proofs stop:
+- **The page.** That it shows the answers for the current plan is only tested. So are reading
+  lengths, dragging, undo, saving, sharing, and all that's drawn or worded, such as the badges, the
+  notices, the shopping list and the build sheet.
+- **Slanted rectangles.** What's proved about where a child lands leaves out the outermost fifth of an
+  inch of any rectangle that's at a slant, whether it's an item, an arc, a run-out or a lane. Of a
+  circle, or a rectangle that's square to the yard, it leaves out just the edge itself.
+- **Crashes and hangs.** Nothing is proved about a calculation that crashes or never ends.
 
-- **Slanted rectangles.** Directions are rounded, so the claims about where a child lands leave out
-  the outermost fifth of an inch of any body, arc, run-out, lane or off-limits ground that's a
-  rectangle at a slant. They leave out nothing of a circle, or of a rectangle that's square to the
-  yard, but the edge itself.
-- **Calls that return.** Nothing is proved about a call that panics or never ends.
-- **The page.** That it surveys the current plan is only tested. So are reading lengths, dragging,
-  undo, saving, sharing, where a new item lands, and everything else that's drawn or worded.
+The rules' code is in `site/src/rules`, which has no state and no views. Start with
+`proofs/survey.stet`, `proofs/playset.stet` and `proofs/ticks.stet` there, which give the harms that a
+plan must never lead to.
 
 ## Where the brief was silent
 
