@@ -69,3 +69,78 @@ that earlier tickets settled.
 5. **Should Find a clear spot try harder in a narrow yard?** In one that's 16 ft 2 in by 60 ft, with a
    climber at (5 ft 4 in, 30 ft), it finds no spot, and says to move something else. The climber is
    alone, and passes at 8 ft 1 in from the left.
+
+## 2027-01-09, of db17fe6
+
+The code is the same as above, so I looked elsewhere, and the numbers go on from that review's. The
+yard and the climbers are as they are there, with Square corners.
+
+**What I tried,** all on the built page in Chromium. Touches were emulated, as I had no real phone.
+
+- Dragging and tapping with a finger, and with a mouse when the page is scrolled or the plan is
+  zoomed in. That found the three bugs.
+- Saving a file, and opening 20: the same one, and others that were cut short, doubled, re-encoded,
+  out of range or not plans at all. Each opened or was refused with a notice, and Undo took back each
+  that opened.
+- Damaged links, a link in a second tab, the Back button, a saved plan that's cut short, and a
+  browser whose storage is full.
+- Double clicks, prices in German and French browsers, and printing on A4 in dark mode.
+- 300 yards that were full of ties: zones and beds that just touch, pieces on the same spot, runs
+  along an arc's side, and heights at the chart's limits, with some pieces ticked. Their area, bags,
+  boards and count of warnings all agreed with an exact model of my own. Nothing was at a slant.
+
+### Bugs
+
+**3. A finger can't drag a piece.**
+
+- **Input:** on a touch screen of 390 by 844 px, with climbers at (15 ft, 15 ft) and (40 ft, 15 ft),
+  drag the first one 50 px to the right with one finger.
+- **Right answer:** it goes to (24 ft, 15 ft), as it does with a mouse. SPEC.md has the parents move
+  the pieces around, and README.md and the page's welcome both say to drag them.
+- **The page:** drops the drag after about 15 px, and the piece is back where it began, with no
+  notice. A drag upward scrolls the page instead. The handle for turning does nothing either.
+- **More cases:** it's the same at 820 by 1180 and 1440 by 900, in the example yard, and if the piece
+  is selected first. After one press of Zoom in, dragging works.
+- **As a test,** this fails in site/src/views/yard_map.tests, with the seesaw still at (264, 288).
+  The test that's there, which passes, has a second finger down throughout.
+
+      test "one finger drags a piece" {
+        tab = open_tab("/")
+        tab.finger_down(css("svg.map"), 264.0, 288.0)
+        for step in 1..=10 { tab.finger_move(css("svg.map"), 264.0 + 6.0 * F64(step), 288.0) }
+        tab.finger_up()
+        expect place_of(tab, "Seesaw") == "translate(324 288) rotate(0)"
+      }
+
+**4. Clicking a piece that's partly scrolled out of sight can move it by feet.**
+
+- **Input:** in a window of 900 by 700 px, with climbers at (15 ft, 15 ft) and (40 ft, 15 ft), tick
+  the first one's mulch and open the second one's panel. Scroll down until the top of the window cuts
+  the first in half. Click its lower half, and let the mouse slip 1 px to the right during the click.
+- **Right answer:** it's selected, and stays 15 ft from the top, since the mouse went neither up nor
+  down. It's still ticked, with 120 bags.
+- **The page:** scrolls, and moves it to 12 ft 6 in from the top. Its tick is cleared, and there are
+  240 bags. A piece that isn't ticked moves just as far, with no notice, and the build sheet goes by
+  the new place.
+- **More cases:** a drag straight to the right also ends 2 ft 6 in higher. A finger does the same as
+  the mouse, on a phone or a tablet.
+
+**5. A tap that slips by one pixel moves the piece.**
+
+- **Input:** on a touch screen of 390 by 844 px, with climbers at (8 ft, 15 ft) and (40 ft, 15 ft),
+  the second of them ticked. Both pass, with 120 bags. Tap the first, slipping 1 px to the left, and
+  then the second, slipping 1 px to the right.
+- **Right answer:** each is selected, and the plan is unchanged. A tap is how a piece's panel is
+  opened, and the browser counts a slip that small as a tap.
+- **The page:** moves each by 3 in. The first no longer passes, and no notice says that it moved. The
+  second loses its tick, with a notice, and there are 239 bags.
+- **More cases:** a slip of 14 px, which is still a tap to the browser, moves a piece 2 ft 6 in.
+
+Undo takes back the moves in bugs 4 and 5, if they're noticed.
+
+### For the owner to decide
+
+6. **Should looking at another family's link cost you your own plan?** Have your plan open, open
+   their link in a second tab, choose **Replace it**, which is the only way to see it, and then close
+   that tab. The first tab now has their plan too, and its Undo is disabled. Yours is gone, unless
+   you'd saved a file or a link. The question does say that it replaces the saved plan.
