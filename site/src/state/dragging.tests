@@ -1,7 +1,10 @@
 // Pressing and dragging, with a mouse and with a finger. Positions here are pixels of the window.
+import json
+import random
 import test_tabs { BrowserTab, css }
 import ../rules/beds { Outline }
-import ../rules/item { Item }
+import ../rules/item { Item, Kind, Pose }
+import ../rules/plan { Plan }
 import ../rules/samples { blue, red, yard_with }
 import ../steps { on_map, open_plan, place_of }
 
@@ -82,4 +85,71 @@ test "a swipe up from the lawn or the mulch scrolls a phone's page" {
   (x, y) = each((360, 500), (480, 260))
   Hand.finger.drag(tab, pixel_at(tab, x, y), pixel_at(tab, x, y - 200))
   expect scrolled(tab) > 50.0 and tab.is_disabled("Undo")
+}
+
+type Screen = phone | tablet | small_window | desktop
+
+table size_of(screen: Screen) -> (Int, Int) {
+  :phone        => phone
+  :tablet       => (820, 1180)
+  :small_window => (900, 700)
+  :desktop      => desktop
+}
+
+fn pose_saved(tab: BrowserTab) -> Pose {
+  json.decode<Plan>(tab.stored(:local, "plan") else "").items[0].pose()
+}
+
+// Presses on an item in the middle of the yard, and takes the pointer to each of `path` in turn,
+// which are measured from the press.
+fn expect_to_follow(tab: BrowserTab, hand: Hand, kind: Kind, grip: Grip, path: [Spot; 2]) {
+  held = Item { ..Item(kind, 360, 300), name: "Held" }
+  tab.store(:local, "plan", json.encode(yard_with([], [held])))
+  is_by_handle = grip == :handle and held.can_turn()
+  if is_by_handle { tab.click(on_map("Held")) }
+  center = pixel_at(tab, 360, 300)
+  inch = pixel_at(tab, 361, 300).x - center.x
+  from = if is_by_handle { middle_of(tab, css(".handle")) } else { center }
+  lawn = tab.bounding_box(css(".lawn"))
+
+  hand.down(tab, from)
+  for step in path { hand.move(tab, from + step) }
+  expect tab.bounding_box(css(".lawn")) == lawn
+  hand.up(tab)
+
+  pose = pose_saved(tab)
+  if is_by_handle {
+    // It faces the pointer, to the nearest five degrees.
+    aim = from + path[1] - center
+    heading = (F64(pose.turn) * 5.0).to_radians()
+    along = aim.x * heading.sin() - aim.y * heading.cos()
+    expect (pose.x, pose.y) == (360, 300)
+    expect along >= aim.x.hypot(aim.y) * (2.5).to_radians().cos() - 0.01
+  } else {
+    // It has gone as far as the pointer did, to the nearest three inches.
+    miss = Spot { x: F64(pose.x - 360), y: F64(pose.y - 300) } - path[1] / inch
+    expect max(miss.x.abs(), miss.y.abs()) <= 1.51
+    expect (pose.x % 3, pose.y % 3, pose.turn) == (0, 0, 0)
+  }
+}
+
+// Each press takes Chromium about a second, so a few are drawn for each screen, from a seed.
+test "an item follows a mouse or a finger in any direction, and the drawing stays still" {
+  set_time_limit(5m)
+  (hand, screen, is_zoomed) = (each(Hand.all), each(Screen.all), each(false, true))
+  tab = open_yard(size_of(screen))
+  if is_zoomed {
+    tab.click("Zoom in")
+    test_tabs.wait(1s)
+  }
+
+  var rng = random.new(u64(Int(screen) * 2 + if is_zoomed { 1 } else { 0 }))
+  for grip in [Grip.body, :body, :handle] {
+    path = [some_step(edit rng, 70), some_step(edit rng, 70)]
+    expect_to_follow(tab, hand, Kind.all[rng.below(Kind.all.size)], grip, path)
+  }
+}
+
+fn some_step(edit rng: random.Rng, most: Int) -> Spot {
+  Spot { x: F64(rng.below(2 * most + 1) - most), y: F64(rng.below(2 * most + 1) - most) }
 }
