@@ -28,6 +28,12 @@ A pass means that the figures you entered fit. It isn't a safety inspection. The
 prices, and the hints about "usual" figures, are rules of thumb and haven't been checked against a
 standard.
 
+## Pressing and dragging
+
+- **One finger** drags a piece, or turns it by its handle, just as a mouse does, at any zoom and
+  without scrolling the page. A finger that starts on the lawn scrolls the page, or pans the plan if
+  that's zoomed in.
+
 ## Playsets
 
 A playset is two or more pieces of equipment that are bolted together. This is how the rules on the

@@ -51,6 +51,9 @@ view Picture() {
     on.keydown={commands.press_on_drawing(event)}
     on.pointerup={dragging.finish(event.id)}
     on.pointercancel={dragging.cancel()}
+    // Chromium ignores `touch-action` inside an <svg>, and on the whole of it that would stop a
+    // finger on the lawn from scrolling the page.
+    on.touchmove={if dragging.is_dragging { event.prevent_default() }}
   >
     <drawing.Textures/>
     <g role="presentation" on.click={yard.select(none)}><drawing.Ground survey={yard.survey}/></g>
