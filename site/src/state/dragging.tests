@@ -5,8 +5,8 @@ import test_tabs { BrowserTab, css }
 import ../rules/beds { Outline }
 import ../rules/item { Item, Kind, Pose }
 import ../rules/plan { Plan }
-import ../rules/samples { blue, red, yard_with }
-import ../steps { on_map, open_plan, place_of }
+import ../rules/samples { blue, red, ticked, yard_with }
+import ../steps { on_map, open_plan, place_of, totals }
 
 with test_tabs
 
@@ -85,6 +85,26 @@ test "a swipe up from the lawn or the mulch scrolls a phone's page" {
   (x, y) = each((360, 500), (480, 260))
   Hand.finger.drag(tab, pixel_at(tab, x, y), pixel_at(tab, x, y - 200))
   expect scrolled(tab) > 50.0 and tab.is_disabled("Undo")
+}
+
+const tick_box = "Its mulch is already down"
+
+test "a piece that's half scrolled out of sight goes only where the pointer does" {
+  hand = each(Hand.all)
+  tab = open_yard((900, 700), [ticked(red), blue])
+  tab.click("Edit Blue")
+  tab.scroll_by(css("aside"), 0.0, pixel_at(tab, 180, 180).y)
+  expect pixel_at(tab, 180, 180).y.abs() < 1.0
+
+  from = pixel_at(tab, 180, 192)
+  if each(false, true) {
+    hand.drag(tab, from, from + Spot { x: 1.0, y: 0.0 })
+    expect place_of(tab, "Red") == red_at_first and totals(tab)[1] == "120 bags"
+    expect tab.value("Name") == "Red" and tab.is_checked(tick_box)
+  } else {
+    hand.drag(tab, from, pixel_at(tab, 240, 192))
+    expect place_of(tab, "Red") == "translate(240 180) rotate(0)"
+  }
 }
 
 type Screen = phone | tablet | small_window | desktop
