@@ -173,3 +173,38 @@ test "an item follows a mouse or a finger in any direction, and the drawing stay
 fn some_step(edit rng: random.Rng, most: Int) -> Spot {
   Spot { x: F64(rng.below(2 * most + 1) - most), y: F64(rng.below(2 * most + 1) - most) }
 }
+
+// The ways in which the drawing could move under a pointer that has just been pressed. The browser
+// scrolls to whatever gets the focus, and has to scroll back if the page gets shorter.
+type Upset = cut_by_top | cut_by_bottom | cut_by_frame | shorter_panel | wheel
+
+test "wherever the drawing goes, an item moves just as far as the pointer does" {
+  set_time_limit(5m)
+  (hand, upset, inches) = (each(Hand.all), each(Upset.all), each(0, 60))
+  (x, y) = if upset == :cut_by_frame { (360, 130) } else { (360, 480) }
+  tab = open_yard((900, if upset == :cut_by_bottom { 500 } else { 1000 }), [Item(:shed, x, y), red])
+  tab.focus(on_map("Red"))
+  match upset {
+    :cut_by_top => {
+      tab.resize(900, 600)
+      tab.scroll_by(css(".map"), 0.0, pixel_at(tab, x, y - 12).y)
+    }
+    :cut_by_bottom => tab.scroll_by(css(".top"), 0.0, pixel_at(tab, x, y + 12).y - 500.0)
+    :cut_by_frame => {
+      tab.click("Zoom in")
+      test_tabs.wait(1s)
+    }
+    :shorter_panel => tab.scroll_by(css(".top"), 0.0, pixel_at(tab, x, y - 60).y)
+    :wheel => {}
+  }
+
+  (from, to) = (pixel_at(tab, x, y), pixel_at(tab, x + inches, y))
+  hand.down(tab, from)
+  if upset == :wheel { tab.scroll_by(on_map("Shed"), 0.0, 40.0) }
+  is_still = pixel_at(tab, x, y) == from
+  hand.move(tab, to + Spot { x: 0.5, y: 0.0 })
+  hand.up(tab)
+  expect place_of(tab, "Shed") == "translate({x + inches} {y}) rotate(0)"
+  expect tab.value("Name") == "Shed" and tab.is_disabled("Undo") == (inches == 0)
+  expect is_still == (upset is not :shorter_panel | :wheel)
+}
