@@ -33,6 +33,9 @@ standard.
 - **One finger** drags a piece, or turns it by its handle, just as a mouse does, at any zoom and
   without scrolling the page. A finger that starts on the lawn scrolls the page, or pans the plan if
   that's zoomed in.
+- **A drag moves a piece as far as the pointer went** in the window, in steps of 3 in, and the handle
+  turns it to face the pointer. A press doesn't scroll to its piece. If the page scrolls or the plan
+  zooms during a drag, that moves nothing.
 
 ## Playsets
 

@@ -8,31 +8,48 @@ const snap = 3
 
 pub type Grip = body | handle
 
-// `origin` is where the pointer was first seen in the yard, and `center` where the item was then.
-data Drag { at: Size, pointer: Int, grip: Grip, center: shape.Point, origin: Spot }
+// Where the yard's corner is in the window, and how large it's drawn.
+pub data Framing { corner: Spot, inches_per_pixel: F64 }
+
+// `origin` is where the pointer went down in the window. `center` and `framing` are as they were
+// then, since the page may scroll or shift under a pointer that hasn't moved.
+data Drag {
+  at: Size,
+  pointer: Int,
+  grip: Grip,
+  center: shape.Point,
+  origin: Spot,
+  framing: Framing,
+}
+
+fn Framing.spot_under(self, pixel: Spot) -> Spot { (pixel - @corner) * @inches_per_pixel }
+
+fn pixel_of(event: PointerEvent) -> Spot { Spot { x: event.client_x, y: event.client_y } }
 
 var drag: Drag? = none
 
 pub live is_dragging = @drag is not none
 
 // A second finger is ignored until the first has let go.
-pub fn begin(at: Size, grip: Grip, pointer: Int, origin: Spot) {
-  if @drag is some(held) and held.pointer != pointer { return }
+pub fn begin(at: Size, grip: Grip, event: PointerEvent, framing: Framing) {
+  if @drag is some(held) and held.pointer != event.id { return }
+  center = yard.current.items[at].center()
+  @drag = Drag { at, pointer: event.id, grip, center, origin: pixel_of(event), framing }
 
   // The item is selected when the focus reaches it, and not here. That lets a half-typed field
   // store its entry first, while its own item is still the selected one.
-  yard.focus(at)
-  @drag = Drag { at, pointer, grip, center: yard.current.items[at].center(), origin }
+  yard.focus_in_place(at)
 }
 
-pub fn follow(pointer: Int, spot: Spot) {
+pub fn follow(event: PointerEvent) {
   held = @drag else return
-  if held.pointer != pointer { return }
+  if held.pointer != event.id { return }
   var moved = yard.saved_pose(held.at) else return
   yard.select(held.at)
+  spot = held.framing.spot_under(pixel_of(event))
   match held.grip {
     :body => {
-      step = spot - held.origin
+      step = spot - held.framing.spot_under(held.origin)
       (moved.x, moved.y) = (held.center.x + snapped(step.x), held.center.y + snapped(step.y))
     }
     :handle => moved.turn = turn_toward(spot - Spot { x: F64(moved.x), y: F64(moved.y) })
@@ -42,9 +59,13 @@ pub fn follow(pointer: Int, spot: Spot) {
 }
 
 pub fn finish(pointer: Int) {
-  if @drag?.pointer != pointer { return }
+  held = @drag else return
+  if held.pointer != pointer { return }
   @drag = none
   yard.keep_preview()
+
+  // An item that had the focus already has yet to be selected.
+  if yard.saved_pose(held.at) is not none { yard.select(held.at) }
 }
 
 pub fn cancel() {

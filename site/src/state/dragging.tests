@@ -107,6 +107,14 @@ test "a piece that's half scrolled out of sight goes only where the pointer does
   }
 }
 
+test "a tap selects a piece that has the focus already" {
+  tab = open_yard(phone)
+  tab.press_in(on_map("Red"), "escape")
+  expect tab.count(css(".selection")) == 0
+  tab.tap(on_map("Red"))
+  expect tab.value("Name") == "Red"
+}
+
 type Screen = phone | tablet | small_window | desktop
 
 table size_of(screen: Screen) -> (Int, Int) {
@@ -181,7 +189,7 @@ type Upset = cut_by_top | cut_by_bottom | cut_by_frame | shorter_panel | wheel
 test "wherever the drawing goes, an item moves just as far as the pointer does" {
   set_time_limit(5m)
   (hand, upset, inches) = (each(Hand.all), each(Upset.all), each(0, 60))
-  (x, y) = if upset == :cut_by_frame { (360, 130) } else { (360, 480) }
+  (x, y) = if upset == :cut_by_frame { (360, 144) } else { (360, 480) }
   tab = open_yard((900, if upset == :cut_by_bottom { 500 } else { 1000 }), [Item(:shed, x, y), red])
   tab.focus(on_map("Red"))
   match upset {

@@ -1,4 +1,5 @@
 // The plan that's being worked on, which is kept in the browser, with its history and selection.
+import browser
 import storage
 import extra/undo
 import widgets/toasts
@@ -65,6 +66,11 @@ pub fn set_alone(alone: Bool) {
 
 // Gives the keyboard to an item on the drawing.
 pub fn focus(at: Size) { Window.focus("item-{at}") }
+
+// The same, but without scrolling to it, which would take it from under a pointer.
+pub fn focus_in_place(at: Size) {
+  if document.get_element_by_id("item-{at}") is some(element) { element.focus(prevent_scroll: true) }
+}
 
 // Selects an item, and gives the keyboard to its fields.
 pub fn inspect(at: Size) {

@@ -6,7 +6,7 @@ import ../rules/item { Item }
 import ../rules/polygon { Spot }
 import ../rules/shape
 import ../state/commands
-import ../state/dragging { Grip }
+import ../state/dragging { Framing, Grip }
 import ../state/yard
 import ./drawing
 import ./trouble
@@ -16,19 +16,21 @@ live sheet = drawing.Sheet(yard.survey.layout)
 // The drawing is small on a phone, so its names are made larger.
 live name_scale = if viewport.width <= 576 { 1.6 } else { 1.0 }
 
-// Where a pointer is in the yard, in inches. Measuring the lawn allows for any zoom.
-fn spot_under(event: PointerEvent) -> Spot? {
+// Measuring the lawn allows for any zoom.
+fn framing() -> Framing? {
   lawn = try page.rect(".map .lawn")
   if lawn.width <= 0.0 { return none }
-  Spot { x: event.client_x - lawn.x, y: event.client_y - lawn.y }
-    * (F64(yard.current.width) / lawn.width)
+  Framing {
+    corner: Spot { x: lawn.x, y: lawn.y },
+    inches_per_pixel: F64(yard.current.width) / lawn.width,
+  }
 }
 
 // The press stops here, or the frame would take it as the start of a pan.
 fn grab(event: PointerEvent, at: Size, grip: Grip) {
   if event.button != 0 { return }
   event.stop_propagation()
-  dragging.begin(at, grip, event.id, spot_under(event) else return)
+  dragging.begin(at, grip, event, framing() else return)
 }
 
 pub view YardMap() {
@@ -43,17 +45,13 @@ view Picture() {
     class.dragging={dragging.is_dragging}
     viewBox={@sheet.view_box()}
     font-size={@sheet.letter}
-    on.pointermove={
-      if dragging.is_dragging and spot_under(event) is some(spot) {
-        dragging.follow(event.id, spot)
-      }
-    }
+    on.pointermove={dragging.follow(event)}
     on.keydown={commands.press_on_drawing(event)}
     on.pointerup={dragging.finish(event.id)}
     on.pointercancel={dragging.cancel()}
-    // Chromium ignores `touch-action` inside an <svg>, and on the whole of it that would stop a
-    // finger on the lawn from scrolling the page.
-    on.touchmove={if dragging.is_dragging { event.prevent_default() }}
+    // A finger on an item mustn't scroll, which `touch-action` can't say of just part of an <svg>
+    // in Chromium. Nor must it click on whatever has come under it by the time that it lifts.
+    on.touchstart={if dragging.is_dragging { event.prevent_default() }}
   >
     <drawing.Textures/>
     <g role="presentation" on.click={yard.select(none)}><drawing.Ground survey={yard.survey}/></g>
