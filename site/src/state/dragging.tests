@@ -107,6 +107,23 @@ test "a piece that's half scrolled out of sight goes only where the pointer does
   }
 }
 
+test "a tap that slips only selects, and a drag can come back to within a slip" {
+  tab = open_yard(phone, [Item { ..red, x: 96 }, ticked(blue)])
+  for (name, x, slip) in [("Red", 96, -1.0), ("Blue", 480, 14.0)] {
+    from = pixel_at(tab, x, 180)
+    Hand.finger.drag(tab, from, from + Spot { x: slip, y: 0.0 })
+    expect tab.value("Name") == name and place_of(tab, name) == "translate({x} 180) rotate(0)"
+  }
+
+  expect tab.count(css(".verdict.passing")) == 1
+  expect totals(tab)[1] == "120 bags" and tab.is_disabled("Undo")
+
+  Hand.finger.down(tab, pixel_at(tab, 96, 180))
+  for x in [204, 102] { Hand.finger.move(tab, pixel_at(tab, x, 180)) }
+  Hand.finger.up(tab)
+  expect place_of(tab, "Red") == "translate(102 180) rotate(0)"
+}
+
 test "a tap selects a piece that has the focus already" {
   tab = open_yard(phone)
   tab.press_in(on_map("Red"), "escape")
