@@ -233,3 +233,35 @@ test "wherever the drawing goes, an item moves just as far as the pointer does" 
   expect tab.value("Name") == "Shed" and tab.is_disabled("Undo") == (inches == 0)
   expect is_still == (upset is not :shorter_panel | :wheel)
 }
+
+// On a phone even the mouse's 4 px are 8 in, so every slip here would show if it were a drag.
+test "a press changes nothing until it has gone past its slack, and is a drag from then on" {
+  set_time_limit(5m)
+  (hand, grip) = (each(Hand.all), each(Grip.all))
+  slack = if hand == :mouse { 4.0 } else { 15.0 }
+  tab = open_yard(phone, [ticked(red), blue])
+  saved = tab.stored(:local, "plan")
+  if grip == :handle { tab.click(on_map("Red")) }
+  from = if grip == :handle { middle_of(tab, css(".handle")) } else { pixel_at(tab, 180, 180) }
+
+  // It wanders all round the edge of its slack, which is a long way in all.
+  hand.down(tab, from)
+  for eighth in 0..8 {
+    angle = (F64(eighth) * 45.0).to_radians()
+    hand.move(tab, from + Spot { x: angle.cos(), y: angle.sin() } * slack)
+    expect place_of(tab, "Red") == red_at_first
+  }
+
+  hand.up(tab)
+  expect tab.stored(:local, "plan") == saved and tab.is_disabled("Undo")
+  expect tab.value("Name") == "Red"
+
+  // This is only just past it, and by neither its x nor its y alone.
+  hand.down(tab, from)
+  hand.move(tab, from + Spot { x: 0.72, y: 0.72 } * slack)
+  expect place_of(tab, "Red") != red_at_first
+  hand.move(tab, from + Spot { x: 3.0, y: 0.0 })
+  hand.up(tab)
+  expect place_of(tab, "Red")
+    == if grip == :body { "translate(186 180) rotate(0)" } else { "translate(180 180) rotate(5)" }
+}
