@@ -30,6 +30,9 @@ standard.
 
 ## Pressing and dragging
 
+- **A press is only a click or a tap** until the pointer has gone more than 4 px from where it went
+  down, or 15 px for a finger or a pen. Until then it selects, and changes nothing, on the handle too.
+  From then on it's a drag, measured from where it went down, even if it comes back close.
 - **One finger** drags a piece, or turns it by its handle, just as a mouse does, at any zoom and
   without scrolling the page. A finger that starts on the lawn scrolls the page, or pans the plan if
   that's zoomed in.

@@ -11,6 +11,8 @@ pub type Grip = body | handle
 // Where the yard's corner is in the window, and how large it's drawn.
 pub data Framing { corner: Spot, inches_per_pixel: F64 }
 
+fn Framing.spot_under(self, pixel: Spot) -> Spot { (pixel - @corner) * @inches_per_pixel }
+
 // `origin` is where the pointer went down in the window. `center` and `framing` are as they were
 // then, since the page may scroll or shift under a pointer that hasn't moved.
 data Drag {
@@ -20,11 +22,9 @@ data Drag {
   center: shape.Point,
   origin: Spot,
   framing: Framing,
+  // Until the pointer has gone past its slack, the press is only a click or a tap.
+  has_set_off: Bool = false,
 }
-
-fn Framing.spot_under(self, pixel: Spot) -> Spot { (pixel - @corner) * @inches_per_pixel }
-
-fn pixel_of(event: PointerEvent) -> Spot { Spot { x: event.client_x, y: event.client_y } }
 
 var drag: Drag? = none
 
@@ -46,6 +46,9 @@ pub fn follow(event: PointerEvent) {
   if held.pointer != event.id { return }
   var moved = yard.saved_pose(held.at) else return
   yard.select(held.at)
+  if not (held.has_set_off or is_past_slack(event, held.origin)) { return }
+  @drag = Drag { ..held, has_set_off: true }
+
   spot = held.framing.spot_under(pixel_of(event))
   match held.grip {
     :body => {
@@ -79,6 +82,15 @@ task cancel_on_leaving {
 
   await Window.wait_for(["blur"])
   cancel()
+}
+
+fn pixel_of(event: PointerEvent) -> Spot { Spot { x: event.client_x, y: event.client_y } }
+
+// Whether a pointer is further from `origin` than a click or a tap slips. The browser's positions
+// have rounding errors, which mustn't count.
+fn is_past_slack(event: PointerEvent, origin: Spot) -> Bool {
+  slip = pixel_of(event) - origin
+  slip.x.hypot(slip.y).round_to(2) > if event.touch or event.pen { 15.0 } else { 4.0 }
 }
 
 fn snapped(inches: F64) -> Int {

@@ -22,7 +22,11 @@ fn open_yard(size: (Int, Int), items: [Item] = [red, blue]) -> BrowserTab {
   tab
 }
 
-type Hand = mouse | finger
+// `slack` is how far a click or a tap may slip.
+table Hand | slack: F64 {
+  mouse    | 4.0
+  finger   | 15.0
+}
 
 // The steps measure from the top of the page, which may have scrolled.
 fn on_page(tab: BrowserTab, pixel: Spot) -> Spot {
@@ -163,7 +167,9 @@ fn expect_to_follow(tab: BrowserTab, hand: Hand, kind: Kind, grip: Grip, path: [
   hand.up(tab)
 
   pose = pose_saved(tab)
-  if is_by_handle {
+  if path.all(step => step.x.hypot(step.y) <= hand.slack) {
+    expect pose == held.pose()
+  } else if is_by_handle {
     // It faces the pointer, to the nearest five degrees.
     aim = from + path[1] - center
     heading = (F64(pose.turn) * 5.0).to_radians()
@@ -238,7 +244,6 @@ test "wherever the drawing goes, an item moves just as far as the pointer does" 
 test "a press changes nothing until it has gone past its slack, and is a drag from then on" {
   set_time_limit(5m)
   (hand, grip) = (each(Hand.all), each(Grip.all))
-  slack = if hand == :mouse { 4.0 } else { 15.0 }
   tab = open_yard(phone, [ticked(red), blue])
   saved = tab.stored(:local, "plan")
   if grip == :handle { tab.click(on_map("Red")) }
@@ -248,7 +253,7 @@ test "a press changes nothing until it has gone past its slack, and is a drag fr
   hand.down(tab, from)
   for eighth in 0..8 {
     angle = (F64(eighth) * 45.0).to_radians()
-    hand.move(tab, from + Spot { x: angle.cos(), y: angle.sin() } * slack)
+    hand.move(tab, from + Spot { x: angle.cos(), y: angle.sin() } * hand.slack)
     expect place_of(tab, "Red") == red_at_first
   }
 
@@ -258,10 +263,17 @@ test "a press changes nothing until it has gone past its slack, and is a drag fr
 
   // This is only just past it, and by neither its x nor its y alone.
   hand.down(tab, from)
-  hand.move(tab, from + Spot { x: 0.72, y: 0.72 } * slack)
+  hand.move(tab, from + Spot { x: 0.72, y: 0.72 } * hand.slack)
   expect place_of(tab, "Red") != red_at_first
   hand.move(tab, from + Spot { x: 3.0, y: 0.0 })
   hand.up(tab)
   expect place_of(tab, "Red")
     == if grip == :body { "translate(186 180) rotate(0)" } else { "translate(180 180) rotate(5)" }
+}
+
+// A test's tab has no pen to press with.
+test "a pen has the slack of a finger" {
+  origin = Spot { x: 100.0, y: 100.0 }
+  expect not is_past_slack(PointerEvent { pen: true, client_x: 109.0, client_y: 88.0 }, origin)
+  expect is_past_slack(PointerEvent { pen: true, client_x: 109.0, client_y: 87.9 }, origin)
 }
