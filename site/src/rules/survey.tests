@@ -141,6 +141,33 @@ test "ticking a piece that lies within another's full bed saves nothing more" {
   expect order_for([ticked(red), ticked(small), blue]) == order_for([ticked(red), small, blue])
 }
 
+test "one big bed gets enough for the ground round its ticked pieces" {
+  // This leaves 1,328 square inches, which take 4.32 bags or 8.65 cubic feet.
+  near = order_for([red, Item { ..blue, x: 300 }].map(ticked), outline: :single)
+  expect 5 <= near.bags <= 8 and near.cubic_inches > 8 * 1728
+
+  apart = order_for([red, blue].map(ticked), outline: :single)
+  expect 85 <= apart.bags <= 89 and apart.cubic_inches > 169 * 1728
+
+  six = List.filled_by(6, at => ticked(Item {
+    ..red,
+    x: 180 * (1 + at % 3),
+    y: 180 * (1 + at / 3),
+  }))
+
+  expect 48 <= order_for(six, outline: :single).bags <= 57
+}
+
+test "a piece beside a ticked one that's at a slant gets enough" {
+  (turned, beside) = (Item { ..red, turn: 9 }, Item { ..blue, x: 330 })
+  expect order_for([ticked(turned), blue]).bags == 120
+
+  // It needs 98.24 bags.
+  expect 99 <= order_for([ticked(turned), beside]).bags <= 101
+  expect order_for([turned, beside].map(ticked)).bags == 0
+  expect order_for([turned, beside]).bags == 219
+}
+
 fn with_ticks(take yard: Plan, ticks: [Bool; 3]) -> Plan {
   for at, is_mulched in ticks { yard.replace(at, Item { ..yard.items[at], is_mulched }) }
   yard
