@@ -187,9 +187,10 @@ fn expect_only_the_rest(plain: Plan, ticks: [Bool; 3]) {
   extra = F64(100 + plain.supplies.settling) / 100.0
   empty =
     volume_within(ground, before.beds, item.max_depth) - volume_within(ground, full, item.max_depth)
-  least = (empty - slanted_strips(full, plain)) * extra - float_error
+  least = empty * extra - float_error
   most = (empty + slanted_strips(before.beds, plain)) * extra + float_error
   expect max(least, 0.0) <= F64(after.order.cubic_inches) <= most.ceil()
+  expect least <= F64(after.order.bags * plain.supplies.bag_size.units) * 17.28
 
   expect 0 <= after.order.bags <= before.order.bags and before.order.bags_saved == 0
   expect after.order == Order {
@@ -215,4 +216,16 @@ test "beds that are square to the yard get just what they still lack" (
   ticks: [Bool; 3],
 ) {
   expect_only_the_rest(yard.plan(:square, turns_apart: 18), ticks)
+}
+
+// Its bed ends between two inches. With no clear space, its slanted walls only touch its corners.
+test "a ticked piece at any turn leaves enough to buy, and no more than its slanted sides allow" {
+  var yard = Plan("Yard", 120, 120)
+  yard.outline = each(Outline.all)
+  odd = Item { ..samples.piece(:climber, 60, 60, around: each(0, 1)), width: 25, length: 37 }
+  for one in [odd, samples.piece(:climber, 60, 60, around: 0), Item(:tree, 0, 0)] { yard.add(one) }
+  for turn in 0..=18 {
+    yard.replace(0, Item { ..odd, turn: Direction(turn) })
+    expect_only_the_rest(yard, [true, false, false])
+  }
 }

@@ -2,8 +2,26 @@
 // is claimed by `ticks.clear_stale`.
 part of survey
 
-// The harm to rule out is mulch that's left off the list, and isn't there. The bags are the fewest
-// that bring every speck up to its depth, from whatever the ticked pieces' own beds have put on it.
+// The harm to rule out is mulch that's left off the list, and isn't there. This goes by the beds as
+// they're drawn, and not by how they're measured.
+pub proof fn the_order_is_never_short(yard: Plan, point: surfacing.Within) {
+  spec survey = Survey(yard)
+  spec lack = surfacing.true_lack(
+    survey.beds,
+    survey.full_beds,
+    yard.width * surfacing.inch,
+    yard.length * surfacing.inch,
+    point,
+  )
+
+  spec poured = lack * (100 + yard.supplies.settling)
+  spec bag = yard.supplies.bag_size.units * shopping.cubic_inches_per_foot * surfacing.square_inch
+  claim survey.order.bags * bag >= poured
+  claim survey.order.cubic_inches * 100 * surfacing.square_inch >= poured
+}
+
+// The bags are the fewest that bring every speck up to its depth, from whatever the ticked pieces'
+// own beds have put on it.
 pub proof fn the_bags_top_up_every_speck(yard: Plan) {
   spec survey = Survey(yard)
   claim survey.order.bags >= 0
