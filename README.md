@@ -80,6 +80,8 @@ beds under its all-round space and its arc or run-out, as far as the yard's edge
 - **That mulch isn't bought again.** The bags, the volume, the cost and each family's share leave it
   out, even where another piece shares the ground. A piece that needs it deeper there gets just the
   difference. With **One big bed**, the mulch between the zones is still bought.
+- **The order is never short.** Where other mulch meets a ticked bed's slanted side, up to an inch
+  along that side is bought again. It's exact where all sides are square with the yard.
 - **The shopping list and the build sheet** name the ticked pieces, and say how many fewer bags that
   makes. The square feet, the edging, the warnings and the verdict are as they are without the ticks.
 - **Mulch stays where it was put.** A change that alters any of a ticked piece's own beds, or its
@@ -109,7 +111,7 @@ items as this table says. The gaps that several rules share are under
 | In a playset that passes, no part stands in another's arc or lane. | That holds at the parts' exact places, and no two arcs or lanes overlap there. Once its places are rounded to the inch, a part may be drawn inside an arc or a lane, but by less than 2 in. A playset is warned that it has come apart exactly when a gap of over 6 in splits its parts in two. | That parts which only touch get no warning. A gap between two corners can read a hundredth of an inch short. |
 | Moving or turning a whole playset never changes its shape, or the warnings between its own parts. | Its exact shape and those warnings stay the same, and no other item moves. It goes where it's wanted unless the yard's edge stops a part's center, and a move with no turn is never refused. A smaller yard moves it whole, by just enough, and is refused exactly when its parts' centers can't all fit. | That a turn is refused only when it doesn't fit, that places are rounded to the nearest inch, and that turning back restores them. |
 | Where zones meet, the surfacing takes the greater depth. | Each spot is counted once, at the greatest depth of the beds over it. Wherever a child can land in the yard gets at least that piece's depth. That's the chart's or the instructions', whichever is greater, and a higher fall never gets less from the chart. Each bed's sides touch its zone. **One big bed** adds the smallest octagon around the beds, at the shallowest of their depths. | |
-| The bags on the list fill every bed, with the mulch that's already down. | With nothing ticked, there are enough bags, with the extra for settling. They're the fewest that fill the beds as measured, which is exact but for up to an inch extra along a slanted side. With ticks, they're the fewest that bring each spot up to its depth. But a ticked bed's extra inch is taken to be full too, so **it isn't proved that they're enough, and they can be a few bags short** ([REVIEWS.md](REVIEWS.md), bug 1). | The square feet, cubic feet and yards. Finding the trees, sheds and off-limits ground that a bed covers, which agrees with a separate model to a fiftieth of an inch. |
+| The bags on the list fill every bed, whatever is ticked and however it's turned. | The bags, and the volume in cubic inches, are never less than the beds as they're drawn still lack, with the extra for settling. They're the least that fills the beds as measured. That's exact along a side that's square with the yard, and within an inch of a slanted one. With everything ticked and no big bed, there's nothing to buy. | The square feet, and turning the volume into cubic feet and yards. That in all, the order is over by at most a 1 in strip along each slanted side. Finding the trees, sheds and off-limits ground that a bed covers, which agrees with a separate model to a fiftieth of an inch. |
 | A tick never adds a bag, and changes no warning, bed or board. | Ticking more pieces never gives more bags, and gives the same warnings, beds, area, edge and boards. The bags to buy and the bags saved always add up to the order with nothing ticked. The pieces to be named on the list are just the ticked ones. | |
 | No tick outlasts a change to its piece's beds or depth. | The check after a change keeps a tick only if each of its piece's beds covers just the same ground, at the same depth. It leaves no new item ticked, reports each piece that loses its tick, and changes nothing else. It always keeps a tick if the piece's beds and the yard's size are untouched. | That the page makes this check on every edit and drag. It makes none on removing a piece or opening a plan. That a tick survives a quarter turn or a new size of yard which leaves its beds on the same ground. |
 | Bags and boards are rounded up to whole numbers. | The boards are the fewest that cover the measured edge, in the fewest rows that hold the deepest mulch as it's poured. No mulch is poured higher than those rows. The bill is the price of the bags and the boards, and the families' shares cover it. | Finding and measuring the edge. In random yards its length agrees with a separate model to a hundredth of an inch, plus 1 part in 90,000, and its boards have mulch on the inside only. |

@@ -157,6 +157,10 @@ pub fn lay(footprints: [Footprint], chart: Chart, outline: Outline) -> List<Bed>
     }) or (outline == :single and at == result.size - 1 and bed.is_around(result[..at]))
   }
 
+  claim every bed in result {
+    outline == :single or any piece in footprints { under(piece, chart, outline).has(bed) }
+  }
+
   var beds = footprints.flat_map(piece => under(piece, chart, outline))
 
   // So there's a wall for each side of the one big bed.

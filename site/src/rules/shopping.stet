@@ -47,31 +47,30 @@ fn pour_for(settled: Int, supplies: Supplies) -> Int {
 }
 
 // Boards are stacked in rows to hold the deepest mulch as it's poured, and their offcuts are used.
-// `down` is the part of the layers' mulch that's already there.
-pub fn order(layers: [Layer], down: [Layer], edge_inches: Size, supplies: Supplies) -> Order {
+// `lacking` is how much of the layers' mulch isn't there yet, in specks times inches of depth.
+pub fn order(layers: [Layer], lacking: Int, edge_inches: Size, supplies: Supplies) -> Order {
   spec whole = layers.sum(layer => layer.depth * layer.specks)
-  spec settled = whole - down.sum(layer => layer.depth * layer.specks)
   spec deepest = layers.map(layer => layer.depth).max() else 0
 
   // A bag's size is in hundredths of a cubic foot, and the extra for settling is in hundredths too.
   claim is_just_enough(
     result.bags,
     supplies.bag_size.units * cubic_inches_per_foot * square_inch,
-    settled * (100 + supplies.settling),
+    lacking * (100 + supplies.settling),
   )
   claim is_just_enough(
     result.bags + result.bags_saved,
     supplies.bag_size.units * cubic_inches_per_foot * square_inch,
     whole * (100 + supplies.settling),
   )
-  claim is_just_enough(result.cubic_inches, 100 * square_inch, settled * (100 + supplies.settling))
+  claim is_just_enough(result.cubic_inches, 100 * square_inch, lacking * (100 + supplies.settling))
   claim result.deepest_pour == deepest * (100 + supplies.settling)
   claim is_just_enough(result.rows, 100 * supplies.board_height, result.deepest_pour)
   claim is_just_enough(result.boards, supplies.board_length, edge_inches * result.rows)
   claim result.specks == layers.sum(layer => layer.specks) and result.edge_inches == edge_inches
 
   needed = layers.sum(layer => layer.depth * layer.specks)
-  poured = pour_for(needed - down.sum(layer => layer.depth * layer.specks), supplies)
+  poured = pour_for(lacking, supplies)
   bag = supplies.bag_size.units * cubic_inches_per_foot
   bags = poured.ceil_div(bag)
   deepest_pour = (layers.map(layer => layer.depth).max() else 0) * (100 + supplies.settling)
@@ -90,12 +89,12 @@ pub fn order(layers: [Layer], down: [Layer], edge_inches: Size, supplies: Suppli
 
 pub proof fn only_mulch_is_saved(
   layers: [Layer],
-  down: [Layer],
-  other: [Layer],
+  lacking: Int,
+  other: Int,
   edge_inches: Size,
   supplies: Supplies,
 ) {
-  spec a = order(layers, down, edge_inches, supplies)
+  spec a = order(layers, lacking, edge_inches, supplies)
   spec b = order(layers, other, edge_inches, supplies)
   claim a.boards == b.boards and a.specks == b.specks
 }

@@ -7,6 +7,8 @@ import ./item { Inches }
 import ./shape { Span, Wall }
 import ./zones { Footprint }
 
+part shortfall
+part proofs/shortfall
 part proofs/surfacing
 
 // Positions and areas here are in specks.
@@ -304,37 +306,6 @@ spec fn depth_at(beds: [Bed], x: Int, y: Place) -> Int {
   claim is_deepest(beds, x, y, result) and 0 <= result <= item.max_depth
 
   beds.filter(bed => covers(bed, x, y)).map(bed => bed.depth).max() else 0
-}
-
-// What it takes to bring every speck up to its depth, if some beds are full already. Mulch that's
-// deeper than it has to be in one place makes up for none elsewhere.
-pub spec fn shortfall(beds: [Bed], full: [Bed], width: Inches, length: Inches) -> Int {
-  range_list(0, length * inch).sum(y => shortfall_in_row(beds, full, y, width * inch))
-}
-
-spec fn shortfall_in_row(beds: [Bed], full: [Bed], y: Place, width: Int) -> Int {
-  range_list(0, width).sum(x => max(0, depth_at(beds, x, y) - depth_at(full, x, y)))
-}
-
-// A point that's `right` and `down` parts of the way across a speck.
-pub spec data Within { right: Int, down: Int, parts: Int }
-  where 0 < right < parts and 0 < down < parts
-
-// The depth at a point of a speck, going by the beds' own walls, with no steps.
-spec fn true_depth(beds: [Bed], x: Int, y: Int, point: Within) -> Int {
-  (across, along) = (x * point.parts + point.right, y * point.parts + point.down)
-  beds.filter(bed => bed.holds(across, along, inch * point.parts)).map(bed => bed.depth).max() else 0
-}
-
-// What the beds really lack, judged at the same point of every speck. The volume that's wanted is
-// the average of this over all such points, so whatever is enough at each of them is enough.
-pub spec fn true_lack(beds: [Bed], full: [Bed], width: Place, length: Place, point: Within) -> Int {
-  range_list(0, length).sum(y => true_lack_in_row(beds, full, y, width, point))
-}
-
-spec fn true_lack_in_row(beds: [Bed], full: [Bed], y: Int, width: Int, point: Within) -> Int {
-  range_list(0, width)
-    .sum(x => max(0, true_depth(beds, x, y, point) - true_depth(full, x, y, point)))
 }
 
 // The depths that are in use, shallowest first.

@@ -69,7 +69,7 @@ pub fn Survey.new(plan: Plan) -> Survey {
   claim identical(result.outline, edging.outline(result.beds, plan.width, plan.length))
   claim result.order == shopping.order(
     result.layers,
-    surfacing.layers(result.full_beds, plan.width, plan.length),
+    surfacing.shortfall(result.beds, result.full_beds, plan.width, plan.length),
     edging.total_inches(result.outline),
     plan.supplies,
   )
@@ -80,10 +80,15 @@ pub fn Survey.new(plan: Plan) -> Survey {
   claim shopping.is_just_enough(
     result.order.bags,
     plan.supplies.bag_size.units * shopping.cubic_inches_per_foot * surfacing.square_inch,
-    (
-      surfacing.volume(result.beds, plan.width, plan.length)
-        - surfacing.volume(result.full_beds, plan.width, plan.length)
-    ) * (100 + plan.supplies.settling),
+    surfacing.shortfall(result.beds, result.full_beds, plan.width, plan.length)
+      * (100 + plan.supplies.settling),
+  )
+
+  claim shopping.is_just_enough(
+    result.order.cubic_inches,
+    100 * surfacing.square_inch,
+    surfacing.shortfall(result.beds, result.full_beds, plan.width, plan.length)
+      * (100 + plan.supplies.settling),
   )
 
   claim shopping.is_just_enough(
@@ -109,10 +114,11 @@ pub fn Survey.new(plan: Plan) -> Survey {
   laid = beds.lay(layout.footprints, plan.chart, plan.outline)
   layers = surfacing.layers(laid, plan.width, plan.length)
   full_beds = beds.already_full(layout.footprints, plan.chart, plan.outline)
-  down = surfacing.layers(full_beds, plan.width, plan.length)
+  whole = layers.sum(layer => layer.depth * layer.specks)
+  lacking = surfacing.measure_shortfall(laid, full_beds, plan.width, plan.length, whole)
   covered = covering.covered_items(layout, laid)
   outline = edging.outline(laid, plan.width, plan.length)
-  order = shopping.order(layers, down, edging.total_inches(outline), plan.supplies)
+  order = shopping.order(layers, lacking, edging.total_inches(outline), plan.supplies)
   Survey {
     layout,
     warnings,

@@ -69,7 +69,9 @@ pub fn focus(at: Size) { Window.focus("item-{at}") }
 
 // The same, but without scrolling to it, which would take it from under a pointer.
 pub fn focus_in_place(at: Size) {
-  if document.get_element_by_id("item-{at}") is some(element) { element.focus(prevent_scroll: true) }
+  if document.get_element_by_id("item-{at}") is some(element) {
+    element.focus(prevent_scroll: true)
+  }
 }
 
 // Selects an item, and gives the keyboard to its fields.

@@ -202,6 +202,19 @@ test "cut corners leave nothing to buy, and one big bed leaves the mulch between
   expect is_ticked(tab, "Red") and not is_ticked(tab, "Blue")
 }
 
+test "the list has enough for the ground round two ticked pieces in one big bed" {
+  tab = open_yard([red, Item { ..blue, x: 300 }])
+  tab.click("Materials")
+  tab.click("One big bed")
+  for name in ["Red", "Blue"] { tick(tab, name) }
+  tab.click("Materials")
+
+  // They need 8.65 cubic feet.
+  volume = tab.texts(css(".receipt small")).first_where(line => line.contains(" cu ft ")) else ""
+  expect volume.cut(' ').0.to_int() is some(9..=16)
+  expect bags(tab) is "5 bags" | "6 bags" | "7 bags" | "8 bags"
+}
+
 test "a tick doesn't make up for a missing figure" {
   tab = open_yard()
   tab.click(on_map("Red"))

@@ -1,57 +1,21 @@
 // The code adds up a volume depth by depth. These add it up speck by speck, to compare two of them.
 part of surfacing
 
-// If the full beds are among the rest, taking off their volume leaves just what each speck lacks.
-pub proof fn the_rest_is_the_shortfall(beds: [Bed], full: [Bed], width: Inches, length: Inches) {
-  require every bed in full { beds.has(bed) }
-  claim volume(beds, width, length) - volume(full, width, length)
-    == shortfall(beds, full, width, length)
-  claim shortfall(beds, full, width, length) >= 0
+// With no bed full, the shortfall is the whole volume.
+pub proof fn empty_beds_lack_it_all(beds: [Bed], full: [Bed], width: Inches, length: Inches) {
+  require full.is_empty()
+  claim shortfall(beds, full, width, length) == volume(beds, width, length)
 
+  spec wanting = not_full(beds, full)
   volume_by_rows(beds, width * inch, length * inch)
-  volume_by_rows(full, width * inch, length * inch)
-  rows_fall_short(beds, full, width * inch, length * inch)
-}
-
-pub proof fn no_beds_hold_nothing(beds: [Bed], width: Inches, length: Inches) {
-  require beds.is_empty()
-  claim volume(beds, width, length) == 0
-
-  volume_by_rows(beds, width * inch, length * inch)
-  prove every y in 0..length * inch { volume_in_row(beds, y, width * inch) == 0 }
+  prove every y in 0..length * inch {
+    lack_in_row(wanting, full, y, step_at(ledges_of(beds), y), width * inch)
+      == volume_in_row(beds, y, width * inch)
+  }
 }
 
 spec fn volume_in_row(beds: [Bed], y: Place, width: Int) -> Int {
   range_list(0, width).sum(x => depth_at(beds, x, y))
-}
-
-proof fn rows_fall_short(beds: [Bed], full: [Bed], width: Place, length: Place) {
-  require every bed in full { beds.has(bed) }
-
-  spec rows = range_list(0, length)
-  claim rows.sum(y => volume_in_row(beds, y, width)) - rows.sum(y => volume_in_row(full, y, width))
-    == rows.sum(y => shortfall_in_row(beds, full, y, width))
-  claim rows.sum(y => shortfall_in_row(beds, full, y, width)) >= 0
-
-  decreases length
-
-  if length > 0 {
-    rows_fall_short(beds, full, width, length - 1)
-    row_falls_short(beds, full, length - 1, width)
-  }
-}
-
-proof fn row_falls_short(beds: [Bed], full: [Bed], y: Place, width: Place) {
-  require every bed in full { beds.has(bed) }
-  claim volume_in_row(beds, y, width) - volume_in_row(full, y, width)
-    == shortfall_in_row(beds, full, y, width)
-  claim shortfall_in_row(beds, full, y, width) >= 0
-  decreases width
-
-  if width > 0 {
-    row_falls_short(beds, full, y, width - 1)
-    prove depth_at(full, width - 1, y) <= depth_at(beds, width - 1, y)
-  }
 }
 
 proof fn volume_by_rows(beds: [Bed], width: Place, length: Place) {

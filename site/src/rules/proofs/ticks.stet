@@ -18,6 +18,15 @@ pub proof fn the_order_is_never_short(yard: Plan, point: surfacing.Within) {
   spec bag = yard.supplies.bag_size.units * shopping.cubic_inches_per_foot * surfacing.square_inch
   claim survey.order.bags * bag >= poured
   claim survey.order.cubic_inches * 100 * surfacing.square_inch >= poured
+
+  surfacing.the_shortfall_is_enough(survey.beds, survey.full_beds, yard.width, yard.length, point)
+  spec measured = surfacing.shortfall(survey.beds, survey.full_beds, yard.width, yard.length)
+  scaling_keeps_order(lack, measured, 100 + yard.supplies.settling)
+}
+
+proof fn scaling_keeps_order(less: Int, more: Int, extra: Int) {
+  require less <= more and extra > 0
+  claim less * extra <= more * extra
 }
 
 // The bags are the fewest that bring every speck up to its depth, from whatever the ticked pieces'
@@ -32,8 +41,20 @@ pub proof fn the_bags_top_up_every_speck(yard: Plan) {
         * (100 + yard.supplies.settling),
     )
 
-  prove every bed in survey.full_beds { survey.beds.has(bed) }
-  surfacing.the_rest_is_the_shortfall(survey.beds, survey.full_beds, yard.width, yard.length)
+  spec full = survey.full_beds
+  surfacing.fuller_beds_lack_no_more(survey.beds, full, full, yard.width, yard.length)
+}
+
+pub proof fn every_tick_leaves_nothing_to_buy(yard: Plan) {
+  require yard.outline != :single
+  require every one in yard.items { one.is_mulched or not one.is_equipment() }
+
+  spec survey = Survey(yard)
+  claim survey.order.bags == 0 and survey.order.cubic_inches == 0
+
+  prove every piece in survey.layout.footprints { piece.item.is_mulched or piece.zones.is_empty() }
+  prove every bed in survey.beds { survey.full_beds.has(bed) }
+  surfacing.full_beds_lack_nothing(survey.beds, survey.full_beds, yard.width, yard.length)
 }
 
 // With nothing ticked, the order is the one for all of the layers.
@@ -42,14 +63,20 @@ pub proof fn no_tick_leaves_nothing_out(yard: Plan) {
 
   spec survey = Survey(yard)
   claim survey.order.bags_saved == 0 and survey.mulched().is_empty()
-  claim survey.order
-    == shopping.order(survey.layers, [], edging.total_inches(survey.outline), yard.supplies)
+  claim surfacing.shortfall(survey.beds, survey.full_beds, yard.width, yard.length)
+    == survey.layers.sum(layer => layer.depth * layer.specks)
 
   // The list of ticked pieces can have no first item, and there are no full beds to measure.
   prove every piece in survey.layout.footprints { not piece.item.is_mulched }
   prove if survey.mulched().first() is some(one) { survey.mulched().has(one) }
   prove survey.full_beds.is_empty()
-  surfacing.no_beds_hold_nothing(survey.full_beds, yard.width, yard.length)
+  surfacing.empty_beds_lack_it_all(survey.beds, survey.full_beds, yard.width, yard.length)
+
+  spec bag = yard.supplies.bag_size.units * shopping.cubic_inches_per_foot * surfacing.square_inch
+  spec whole = surfacing.volume(survey.beds, yard.width, yard.length)
+  spec all = survey.order.bags + survey.order.bags_saved
+  less_takes_no_more(all, survey.order.bags, bag, whole, whole, 100 + yard.supplies.settling)
+  less_takes_no_more(survey.order.bags, all, bag, whole, whole, 100 + yard.supplies.settling)
 }
 
 // More ticks never add a bag, and the list says just how many they save.
@@ -63,17 +90,19 @@ pub proof fn a_tick_only_saves_bags(before: Plan, after: Plan) {
   claim now.order.bags + now.order.bags_saved == was.order.bags + was.order.bags_saved
 
   beds.ticks_only_fill(was.layout.footprints, now.layout.footprints, before.chart, before.outline)
-  surfacing.the_rest_is_the_shortfall(now.full_beds, was.full_beds, before.width, before.length)
+  surfacing.fuller_beds_lack_no_more(
+    was.beds, was.full_beds, now.full_beds, before.width, before.length,
+  )
   prove now.beds == was.beds and now.layers == was.layers
 
   spec bag = before.supplies.bag_size.units * shopping.cubic_inches_per_foot * surfacing.square_inch
   spec extra = 100 + before.supplies.settling
   spec whole = surfacing.volume(was.beds, before.width, before.length)
-  spec was_down = surfacing.volume(was.full_beds, before.width, before.length)
-  spec now_down = surfacing.volume(now.full_beds, before.width, before.length)
+  spec was_lacking = surfacing.shortfall(was.beds, was.full_beds, before.width, before.length)
+  spec now_lacking = surfacing.shortfall(was.beds, now.full_beds, before.width, before.length)
   spec was_all = was.order.bags + was.order.bags_saved
   spec now_all = now.order.bags + now.order.bags_saved
-  less_takes_no_more(now.order.bags, was.order.bags, bag, whole - now_down, whole - was_down, extra)
+  less_takes_no_more(now.order.bags, was.order.bags, bag, now_lacking, was_lacking, extra)
   less_takes_no_more(now_all, was_all, bag, whole, whole, extra)
   less_takes_no_more(was_all, now_all, bag, whole, whole, extra)
 }
@@ -97,8 +126,8 @@ pub proof fn a_tick_changes_no_bed_or_board(before: Plan, after: Plan) {
   beds.ticks_only_fill(was.layout.footprints, now.layout.footprints, before.chart, before.outline)
   shopping.only_mulch_is_saved(
     was.layers,
-    surfacing.layers(was.full_beds, before.width, before.length),
-    surfacing.layers(now.full_beds, before.width, before.length),
+    surfacing.shortfall(was.beds, was.full_beds, before.width, before.length),
+    surfacing.shortfall(now.beds, now.full_beds, before.width, before.length),
     edging.total_inches(was.outline),
     before.supplies,
   )
