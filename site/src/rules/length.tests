@@ -150,6 +150,23 @@ test "a length that's printed twice is refused" (count: u8, mark: FootMark, join
   }
 }
 
+test "a length that's printed twice is refused, even if one of the two was rounded" {
+  for text in [
+    "4.9 ft 59 in",
+    "6.6 ft 79 in",
+    "8.2 ft 98 in",
+    "5 ft 59 in",
+    "6 ft 12 in",
+    "6.5 ft 3 in",
+    `6'-15"`,
+  ] {
+    expect (text, read(text)) == (text, none)
+  }
+
+  for text in ["4 ft 11 in", "4.9 ft", "59 in"] { expect read(text) == 59 }
+  expect read("5 ft 11 1/2 in") == 72
+}
+
 test "only inches may follow the feet" (feet: u8, rest: u8, mark: FootMark, joint: Joint) {
   for unit in ["'", " ft", " feet", " m", " cm", " mm"] {
     expect read("{feet}{mark.text}{joint.text}{rest}{unit}") is none
@@ -159,7 +176,7 @@ test "only inches may follow the feet" (feet: u8, rest: u8, mark: FootMark, join
 test "full stops and hyphens go with fractions of a foot or an inch" {
   expect read("6 1/2 ft.") == 78 and read("6-1/2 ft.") == 78 and read("6-1/2") == 78
   expect read(`6'-1/2"`) == 73 and read("6 ft.-1/2 in.", rounding: :down) == 72
-  expect read("6 ft. .5 in.") == 73 and read(`6'-2.5"`) == 75 and read(`6'-15"`) == 87
+  expect read("6 ft. .5 in.") == 73 and read(`6'-2.5"`) == 75
 }
 
 test "any other hyphen or full stop is refused" {

@@ -1,5 +1,6 @@
 import test_tabs { BrowserTab, css, open_tab }
-import ../steps { drag, on_map }
+import ../rules/samples { red, yard_with }
+import ../steps { drag, on_map, open_plan }
 
 with test_tabs
 
@@ -53,4 +54,14 @@ test "every length field reports an entry that's out of its range" {
     tab.reload()
     tab.click(panel)
   }
+}
+
+test "a height that's given twice is refused, with the usual notice" {
+  tab = open_plan(yard_with([], [red]))
+  tab.click("Edit Red")
+  tab.type("Fall height", "4.9 ft 59 in")
+  tab.click("All pieces")
+  expect is_reported(tab, "Fall height")
+  tab.click("Edit Red")
+  expect tab.value("Fall height") == "5 ft" and tab.is_disabled("Undo")
 }
