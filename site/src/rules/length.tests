@@ -167,6 +167,27 @@ test "a length that's printed twice is refused, even if one of the two was round
   expect read("5 ft 11 1/2 in") == 72
 }
 
+test "inches may follow feet only if the feet are whole and the inches are under 12" (
+  count: u8,
+  mark: FootMark,
+  joint: Joint,
+  inch_mark: InchMark,
+) {
+  for (tenths, is_whole) in [("", true), (".0", true), (".1", false), (".5", false)] {
+    for inches in [0, 1, 11, 12, 13, Int(count), 12 * Int(count), 12 * Int(count) + 1] {
+      for (fraction, rounded_up) in [("", 0), (".9", 1), (" 15/16", 1)] {
+        text = "{count}{tenths}{mark.text}{joint.text}{inches}{fraction}{inch_mark.text}"
+        sum = 12 * Int(count) + inches + rounded_up
+        expect (text, read(text)) == (text, if is_whole and inches < 12 { some(sum) } else { none })
+      }
+    }
+  }
+}
+
+test "a full stop after a fraction of a foot isn't taken for inches" {
+  for text in ["6.5 ft.", "6.5 feet.", "6.5'."] { expect read(text) == 78 }
+}
+
 test "only inches may follow the feet" (feet: u8, rest: u8, mark: FootMark, joint: Joint) {
   for unit in ["'", " ft", " feet", " m", " cm", " mm"] {
     expect read("{feet}{mark.text}{joint.text}{rest}{unit}") is none
