@@ -151,8 +151,9 @@ plan must never lead to.
 - **A figure that's less than usual** gets a hint in its field, under its piece in the list and on
   the build sheet. A hint changes no verdict or total.
 - **Lengths** are whole inches. A piece's figures are rounded up, and the yard and boards down.
-- **Only inches may follow feet.** A length that's given twice, as in `6 ft 183 cm` or `6 ft 72 in`,
-  is refused.
+- **Inches may follow feet** only if the feet are a whole number and the inches are under 12. Anything
+  else after feet is refused, as in `6.5 ft 3 in` and `6'-15"`. So a length that's given twice, as in
+  `4.9 ft 59 in` or `6 ft 183 cm`, is never added up.
 - **A hyphen** in a length may join feet to inches, as in `6'-3"` or `6' - 3"`, or a whole number to
   its fraction, as in `74-1/2"`. It's refused where it may be a minus sign, as in `6' -3"` and
   `74 - 1/2"`, or a range, as in `6-8 ft` and `1 ft-18 in`.

@@ -69,12 +69,13 @@ fn measure(tokens: [Token], bare: Unit) -> Int? {
   }
 }
 
-// Measures the inches that follow some feet. Instructions often print a length twice, as in
-// "6 ft 183 cm" or "6 ft 72 in", and those mustn't be added up.
-fn inches_after(feet: Int, tokens: [Token]) -> Int? {
+// Measures some feet and the inches that follow. Instructions often print a length twice, as in
+// "6 ft 183 cm" or "4.9 ft 59 in", and "1 ft-18 in" may be a range. Those mustn't be added up.
+fn feet_and_inches(feet: Int, tokens: [Token]) -> Int? {
   if tokens.last() is some(:unit(unit)) and unit != :inches { return none }
   inches = try measure(tokens, :inches)
-  if feet > 0 and inches == feet { none } else { inches }
+  if feet % parts != 0 or inches >= parts * Unit.feet.steps { return none }
+  feet * Unit.feet.steps + inches
 }
 
 fn tokens_of(text: Str) -> List<Token>? {
@@ -91,9 +92,9 @@ fn tokens_of(text: Str) -> List<Token>? {
 // Measures text that has no hyphens, and in which every point is a decimal point.
 fn measure_plain(text: Str, bare: Unit) -> Int? {
   tokens = try tokens_of(text)
-  [:whole(count), :unit(:feet), _, ..] = tokens else return measure(tokens, bare)
-  feet = count * Unit.feet.steps
-  feet + (try inches_after(feet, tokens[2..]))
+  [:whole(feet), :unit(:feet), _, ..] = tokens else return measure(tokens, bare)
+  is_only_stop = tokens.size == 3 and words_of(text)[2] == "."
+  if is_only_stop { measure(tokens[..2], bare) } else { feet_and_inches(feet, tokens[2..]) }
 }
 
 // A point that touches both a unit and a digit, as in "6 ft.11 in", could be the unit's full stop
@@ -133,12 +134,8 @@ fn with_fraction_apart(text: Str) -> Text {
 fn measure_joined(before: Str, after: Str) -> Int? {
   is_minus_sign = before.trim_end() != before and after.trim_start() == after
   if is_minus_sign or not has_digit(after) { return none }
-  [:whole(count), :unit(:feet)] = (try tokens_of(before)) else return none
-  feet = count * Unit.feet.steps
-  inches = try inches_after(feet, try tokens_of(after))
-
-  // "1 ft-18 in" may be a range.
-  if inches > max(feet, parts * Unit.feet.steps) { none } else { feet + inches }
+  [:whole(feet), :unit(:feet)] = (try tokens_of(before)) else return none
+  feet_and_inches(feet, try tokens_of(after))
 }
 
 // Measures text that has the full stops and hyphens of print.
