@@ -239,3 +239,11 @@ test "a new name, size and turn show on the drawing and in the warnings" {
   tab.click("All pieces")
   expect warnings(tab)[0] == "The run between Climbing dome and Sand pit crosses its arc."
 }
+
+test "a duplicate that has no clear spot is added, with a notice" {
+  tab = open_with([Item { ..samples.red, x: 120, y: 120 }], width: 240, length: 240)
+  tab.click("Edit Red")
+  tab.click("Duplicate")
+  expect place_of(tab, "Red 2") == place_of(tab, "Red")
+  expect tab.is_visible("No clear spot was found for Red 2, so it's on top of Red.")
+}
