@@ -1,6 +1,7 @@
 import test_tabs { css, open_tab, role }
+import ../rules/plan { Plan }
 import ../rules/samples { next_door, piece }
-import ../steps { drag, enter, on_map, open_with, place_of, verdict, warnings }
+import ../steps { drag, enter, on_map, open_plan, open_with, place_of, verdict, warnings }
 
 with test_tabs
 
@@ -246,4 +247,32 @@ test "a duplicate that has no clear spot is added, with a notice" {
   tab.click("Duplicate")
   expect place_of(tab, "Red 2") == place_of(tab, "Red")
   expect tab.is_visible("No clear spot was found for Red 2, so it's on top of Red.")
+}
+
+// The small yard can't hold two of anything, and the large one has room to spare.
+test "a copy of anything is either drawn elsewhere, or has a notice that names it" {
+  set_time_limit(3m)
+  is_cramped = each(true, false)
+  side = if is_cramped { 60 } else { 1200 }
+  var saved = Plan("Yard", side, side)
+  kind = each(Kind.all)
+  saved.add(Item { ..piece(kind, side / 2, side / 2), name: "Old", width: 48, length: 48 })
+  tab = open_plan(saved)
+  tab.click("Edit Old")
+  tab.click("Duplicate")
+  expect tab.count(css(".movable")) == 2
+  expect (place_of(tab, "Old 2") == place_of(tab, "Old")) == is_cramped
+  expect tab.screen().contains("No clear spot was found for Old 2,") == is_cramped
+}
+
+test "a playset's copy gets that notice too, whichever part is selected" {
+  is_cramped = each(true, false)
+  var saved = samples.yard_with([samples.tower, samples.slide])
+  if is_cramped { expect saved.resize(360, 480) }
+  tab = open_plan(saved)
+  tab.click(each("Edit Tower", "Edit Slide"))
+  tab.click("Duplicate")
+  expect (place_of(tab, "Slide 2") == place_of(tab, "Slide")) == is_cramped
+  expect tab.is_visible("No clear spot was found for Playset 2, so it's on top of Playset.")
+    == is_cramped
 }
