@@ -167,6 +167,8 @@ plan must never lead to.
   rows that hold the deepest mulch as it's poured, which is its settled depth plus the extra for
   settling. Level with the top is enough, and the offcuts are used. Its length is rounded up to a
   whole inch, except that up to a twentieth of an inch over is taken for a rounding error.
+- **A duplicate** with no clear spot is still added, on top of its original, with a notice that names
+  it.
 - **A name** on the drawing goes under its item. If it would be outside the yard there, or against
   another name or item, it goes on its item or over it, or else nearby with a line to it. Names cover
   one another only if the drawing has no room left.

@@ -192,8 +192,17 @@ pub fn add_playset(name: Str, parts: [Item]) {
 
 pub fn duplicate_selected() {
   at = @selected else return
-  one = copy @current.items[at]
-  if one.playset is none { add(one) } else { add_playset(one.piece_title(), @current.items_of(at)) }
+  (parts, count) = (@current.items_of(at), @current.items.size)
+  first = parts[0]
+  if first.playset is none { add(first) } else { add_playset(first.piece_title(), parts) }
+
+  // A clear spot is never the original's, so the copy is only there if the search found none.
+  if @current.items.get(count) is some(added) and added.pose() == first.pose() {
+    toasts.show(
+      "No clear spot was found for {added.piece_title()}, so it's on top of {first.piece_title()}.",
+      kind: :warning,
+    )
+  }
 }
 
 pub fn move_selected_clear() {
