@@ -1,4 +1,5 @@
 import codec
+import json
 import test_tabs { BrowserTab, css, open_tab }
 import ../rules/samples { blue, red, slide, swing, tower, yard_with }
 import ../steps {
@@ -197,4 +198,15 @@ test "a playset at a slant keeps its exact shape when it's saved, linked or sent
   tab.focus(on_map("Tower"))
   for key in ["shift+t", "shift+r", "shift+r"] { tab.press(key) }
   expect places_of_parts(tab) == ["(240 240) (0)", "(240 312) (0)", "(318 240) (0)"]
+}
+
+test "a part that's left alone in a file opens as an ordinary piece" {
+  cut = yard_with([], [yard_with([tower, slide]).items[1]])
+  tab = open_tab("/")
+  tab.add_file("plan.json", "application/json", json.encode(cut).bytes)
+  choose(tab, "Open a file…")
+  tab.drop_files(css(".drop-zone"), ["plan.json"])
+  expect place_of(tab, "Slide") == "translate(240 312) rotate(0)"
+  expect tab.count(css(".playset")) == 0 and verdict(tab) == "The piece passes"
+  expect json.try_decode<Plan>(tab.stored(:local, "plan") else "") == yard_with([], [slide])
 }
