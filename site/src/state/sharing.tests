@@ -1,7 +1,8 @@
 import codec
 import json
 import test_tabs { BrowserTab, css, open_tab }
-import ../rules/samples { blue, red, slide, swing, tower, yard_with }
+import ../rules/item { Item, Playset }
+import ../rules/samples { blue, red, slide, swing, ticked, tower, yard_with }
 import ../steps {
   drag, enter, on_map, open_plan, place_of, places_of_parts, totals, verdict, warnings,
 }
@@ -93,18 +94,23 @@ const swing_with_zeros = """
 
 type Source = browser | link | file
 
-test "a 0 is missing in a plan that was saved, linked or sent as a file" {
+fn open_text(text: Str, source: Source) -> BrowserTab {
   tab = open_tab("/")
-  match each(Source.all) {
-    :browser => tab.store(:local, "plan", swing_with_zeros)
-    :link => tab.visit("/#plan={codec.base64_url(swing_with_zeros)}")
+  match source {
+    :browser => tab.store(:local, "plan", text)
+    :link => tab.visit("/#plan={codec.base64_url(text)}")
     :file => {
-      tab.add_file("plan.json", "application/json", swing_with_zeros.bytes)
+      tab.add_file("plan.json", "application/json", text.bytes)
       choose(tab, "Open a file…")
       tab.drop_files(css(".drop-zone"), ["plan.json"])
     }
   }
 
+  tab
+}
+
+test "a 0 is missing in a plan that was saved, linked or sent as a file" {
+  tab = open_text(swing_with_zeros, each(Source.all))
   expect verdict(tab) == "1 of 1 piece needs attention"
   expect warnings(tab) == ["Clear space all round is missing.", "Swing arc is missing."]
   expect not tab.screen().contains("than the usual") and tab.is_visible("Each family, so far")
@@ -202,11 +208,28 @@ test "a playset at a slant keeps its exact shape when it's saved, linked or sent
 
 test "a part that's left alone in a file opens as an ordinary piece" {
   cut = yard_with([], [yard_with([tower, slide]).items[1]])
-  tab = open_tab("/")
-  tab.add_file("plan.json", "application/json", json.encode(cut).bytes)
-  choose(tab, "Open a file…")
-  tab.drop_files(css(".drop-zone"), ["plan.json"])
+  tab = open_text(json.encode(cut), :file)
   expect place_of(tab, "Slide") == "translate(240 312) rotate(0)"
   expect tab.count(css(".playset")) == 0 and verdict(tab) == "The piece passes"
   expect json.try_decode<Plan>(tab.stored(:local, "plan") else "") == yard_with([], [slide])
+}
+
+// Parts are joined only if both the number and the name agree.
+test "however a plan comes in, its playsets are just those that have two parts or more" {
+  set_time_limit(2m)
+  (labels, playsets) = each(
+    ([(1, "Fort"), (2, "Fort"), (3, "Fort")], 0),
+    ([(1, "Fort"), (1, "Den"), (1, "Fort")], 1),
+    ([(1, "Fort"), (1, "Fort"), (1, "Fort")], 1),
+  )
+
+  parts = List.filled_by(3, at => Item {
+    ..ticked([tower, slide, swing][at]),
+    playset: Playset { number: labels[at].0, name: labels[at].1 },
+  })
+
+  tab = open_text(json.encode(yard_with([], parts)), each(Source.all))
+  expect tab.count(css(".checklist .playset")) == playsets and not tab.screen().contains("1 part")
+  expect places_of_parts(tab) == ["(240 240) (0)", "(240 312) (0)", "(318 240) (0)"]
+  expect totals(tab)[1] == "0 bags"
 }
