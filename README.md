@@ -50,7 +50,7 @@ rest of this page read for one.
   counts toward the 40 items.
 - **Joining and detaching** move nothing, and change no bed, bag or board. Joined playsets merge,
   under the name of the one that was picked. **Remove** takes out one part, and a last part becomes
-  an ordinary piece.
+  an ordinary piece. So does a part that's alone in a file, a link or a saved plan, when that's opened.
 - **Its own parts** may touch, overlap and stand in each other's all-round space, and their zones may
   overlap, shareable or not. But no part may stand in another's arc or lane, and no two arcs or
   lanes may overlap, though they may touch. A slide's lane is its run-out at just its own width.

@@ -239,6 +239,25 @@ pub fn Plan.detach(edit self, at: Size) {
   })
 }
 
+// A plan that was edited by hand may have a part with nothing joined to it. That's an ordinary
+// piece.
+pub fn Plan.without_lone_parts(self) -> Plan {
+  claim result.items.size == @items.size
+  claim every at, one in @items {
+    is_joined = any other in 0..@items.size { other != at and @is_one_piece(at, other) }
+    result.items[at] == if one.playset is none or is_joined { one } else { one.detached() }
+  }
+
+  claim result.keeps_settings_of(self) and result.keeps_yard_of(self)
+
+  items = List.filled_by(@items.size, at => {
+    is_lone = @items[at].playset is not none and @parts_of(at).all(part => part == at)
+    if is_lone { @items[at].detached() } else { @items[at] }
+  })
+
+  Plan { ..self, items }
+}
+
 pub fn Plan.rename_playset(edit self, at: Size, name: Str) {
   require at < @items.size
 

@@ -78,7 +78,8 @@ pub action start_example() {
 }
 
 // There's no need to ask if no work would be lost.
-fn adopt(next: Plan, question: Str) {
+fn adopt(found: Plan, question: Str) {
+  next = found.without_lone_parts()
   if yard.current != next and not yard.is_example {
     detail = "This replaces the plan that's saved in this browser."
     if not await dialog.confirm(

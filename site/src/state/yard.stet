@@ -12,6 +12,7 @@ import ../rules/ticks
 import ../rules/wording
 
 live store = storage.slot("plan", example.yard(), on.outside_change: forget_history())
+live stored = @store.value.without_lone_parts()
 
 var history = undo.History<Plan>.new(max_steps: 200)
 
@@ -24,10 +25,10 @@ pub var is_alone = false
 // Where the selected item would go if the drag ended now. It's shown and checked, but not saved.
 var preview: Pose? = none
 
-pub live current = with_preview(@store.value, @selected, @preview, @is_alone)
+pub live current = with_preview(@stored, @selected, @preview, @is_alone)
 pub live survey = Survey(@current)
 pub live is_unreadable = @store.is_unreadable
-pub live is_example = @store.value == example.yard()
+pub live is_example = @stored == example.yard()
 pub live can_undo = @history.can_undo()
 pub live can_redo = @history.can_redo()
 
@@ -83,9 +84,9 @@ pub fn inspect(at: Size) {
 // Makes one change that can be undone, along with the loss of any tick that it makes untrue. It has
 // to leave each item at its position in the list.
 pub fn change(make_change: fn(edit Plan)) {
-  var changed = copy @store.value
+  var changed = copy @stored
   make_change(edit changed)
-  cleared = ticks.clear_stale(edit changed, @store.value)
+  cleared = ticks.clear_stale(edit changed, @stored)
   replace_plan(changed)
   if not cleared.is_empty() { toasts.show(wording.ticks_cleared(cleared), kind: :warning) }
 }
@@ -93,7 +94,7 @@ pub fn change(make_change: fn(edit Plan)) {
 // Puts another plan in this one's place, with the ticks that it has, as one step to undo.
 pub fn replace_plan(next: Plan) {
   @preview = none
-  var changed = copy @store.value
+  var changed = copy @stored
   @history.change(edit changed, it => it = copy next)
   save(changed)
 }
@@ -106,17 +107,17 @@ fn attempt(make_change: fn(edit Plan) -> Bool, refusal: Str) {
 }
 
 fn save(changed: Plan) {
-  if changed.items.size != @store.value.items.size { select(none) }
+  if changed.items.size != @stored.items.size { select(none) }
   if @selected is some(at) and changed.items[at].playset is none { @is_alone = false }
-  if changed != @store.value { @store.set(changed) }
+  if changed != @stored { @store.set(changed) }
 }
 
 // Where an item is, leaving aside any drag.
-pub fn saved_pose(at: Size) -> Pose? { @store.value.items.get(at)?.pose() }
+pub fn saved_pose(at: Size) -> Pose? { @stored.items.get(at)?.pose() }
 
 pub fn change_selected(make_change: fn(edit Item)) {
   at = @selected else return
-  var changed = copy @store.value.items[at]
+  var changed = copy @stored.items[at]
   make_change(edit changed)
   change(it => it.replace(at, changed))
 }
@@ -124,7 +125,7 @@ pub fn change_selected(make_change: fn(edit Item)) {
 // Moves or turns the selected item, with the rest of its playset unless it's to move alone.
 pub fn move_selected(change_pose: fn(edit Pose)) {
   at = @selected else return
-  one = copy @store.value.items[at]
+  one = copy @stored.items[at]
   var to = one.pose()
   change_pose(edit to)
   alone = @is_alone
@@ -220,7 +221,7 @@ pub fn remove_selected() {
   toasts.show("Removed {@current.items[at].title()}. Undo brings it back.")
 
   // The other items shift along the list, but their beds stay as they are.
-  var rest = copy @store.value
+  var rest = copy @stored
   rest.remove(at)
   replace_plan(rest)
 }
@@ -234,12 +235,12 @@ pub fn keep_preview() {
 
 pub fn go_back() {
   @preview = none
-  var earlier = copy @store.value
+  var earlier = copy @stored
   if @history.undo(edit earlier) { save(earlier) }
 }
 
 pub fn go_forward() {
   @preview = none
-  var later = copy @store.value
+  var later = copy @stored
   if @history.redo(edit later) { save(later) }
 }
