@@ -1,6 +1,6 @@
 import test_tabs { css, open_tab }
 import ./rules/item { Figures, Item }
-import ./rules/samples { piece, slide, tower, yard_with }
+import ./rules/samples { blue, piece, red, slide, tower, yard_with }
 import ./steps { open_plan, open_with, verdict, warnings }
 
 with test_tabs
@@ -102,4 +102,10 @@ test "every panel fits a phone" {
 test "nothing that's clicked or typed at random breaks the page" {
   set_time_limit(3m)
   open_tab("/").run_random_steps(150)
+}
+
+test "the verdict is worded for however many pieces pass" {
+  (count, words) = each((1, "The piece passes"), (2, "Both pieces pass"), (3, "All 3 pieces pass"))
+  climbers = [red, blue, Item { ..red, name: "Third", y: 480 }]
+  expect verdict(open_plan(yard_with([], climbers[..count]))) == words
 }

@@ -39,7 +39,7 @@ test "a ticked piece's mulch is left out of the totals, the list and the sheet" 
 
   tick(tab, "Red")
   expect totals(tab) == ["512 sq ft", "120 bags", "32 boards", "$151.67"]
-  expect verdict(tab) == "All 2 pieces pass" and not has_notice(tab)
+  expect verdict(tab) == "Both pieces pass" and not has_notice(tab)
   lines: List<Text> = [
     "512 sq ft at 9 in deep",
     "The mulch is already down under Red. That makes 120 fewer bags.",

@@ -141,7 +141,7 @@ test "the ground under a shed is counted in one big bed, and the list and the sh
   expect totals(tab)[1] == "165 bags" and tab.count(css(".covered")) == 0
 
   tab.click("One big bed")
-  expect totals(tab)[1] == "263 bags" and verdict(tab) == "All 2 pieces pass"
+  expect totals(tab)[1] == "263 bags" and verdict(tab) == "Both pieces pass"
   expect tab.texts(css("aside .covered")) == ["The ground under Shed is counted."]
   tab.click("Build sheet")
   expect tab.texts(css("dialog .covered")) == ["The ground under Shed is counted."]
