@@ -93,7 +93,11 @@ pub fn verdict(survey: Survey) -> Text {
   (failing, pieces) = (survey.failing_count(), survey.piece_count())
   if pieces == 0 { return "No equipment yet" }
   if failing == 0 {
-    return if pieces == 1 { "The piece passes" } else { "All {pieces} pieces pass" }
+    return match pieces {
+      1 => "The piece passes"
+      2 => "Both pieces pass"
+      else => "All {pieces} pieces pass"
+    }
   }
 
   "{failing} of {count(pieces, "piece")} {if failing == 1 { "needs" } else { "need" }} attention"
