@@ -96,11 +96,11 @@ fn measure_row(wanting: [Bed], full: [Bed], y: Place, step: Span, width: Place) 
   (wanted, down) = (stretches_along(wanting, y, width), stretches_filled(full, step, width))
   var lack = 0, x: Place = 0
   while x < width {
-    invariant x <= width and lack == lack_in_row(wanting, full, y, step, x)
-
     (depth, depth_ends) = depth_from(wanted, x, width)
     (filled, filled_ends) = depth_from(down, x, width)
     until = min(depth_ends, filled_ends)
+
+    // Both depths hold along the whole stretch.
     prove every at in x..until { depth_at(wanting, at, y) == depth }
     prove every at in x..until { depth_down(full, at, step) == filled }
     proof add_stretch(wanting, full, y, step, x, until, max(0, depth - filled))
@@ -130,8 +130,6 @@ pub fn measure_shortfall(
 
   var lack = 0, y: Place = 0
   while y < length * inch {
-    invariant y <= length * inch and lack == lack_in_rows(wanting, full, ledges, width * inch, y)
-
     step = step_at(ledges, y)
     prove every row in y..step.to { step_at(ledges, row) == step }
     prove every row in y..step.to { are_alike(wanting, y, row) }

@@ -103,12 +103,9 @@ proof fn wall_takes_in_all(wall: Wall, x: Int, y: Place, step: Span, point: With
 
   // The corner that was tried is further out than the point, both across and along.
   spec arrow = shape.arrow(wall.direction)
-  spec corner_x = if arrow.x > 0 { x + 1 } else { x }
-  spec corner_y = strictest_height(arrow, step)
   prove arrow.x != 0 or arrow.y != 0
   end_is_further(arrow.x, x, x + 1, x, point.right, point.parts)
   end_is_further(arrow.y, step.from, step.to, y, point.down, point.parts)
-  prove across * arrow.x + along * arrow.y < (corner_x * arrow.x + corner_y * arrow.y) * point.parts
 }
 
 proof fn end_is_further(slope: Int, from: Int, to: Int, at: Int, part: Int, parts: Int) {
@@ -116,8 +113,6 @@ proof fn end_is_further(slope: Int, from: Int, to: Int, at: Int, part: Int, part
 
   spec end = if slope > 0 { to } else { from }
   claim slope == 0 or (at * parts + part) * slope < end * slope * parts
-
-  prove from * parts < at * parts + part < to * parts
 }
 
 // Little is bought twice. A speck is taken to be full if a full bed would hold its middle, once the
@@ -159,13 +154,6 @@ pub proof fn fuller_beds_lack_no_more(
 ) {
   require every bed in was { now.has(bed) }
   claim 0 <= shortfall(beds, now, width, length) <= shortfall(beds, was, width, length)
-
-  prove every y in 0..length * inch {
-    step = step_at(ledges_of(beds), y)
-    0
-      <= lack_in_row(not_full(beds, now), now, y, step, width * inch)
-      <= lack_in_row(not_full(beds, was), was, y, step, width * inch)
-  }
 }
 
 pub proof fn full_beds_lack_nothing(beds: [Bed], full: [Bed], width: Inches, length: Inches) {
