@@ -111,12 +111,14 @@ items as this table says. The gaps that several rules share are under
 | In a playset that passes, no part stands in another's arc or lane. | That holds at the parts' exact places, and no two arcs or lanes overlap there. Once its places are rounded to the inch, a part may be drawn inside an arc or a lane, but by less than 2 in. A playset is warned that it has come apart exactly when a gap of over 6 in splits its parts in two. | That parts which only touch get no warning. A gap between two corners can read a hundredth of an inch short. |
 | Moving or turning a whole playset never changes its shape, or the warnings between its own parts. | Its exact shape and those warnings stay the same, and no other item moves. It goes where it's wanted unless the yard's edge stops a part's center, and a move with no turn is never refused. A smaller yard moves it whole, by just enough, and is refused exactly when its parts' centers can't all fit. | That a turn is refused only when it doesn't fit, that places are rounded to the nearest inch, and that turning back restores them. |
 | Where zones meet, the surfacing takes the greater depth. | Each spot is counted once, at the greatest depth of the beds over it. Wherever a child can land in the yard gets at least that piece's depth. That's the chart's or the instructions', whichever is greater, and a higher fall never gets less from the chart. Each bed's sides touch its zone. **One big bed** adds the smallest octagon around the beds, at the shallowest of their depths. | |
-| The bags on the list fill every bed, whatever is ticked and however it's turned. | The bags, and the volume in cubic inches, are never less than the beds as they're drawn still lack, with the extra for settling. They're the least that fills the beds as measured. That's exact along a side that's square with the yard, and within an inch of a slanted one. With everything ticked and no big bed, there's nothing to buy. | The square feet, and turning the volume into cubic feet and yards. That in all, the order is over by at most a 1 in strip along each slanted side. Finding the trees, sheds and off-limits ground that a bed covers, which agrees with a separate model to a fiftieth of an inch. |
+| The bags on the list fill every bed, whatever is ticked and however it's turned. | The bags, and the volume in cubic inches, are never less than the beds as they're drawn still lack, with the extra for settling. That goes by a grid of points 1/100,000 in apart, wherever the grid is laid. They're the least that fills the beds as measured. That's exact along a side that's square with the yard, and within an inch of a slanted one. With everything ticked and no big bed, there's nothing to buy. | The square feet, and turning the volume into cubic feet and yards. That in all, the order is over by at most a 1 in strip along each slanted side. Finding the trees, sheds and off-limits ground that a bed covers, which agrees with a separate model to a fiftieth of an inch. |
 | A tick never adds a bag, and changes no warning, bed or board. | Ticking more pieces never gives more bags, and gives the same warnings, beds, area, edge and boards. The bags to buy and the bags saved always add up to the order with nothing ticked. The pieces to be named on the list are just the ticked ones. | |
 | No tick outlasts a change to its piece's beds or depth. | The check after a change keeps a tick only if each of its piece's beds covers just the same ground, at the same depth. It leaves no new item ticked, reports each piece that loses its tick, and changes nothing else. It always keeps a tick if the piece's beds and the yard's size are untouched. | That the page makes this check on every edit and drag. It makes none on removing a piece or opening a plan. That a tick survives a quarter turn or a new size of yard which leaves its beds on the same ground. |
 | Bags and boards are rounded up to whole numbers. | The boards are the fewest that cover the measured edge, in the fewest rows that hold the deepest mulch as it's poured. No mulch is poured higher than those rows. The bill is the price of the bags and the boards, and the families' shares cover it. | Finding and measuring the edge. In random yards its length agrees with a separate model to a hundredth of an inch, plus 1 part in 90,000, and its boards have mulch on the inside only. |
-| An edit changes only what it's meant to. | An item is stored as it's given, with its center kept in the yard. Adding, changing, detaching or removing one leaves the rest of the plan alone, except that a playset's last part becomes an ordinary piece. Resizing the yard only moves items. A playset is added whole and separate, or not at all. | That a playset is added whenever there's room for it. |
-| **Find a clear spot** picks a spot that's clear. | It changes only the piece's place and turn, as does the search for a new item's place. The spot is checked on every call, and that check misses no warning that the piece would get or cause by being there, other than those between its own parts. | That it finds a spot. It tries a grid of places, so it can miss a tight fit. That a new item lands clear, if it can. One that fits nowhere is added anyway. |
+| An edit changes only what it's meant to. | An item is stored as it's given, with its center kept in the yard. Adding, changing, detaching or removing one leaves the rest of the plan alone, except that a playset's last part becomes an ordinary piece. Resizing the yard only moves items. A playset is added whole and separate, or not at all. Freeing a plan's lone parts changes nothing else. | That a playset is added whenever there's room for it, and that lone parts are freed whenever a plan is opened. |
+| **Find a clear spot** picks a spot that's clear. | It changes only the piece's place and turn, as does the search for a new item's place. The spot is checked on every call, and that check misses no warning that the piece would get or cause by being there, other than those between its own parts. | That it finds a spot. It tries a grid of places, so it can miss a tight fit. That a new item lands clear, if it can. One that fits nowhere is added anyway, and a duplicate then gets a notice. |
+| Selecting a piece never changes the plan. | Nothing. | All of it, with a mouse and an emulated finger, on a piece and on its handle. A pen's 15 px are tested without a page. |
+| A drag moves a piece as far as the pointer went. | Just that the plan puts a piece where it's asked to, unless the yard's edge stops it. | Turning the pointer's path into that place, with a mouse and an emulated finger, on four sizes of screen, zoomed in or not, and on a page that scrolls. No real phone has been tried. |
 
 ### Where the proofs stop
 
@@ -186,3 +188,5 @@ useful width and are stacked on a phone. The shopping list is a receipt with not
 so it's a list and not a data table, and so is the key to the edging's letters. Each playset has a
 table of its own on the build sheet, in place of data_table's groups, which fold and draw only the
 rows in view. The list of pieces isn't extra/tree_view, since its rows hold warnings and never fold.
+Dragging a piece doesn't use extra/gestures, which has its own idea of a tap, and measures from an
+element that may move.

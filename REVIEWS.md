@@ -1,5 +1,8 @@
 # Reviews
 
+Bugs 1 to 5 below have been fixed. The owner has settled the six questions: each stays as README.md
+has it.
+
 ## 2027-01-09, of 8f525cc
 
 **What I tried,** all on the built page in Chromium:
