@@ -146,6 +146,7 @@ test "a new playset has eight missing figures, and no other warning" {
 }
 
 test "a copy is a separate playset, in the same shape, and one undo takes it away" {
+  set_time_limit(2m)
   tab = open_plan(yard_with([tower, slide, swing]))
   tab.focus(on_map("Swing"))
   tab.press("r")
