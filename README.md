@@ -180,6 +180,18 @@ plan must never lead to.
 - **A yard** is a rectangle from 5 to 200 ft each way, with up to 40 items. Dragging gets choppy near
   those limits, and adding a piece or a playset can take two or three seconds.
 
+## Limits that the owner has settled
+
+- **The edging doesn't go round off-limits ground.** It can cut across it, and keeping it on your
+  own ground may then take more boards than the list has.
+- **A board's height loses its fraction.** One of 11¼ in counts as 11 in, which can add a row.
+- **A part that's detached at a slant and joined again** has lost its exact place, so it may get a
+  warning though nothing has moved.
+- **A sandbox that a bed covers** is counted, and the shopping list doesn't name it.
+- **Find a clear spot can miss a tight fit,** as in a yard that's only just wide enough.
+- **Opening a link replaces the saved plan,** once you agree. That goes for every tab of the
+  browser, and only the tab that opened it can undo it.
+
 ## Stet's parts
 
 The page uses the starter's look, icons, tabs, menus, dialogs, toasts, tooltips, shortcuts, uploads,
