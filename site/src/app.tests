@@ -1,6 +1,6 @@
 import test_tabs { css, open_tab }
 import ./rules/item { Figures, Item }
-import ./rules/samples { blue, piece, red, slide, tower, yard_with }
+import ./rules/samples { blue, joined, piece, red, slide, tower, yard_with }
 import ./steps { open_plan, open_with, verdict, warnings }
 
 with test_tabs
@@ -65,7 +65,7 @@ const faulty_parts: List<(Item, Text)> = [
 
 test "one warning on any part stops a playset from passing, wherever the page shows it" {
   (part, warning) = each(faulty_parts)
-  tab = open_plan(yard_with([tower, part]))
+  tab = open_plan(yard_with(joined([tower, part])))
   expect verdict(tab) == "1 of 1 piece needs attention" and warnings(tab) == [warning]
   expect tab.texts(css(".checklist .badge")) == ["Not yet"]
   expect tab.count(css(".mark")) == 1 and tab.count(css(".mark.passes")) == 0
@@ -107,5 +107,5 @@ test "nothing that's clicked or typed at random breaks the page" {
 test "the verdict is worded for however many pieces pass" {
   (count, words) = each((1, "The piece passes"), (2, "Both pieces pass"), (3, "All 3 pieces pass"))
   climbers = [red, blue, Item { ..red, name: "Third", y: 480 }]
-  expect verdict(open_plan(yard_with([], climbers[..count]))) == words
+  expect verdict(open_plan(yard_with(climbers[..count]))) == words
 }

@@ -2,18 +2,15 @@ import ./beds { Outline }
 import ./cutouts
 import ./item { Kind }
 import ./plan { Plan }
-import ./samples { Drawn, Yard, piece }
+import ./samples { Drawn, Yard, piece, yard_with }
 import ./survey { Survey }
 
 // Its bed runs from 192 to 408 across, and from 144 to 336 down.
 const climber = piece(:climber, 300, 240)
 
-// The names of the covered items, in a yard of 50 by 40 feet.
 fn covered_among(items: [Item], outline: Outline = :square) -> List<Text> {
-  var yard = Plan("Yard", 600, 480)
-  yard.outline = outline
-  for one in items { yard.add(one) }
-  Survey(yard).covered.map(one => one.title())
+  Survey(yard_with(items, outline: outline, width: 600, length: 480)).covered
+    .map(one => one.title())
 }
 
 test "a tree, a shed or off-limits ground is named once, however many beds cover it" {

@@ -3,8 +3,7 @@ import random
 import ./checks
 import ./item { Pose }
 import ./plan { Plan }
-import ./samples { Drawn, complaints, slide, swing, tower, yard_with }
-import ./survey
+import ./samples { Drawn, complaints, joined, playset, swing, tower, warnings_in, yard_with }
 
 fn poses(yard: Plan) -> List<(Int, Int, Int)> {
   yard.items.map(one => (Int(one.x), Int(one.y), one.turn * 5))
@@ -16,7 +15,7 @@ fn turn(edit yard: Plan, at: Size, steps: Int) {
 }
 
 fn turned_playset(steps: Int) -> Plan {
-  var yard = yard_with([tower, slide, swing])
+  var yard = yard_with(playset)
   turn(edit yard, 0, steps)
   yard
 }
@@ -53,15 +52,13 @@ test "the yard's edge stops the whole playset, and a turn beside it moves the wh
 }
 
 test "a turn that the yard can't hold is refused" {
-  var yard = Plan("Narrow", 75, 600)
-  for one in [tower, Item { ..tower, y: 316 }] { yard.add(one) }
-  yard.join(0, 1)
+  var yard = yard_with(joined([tower, Item { ..tower, y: 316 }]), width: 75)
   before = copy yard
   expect not yard.move(0, Pose { x: 0, y: 240, turn: 18 }) and yard == before
 }
 
 test "a smaller yard brings each playset in whole, or else is refused" {
-  var yard = yard_with([tower, slide, swing], [Item(:tree, 250, 100)])
+  var yard = yard_with(playset + [Item(:tree, 250, 100)])
   expect yard.resize(78, 300)
   expect poses(yard) == [(0, 228, 0), (0, 300, 0), (78, 228, 0), (78, 100, 0)]
 
@@ -116,15 +113,14 @@ test "a file can't round a part by an inch or more" {
 data Push { part: u8, x: u8, y: u8, turn: Direction }
 
 fn own_warnings(yard: Plan) -> List<List<checks.Warning>> {
-  layout = survey.layout_of(yard)
-  List.filled_by(yard.items.size, at => layout.warnings(at).filter(one => one.is_between_parts()))
+  warnings_in(yard).map(found => found.filter(one => one.is_between_parts()))
 }
 
 test "no moves or turns, about any parts, change a playset's shape or its own warnings" (
   drawn: [Drawn; 3],
   pushes: [Push; 5],
 ) {
-  var yard = yard_with(drawn.map(one => one.part()))
+  var yard = yard_with(joined(drawn.map(one => one.part())))
   before = copy yard
   for push in pushes {
     expect yard.move(push.part % 3, Pose {

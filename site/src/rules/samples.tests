@@ -1,7 +1,8 @@
 // Equipment and yards for the tests. Positions are in inches.
 import ./beds { Outline }
+import ./checks { Warning }
 import ./item { Figures, Inches, Item, Kind }
-import ./plan { Plan }
+import ./plan { Plan, YardSide }
 import ./shape { Direction }
 import ./shopping { Percent, Supplies }
 import ./survey { Survey }
@@ -31,20 +32,38 @@ pub const next_door = Item {
 pub const tower = Item { ..piece(:climber, 240, 240), name: "Tower", width: 48, length: 48 }
 pub const slide = piece(:slide, 240, 312, reach: 72)
 pub const swing = piece(:swing, 318, 240, reach: 168, height: 84)
+pub const playset = joined([tower, slide, swing])
 
-// The two climbers that the tests of mulch that's already down start from.
+// Two climbers that pass, with 9 feet of lawn between their zones.
 pub const red = Item { ..tower, name: "Red", x: 180, y: 180, is_shareable: true }
 pub const blue = Item { ..red, name: "Blue", x: 480 }
 
 pub fn ticked(one: Item) -> Item { Item { ..one, is_mulched: true } }
 
-// A yard of 60 by 50 feet, with a playset of some parts and then some other items.
-pub fn yard_with(parts: [Item], others: [Item] = []) -> Plan {
-  var yard = Plan("Yard", 720, 600)
-  for one in parts { yard.add(one) }
+// Some equipment, as the parts of one playset.
+pub fn joined(parts: [Item]) -> List<Item> {
+  var yard = yard_with(parts)
   for at in 1..parts.size { yard.join(at, 0) }
-  for one in others { yard.add(one) }
+  yard.items
+}
+
+// The yard is 60 by 50 feet, unless a test says otherwise.
+pub fn yard_with(
+  items: [Item],
+  outline: Outline = :snug,
+  width: YardSide = 720,
+  length: YardSide = 600,
+) -> Plan {
+  var yard = Plan("Yard", width, length)
+  yard.outline = outline
+  for one in items { yard.add(one) }
   yard
+}
+
+// Each item's warnings.
+pub fn warnings_in(yard: Plan) -> List<List<Warning>> {
+  layout = survey.layout_of(yard)
+  List.filled_by(yard.items.size, at => layout.warnings(at))
 }
 
 // Every warning in a yard, as it's worded.

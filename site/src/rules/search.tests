@@ -1,11 +1,7 @@
-import ./checks { Warning }
 import ./example
 import ./item { Kind }
-import ./samples { complaints, next_door, piece, slide, swing, tower, yard_with }
-
-fn warnings_in(yard: Plan) -> List<List<Warning>> {
-  layout = survey.layout_of(yard)
-  List.filled_by(yard.items.size, at => layout.warnings(at))
+import ./samples {
+  complaints, joined, next_door, piece, slide, swing, tower, warnings_in, yard_with,
 }
 
 test "a piece that's already clear stays where it is" {
@@ -14,24 +10,21 @@ test "a piece that's already clear stays where it is" {
 }
 
 test "a piece goes the shortest way out of trouble" {
-  var yard = Plan("", 720, 720)
-  yard.add(piece(:dome, 96, 300))
+  yard = yard_with([piece(:dome, 96, 300)], length: 720)
 
   // The dome's zone has a radius of 114 inches.
   expect clear_spot(yard, 0)?.center() == Point { x: 114, y: 300 }
 }
 
 test "a swing is turned if it only fits the other way, and is left if it can't fit" {
-  var yard = Plan("", 400, 260)
-  yard.add(piece(:swing, 200, 130, reach: 180))
+  var yard = yard_with([piece(:swing, 200, 130, reach: 180)], width: 400, length: 260)
   expect clear_spot(yard, 0)?.turn == 18
   expect yard.resize(350, 260)
   expect clear_spot(yard, 0) is none
 }
 
 test "a piece is moved off ground that's off limits, and a new one isn't put there" {
-  var yard = Plan("", 480, 360)
-  yard.add(next_door)
+  var yard = yard_with([next_door], width: 480, length: 360)
   expect first_spot(yard, Item(:climber, 360, 180)).center() == Point { x: 144, y: 180 }
 
   yard.add(piece(:climber, 360, 180, height: 48))
@@ -59,8 +52,8 @@ fn move_clear(edit yard: Plan, at: Size) {
 
 test "a playset is moved clear in the same shape, though its own parts are in each other's way" {
   before = yard_with(
-    [tower, slide, Item { ..swing, x: 317 }],
-    [Item(:gate, 600, 240), Item(:tree, 162, 432)],
+    joined([tower, slide, Item { ..swing, x: 317 }])
+      + [Item(:gate, 600, 240), Item(:tree, 162, 432)]
   )
   var yard = copy before
   move_clear(edit yard, each(0, 1, 2))
@@ -69,7 +62,7 @@ test "a playset is moved clear in the same shape, though its own parts are in ea
 }
 
 test "a playset is squared to fit, whichever part is selected" {
-  var yard = yard_with([tower, swing])
+  var yard = yard_with(joined([tower, swing]))
   expect yard.move(0, Item { ..tower, turn: 4 }.pose())
   yard.add(piece(:dome, 240, 240, around: 12))
   yard.join(2, 0)

@@ -120,9 +120,7 @@ test "a turned piece's straight sides are measured exactly" {
 }
 
 fn order_for(items: [Item], outline: Outline = :square) -> Order {
-  var yard = yard_with([], items)
-  yard.outline = outline
-  Survey(yard).order
+  Survey(yard_with(items, outline: outline)).order
 }
 
 test "ground that two pieces share is only topped up to the greater depth" {

@@ -1,7 +1,7 @@
 import ./beds { Outline }
 import ./cutouts
 import ./item { Figure, Figures, Pose }
-import ./samples { Yard, blue, piece, red, slide, swing, ticked, tower, yard_with }
+import ./samples { Yard, blue, piece, playset, red, slide, swing, ticked, yard_with }
 import ./shape
 
 // The names of the pieces that a change takes the tick from.
@@ -25,11 +25,7 @@ fn set_figure(edit yard: Plan, figure: Figure, inches: item.Inches) {
   yard.replace(0, one)
 }
 
-fn alone(one: Item, outline: Outline) -> Plan {
-  var yard = yard_with([], [ticked(one)])
-  yard.outline = outline
-  yard
-}
+fn alone(one: Item, outline: Outline) -> Plan { yard_with([ticked(one)], outline: outline) }
 
 test "a turn keeps a tick only if it leaves the beds on the same ground" {
   (outline, turn) = (each(Outline.all), each(0, 7))
@@ -40,7 +36,7 @@ test "a turn keeps a tick only if it leaves the beds on the same ground" {
 }
 
 test "a playset that turns about its square tower keeps just the tower's tick" {
-  yard = yard_with([tower, slide, swing].map(ticked))
+  yard = yard_with(playset.map(ticked))
   expect lost_by(yard, it => turn_by(edit it, 18)) == ["Slide", "Swing"]
 }
 
@@ -51,15 +47,14 @@ test "a run-out that's missing has no bed to move" {
 
 test "a smaller yard clears a tick once its edge cuts the bed" {
   // Blue's bed ends 576 inches from the left, and both end 276 from the top.
-  var yard = yard_with([], [ticked(red), ticked(blue)])
-  yard.outline = each(Outline.all)
+  yard = yard_with([ticked(red), ticked(blue)], outline: each(Outline.all))
   expect lost_by(yard, it => _ = it.resize(576, 276)).is_empty()
   expect lost_by(yard, it => _ = it.resize(575, 600)) == ["Blue"]
   expect lost_by(yard, it => _ = it.resize(720, 275)) == ["Red", "Blue"]
 }
 
 test "a larger yard clears a tick only if its edge had cut the bed" {
-  yard = yard_with([], [Item { ..red, y: 504 }, Item { ..blue, y: 505 }].map(ticked))
+  yard = yard_with([Item { ..red, y: 504 }, Item { ..blue, y: 505 }].map(ticked))
   expect lost_by(yard, it => _ = it.resize(2400, 600)).is_empty()
   expect lost_by(yard, it => _ = it.resize(720, 601)) == ["Blue"]
 }

@@ -15,7 +15,7 @@ const desktop = (1440, 900)
 const red_at_first = "translate(180 180) rotate(0)"
 
 fn open_yard(size: (Int, Int), items: [Item] = [red, blue]) -> BrowserTab {
-  var saved = yard_with([], items)
+  var saved = yard_with(items)
   saved.outline = Outline.square
   tab = open_plan(saved)
   tab.resize(size.0, size.1)
@@ -153,7 +153,7 @@ fn pose_saved(tab: BrowserTab) -> Pose {
 // which are measured from the press.
 fn expect_to_follow(tab: BrowserTab, hand: Hand, kind: Kind, grip: Grip, path: [Spot; 2]) {
   held = Item { ..Item(kind, 360, 300), name: "Held" }
-  tab.store(:local, "plan", json.encode(yard_with([], [held])))
+  tab.store(:local, "plan", json.encode(yard_with([held])))
   is_by_handle = grip == :handle and held.can_turn()
   if is_by_handle { tab.click(on_map("Held")) }
   center = pixel_at(tab, 360, 300)

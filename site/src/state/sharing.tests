@@ -2,7 +2,7 @@ import codec
 import json
 import test_tabs { BrowserTab, css, open_tab }
 import ../rules/item { Item, Playset }
-import ../rules/samples { blue, red, slide, swing, ticked, tower, yard_with }
+import ../rules/samples { blue, playset, red, slide, swing, ticked, tower, yard_with }
 import ../steps {
   drag, enter, on_map, open_plan, place_of, places_of_parts, totals, verdict, warnings,
 }
@@ -181,7 +181,7 @@ fn open_elsewhere(mine: BrowserTab, source: Source) -> BrowserTab {
 // The plan that it replaces has other beds, which mustn't be taken for a change to these.
 test "a tick is kept when a plan is saved, linked or sent as a file" {
   set_time_limit(2m)
-  mine = open_plan(yard_with([], [red, blue]))
+  mine = open_plan(yard_with([red, blue]))
   mine.click("Materials")
   mine.click("Square corners")
   mine.click(on_map("Red"))
@@ -194,7 +194,7 @@ test "a tick is kept when a plan is saved, linked or sent as a file" {
 }
 
 test "a playset at a slant keeps its exact shape when it's saved, linked or sent as a file" {
-  mine = open_plan(yard_with([tower, slide, swing]))
+  mine = open_plan(yard_with(playset))
   mine.focus(on_map("Tower"))
   for key in ["r", "r", "t"] { mine.press(key) }
 
@@ -207,11 +207,11 @@ test "a playset at a slant keeps its exact shape when it's saved, linked or sent
 }
 
 test "a part that's left alone in a file opens as an ordinary piece" {
-  cut = yard_with([], [yard_with([tower, slide]).items[1]])
+  cut = yard_with([playset[1]])
   tab = open_text(json.encode(cut), :file)
   expect place_of(tab, "Slide") == "translate(240 312) rotate(0)"
   expect tab.count(css(".playset")) == 0 and verdict(tab) == "The piece passes"
-  expect json.try_decode<Plan>(tab.stored(:local, "plan") else "") == yard_with([], [slide])
+  expect json.try_decode<Plan>(tab.stored(:local, "plan") else "") == yard_with([slide])
 }
 
 // Parts are joined only if both the number and the name agree.
@@ -228,7 +228,7 @@ test "however a plan comes in, its playsets are just those that have two parts o
     playset: Playset { number: labels[at].0, name: labels[at].1 },
   })
 
-  tab = open_text(json.encode(yard_with([], parts)), each(Source.all))
+  tab = open_text(json.encode(yard_with(parts)), each(Source.all))
   expect tab.count(css(".checklist .playset")) == playsets and not tab.screen().contains("1 part")
   expect places_of_parts(tab) == ["(240 240) (0)", "(240 312) (0)", "(318 240) (0)"]
   expect totals(tab)[1] == "0 bags"

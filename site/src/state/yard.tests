@@ -1,7 +1,7 @@
 // The tick for mulch that's already down, as people use it.
 import test_tabs { BrowserTab, css, role }
 import ../rules/beds { Outline }
-import ../rules/samples { blue, red, slide, swing, ticked, tower, yard_with }
+import ../rules/samples { blue, joined, red, slide, swing, ticked, tower, yard_with }
 import ../steps { enter, on_map, open_plan, point, totals, verdict, warnings }
 
 with test_tabs
@@ -9,7 +9,7 @@ with test_tabs
 const tick_box = "Its mulch is already down"
 
 fn open_yard(items: [Item] = [red, blue], parts: [Item] = []) -> BrowserTab {
-  var saved = yard_with(parts, items)
+  var saved = yard_with(joined(parts) + items)
   saved.outline = Outline.square
   open_plan(saved)
 }

@@ -1,6 +1,6 @@
 import test_tabs { css, open_tab }
 import ../rules/item { Figures, Item }
-import ../rules/samples { piece, slide, swing, tower, yard_with }
+import ../rules/samples { piece, playset, slide, swing, tower, yard_with }
 import ../steps { open_plan, open_with }
 
 with test_tabs
@@ -53,8 +53,11 @@ test "only the sheet is printed" {
 
 test "a playset's places, warnings and hints are grouped under its name" {
   var yard = yard_with(
-    [tower],
-    [piece(:dome, 590, 470), swing, Item { ..slide, figures: Figures { around: 72, reach: 60 } }],
+    [tower] + [
+      piece(:dome, 590, 470),
+      swing,
+      Item { ..slide, figures: Figures { around: 72, reach: 60 } },
+    ]
   )
   for at in [2, 3] { yard.join(at, 0) }
   yard.rename_playset(0, "Fort")
@@ -78,7 +81,7 @@ test "a playset's places, warnings and hints are grouped under its name" {
 
 // Worked out by hand from the zones' corners. They come to 110 feet, as the shopping list says.
 test "a side that's too short to hold its length has a letter, and is listed" {
-  var yard = yard_with([tower, slide, swing])
+  var yard = yard_with(playset)
   yard.outline = :square
   tab = open_plan(yard)
   tab.click("Build sheet")

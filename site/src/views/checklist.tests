@@ -1,6 +1,6 @@
 import test_tabs { css, open_tab }
 import ../rules/item { Item }
-import ../rules/samples { piece, slide, swing, tower, yard_with }
+import ../rules/samples { joined, piece, playset, slide, swing, tower, yard_with }
 import ../steps { enter, open_plan, open_with, verdict, warnings }
 
 with test_tabs
@@ -84,7 +84,7 @@ test "a hint goes under its own piece, whether or not that passes" {
 }
 
 test "a playset is one piece, with one badge and its parts under its name" {
-  tab = open_plan(yard_with([tower, slide, swing], [Item(:tree, 660, 540)]))
+  tab = open_plan(yard_with(playset + [Item(:tree, 660, 540)]))
   expect verdict(tab) == "The piece passes" and tab.count(css(".clash, .run")) == 0
   expect tab.texts(css(".playset > .item-row strong")) == ["Playset"]
   expect tab.texts(css(".playset .parts strong")) == ["Tower", "Slide", "Swing"]
@@ -93,14 +93,14 @@ test "a playset is one piece, with one badge and its parts under its name" {
 }
 
 test "a warning between two parts is listed under one of them, and drawn" {
-  tab = open_plan(yard_with([tower, slide, Item { ..swing, x: 317 }]))
+  tab = open_plan(yard_with(joined([tower, slide, Item { ..swing, x: 317 }])))
   expect tab.texts(css("[aria-label='Edit Swing'] ~ .warnings li"))
     == ["Tower stands in Swing's arc."]
   expect tab.attribute(css(".clash"), "points") == "264,216 264,264 263,264 263,216"
 }
 
 test "coming apart is listed under the playset, and a hint under its part" {
-  tab = open_plan(yard_with([Item { ..small_swing, x: 420 }, tower]))
+  tab = open_plan(yard_with(joined([Item { ..small_swing, x: 420 }, tower])))
   expect warnings(tab).size == 1 and tab.count(css(".playset > .warnings li")) == 1
   expect tab.texts(css("[aria-label='Edit Swing'] ~ .hints li")) == small_swing_hints
 }

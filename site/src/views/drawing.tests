@@ -1,7 +1,7 @@
 import test_tabs { css, open_tab }
 import ../rules/item { Item }
-import ../rules/samples { next_door, piece, tower, yard_with }
-import ../steps { drag, enter, open_plan, open_with, place_of }
+import ../rules/samples { joined, next_door, piece, tower, yard_with }
+import ../steps { drag, enter, open_plan, open_with, place_of, point }
 
 with test_tabs
 
@@ -93,7 +93,7 @@ test "a playset's names don't cover one another, at any turn, on a desktop or a 
     Item { ..tower, name: "Crow's nest", x: 230 },
   ]
 
-  tab = open_plan(yard_with(parts))
+  tab = open_plan(yard_with(joined(parts)))
   tab.resize(each(1280, 360), 800)
   tab.focus(steps.on_map("Lower deck"))
   for _ in 0..8 {
@@ -112,7 +112,7 @@ test "a playset's names don't cover one another, at any turn, on a desktop or a 
 }
 
 test "a slide's lane is drawn only while it's part of a playset" {
-  tab = open_plan(yard_with([tower, samples.slide]))
+  tab = open_plan(yard_with(joined([tower, samples.slide])))
   expect corners_of(tab, ".map .lane") == ["228,360", "228,432", "252,360", "252,432"]
   expect tab.is_visible("Slide lane")
 

@@ -1,6 +1,6 @@
 import test_tabs { css, open_tab, role }
 import ../rules/plan { Plan }
-import ../rules/samples { next_door, piece }
+import ../rules/samples { joined, next_door, piece, red, slide, tower, yard_with }
 import ../steps { drag, enter, on_map, open_plan, open_with, place_of, verdict, warnings }
 
 with test_tabs
@@ -242,7 +242,7 @@ test "a new name, size and turn show on the drawing and in the warnings" {
 }
 
 test "a duplicate that has no clear spot is added, with a notice" {
-  tab = open_with([Item { ..samples.red, x: 120, y: 120 }], width: 240, length: 240)
+  tab = open_with([Item { ..red, x: 120, y: 120 }], width: 240, length: 240)
   tab.click("Edit Red")
   tab.click("Duplicate")
   expect place_of(tab, "Red 2") == place_of(tab, "Red")
@@ -267,7 +267,7 @@ test "a copy of anything is either drawn elsewhere, or has a notice that names i
 
 test "a playset's copy gets that notice too, whichever part is selected" {
   is_cramped = each(true, false)
-  var saved = samples.yard_with([samples.tower, samples.slide])
+  var saved = yard_with(joined([tower, slide]))
   if is_cramped { expect saved.resize(360, 480) }
   tab = open_plan(saved)
   tab.click(each("Edit Tower", "Edit Slide"))

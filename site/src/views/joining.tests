@@ -1,6 +1,6 @@
 import test_tabs { BrowserTab, css, role }
 import ../rules/item { Item }
-import ../rules/samples { piece, slide, swing, tower, yard_with }
+import ../rules/samples { joined, piece, playset, slide, swing, tower, yard_with }
 import ../steps {
   drag, enter, on_map, open_plan, open_with, place_of, places_of_parts, totals, verdict, warnings,
 }
@@ -19,7 +19,7 @@ fn all_warnings(tab: BrowserTab) -> List<Text> {
 }
 
 test "three pieces pass once they're joined, and cost the same" {
-  tab = open_plan(yard_with([], [tower, slide, swing]))
+  tab = open_plan(yard_with([tower, slide, swing]))
   tab.click("Materials")
   tab.click("Square corners")
   tab.click("Pieces")
@@ -52,7 +52,7 @@ test "three pieces pass once they're joined, and cost the same" {
 
 test "only other equipment can be joined, and a playset goes by its own name" {
   tab = open_plan(
-    yard_with([tower, slide], [Item(:sandbox, 60, 540), swing, piece(:dome, 600, 480)])
+    yard_with(joined([tower, slide]) + [Item(:sandbox, 60, 540), swing, piece(:dome, 600, 480)])
   )
   tab.click("Edit Sandbox")
   expect not tab.is_visible("Join to…")
@@ -64,7 +64,7 @@ test "only other equipment can be joined, and a playset goes by its own name" {
 }
 
 test "removing all but one part leaves an ordinary piece" {
-  tab = open_plan(yard_with([tower, slide, swing]))
+  tab = open_plan(yard_with(playset))
   for name in ["Tower", "Swing"] {
     expect tab.count(css(".playset")) == 1
     tab.click("Edit {name}")
@@ -76,7 +76,7 @@ test "removing all but one part leaves an ordinary piece" {
 }
 
 test "a swing that's moved alone passes from touching the tower to 6 inches off it" {
-  tab = open_plan(yard_with([tower, slide, swing]))
+  tab = open_plan(yard_with(playset))
   tab.click("Edit Swing")
   tab.click("Move this part alone")
   enter(tab, "From the left", "26 ft 5 in")
@@ -89,7 +89,7 @@ test "a swing that's moved alone passes from touching the tower to 6 inches off 
 }
 
 test "a slide can be moved and turned alone, until its lane overlaps an arc" {
-  tab = open_plan(yard_with([tower, slide, swing]))
+  tab = open_plan(yard_with(playset))
   tab.click("Edit Slide")
   tab.click("Move this part alone")
   enter(tab, "From the left", "21 ft")
@@ -106,7 +106,7 @@ test "a slide can be moved and turned alone, until its lane overlaps an arc" {
 }
 
 test "a part is dragged and nudged alone only until another is selected" {
-  tab = open_plan(yard_with([tower, slide, swing]))
+  tab = open_plan(yard_with(playset))
   tab.click(on_map("Swing"))
   tab.click("Move this part alone")
   tab.press("right")
@@ -120,7 +120,7 @@ test "a part is dragged and nudged alone only until another is selected" {
 
 test "a playset is moved clear of a tree in its slide's run-out, and fails on a run-out of 0" {
   tree = Item { ..Item(:tree, 162, 432), name: "Birch", width: 24 }
-  tab = open_plan(yard_with([tower, slide, swing], [tree]))
+  tab = open_plan(yard_with(playset + [tree]))
   tab.click("Edit Tower")
   expect tab.texts(css(".to-mend :is(b, li)")) == ["Slide", "Birch stands in its clear space."]
   tab.click("Find a clear spot")
@@ -147,7 +147,7 @@ test "a new playset has eight missing figures, and no other warning" {
 
 test "a copy is a separate playset, in the same shape, and one undo takes it away" {
   set_time_limit(2m)
-  tab = open_plan(yard_with([tower, slide, swing]))
+  tab = open_plan(yard_with(playset))
   tab.focus(on_map("Swing"))
   tab.press("r")
   tab.click("Duplicate")
@@ -173,7 +173,7 @@ test "a copy is a separate playset, in the same shape, and one undo takes it awa
 
 test "a playset is added or copied to a plan of 37 items, but not to one of 38" {
   (trees, control) = (each(34, 35), each("Add playset", "Duplicate"))
-  tab = open_plan(yard_with([tower, slide, swing], List.filled(trees, Item(:tree, 40, 560))))
+  tab = open_plan(yard_with(playset + List.filled(trees, Item(:tree, 40, 560))))
   tab.click("Edit Playset")
   tab.click(control)
   notice =

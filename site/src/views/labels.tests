@@ -1,14 +1,12 @@
 import ../rules/beds { Outline }
-import ../rules/samples { Drawn, yard_with }
+import ../rules/samples { Drawn, joined, yard_with }
 import ./drawing { Sheet }
 
 test "every side has its length or a letter, and no name or letter covers another" (
   drawn: [Drawn; 5],
   outline: Outline,
 ) {
-  var yard = yard_with(drawn.map(one => one.part()))
-  yard.outline = outline
-  survey = Survey(yard)
+  survey = Survey(yard_with(joined(drawn.map(one => one.part())), outline: outline))
   sheet = Sheet(survey.layout)
   found = cuts(survey, sheet.letter, sheet.margin)
   for side in survey.outline {

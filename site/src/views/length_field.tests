@@ -57,7 +57,7 @@ test "every length field reports an entry that's out of its range" {
 }
 
 test "a height that's given twice is refused, with the usual notice" {
-  tab = open_plan(yard_with([], [red]))
+  tab = open_plan(yard_with([red]))
   tab.click("Edit Red")
   tab.type("Fall height", "4.9 ft 59 in")
   tab.click("All pieces")

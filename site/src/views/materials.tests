@@ -1,7 +1,7 @@
 import test_tabs { BrowserTab, css, open_tab }
 import ../rules/item { Item }
 import ../rules/samples { piece }
-import ../steps { enter, open_with, place_of, totals, verdict, warnings }
+import ../steps { enter, open_with, totals, verdict, warnings }
 
 with test_tabs
 

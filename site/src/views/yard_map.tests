@@ -1,7 +1,7 @@
 import test_tabs { css, open_tab }
 import ../rules/item { Item }
 import ../rules/plan { Plan }
-import ../rules/samples { piece, slide, swing, tower, yard_with }
+import ../rules/samples { piece, playset, tower, yard_with }
 import ../steps {
   drag, enter, on_map, open_plan, open_with, place_of, places_of_parts, point, verdict,
 }
@@ -114,7 +114,7 @@ test "another tab's change arrives, and can't be undone from here" {
 const parts_at_first: List<Text> = ["(240 240) (0)", "(240 312) (0)", "(318 240) (0)"]
 
 test "a playset stops whole at the yard's edge, and comes in whole with a smaller yard" {
-  tab = open_plan(yard_with([tower, slide, swing]))
+  tab = open_plan(yard_with(playset))
   drag(tab, (240, 240), (740, 240))
   expect places_of_parts(tab) == ["(642 240) (0)", "(642 312) (0)", "(720 240) (0)"]
 
@@ -131,7 +131,7 @@ test "a playset stops whole at the yard's edge, and comes in whole with a smalle
 }
 
 test "the handle, the keys and the place fields act on a whole playset" {
-  tab = open_plan(yard_with([tower, slide, swing]))
+  tab = open_plan(yard_with(playset))
   tab.click(on_map("Tower"))
   expect tab.count(css(".carried")) == 2
   tab.hover(css(".handle"))
