@@ -1,7 +1,7 @@
 import test_tabs { css, open_tab }
 import ./rules/item { Figures, Item }
-import ./rules/samples { blue, joined, piece, red, slide, tower, yard_with }
-import ./steps { open_plan, open_with, verdict, warnings }
+import ./rules/samples { blue, joined, piece, red, slide, tower }
+import ./steps { open_yard, verdict, warnings }
 
 with test_tabs
 
@@ -39,7 +39,7 @@ const tick = "M-3.5 0l2.5 3l4.5 -6"
 
 test "one warning of any kind stops a piece from passing, wherever the page shows it" {
   (items, warning) = each(faults)
-  tab = open_with(items)
+  tab = open_yard(items)
   expect verdict(tab).ends_with("attention")
     and tab.count(css(".verdict.failing:not(.passing)")) == 1
   expect tab.texts(css(".checklist .badge"))[0] == "Not yet" and warnings(tab)[0] == warning
@@ -65,7 +65,7 @@ const faulty_parts: List<(Item, Text)> = [
 
 test "one warning on any part stops a playset from passing, wherever the page shows it" {
   (part, warning) = each(faulty_parts)
-  tab = open_plan(yard_with(joined([tower, part])))
+  tab = open_yard(joined([tower, part]))
   expect verdict(tab) == "1 of 1 piece needs attention" and warnings(tab) == [warning]
   expect tab.texts(css(".checklist .badge")) == ["Not yet"]
   expect tab.count(css(".mark")) == 1 and tab.count(css(".mark.passes")) == 0
@@ -78,7 +78,7 @@ test "one warning on any part stops a playset from passing, wherever the page sh
 }
 
 test "with no warning, the same piece passes in all of those places" {
-  tab = open_with([swing])
+  tab = open_yard([swing])
   expect tab.texts(css(".verdict.passing:not(.failing)")) == ["The piece passes"]
   expect tab.texts(css(".checklist .badge")) == ["Passes"]
   expect tab.count(css(".mark.passes path[d='{tick}']")) == 1
@@ -107,5 +107,5 @@ test "nothing that's clicked or typed at random breaks the page" {
 test "the verdict is worded for however many pieces pass" {
   (count, words) = each((1, "The piece passes"), (2, "Both pieces pass"), (3, "All 3 pieces pass"))
   climbers = [red, blue, Item { ..red, name: "Third", y: 480 }]
-  expect verdict(open_plan(yard_with(climbers[..count]))) == words
+  expect verdict(open_yard(climbers[..count])) == words
 }

@@ -1,8 +1,29 @@
 // Steps and questions that the page tests share.
 import json
 import test_tabs { BrowserTab, css }
+import ./rules/beds { Outline }
 import ./rules/item { Item }
 import ./rules/plan { Plan, YardSide }
+import ./rules/samples { yard_with }
+
+pub const mulch_box = "Its mulch is already down"
+
+// Opens the page with this plan already saved.
+pub fn open_plan(saved: Plan) -> BrowserTab {
+  tab = test_tabs.open_tab("/")
+  tab.store(:local, "plan", json.encode(saved))
+  tab
+}
+
+// Opens the page with a yard of these items, which is 60 by 50 feet unless a test says otherwise.
+pub fn open_yard(
+  items: [Item],
+  outline: Outline = :snug,
+  width: YardSide = 720,
+  length: YardSide = 600,
+) -> BrowserTab {
+  open_plan(yard_with(items, outline: outline, width: width, length: length))
+}
 
 pub fn point(tab: BrowserTab, x: Int, y: Int) { tab.point_at(css("svg.map"), F64(x), F64(y)) }
 
@@ -31,22 +52,11 @@ pub fn verdict(tab: BrowserTab) -> Text { tab.texts(css(".verdict")).join("") }
 
 pub fn warnings(tab: BrowserTab) -> List<Text> { tab.texts(css("aside .warnings li")) }
 
+pub fn totals(tab: BrowserTab) -> List<Text> { tab.texts(css(".workspace .totals dd")) }
+
+pub fn bags(tab: BrowserTab) -> Text { totals(tab)[1] }
+
 pub fn enter(tab: BrowserTab, field: Str, text: Str) {
   tab.type(field, text)
   tab.press("enter")
 }
-
-// Opens the page with a plan of these items already saved.
-pub fn open_with(items: [Item], width: YardSide = 600, length: YardSide = 480) -> BrowserTab {
-  var saved = Plan("Test yard", width, length)
-  for one in items { saved.add(one) }
-  open_plan(saved)
-}
-
-pub fn open_plan(saved: Plan) -> BrowserTab {
-  tab = test_tabs.open_tab("/")
-  tab.store(:local, "plan", json.encode(saved))
-  tab
-}
-
-pub fn totals(tab: BrowserTab) -> List<Text> { tab.texts(css(".workspace .totals dd")) }

@@ -2,25 +2,23 @@
 import json
 import random
 import test_tabs { BrowserTab, css }
-import ../rules/beds { Outline }
 import ../rules/item { Item, Kind, Pose }
 import ../rules/plan { Plan }
 import ../rules/samples { blue, red, ticked, yard_with }
-import ../steps { on_map, open_plan, place_of, totals }
+import ../steps { bags, mulch_box, on_map, open_yard, place_of }
 
 with test_tabs
 
-const phone = (390, 844)
-const desktop = (1440, 900)
 const red_at_first = "translate(180 180) rotate(0)"
 
-fn open_yard(size: (Int, Int), items: [Item] = [red, blue]) -> BrowserTab {
-  var saved = yard_with(items)
-  saved.outline = Outline.square
-  tab = open_plan(saved)
-  tab.resize(size.0, size.1)
-  tab
+table Screen   | width: Int | height: Int {
+  phone        | 390        | 844
+  tablet       | 820        | 1180
+  small_window | 900        | 700
+  desktop      | 1440       | 900
 }
+
+fn Screen.show(self, tab: BrowserTab) { tab.resize(@width, @height) }
 
 // `slack` is how far a click or a tap may slip.
 table Hand | slack: F64 {
@@ -70,7 +68,8 @@ fn middle_of(tab: BrowserTab, target: Str) -> Spot {
 fn scrolled(tab: BrowserTab) -> F64 { -tab.bounding_box(css("html")).y }
 
 test "one finger drags a piece and turns it, and doesn't scroll the page" {
-  tab = open_yard(each(phone, desktop))
+  tab = open_yard([red, blue], outline: :square)
+  each(Screen.phone, Screen.desktop).show(tab)
   Hand.finger.drag(tab, pixel_at(tab, 180, 180), pixel_at(tab, 288, 180))
   expect place_of(tab, "Red") == "translate(288 180) rotate(0)"
   tab.click("Undo")
@@ -84,18 +83,18 @@ test "one finger drags a piece and turns it, and doesn't scroll the page" {
 }
 
 test "a swipe up from the lawn or the mulch scrolls a phone's page" {
-  tab = open_yard(phone)
+  tab = open_yard([red, blue], outline: :square)
+  Screen.phone.show(tab)
   tab.tap(on_map("Red"))
   (x, y) = each((360, 500), (480, 260))
   Hand.finger.drag(tab, pixel_at(tab, x, y), pixel_at(tab, x, y - 200))
   expect scrolled(tab) > 50.0 and tab.is_disabled("Undo")
 }
 
-const tick_box = "Its mulch is already down"
-
 test "a piece that's half scrolled out of sight goes only where the pointer does" {
   hand = each(Hand.all)
-  tab = open_yard((900, 700), [ticked(red), blue])
+  tab = open_yard([ticked(red), blue], outline: :square)
+  Screen.small_window.show(tab)
   tab.click("Edit Blue")
   tab.scroll_by(css("aside"), 0.0, pixel_at(tab, 180, 180).y)
   expect pixel_at(tab, 180, 180).y.abs() < 1.0
@@ -103,8 +102,8 @@ test "a piece that's half scrolled out of sight goes only where the pointer does
   from = pixel_at(tab, 180, 192)
   if each(false, true) {
     hand.drag(tab, from, from + Spot { x: 1.0, y: 0.0 })
-    expect place_of(tab, "Red") == red_at_first and totals(tab)[1] == "120 bags"
-    expect tab.value("Name") == "Red" and tab.is_checked(tick_box)
+    expect place_of(tab, "Red") == red_at_first and bags(tab) == "120 bags"
+    expect tab.value("Name") == "Red" and tab.is_checked(mulch_box)
   } else {
     hand.drag(tab, from, pixel_at(tab, 240, 192))
     expect place_of(tab, "Red") == "translate(240 180) rotate(0)"
@@ -112,7 +111,8 @@ test "a piece that's half scrolled out of sight goes only where the pointer does
 }
 
 test "a tap that slips only selects, and a drag can come back to within a slip" {
-  tab = open_yard(phone, [Item { ..red, x: 96 }, ticked(blue)])
+  tab = open_yard([Item { ..red, x: 96 }, ticked(blue)], outline: :square)
+  Screen.phone.show(tab)
   for (name, x, slip) in [("Red", 96, -1.0), ("Blue", 480, 14.0)] {
     from = pixel_at(tab, x, 180)
     Hand.finger.drag(tab, from, from + Spot { x: slip, y: 0.0 })
@@ -120,7 +120,7 @@ test "a tap that slips only selects, and a drag can come back to within a slip" 
   }
 
   expect tab.count(css(".verdict.passing")) == 1
-  expect totals(tab)[1] == "120 bags" and tab.is_disabled("Undo")
+  expect bags(tab) == "120 bags" and tab.is_disabled("Undo")
 
   Hand.finger.down(tab, pixel_at(tab, 96, 180))
   for x in [204, 102] { Hand.finger.move(tab, pixel_at(tab, x, 180)) }
@@ -129,20 +129,12 @@ test "a tap that slips only selects, and a drag can come back to within a slip" 
 }
 
 test "a tap selects a piece that has the focus already" {
-  tab = open_yard(phone)
+  tab = open_yard([red, blue], outline: :square)
+  Screen.phone.show(tab)
   tab.press_in(on_map("Red"), "escape")
   expect tab.count(css(".selection")) == 0
   tab.tap(on_map("Red"))
   expect tab.value("Name") == "Red"
-}
-
-type Screen = phone | tablet | small_window | desktop
-
-table size_of(screen: Screen) -> (Int, Int) {
-  :phone        => phone
-  :tablet       => (820, 1180)
-  :small_window => (900, 700)
-  :desktop      => desktop
 }
 
 fn pose_saved(tab: BrowserTab) -> Pose {
@@ -188,7 +180,8 @@ fn expect_to_follow(tab: BrowserTab, hand: Hand, kind: Kind, grip: Grip, path: [
 test "an item follows a mouse or a finger in any direction, and the drawing stays still" {
   set_time_limit(5m)
   (hand, screen, is_zoomed) = (each(Hand.all), each(Screen.all), each(false, true))
-  tab = open_yard(size_of(screen))
+  tab = open_yard([red, blue], outline: :square)
+  screen.show(tab)
   if is_zoomed {
     tab.click("Zoom in")
     test_tabs.wait(1s)
@@ -213,7 +206,8 @@ test "wherever the drawing goes, an item moves just as far as the pointer does" 
   set_time_limit(5m)
   (hand, upset, inches) = (each(Hand.all), each(Upset.all), each(0, 60))
   (x, y) = if upset == :cut_by_frame { (360, 144) } else { (360, 480) }
-  tab = open_yard((900, if upset == :cut_by_bottom { 500 } else { 1000 }), [Item(:shed, x, y), red])
+  tab = open_yard([Item(:shed, x, y), red], outline: :square)
+  tab.resize(900, if upset == :cut_by_bottom { 500 } else { 1000 })
   tab.focus(on_map("Red"))
   match upset {
     :cut_by_top => {
@@ -244,7 +238,8 @@ test "wherever the drawing goes, an item moves just as far as the pointer does" 
 test "a press changes nothing until it has gone past its slack, and is a drag from then on" {
   set_time_limit(5m)
   (hand, grip) = (each(Hand.all), each(Grip.all))
-  tab = open_yard(phone, [ticked(red), blue])
+  tab = open_yard([ticked(red), blue], outline: :square)
+  Screen.phone.show(tab)
   saved = tab.stored(:local, "plan")
   if grip == :handle { tab.click(on_map("Red")) }
   from = if grip == :handle { middle_of(tab, css(".handle")) } else { pixel_at(tab, 180, 180) }

@@ -4,7 +4,8 @@ import test_tabs { BrowserTab, css, open_tab }
 import ../rules/item { Item, Playset }
 import ../rules/samples { blue, playset, red, slide, swing, ticked, tower, yard_with }
 import ../steps {
-  drag, enter, on_map, open_plan, place_of, places_of_parts, totals, verdict, warnings,
+  bags, drag, enter, mulch_box, on_map, open_yard, place_of, places_of_parts, totals, verdict,
+  warnings,
 }
 
 with test_tabs
@@ -83,6 +84,43 @@ test "a saved file opens again, and any other file is refused" {
   expect place_of(tab, "Seesaw") == moved
 }
 
+// The ways in which a plan reaches the page.
+type Source = browser | link | file
+
+// The text of a tab's plan, as it's stored, put in a link or saved to a file.
+fn Source.text_from(self, tab: BrowserTab) -> Text {
+  match self {
+    :browser => tab.stored(:local, "plan") else ""
+    :link => {
+      encoded = link_from(tab).strip_prefix("/#plan=") else panic("the link has no plan")
+      codec.from_base64_exact(encoded, codec.base64_url_safe)?.utf8_lossy() else ""
+    }
+    :file => {
+      choose(tab, "Save to a file")
+      tab.downloads()[0].body.utf8_lossy()
+    }
+  }
+}
+
+fn Source.bring(self, tab: BrowserTab, text: Str) {
+  match self {
+    :browser => tab.store(:local, "plan", text)
+    :link => tab.visit("/#plan={codec.base64_url(text)}")
+    :file => {
+      tab.add_file("plan.json", "application/json", text.bytes)
+      choose(tab, "Open a file…")
+      tab.drop_files(css(".drop-zone"), ["plan.json"])
+    }
+  }
+}
+
+// Opens a plan in another family's browser.
+fn Source.open(self, text: Str) -> BrowserTab {
+  tab = open_tab("/", browser: "neighbor")
+  @bring(tab, text)
+  tab
+}
+
 // This is what the page saved when a figure of 0 could still pass.
 const swing_with_zeros = """
   \{"name":"Yard","width":600,"length":480,"items":[\{"name":"Swing","kind":"swing","x":300,"y":240,
@@ -92,30 +130,13 @@ const swing_with_zeros = """
   "board_price":12.50,"families":6}}
   """
 
-type Source = browser | link | file
-
-fn open_text(text: Str, source: Source) -> BrowserTab {
-  tab = open_tab("/")
-  match source {
-    :browser => tab.store(:local, "plan", text)
-    :link => tab.visit("/#plan={codec.base64_url(text)}")
-    :file => {
-      tab.add_file("plan.json", "application/json", text.bytes)
-      choose(tab, "Open a file…")
-      tab.drop_files(css(".drop-zone"), ["plan.json"])
-    }
-  }
-
-  tab
-}
-
 test "a 0 is missing in a plan that was saved, linked or sent as a file" {
-  tab = open_text(swing_with_zeros, each(Source.all))
+  tab = each(Source.all).open(swing_with_zeros)
   expect verdict(tab) == "1 of 1 piece needs attention"
   expect warnings(tab) == ["Clear space all round is missing.", "Swing arc is missing."]
   expect not tab.screen().contains("than the usual") and tab.is_visible("Each family, so far")
   tab.click("Edit Swing")
-  expect not tab.is_checked("Its mulch is already down")
+  expect not tab.is_checked(mulch_box)
 }
 
 test "starting your own yard goes straight to its size" {
@@ -162,43 +183,29 @@ test "an emptied yard keeps its depths and its prices" {
   expect tab.value("Price of a bag, $") == "3.10"
 }
 
-fn open_elsewhere(mine: BrowserTab, source: Source) -> BrowserTab {
-  tab = open_tab("/", browser: "neighbor")
-  match source {
-    :browser => tab.store(:local, "plan", mine.stored(:local, "plan") else "")
-    :link => tab.visit(link_from(mine))
-    :file => {
-      choose(mine, "Save to a file")
-      tab.add_file("plan.json", "application/json", mine.downloads()[0].body)
-      choose(tab, "Open a file…")
-      tab.drop_files(css(".drop-zone"), ["plan.json"])
-    }
-  }
-
-  tab
-}
-
 // The plan that it replaces has other beds, which mustn't be taken for a change to these.
 test "a tick is kept when a plan is saved, linked or sent as a file" {
   set_time_limit(2m)
-  mine = open_plan(yard_with([red, blue]))
+  mine = open_yard([red, blue])
   mine.click("Materials")
   mine.click("Square corners")
   mine.click(on_map("Red"))
-  mine.click("Its mulch is already down")
+  mine.click(mulch_box)
 
-  tab = open_elsewhere(mine, each(Source.all))
+  source = each(Source.all)
+  tab = source.open(source.text_from(mine))
   expect totals(tab) == ["512 sq ft", "120 bags", "32 boards", "$151.67"]
   tab.click("Materials")
   expect tab.is_visible("The mulch is already down under Red. That makes 120 fewer bags.")
 }
 
 test "a playset at a slant keeps its exact shape when it's saved, linked or sent as a file" {
-  mine = open_plan(yard_with(playset))
+  mine = open_yard(playset)
   mine.focus(on_map("Tower"))
   for key in ["r", "r", "t"] { mine.press(key) }
 
-  tab = open_elsewhere(mine, each(Source.all))
+  source = each(Source.all)
+  tab = source.open(source.text_from(mine))
   expect verdict(tab) == "The piece passes"
   expect places_of_parts(tab) == ["(240 240) (35)", "(199 299) (35)", "(304 285) (35)"]
   tab.focus(on_map("Tower"))
@@ -208,7 +215,7 @@ test "a playset at a slant keeps its exact shape when it's saved, linked or sent
 
 test "a part that's left alone in a file opens as an ordinary piece" {
   cut = yard_with([playset[1]])
-  tab = open_text(json.encode(cut), :file)
+  tab = Source.file.open(json.encode(cut))
   expect place_of(tab, "Slide") == "translate(240 312) rotate(0)"
   expect tab.count(css(".playset")) == 0 and verdict(tab) == "The piece passes"
   expect json.try_decode<Plan>(tab.stored(:local, "plan") else "") == yard_with([slide])
@@ -228,8 +235,8 @@ test "however a plan comes in, its playsets are just those that have two parts o
     playset: Playset { number: labels[at].0, name: labels[at].1 },
   })
 
-  tab = open_text(json.encode(yard_with(parts)), each(Source.all))
+  tab = each(Source.all).open(json.encode(yard_with(parts)))
   expect tab.count(css(".checklist .playset")) == playsets and not tab.screen().contains("1 part")
   expect places_of_parts(tab) == ["(240 240) (0)", "(240 312) (0)", "(318 240) (0)"]
-  expect totals(tab)[1] == "0 bags"
+  expect bags(tab) == "0 bags"
 }

@@ -1,30 +1,19 @@
 // The tick for mulch that's already down, as people use it.
 import test_tabs { BrowserTab, css, role }
-import ../rules/beds { Outline }
-import ../rules/samples { blue, joined, red, slide, swing, ticked, tower, yard_with }
-import ../steps { enter, on_map, open_plan, point, totals, verdict, warnings }
+import ../rules/samples { blue, playset, red, ticked }
+import ../steps { bags, enter, mulch_box, on_map, open_yard, point, totals, verdict, warnings }
 
 with test_tabs
 
-const tick_box = "Its mulch is already down"
-
-fn open_yard(items: [Item] = [red, blue], parts: [Item] = []) -> BrowserTab {
-  var saved = yard_with(joined(parts) + items)
-  saved.outline = Outline.square
-  open_plan(saved)
-}
-
 fn tick(tab: BrowserTab, name: Str) {
   tab.click(on_map(name))
-  tab.click(tick_box)
+  tab.click(mulch_box)
 }
 
 fn is_ticked(tab: BrowserTab, name: Str) -> Bool {
   tab.click(on_map(name))
-  tab.is_checked(tick_box)
+  tab.is_checked(mulch_box)
 }
-
-fn bags(tab: BrowserTab) -> Text { totals(tab)[1] }
 
 fn has_notice(tab: BrowserTab) -> Bool { tab.screen().contains("The mulch tick is cleared") }
 
@@ -32,7 +21,7 @@ const red_is_cleared =
   "The mulch tick is cleared for Red, as its beds or depth changed. Undo brings it back."
 
 test "a ticked piece's mulch is left out of the totals, the list and the sheet" {
-  tab = open_yard()
+  tab = open_yard([red, blue], outline: :square)
   expect totals(tab)[..3] == ["512 sq ft", "240 bags", "32 boards"]
   tab.click("Materials")
   expect tab.count(css(".already-down")) == 0
@@ -63,17 +52,17 @@ test "a ticked piece's mulch is left out of the totals, the list and the sheet" 
 }
 
 test "ticking and unticking are each one step to undo" {
-  tab = open_yard()
+  tab = open_yard([red, blue], outline: :square)
   for _ in 0..2 { tick(tab, "Red") }
   expect bags(tab) == "240 bags" and not has_notice(tab)
   tab.click("Undo")
-  expect bags(tab) == "120 bags" and tab.is_checked(tick_box)
+  expect bags(tab) == "120 bags" and tab.is_checked(mulch_box)
   tab.click("Undo")
-  expect bags(tab) == "240 bags" and not tab.is_checked(tick_box) and tab.is_disabled("Undo")
+  expect bags(tab) == "240 bags" and not tab.is_checked(mulch_box) and tab.is_disabled("Undo")
 }
 
 test "ground that a new piece shares isn't bought again" {
-  tab = open_yard([red, Item { ..blue, x: 324 }])
+  tab = open_yard([red, Item { ..blue, x: 324 }], outline: :square)
   expect totals(tab)[..3] == ["448 sq ft", "210 bags", "22 boards"]
   tick(tab, "Red")
   tab.click("Materials")
@@ -84,7 +73,7 @@ test "ground that a new piece shares isn't bought again" {
 }
 
 test "a name, a price or a fall in the same band keeps a tick, and a greater depth clears it" {
-  tab = open_yard()
+  tab = open_yard([red, blue], outline: :square)
   tick(tab, "Red")
   enter(tab, "Name", "Rosy")
   enter(tab, "Fall height", "6 ft")
@@ -95,8 +84,10 @@ test "a name, a price or a fall in the same band keeps a tick, and a greater dep
 
   enter(tab, "Name", "Red")
   enter(tab, "Fall height", "8 ft")
-  expect not tab.is_checked(tick_box) and tab.is_visible(red_is_cleared) and bags(tab) == "280 bags"
-  tab.click(tick_box)
+  expect not tab.is_checked(mulch_box)
+    and tab.is_visible(red_is_cleared)
+    and bags(tab) == "280 bags"
+  tab.click(mulch_box)
   expect totals(tab)[1..3] == ["120 bags", "48 boards"]
 }
 
@@ -104,7 +95,7 @@ type Upset = nudge | turn | width | clear_space | own_depth | chart | edging | y
 
 test "a change to a ticked piece's beds or depth clears its tick, and one undo restores both" {
   set_time_limit(3m)
-  tab = open_yard([ticked(red), blue])
+  tab = open_yard([ticked(red), blue], outline: :square)
   before = totals(tab)
   tab.click(on_map("Red"))
   match each(Upset.all) {
@@ -139,14 +130,14 @@ test "a change to a ticked piece's beds or depth clears its tick, and one undo r
 }
 
 test "finding a clear spot clears the tick of the piece that it moves" {
-  tab = open_yard([ticked(red), ticked(blue), Item(:tree, 180, 290)])
+  tab = open_yard([ticked(red), ticked(blue), Item(:tree, 180, 290)], outline: :square)
   tab.click(on_map("Red"))
   tab.click("Find a clear spot")
   expect tab.is_visible(red_is_cleared) and bags(tab) == "120 bags"
 }
 
 test "a drag shows the bags that it would take, and clears a tick only if it ends elsewhere" {
-  tab = open_yard([ticked(red), blue])
+  tab = open_yard([ticked(red), blue], outline: :square)
   point(tab, 180, 180)
   tab.pointer_down()
   point(tab, 210, 180)
@@ -160,20 +151,19 @@ test "a drag shows the bags that it would take, and clears a tick only if it end
 }
 
 test "a duplicate or a new piece isn't ticked" {
-  tab = open_yard([ticked(red), blue])
+  tab = open_yard([ticked(red), blue], outline: :square)
   tab.click(on_map("Red"))
   tab.click("Duplicate")
-  expect tab.value("Name") == "Red 2" and not tab.is_checked(tick_box)
+  expect tab.value("Name") == "Red 2" and not tab.is_checked(mulch_box)
   tab.click("Add dome")
-  expect not tab.is_checked(tick_box) and is_ticked(tab, "Red") and not has_notice(tab)
+  expect not tab.is_checked(mulch_box) and is_ticked(tab, "Red") and not has_notice(tab)
 }
 
 test "removing a piece forgets its mulch, and leaves the other ticks" {
-  tab = open_yard([
-    ticked(red),
-    Item { ..blue, x: 324 },
-    ticked(Item { ..red, name: "Far", y: 480 }),
-  ])
+  tab = open_yard(
+    [ticked(red), Item { ..blue, x: 324 }, ticked(Item { ..red, name: "Far", y: 480 })],
+    outline: :square,
+  )
   expect bags(tab) == "90 bags"
   tab.click(on_map("Red"))
   tab.click("Remove")
@@ -183,7 +173,7 @@ test "removing a piece forgets its mulch, and leaves the other ticks" {
 }
 
 test "cut corners leave nothing to buy, and one big bed leaves the mulch between the zones" {
-  tab = open_yard()
+  tab = open_yard([red, blue], outline: :square)
   tab.click("Materials")
   tab.click("Cut corners")
   for name in ["Red", "Blue"] { tick(tab, name) }
@@ -203,7 +193,7 @@ test "cut corners leave nothing to buy, and one big bed leaves the mulch between
 }
 
 test "the list has enough for the ground round two ticked pieces in one big bed" {
-  tab = open_yard([red, Item { ..blue, x: 300 }])
+  tab = open_yard([red, Item { ..blue, x: 300 }], outline: :square)
   tab.click("Materials")
   tab.click("One big bed")
   for name in ["Red", "Blue"] { tick(tab, name) }
@@ -216,16 +206,16 @@ test "the list has enough for the ground round two ticked pieces in one big bed"
 }
 
 test "a tick doesn't make up for a missing figure" {
-  tab = open_yard()
+  tab = open_yard([red, blue], outline: :square)
   tab.click(on_map("Red"))
   enter(tab, "Clear space all round", "")
-  tab.click(tick_box)
-  expect tab.is_checked(tick_box) and warnings(tab) == ["Clear space all round is missing."]
+  tab.click(mulch_box)
+  expect tab.is_checked(mulch_box) and warnings(tab) == ["Clear space all round is missing."]
   expect verdict(tab) == "1 of 2 pieces needs attention" and tab.is_visible("Each family, so far")
 }
 
 test "each part of a playset has its own tick" {
-  tab = open_yard([], parts: [tower, slide, swing])
+  tab = open_yard(playset, outline: :square)
   names = ["Tower", "Slide", "Swing"]
   expect totals(tab)[1..3] == ["281 bags", "28 boards"]
   tick(tab, "Swing")
@@ -252,7 +242,7 @@ test "each part of a playset has its own tick" {
 }
 
 test "no part of a playset's duplicate is ticked" {
-  tab = open_yard([], parts: [tower, slide, swing].map(ticked))
+  tab = open_yard(playset.map(ticked), outline: :square)
   tab.click(on_map("Tower"))
   tab.click("Duplicate")
   expect tab.count(css(".movable")) == 6 and not has_notice(tab)
@@ -261,9 +251,9 @@ test "no part of a playset's duplicate is ticked" {
 }
 
 test "only equipment has a tick, even in a file that's made by hand" {
-  tab = open_yard([red, ticked(Item(:sandbox, 480, 180))])
+  tab = open_yard([red, ticked(Item(:sandbox, 480, 180))], outline: :square)
   tab.click(on_map("Sandbox"))
-  expect not tab.is_visible(tick_box)
+  expect not tab.is_visible(mulch_box)
   tab.click("Materials")
   expect bags(tab) == "120 bags" and tab.count(css(".already-down")) == 0
 }

@@ -1,7 +1,7 @@
 import test_tabs { css, open_tab }
 import ../rules/item { Figures, Item }
 import ../rules/samples { piece, playset, slide, swing, tower, yard_with }
-import ../steps { open_plan, open_with }
+import ../steps { open_plan, open_yard }
 
 with test_tabs
 
@@ -17,13 +17,14 @@ test "the sheet says where each piece goes, and what's still wrong" {
 
 test "the sheet has the depth that a piece asks for, and doesn't guess at a missing run-out" {
   figures = Figures { height: 40, around: 72, depth: 14 }
-  tab = open_with([Item { ..Item(:slide, 300, 240), figures }])
+  tab = open_yard([Item { ..Item(:slide, 300, 240), figures }])
   tab.click("Build sheet")
   expect tab.texts(css("dialog td")) == ["Slide", "25 ft", "20 ft", "0°", "Missing", "14 in"]
 }
 
+// A larger yard has larger lettering, which would leave one side no room beside the name.
 test "each side of the edging has its length" {
-  tab = open_with([Item { ..piece(:climber, 300, 240), turn: 6 }])
+  tab = open_yard([Item { ..piece(:climber, 300, 240), turn: 6 }], width: 600, length: 480)
   tab.click("Materials")
   tab.click("Square corners")
   tab.click("Build sheet")
@@ -32,7 +33,7 @@ test "each side of the edging has its length" {
 }
 
 test "a full plan takes nothing more, and its sheet lists every piece" {
-  tab = open_with(
+  tab = open_yard(
     List.filled_by(40, at => piece(:seesaw, 50 + at % 5 * 110, 30 + at / 5 * 55, around: 6))
   )
   tab.click("Add tree")
@@ -81,9 +82,7 @@ test "a playset's places, warnings and hints are grouped under its name" {
 
 // Worked out by hand from the zones' corners. They come to 110 feet, as the shopping list says.
 test "a side that's too short to hold its length has a letter, and is listed" {
-  var yard = yard_with(playset)
-  yard.outline = :square
-  tab = open_plan(yard)
+  tab = open_yard(playset, outline: :square)
   tab.click("Build sheet")
   expect tab.texts(css(".edge-length")).sorted() == [
     "14 ft", "16 ft", "17 ft", "5 ft 6 in", "5 ft 6 in", "5 ft 6 in", "6 ft", "6 ft", "6 ft",

@@ -1,7 +1,7 @@
 import test_tabs { css, open_tab }
 import ../rules/item { Item }
-import ../rules/samples { joined, piece, playset, slide, swing, tower, yard_with }
-import ../steps { enter, open_plan, open_with, verdict, warnings }
+import ../rules/samples { joined, piece, playset, slide, swing, tower }
+import ../steps { enter, open_yard, verdict, warnings }
 
 with test_tabs
 
@@ -29,7 +29,7 @@ test "the drawing shows where they are, and leaves shared space alone" {
 }
 
 test "a piece with many warnings has them all listed" {
-  tab = open_with([Item(:slide, 5, 240), Item(:tree, 30, 240)])
+  tab = open_yard([Item(:slide, 5, 240), Item(:tree, 30, 240)])
   expect warnings(tab) == [
     "Fall height is missing.",
     "Clear space all round is missing.",
@@ -47,7 +47,7 @@ const small_swing_hints: List<Text> = [
 ]
 
 test "a small figure passes, with a hint in the list and on the build sheet" {
-  tab = open_with([small_swing])
+  tab = open_yard([small_swing])
   expect verdict(tab) == "The piece passes" and warnings(tab).is_empty()
   expect tab.texts(css(".checklist .hints li")) == small_swing_hints
   expect tab.is_visible("Each family")
@@ -58,7 +58,7 @@ test "a small figure passes, with a hint in the list and on the build sheet" {
 }
 
 test "the usual figures get no hint" {
-  tab = open_with([small_swing])
+  tab = open_yard([small_swing])
   tab.click("Edit Swing")
   enter(tab, "Clear space all round", "6")
   enter(tab, "Swing arc", "16")
@@ -69,7 +69,7 @@ test "the usual figures get no hint" {
 
 // Only a hand-made file can give a shed figures.
 test "a hint goes under its own piece, whether or not that passes" {
-  tab = open_with([
+  tab = open_yard([
     piece(:shed, 540, 420, around: 6),
     piece(:dome, 460, 130),
     piece(:slide, 20, 240, reach: 71),
@@ -84,7 +84,7 @@ test "a hint goes under its own piece, whether or not that passes" {
 }
 
 test "a playset is one piece, with one badge and its parts under its name" {
-  tab = open_plan(yard_with(playset + [Item(:tree, 660, 540)]))
+  tab = open_yard(playset + [Item(:tree, 660, 540)])
   expect verdict(tab) == "The piece passes" and tab.count(css(".clash, .run")) == 0
   expect tab.texts(css(".playset > .item-row strong")) == ["Playset"]
   expect tab.texts(css(".playset .parts strong")) == ["Tower", "Slide", "Swing"]
@@ -93,14 +93,14 @@ test "a playset is one piece, with one badge and its parts under its name" {
 }
 
 test "a warning between two parts is listed under one of them, and drawn" {
-  tab = open_plan(yard_with(joined([tower, slide, Item { ..swing, x: 317 }])))
+  tab = open_yard(joined([tower, slide, Item { ..swing, x: 317 }]))
   expect tab.texts(css("[aria-label='Edit Swing'] ~ .warnings li"))
     == ["Tower stands in Swing's arc."]
   expect tab.attribute(css(".clash"), "points") == "264,216 264,264 263,264 263,216"
 }
 
 test "coming apart is listed under the playset, and a hint under its part" {
-  tab = open_plan(yard_with(joined([Item { ..small_swing, x: 420 }, tower])))
+  tab = open_yard(joined([Item { ..small_swing, x: 420 }, tower]))
   expect warnings(tab).size == 1 and tab.count(css(".playset > .warnings li")) == 1
   expect tab.texts(css("[aria-label='Edit Swing'] ~ .hints li")) == small_swing_hints
 }

@@ -1,7 +1,7 @@
 import test_tabs { css, open_tab }
 import ../rules/item { Item }
-import ../rules/samples { joined, next_door, piece, tower, yard_with }
-import ../steps { drag, enter, open_plan, open_with, place_of, point }
+import ../rules/samples { joined, next_door, piece, tower }
+import ../steps { drag, enter, open_yard, place_of, point }
 
 with test_tabs
 
@@ -19,7 +19,7 @@ test "the example's zones are drawn to its figures" {
 test "an arc and a run-out turn the same way as their piece's picture" {
   swing = Item { ..piece(:swing, 300, 240, reach: 100), width: 100, turn: 6 }
   slide = Item { ..piece(:slide, 300, 240, around: 8, reach: 100), length: 100, turn: 6 }
-  tab = open_with([swing, slide])
+  tab = open_yard([swing, slide])
   expect place_of(tab, "Swing") == "translate(300 240) rotate(30)"
 
   // At 30°, 100 inches across go to (86.6, 50), and 100 inches down to (-50, 86.6).
@@ -48,13 +48,13 @@ test "the lawn and its rulers follow the yard's size" {
 }
 
 test "off-limits ground is hatched from side to side" {
-  tab = open_with([Item { ..next_door, width: 48, length: 24 }])
+  tab = open_yard([Item { ..next_door, width: 48, length: 24 }])
   expect tab.attribute(css(".map .hatch"), "d")
     == "M-15 -12L-24 -3M3 -12L-21 12M21 -12L-3 12M24 3L15 12"
 }
 
 test "off-limits ground lies beneath the other items, even those that were there first" {
-  tab = open_with([piece(:climber, 360, 180), next_door, Item(:shed, 400, 300)])
+  tab = open_yard([piece(:climber, 360, 180), next_door, Item(:shed, 400, 300)])
   drag(tab, (360, 180), (330, 180))
   expect place_of(tab, "Climber") == "translate(330 180) rotate(0)"
   drag(tab, (450, 30), (456, 36))
@@ -78,7 +78,7 @@ test "in the example, the shed's name is on the shed, and the tree's is under th
 }
 
 test "a name that would read as another item's has a line to its own" {
-  tab = open_with([Item(:gate, 300, 477), Item(:tree, 300, 410)])
+  tab = open_yard([Item(:gate, 300, 477), Item(:tree, 300, 410)], width: 600, length: 480)
   expect tab.attribute(css(".leader.end"), "d") == "M300,477h0"
 }
 
@@ -93,7 +93,7 @@ test "a playset's names don't cover one another, at any turn, on a desktop or a 
     Item { ..tower, name: "Crow's nest", x: 230 },
   ]
 
-  tab = open_plan(yard_with(joined(parts)))
+  tab = open_yard(joined(parts))
   tab.resize(each(1280, 360), 800)
   tab.focus(steps.on_map("Lower deck"))
   for _ in 0..8 {
@@ -112,7 +112,7 @@ test "a playset's names don't cover one another, at any turn, on a desktop or a 
 }
 
 test "a slide's lane is drawn only while it's part of a playset" {
-  tab = open_plan(yard_with(joined([tower, samples.slide])))
+  tab = open_yard(joined([tower, samples.slide]))
   expect corners_of(tab, ".map .lane") == ["228,360", "228,432", "252,360", "252,432"]
   expect tab.is_visible("Slide lane")
 

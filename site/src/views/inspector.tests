@@ -1,7 +1,6 @@
 import test_tabs { css, open_tab, role }
-import ../rules/plan { Plan }
 import ../rules/samples { joined, next_door, piece, red, slide, tower, yard_with }
-import ../steps { drag, enter, on_map, open_plan, open_with, place_of, verdict, warnings }
+import ../steps { drag, enter, on_map, open_plan, open_yard, place_of, verdict, warnings }
 
 with test_tabs
 
@@ -24,9 +23,9 @@ test "a new piece passes only once every figure is in, and stops when one is cle
 }
 
 test "a swing doesn't pass with 0 typed for its clear space and its arc" {
-  tab = open_with([])
+  tab = open_yard([])
   tab.click("Add swing")
-  expect place_of(tab, "Swing") == "translate(300 240) rotate(0)"
+  expect place_of(tab, "Swing") == "translate(360 300) rotate(0)"
   enter(tab, "Fall height", "8")
   enter(tab, "Clear space all round", "0")
   enter(tab, "Swing arc", "0")
@@ -187,7 +186,7 @@ test "the example can be mended from end to end" {
 }
 
 test "a piece on off-limits ground passes once it's been moved to just touch it" {
-  tab = open_with([piece(:climber, 360, 180, height: 48), next_door], width: 480, length: 360)
+  tab = open_yard([piece(:climber, 360, 180, height: 48), next_door], width: 480, length: 360)
   tab.click("Edit Climber")
   tab.click("Find a clear spot")
   expect verdict(tab) == "The piece passes" and tab.value("From the left") == "12 ft"
@@ -242,7 +241,7 @@ test "a new name, size and turn show on the drawing and in the warnings" {
 }
 
 test "a duplicate that has no clear spot is added, with a notice" {
-  tab = open_with([Item { ..red, x: 120, y: 120 }], width: 240, length: 240)
+  tab = open_yard([Item { ..red, x: 120, y: 120 }], width: 240, length: 240)
   tab.click("Edit Red")
   tab.click("Duplicate")
   expect place_of(tab, "Red 2") == place_of(tab, "Red")
@@ -254,10 +253,14 @@ test "a copy of anything is either drawn elsewhere, or has a notice that names i
   set_time_limit(3m)
   is_cramped = each(true, false)
   side = if is_cramped { 60 } else { 1200 }
-  var saved = Plan("Yard", side, side)
-  kind = each(Kind.all)
-  saved.add(Item { ..piece(kind, side / 2, side / 2), name: "Old", width: 48, length: 48 })
-  tab = open_plan(saved)
+  original = Item {
+    ..piece(each(Kind.all), side / 2, side / 2),
+    name: "Old",
+    width: 48,
+    length: 48,
+  }
+
+  tab = open_yard([original], width: side, length: side)
   tab.click("Edit Old")
   tab.click("Duplicate")
   expect tab.count(css(".movable")) == 2

@@ -1,8 +1,8 @@
 import test_tabs { BrowserTab, css, role }
 import ../rules/item { Item }
-import ../rules/samples { joined, piece, playset, slide, swing, tower, yard_with }
+import ../rules/samples { joined, piece, playset, slide, swing, tower }
 import ../steps {
-  drag, enter, on_map, open_plan, open_with, place_of, places_of_parts, totals, verdict, warnings,
+  drag, enter, on_map, open_yard, place_of, places_of_parts, totals, verdict, warnings,
 }
 
 with test_tabs
@@ -19,7 +19,7 @@ fn all_warnings(tab: BrowserTab) -> List<Text> {
 }
 
 test "three pieces pass once they're joined, and cost the same" {
-  tab = open_plan(yard_with([tower, slide, swing]))
+  tab = open_yard([tower, slide, swing])
   tab.click("Materials")
   tab.click("Square corners")
   tab.click("Pieces")
@@ -51,9 +51,7 @@ test "three pieces pass once they're joined, and cost the same" {
 }
 
 test "only other equipment can be joined, and a playset goes by its own name" {
-  tab = open_plan(
-    yard_with(joined([tower, slide]) + [Item(:sandbox, 60, 540), swing, piece(:dome, 600, 480)])
-  )
+  tab = open_yard(joined([tower, slide]) + [Item(:sandbox, 60, 540), swing, piece(:dome, 600, 480)])
   tab.click("Edit Sandbox")
   expect not tab.is_visible("Join to…")
   tab.focus(on_map("Slide"))
@@ -64,7 +62,7 @@ test "only other equipment can be joined, and a playset goes by its own name" {
 }
 
 test "removing all but one part leaves an ordinary piece" {
-  tab = open_plan(yard_with(playset))
+  tab = open_yard(playset)
   for name in ["Tower", "Swing"] {
     expect tab.count(css(".playset")) == 1
     tab.click("Edit {name}")
@@ -76,7 +74,7 @@ test "removing all but one part leaves an ordinary piece" {
 }
 
 test "a swing that's moved alone passes from touching the tower to 6 inches off it" {
-  tab = open_plan(yard_with(playset))
+  tab = open_yard(playset)
   tab.click("Edit Swing")
   tab.click("Move this part alone")
   enter(tab, "From the left", "26 ft 5 in")
@@ -89,7 +87,7 @@ test "a swing that's moved alone passes from touching the tower to 6 inches off 
 }
 
 test "a slide can be moved and turned alone, until its lane overlaps an arc" {
-  tab = open_plan(yard_with(playset))
+  tab = open_yard(playset)
   tab.click("Edit Slide")
   tab.click("Move this part alone")
   enter(tab, "From the left", "21 ft")
@@ -106,7 +104,7 @@ test "a slide can be moved and turned alone, until its lane overlaps an arc" {
 }
 
 test "a part is dragged and nudged alone only until another is selected" {
-  tab = open_plan(yard_with(playset))
+  tab = open_yard(playset)
   tab.click(on_map("Swing"))
   tab.click("Move this part alone")
   tab.press("right")
@@ -120,7 +118,7 @@ test "a part is dragged and nudged alone only until another is selected" {
 
 test "a playset is moved clear of a tree in its slide's run-out, and fails on a run-out of 0" {
   tree = Item { ..Item(:tree, 162, 432), name: "Birch", width: 24 }
-  tab = open_plan(yard_with(playset + [tree]))
+  tab = open_yard(playset + [tree])
   tab.click("Edit Tower")
   expect tab.texts(css(".to-mend :is(b, li)")) == ["Slide", "Birch stands in its clear space."]
   tab.click("Find a clear spot")
@@ -135,7 +133,7 @@ test "a playset is moved clear of a tree in its slide's run-out, and fails on a 
 }
 
 test "a new playset has eight missing figures, and no other warning" {
-  tab = open_plan(yard_with([]))
+  tab = open_yard([])
   tab.click("Add playset")
   expect places_of_parts(tab) == ["(360 300) (0)", "(360 372) (0)", "(438 300) (0)"]
   expect tab.value("Name of the playset") == "Playset" and tab.value("Width") == "4 ft"
@@ -147,7 +145,7 @@ test "a new playset has eight missing figures, and no other warning" {
 
 test "a copy is a separate playset, in the same shape, and one undo takes it away" {
   set_time_limit(2m)
-  tab = open_plan(yard_with(playset))
+  tab = open_yard(playset)
   tab.focus(on_map("Swing"))
   tab.press("r")
   tab.click("Duplicate")
@@ -173,7 +171,7 @@ test "a copy is a separate playset, in the same shape, and one undo takes it awa
 
 test "a playset is added or copied to a plan of 37 items, but not to one of 38" {
   (trees, control) = (each(34, 35), each("Add playset", "Duplicate"))
-  tab = open_plan(yard_with(playset + List.filled(trees, Item(:tree, 40, 560))))
+  tab = open_yard(playset + List.filled(trees, Item(:tree, 40, 560)))
   tab.click("Edit Playset")
   tab.click(control)
   notice =
@@ -184,7 +182,7 @@ test "a playset is added or copied to a plan of 37 items, but not to one of 38" 
 
 test "a playset is added whole to a yard that only just holds its centers, or not at all" {
   width = each(77, 78)
-  tab = open_with([], width: width, length: 72)
+  tab = open_yard([], width: width, length: 72)
   tab.click("Add playset")
   if width == 78 {
     expect places_of_parts(tab) == ["(0 0) (0)", "(0 72) (0)", "(78 0) (0)"]

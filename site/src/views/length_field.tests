@@ -1,6 +1,6 @@
 import test_tabs { BrowserTab, css, open_tab }
-import ../rules/samples { red, yard_with }
-import ../steps { drag, on_map, open_plan }
+import ../rules/samples { red }
+import ../steps { drag, on_map, open_yard }
 
 with test_tabs
 
@@ -57,7 +57,7 @@ test "every length field reports an entry that's out of its range" {
 }
 
 test "a height that's given twice is refused, with the usual notice" {
-  tab = open_plan(yard_with([red]))
+  tab = open_yard([red])
   tab.click("Edit Red")
   tab.type("Fall height", "4.9 ft 59 in")
   tab.click("All pieces")

@@ -1,23 +1,25 @@
 import test_tabs { BrowserTab, css, open_tab }
 import ../rules/item { Item }
 import ../rules/samples { piece }
-import ../steps { enter, open_with, totals, verdict, warnings }
+import ../steps { bags, enter, open_yard, totals, verdict, warnings }
 
 with test_tabs
 
-// Two beds of 18 by 16 feet, at 6 and 12 inches, which share a strip that's 3 feet wide.
-fn open_two_beds() -> BrowserTab {
-  tab = open_with([
-    piece(:climber, 200, 240, height: 36, is_shareable: true),
-    piece(:climber, 380, 240, height: 96, is_shareable: true),
-  ])
+fn open_materials(items: [Item], outline: Str = "Square corners") -> BrowserTab {
+  tab = open_yard(items)
   tab.click("Materials")
-  tab.click("Square corners")
+  tab.click(outline)
   tab
 }
 
+// Two beds of 18 by 16 feet, at 6 and 12 inches, which share a strip that's 3 feet wide.
+const two_beds = [
+  piece(:climber, 200, 240, height: 36, is_shareable: true),
+  piece(:climber, 380, 240, height: 96, is_shareable: true),
+]
+
 test "the shopping list matches one worked out by hand" {
-  tab = open_two_beds()
+  tab = open_materials(two_beds)
   expect totals(tab) == ["528 sq ft", "255 bags", "37 boards", "$257.71"]
   expect tab.texts(css(".receipt strong"))
     == ["255 bags of mulch", "$1,083.75", "37 boards of 8 ft", "$462.50", "Total", "$1,546.25"]
@@ -33,14 +35,6 @@ test "the shopping list matches one worked out by hand" {
   expect not tab.is_visible(css(".alert")) and tab.is_visible("Each family")
 }
 
-// Opens the shopping list for a yard of 60 by 42 feet.
-fn open_list(items: [Item], outline: Str) -> BrowserTab {
-  tab = open_with(items, width: 720, length: 504)
-  tab.click("Materials")
-  tab.click(outline)
-  tab
-}
-
 fn layers_shown(tab: BrowserTab) -> List<Text> { tab.texts(css(".receipt .layer")) }
 
 // Its sizes are odd, so the sides of its bed fall halfway between two inches.
@@ -48,33 +42,33 @@ const odd_climber = Item { ..piece(:climber, 360, 252), width: 73, length: 49 }
 
 test "a bed that ends between two inches is filled to its edge" {
   // 217 by 193 inches, at 9 deep and a quarter more, are 272.7 cubic feet or 136.3 bags.
-  tab = open_list([odd_climber], "Square corners")
+  tab = open_materials([odd_climber])
   expect totals(tab) == ["291 sq ft", "137 bags", "18 boards", "$134.55"]
   expect tab.is_visible("273 cu ft (10.1 cu yd), with 25% for settling")
   expect tab.is_visible("$807.25")
 }
 
 test "a bed that takes a whole number of bags gets none to spare" {
-  tab = open_list([piece(:climber, 360, 252)], "Square corners")
+  tab = open_materials([piece(:climber, 360, 252)])
   expect totals(tab)[..3] == ["288 sq ft", "135 bags", "17 boards"]
 }
 
 test "a bed with slanted sides gets enough, and little more" {
   // It needs 124.75 bags.
-  tab = open_list([odd_climber], "Cut corners")
-  expect totals(tab)[1] is "125 bags" | "126 bags"
+  tab = open_materials([odd_climber], outline: "Cut corners")
+  expect bags(tab) is "125 bags" | "126 bags"
   expect totals(tab)[2] == "16 boards"
 }
 
 test "a turned bed gets enough, and little more" {
-  tab = open_list([Item { ..odd_climber, turn: 9 }], "Square corners")
-  expect totals(tab)[1] is "137 bags" | "138 bags" | "139 bags" | "140 bags"
+  tab = open_materials([Item { ..odd_climber, turn: 9 }])
+  expect bags(tab) is "137 bags" | "138 bags" | "139 bags" | "140 bags"
   expect totals(tab)[2] == "18 boards"
 }
 
 test "a swing's bed is filled to the ends of its arc" {
   swing = Item { ..piece(:swing, 360, 252, reach: 192, height: 96), width: 109, length: 61 }
-  tab = open_list([swing], "Square corners")
+  tab = open_materials([swing])
   expect layers_shown(tab) == ["496 sq ft at 12 in deep"]
   expect totals(tab)[1..3] == ["310 bags", "40 boards"]
 }
@@ -82,25 +76,20 @@ test "a swing's bed is filled to the ends of its arc" {
 test "two depths can meet between two inches" {
   low = piece(:climber, 204, 252, height: 36, is_shareable: true)
   high = piece(:climber, 384, 252, height: 96, is_shareable: true)
-  tab = open_list([low, high].map(one => Item { ..one, width: 73, length: 49 }), "Square corners")
+  tab = open_materials([low, high].map(one => Item { ..one, width: 73, length: 49 }))
   expect layers_shown(tab) == ["241 sq ft at 6 in deep", "291 sq ft at 12 in deep"]
   expect totals(tab)[1..3] == ["258 bags", "37 boards"]
 }
 
 // Its bed is 18 by 16 feet, with 68 feet of edge.
-fn open_climber(height: item.Inches) -> BrowserTab {
-  tab = open_with([piece(:climber, 300, 240, height: height)])
-  tab.click("Materials")
-  tab.click("Square corners")
-  tab
-}
+fn climber(height: item.Inches) -> Item { piece(:climber, 300, 240, height: height) }
 
 fn has_rows(tab: BrowserTab, rows: Str) -> Bool {
   tab.is_visible("68 ft of edge, {rows} high, using the offcuts")
 }
 
 test "a 6 inch bed is poured 7½ inches deep, and takes two rows of 6 inch boards" {
-  tab = open_climber(48)
+  tab = open_materials([climber(48)])
   expect totals(tab)[1..3] == ["90 bags", "17 boards"] and has_rows(tab, "2 boards")
   expect tab.is_visible("$595.00")
   tab.click("Build sheet")
@@ -109,7 +98,7 @@ test "a 6 inch bed is poured 7½ inches deep, and takes two rows of 6 inch board
 }
 
 test "one row does if it's taller, or is just level with the mulch" {
-  tab = open_climber(48)
+  tab = open_materials([climber(48)])
   (field, entry) = each(("Board height", "8"), ("Extra for settling, %", "0"))
   enter(tab, field, entry)
   expect totals(tab)[2] == "9 boards" and has_rows(tab, "1 board")
@@ -117,7 +106,7 @@ test "one row does if it's taller, or is just level with the mulch" {
 
 test "a pour that's over the top by a fraction of an inch takes another row" {
   // 9 inches are poured 11.97 deep with 33% more, and 12.06 with 34%.
-  tab = open_climber(60)
+  tab = open_materials([climber(60)])
   enter(tab, "Extra for settling, %", "33")
   expect totals(tab)[2] == "17 boards" and has_rows(tab, "2 boards")
   enter(tab, "Extra for settling, %", "34")
@@ -127,7 +116,7 @@ test "a pour that's over the top by a fraction of an inch takes another row" {
 }
 
 test "a fall height of 0 gets the deepest mulch, and boards to hold it" {
-  tab = open_climber(0)
+  tab = open_materials([climber(0)])
   expect layers_shown(tab) == ["288 sq ft at 12 in deep"]
   expect totals(tab)[1..3] == ["180 bags", "26 boards"] and has_rows(tab, "3 boards")
   tab.click("Pieces")
@@ -136,12 +125,12 @@ test "a fall height of 0 gets the deepest mulch, and boards to hold it" {
 
 test "the ground under a shed is counted in one big bed, and the list and the sheet say so" {
   (left, right) = (piece(:climber, 144, 180, height: 48), piece(:climber, 576, 180, height: 48))
-  tab = open_with([left, right, Item(:shed, 360, 180)], width: 720, length: 360)
+  tab = open_yard([left, right, Item(:shed, 360, 180)], length: 360)
   tab.click("Materials")
-  expect totals(tab)[1] == "165 bags" and tab.count(css(".covered")) == 0
+  expect bags(tab) == "165 bags" and tab.count(css(".covered")) == 0
 
   tab.click("One big bed")
-  expect totals(tab)[1] == "263 bags" and verdict(tab) == "Both pieces pass"
+  expect bags(tab) == "263 bags" and verdict(tab) == "Both pieces pass"
   expect tab.texts(css("aside .covered")) == ["The ground under Shed is counted."]
   tab.click("Build sheet")
   expect tab.texts(css("dialog .covered")) == ["The ground under Shed is counted."]
@@ -150,7 +139,7 @@ test "the ground under a shed is counted in one big bed, and the list and the sh
 test "each item that's covered has a line of its own" {
   lane = Item { ..Item(:off_limits, 520, 400), name: "Lane" }
   items = [piece(:climber, 360, 252), lane, Item(:tree, 240, 140), Item(:shed, 600, 100)]
-  tab = open_list(items, "Square corners")
+  tab = open_materials(items)
   expect verdict(tab) == "The piece passes"
   expect tab.texts(css(".covered"))
     == ["The ground under Lane is counted.", "The ground under Tree is counted."]
@@ -158,7 +147,7 @@ test "each item that's covered has a line of its own" {
 
 test "the largest yard can be filled to the greatest depth" {
   whole_yard = piece(:climber, 1200, 1200, around: 2400)
-  tab = open_with([whole_yard], width: 2400, length: 2400)
+  tab = open_yard([whole_yard], width: 2400, length: 2400)
   tab.click("Yard")
   enter(tab, "Falls up to 4 ft", "36")
   tab.click("Materials")
@@ -170,7 +159,7 @@ test "the largest yard can be filled to the greatest depth" {
 }
 
 test "the drawing has the same outline, with the deeper bed on top" {
-  tab = open_two_beds()
+  tab = open_materials(two_beds)
   expect tab.count(css(".board")) == 4
   expect tab.count(css(".board[d='M92,144L488,144']")) == 1
   expect tab.count(css(".bed[data-depth='6'] ~ .bed[data-depth='12']")) == 1
@@ -178,7 +167,7 @@ test "the drawing has the same outline, with the deeper bed on top" {
 }
 
 test "every supply changes the totals" {
-  tab = open_two_beds()
+  tab = open_materials(two_beds)
   enter(tab, "Bag, in cubic feet", "1.5")
   enter(tab, "Price of a bag, $", "3")
   enter(tab, "Extra for settling, %", "10")
@@ -192,7 +181,7 @@ test "every supply changes the totals" {
 }
 
 test "a board's length is rounded down, so that the order isn't short" {
-  tab = open_two_beds()
+  tab = open_materials(two_beds)
   enter(tab, "Board length", `97 1/2"`)
 
   // Three rows of 98 feet would be just 36 boards of 98 inches.
@@ -200,14 +189,14 @@ test "a board's length is rounded down, so that the order isn't short" {
 }
 
 test "a bag of no size, or no families, is refused" {
-  tab = open_two_beds()
+  tab = open_materials(two_beds)
   enter(tab, "Bag, in cubic feet", each("0", "", "big"))
   enter(tab, "Families chipping in", "0")
   expect totals(tab) == ["528 sq ft", "255 bags", "37 boards", "$257.71"]
 }
 
 test "the depth chart can be changed, but a higher fall never gets less" {
-  tab = open_two_beds()
+  tab = open_materials(two_beds)
   tab.click("Yard")
   enter(tab, "Falls up to 4 ft", "18")
   expect tab.is_visible("It gets 18 in, as a lower fall does.")
@@ -217,7 +206,7 @@ test "the depth chart can be changed, but a higher fall never gets less" {
 }
 
 test "a smaller yard cuts off the beds, and brings in what would be lost" {
-  tab = open_two_beds()
+  tab = open_materials(two_beds)
   tab.click("Yard")
   enter(tab, "Yard, left to right", "30")
   expect tab.count(css(".movable .art[transform='translate(360 240) rotate(0)']")) == 1
@@ -234,7 +223,7 @@ test "totals are marked as unfinished while a figure is missing" {
 }
 
 test "an empty yard has nothing to buy, and doesn't claim to pass" {
-  tab = open_with([])
+  tab = open_yard([])
   expect totals(tab) == ["0 sq ft", "0 bags", "0 boards", "$0.00"]
     and verdict(tab) == "No equipment yet"
   tab.click("Materials")

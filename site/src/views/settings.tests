@@ -1,11 +1,11 @@
 import test_tabs { css }
 import ../rules/samples { piece }
-import ../steps { enter, open_with, verdict, warnings }
+import ../steps { enter, open_yard, verdict, warnings }
 
 with test_tabs
 
 test "ground that's blocked off as the Yard tab advises fails a piece on it" {
-  tab = open_with([piece(:climber, 360, 180, height: 48)], width: 480, length: 360)
+  tab = open_yard([piece(:climber, 360, 180, height: 48)], width: 480, length: 360)
   tab.click("Yard")
   expect tab.texts(css("aside .panel > small"))[0]
     == "Measure to the edges of your ground. If the yard isn't a rectangle, cover the rest with Off limits."

@@ -1,10 +1,7 @@
 import test_tabs { css, open_tab }
 import ../rules/item { Item }
-import ../rules/plan { Plan }
-import ../rules/samples { piece, playset, tower, yard_with }
-import ../steps {
-  drag, enter, on_map, open_plan, open_with, place_of, places_of_parts, point, verdict,
-}
+import ../rules/samples { joined, piece, playset, tower }
+import ../steps { drag, enter, on_map, open_yard, place_of, places_of_parts, point, verdict }
 
 with test_tabs
 
@@ -65,7 +62,7 @@ test "the handle turns a piece, and so do the keys" {
 }
 
 test "the keyboard can square up a piece that the handle left at a slant" {
-  tab = open_with([Item { ..Item(:slide, 300, 240), turn: 1 }])
+  tab = open_yard([Item { ..Item(:slide, 300, 240), turn: 1 }])
   tab.focus(on_map("Slide"))
   tab.press("shift+t")
   expect place_of(tab, "Slide") == "translate(300 240) rotate(0)"
@@ -114,7 +111,7 @@ test "another tab's change arrives, and can't be undone from here" {
 const parts_at_first: List<Text> = ["(240 240) (0)", "(240 312) (0)", "(318 240) (0)"]
 
 test "a playset stops whole at the yard's edge, and comes in whole with a smaller yard" {
-  tab = open_plan(yard_with(playset))
+  tab = open_yard(playset)
   drag(tab, (240, 240), (740, 240))
   expect places_of_parts(tab) == ["(642 240) (0)", "(642 312) (0)", "(720 240) (0)"]
 
@@ -131,7 +128,7 @@ test "a playset stops whole at the yard's edge, and comes in whole with a smalle
 }
 
 test "the handle, the keys and the place fields act on a whole playset" {
-  tab = open_plan(yard_with(playset))
+  tab = open_yard(playset)
   tab.click(on_map("Tower"))
   expect tab.count(css(".carried")) == 2
   tab.hover(css(".handle"))
@@ -149,10 +146,7 @@ test "the handle, the keys and the place fields act on a whole playset" {
 }
 
 test "a playset turns about a round part too, unless the yard has no room for it" {
-  var narrow = Plan("Narrow", 60, 600)
-  for one in [piece(:dome, 30, 240), Item { ..tower, x: 30, y: 306 }] { narrow.add(one) }
-  narrow.join(0, 1)
-  tab = open_plan(narrow)
+  tab = open_yard(joined([piece(:dome, 30, 240), Item { ..tower, x: 30, y: 306 }]), width: 60)
   tab.click("Edit Dome")
   for _ in 0..5 { tab.click("Turn left") }
   expect place_of(tab, "Dome") == "translate(3 240) rotate(300)"
