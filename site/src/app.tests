@@ -1,7 +1,7 @@
 import test_tabs { css, open_tab }
 import ./rules/item { Figures, Item }
 import ./rules/samples { blue, joined, piece, red, slide, tower }
-import ./steps { open_yard, verdict, warnings }
+import ./steps { drag, enter, on_map, open_yard, verdict, warnings }
 
 with test_tabs
 
@@ -108,4 +108,15 @@ test "the verdict is worded for however many pieces pass" {
   (count, words) = each((1, "The piece passes"), (2, "Both pieces pass"), (3, "All 3 pieces pass"))
   climbers = [red, blue, Item { ..red, name: "Third", y: 480 }]
   expect verdict(open_yard(climbers[..count])) == words
+}
+
+test "the example can be mended from end to end" {
+  tab = open_tab("/")
+  tab.click("Edit Seesaw")
+  tab.click("Find a clear spot")
+  drag(tab, (666, 390), (666, 468))
+  tab.click(on_map("Toddler cube"))
+  enter(tab, "Clear space all round", "3")
+  expect verdict(tab) == "All 5 pieces pass"
+  expect tab.count(css(".clash, .run")) == 0 and tab.count(css(".mark.passes")) == 5
 }

@@ -1,13 +1,92 @@
-// Pressing and dragging, with a mouse and with a finger. Positions here are pixels of the window.
+// Pressing and dragging, with a mouse and with a finger.
 import json
 import random
-import test_tabs { BrowserTab, css }
+import test_tabs { BrowserTab, css, open_tab }
 import ../rules/item { Item, Kind, Pose }
 import ../rules/plan { Plan }
 import ../rules/samples { blue, red, ticked, yard_with }
-import ../steps { bags, mulch_box, on_map, open_yard, place_of }
+import ../steps { bags, drag, mulch_box, on_map, open_yard, place_of, point, verdict }
 
 with test_tabs
+
+const seesaw_at_first = "translate(264 288) rotate(0)"
+
+test "a piece is checked while it's dragged, and is still there after a reload" {
+  tab = open_tab("/")
+  point(tab, 280, 288)
+  tab.pointer_down()
+  point(tab, 328, 294)
+  expect verdict(tab) == "2 of 5 pieces need attention" and tab.count(css(".clash")) == 0
+  tab.pointer_up()
+  tab.reload()
+  expect place_of(tab, "Seesaw") == "translate(312 294) rotate(0)"
+}
+
+test "a drag is one step to undo, and a click is none" {
+  tab = open_tab("/")
+  tab.click(on_map("Seesaw"))
+  expect tab.is_disabled("Undo")
+  point(tab, 264, 288)
+  tab.pointer_down()
+  for x in [280, 300, 324] { point(tab, x, 288) }
+  tab.pointer_up()
+  tab.click("Undo")
+  expect place_of(tab, "Seesaw") == seesaw_at_first and tab.is_disabled("Undo")
+  tab.click("Redo")
+  expect place_of(tab, "Seesaw") == "translate(324 288) rotate(0)"
+}
+
+test "Escape or an undo puts back a piece that's being dragged" {
+  tab = open_tab("/")
+  point(tab, 264, 288)
+  tab.pointer_down()
+  point(tab, 400, 300)
+  tab.press(each("escape", "ctrl+z"))
+  point(tab, 420, 320)
+  tab.pointer_up()
+  expect place_of(tab, "Seesaw") == seesaw_at_first and tab.is_disabled("Undo")
+}
+
+test "a piece can't be dragged out of the yard" {
+  tab = open_tab("/")
+  drag(tab, (264, 288), (-25, 300))
+  expect place_of(tab, "Seesaw") == "translate(0 300) rotate(0)"
+}
+
+test "the handle turns a piece, and so do the keys" {
+  tab = open_tab("/")
+  tab.click(on_map("Seesaw"))
+  tab.hover(css(".handle"))
+  tab.pointer_down()
+  point(tab, 364, 288)
+  tab.pointer_up()
+  expect place_of(tab, "Seesaw") == "translate(264 288) rotate(90)"
+  for key in ["r", "r", "shift+r", "right", "up", "up"] { tab.press(key) }
+  expect place_of(tab, "Seesaw") == "translate(270 276) rotate(105)"
+}
+
+test "a finger drags a piece, and a second finger doesn't take it over" {
+  tab = open_tab("/")
+  tab.finger_down(css("svg.map"), 264.0, 288.0)
+  tab.finger_down(css("svg.map"), 666.0, 390.0, finger: 2)
+  tab.finger_move(css("svg.map"), 324.0, 300.0)
+  tab.finger_move(css("svg.map"), 600.0, 450.0, finger: 2)
+  tab.finger_up(finger: 2)
+  tab.finger_up()
+  expect place_of(tab, "Seesaw") == "translate(324 300) rotate(0)"
+  expect place_of(tab, "Sandbox") == "translate(666 390) rotate(0)"
+}
+
+test "a piece follows the pointer when the plan is zoomed in, and the arrows move only the piece" {
+  tab = open_tab("/")
+  tab.click("Zoom in")
+  test_tabs.wait(1s)
+  lawn = tab.bounding_box(css(".lawn"))
+  drag(tab, (264, 288), (324, 300))
+  tab.press("right")
+  expect place_of(tab, "Seesaw") == "translate(330 300) rotate(0)"
+  expect tab.bounding_box(css(".lawn")) == lawn
+}
 
 const red_at_first = "translate(180 180) rotate(0)"
 
@@ -20,7 +99,7 @@ table Screen   | width: Int | height: Int {
 
 fn Screen.show(self, tab: BrowserTab) { tab.resize(@width, @height) }
 
-// `slack` is how far a click or a tap may slip.
+// `slack` is how far a click or a tap may slip. A hand's positions are pixels of the window.
 table Hand | slack: F64 {
   mouse    | 4.0
   finger   | 15.0

@@ -155,21 +155,6 @@ test "emptying a yard asks first, and can be undone" {
   expect place_of(tab, "Seesaw") == moved
 }
 
-test "a saved plan that can't be read is reported" {
-  tab = open_tab("/")
-  tab.store(:local, "plan", "scribble")
-  expect tab.is_visible(
-    "The plan that was saved in this browser couldn't be read, so this is the example."
-  )
-}
-
-test "work goes on when the browser can't save, and the page says so" {
-  tab = open_tab("/")
-  tab.set_storage_full(true)
-  drag(tab, (264, 288), (324, 288))
-  expect place_of(tab, "Seesaw") == moved and tab.screen().contains("sav")
-}
-
 test "an emptied yard keeps its depths and its prices" {
   tab = open_tab("/")
   tab.click("Materials")

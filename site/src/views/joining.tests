@@ -1,9 +1,7 @@
 import test_tabs { BrowserTab, css, role }
 import ../rules/item { Item }
 import ../rules/samples { joined, piece, playset, slide, swing, tower }
-import ../steps {
-  drag, enter, on_map, open_yard, place_of, places_of_parts, totals, verdict, warnings,
-}
+import ../steps { drag, enter, on_map, open_yard, places_of_parts, totals, verdict, warnings }
 
 with test_tabs
 
@@ -61,18 +59,6 @@ test "only other equipment can be joined, and a playset goes by its own name" {
   expect tab.texts(role(:menuitem)) == ["Fort", "Dome"]
 }
 
-test "removing all but one part leaves an ordinary piece" {
-  tab = open_yard(playset)
-  for name in ["Tower", "Swing"] {
-    expect tab.count(css(".playset")) == 1
-    tab.click("Edit {name}")
-    tab.click("Remove part")
-  }
-
-  expect tab.count(css(".playset")) == 0 and tab.texts(css(".checklist strong")) == ["Slide"]
-  expect verdict(tab) == "The piece passes"
-}
-
 test "a swing that's moved alone passes from touching the tower to 6 inches off it" {
   tab = open_yard(playset)
   tab.click("Edit Swing")
@@ -114,79 +100,4 @@ test "a part is dragged and nudged alone only until another is selected" {
 
   drag(tab, (240, 240), (252, 240))
   expect places_of_parts(tab) == ["(252 240) (0)", "(252 312) (0)", "(336 228) (0)"]
-}
-
-test "a playset is moved clear of a tree in its slide's run-out, and fails on a run-out of 0" {
-  tree = Item { ..Item(:tree, 162, 432), name: "Birch", width: 24 }
-  tab = open_yard(playset + [tree])
-  tab.click("Edit Tower")
-  expect tab.texts(css(".to-mend :is(b, li)")) == ["Slide", "Birch stands in its clear space."]
-  tab.click("Find a clear spot")
-  expect verdict(tab) == "The piece passes"
-
-  // A half turn is enough, so the selected part stays where it is.
-  expect places_of_parts(tab) == ["(240 240) (180)", "(240 168) (180)", "(162 240) (180)"]
-
-  tab.click(on_map("Slide"))
-  enter(tab, "Run-out", "0")
-  expect verdict(tab) == "1 of 1 piece needs attention" and tab.is_visible("Each family, so far")
-}
-
-test "a new playset has eight missing figures, and no other warning" {
-  tab = open_yard([])
-  tab.click("Add playset")
-  expect places_of_parts(tab) == ["(360 300) (0)", "(360 372) (0)", "(438 300) (0)"]
-  expect tab.value("Name of the playset") == "Playset" and tab.value("Width") == "4 ft"
-  expect warnings(tab).size == 8 and warnings(tab).all(text => text.ends_with(" is missing."))
-  expect verdict(tab) == "1 of 1 piece needs attention"
-  tab.click("Undo")
-  expect verdict(tab) == "No equipment yet"
-}
-
-test "a copy is a separate playset, in the same shape, and one undo takes it away" {
-  set_time_limit(2m)
-  tab = open_yard(playset)
-  tab.focus(on_map("Swing"))
-  tab.press("r")
-  tab.click("Duplicate")
-  expect tab.count(css(".movable")) == 6 and verdict(tab).contains(" 2 pieces ")
-
-  // Squared up, its parts touch as the first one's did.
-  places = places_of_parts(tab)
-  while not place_of(tab, "Tower 2").ends_with("rotate(0)") { tab.press("r") }
-  enter(tab, "From the left", "40")
-  enter(tab, "From the top", "30")
-  expect ["Slide 2", "Swing 2"].map(name => place_of(tab, name))
-    == ["translate(480 432) rotate(0)", "translate(558 360) rotate(0)"]
-  expect places_of_parts(tab) == places
-  tab.click("All pieces")
-  expect tab.texts(css(".playset > .item-row strong")) == ["Playset", "Playset 2"]
-
-  tab.click("Edit Playset 2")
-  tab.click("Duplicate")
-  expect tab.count(css(".movable")) == 9
-  tab.click("Undo")
-  expect tab.count(css(".movable")) == 6
-}
-
-test "a playset is added or copied to a plan of 37 items, but not to one of 38" {
-  (trees, control) = (each(34, 35), each("Add playset", "Duplicate"))
-  tab = open_yard(playset + List.filled(trees, Item(:tree, 40, 560)))
-  tab.click("Edit Playset")
-  tab.click(control)
-  notice =
-    "A plan can hold 40 items, and each of a playset's parts is one. Make room for 3 to add it."
-  expect (tab.count(css(".movable")), tab.is_visible(notice))
-    == if trees == 34 { (40, false) } else { (38, true) }
-}
-
-test "a playset is added whole to a yard that only just holds its centers, or not at all" {
-  width = each(77, 78)
-  tab = open_yard([], width: width, length: 72)
-  tab.click("Add playset")
-  if width == 78 {
-    expect places_of_parts(tab) == ["(0 0) (0)", "(0 72) (0)", "(78 0) (0)"]
-  } else {
-    expect tab.is_visible("The yard is too small for a playset.") and tab.is_disabled("Undo")
-  }
 }

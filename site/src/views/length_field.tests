@@ -1,6 +1,6 @@
 import test_tabs { BrowserTab, css, open_tab }
 import ../rules/samples { red }
-import ../steps { drag, on_map, open_yard }
+import ../steps { drag, enter, on_map, open_yard, warnings }
 
 with test_tabs
 
@@ -64,4 +64,81 @@ test "a height that's given twice is refused, with the usual notice" {
   expect is_reported(tab, "Fall height")
   tab.click("Edit Red")
   expect tab.value("Fall height") == "5 ft" and tab.is_disabled("Undo")
+}
+
+test "a length that can't be used changes nothing, and says why" {
+  tab = open_tab("/")
+  tab.click("Edit Swings")
+  enter(tab, "Swing arc", "twelve")
+  expect tab.texts(css("aside [role=alert]"))
+    == ["Not changed. Write a length such as 6 ft 3 in, 75 in or 1.9 m."]
+  enter(tab, "Swing arc", "500")
+  expect tab.texts(css("aside [role=alert]")) == ["Not changed. It has to be from 0 ft to 200 ft."]
+  enter(tab, "Along the beam", each("", "0"))
+  expect (tab.value("Swing arc"), tab.value("Along the beam")) == ("12 ft", "9 ft")
+  expect tab.is_disabled("Undo")
+}
+
+test "a refused figure is reported, though the click that leaves it closes its panel" {
+  tab = open_tab("/")
+  tab.click("Edit Climbing dome")
+  tab.type("Clear space all round", "8 ft (2.4 m)")
+  tab.click("All pieces")
+  expect tab.is_visible(
+    "Clear space all round: Not changed. Write a length such as 6 ft 3 in, 75 in or 1.9 m."
+  )
+}
+
+test "a length can be copied as the instructions print it" {
+  tab = open_tab("/")
+  tab.click("Edit Toddler cube")
+  for (typed, shown) in [
+    ("72 in.", "6 ft"),
+    ("6 ft. 3 in.", "6 ft 3 in"),
+    (`6'-3"`, "6 ft 3 in"),
+    (`74-1/2"`, "6 ft 3 in"),
+    (`6'-2-1/2"`, "6 ft 3 in"),
+  ] {
+    enter(tab, "Clear space all round", "1")
+    enter(tab, "Clear space all round", typed)
+    expect tab.value("Clear space all round") == shown
+  }
+
+  tab.click("Yard")
+  enter(tab, "Yard, left to right", `40'-6-1/2"`)
+  expect tab.value("Yard, left to right") == "40 ft 6 in"
+}
+
+test "a range or a minus sign is refused, and the figure stays as it was" {
+  tab = open_tab("/")
+  tab.click("Edit Swings")
+  enter(tab, "Clear space all round", each("6-3", "6-8 ft", "6 ft - 8 ft", "6'-8'", "6'-", "-6"))
+  expect tab.texts(css("aside [role=alert]"))
+    == ["Not changed. Write a length such as 6 ft 3 in, 75 in or 1.9 m."]
+  expect tab.value("Clear space all round") == "6 ft" and tab.is_disabled("Undo")
+}
+
+test "a length that's copied in two units isn't doubled" {
+  tab = open_tab("/")
+  tab.click("Yard")
+  enter(tab, "Yard, left to right", each("40 ft 12.2 m", `40'-480"`, "40'6'"))
+  expect tab.value("Yard, left to right") == "60 ft"
+  expect tab.count(css("aside [role=alert]")) == 1
+}
+
+test "a stray full stop doesn't stand in for a missing figure" {
+  tab = open_tab("/")
+  tab.click("Edit Toddler cube")
+  enter(tab, "Clear space all round", each(".", ". ft"))
+  expect tab.texts(css(".inspector .badge")) == ["Not yet"]
+  expect warnings(tab) == ["Clear space all round is missing."]
+}
+
+test "a field's complaint goes when its value changes" {
+  tab = open_tab("/")
+  tab.click("Edit Swings")
+  enter(tab, "From the left", "far")
+  expect tab.count(css("aside [role=alert]")) == 1
+  drag(tab, (576, 156), (570, 156))
+  expect tab.count(css("aside [role=alert]")) == 0 and tab.value("From the left") == "47 ft 6 in"
 }

@@ -1,5 +1,6 @@
 // The tick for mulch that's already down, as people use it.
 import test_tabs { BrowserTab, css, role }
+import ../rules/item { Item }
 import ../rules/samples { blue, playset, red, ticked }
 import ../steps { bags, enter, mulch_box, on_map, open_yard, point, totals, verdict, warnings }
 
