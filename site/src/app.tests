@@ -35,7 +35,7 @@ const faults: List<(List<Item>, Text)> = [
   ),
 ]
 
-const tick = "M-3.5 0l2.5 3l4.5 -6"
+const pass_mark = "M-3.5 0l2.5 3l4.5 -6"
 
 test "one warning of any kind stops a piece from passing, wherever the page shows it" {
   (items, warning) = each(faults)
@@ -43,7 +43,7 @@ test "one warning of any kind stops a piece from passing, wherever the page show
   expect verdict(tab).ends_with("attention")
     and tab.count(css(".verdict.failing:not(.passing)")) == 1
   expect tab.texts(css(".checklist .badge"))[0] == "Not yet" and warnings(tab)[0] == warning
-  expect tab.count(css(".mark.passes")) == 0 and tab.count(css(".mark path[d='{tick}']")) == 0
+  expect tab.count(css(".mark.passes")) == 0 and tab.count(css(".mark path[d='{pass_mark}']")) == 0
 
   tab.click("Edit Swing")
   expect tab.texts(css(".inspector .badge")) == ["Not yet"] and warnings(tab) == [warning]
@@ -77,11 +77,11 @@ test "one warning on any part stops a playset from passing, wherever the page sh
   expect tab.texts(css(".outstanding :is(strong, li)")) == ["Playset", warning]
 }
 
-test "with no warning, the same piece passes in all of those places" {
+test "a piece with no warning passes, wherever the page shows it" {
   tab = open_yard([swing])
   expect tab.texts(css(".verdict.passing:not(.failing)")) == ["The piece passes"]
   expect tab.texts(css(".checklist .badge")) == ["Passes"]
-  expect tab.count(css(".mark.passes path[d='{tick}']")) == 1
+  expect tab.count(css(".mark.passes path[d='{pass_mark}']")) == 1
 
   tab.click("Edit Swing")
   expect tab.texts(css(".inspector .badge")) == ["Passes"] and warnings(tab).is_empty()

@@ -26,7 +26,7 @@ test "a bed's side doesn't cover what it only touches" {
   expect covered_among([climber, Item { ..touching, x: touching.x - 1 }], outline).size == 1
 }
 
-test "nor does a slanted side" {
+test "a bed's slanted side doesn't cover what it only touches" {
   // At 30°, 248 inches down the plan are 124 inches out from the side, which is 108 from the
   // center.
   slanted = Item { ..piece(:climber, 300, 100), length: 600, turn: 6 }
@@ -35,7 +35,7 @@ test "nor does a slanted side" {
   expect covered_among([slanted, Item { ..touching, width: 33 }]).size == 1
 }
 
-test "nor does a corner" {
+test "a bed's corner doesn't cover what it only touches" {
   // The corner at (408, 336) is 100 inches from the tree's center.
   tree = Item { ..Item(:tree, 488, 396), width: 200 }
   expect covered_among([climber, tree]).is_empty()
@@ -82,7 +82,7 @@ fn is_cut_into(corners: [Spot], laid: [Bed], yard: Plan) -> Bool {
 
 type Fixture = Int where 0 <= it < 3
 
-test "the items that are named are those that the model finds, to a fiftieth of an inch" (
+test "the items that a bed covers are those that the model finds, to a fiftieth of an inch" (
   drawn: Yard,
   outline: Outline,
   fixtures: [(Fixture, Drawn); 6],

@@ -175,7 +175,11 @@ data OnGrid {
 }
 
 // Everything is in whole feet, so beds often touch, share a side, or end just at the fence.
-test "so is the edge of beds that line up" (pieces: [OnGrid; 4], style: Outline, is_square: Bool) {
+test "the edge of beds that line up is as long as the model finds" (
+  pieces: [OnGrid; 4],
+  style: Outline,
+  is_square: Bool,
+) {
   kinds: List<item.Kind> = [:climber, :swing, :slide, :dome]
   var yard = Plan("Yard", 120, 96)
   yard.outline = style
@@ -197,7 +201,7 @@ test "so is the edge of beds that line up" (pieces: [OnGrid; 4], style: Outline,
   expect_true_edge(yard)
 }
 
-test "so is the edge of a swing or a slide, at every turn" {
+test "the edge of a swing or a slide is as long as the model finds, at every turn" {
   var yard = Plan("Yard", 400, 400)
   yard.outline = each(Outline.all)
   one = Item {
@@ -221,7 +225,7 @@ test "so is the edge of a swing or a slide, at every turn" {
 
 // At a slant, whole inches put two beds any small distance apart, or into each other. The fence
 // cuts across the gap, so that two of its boards almost meet.
-test "so is the edge of beds that nearly touch" {
+test "the edge of beds that nearly touch is as long as the model finds" {
   turn = shape.Direction(each(1, 2, 5, 7))
   first = Item { ..piece(:climber, 100, 0, around: 0), width: 20, length: 200, turn }
   for x in 108..=122 {
@@ -235,7 +239,7 @@ test "so is the edge of beds that nearly touch" {
   }
 }
 
-test "so is the edge of the largest yard, when it's full" {
+test "the edge of the largest yard is as long as the model finds, when it's full" {
   var yard = Plan("Yard", item.max_inches, item.max_inches)
   yard.outline = each(Outline.all)
   for at in 0..plan.max_items {

@@ -200,7 +200,7 @@ test "full stops and hyphens go with fractions of a foot or an inch" {
   expect read("6 ft. .5 in.") == 73 and read(`6'-2.5"`) == 75
 }
 
-test "any other hyphen or full stop is refused" {
+test "a hyphen that joins nothing, or a full stop that's out of place, is refused" {
   for text in [
     `6' -3"`, "6 ft. -3 in.", `74 -1/2"`, `74 - 1/2"`, `6'--3"`, "6.5-1/2", "6.-1/2", "1/4-1/2",
     "6-3/2", "6'-3 cm", "1 m-80 cm", `3"-6'`, "6-ft", "1 ft-18 in", `5'-72"`, "1.9 m.", `72".`,

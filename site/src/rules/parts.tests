@@ -34,7 +34,7 @@ test "a part may stand in a run-out, but not in its lane" {
     == ["Climber stands in Slide's lane."]
 }
 
-test "two arcs may not overlap, whatever the ticks" {
+test "two arcs of a playset may not overlap, even if both parts are shareable" {
   shared = Item { ..swing, is_shareable: true }
   tire = piece(:tire_swing, 432, 240, reach: 60, is_shareable: true)
   expect complaints(yard_with(joined([shared, tire]))).is_empty()

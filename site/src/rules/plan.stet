@@ -444,7 +444,7 @@ test "a saved plan reads back, unless it has an item outside the yard" {
 }
 
 // An older or a hand-made file may leave things out, and nothing that's left out may help it pass.
-test "a figure or a tick that a saved plan leaves out is missing" {
+test "a piece lacks a figure, and isn't shareable, if a saved plan leaves those out" {
   piece =
     `{"name":"","kind":"slide","x":300,"y":300,"width":24,"length":96,"figures":{"height":60}}`
   [slide] = json.decode<Plan>(`{"name":"","width":600,"length":600,"items":[` + piece + "]\}").items

@@ -28,7 +28,7 @@ test "a playset turns about the selected part's center" {
   expect poses(yard) == [(318, 162, 90), (246, 162, 90), (318, 240, 90)]
 }
 
-test "it passes all the way round, at the nearest inch, and ends where it began" {
+test "a playset passes through a full turn, at the nearest inch, and ends where it began" {
   var yard = turned_playset(0)
   for step in 1..=72 {
     turn(edit yard, 0, 1)

@@ -25,7 +25,7 @@ test "a quarter turn doesn't change a piece's area" {
   expect square_feet([turned], :square) == [(9, 288)]
 }
 
-test "any other turn adds at most an inch along the 68 feet of edge" {
+test "turning a piece to a slant adds at most an inch along its 68 feet of edge" {
   turned = Item { ..piece(:climber, 300, 300), turn: each(1, 7, 40) }
   expect square_feet([turned], :square) is [(9, 288..=294)]
 }

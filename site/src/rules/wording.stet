@@ -49,7 +49,7 @@ fn path_name(one: Item) -> Text {
 
 fn title(layout: Layout, at: Int) -> Text { layout.footprints[at].item.title() }
 
-// An arc or a run-out is named first, since no tick in a box would mend that overlap.
+// An arc or a run-out is named first, since marking a piece as shareable wouldn't mend that.
 fn explain_overlap(piece: Footprint, other: Footprint) -> Text {
   (mine, theirs) = checks.clashes(piece, other)
       .max_by(((a, b)) => (a.purpose != :around, b.purpose != :around))

@@ -104,7 +104,7 @@ test "every kind is the right shape in the right place, at every turn" {
   }
 }
 
-test "so is an item of any size, anywhere" (
+test "an item of any size is the right shape in the right place, anywhere" (
   kind: Kind,
   x: Inches,
   y: Inches,

@@ -105,7 +105,7 @@ test "a copy of anything is either drawn elsewhere, or has a notice that names i
   expect tab.screen().contains("No clear spot was found for Old 2,") == is_cramped
 }
 
-test "a playset's copy gets that notice too, whichever part is selected" {
+test "a playset's copy with no clear spot has a notice, whichever part is selected" {
   is_cramped = each(true, false)
   var saved = yard_with(joined([tower, slide]))
   if is_cramped { expect saved.resize(360, 480) }

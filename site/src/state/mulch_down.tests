@@ -62,7 +62,7 @@ test "ticking and unticking are each one step to undo" {
   expect bags(tab) == "240 bags" and not tab.is_checked(mulch_box) and tab.is_disabled("Undo")
 }
 
-test "ground that a new piece shares isn't bought again" {
+test "ground that's shared with a ticked piece isn't bought again" {
   tab = open_yard([red, Item { ..blue, x: 324 }], outline: :square)
   expect totals(tab)[..3] == ["448 sq ft", "210 bags", "22 boards"]
   tick(tab, "Red")

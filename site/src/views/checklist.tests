@@ -18,7 +18,7 @@ test "the example's problems are listed under their pieces" {
   ]
 }
 
-test "the drawing shows where they are, and leaves shared space alone" {
+test "the drawing shows the example's problems, and leaves shared space alone" {
   tab = open_tab("/")
   expect tab.attribute(css(".run"), "d") == "M294 126L666 390"
   expect tab.count(css(".clash")) == 1

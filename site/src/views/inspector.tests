@@ -33,7 +33,7 @@ test "a swing doesn't pass with 0 typed for its clear space and its arc" {
   expect not tab.screen().contains("than the usual") and tab.is_visible("Each family, so far")
 }
 
-test "taking the tick off either piece brings the overlap's warning back" {
+test "an overlap gets its warning once either piece isn't marked as shareable" {
   tab = open_tab("/")
   tab.click("Edit Climbing dome")
   tab.click("Its clear space is shareable")

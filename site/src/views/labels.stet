@@ -140,7 +140,7 @@ fn Board.name_for(self, at: Size) -> Label {
   Label { text, frame: @frame_near(center, half, 18), points_to: center }
 }
 
-// Where a piece's tick or exclamation mark goes, which is off its top right corner.
+// Where a piece's pass mark or exclamation mark goes, which is off its top right corner.
 pub fn mark_for(layout: Layout, at: Size, letter: F64) -> Spot {
   corners = layout.parts_of(at).map(part => {
     body = layout.footprints[part].body

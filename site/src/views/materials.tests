@@ -97,7 +97,7 @@ test "a 6 inch bed is poured 7½ inches deep, and takes two rows of 6 inch board
     == ["They hold a pour up to 12 in deep.", "The deepest pour here is 7.5 in."]
 }
 
-test "one row does if it's taller, or is just level with the mulch" {
+test "one row of boards is enough if it's taller than the pour, or just level with it" {
   tab = open_materials([climber(48)])
   (field, entry) = each(("Board height", "8"), ("Extra for settling, %", "0"))
   enter(tab, field, entry)
@@ -136,7 +136,7 @@ test "the ground under a shed is counted in one big bed, and the list and the sh
   expect tab.texts(css("dialog .covered")) == ["The ground under Shed is counted."]
 }
 
-test "each item that's covered has a line of its own" {
+test "each item that a bed covers has a line of its own on the shopping list" {
   lane = Item { ..Item(:off_limits, 520, 400), name: "Lane" }
   items = [piece(:climber, 360, 252), lane, Item(:tree, 240, 140), Item(:shed, 600, 100)]
   tab = open_materials(items)
@@ -158,7 +158,7 @@ test "the largest yard can be filled to the greatest depth" {
   expect totals(tab)[..2] == ["40,000 sq ft", "2,400,000 bags"]
 }
 
-test "the drawing has the same outline, with the deeper bed on top" {
+test "two beds that meet are drawn in one outline, with the deeper bed on top" {
   tab = open_materials(two_beds)
   expect tab.count(css(".board")) == 4
   expect tab.count(css(".board[d='M92,144L488,144']")) == 1

@@ -68,7 +68,7 @@ view Run(from: Item, to: Item) {
   <path class="run" d={line}/>
 }
 
-// A tick or an exclamation mark, at the corner of each piece.
+// A pass mark or an exclamation mark, at the corner of each piece.
 pub view Marks(survey: Survey) {
   letter = drawing.Sheet(survey.layout).letter
 
