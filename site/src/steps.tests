@@ -56,6 +56,11 @@ pub fn totals(tab: BrowserTab) -> List<Text> { tab.texts(css(".workspace .totals
 
 pub fn bags(tab: BrowserTab) -> Text { totals(tab)[1] }
 
+// The notices that are showing, without their close buttons.
+pub fn notices(tab: BrowserTab) -> List<Text> {
+  tab.texts(css(".toast")).map(text => Text(text.trim_suffix(" ×")))
+}
+
 pub fn enter(tab: BrowserTab, field: Str, text: Str) {
   tab.type(field, text)
   tab.press("enter")

@@ -5,7 +5,9 @@ import test_tabs { BrowserTab, css, open_tab }
 import ../rules/item { Item, Kind, Pose }
 import ../rules/plan { Plan }
 import ../rules/samples { blue, red, ticked, yard_with }
-import ../steps { bags, drag, mulch_box, on_map, open_yard, place_of, point, verdict }
+import ../steps {
+  bags, drag, mulch_box, on_map, open_yard, place_of, point, totals, verdict, warnings,
+}
 
 with test_tabs
 
@@ -168,6 +170,33 @@ test "a swipe up from the lawn or the mulch scrolls a phone's page" {
   (x, y) = each((360, 500), (480, 260))
   Hand.finger.drag(tab, pixel_at(tab, x, y), pixel_at(tab, x, y - 200))
   expect scrolled(tab) > 50.0 and tab.is_disabled("Undo")
+}
+
+test "a swipe from the lawn pans a plan that's zoomed in, and moves nothing else" {
+  tab = open_yard([red, blue], outline: :square)
+  Screen.phone.show(tab)
+  tab.click("Zoom in")
+  test_tabs.wait(1s)
+  (from, saved) = (pixel_at(tab, 360, 360), tab.stored(:local, "plan"))
+  to = from - Spot { x: 40.0, y: 0.0 }
+  Hand.finger.drag(tab, from, to)
+  expect pixel_at(tab, 360, 360).x.is_near(to.x, 0.01) and pixel_at(tab, 360, 360).y == to.y
+  expect scrolled(tab) == 0.0 and tab.stored(:local, "plan") == saved and tab.is_disabled("Undo")
+}
+
+test "a drag goes on off the drawing, and ends when the mouse is let go over the side panel" {
+  tab = open_yard([red, blue], outline: :square)
+  Screen.desktop.show(tab)
+  from = pixel_at(tab, 480, 180)
+  Hand.mouse.drag(tab, from, Spot { x: middle_of(tab, css("aside")).x, y: from.y })
+  at_the_edge = "translate(720 180) rotate(0)"
+  expect place_of(tab, "Blue") == at_the_edge and totals(tab)[..2] == ["384 sq ft", "180 bags"]
+  expect warnings(tab) == ["Its clear space goes past the edge of the yard."]
+
+  Hand.mouse.move(tab, pixel_at(tab, 360, 400))
+  expect place_of(tab, "Blue") == at_the_edge
+  tab.click("Undo")
+  expect place_of(tab, "Blue") == "translate(480 180) rotate(0)" and tab.is_disabled("Undo")
 }
 
 test "a piece that's half scrolled out of sight goes only where the pointer does" {

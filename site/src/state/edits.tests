@@ -1,9 +1,10 @@
 // Adding, copying, moving and removing pieces.
 import test_tabs { css, open_tab }
 import ../rules/item { Item, Kind }
-import ../rules/samples { joined, next_door, piece, playset, red, slide, tower, yard_with }
+import ../rules/samples { joined, next_door, piece, playset, red, slide, ticked, tower, yard_with }
 import ../steps {
-  drag, enter, on_map, open_plan, open_yard, place_of, places_of_parts, point, verdict, warnings,
+  drag, enter, mulch_box, notices, on_map, open_plan, open_yard, place_of, places_of_parts, point,
+  totals, verdict, warnings,
 }
 
 with test_tabs
@@ -77,12 +78,28 @@ test "a copy is a separate playset, in the same shape, and one undo takes it awa
   expect tab.count(css(".movable")) == 6
 }
 
-test "a duplicate that has no clear spot is added, with a notice" {
-  tab = open_yard([Item { ..red, x: 120, y: 120 }], width: 240, length: 240)
+test "a duplicate that has no clear spot is added unticked, with a notice, as one step to undo" {
+  original = ticked(Item { ..red, x: 120, y: 120 })
+  tab = open_yard([original], outline: :square, width: 240, length: 240)
   tab.click("Edit Red")
   tab.click("Duplicate")
   expect place_of(tab, "Red 2") == place_of(tab, "Red")
-  expect tab.is_visible("No clear spot was found for Red 2, so it's on top of Red.")
+  expect notices(tab) == ["No clear spot was found for Red 2, so it's on top of Red."]
+  expect tab.value("Name") == "Red 2" and not tab.is_checked(mulch_box)
+  expect verdict(tab) == "2 of 2 pieces need attention"
+  expect totals(tab)[1..3] == ["0 bags", "16 boards"]
+
+  tab.click("Undo")
+  tab.click("Edit Red")
+  expect verdict(tab) == "The piece passes" and tab.is_checked(mulch_box)
+}
+
+test "a duplicate in a full plan changes nothing, and has just the notice that it's full" {
+  tab = open_yard([red] + List.filled(39, Item(:tree, 660, 540)), outline: :square)
+  tab.click("Edit Red")
+  tab.click("Duplicate")
+  expect notices(tab) == ["A plan can hold 40 items. Remove one to add another."]
+  expect tab.count(css(".movable")) == 40 and tab.is_disabled("Undo")
 }
 
 // The small yard can't hold two of anything, and the large one has room to spare.
@@ -221,5 +238,20 @@ test "removing all but one part leaves an ordinary piece" {
   }
 
   expect tab.count(css(".playset")) == 0 and tab.texts(css(".checklist strong")) == ["Slide"]
+  expect verdict(tab) == "The piece passes"
+}
+
+test "a playset that comes apart when its first part is removed has the warning under its name" {
+  tab = open_yard(playset, outline: :square)
+  tab.click("Edit Tower")
+  tab.click("Remove part")
+  warning = "Playset has come apart. Its parts have to connect, with gaps of 6 in or less."
+  expect tab.texts(css(".playset > .item-row :is(strong, small)")) == ["Playset", "2 parts"]
+  expect warnings(tab) == [warning] and tab.texts(css(".playset > .warnings li")) == [warning]
+
+  tab.click("Build sheet")
+  expect tab.texts(css(".outstanding :is(strong, b, li)")) == ["Playset", warning]
+  tab.click("Close")
+  tab.click("Undo")
   expect verdict(tab) == "The piece passes"
 }

@@ -1,6 +1,6 @@
 // The tick for mulch that's already down, as people use it.
 import test_tabs { BrowserTab, css, role }
-import ../rules/item { Item }
+import ../rules/item { Figures, Item }
 import ../rules/samples { blue, playset, red, ticked }
 import ../steps { bags, enter, mulch_box, on_map, open_yard, point, totals, verdict, warnings }
 
@@ -191,6 +191,21 @@ test "cut corners leave nothing to buy, and one big bed leaves the mulch between
   // The big bed grows, but it's no piece's own.
   tab.press_in(on_map("Blue"), "right")
   expect is_ticked(tab, "Red") and not is_ticked(tab, "Blue")
+}
+
+test "where cut corners meet at two depths, either tick leaves just over what the beds lack" {
+  tab = open_yard([red, Item { ..blue, x: 324, figures: Figures { height: 96, around: 72 } }])
+  tab.click("Materials")
+  expect tab.texts(css(".receipt .layer")) == ["188 sq ft at 9 in deep", "232 sq ft at 12 in deep"]
+  expect totals(tab)[1..3] == ["233 bags", "31 boards"]
+
+  // The beds really lack 123.99 bags with Red ticked, and 87.85 with Blue.
+  (name, left, cubic_feet, fewer) = each(("Red", 125, 249, 108), ("Blue", 89, 177, 144))
+  tick(tab, name)
+  tab.click("Materials")
+  expect totals(tab)[1..3] == ["{left} bags", "31 boards"]
+  expect tab.texts(css(".receipt small")).any(line => line.starts_with("{cubic_feet} cu ft "))
+  expect tab.is_visible("The mulch is already down under {name}. That makes {fewer} fewer bags.")
 }
 
 test "the list has enough for the ground round two ticked pieces in one big bed" {

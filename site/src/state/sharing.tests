@@ -4,8 +4,8 @@ import test_tabs { BrowserTab, css, open_tab }
 import ../rules/item { Item, Playset }
 import ../rules/samples { blue, playset, red, slide, swing, ticked, tower, yard_with }
 import ../steps {
-  bags, drag, enter, mulch_box, on_map, open_yard, place_of, places_of_parts, totals, verdict,
-  warnings,
+  bags, drag, enter, mulch_box, notices, on_map, open_yard, place_of, places_of_parts, totals,
+  verdict, warnings,
 }
 
 with test_tabs
@@ -204,6 +204,16 @@ test "a part that's left alone in a file opens as an ordinary piece" {
   expect place_of(tab, "Slide") == "translate(240 312) rotate(0)"
   expect tab.count(css(".playset")) == 0 and verdict(tab) == "The piece passes"
   expect json.try_decode<Plan>(tab.stored(:local, "plan") else "") == yard_with([slide])
+}
+
+test "a file that differs only by a lone part opens with no question, and no step to undo" {
+  tab = open_yard([red, blue], outline: :square)
+  var edited = json.decode<Plan>(Source.file.text_from(tab))
+  edited.replace(0, Item { ..red, playset: Playset { number: 1, name: "Fort" } })
+  Source.file.bring(tab, json.encode(edited))
+  expect not tab.is_visible("Open this file?") and notices(tab).is_empty()
+  expect tab.count(css(".playset")) == 0 and verdict(tab) == "Both pieces pass"
+  expect tab.is_disabled("Undo")
 }
 
 // Parts are joined only if both the number and the name agree.

@@ -1,5 +1,5 @@
 import test_tabs { BrowserTab, css, open_tab }
-import ../rules/samples { red }
+import ../rules/samples { blue, red }
 import ../steps { drag, enter, on_map, open_yard, warnings }
 
 with test_tabs
@@ -141,4 +141,26 @@ test "a field's complaint goes when its value changes" {
   expect tab.count(css("aside [role=alert]")) == 1
   drag(tab, (576, 156), (570, 156))
   expect tab.count(css("aside [role=alert]")) == 0 and tab.value("From the left") == "47 ft 6 in"
+}
+
+test "a figure is rounded up and the yard is rounded down, however they're written" {
+  (field, shown) = each(
+    ("Fall height", ["6 ft 3 in", "6 ft 3 in", "7 ft", "6 ft 1 in"]),
+    ("Yard, left to right", ["6 ft 2 in", "6 ft 3 in", "6 ft 11 in", "6 ft"]),
+  )
+
+  is_figure = field == "Fall height"
+  tab = open_yard(if is_figure { [red, blue].list() } else { [] }, outline: :square)
+  tab.click(if is_figure { "Edit Red" } else { "Yard" })
+  for at, typed in ["190 cm", "6.0 ft 3 in", "6 ft 11.99 in", "6'. 1/2 in"] {
+    enter(tab, field, "9")
+    enter(tab, field, typed)
+    expect tab.value(field) == shown[at]
+  }
+
+  for typed in ["1 1/2 ft 3 in", "6 feet. 3 in"] {
+    enter(tab, field, "9")
+    enter(tab, field, typed)
+    expect tab.value(field) == "9 ft" and tab.count(css("aside [role=alert]")) == 1
+  }
 }
