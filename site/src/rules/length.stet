@@ -1,5 +1,6 @@
 // Lengths as people write them. The planner works in whole inches, but instructions come in feet,
-// fractions and meters, so all of those can be typed.
+// fractions and meters, so all of those can be typed. The text is split into tokens, and `measure`
+// has a row for each form that's accepted.
 
 // A step is a tenth of a millimeter, which divides both inches and meters exactly.
 pub table Unit | steps: Int {
@@ -18,138 +19,139 @@ pub type Rounding = up | down
 const parts = 30_000
 
 type Number = Decimal(4)
-type Token = whole(Int) | fraction(Int) | unit(Unit)
 
+// A `stop` is a full stop that's no part of a number, or of "ft." or "in.".
+type Token = number(Int) | fraction(Int) | unit(Unit, has_stop: Bool) | stop | hyphen
+
+// Any "in" may have a full stop, even in the middle of its word.
 table unit_named(word: Str) -> Unit? {
-  "'" or "′" or "’" or "ft" or "foot" or "feet" => :feet
-  "\"" or "''" or "\u{2033}" or "”" or "in" or "inch" or "inches" => :inches
-  "m"  => :meters
-  "cm" => :centimeters
-  "mm" => :millimeters
-  else => none
+  "'" or "′" or "’" or "ft" or "ft." or "foot" or "feet" => :feet
+  "\"" or "''" or "\u{2033}" or "”" or "in" or "in." or "inch" or "inches" => :inches
+  "in.ch" or "in.ches" => :inches
+  "m"                  => :meters
+  "cm"                 => :centimeters
+  "mm"                 => :millimeters
+  else                 => none
 }
 
-fn is_numeric(letter: Char) -> Bool { letter is '0'..='9' | '.' | '/' }
+const longest_unit = "in.ches".size
+const digits = ascii_set("0123456789")
+const numeric = ascii_set("0123456789./")
 
-fn has_digit(text: Str) -> Bool { text.bytes.any(byte => byte.is_digit()) }
+fn is_space(word: Str) -> Bool { word[0].is_space() }
 
-// Splits text at spaces, and wherever a number meets a unit.
-fn words_of(text: Str) -> List<Text> {
-  var spaced = "", was_numeric = false
-  for letter in text.chars {
-    if is_numeric(letter) != was_numeric { spaced.push(' ') }
-    spaced.push_char(letter)
-    was_numeric = is_numeric(letter)
+// The number or the longest unit that some text starts with, or else its first character.
+fn first_word(text: Str) -> Str {
+  if numeric.has(text[0]) { return text[..text.bytes.skip(0, numeric)] }
+  if is_space(text) { return text[..1] }
+  for size in reverse 1..=min(text.size, longest_unit) {
+    if unit_named(text.first_bytes(size)) is not none { return text.first_bytes(size) }
   }
 
-  spaced.lower_ascii().words().list().map(word => Text(word))
+  text.first_chars(1)
+}
+
+fn words_of(text: Str) -> List<Str> {
+  var words = List<Str>(), at = 0
+  while at < text.size {
+    word = first_word(text[at..])
+    words.push(word)
+    at += word.size
+  }
+
+  words
 }
 
 fn read_number(word: Str) -> Int? {
-  if not has_digit(word) { return none }
+  if not word.bytes.any(byte => byte.is_digit()) { return none }
   number = try Number.read(if word.starts_with(".") { "0{word}" } else { word })
   if 0 <= number <= 100_000 { number.units * parts / Number(1).units } else { none }
 }
 
-fn read_token(word: Str) -> Token? {
-  if unit_named(word) is some(unit) { return :unit(unit) }
-  (top, some(bottom)) = word.cut('/') else return :whole(try read_number(word))
+fn read_fraction(top: Str, bottom: Str) -> Int? {
   (above, below) = (try read_number(top), try read_number(bottom))
-  if above < below { :fraction((above * parts).ceil_div(below)) } else { none }
+  if above < below { (above * parts).ceil_div(below) } else { none }
 }
 
-// Returns the length in parts of a step.
-fn measure(tokens: [Token], bare: Unit) -> Int? {
-  match tokens {
-    [:whole(n)] | [:fraction(n)] => n * bare.steps
-    [:whole(n), :fraction(part)] => (n + part) * bare.steps
-    [:whole(n), :unit(unit)] | [:fraction(n), :unit(unit)] => n * unit.steps
-    [:whole(n), :fraction(part), :unit(unit)] => (n + part) * unit.steps
-    else => none
-  }
+fn read_token(word: Str) -> Token? {
+  if word == "." { return :stop }
+  if word == "-" { return :hyphen }
+  if unit_named(word) is some(unit) { return :unit(unit, word.has('.')) }
+  (top, some(bottom)) = word.cut('/') else return :number(try read_number(word))
+  :fraction(try read_fraction(top, bottom))
 }
 
-// Measures some feet and the inches that follow. Instructions often print a length twice, as in
-// "6 ft 183 cm" or "4.9 ft 59 in", and "1 ft-18 in" may be a range. Those mustn't be added up.
-fn feet_and_inches(feet: Int, tokens: [Token]) -> Int? {
-  if tokens.last() is some(:unit(unit)) and unit != :inches { return none }
-  inches = try measure(tokens, :inches)
-  if feet % parts != 0 or inches >= parts * Unit.feet.steps { return none }
-  feet * Unit.feet.steps + inches
+// A point that touches both a unit and a number, as in "6 ft.11 in", could be the unit's full stop
+// or the number's decimal point.
+fn has_unclear_point(unit: Str, after: Str) -> Bool {
+  beyond = if unit.ends_with(".") { after } else { after.strip_prefix(".") else return false }
+  beyond.get(0) is some(next) and numeric.has(next)
 }
 
+// `before` and `after` are the words that touch a hyphen, which may be spaces.
+fn is_mixed_number(before: Str, after: Str) -> Bool {
+  before.bytes.all(byte => digits.has(byte)) and after.has('/')
+}
+
+fn is_minus_sign(before: Str, after: Str) -> Bool { is_space(before) and not is_space(after) }
+
+// This settles all that depends on spacing, so the tokens have no spaces.
 fn tokens_of(text: Str) -> List<Token>? {
+  padded = " {text.lower_ascii()} "
+  words = words_of(padded)
   var tokens = List<Token>()
-  for word in words_of(text) {
-    // A full stop after the feet, as in "6 feet.", stands for no inches.
-    is_stop = word == "." and tokens.last() is some(:unit(:feet))
-    tokens.push(if is_stop { :whole(0) } else { try read_token(word) })
+  for at in 1..words.size - 1 {
+    (before, word, after) = (words[at - 1], words[at], words[at + 1])
+    if is_space(word) { continue }
+    match try read_token(word) {
+      :unit(_, _) if has_unclear_point(word, after) => return none
+      :hyphen if is_minus_sign(before, after) => return none
+      :hyphen if is_mixed_number(before, after) => continue
+      token => tokens.push(token)
+    }
   }
 
   tokens
 }
 
-// Measures text that has no hyphens, and in which every point is a decimal point.
-fn measure_plain(text: Str, bare: Unit) -> Int? {
-  tokens = try tokens_of(text)
-  [:whole(feet), :unit(:feet), _, ..] = tokens else return measure(tokens, bare)
-  is_only_stop = tokens.size == 3 and words_of(text)[2] == "."
-  if is_only_stop { measure(tokens[..2], bare) } else { feet_and_inches(feet, tokens[2..]) }
+// A length in one unit, such as 6, 1/2 in or 74 1/2". It's in parts of a step.
+fn measure_single(tokens: [Token], bare: Unit) -> Int? {
+  match tokens {
+    [:number(n)] | [:fraction(n)] => n * bare.steps
+    [:number(n), :fraction(part)] => (n + part) * bare.steps
+    [:number(n), :unit(unit, _)] | [:fraction(n), :unit(unit, _)] => n * unit.steps
+    [:number(n), :fraction(part), :unit(unit, _)] => (n + part) * unit.steps
+    else => none
+  }
 }
 
-// A point that touches both a unit and a digit, as in "6 ft.11 in", could be the unit's full stop
-// or the number's decimal point.
-fn has_unclear_point(text: Str) -> Bool {
-  for at in 1..text.size - 1 {
-    before = text[at - 1]
-    is_after_unit = not (is_numeric(Char(before)) or before.is_space() or before == '-')
-    if is_after_unit and text[at] == '.' and text[at + 1].is_digit() { return true }
+fn measure_inches(tokens: [Token]) -> Int? {
+  if tokens.last() is some(:unit(unit, _)) and unit != :inches { return none }
+  measure_single(tokens, :inches)
+}
+
+// A length is in one unit, or else is some feet and then one of the forms in these rows.
+fn measure(tokens: [Token], bare: Unit) -> Int? {
+  [:number(feet), :unit(:feet, has_stop), _, ..] = tokens else return measure_single(tokens, bare)
+  inches = match tokens[2..] {
+    [:stop] => return feet * Unit.feet.steps                      // 6.5 feet.
+    [:stop, :unit(:inches, _)] => 0                               // 6 feet. in
+    [:unit(:inches, false)] if has_stop => 0                      // 6 ft. in
+    [:stop, :fraction(_), ..] => try measure_inches(tokens[3..])  // 6'. 1/2 in
+    [:hyphen, ..] => try measure_inches(tokens[3..])              // 6'-2-1/2"
+    else => try measure_inches(tokens[2..])                       // 6 ft. 3 in.
   }
 
-  false
-}
-
-// Takes out the full stops after "ft" and "in".
-fn without_stops(text: Str) -> Text? {
-  var plain = text.lower_ascii()
-  for unit in ["ft", "in"] {
-    if plain.contains("{unit}..") { return none }
-    plain = plain.replace("{unit}.", unit)
-  }
-
-  plain
-}
-
-// Turns "74-1/2" into "74 1/2". A fraction comes last, so only the last hyphen can be its own.
-fn with_fraction_apart(text: Str) -> Text {
-  (before, some(after)) = text.cut_last('-') else return text
-  whole = words_of(before).last() else return text
-  fraction = words_of(after).first() else return text
-  is_mixed_number = whole.bytes.all(digit => digit.is_digit()) and fraction.has('/')
-  is_touching = before.ends_with(whole) and after.starts_with(fraction)
-  if is_mixed_number and is_touching { "{before} {after}" } else { text }
-}
-
-// Measures the two sides of a hyphen, if they're feet and the inches that follow.
-fn measure_joined(before: Str, after: Str) -> Int? {
-  is_minus_sign = before.trim_end() != before and after.trim_start() == after
-  if is_minus_sign or not has_digit(after) { return none }
-  [:whole(feet), :unit(:feet)] = (try tokens_of(before)) else return none
-  feet_and_inches(feet, try tokens_of(after))
-}
-
-// Measures text that has the full stops and hyphens of print.
-fn measure_printed(text: Str, bare: Unit) -> Int? {
-  plain = with_fraction_apart(try without_stops(text))
-  (before, some(after)) = plain.cut('-') else return measure_plain(plain, bare)
-  measure_joined(before, after)
+  // Instructions often print a length twice, as in "4.9 ft 59 in", and "1 ft-18 in" may be a range.
+  // Those mustn't be added up.
+  if feet % parts != 0 or inches >= parts * Unit.feet.steps { return none }
+  feet * Unit.feet.steps + inches
 }
 
 // Reads a length such as "6", "6 ft. 3 in.", `6'-2-1/2"` or "1.8 m", and returns it in inches. A
 // number with no unit is in `bare`.
 pub fn read(text: Str, bare: Unit = :feet, rounding: Rounding = :up) -> Int? {
-  if has_unclear_point(text) { return none }
-  exact = measure_plain(text, bare) else try measure_printed(text, bare)
+  exact = try measure(try tokens_of(text), bare)
   inch = Unit.inches.steps * parts
   if rounding == :up { exact.ceil_div(inch) } else { exact / inch }
 }

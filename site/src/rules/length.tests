@@ -222,6 +222,18 @@ test "a point that touches only its unit or only its digits is read" {
   for text in ["6.", "6 ft.", "6 feet.", "6'.", "6 ft. in"] { expect read(text) == 72 }
 }
 
+test "a full stop after the feet may come before a fraction or a bare unit, but not a number" {
+  for text in ["6'. 1/2 in", "6 feet. 1/2", "6 ft. . 1/2 in."] { expect read(text) == 73 }
+  for text in ["6 feet. in.", "6 ft.in", "6 ft . in", "72 in.ches"] { expect read(text) == 72 }
+  for text in ["6 feet. 3 in", "6'.-1/2", "6 1/2 feet.", "6.5 ft. in", "6 ft. in.", "6 ft in"] {
+    expect (text, read(text)) == (text, none)
+  }
+}
+
+test "only a plain space or a tab may stand between a number and its unit" {
+  expect read("6\tft") == 72 and read("6\u{a0}ft") is none and read("6\u{b}ft") is none
+}
+
 const scraps = ["", " ", ".", "/", "-", "2", "'", "\"", "ft", "in", "m"]
 
 test "a length is zero only if someone has typed a zero" {
