@@ -1,12 +1,13 @@
 // Measures the surfacing in specks, which are squares so small that a wall along or across the yard
-// always runs between two of them. A slanted wall is measured as a flight of steps, each an inch
-// tall, that lies just outside it.
+// always runs between two of them. This file measures what the beds hold, outside their slanted
+// walls, and shortfall.stet takes off what's already down.
 import ./beds { Bed, Outline, lay }
 import ./depth { Chart }
 import ./item { Inches }
 import ./shape { Span, Wall }
 import ./zones { Footprint }
 
+part rows
 part shortfall
 part proofs/shortfall
 part proofs/surfacing
@@ -18,32 +19,11 @@ pub const square_inch = inch * inch
 // A distance from the left or the top of the yard.
 pub type Place = Int where 0 <= it <= item.max_inches * inch
 
-// The height at which a wall is tried for a row: the top or the bottom of the row's step, whichever
-// lets more in. A wall that runs from left to right needs no steps, so it's tried at the row
-// itself.
-fn height_tried(arrow: shape.Point, y: Place) -> Int {
-  if arrow.x == 0 {
-    return if arrow.y < 0 { y + 1 } else { y }
-  }
-
-  top = y - y % inch
-  if arrow.y < 0 { top + inch } else { top }
-}
-
-spec fn lets_in(wall: Wall, x: Int, y: Place) -> Bool {
-  arrow = shape.arrow(wall.direction)
-  shape.is_behind(wall, if arrow.x < 0 { x + 1 } else { x }, height_tried(arrow, y), inch)
-}
-
-spec fn covers(bed: Bed, x: Int, y: Place) -> Bool {
-  every wall in bed.walls { lets_in(wall, x, y) }
-}
-
 // Whether `depth` is the greatest that any bed asks for at a speck, or zero if it's bare.
 pub spec fn is_deepest(beds: [Bed], x: Int, y: Place, depth: Int) -> Bool {
   (every bed in beds {
-    if covers(bed, x, y) { bed.depth <= depth }
-  }) and (depth == 0 or any bed in beds { covers(bed, x, y) and bed.depth == depth })
+    if outside_steps_hold(bed, x, y) { bed.depth <= depth }
+  }) and (depth == 0 or any bed in beds { outside_steps_hold(bed, x, y) and bed.depth == depth })
 }
 
 // No ground is left out. If a bed holds any point of a speck, however near its edge, the speck is
@@ -96,59 +76,6 @@ pub proof fn no_zone_is_too_shallow(
   }
 }
 
-fn span_of(bed: Bed, y: Place, width: Place) -> Span {
-  claim every x: Int {
-    (result.from <= x < result.to) == (0 <= x < width and covers(bed, x, y))
-  }
-
-  var span = Span { from: 0, to: width }
-  for wall in bed.walls {
-    arrow = shape.arrow(wall.direction)
-    start = min(arrow.x, 0) + height_tried(arrow, y) * arrow.y - wall.reach * inch
-    span.keep_below_zero(start, arrow.x)
-    if span.from >= span.to { break }
-  }
-
-  span
-}
-
-// Part of a row, and its depth.
-data Stretch { span: Span, depth: Int }
-
-fn stretches_along(beds: [Bed], y: Place, width: Place) -> List<Stretch> {
-  beds
-    .map(bed => Stretch { span: span_of(bed, y, width), depth: bed.depth })
-    .filter(one => one.span.from < one.span.to)
-}
-
-// The greatest depth at `x`, and a place up to which it stays the same.
-fn depth_from(stretches: [Stretch], x: Place, width: Place) -> (Int, Place) {
-  require x < width
-  claim x < result.1 <= width
-  claim every at in x..result.1 {
-    every one in stretches {
-      if one.span.from <= at < one.span.to { one.depth <= result.0 }
-    }
-  }
-
-  claim result.0 == 0 or any one in stretches {
-    one.depth == result.0 and one.span.from <= x and result.1 <= one.span.to
-  }
-
-  var depth = 0, until = width
-  for one in stretches {
-    if one.depth <= depth or one.span.to <= x { continue }
-    if one.span.from > x {
-      until = min(until, one.span.from)
-    } else {
-      depth = one.depth
-      until = min(until, one.span.to)
-    }
-  }
-
-  (depth, until)
-}
-
 spec fn specks_in_row(beds: [Bed], y: Place, width: Int, depth: Int) -> Int {
   range_list(0, width).count(x => is_deepest(beds, x, y, depth))
 }
@@ -158,7 +85,7 @@ fn tally_row(beds: [Bed], y: Place, width: Place) -> List<Int> {
   claim result.size == item.max_depth + 1
   claim every depth, count in result { count == specks_in_row(beds, y, width, depth) }
 
-  stretches = stretches_along(beds, y, width)
+  stretches = stretches_along(beds, :outside(y), width)
   var counts = List.filled(item.max_depth + 1, 0), x: Place = 0
   while x < width {
     invariant counts.size == item.max_depth + 1 and x <= width
@@ -187,48 +114,6 @@ proof fn count_stretch(beds: [Bed], y: Place, from: Int, to: Int, found: Int, de
   decreases to - from
 
   if from < to { count_stretch(beds, y, from, to - 1, found, depth) }
-}
-
-// A ledge is a height at which a wall runs from left to right.
-fn ledges_of(beds: [Bed]) -> List<Int> {
-  claim every bed in beds {
-    every wall in bed.walls {
-      (wall.direction != 18 or result.has(wall.reach))
-        and (wall.direction != 54 or result.has(-wall.reach))
-    }
-  }
-
-  var ledges = List<Int>()
-  for bed in beds {
-    for wall in bed.walls {
-      if wall.direction == 18 { ledges.push(wall.reach) }
-      if wall.direction == 54 { ledges.push(-wall.reach) }
-    }
-  }
-
-  ledges
-}
-
-// Rows are alike until the next whole inch or ledge.
-fn alike_until(ledges: [Int], y: Place, length: Place) -> Place {
-  require y < length
-  claim y < result <= length and result <= y - y % inch + inch
-  claim every ledge in ledges { ledge <= y or ledge >= result }
-
-  var until = min(y - y % inch + inch, length)
-  for ledge in ledges {
-    if y < ledge < until { until = ledge }
-  }
-
-  until
-}
-
-spec fn are_alike(beds: [Bed], y: Place, other: Place) -> Bool {
-  every bed in beds {
-    every wall in bed.walls {
-      every x: Int { lets_in(wall, x, y) == lets_in(wall, x, other) }
-    }
-  }
 }
 
 // Rows that are alike can be counted by multiplying the first.
@@ -272,13 +157,14 @@ pub proof fn no_speck_is_left_out(
 
 // The specks of a yard that get each depth. Position 0 has the bare ground.
 fn areas_by_depth(beds: [Bed], width: Place, length: Place) -> List<Int> {
+  proved require length % inch == 0
   claim result.size == item.max_depth + 1
   claim every depth, area in result { 0 <= area == specks_at(beds, width, length, depth) }
 
   ledges = ledges_of(beds)
   var areas = List.filled(item.max_depth + 1, 0), y: Place = 0
   while y < length {
-    until = alike_until(ledges, y, length)
+    until = step_at(ledges, y).to
     prove every row in y..until { are_alike(beds, y, row) }
     prove every depth in 0..=item.max_depth {
       specks_at(beds, width, until, depth)
@@ -305,7 +191,7 @@ pub spec fn volume(beds: [Bed], width: Inches, length: Inches) -> Int {
 spec fn depth_at(beds: [Bed], x: Int, y: Place) -> Int {
   claim is_deepest(beds, x, y, result) and 0 <= result <= item.max_depth
 
-  beds.filter(bed => covers(bed, x, y)).map(bed => bed.depth).max() else 0
+  beds.filter(bed => outside_steps_hold(bed, x, y)).map(bed => bed.depth).max() else 0
 }
 
 // The depths that are in use, shallowest first.

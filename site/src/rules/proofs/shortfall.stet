@@ -87,19 +87,23 @@ proof fn what_is_down_is_there(full: [Bed], x: Int, y: Place, step: Span, point:
   spec along = y * point.parts + point.down
   prove every bed in full {
     every wall in bed.walls {
-      if takes_in(wall, x, step) { shape.is_behind(wall, across, along, inch * point.parts) }
+      if is_behind_inside_step(wall, x, step) {
+        shape.is_behind(wall, across, along, inch * point.parts)
+      }
     }
   } by {
-    wall_takes_in_all(wall, x, y, step, point)
+    inside_step_is_behind_wall(wall, x, y, step, point)
   }
 }
 
-proof fn wall_takes_in_all(wall: Wall, x: Int, y: Place, step: Span, point: Within) {
+proof fn inside_step_is_behind_wall(wall: Wall, x: Int, y: Place, step: Span, point: Within) {
   require step.from <= y < step.to
 
   spec across = x * point.parts + point.right
   spec along = y * point.parts + point.down
-  claim if takes_in(wall, x, step) { shape.is_behind(wall, across, along, inch * point.parts) }
+  claim if is_behind_inside_step(wall, x, step) {
+    shape.is_behind(wall, across, along, inch * point.parts)
+  }
 
   // The corner that was tried is further out than the point, both across and along.
   spec arrow = shape.arrow(wall.direction)
@@ -128,7 +132,7 @@ pub proof fn only_slants_are_doubted(beds: [Bed], full: [Bed], bed: Bed, x: Int,
   claim depth_down(full, x, step_at(ledges_of(beds), y)) >= bed.depth
 
   spec step = step_at(ledges_of(beds), y)
-  prove every wall in bed.walls { takes_in(wall, x, step) } by {
+  prove every wall in bed.walls { is_behind_inside_step(wall, x, step) } by {
     middle_is_near_the_corner(wall, x, y, step)
   }
 }
@@ -142,7 +146,7 @@ proof fn middle_is_near_the_corner(wall: Wall, x: Int, y: Place, step: Span) {
   require wall.direction != 54 or -wall.reach <= step.from or -wall.reach >= step.to
   require (2 * x + 1) * arrow.x + (2 * y + 1) * arrow.y < (wall.reach - leeway) * 2 * inch
 
-  claim takes_in(wall, x, step) by { cases wall.direction }
+  claim is_behind_inside_step(wall, x, step) by { cases wall.direction }
 }
 
 pub proof fn fuller_beds_lack_no_more(
