@@ -47,9 +47,15 @@ fn pour_for(settled: Int, supplies: Supplies) -> Int {
 }
 
 // Boards are stacked in rows to hold the deepest mulch as it's poured, and their offcuts are used.
-// `lacking` is how much of the layers' mulch isn't there yet, in specks times inches of depth.
-pub fn order(layers: [Layer], lacking: Int, edge_inches: Size, supplies: Supplies) -> Order {
-  spec whole = layers.sum(layer => layer.depth * layer.specks)
+// `whole` is the layers' volume and `lacking` is how much of it isn't there yet, in specks times
+// inches of depth.
+pub fn order(
+  layers: [Layer],
+  whole: Int,
+  lacking: Int,
+  edge_inches: Size,
+  supplies: Supplies,
+) -> Order {
   spec deepest = layers.map(layer => layer.depth).max() else 0
 
   // A bag's size is in hundredths of a cubic foot, and the extra for settling is in hundredths too.
@@ -69,7 +75,6 @@ pub fn order(layers: [Layer], lacking: Int, edge_inches: Size, supplies: Supplie
   claim is_just_enough(result.boards, supplies.board_length, edge_inches * result.rows)
   claim result.specks == layers.sum(layer => layer.specks) and result.edge_inches == edge_inches
 
-  needed = layers.sum(layer => layer.depth * layer.specks)
   poured = pour_for(lacking, supplies)
   bag = supplies.bag_size.units * cubic_inches_per_foot
   bags = poured.ceil_div(bag)
@@ -79,7 +84,7 @@ pub fn order(layers: [Layer], lacking: Int, edge_inches: Size, supplies: Supplie
     specks: layers.sum(layer => layer.specks),
     cubic_inches: poured.ceil_div(100),
     bags,
-    bags_saved: pour_for(needed, supplies).ceil_div(bag) - bags,
+    bags_saved: pour_for(whole, supplies).ceil_div(bag) - bags,
     edge_inches,
     deepest_pour,
     rows,
@@ -89,13 +94,14 @@ pub fn order(layers: [Layer], lacking: Int, edge_inches: Size, supplies: Supplie
 
 pub proof fn only_mulch_is_saved(
   layers: [Layer],
+  whole: Int,
   lacking: Int,
   other: Int,
   edge_inches: Size,
   supplies: Supplies,
 ) {
-  spec a = order(layers, lacking, edge_inches, supplies)
-  spec b = order(layers, other, edge_inches, supplies)
+  spec a = order(layers, whole, lacking, edge_inches, supplies)
+  spec b = order(layers, whole, other, edge_inches, supplies)
   claim a.boards == b.boards and a.specks == b.specks
 }
 

@@ -5,7 +5,7 @@ fn layer(depth: Int, square_feet: Int) -> Layer {
 fn volume_of(layers: [Layer]) -> Int { layers.sum(one => one.depth * one.specks) }
 
 fn order_all(layers: [Layer], edge_inches: Size, supplies: Supplies) -> Order {
-  order(layers, volume_of(layers), edge_inches, supplies)
+  order(layers, volume_of(layers), volume_of(layers), edge_inches, supplies)
 }
 
 test "an order covers each layer, and the extra for settling" {
@@ -27,11 +27,11 @@ test "one speck or one inch of edge too many takes another bag or board" {
 }
 
 test "the bags are rounded up after what's down is left out, and not before" {
-  supplies = Supplies { settling: 0 }
+  (layers, supplies) = ([layer(6, 10)], Supplies { settling: 0 })
 
   // Of 2½ bags, half a bag is down, and then a quarter of one.
-  half = order([layer(6, 10)], volume_of([layer(6, 8)]), 96, supplies)
-  quarter = order([layer(6, 10)], volume_of([layer(6, 9)]), 96, supplies)
+  half = order(layers, volume_of(layers), volume_of([layer(6, 8)]), 96, supplies)
+  quarter = order(layers, volume_of(layers), volume_of([layer(6, 9)]), 96, supplies)
   expect (half.bags, half.bags_saved) == (2, 1) and (quarter.bags, quarter.bags_saved) == (3, 0)
 }
 

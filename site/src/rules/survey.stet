@@ -69,6 +69,7 @@ pub fn Survey.new(plan: Plan) -> Survey {
   claim identical(result.outline, edging.outline(result.beds, plan.width, plan.length))
   claim result.order == shopping.order(
     result.layers,
+    surfacing.volume(result.beds, plan.width, plan.length),
     surfacing.shortfall(result.beds, result.full_beds, plan.width, plan.length),
     edging.total_inches(result.outline),
     plan.supplies,
@@ -118,7 +119,7 @@ pub fn Survey.new(plan: Plan) -> Survey {
   lacking = surfacing.measure_shortfall(laid, full_beds, plan.width, plan.length, whole)
   covered = covering.covered_items(layout, laid)
   outline = edging.outline(laid, plan.width, plan.length)
-  order = shopping.order(layers, lacking, edging.total_inches(outline), plan.supplies)
+  order = shopping.order(layers, whole, lacking, edging.total_inches(outline), plan.supplies)
   Survey {
     layout,
     warnings,

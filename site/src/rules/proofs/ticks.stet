@@ -126,6 +126,7 @@ pub proof fn a_tick_changes_no_bed_or_board(before: Plan, after: Plan) {
   beds.ticks_only_fill(was.layout.footprints, now.layout.footprints, before.chart, before.outline)
   shopping.only_mulch_is_saved(
     was.layers,
+    surfacing.volume(was.beds, before.width, before.length),
     surfacing.shortfall(was.beds, was.full_beds, before.width, before.length),
     surfacing.shortfall(now.beds, now.full_beds, before.width, before.length),
     edging.total_inches(was.outline),
