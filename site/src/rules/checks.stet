@@ -381,39 +381,3 @@ proof fn run_goes_both_ways(swing: Footprint, from: Item, to: Item) {
     }
   }
 }
-
-// The harm that matters most: a child who falls from a piece that has passed, and lands within its
-// clearance, hits nothing in the plan but its own playset. (x, y) is on the piece, and they land
-// (dx, dy) away.
-pub proof fn a_fall_hits_nothing(layout: Layout, at: Size, x: Int, y: Int, dx: Int, dy: Int) {
-  require at < layout.footprints.size and layout.footprints[at].item.is_equipment()
-  require layout.warnings(at).is_empty() and layout.footprints[at].body.holds(x, y, 1)
-  require dx * dx + dy * dy
-    <= clearance_of(layout.footprints[at]) * clearance_of(layout.footprints[at])
-  claim every index, other in layout.footprints {
-    layout.is_one_piece(at, index) or not other.body.holds(x + dx, y + dy, 1)
-  }
-
-  claim 0 < x + dx < layout.width and 0 < y + dy < layout.length
-
-  piece = layout.footprints[at]
-  zone = piece.zones[0].shape
-  shape.growing_covers(piece.body, zone, clearance_of(piece), x, y, dx, dy, 1)
-
-  prove not layout.deserves(at, :past_the_fence)
-  prove every index, _ in layout.footprints { not layout.deserves(at, :obstructed(index)) }
-  misses_the_others(layout, at, zone, x + dx, y + dy)
-}
-
-proof fn misses_the_others(layout: Layout, at: Size, zone: shape.Shape, x: Int, y: Int) {
-  require at < layout.footprints.size and zone.holds(x, y, 1)
-  require every index, other in layout.footprints {
-    layout.is_one_piece(at, index) or not zone.meets(other.body)
-  }
-
-  claim every index, other in layout.footprints {
-    layout.is_one_piece(at, index) or not other.body.holds(x, y, 1)
-  }
-}
-
-spec fn clearance_of(piece: Footprint) -> Int { piece.item.figures.around else 0 }

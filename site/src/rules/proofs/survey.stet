@@ -14,14 +14,15 @@ pub spec fn sweeps(one: item.Item, spot: Position) -> Bool {
   zones.ground_swept_by(one) is some(swept) and swept.holds(spot.x, spot.y, spot.parts)
 }
 
-// Whether a child who falls from `from`, on a piece, lands within its clearance.
-pub spec fn is_fall(one: item.Item, from: Position, landing: Position) -> Bool {
+spec fn is_within_clearance(one: item.Item, from: Position, landing: Position) -> Bool {
   (dx, dy) = (landing.x - from.x, landing.y - from.y)
   clearance = (one.figures.around else 0) * from.parts
-  one.is_equipment()
-    and stands_on(one, from)
-    and landing.parts == from.parts
-    and dx * dx + dy * dy <= clearance * clearance
+  one.is_equipment() and landing.parts == from.parts and dx * dx + dy * dy <= clearance * clearance
+}
+
+// Whether a child who falls from `from`, on a piece, lands within its clearance.
+pub spec fn is_fall(one: item.Item, from: Position, landing: Position) -> Bool {
+  stands_on(one, from) and is_within_clearance(one, from, landing)
 }
 
 // Whether a piece can put a child on `landing`, by a fall from `from` or by its own motion.
@@ -43,8 +44,8 @@ pub proof fn a_turned_slide_has_its_ground(slide: item.Item) {
     and not sweeps(slide, Position { x: 224, y: 371, parts: 1 })
 }
 
-// A child who comes off a piece that passes lands inside the yard, and on no other item, but for
-// the parts of its own playset.
+// The harm that matters most. A child who comes off a piece that passes lands inside the yard, and
+// on no other item, but for the parts of its own playset.
 pub proof fn a_child_hits_nothing(
   yard: Plan,
   survey: Survey,
@@ -59,19 +60,14 @@ pub proof fn a_child_hits_nothing(
     yard.is_one_piece(at, index) or not stands_on(other, landing)
   }
 
-  spec piece = survey.layout.footprints[at]
-  spec zone = zone_for(piece, landing)
-  zone_holds_landing(piece, from, landing)
-  prove not survey.layout.deserves(at, :past_the_fence)
-  shape.stays_in_the_yard(zone.shape, yard.width, yard.length, landing.x, landing.y, landing.parts)
+  a_child_hits_no_shape(survey.layout, at, from, landing)
   prove every index, other in yard.items {
-    if not yard.is_one_piece(at, index) and stands_on(other, landing) {
-      survey.layout.deserves(at, :obstructed(index))
+    if stands_on(other, landing) {
+      survey.layout.footprints[index].body.holds(landing.x, landing.y, landing.parts)
     }
   } by {
     spec body = survey.layout.footprints[index].body
     shape.ground_is_held(zones.ground_under(other), body, landing.x, landing.y, landing.parts)
-    shape.shared_point_is_found(zone.shape, body, landing.x, landing.y, landing.parts)
   }
 }
 
@@ -244,6 +240,39 @@ proof fn failing_piece_is_counted(survey: Survey, at: Size) {
   }
 }
 
+// As `can_land`, but the child may also fall from anywhere on the piece's shape.
+pub spec fn can_land_from_shape(piece: Footprint, from: Position, landing: Position) -> Bool {
+  can_land(piece.item, from, landing)
+    or (piece.body.holds(from.x, from.y, from.parts)
+      and is_within_clearance(piece.item, from, landing))
+}
+
+// `a_child_hits_nothing` rests on this, which says more in two ways. It goes by the shapes that are
+// checked, with no leeway at a slant, and it holds of a part even if the rest of its playset fails.
+pub proof fn a_child_hits_no_shape(layout: Layout, at: Size, from: Position, landing: Position) {
+  require at < layout.footprints.size
+    and every warning: Warning { not layout.deserves(at, warning) }
+  require can_land_from_shape(layout.footprints[at], from, landing)
+  claim 0 < landing.x < layout.width * landing.parts
+    and 0 < landing.y < layout.length * landing.parts
+  claim every index, other in layout.footprints {
+    layout.is_one_piece(at, index) or not other.body.holds(landing.x, landing.y, landing.parts)
+  }
+
+  spec zone = zone_for(layout.footprints[at], landing).shape
+  zone_holds_landing(layout.footprints[at], from, landing)
+  prove not layout.deserves(at, :past_the_fence)
+  shape.stays_in_the_yard(zone, layout.width, layout.length, landing.x, landing.y, landing.parts)
+  prove every index, other in layout.footprints {
+    if not layout.is_one_piece(at, index)
+        and other.body.holds(landing.x, landing.y, landing.parts) {
+      layout.deserves(at, :obstructed(index))
+    }
+  } by {
+    shape.shared_point_is_found(zone, other.body, landing.x, landing.y, landing.parts)
+  }
+}
+
 spec fn zone_for(piece: Footprint, landing: Position) -> zones.Zone {
   require piece.item.is_equipment()
 
@@ -251,7 +280,7 @@ spec fn zone_for(piece: Footprint, landing: Position) -> zones.Zone {
 }
 
 proof fn zone_holds_landing(piece: Footprint, from: Position, landing: Position) {
-  require can_land(piece.item, from, landing)
+  require can_land_from_shape(piece, from, landing)
   claim piece.item.is_equipment()
   claim zone_for(piece, landing).shape.holds(landing.x, landing.y, landing.parts)
 
@@ -259,7 +288,10 @@ proof fn zone_holds_landing(piece: Footprint, from: Position, landing: Position)
     shape.ground_is_held(swept, piece.zones[1].shape, landing.x, landing.y, landing.parts)
   } else {
     // The body holds the point that the child falls from, and the zone is the body grown.
-    shape.ground_is_held(zones.ground_under(piece.item), piece.body, from.x, from.y, from.parts)
+    if stands_on(piece.item, from) {
+      shape.ground_is_held(zones.ground_under(piece.item), piece.body, from.x, from.y, from.parts)
+    }
+
     shape.growing_covers(
       piece.body,
       piece.zones[0].shape,
