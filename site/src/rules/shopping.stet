@@ -40,6 +40,17 @@ pub spec fn is_just_enough(count: Int, size: Int, needed: Int) -> Bool {
   (count - 1) * size < needed <= count * size
 }
 
+// What a bag holds, in hundredths of a speck times an inch of depth. Its size is in hundredths of a
+// cubic foot.
+pub spec fn Supplies.bag_in_specks(self) -> Int {
+  @bag_size.units * cubic_inches_per_foot * square_inch
+}
+
+// Whether that's the fewest bags for a settled volume, with the extra for settling.
+pub spec fn Supplies.are_bags_for(self, bags: Int, settled: Int) -> Bool {
+  is_just_enough(bags, @bag_in_specks(), settled * (100 + @settling))
+}
+
 // What has to be poured for a settled volume, in hundredths of a cubic inch, rounded up.
 fn pour_for(settled: Int, supplies: Supplies) -> Int {
   exact = i128(settled) * (100 + supplies.settling)
@@ -58,17 +69,8 @@ pub fn order(
 ) -> Order {
   spec deepest = layers.map(layer => layer.depth).max() else 0
 
-  // A bag's size is in hundredths of a cubic foot, and the extra for settling is in hundredths too.
-  claim is_just_enough(
-    result.bags,
-    supplies.bag_size.units * cubic_inches_per_foot * square_inch,
-    lacking * (100 + supplies.settling),
-  )
-  claim is_just_enough(
-    result.bags + result.bags_saved,
-    supplies.bag_size.units * cubic_inches_per_foot * square_inch,
-    whole * (100 + supplies.settling),
-  )
+  claim supplies.are_bags_for(result.bags, lacking)
+  claim supplies.are_bags_for(result.bags + result.bags_saved, whole)
   claim is_just_enough(result.cubic_inches, 100 * square_inch, lacking * (100 + supplies.settling))
   claim result.deepest_pour == deepest * (100 + supplies.settling)
   claim is_just_enough(result.rows, 100 * supplies.board_height, result.deepest_pour)

@@ -63,7 +63,7 @@ pub fn measure_shortfall(
   whole: Int,
 ) -> Int {
   proved require whole == volume(beds, width, length)
-  claim result == shortfall(beds, full, width, length)
+  claim 0 <= result == shortfall(beds, full, width, length)
 
   (wanting, ledges) = (not_full(beds, full), ledges_of(beds))
   if full.is_empty() {

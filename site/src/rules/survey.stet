@@ -59,6 +59,9 @@ pub spec fn Survey.is_of(self, plan: Plan) -> Bool {
 }
 
 pub fn Survey.new(plan: Plan) -> Survey {
+  spec volume = surfacing.volume(result.beds, plan.width, plan.length)
+  spec shortfall = surfacing.shortfall(result.beds, result.full_beds, plan.width, plan.length)
+
   claim result.is_of(plan)
   claim every at, one in plan.items { one.is_complete() or not result.warnings[at].is_empty() }
 
@@ -69,8 +72,8 @@ pub fn Survey.new(plan: Plan) -> Survey {
   claim identical(result.outline, edging.outline(result.beds, plan.width, plan.length))
   claim result.order == shopping.order(
     result.layers,
-    surfacing.volume(result.beds, plan.width, plan.length),
-    surfacing.shortfall(result.beds, result.full_beds, plan.width, plan.length),
+    volume,
+    shortfall,
     edging.total_inches(result.outline),
     plan.supplies,
   )
@@ -78,24 +81,12 @@ pub fn Survey.new(plan: Plan) -> Survey {
 
   // The bags on the list fill what's still empty of the beds that are drawn, with the extra for
   // settling. With the bags that are saved, they'd fill all of them.
-  claim shopping.is_just_enough(
-    result.order.bags,
-    plan.supplies.bag_size.units * shopping.cubic_inches_per_foot * surfacing.square_inch,
-    surfacing.shortfall(result.beds, result.full_beds, plan.width, plan.length)
-      * (100 + plan.supplies.settling),
-  )
-
+  claim result.order.bags >= 0 and plan.supplies.are_bags_for(result.order.bags, shortfall)
+  claim plan.supplies.are_bags_for(result.order.bags + result.order.bags_saved, volume)
   claim shopping.is_just_enough(
     result.order.cubic_inches,
     100 * surfacing.square_inch,
-    surfacing.shortfall(result.beds, result.full_beds, plan.width, plan.length)
-      * (100 + plan.supplies.settling),
-  )
-
-  claim shopping.is_just_enough(
-    result.order.bags + result.order.bags_saved,
-    plan.supplies.bag_size.units * shopping.cubic_inches_per_foot * surfacing.square_inch,
-    surfacing.volume(result.beds, plan.width, plan.length) * (100 + plan.supplies.settling),
+    shortfall * (100 + plan.supplies.settling),
   )
 
   // The boards go round the outline, in enough rows to hold the deepest mulch as it's poured.

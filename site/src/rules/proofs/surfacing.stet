@@ -1,7 +1,7 @@
-// The code adds up a volume depth by depth. These add it up speck by speck, to compare two of them.
+// Shows that with no bed full, the shortfall is the whole volume, so it needn't be measured. The
+// volume is added up depth by depth, and the shortfall speck by speck.
 part of surfacing
 
-// With no bed full, the shortfall is the whole volume.
 pub proof fn empty_beds_lack_it_all(beds: [Bed], full: [Bed], width: Inches, length: Inches) {
   require full.is_empty()
   claim shortfall(beds, full, width, length) == volume(beds, width, length)

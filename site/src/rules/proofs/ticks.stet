@@ -15,8 +15,7 @@ pub proof fn the_order_is_never_short(yard: Plan, point: surfacing.Within) {
   )
 
   spec poured = lack * (100 + yard.supplies.settling)
-  spec bag = yard.supplies.bag_size.units * shopping.cubic_inches_per_foot * surfacing.square_inch
-  claim survey.order.bags * bag >= poured
+  claim survey.order.bags * yard.supplies.bag_in_specks() >= poured
   claim survey.order.cubic_inches * 100 * surfacing.square_inch >= poured
 
   surfacing.the_shortfall_is_enough(survey.beds, survey.full_beds, yard.width, yard.length, point)
@@ -27,22 +26,6 @@ pub proof fn the_order_is_never_short(yard: Plan, point: surfacing.Within) {
 proof fn scaling_keeps_order(less: Int, more: Int, extra: Int) {
   require less <= more and extra > 0
   claim less * extra <= more * extra
-}
-
-// The bags are the fewest that bring every speck up to its depth, from whatever the ticked pieces'
-// own beds have put on it.
-pub proof fn the_bags_top_up_every_speck(yard: Plan) {
-  spec survey = Survey(yard)
-  claim survey.order.bags >= 0
-    and shopping.is_just_enough(
-      survey.order.bags,
-      yard.supplies.bag_size.units * shopping.cubic_inches_per_foot * surfacing.square_inch,
-      surfacing.shortfall(survey.beds, survey.full_beds, yard.width, yard.length)
-        * (100 + yard.supplies.settling),
-    )
-
-  spec full = survey.full_beds
-  surfacing.fuller_beds_lack_no_more(survey.beds, full, full, yard.width, yard.length)
 }
 
 pub proof fn every_tick_leaves_nothing_to_buy(yard: Plan) {
@@ -72,11 +55,10 @@ pub proof fn no_tick_leaves_nothing_out(yard: Plan) {
   prove survey.full_beds.is_empty()
   surfacing.empty_beds_lack_it_all(survey.beds, survey.full_beds, yard.width, yard.length)
 
-  spec bag = yard.supplies.bag_size.units * shopping.cubic_inches_per_foot * surfacing.square_inch
   spec whole = surfacing.volume(survey.beds, yard.width, yard.length)
   spec all = survey.order.bags + survey.order.bags_saved
-  less_takes_no_more(all, survey.order.bags, bag, whole, whole, 100 + yard.supplies.settling)
-  less_takes_no_more(survey.order.bags, all, bag, whole, whole, 100 + yard.supplies.settling)
+  less_takes_no_more(all, survey.order.bags, whole, whole, yard.supplies)
+  less_takes_no_more(survey.order.bags, all, whole, whole, yard.supplies)
 }
 
 // More ticks never add a bag, and the list says just how many they save.
@@ -95,22 +77,24 @@ pub proof fn a_tick_only_saves_bags(before: Plan, after: Plan) {
   )
   prove now.beds == was.beds and now.layers == was.layers
 
-  spec bag = before.supplies.bag_size.units * shopping.cubic_inches_per_foot * surfacing.square_inch
-  spec extra = 100 + before.supplies.settling
   spec whole = surfacing.volume(was.beds, before.width, before.length)
   spec was_lacking = surfacing.shortfall(was.beds, was.full_beds, before.width, before.length)
   spec now_lacking = surfacing.shortfall(was.beds, now.full_beds, before.width, before.length)
   spec was_all = was.order.bags + was.order.bags_saved
   spec now_all = now.order.bags + now.order.bags_saved
-  less_takes_no_more(now.order.bags, was.order.bags, bag, now_lacking, was_lacking, extra)
-  less_takes_no_more(now_all, was_all, bag, whole, whole, extra)
-  less_takes_no_more(was_all, now_all, bag, whole, whole, extra)
+  less_takes_no_more(now.order.bags, was.order.bags, now_lacking, was_lacking, before.supplies)
+  less_takes_no_more(now_all, was_all, whole, whole, before.supplies)
+  less_takes_no_more(was_all, now_all, whole, whole, before.supplies)
 }
 
-proof fn less_takes_no_more(few: Int, many: Int, bag: Int, less: Int, more: Int, extra: Int) {
-  require bag > 0 and extra > 0 and less <= more
-  require shopping.is_just_enough(few, bag, less * extra)
-  require shopping.is_just_enough(many, bag, more * extra)
+proof fn less_takes_no_more(
+  few: Int,
+  many: Int,
+  less: Int,
+  more: Int,
+  supplies: shopping.Supplies,
+) {
+  require less <= more and supplies.are_bags_for(few, less) and supplies.are_bags_for(many, more)
   claim few <= many
 }
 
