@@ -149,8 +149,8 @@ pub fn clear_spot(yard: Plan, at: Size) -> Item? {
   none
 }
 
-// Places a piece that has just been added. A blank part is given room to grow if there is any.
-pub fn roomy_spot(yard: Plan, at: Size) -> Pose? {
+// A spot for a piece that has just been added. A blank part is given room to grow if there is any.
+fn roomy_spot(yard: Plan, at: Size) -> Pose? {
   require at < yard.items.size
 
   var roomy = copy yard
@@ -169,13 +169,42 @@ pub fn roomy_spot(yard: Plan, at: Size) -> Pose? {
   clear_spot(yard, at)?.pose()
 }
 
-// Places an item that's about to be added.
-pub fn first_spot(yard: Plan, one: Item) -> Item {
-  claim result == Item { ..one, x: result.x, y: result.y, turn: result.turn }
+// Where a new piece has gone. A playset isn't added if its parts are too far apart for the yard.
+pub type Addition = in_the_clear | where_it_was | refused
 
-  if yard.is_full() { return one }
-  var trial = copy yard
-  trial.add(one)
-  found = roomy_spot(trial, yard.items.size) else return one
-  Item { ..yard.placed(one, found.x, found.y), turn: found.turn }
+// Adds an item, or several as a playset, and moves it to a clear spot if one is found.
+pub fn add_piece(edit yard: Plan, name: Str, parts: [Item]) -> Addition {
+  require yard.has_room_for(parts.size)
+  require parts.size == 1 or (parts.size > 1 and parts.all(part => part.is_equipment()))
+  spec count = (old yard).items.size
+
+  claim if result == :refused {
+    identical(yard, old yard) and parts.size > 1
+  } else {
+    yard.items.size == count + parts.size
+  }
+
+  claim every at, before in old yard.items { yard.items[at] == before }
+
+  // The search changes nothing about an item but its place and its turn.
+  claim if parts.size == 1 {
+    added = yard.items[count]
+    added == Item { ..parts[0], name: added.name, x: added.x, y: added.y, turn: added.turn }
+  }
+
+  first = yard.items.size
+  if parts is [one] {
+    yard.add(Item { ..one, name: yard.unused_name(name) })
+  } else if not yard.add_playset(name, parts) {
+    return :refused
+  }
+
+  spot = roomy_spot(yard, first) else return :where_it_was
+  if parts.size == 1 {
+    yard.replace(first, Item { ..yard.placed(yard.items[first], spot.x, spot.y), turn: spot.turn })
+  } else if not yard.move(first, spot) {
+    panic("the search has made this move already")
+  }
+
+  :in_the_clear
 }

@@ -25,7 +25,9 @@ test "a swing is turned if it only fits the other way, and is left if it can't f
 
 test "a piece is moved off ground that's off limits, and a new one isn't put there" {
   var yard = yard_with([next_door], width: 480, length: 360)
-  expect first_spot(yard, Item(:climber, 360, 180)).center() == Point { x: 144, y: 180 }
+  var added = copy yard
+  expect add_piece(edit added, "Climber", [Item(:climber, 360, 180)]) == :in_the_clear
+  expect added.items[1].center() == Point { x: 144, y: 180 }
 
   yard.add(piece(:climber, 360, 180, height: 48))
   moved = clear_spot(yard, 1) else panic("the left half is clear")
@@ -39,11 +41,18 @@ test "a new item gets no figures from the search, and causes no warning for any 
 ) {
   var yard = example.yard()
   before = warnings_in(yard)
-  yard.add(first_spot(yard, Item(kind, 360, 252)))
+  expect add_piece(edit yard, kind.label, [Item(kind, 360, 252)]) == :in_the_clear
   after = warnings_in(yard)
   expect after[..before.size] == before
   expect after[before.size].all(warning => warning is :missing(_))
   expect yard.items[before.size].figures == Figures {}
+}
+
+test "a new piece that fits nowhere is left where it was, unless the yard can't hold its parts" {
+  var yard = yard_with([], width: 77, length: 72)
+  expect add_piece(edit yard, "Playset", item.new_playset(0, 0)) == :refused
+  expect add_piece(edit yard, "Shed", [Item(:shed, 30, 40)]) == :where_it_was
+  expect yard.items == [Item(:shed, 30, 40)]
 }
 
 fn move_clear(edit yard: Plan, at: Size) {

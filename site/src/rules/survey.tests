@@ -21,13 +21,14 @@ fn outcome_with(take yard: Plan, figure: Figure, inches: item.Inches?) -> Outcom
   one.figures.set(figure, inches)
   yard.replace(0, one)
   survey = Survey(yard)
+  _ = search.add_piece(edit yard, "Copy", [one])
   Outcome {
     warnings: survey.warnings,
     is_provisional: survey.is_provisional(),
     beds: survey.beds,
     order: survey.order,
     is_doubted: Figure.all.map(other => wording.doubt(one, other) is not none),
-    place_of_copy: search.first_spot(yard, one).center(),
+    place_of_copy: yard.items.last()?.center(),
   }
 }
 
@@ -37,7 +38,7 @@ data Outcome {
   beds: List<Bed>,
   order: Order,
   is_doubted: List<Bool>,
-  place_of_copy: shape.Point,
+  place_of_copy: shape.Point?,
 }
 
 test "a figure of 0 has just the effects of a blank one" {

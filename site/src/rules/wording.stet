@@ -4,6 +4,7 @@ import ./depth { Band }
 import ./item { Figure, Item, Kind }
 import ./length
 import ./parts
+import ./plan
 import ./shopping { Dollars }
 import ./surfacing { square_inch }
 import ./survey { Survey }
@@ -116,6 +117,14 @@ pub fn mulch_down(pieces: [Item], bags_saved: Int) -> Text {
 pub fn ticks_cleared(pieces: [Item]) -> Text {
   whose = if pieces.size == 1 { "its" } else { "their" }
   "The mulch tick is cleared for {names(pieces)}, as {whose} beds or depth changed. Undo brings it back."
+}
+
+pub fn no_room_for(items: Size) -> Text {
+  if items == 1 {
+    return "A plan can hold {plan.max_items} items. Remove one to add another."
+  }
+
+  "A plan can hold {plan.max_items} items, and each of a playset's parts is one. Make room for {items} to add it."
 }
 
 pub fn size(one: Item) -> Text {

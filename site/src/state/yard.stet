@@ -4,9 +4,9 @@ import storage
 import extra/undo
 import widgets/toasts
 import ../rules/example
-import ../rules/item { Item, Pose }
+import ../rules/item { Item, Kind, Pose }
 import ../rules/plan { Plan, YardSide }
-import ../rules/search
+import ../rules/search { Addition }
 import ../rules/survey { Survey }
 import ../rules/ticks
 import ../rules/wording
@@ -81,6 +81,8 @@ pub fn inspect(at: Size) {
   Window.focus("inspector")
 }
 
+fn warn(notice: Str) { toasts.show(notice, kind: :warning) }
+
 // Makes one change that can be undone, along with the loss of any tick that it makes untrue. It has
 // to leave each item at its position in the list.
 pub fn change(make_change: fn(edit Plan)) {
@@ -88,7 +90,7 @@ pub fn change(make_change: fn(edit Plan)) {
   make_change(edit changed)
   cleared = ticks.clear_stale(edit changed, @stored)
   replace_plan(changed)
-  if not cleared.is_empty() { toasts.show(wording.ticks_cleared(cleared), kind: :warning) }
+  if not cleared.is_empty() { warn(wording.ticks_cleared(cleared)) }
 }
 
 // Puts another plan in this one's place, with the ticks that it has, as one step to undo.
@@ -103,7 +105,7 @@ pub fn replace_plan(next: Plan) {
 fn attempt(make_change: fn(edit Plan) -> Bool, refusal: Str) {
   var is_made = true
   change(it => is_made = make_change(edit it))
-  if not is_made { toasts.show(refusal, kind: :warning) }
+  if not is_made { warn(refusal) }
 }
 
 fn save(changed: Plan) {
@@ -154,55 +156,39 @@ pub fn resize(width: YardSide, length: YardSide) {
   )
 }
 
-pub fn add(one: Item) {
-  if @current.is_full() {
-    return toasts.show(
-      "A plan can hold {plan.max_items} items. Remove one to add another.",
-      kind: :warning,
-    )
+// Adds an item or a playset, and selects it, or else says why not.
+fn add_piece(name: Str, parts: [Item]) -> Addition {
+  if not @stored.has_room_for(parts.size) {
+    warn(wording.no_room_for(parts.size))
+    return :refused
   }
 
-  change(it => it.add(Item { ..search.first_spot(it, one), name: it.unused_name(one.title()) }))
-  select(@current.items.size - 1)
-  focus(@current.items.size - 1)
-}
-
-pub fn add_playset(name: Str, parts: [Item]) {
-  if not @current.has_room_for(parts.size) {
-    return toasts.show(
-      "A plan can hold {plan.max_items} items, and each of a playset's parts is one. Make room for {parts.size} to add it.",
-      kind: :warning,
-    )
-  }
-
-  first = @current.items.size
-  attempt(
-    it => {
-      if not it.add_playset(name, parts) { return false }
-      if search.roomy_spot(it, first) is some(spot) { _ = it.move(first, spot) }
-      true
-    },
-    "The yard is too small for a playset.",
-  )
-
-  if first < @current.items.size {
+  first = @stored.items.size
+  var addition = Addition.refused
+  change(it => addition = search.add_piece(edit it, name, parts))
+  if addition == :refused {
+    warn("The yard is too small for a playset.")
+  } else {
     select(first)
     focus(first)
   }
+
+  addition
+}
+
+pub fn add(kind: Kind) {
+  _ = add_piece(kind.label, [Item(kind, @stored.width / 2, @stored.length / 2)])
+}
+
+pub fn add_playset() {
+  _ = add_piece("Playset", item.new_playset(@stored.width / 2, @stored.length / 2))
 }
 
 pub fn duplicate_selected() {
   at = @selected else return
-  (parts, count) = (@current.items_of(at), @current.items.size)
-  first = parts[0]
-  if first.playset is none { add(first) } else { add_playset(first.piece_title(), parts) }
-
-  // A clear spot is never the original's, so the copy is only there if the search found none.
-  if @current.items.get(count) is some(added) and added.pose() == first.pose() {
-    toasts.show(
-      "No clear spot was found for {added.piece_title()}, so it's on top of {first.piece_title()}.",
-      kind: :warning,
-    )
+  (name, first) = (@stored.items[at].piece_title(), @stored.items.size)
+  if add_piece(name, @stored.items_of(at)) == :where_it_was {
+    warn("No clear spot was found for {@stored.items[first].piece_title()}, so it's on top of {name}.")
   }
 }
 
@@ -212,7 +198,7 @@ pub fn move_selected_clear() {
     change(it => _ = it.move(at, moved.pose()))
     focus(at)
   } else {
-    toasts.show("No clear spot was found. Try moving something else first.", kind: :warning)
+    warn("No clear spot was found. Try moving something else first.")
   }
 }
 

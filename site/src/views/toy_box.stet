@@ -1,5 +1,5 @@
 // A button to add each kind of item.
-import ../rules/item { Item, Kind }
+import ../rules/item { Kind }
 import ../state/yard
 import ./art { PlaysetThumbnail, Thumbnail }
 
@@ -20,24 +20,16 @@ view Shelf(label: Str, kinds: List<Kind>, has_playset: Bool = false) {
   <div class="shelf" role="group" aria-label={label} style.--count={count}>
     <small class="muted">{label}</small>
     for kind in kinds {
-      <button class="plain" aria-label="Add {kind.label.lower_ascii()}" on.click={add(kind)}>
+      <button class="plain" aria-label="Add {kind.label.lower_ascii()}" on.click={yard.add(kind)}>
         <Thumbnail kind={kind}/>
         {kind.label}
       </button>
     }
     if has_playset {
-      <button class="plain" aria-label="Add playset" on.click={add_playset()}>
+      <button class="plain" aria-label="Add playset" on.click={yard.add_playset()}>
         <PlaysetThumbnail/>
         "Playset"
       </button>
     }
   </div>
-}
-
-fn add(kind: Kind) {
-  yard.add(Item(kind, yard.current.width / 2, yard.current.length / 2))
-}
-
-fn add_playset() {
-  yard.add_playset("Playset", item.new_playset(yard.current.width / 2, yard.current.length / 2))
 }
