@@ -6,6 +6,7 @@ import widgets/toasts
 import widgets/tooltips
 import ./rules/wording
 import ./state/commands
+import ./state/saved
 import ./state/yard
 import ./views/materials { Totals }
 import ./views/side_panel { SidePanel }
@@ -23,7 +24,7 @@ view Page() {
     <main>
       <ToyBox/>
       <div class="workspace">
-        if yard.is_unreadable {
+        if saved.is_unreadable {
           <p class="alert warning" role="alert">
             "The plan that was saved in this browser couldn't be read, so this is the example."
           </p>

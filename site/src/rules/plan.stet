@@ -408,6 +408,12 @@ pub fn Plan.move_alone(edit self, at: Size, to: Pose) {
   }
 }
 
+// Moves an item alone or with its playset, and returns false if that's refused.
+pub fn Plan.move_part(edit self, at: Size, to: Pose, is_alone: Bool) -> Bool {
+  if is_alone { @move_alone(at, to) }
+  is_alone or @move(at, to)
+}
+
 // Pieces that a smaller yard would leave outside are brought in to its edge. It returns false, and
 // does nothing, if a playset's parts are too far apart for it.
 pub fn Plan.resize(edit self, width: YardSide, length: YardSide) -> Bool {

@@ -2,7 +2,9 @@
 import widgets/shortcuts { Command }
 import ../rules/shape
 import ./dragging
-import ./yard
+import ./edits
+import ./saved
+import ./selection
 
 pub type Action =
   | undo
@@ -52,13 +54,13 @@ pub fn run(chosen: Action) {
   was_dragging = dragging.is_dragging
   dragging.cancel()
   match chosen {
-    :undo => if not was_dragging { yard.go_back() }
-    :redo => if not was_dragging { yard.go_forward() }
-    :deselect => if not was_dragging { yard.select(none) }
-    :duplicate => yard.duplicate_selected()
-    :find_spot => yard.move_selected_clear()
-    :remove => yard.remove_selected()
-    :turn(steps) => yard.move_selected(it => it.turn = shape.turned(it.turn, steps))
-    :nudge(dx, dy) => yard.move_selected(it => (it.x, it.y) = (it.x + dx, it.y + dy))
+    :undo => if not was_dragging { saved.go_back() }
+    :redo => if not was_dragging { saved.go_forward() }
+    :deselect => if not was_dragging { selection.select(none) }
+    :duplicate => edits.duplicate_selected()
+    :find_spot => edits.move_selected_clear()
+    :remove => edits.remove_selected()
+    :turn(steps) => edits.move_selected(it => it.turn = shape.turned(it.turn, steps))
+    :nudge(dx, dy) => edits.move_selected(it => (it.x, it.y) = (it.x + dx, it.y + dy))
   }
 }

@@ -1,6 +1,10 @@
 // Moving and turning the selected item with a mouse, a pen or a finger.
 import ../rules/polygon { Spot }
 import ../rules/shape
+import ./edits
+import ./focus
+import ./saved
+import ./selection
 import ./yard
 
 // A move is in steps of this many inches, from wherever the item began.
@@ -38,14 +42,14 @@ pub fn begin(at: Size, grip: Grip, event: PointerEvent, framing: Framing) {
 
   // The item is selected when the focus reaches it, and not here. That lets a half-typed field
   // store its entry first, while its own item is still the selected one.
-  yard.focus_in_place(at)
+  focus.on_item_in_place(at)
 }
 
 pub fn follow(event: PointerEvent) {
   held = @drag else return
   if held.pointer != event.id { return }
-  var moved = yard.saved_pose(held.at) else return
-  yard.select(held.at)
+  var moved = saved.latest.items.get(held.at)?.pose() else return
+  selection.select(held.at)
   if not (held.has_set_off or is_past_slack(event, held.origin)) { return }
   @drag = Drag { ..held, has_set_off: true }
 
@@ -58,22 +62,22 @@ pub fn follow(event: PointerEvent) {
     :handle => moved.turn = turn_toward(spot - Spot { x: F64(moved.x), y: F64(moved.y) })
   }
 
-  yard.show_preview(moved)
+  selection.show_preview(moved)
 }
 
 pub fn finish(pointer: Int) {
   held = @drag else return
   if held.pointer != pointer { return }
   @drag = none
-  yard.keep_preview()
+  edits.keep_preview()
 
   // An item that had the focus already has yet to be selected.
-  if yard.saved_pose(held.at) is not none { yard.select(held.at) }
+  if held.at < saved.latest.items.size { selection.select(held.at) }
 }
 
 pub fn cancel() {
   @drag = none
-  yard.show_preview(none)
+  selection.show_preview(none)
 }
 
 // A button that's let go in another window is never reported.

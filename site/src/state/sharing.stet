@@ -7,6 +7,8 @@ import widgets/dialog
 import widgets/toasts
 import ../rules/example
 import ../rules/plan { Plan }
+import ./saved
+import ./selection
 import ./yard
 
 // The plan goes after the #, which a browser never sends to the site's host.
@@ -79,8 +81,10 @@ pub action start_example() {
 
 // There's no need to ask if no work would be lost.
 fn adopt(found: Plan, question: Str) {
+  // Lone parts are freed first, so that a plan which differs only by them needs no question and no
+  // step to undo, and so that they're never stored.
   next = found.without_lone_parts()
-  if yard.current != next and not yard.is_example {
+  if yard.current != next and not saved.is_example {
     detail = "This replaces the plan that's saved in this browser."
     if not await dialog.confirm(
       question,
@@ -92,6 +96,6 @@ fn adopt(found: Plan, question: Str) {
     }
   }
 
-  yard.select(none)
-  yard.replace_plan(next)
+  selection.select(none)
+  saved.replace(next)
 }

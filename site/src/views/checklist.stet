@@ -4,6 +4,7 @@ import ../rules/checks { Warning }
 import ../rules/item { Item }
 import ../rules/survey { Survey }
 import ../rules/wording
+import ../state/selection
 import ../state/yard
 import ./art { PlaysetThumbnail, Thumbnail }
 
@@ -32,7 +33,11 @@ pub view Checklist() {
 
 view Row(item: Item, at: Size) {
   <li>
-    <button class="plain item-row" aria-label="Edit {item.title()}" on.click={yard.inspect(at)}>
+    <button
+      class="plain item-row"
+      aria-label="Edit {item.title()}"
+      on.click={selection.inspect(at)}
+    >
       <Summary item={item} passes={yard.survey.passes(at)}/>
     </button>
     <Warnings survey={yard.survey} at={at}/>
@@ -45,7 +50,7 @@ view PlaysetRow(at: Size) {
     <button
       class="plain item-row"
       aria-label="Edit {yard.current.items[at].piece_title()}"
-      on.click={yard.inspect(at)}
+      on.click={selection.inspect(at)}
     >
       <PlaysetSummary survey={yard.survey} at={at}/>
     </button>

@@ -4,6 +4,8 @@ import ../rules/item { Depth, Extent, Figure, Inches, Item, Kind }
 import ../rules/shape
 import ../rules/wording
 import ../state/commands
+import ../state/edits
+import ../state/selection
 import ../state/yard
 import ./checklist
 import ./joining
@@ -24,7 +26,7 @@ pub view Inspector(one: Item, at: Size, on.back) {
         maxlength="40"
         autocomplete="off"
         value={one.name}
-        on.change={yard.change_selected(it => it.name = value.trim())}
+        on.change={edits.change_selected(it => it.name = value.trim())}
       />
     </label>
     <Sizes one={one}/>
@@ -88,14 +90,14 @@ view Sizes(one: Item) {
       label={width_name(one.kind)}
       inches={one.width}
       limits={any_size}
-      on.enter={yard.change_selected(it => it.width = Extent(value))}
+      on.enter={edits.change_selected(it => it.width = Extent(value))}
     />
     if not one.kind.is_round {
       <LengthField
         label={length_name(one.kind)}
         inches={one.length}
         limits={any_size}
-        on.enter={yard.change_selected(it => it.length = Extent(value))}
+        on.enter={edits.change_selected(it => it.length = Extent(value))}
       />
     }
   </div>
@@ -123,15 +125,15 @@ view Instructions(one: Item) {
       inches={one.figures.depth}
       limits={length_field.any_depth}
       may_be_blank={true}
-      on.enter={yard.change_selected(it => it.figures.depth = Depth(value))}
-      on.clear={yard.change_selected(it => it.figures.depth = none)}
+      on.enter={edits.change_selected(it => it.figures.depth = Depth(value))}
+      on.clear={edits.change_selected(it => it.figures.depth = none)}
     />
   </div>
   <label>
     <input
       type="checkbox"
       checked={one.is_shareable}
-      on.change={yard.change_selected(it => it.is_shareable = checked)}
+      on.change={edits.change_selected(it => it.is_shareable = checked)}
     />
     "Its clear space is shareable"
   </label>
@@ -146,7 +148,7 @@ view MulchTick(one: Item) {
     <input
       type="checkbox"
       checked={one.is_mulched}
-      on.change={yard.change_selected(it => it.is_mulched = checked)}
+      on.change={edits.change_selected(it => it.is_mulched = checked)}
     />
     "Its mulch is already down"
   </label>
@@ -165,8 +167,8 @@ view FigureField(one: Item, figure: Figure) {
     inches={one.figures.get(figure)}
     limits={any_figure}
     may_be_blank={true}
-    on.enter={yard.change_selected(it => it.figures.set(figure, Inches(value)))}
-    on.clear={yard.change_selected(it => it.figures.set(figure, none))}
+    on.enter={edits.change_selected(it => it.figures.set(figure, Inches(value)))}
+    on.clear={edits.change_selected(it => it.figures.set(figure, none))}
   />
 }
 
@@ -174,7 +176,11 @@ view Position(one: Item) {
   <h2>"Where its center is"</h2>
   if one.playset is not none {
     <small class="muted">
-      if yard.is_alone { "These move this part alone." } else { "These move the whole playset." }
+      if selection.is_alone {
+        "These move this part alone."
+      } else {
+        "These move the whole playset."
+      }
     </small>
   }
   <div class="pair">
@@ -182,13 +188,13 @@ view Position(one: Item) {
       label="From the left"
       inches={one.x}
       limits={Limits { least: 0, most: yard.current.width }}
-      on.enter={yard.move_selected(it => it.x = value)}
+      on.enter={edits.move_selected(it => it.x = value)}
     />
     <LengthField
       label="From the top"
       inches={one.y}
       limits={Limits { least: 0, most: yard.current.length }}
-      on.enter={yard.move_selected(it => it.y = value)}
+      on.enter={edits.move_selected(it => it.y = value)}
     />
   </div>
   if one.can_turn() {

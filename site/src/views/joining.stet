@@ -2,6 +2,8 @@
 import icons { Icon }
 import widgets/menus
 import ../rules/item { Item, Playset }
+import ../state/edits
+import ../state/selection
 import ../state/yard
 import ./checklist
 
@@ -14,14 +16,14 @@ pub view PlaysetFields(playset: Playset, at: Size) {
         maxlength="40"
         autocomplete="off"
         value={playset.name}
-        on.change={yard.change(it => it.rename_playset(at, value.trim()))}
+        on.change={edits.change(it => it.rename_playset(at, value.trim()))}
       />
     </label>
     <div class="segmented" role="group" aria-label="What to move and turn">
-      <button aria-pressed={not yard.is_alone} on.click={yard.set_alone(false)}>
+      <button aria-pressed={not selection.is_alone} on.click={selection.set_alone(false)}>
         "Move it whole"
       </button>
-      <button aria-pressed={yard.is_alone} on.click={yard.set_alone(true)}>
+      <button aria-pressed={selection.is_alone} on.click={selection.set_alone(true)}>
         "Move this part alone"
       </button>
     </div>
@@ -39,13 +41,13 @@ pub view Joining(one: Item, at: Size) {
     <menus.Menu class="small" disabled={others.is_empty()} popup_label="Pieces to join">
       view label() { <Icon name={icons.link_2}/>"Join to…" }
       for other in others key other {
-        <menus.MenuItem on.click={yard.join_selected(other)}>
+        <menus.MenuItem on.click={edits.join_selected(other)}>
           {yard.current.items[other].piece_title()}
         </menus.MenuItem>
       }
     </menus.Menu>
     if one.playset is not none {
-      <button class="small" on.click={yard.detach_selected()}>
+      <button class="small" on.click={edits.detach_selected()}>
         <Icon name={icons.unlink_2}/>"Detach this part"
       </button>
     }

@@ -5,6 +5,7 @@ import ../rules/length
 import ../rules/shopping { Supplies }
 import ../rules/survey { Survey }
 import ../rules/wording
+import ../state/edits
 import ../state/yard
 import ./length_field { LengthField, Limits }
 
@@ -31,7 +32,7 @@ pub view Materials() {
       for choice in Outline.all {
         <button
           aria-pressed={yard.current.outline == choice}
-          on.click={yard.change(it => it.outline = choice)}
+          on.click={edits.change(it => it.outline = choice)}
         >
           {choice.label}
         </button>
@@ -107,7 +108,7 @@ view SupplyFields(supplies: Supplies) {
       <input
         inputmode="decimal"
         value={supplies.bag_size}
-        on.change={yard.change(it => it.supplies.bag_size = value)}
+        on.change={edits.change(it => it.supplies.bag_size = value)}
       />
     </label>
     <label>
@@ -115,35 +116,35 @@ view SupplyFields(supplies: Supplies) {
       <input
         inputmode="decimal"
         value={supplies.bag_price}
-        on.change={yard.change(it => it.supplies.bag_price = value)}
+        on.change={edits.change(it => it.supplies.bag_price = value)}
       />
     </label>
     <LengthField
       label="Board length"
       inches={supplies.board_length}
       limits={any_board}
-      on.enter={yard.change(it => it.supplies.board_length = Extent(value))}
+      on.enter={edits.change(it => it.supplies.board_length = Extent(value))}
     />
     <label>
       "Price of a board, $"
       <input
         inputmode="decimal"
         value={supplies.board_price}
-        on.change={yard.change(it => it.supplies.board_price = value)}
+        on.change={edits.change(it => it.supplies.board_price = value)}
       />
     </label>
     <LengthField
       label="Board height"
       inches={supplies.board_height}
       limits={any_board_height}
-      on.enter={yard.change(it => it.supplies.board_height = Extent(value))}
+      on.enter={edits.change(it => it.supplies.board_height = Extent(value))}
     />
     <label>
       "Extra for settling, %"
       <input
         inputmode="numeric"
         value={supplies.settling}
-        on.change={yard.change(it => it.supplies.settling = value)}
+        on.change={edits.change(it => it.supplies.settling = value)}
       />
     </label>
     <label>
@@ -151,7 +152,7 @@ view SupplyFields(supplies: Supplies) {
       <input
         inputmode="numeric"
         value={supplies.families}
-        on.change={yard.change(it => it.supplies.families = value)}
+        on.change={edits.change(it => it.supplies.families = value)}
       />
     </label>
   </div>

@@ -3,6 +3,7 @@ import ../rules/depth { Band }
 import ../rules/item { Depth }
 import ../rules/length
 import ../rules/plan { YardSide }
+import ../state/edits
 import ../state/yard
 import ./length_field { LengthField, Limits }
 
@@ -16,7 +17,7 @@ pub view Settings() {
         maxlength="60"
         autocomplete="off"
         value={yard.current.name}
-        on.change={yard.change(it => it.name = value.trim())}
+        on.change={edits.change(it => it.name = value.trim())}
       />
     </label>
     <div class="pair">
@@ -24,13 +25,13 @@ pub view Settings() {
         label="Yard, left to right"
         inches={yard.current.width}
         limits={any_side}
-        on.enter={yard.resize(YardSide(value), yard.current.length)}
+        on.enter={edits.resize(YardSide(value), yard.current.length)}
       />
       <LengthField
         label="Yard, top to bottom"
         inches={yard.current.length}
         limits={any_side}
-        on.enter={yard.resize(yard.current.width, YardSide(value))}
+        on.enter={edits.resize(yard.current.width, YardSide(value))}
       />
     </div>
     <small class="muted">
@@ -44,7 +45,7 @@ pub view Settings() {
           hint={hint_for(yard.current.chart, band)}
           inches={yard.current.chart.depth(band)}
           limits={length_field.any_depth}
-          on.enter={yard.change(it => it.chart.set(band, Depth(value)))}
+          on.enter={edits.change(it => it.chart.set(band, Depth(value)))}
         />
       }
     </div>

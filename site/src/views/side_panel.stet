@@ -1,5 +1,7 @@
 // The tabs beside the drawing.
 import widgets/tabs
+import ../state/saved
+import ../state/selection
 import ../state/sharing
 import ../state/yard
 import ./checklist { Checklist }
@@ -16,11 +18,11 @@ table Tab   | label: Str {
 var chosen = Tab.pieces
 
 // A selected item is shown over whichever tab was open.
-live shown = if yard.selected is none { @chosen } else { Tab.pieces }
+live shown = if selection.at is none { @chosen } else { Tab.pieces }
 
 fn open(tab: Tab) {
   @chosen = tab
-  yard.select(none)
+  selection.select(none)
 }
 
 pub view SidePanel() {
@@ -36,11 +38,11 @@ pub view SidePanel() {
     </tabs.Tabs>
     <tabs.Panel id="side">
       match @shown {
-        :pieces => if yard.selected is some(at) {
+        :pieces => if selection.at is some(at) {
           <Inspector key={at} one={yard.current.items[at]} at={at} on.back={open(:pieces)}/>
         } else {
           <div class="panel">
-            if yard.is_example { <Welcome/> }
+            if saved.is_example { <Welcome/> }
             <Checklist/>
           </div>
         }

@@ -5,6 +5,7 @@ import widgets/dialog
 import widgets/menus
 import widgets/shortcuts
 import ../state/commands
+import ../state/saved
 import ../state/sharing
 import ../state/yard
 import ./build_sheet { BuildSheet }
@@ -19,7 +20,7 @@ pub view Toolbar() {
       class="ghost icon"
       aria-label="Undo"
       data-tip="Undo"
-      disabled={not yard.can_undo}
+      disabled={not saved.can_undo}
       on.click={commands.run(:undo)}
     >
       <Icon name={icons.undo_2}/>
@@ -28,7 +29,7 @@ pub view Toolbar() {
       class="ghost icon"
       aria-label="Redo"
       data-tip="Redo"
-      disabled={not yard.can_redo}
+      disabled={not saved.can_redo}
       on.click={commands.run(:redo)}
     >
       <Icon name={icons.redo_2}/>

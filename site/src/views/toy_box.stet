@@ -1,6 +1,6 @@
 // A button to add each kind of item.
 import ../rules/item { Kind }
-import ../state/yard
+import ../state/edits
 import ./art { PlaysetThumbnail, Thumbnail }
 
 pub view ToyBox() {
@@ -20,13 +20,13 @@ view Shelf(label: Str, kinds: List<Kind>, has_playset: Bool = false) {
   <div class="shelf" role="group" aria-label={label} style.--count={count}>
     <small class="muted">{label}</small>
     for kind in kinds {
-      <button class="plain" aria-label="Add {kind.label.lower_ascii()}" on.click={yard.add(kind)}>
+      <button class="plain" aria-label="Add {kind.label.lower_ascii()}" on.click={edits.add(kind)}>
         <Thumbnail kind={kind}/>
         {kind.label}
       </button>
     }
     if has_playset {
-      <button class="plain" aria-label="Add playset" on.click={yard.add_playset()}>
+      <button class="plain" aria-label="Add playset" on.click={edits.add_playset()}>
         <PlaysetThumbnail/>
         "Playset"
       </button>

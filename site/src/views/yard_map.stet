@@ -7,6 +7,7 @@ import ../rules/polygon { Spot }
 import ../rules/shape
 import ../state/commands
 import ../state/dragging { Framing, Grip }
+import ../state/selection
 import ../state/yard
 import ./drawing
 import ./trouble
@@ -54,14 +55,16 @@ view Picture() {
     on.touchstart={if dragging.is_dragging { event.prevent_default() }}
   >
     <drawing.Textures/>
-    <g role="presentation" on.click={yard.select(none)}><drawing.Ground survey={yard.survey}/></g>
+    <g role="presentation" on.click={selection.select(none)}>
+      <drawing.Ground survey={yard.survey}/>
+    </g>
     for at in drawing.stacking_order(yard.current.items) key at {
       <Movable item={yard.current.items[at]} at={at}/>
     }
     <trouble.Trouble survey={yard.survey}/>
     <drawing.Names survey={yard.survey} scale={@name_scale}/>
     <trouble.Marks survey={yard.survey}/>
-    if yard.selected is some(at) { <Selection item={yard.current.items[at]} at={at}/> }
+    if selection.at is some(at) { <Selection item={yard.current.items[at]} at={at}/> }
   </svg>
 }
 
@@ -72,11 +75,13 @@ view Movable(item: Item, at: Size) {
     role="button"
     tabindex="0"
     aria-label={item.title()}
-    aria-pressed={yard.selected == at}
-    on.focus={yard.select(at)}
-    on.click={yard.select(at)}
-    on.keydown.enter={yard.inspect(at)}
+    aria-pressed={selection.at == at}
+    on.focus={selection.select(at)}
+    on.click={selection.select(at)}
+    on.keydown.enter={selection.inspect(at)}
     on.pointerdown={grab(event, at, :body)}
+    // Having both handlers makes it keep the pointer, even off the drawing. The moves bubble up to
+    // the <svg>, which acts on them.
     on.pointermove={}
   >
     <drawing.Standing item={item}/>
@@ -96,7 +101,7 @@ view Selection(item: Item, at: Size) {
   top = -F64(if item.kind.is_round { item.width } else { item.length }) / 2.0 - @sheet.letter / 2.0
 
   for part in yard.current.parts_of(at) key part {
-    if part == at or yard.is_alone { continue }
+    if part == at or selection.is_alone { continue }
     other = yard.current.items[part]
     <g class="carried" transform={drawing.placement(other)}><Bounds item={other}/></g>
   }
@@ -110,6 +115,7 @@ view Selection(item: Item, at: Size) {
         cy={top - @sheet.letter * 2.2}
         r={@sheet.letter * 0.7}
         on.pointerdown={grab(event, at, :handle)}
+        // This keeps the pointer, as it does in `Movable`.
         on.pointermove={}
       >
         <title>"Drag to turn"</title>
