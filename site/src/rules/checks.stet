@@ -2,6 +2,7 @@
 import ./depth
 import ./item { Figure, Item }
 import ./parts
+import ./pieces { Pieces }
 import ./shape
 import ./zones { Footprint, Zone }
 
@@ -19,6 +20,11 @@ pub type Warning =
 
 // Everything in a yard, with its zones grown.
 pub data Layout { width: Int, length: Int, footprints: List<Footprint> }
+
+pub Layout is Pieces {
+  fn item_count(self) -> Size { @footprints.size }
+  fn item_at(self, at: Int) -> read Item { @footprints[at].item }
+}
 
 fn clash(a: Zone, b: Zone) -> Bool {
   not (a.is_shareable and b.is_shareable) and a.shape.overlaps(b.shape)
@@ -79,15 +85,6 @@ pub spec fn belongs_to_playset(swing: Item, from: Item, to: Item) -> Bool {
     and ((from.playset == own and to.playset == own)
       or (from.playset == own and from.kind is :swing | :tire_swing)
       or (to.playset == own and to.kind is :swing | :tire_swing))
-}
-
-// Whether two items are the same one, or are parts of one playset.
-pub fn Layout.is_one_piece(self, at: Int, other: Int) -> Bool {
-  at == other or @footprints[at].item.is_joined_to(@footprints[other].item)
-}
-
-pub fn Layout.parts_of(self, at: Size) -> List<Size> {
-  List.filled_by(@footprints.size, other => Size(other)).filter(other => @is_one_piece(at, other))
 }
 
 // A playset's first part stands for it, so that it's counted, listed and warned just once.

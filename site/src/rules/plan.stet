@@ -3,6 +3,7 @@ import json { Json }
 import ./beds { Outline }
 import ./depth { Chart }
 import ./item { Inches, Item, Playset, Pose }
+import ./pieces { Pieces }
 import ./rigid
 import ./shape { Direction, Point }
 import ./shopping { Supplies }
@@ -28,6 +29,11 @@ pub type Plan {
   claim every one in @items { one.x <= @width and one.y <= @length }
 
 pub Plan is Json
+
+pub Plan is Pieces {
+  fn item_count(self) -> Size { @items.size }
+  fn item_at(self, at: Int) -> read Item { @items[at] }
+}
 
 pub fn Plan.new(name: Str, width: YardSide, length: YardSide) -> Plan {
   Plan { name, width, length, items: [] }
@@ -153,23 +159,6 @@ pub fn Plan.remove(edit self, at: Size) {
 
   @detach(at)
   @items.remove(at)
-}
-
-// Whether two items are the same one, or are parts of one playset.
-pub fn Plan.is_one_piece(self, at: Size, other: Size) -> Bool {
-  require at < @items.size and other < @items.size
-
-  at == other or @items[at].is_joined_to(@items[other])
-}
-
-// The positions of all the parts of an item's playset, or else just its own.
-pub fn Plan.parts_of(self, at: Size) -> List<Size> {
-  require at < @items.size
-  claim every other: Size {
-    result.has(other) == (other < @items.size and @is_one_piece(at, other))
-  }
-
-  List.filled_by(@items.size, other => Size(other)).filter(other => @is_one_piece(at, other))
 }
 
 pub fn Plan.items_of(self, at: Size) -> List<Item> { @parts_of(at).map(part => @items[part]) }

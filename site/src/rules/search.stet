@@ -5,6 +5,7 @@ import ./plan { Plan }
 import ./shape { Point }
 import ./survey
 import ./zones { Footprint }
+import ./pieces { Pieces }
 
 // The search tries about this many places along the yard's longer side.
 const places_per_side = 80

@@ -12,6 +12,7 @@ import ./shopping { Bill, Order }
 import ./surfacing { Layer }
 import ./shape
 import ./zones { Footprint }
+import ./pieces { Pieces }
 
 part proofs/playset
 part proofs/survey

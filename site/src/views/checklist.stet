@@ -7,6 +7,7 @@ import ../rules/wording
 import ../state/selection
 import ../state/yard
 import ./art { PlaysetThumbnail, Thumbnail }
+import ../rules/pieces { Pieces }
 
 pub view Checklist() {
   if yard.survey.piece_count() == 0 {

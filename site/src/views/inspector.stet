@@ -10,6 +10,7 @@ import ../state/yard
 import ./checklist
 import ./joining
 import ./length_field { LengthField, Limits }
+import ../rules/pieces { Pieces }
 
 const any_size = Limits { least: 1, most: item.max_inches }
 const any_figure = Limits { least: 0, most: item.max_inches }

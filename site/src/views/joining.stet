@@ -6,6 +6,7 @@ import ../state/edits
 import ../state/selection
 import ../state/yard
 import ./checklist
+import ../rules/pieces { Pieces }
 
 pub view PlaysetFields(playset: Playset, at: Size) {
   <div class="playset-fields">

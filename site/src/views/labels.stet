@@ -5,6 +5,7 @@ import ../rules/length
 import ../rules/polygon { Side, Spot }
 import ../rules/shape { Shape }
 import ../rules/survey { Survey }
+import ../rules/pieces { Pieces }
 
 // The ground that a label takes up. `half` is half of its width and of its height.
 pub data Frame { center: Spot, half: Spot }

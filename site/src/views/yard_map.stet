@@ -11,6 +11,7 @@ import ../state/selection
 import ../state/yard
 import ./drawing
 import ./trouble
+import ../rules/pieces { Pieces }
 
 live sheet = drawing.Sheet(yard.survey.layout)
 
