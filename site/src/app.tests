@@ -2,6 +2,7 @@ import test_tabs { css, open_tab }
 import ./rules/item { Figures, Item }
 import ./rules/samples { blue, joined, piece, red, slide, tower }
 import ./steps { drag, enter, on_map, open_yard, verdict, warnings }
+import ./rules/shape
 
 with test_tabs
 
@@ -56,7 +57,7 @@ test "one warning of any kind stops a piece from passing, wherever the page show
 // Each is a last part that gives its playset just one warning.
 const faulty_parts: List<(Item, Text)> = [
   (Item { ..slide, figures: Figures { height: 60, around: 72 } }, "Run-out is missing."),
-  (Item { ..slide, turn: 36 }, "Tower stands in Slide's lane."),
+  (Item { ..slide, turn: shape.half_turn }, "Tower stands in Slide's lane."),
   (
     Item { ..slide, y: 319 },
     "Playset has come apart. Its parts have to connect, with gaps of 6 in or less.",

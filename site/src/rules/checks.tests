@@ -67,7 +67,7 @@ test "an arc or a run-out has to clear off-limits ground too, however that's tur
     piece(:tire_swing, 600, 300, reach: 180),
     piece(:slide, 600, 300, reach: 132),
   )
-  ground = Item { ..Item(:off_limits, 600, 500), width: 40, length: 300, turn: 18 }
+  ground = Item { ..Item(:off_limits, 600, 500), width: 40, length: 300, turn: shape.quarter_turn }
   expect warnings_in(large_yard([mover, ground])) == [[], []]
   expect warnings_in(large_yard([mover, Item { ..ground, y: 499 }])) == [[:obstructed(1)], []]
   expect warnings_in(large_yard([mover, Item { ..ground, turn: 19 }])) == [[:obstructed(1)], []]

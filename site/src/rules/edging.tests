@@ -192,7 +192,7 @@ test "the edge of beds that line up is as long as the model finds" (
         around: 12 * one.around,
         reach: 12 * one.reach,
       ),
-      turn: shape.turned(0, Int(one.eighths) * if is_square { 18 } else { 9 }),
+      turn: shape.turned(0, Int(one.eighths) * if is_square { shape.quarter_turn } else { 9 }),
       width: 24 + 24 * one.width,
       length: 24 + 24 * one.length,
     })

@@ -58,7 +58,7 @@ pub fn Playset.title(self) -> Text {
 pub type Leftover = Int where -shape.scale < it < shape.scale
 
 // How far a part's exact place lies from its rounded one, in each direction for half a turn. It's
-// empty if nothing was rounded off.
+// empty if nothing was rounded off. Its size is written out, since saved plans depend on it.
 pub type Rounding = List<Leftover> where it.size == 0 or it.size == 36
 
 pub data Item {
@@ -104,7 +104,11 @@ pub fn Item.center(self) -> Point { Point { x: @x, y: @y } }
 
 pub fn Item.rounded_off(self, direction: Direction) -> Int {
   if @rounding.is_empty() { return 0 }
-  if direction < 36 { @rounding[direction] } else { -@rounding[direction - 36] }
+  if direction < shape.half_turn {
+    @rounding[direction]
+  } else {
+    -@rounding[direction - shape.half_turn]
+  }
 }
 
 // How far its exact center lies in a direction, in inches times the scale.

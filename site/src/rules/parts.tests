@@ -23,8 +23,11 @@ test "a slide and its lane may touch an arc, but not reach into it" {
   expect complaints(yard_with(joined([tower, Item { ..slide, x: 252 }, swing]))).is_empty()
   expect complaints(yard_with(joined([tower, Item { ..slide, x: 253 }, swing])))
     == ["Slide's lane overlaps Swing's arc.", "Slide stands in Swing's arc."]
-  expect complaints(yard_with(joined([tower, Item { ..slide, x: 216, y: 282, turn: 54 }, swing])))
-    == ["Slide's lane overlaps Swing's arc."]
+  expect complaints(yard_with(joined([
+    tower,
+    Item { ..slide, x: 216, y: 282, turn: 3 * shape.quarter_turn },
+    swing,
+  ]))) == ["Slide's lane overlaps Swing's arc."]
 }
 
 test "a part may stand in a run-out, but not in its lane" {

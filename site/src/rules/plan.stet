@@ -390,7 +390,7 @@ pub fn Plan.move_alone(edit self, at: Size, to: Pose) {
   claim @keeps_settings_of(old self) and @keeps_yard_of(old self)
 
   @replace(at, Item { ..@placed(@items[at], to.x, to.y), turn: to.turn })
-  if @items_of(at).all(part => part.kind.is_round or part.turn % 18 == 0) {
+  if @items_of(at).all(part => part.kind.is_round or shape.is_square(part.turn)) {
     @items = List.filled_by(@items.size, index => {
       if @is_one_piece(at, index) { Item { ..@items[index], rounding: [] } } else { @items[index] }
     })

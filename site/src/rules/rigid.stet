@@ -40,8 +40,8 @@ fn nearest_inch(reach: Int) -> Int { (reach + shape.scale / 2).floor_div(shape.s
 pub fn offset(pivot: Item, part: Item, steps: Direction) -> Point {
   if steps == 0 { return Point { x: part.x - pivot.x, y: part.y - pivot.y } }
   Point {
-    x: nearest_inch(offset_toward(pivot, part, steps, 0)),
-    y: nearest_inch(offset_toward(pivot, part, steps, 18)),
+    x: nearest_inch(offset_toward(pivot, part, steps, shape.rightward)),
+    y: nearest_inch(offset_toward(pivot, part, steps, shape.downward)),
   }
 }
 
@@ -50,7 +50,7 @@ fn rounding_after(pivot: Item, part: Item, steps: Direction) -> Rounding? {
   spec step = offset(pivot, part, steps)
   claim if steps == 0 { result == part.rounding }
   claim if steps != 0 and result is some(rounding) {
-    every at in 0..36 {
+    every at in 0..shape.half_turn {
       (if rounding.is_empty() { 0 } else { rounding[at] })
         == offset_toward(pivot, part, steps, at)
           - step.x * shape.arrow(at).x
@@ -61,7 +61,7 @@ fn rounding_after(pivot: Item, part: Item, steps: Direction) -> Rounding? {
   if steps == 0 { return part.rounding }
   whole = offset(pivot, part, steps)
   var left = List<Leftover>()
-  for direction in 0..shape.directions / 2 {
+  for direction in 0..shape.half_turn {
     left.push(
       try Leftover.of(offset_toward(pivot, part, steps, direction) - whole.toward(direction))
     )
@@ -86,7 +86,7 @@ pub spec fn is_carried(
     and if steps == 0 {
       moved.rounding == part.rounding
     } else {
-      every at in 0..36 {
+      every at in 0..shape.half_turn {
         moved.rounded_off(at)
           == offset_toward(pivot, part, steps, at)
             - step.x * shape.arrow(at).x

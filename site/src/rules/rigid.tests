@@ -21,10 +21,11 @@ fn turned_playset(steps: Int) -> Plan {
 }
 
 test "a playset turns about the selected part's center" {
-  expect poses(turned_playset(18)) == [(240, 240, 90), (168, 240, 90), (240, 318, 90)]
+  expect poses(turned_playset(shape.quarter_turn))
+    == [(240, 240, 90), (168, 240, 90), (240, 318, 90)]
 
   var yard = turned_playset(0)
-  turn(edit yard, 2, 18)
+  turn(edit yard, 2, shape.quarter_turn)
   expect poses(yard) == [(318, 162, 90), (246, 162, 90), (318, 240, 90)]
 }
 
@@ -47,14 +48,14 @@ test "the yard's edge stops the whole playset, and a turn beside it moves the wh
   var yard = turned_playset(0)
   expect yard.move(0, Pose { x: 5000, y: -40, turn: 0 })
   expect poses(yard) == [(642, 0, 0), (642, 72, 0), (720, 0, 0)]
-  turn(edit yard, 0, -18)
+  turn(edit yard, 0, -shape.quarter_turn)
   expect poses(yard) == [(642, 78, 270), (714, 78, 270), (642, 0, 270)]
 }
 
 test "a turn that the yard can't hold is refused" {
   var yard = yard_with(joined([tower, Item { ..tower, y: 316 }]), width: 75)
   before = copy yard
-  expect not yard.move(0, Pose { x: 0, y: 240, turn: 18 }) and yard == before
+  expect not yard.move(0, Pose { x: 0, y: 240, turn: shape.quarter_turn }) and yard == before
 }
 
 test "a smaller yard brings each playset in whole, or else is refused" {
@@ -67,7 +68,7 @@ test "a smaller yard brings each playset in whole, or else is refused" {
 }
 
 test "at a slant, moving one part leaves the others' shape alone, and can be taken back" {
-  var yard = turned_playset(each(1..18))
+  var yard = turned_playset(each(1..shape.quarter_turn))
   pose = yard.items[1].pose()
   (away_x, away_y) = ((pose.x - 240) / 4, (pose.y - 240) / 4)
   yard.move_alone(1, Pose { ..pose, x: pose.x + away_x, y: pose.y + away_y })
@@ -95,7 +96,7 @@ test "two playsets that are merged at different slants each keep their shape" {
 }
 
 test "a part that was joined at a slant can be made to touch, once they're all square" {
-  var yard = turned_playset(each(1..18))
+  var yard = turned_playset(each(1..shape.quarter_turn))
   yard.detach(2)
   yard.join(2, 0)
   turn(edit yard, 0, -yard.items[0].turn)

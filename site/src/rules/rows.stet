@@ -11,16 +11,16 @@ type Row = outside(y: Place) | inside(step: Span)
 fn ledges_of(beds: [Bed]) -> List<Int> {
   claim every bed in beds {
     every wall in bed.walls {
-      (wall.direction != 18 or result.has(wall.reach))
-        and (wall.direction != 54 or result.has(-wall.reach))
+      (wall.direction != shape.downward or result.has(wall.reach))
+        and (wall.direction != shape.upward or result.has(-wall.reach))
     }
   }
 
   var ledges = List<Int>()
   for bed in beds {
     for wall in bed.walls {
-      if wall.direction == 18 { ledges.push(wall.reach) }
-      if wall.direction == 54 { ledges.push(-wall.reach) }
+      if wall.direction == shape.downward { ledges.push(wall.reach) }
+      if wall.direction == shape.upward { ledges.push(-wall.reach) }
     }
   }
 

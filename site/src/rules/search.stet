@@ -31,8 +31,8 @@ fn places_near(center: Point, yard: Plan) -> List<Point> {
 fn turns_for(yard: Plan, at: Size) -> List<shape.Direction> {
   one = yard.items[at]
   sided = ([one] + yard.items_of(at)).first_where(part => not part.kind.is_round) else one
-  quarters: List<Int> = if one.can_turn() { [0, 18, 36, 54] } else { [] }
-  square = quarters.map(quarter => shape.turned(quarter, one.turn - sided.turn))
+  quarters: List<Int> = if one.can_turn() { [0, 1, 2, 3] } else { [] }
+  square = quarters.map(count => shape.turned(count * shape.quarter_turn, one.turn - sided.turn))
   [one.turn] + square.filter(turn => turn != one.turn)
 }
 

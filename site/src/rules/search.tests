@@ -18,7 +18,7 @@ test "a piece goes the shortest way out of trouble" {
 
 test "a swing is turned if it only fits the other way, and is left if it can't fit" {
   var yard = yard_with([piece(:swing, 200, 130, reach: 180)], width: 400, length: 260)
-  expect clear_spot(yard, 0)?.turn == 18
+  expect clear_spot(yard, 0)?.turn == shape.quarter_turn
   expect yard.resize(350, 260)
   expect clear_spot(yard, 0) is none
 }
@@ -32,7 +32,7 @@ test "a piece is moved off ground that's off limits, and a new one isn't put the
   yard.add(piece(:climber, 360, 180, height: 48))
   moved = clear_spot(yard, 1) else panic("the left half is clear")
   yard.replace(1, moved)
-  expect moved.center() == Point { x: 144, y: 180 } and moved.turn == 18
+  expect moved.center() == Point { x: 144, y: 180 } and moved.turn == shape.quarter_turn
   expect warnings_in(yard) == [[], []]
 }
 
@@ -80,7 +80,7 @@ test "a playset is squared to fit, whichever part is selected" {
   // It needs 300 inches along the beam, and 336 for the arc.
   expect yard.resize(340, 310)
   move_clear(edit yard, each(0, 2))
-  expect complaints(yard).is_empty() and yard.items[1].turn is 18 | 54
+  expect complaints(yard).is_empty() and yard.items[1].turn % shape.half_turn == shape.quarter_turn
 
   expect yard.resize(335, 310) and clear_spot(yard, 0) is none
 }

@@ -10,8 +10,16 @@ part proofs/shape
 pub const directions = 72
 pub const degrees_per_turn = 5
 
-// Directions go clockwise on the plan, starting from the right. Down the page is 18.
+// Directions go clockwise on the plan, starting from the right.
 pub type Direction = Int where 0 <= it < directions
+
+pub const quarter_turn = directions / 4
+pub const half_turn = directions / 2
+
+pub const rightward = 0
+pub const downward = quarter_turn
+pub const leftward = half_turn
+pub const upward = half_turn + quarter_turn
 
 // The length of a direction's arrow. A reach is in inches times this.
 pub const scale = 100_000
@@ -27,20 +35,34 @@ pub data Point { x: Int, y: Int }
 pub fn turned(direction: Int, by: Int) -> Direction { (direction + by).floor_mod(directions) }
 
 pub fn opposite(direction: Direction) -> Direction {
-  if direction < 36 { direction + 36 } else { direction - 36 }
+  if direction < half_turn { direction + half_turn } else { direction - half_turn }
+}
+
+// Whether a direction or a turn is square to the yard.
+pub fn is_square(direction: Direction) -> Bool {
+  claim result == (arrow(direction).x == 0 or arrow(direction).y == 0)
+
+  direction % quarter_turn == 0
 }
 
 pub fn arrow(direction: Direction) -> Point {
   claim result.x * result.x + result.y * result.y <= scale * scale
 
-  step = direction % 18
-  (along, across) = (cosines[step], cosines[18 - step])
-  match direction / 18 {
+  step = direction % quarter_turn
+  (along, across) = (cosines[step], cosines[quarter_turn - step])
+  match direction / quarter_turn {
     0 => Point { x: along, y: across }
     1 => Point { x: -across, y: along }
     2 => Point { x: -along, y: -across }
     else => Point { x: across, y: -along }
   }
+}
+
+// The code and its claims share these names, so this holds each to what it says.
+pub proof fn named_directions_are_true() {
+  claim arrow(rightward) == Point { x: scale, y: 0 }
+    and arrow(leftward) == Point { x: -scale, y: 0 }
+  claim arrow(downward) == Point { x: 0, y: scale } and arrow(upward) == Point { x: 0, y: -scale }
 }
 
 // How far a point lies in a direction, in inches times `scale`.
@@ -108,7 +130,7 @@ pub spec fn Rectangle.is_yard_sized(self) -> Bool {
 
 // The arrows are rounded, so a slanted rectangle's shape may miss this much of its corners.
 pub spec fn Rectangle.leeway(self) -> Int {
-  if @turn % 18 == 0 { 0 } else { scale / 5 }
+  if is_square(@turn) { 0 } else { scale / 5 }
 }
 
 // Making a box rounds once, and moving it rounds again.
@@ -242,18 +264,18 @@ pub fn Shape.is_near(self, other: Shape, inches: Int) -> Bool {
 // A yard has its top left corner at (0, 0).
 pub fn yard_walls(width: Int, length: Int) -> List<Wall> {
   [
-    Wall { direction: 0, reach: width * scale },
-    Wall { direction: 18, reach: length * scale },
-    Wall { direction: 36, reach: 0 },
-    Wall { direction: 54, reach: 0 },
+    Wall { direction: rightward, reach: width * scale },
+    Wall { direction: downward, reach: length * scale },
+    Wall { direction: leftward, reach: 0 },
+    Wall { direction: upward, reach: 0 },
   ]
 }
 
 pub spec fn Shape.sticks_out_of(self, width: Int, length: Int) -> Bool {
-  @reaches[0] > width * scale
-    or @reaches[18] > length * scale
-    or @reaches[36] > 0
-    or @reaches[54] > 0
+  @reaches[rightward] > width * scale
+    or @reaches[downward] > length * scale
+    or @reaches[leftward] > 0
+    or @reaches[upward] > 0
 }
 
 pub fn Shape.is_within(self, width: Int, length: Int) -> Bool {
@@ -262,10 +284,10 @@ pub fn Shape.is_within(self, width: Int, length: Int) -> Bool {
     if result and @holds(x, y, 1) { 0 < x < width and 0 < y < length }
   }
 
-  @reaches[0] <= width * scale
-    and @reaches[18] <= length * scale
-    and @reaches[36] <= 0
-    and @reaches[54] <= 0
+  @reaches[rightward] <= width * scale
+    and @reaches[downward] <= length * scale
+    and @reaches[leftward] <= 0
+    and @reaches[upward] <= 0
 }
 
 // No overlap is ever missed: if any point at all is in two shapes, they meet.

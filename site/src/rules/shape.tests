@@ -14,7 +14,7 @@ test "boxes that only touch don't overlap" {
 }
 
 test "a quarter turn swaps a box's width and length" {
-  expect box(at(5, 9), 18, 20, 41) == box(at(5, 9), 0, 41, 20)
+  expect box(at(5, 9), quarter_turn, 20, 41) == box(at(5, 9), 0, 41, 20)
 }
 
 test "a grown box has round corners" {

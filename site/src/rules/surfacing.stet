@@ -50,7 +50,7 @@ pub proof fn only_slants_are_generous(beds: [Bed], x: Int, y: Place, counted: In
   claim any bed in beds {
     bed.depth == counted and every wall in bed.walls {
       arrow = shape.arrow(wall.direction)
-      leeway = if wall.direction % 18 == 0 { 0 } else { shape.scale }
+      leeway = if shape.is_square(wall.direction) { 0 } else { shape.scale }
       (2 * x + 1) * arrow.x + (2 * y + 1) * arrow.y < (wall.reach + leeway) * 2 * inch
     }
   }

@@ -21,7 +21,7 @@ test "cutting the corners saves four triangles" {
 }
 
 test "a quarter turn doesn't change a piece's area" {
-  turned = Item { ..piece(:climber, 300, 300), turn: each(18, 36, 54) }
+  turned = Item { ..piece(:climber, 300, 300), turn: each(1, 2, 3) * shape.quarter_turn }
   expect square_feet([turned], :square) == [(9, 288)]
 }
 

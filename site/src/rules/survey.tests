@@ -69,7 +69,7 @@ fn volume_within(ground: [Spot], laid: [Bed], limit: Int) -> F64 {
 fn slanted_strips(laid: [Bed], yard: Plan) -> F64 {
   laid.sum(bed => {
     sides = polygon.sides(bed.walls_within(yard.width, yard.length))
-    slanted = sides.filter(side => side.wall.direction % 18 != 0)
+    slanted = sides.filter(side => not shape.is_square(side.wall.direction))
     F64(bed.depth) * slanted.sum(side => side.length())
   })
 }
@@ -97,7 +97,7 @@ test "the order fills the beds, with at most an inch over along a slanted side" 
 }
 
 test "beds that are square to the yard get just what they hold" (yard: Yard) {
-  expect_enough_mulch(yard.plan(:square, turns_apart: 18))
+  expect_enough_mulch(yard.plan(:square, turns_apart: shape.quarter_turn))
 }
 
 test "a piece gets enough at every turn" {
@@ -214,7 +214,7 @@ test "beds that are square to the yard get just what they still lack" (
   yard: Yard,
   ticks: [Bool; 3],
 ) {
-  expect_only_the_rest(yard.plan(:square, turns_apart: 18), ticks)
+  expect_only_the_rest(yard.plan(:square, turns_apart: shape.quarter_turn), ticks)
 }
 
 // Its bed ends between two inches. With no clear space, its slanted walls only touch its corners.
@@ -223,7 +223,7 @@ test "a ticked piece at any turn leaves enough to buy, and no more than its slan
   yard.outline = each(Outline.all)
   odd = Item { ..samples.piece(:climber, 60, 60, around: each(0, 1)), width: 25, length: 37 }
   for one in [odd, samples.piece(:climber, 60, 60, around: 0), Item(:tree, 0, 0)] { yard.add(one) }
-  for turn in 0..=18 {
+  for turn in 0..=shape.quarter_turn {
     yard.replace(0, Item { ..odd, turn: Direction(turn) })
     expect_only_the_rest(yard, [true, false, false])
   }

@@ -29,7 +29,11 @@ fn alone(one: Item, outline: Outline) -> Plan { yard_with([ticked(one)], outline
 
 test "a turn keeps a tick only if it leaves the beds on the same ground" {
   (outline, turn) = (each(Outline.all), each(0, 7))
-  (one, kept, lost) = each((red, 18, 1), (swing, 36, 18), (slide, 0, 36))
+  (one, kept, lost) = each(
+    (red, shape.quarter_turn, 1),
+    (swing, shape.half_turn, shape.quarter_turn),
+    (slide, 0, shape.half_turn),
+  )
   yard = alone(Item { ..one, turn }, outline)
   expect lost_by(yard, it => turn_by(edit it, kept)).is_empty()
   expect lost_by(yard, it => turn_by(edit it, lost)) == [one.title()]
@@ -37,12 +41,12 @@ test "a turn keeps a tick only if it leaves the beds on the same ground" {
 
 test "a playset that turns about its square tower keeps just the tower's tick" {
   yard = yard_with(playset.map(ticked))
-  expect lost_by(yard, it => turn_by(edit it, 18)) == ["Slide", "Swing"]
+  expect lost_by(yard, it => turn_by(edit it, shape.quarter_turn)) == ["Slide", "Swing"]
 }
 
 test "a run-out that's missing has no bed to move" {
   yard = alone(piece(:slide, 300, 300, reach: 0), each(Outline.all))
-  expect lost_by(yard, it => turn_by(edit it, 36)).is_empty()
+  expect lost_by(yard, it => turn_by(edit it, shape.half_turn)).is_empty()
 }
 
 test "a smaller yard clears a tick once its edge cuts the bed" {
@@ -119,8 +123,10 @@ fn apply(edit yard: Plan, change: Change) {
   match change {
     :resize(width, length) => _ = yard.resize(60 + 2 * Int(width), 60 + 2 * Int(length))
     :nudge(dx, dy) => _ = yard.move(0, Pose { x: first.x + dx, y: first.y + dy, turn: first.turn })
-    :quarter_turns(count) =>
-      _ = yard.move(0, Pose { ..first.pose(), turn: shape.turned(first.turn, 18 * Int(count)) })
+    :quarter_turns(count) => _ = yard.move(0, Pose {
+      ..first.pose(),
+      turn: shape.turned(first.turn, shape.quarter_turn * Int(count)),
+    })
     :figure(figure, inches) => set_figure(edit yard, figure, inches)
     :outline(outline) => yard.outline = outline
     :join => if first.is_equipment() and yard.items[1].is_equipment() { yard.join(0, 1) }
@@ -133,7 +139,7 @@ test "a tick is cleared just when a bed's ground or its depth changes" (
   is_square: Bool,
   change: Change,
 ) {
-  var before = drawn.plan(outline, turns_apart: if is_square { 18 } else { 1 })
+  var before = drawn.plan(outline, turns_apart: if is_square { shape.quarter_turn } else { 1 })
   for at, one in copy before.items {
     before.replace(at, Item { ..one, is_mulched: one.is_equipment() })
   }

@@ -155,7 +155,7 @@ fn run_out_of(slide: Item, reach: Int) -> Shape {
   claim ground_swept_by(slide) is some(swept) and result.is_exactly(swept, center_of(slide))
 
   width = Int(slide.width) + 2 * (slide.figures.around else 0)
-  downhill = shape.turned(slide.turn, shape.directions / 4)
+  downhill = shape.turned(slide.turn, shape.quarter_turn)
   centered = shape.box(slide.center(), slide.turn, width, reach)
   run_out = centered.moved_by_half(slide.length + reach, downhill)
   spec outline = Rectangle {

@@ -3,7 +3,12 @@ import ./samples { piece }
 
 // The left, top, right and bottom of a shape, in inches.
 fn bounds(ground: Shape) -> List<Int> {
-  edges = [-ground.reaches[36], -ground.reaches[54], ground.reaches[0], ground.reaches[18]]
+  edges = [
+    -ground.reaches[shape.leftward],
+    -ground.reaches[shape.upward],
+    ground.reaches[shape.rightward],
+    ground.reaches[shape.downward],
+  ]
   edges.map(edge => edge / shape.scale)
 }
 
@@ -19,7 +24,8 @@ test "a climber has the same clear space on every side" {
 test "a swing's arc is as wide as its frame, and reaches both ways from the beam" {
   swing = piece(:swing, 300, 300)
   expect zone_bounds(swing) == [[174, 198, 426, 402], [246, 180, 354, 420]]
-  expect zone_bounds(Item { ..swing, turn: 18 }) == [[198, 174, 402, 426], [180, 246, 420, 354]]
+  expect zone_bounds(Item { ..swing, turn: shape.quarter_turn })
+    == [[198, 174, 402, 426], [180, 246, 420, 354]]
 }
 
 test "a tire swing's arc is a circle" {
@@ -30,8 +36,8 @@ test "a tire swing's arc is a circle" {
 test "a slide's run-out starts at its foot, and turns with it" {
   slide = piece(:slide, 300, 300, around: 36, reach: 84)
   expect zone_bounds(slide)[1] == [252, 348, 348, 432]
-  expect zone_bounds(Item { ..slide, turn: 18 })[1] == [168, 252, 252, 348]
-  expect zone_bounds(Item { ..slide, turn: 36 })[1] == [252, 168, 348, 252]
+  expect zone_bounds(Item { ..slide, turn: shape.quarter_turn })[1] == [168, 252, 252, 348]
+  expect zone_bounds(Item { ..slide, turn: shape.half_turn })[1] == [252, 168, 348, 252]
 }
 
 test "a fixture has no zones" {

@@ -104,5 +104,6 @@ fn snapped(inches: F64) -> Int {
 // The handle is straight above an item that hasn't been turned.
 fn turn_toward(offset: Spot) -> shape.Direction {
   degrees = offset.x.atan2(-offset.y).to_degrees()
-  shape.turned((degrees / F64(shape.degrees_per_turn)).round().to_int_clamped(-36, 36), 0)
+  steps = (degrees / F64(shape.degrees_per_turn)).round()
+  shape.turned(steps.to_int_clamped(-shape.half_turn, shape.half_turn), 0)
 }

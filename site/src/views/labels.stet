@@ -33,7 +33,7 @@ fn reach(body: Shape, direction: shape.Direction) -> F64 {
 
 // Every third direction is plenty for this, and the yard's own four rule out most pairs.
 fn Frame.meets(self, body: Shape) -> Bool {
-  for stride in [18, 3] {
+  for stride in [shape.quarter_turn, 3] {
     for direction in 0..shape.directions by stride {
       way = polygon.heading(direction)
       nearest =
@@ -87,7 +87,9 @@ fn Board.is_on_an_item(self, frame: Frame, own: Size?) -> Bool {
 }
 
 // A line that leaves a side squarely is the easiest to follow, so those come first.
-const turns_to_try = [0, 36, 4, -4, 32, -32, 9, -9, 27, -27, 13, -13, 23, -23, 18, -18]
+const turns_to_try = [0, shape.half_turn].list()
+  + [4, 9, 13].flat_map(slant => [slant, -slant, shape.half_turn - slant, slant - shape.half_turn])
+  + [shape.quarter_turn, -shape.quarter_turn]
 
 // The nearest free frame around a spot, starting from one direction. It keeps off the items if it
 // can do that nearby, and only covers another label if the drawing has no room left.
@@ -113,7 +115,7 @@ fn Board.name_for(self, at: Size) -> Label {
   one = @layout.footprints[at]
   (text, center) = (one.item.title(), Spot { x: F64(one.item.x), y: F64(one.item.y) })
   half = half_of(text, @em)
-  (top, bottom) = (-reach(one.body, 54), reach(one.body, 18))
+  (top, bottom) = (-reach(one.body, shape.upward), reach(one.body, shape.downward))
   below = @frame_at(Spot { x: center.x, y: bottom + @em * 1.05 }, half)
   upon = @frame_at(center, half)
   above = @frame_at(Spot { x: center.x, y: top - @em * 1.05 }, half)
@@ -138,14 +140,17 @@ fn Board.name_for(self, at: Size) -> Label {
     return Label { text, frame: above }
   }
 
-  Label { text, frame: @frame_near(center, half, 18), points_to: center }
+  Label { text, frame: @frame_near(center, half, shape.downward), points_to: center }
 }
 
 // Where a piece's pass mark or exclamation mark goes, which is off its top right corner.
 pub fn mark_for(layout: Layout, at: Size, letter: F64) -> Spot {
   corners = layout.parts_of(at).map(part => {
     body = layout.footprints[part].body
-    Spot { x: reach(body, 0) + letter * 0.7, y: -reach(body, 54) - letter * 0.7 }
+    Spot {
+      x: reach(body, shape.rightward) + letter * 0.7,
+      y: -reach(body, shape.upward) - letter * 0.7,
+    }
   })
 
   corners.max_by(corner => corner.x - corner.y) else panic("a piece has at least one part")

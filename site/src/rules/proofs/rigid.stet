@@ -41,12 +41,12 @@ proof fn lies_as_far(
       + center.y * shape.arrow(at).y
       + offset_toward(pivot, part, steps, at)
 
-  if at >= 36 {
-    spec back = shape.turned(at - 36, -steps)
+  if at >= shape.half_turn {
+    spec back = shape.turned(at - shape.half_turn, -steps)
     prove shape.turned(at, -steps) == shape.opposite(back)
     is_as_far_back(pivot, back)
     is_as_far_back(part, back)
-    is_as_far_back(moved, at - 36)
+    is_as_far_back(moved, at - shape.half_turn)
   }
 }
 

@@ -61,10 +61,10 @@ pub proof fn rectangle_is_not_exceeded(
   require ground.holds(x, y, parts)
   claim outline.holds(x, y, parts, 0)
 
-  side_is_exact(ground, outline, 0, parts)
-  side_is_exact(ground, outline, 18, parts)
-  side_is_exact(ground, outline, 36, parts)
-  side_is_exact(ground, outline, 54, parts)
+  side_is_exact(ground, outline, rightward, parts)
+  side_is_exact(ground, outline, downward, parts)
+  side_is_exact(ground, outline, leftward, parts)
+  side_is_exact(ground, outline, upward, parts)
 }
 
 // A rectangle's shape holds all of the rectangle, but for the leeway.
@@ -87,7 +87,7 @@ pub proof fn moving_keeps_rectangle(
   half_inches: Int,
 ) {
   require before.touches_corners(outline, 1)
-  require after.is_moved_from(before, half_inches, turned(outline.turn, 18))
+  require after.is_moved_from(before, half_inches, turned(outline.turn, quarter_turn))
   claim after.is_rectangle(Rectangle {
     ..outline,
     back: outline.back + half_inches,
@@ -95,46 +95,45 @@ pub proof fn moving_keeps_rectangle(
   })
 
   prove every at in 0..directions {
-    arrow(turned(at, -turned(outline.turn, 18))).x == arrow(turned(at, -outline.turn)).y
+    arrow(turned(at, -turned(outline.turn, quarter_turn))).x == arrow(turned(at, -outline.turn)).y
   } by {
-    quarter_turn(turned(at, -turned(outline.turn, 18)))
-    prove turned(turned(at, -turned(outline.turn, 18)), 18) == turned(at, -outline.turn)
+    turning_swaps_axes(turned(at, -turned(outline.turn, quarter_turn)))
+    prove turned(turned(at, -turned(outline.turn, quarter_turn)), quarter_turn)
+      == turned(at, -outline.turn)
   }
 }
 
 // The four walls that are square to a rectangle are its own sides.
-proof fn side_is_exact(ground: Shape, outline: Rectangle, quarter: Int, parts: Int) {
-  require ground.is_rectangle(outline)
-    and outline.back <= outline.front
-    and quarter is 0 | 18 | 36 | 54
+proof fn side_is_exact(ground: Shape, outline: Rectangle, side: Direction, parts: Int) {
+  require ground.is_rectangle(outline) and outline.back <= outline.front and is_square(side)
 
-  spec at = turned(outline.turn, quarter)
+  spec at = turned(outline.turn, side)
   spec u = arrow(outline.turn)
   claim arrow(at).x
-    == if quarter == 0 {
+    == if side == rightward {
       u.x
-    } else if quarter == 18 {
+    } else if side == downward {
       -u.y
-    } else if quarter == 36 {
+    } else if side == leftward {
       -u.x
     } else {
       u.y
     }
 
   claim arrow(at).y
-    == if quarter == 0 {
+    == if side == rightward {
       u.y
-    } else if quarter == 18 {
+    } else if side == downward {
       u.x
-    } else if quarter == 36 {
+    } else if side == leftward {
       -u.y
     } else {
       -u.x
     }
 
-  spec half_inches = if quarter == 18 {
+  spec half_inches = if side == downward {
     outline.front
-  } else if quarter == 54 {
+  } else if side == upward {
     -outline.back
   } else {
     outline.width
@@ -142,7 +141,7 @@ proof fn side_is_exact(ground: Shape, outline: Rectangle, quarter: Int, parts: I
 
   claim 2 * ground.reach_from(outline.center, at) * parts == half_inches * scale * parts
 
-  prove turned(at, -outline.turn) == quarter
+  prove turned(at, -outline.turn) == side
   prove 2 * ground.reach_from(outline.center, at) == half_inches * scale
 }
 
@@ -191,7 +190,7 @@ proof fn is_behind_one_wall(
 proof fn arrow_is_long(at: Direction) { claim arrow(at).x.abs() + arrow(at).y.abs() >= scale }
 
 spec fn turning_error(turn: Direction) -> Int {
-  if turn % 18 == 0 { 0 } else { 2 }
+  if is_square(turn) { 0 } else { 2 }
 }
 
 // Whether an arrow, measured against a turned one, is nearly the arrow for the angle between them.
@@ -208,16 +207,17 @@ proof fn arrows_agree(turn: Direction, at: Direction) {
   claim turning_agrees(turn, at)
   decreases (turn, at)
 
-  if turn >= 18 {
-    arrows_agree(turn - 18, turned(at, -18))
-    quarter_turn(turn - 18)
-    quarter_turn(turned(at, -18))
-    prove turned(turned(at, -18), 18) == at and turned(turn - 18, 18) == turn
-    prove turned(turned(at, -18), 18 - turn) == turned(at, -turn)
-  } else if at >= 18 {
-    arrows_agree(turn, at - 18)
-    quarter_turn(at - 18)
-    quarter_turn(turned(at - 18, -turn))
+  if turn >= quarter_turn {
+    arrows_agree(turn - quarter_turn, turned(at, -quarter_turn))
+    turning_swaps_axes(turn - quarter_turn)
+    turning_swaps_axes(turned(at, -quarter_turn))
+    prove turned(turned(at, -quarter_turn), quarter_turn) == at
+      and turned(turn - quarter_turn, quarter_turn) == turn
+    prove turned(turned(at, -quarter_turn), quarter_turn - turn) == turned(at, -turn)
+  } else if at >= quarter_turn {
+    arrows_agree(turn, at - quarter_turn)
+    turning_swaps_axes(at - quarter_turn)
+    turning_swaps_axes(turned(at - quarter_turn, -turn))
   } else {
     // These are tried one by one.
     prove turning_agrees(turn, at) by {
@@ -227,8 +227,9 @@ proof fn arrows_agree(turn: Direction, at: Direction) {
   }
 }
 
-proof fn quarter_turn(at: Direction) {
-  claim arrow(turned(at, 18)).x == -arrow(at).y and arrow(turned(at, 18)).y == arrow(at).x
+proof fn turning_swaps_axes(at: Direction) {
+  claim arrow(turned(at, quarter_turn)).x == -arrow(at).y
+    and arrow(turned(at, quarter_turn)).y == arrow(at).x
 }
 
 // In a frame that's turned toward (u, v), the arrow (a, b) is nearly (p, q). So either frame gives

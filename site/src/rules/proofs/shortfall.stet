@@ -125,7 +125,7 @@ pub proof fn only_slants_are_doubted(beds: [Bed], full: [Bed], bed: Bed, x: Int,
   require beds.has(bed) and full.has(bed)
   require every wall in bed.walls {
     arrow = shape.arrow(wall.direction)
-    leeway = if wall.direction % 18 == 0 { 0 } else { shape.scale }
+    leeway = if shape.is_square(wall.direction) { 0 } else { shape.scale }
     (2 * x + 1) * arrow.x + (2 * y + 1) * arrow.y < (wall.reach - leeway) * 2 * inch
   }
 
@@ -139,11 +139,11 @@ pub proof fn only_slants_are_doubted(beds: [Bed], full: [Bed], bed: Bed, x: Int,
 
 proof fn middle_is_near_the_corner(wall: Wall, x: Int, y: Place, step: Span) {
   spec arrow = shape.arrow(wall.direction)
-  spec leeway = if wall.direction % 18 == 0 { 0 } else { shape.scale }
+  spec leeway = if shape.is_square(wall.direction) { 0 } else { shape.scale }
 
   require step.from <= y < step.to <= step.from + inch
-  require wall.direction != 18 or wall.reach <= step.from or wall.reach >= step.to
-  require wall.direction != 54 or -wall.reach <= step.from or -wall.reach >= step.to
+  require wall.direction != shape.downward or wall.reach <= step.from or wall.reach >= step.to
+  require wall.direction != shape.upward or -wall.reach <= step.from or -wall.reach >= step.to
   require (2 * x + 1) * arrow.x + (2 * y + 1) * arrow.y < (wall.reach - leeway) * 2 * inch
 
   claim is_behind_inside_step(wall, x, step) by { cases wall.direction }
