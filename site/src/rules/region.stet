@@ -49,15 +49,7 @@ fn is_empty(walls: [Wall]) -> Bool {
     if result and parts > 0 { not holds(walls, x, y, parts) }
   }
 
-  polygon.sides(walls).is_empty() and walls.any(wall => stands_clear(reversed(wall), walls))
-}
-
-fn reversed(wall: Wall) -> Wall {
-  claim every x: Int, y: Int, parts: Int {
-    not (shape.is_behind(wall, x, y, parts) and shape.is_behind(result, x, y, parts))
-  }
-
-  Wall { direction: shape.opposite(wall.direction), reach: -wall.reach }
+  polygon.sides(walls).is_empty() and walls.any(wall => stands_clear(wall.reversed(), walls))
 }
 
 fn is_within(inner: [Wall], outer: [Wall]) -> Bool {

@@ -82,6 +82,15 @@ pub spec fn is_behind_by(wall: Wall, inches: Int, x: Int, y: Int, parts: Int) ->
   x * arrow(wall.direction).x + y * arrow(wall.direction).y <= (wall.reach - inches * scale) * parts
 }
 
+// The same wall, with the ground on its other side behind it.
+pub fn Wall.reversed(self) -> Wall {
+  claim every x: Int, y: Int, parts: Int {
+    not (is_behind(self, x, y, parts) and is_behind(result, x, y, parts))
+  }
+
+  Wall { direction: opposite(@direction), reach: -@reach }
+}
+
 pub data Shape { reaches: List<Int> } where reaches.size == directions
 
 pub fn Shape.wall(self, direction: Direction) -> Wall {

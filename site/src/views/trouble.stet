@@ -50,9 +50,7 @@ fn path_walls(part: Footprint) -> List<Wall> {
 
 // The ground beyond each of the yard's four edges.
 fn outside_of(layout: Layout) -> List<Wall> {
-  shape.yard_walls(layout.width, layout.length).map(wall => {
-    Wall { direction: shape.opposite(wall.direction), reach: -wall.reach }
-  })
+  shape.yard_walls(layout.width, layout.length).map(wall => wall.reversed())
 }
 
 view Patch(walls: List<Wall>) {
