@@ -13,7 +13,7 @@ pub table Unit | steps: Int {
 
 // Clear space is rounded up to a whole inch and the yard is rounded down, so that rounding never
 // makes room that isn't there.
-pub type Rounding = up | down
+pub type Round = up | down
 
 // Numbers are read in parts this small, so that decimals, sixteenths and twelfths are all exact.
 const parts = 30_000
@@ -150,10 +150,10 @@ fn measure(tokens: [Token], bare: Unit) -> Int? {
 
 // Reads a length such as "6", "6 ft. 3 in.", `6'-2-1/2"` or "1.8 m", and returns it in inches. A
 // number with no unit is in `bare`.
-pub fn read(text: Str, bare: Unit = :feet, rounding: Rounding = :up) -> Int? {
+pub fn read(text: Str, bare: Unit = :feet, round: Round = :up) -> Int? {
   exact = try measure(try tokens_of(text), bare)
   inch = Unit.inches.steps * parts
-  if rounding == :up { exact.ceil_div(inch) } else { exact / inch }
+  if round == :up { exact.ceil_div(inch) } else { exact / inch }
 }
 
 pub fn show(inches: Int) -> Text {

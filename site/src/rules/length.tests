@@ -18,9 +18,9 @@ expect read(".5") == 6
 expect read("0") == 0
 
 test "a length between two inches is rounded the way that's asked for" {
-  expect read("1.8 m") == 71 and read("1.8 m", rounding: :down) == 70
+  expect read("1.8 m") == 71 and read("1.8 m", round: :down) == 70
   expect read(`74 1/2"`) == 75 and read("6 ft 2 1/16 in") == 75
-  expect read("254 cm") == 100 and read("2540mm", rounding: :down) == 100
+  expect read("254 cm") == 100 and read("2540mm", round: :down) == 100
 }
 
 test "a third of a foot is four inches" { expect read("6 1/3 ft") == 76 and read("6 2/3") == 80 }
@@ -31,7 +31,7 @@ test "any fraction of a foot is rounded from its exact length" {
     for above in 0..below {
       (text, whole) = ("{feet} {above}/{below} ft", 12 * feet)
       expect (text, read(text)) == (text, some(whole + (12 * above).ceil_div(below)))
-      expect (text, read(text, rounding: :down)) == (text, some(whole + 12 * above / below))
+      expect (text, read(text, round: :down)) == (text, some(whole + 12 * above / below))
     }
   }
 }
@@ -85,7 +85,7 @@ fn Printed.text(self) -> Text {
 
 test "a length is read however it's printed" (printed: Printed) {
   whole = Int(printed.feet.map(feet => feet.0) else 0) * 12 + printed.inches
-  expect read(printed.text(), bare: :inches, rounding: :down) == whole
+  expect read(printed.text(), bare: :inches, round: :down) == whole
   expect read(printed.text(), bare: :inches) == whole + min(printed.sixteenths, 1)
 }
 
@@ -196,7 +196,7 @@ test "only inches may follow the feet" (feet: u8, rest: u8, mark: FootMark, join
 
 test "full stops and hyphens go with fractions of a foot or an inch" {
   expect read("6 1/2 ft.") == 78 and read("6-1/2 ft.") == 78 and read("6-1/2") == 78
-  expect read(`6'-1/2"`) == 73 and read("6 ft.-1/2 in.", rounding: :down) == 72
+  expect read(`6'-1/2"`) == 73 and read("6 ft.-1/2 in.", round: :down) == 72
   expect read("6 ft. .5 in.") == 73 and read(`6'-2.5"`) == 75
 }
 

@@ -40,13 +40,13 @@ pub view BuildSheet(yard: Plan, survey: Survey, on.close) {
 }
 
 view Picture(yard: Plan, survey: Survey) {
-  sheet = drawing.Sheet(survey.layout)
-  cuts = labels.cuts(survey, sheet.letter, sheet.margin)
+  metrics = drawing.Metrics(survey.layout)
+  cuts = labels.cuts(survey, metrics.letter, metrics.margin)
 
   <svg
     class="drawing"
-    viewBox={sheet.view_box()}
-    font-size={sheet.letter}
+    viewBox={metrics.view_box()}
+    font-size={metrics.letter}
     role="img"
     aria-label="The yard, with the length of each side of the edging"
   >

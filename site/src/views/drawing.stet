@@ -9,13 +9,13 @@ import ../rules/zones { Footprint }
 import ./art { Art }
 import ./labels { Cut, Label }
 
-// The drawing's frame. Lettering and margins grow with the yard, so they look the same in any yard.
-pub data Sheet { letter: F64, margin: F64, width: F64, height: F64 }
+// The drawing's sizes. Lettering and margins grow with the yard, so they look the same in any yard.
+pub data Metrics { letter: F64, margin: F64, width: F64, height: F64 }
 
-pub fn Sheet.new(layout: checks.Layout) -> Sheet {
+pub fn Metrics.new(layout: checks.Layout) -> Metrics {
   letter = max(F64(layout.width) / 64.0, F64(layout.length) / 46.0)
   margin = letter * 3.0
-  Sheet {
+  Metrics {
     letter,
     margin,
     width: F64(layout.width) + 2.0 * margin,
@@ -23,7 +23,7 @@ pub fn Sheet.new(layout: checks.Layout) -> Sheet {
   }
 }
 
-pub fn Sheet.view_box(self) -> Text { "{-@margin} {-@margin} {@width} {@height}" }
+pub fn Metrics.view_box(self) -> Text { "{-@margin} {-@margin} {@width} {@height}" }
 
 fn pair(spot: Spot) -> Text { "{spot.x.round_to(1) + 0.0},{spot.y.round_to(1) + 0.0}" }
 
@@ -36,7 +36,7 @@ pub view Ground(survey: Survey) {
 }
 
 view Lawn(layout: checks.Layout) {
-  letter = Sheet(layout).letter
+  letter = Metrics(layout).letter
   step = if max(layout.width, layout.length) > 1200 { 120 } else { 60 }
 
   <rect class="lawn" width={layout.width} height={layout.length}/>
@@ -98,10 +98,10 @@ pub view Standing(item: Item) {
 
 // `scale` makes the names larger than the rest of the lettering.
 pub view Names(survey: Survey, scale: F64 = 1.0) {
-  sheet = Sheet(survey.layout)
-  names = labels.names(survey, sheet.letter, sheet.margin, sheet.letter * scale)
+  metrics = Metrics(survey.layout)
+  names = labels.names(survey, metrics.letter, metrics.margin, metrics.letter * scale)
 
-  <g font-size={sheet.letter * scale}>
+  <g font-size={metrics.letter * scale}>
     for at, label in names key at { <Leader label={label}/> }
     for at, label in names key at {
       <text class="name" x={label.frame.center.x} y={label.frame.center.y}>{label.text}</text>

@@ -62,23 +62,23 @@ fn half_of(text: Str, em: F64) -> Spot {
   Spot { x: ems / 2.0 + 0.15, y: 0.7 } * em
 }
 
-// The yard with its margin, and the parts of it that already have lettering.
-data Board { layout: read Layout, margin: F64, em: F64, taken: List<Frame> }
+// Places labels one by one in the yard and its margin. `taken` is the ground that has lettering.
+data Placer { layout: read Layout, margin: F64, em: F64, taken: List<Frame> }
 
 // Slides a frame sideways, if it would be cut off at the side of the drawing.
-fn Board.frame_at(self, center: Spot, half: Spot) -> Frame {
+fn Placer.frame_at(self, center: Spot, half: Spot) -> Frame {
   middle = F64(@layout.width) / 2.0
   play = max(0.0, middle + @margin - half.x)
   Frame { center: Spot { x: center.x.clamp(middle - play, middle + play), y: center.y }, half }
 }
 
-fn Board.is_free(self, frame: Frame) -> Bool {
+fn Placer.is_free(self, frame: Frame) -> Bool {
   frame.half.y - @margin <= frame.center.y <= F64(@layout.length) + @margin - frame.half.y
     and not @taken.any(other => other.overlaps(frame))
 }
 
 // Whether it's on any item but `own`. Off-limits ground is only ground.
-fn Board.is_on_an_item(self, frame: Frame, own: Size?) -> Bool {
+fn Placer.is_on_an_item(self, frame: Frame, own: Size?) -> Bool {
   for at, one in @layout.footprints {
     if own != at and one.item.kind != :off_limits and frame.meets(one.body) { return true }
   }
@@ -93,7 +93,7 @@ const turns_to_try = [0, shape.half_turn].list()
 
 // The nearest free frame around a spot, starting from one direction. It keeps off the items if it
 // can do that nearby, and only covers another label if the drawing has no room left.
-fn Board.frame_near(self, spot: Spot, half: Spot, first: shape.Direction) -> Frame {
+fn Placer.frame_near(self, spot: Spot, half: Spot, first: shape.Direction) -> Frame {
   for (rings, may_cover) in [(6, false), (70, true)] {
     for ring in 1..=rings {
       for turn in turns_to_try {
@@ -111,7 +111,7 @@ fn Board.frame_near(self, spot: Spot, half: Spot, first: shape.Direction) -> Fra
 
 // A name goes under its item, or else on it or over it. Off-limits ground often runs to the yard's
 // edges, so its name goes on it.
-fn Board.name_for(self, at: Size) -> Label {
+fn Placer.name_for(self, at: Size) -> Label {
   one = @layout.footprints[at]
   (text, center) = (one.item.title(), Spot { x: F64(one.item.x), y: F64(one.item.y) })
   half = half_of(text, @em)
@@ -162,10 +162,10 @@ pub fn names(survey: Survey, letter: F64, margin: F64, em: F64) -> List<Label> {
     Frame { center: mark_for(survey.layout, at, letter), half: Spot { x: 0.8, y: 0.8 } * em }
   })
 
-  var board = Board { layout: survey.layout, margin, em, taken: marks }, placed = List<Label>()
+  var placer = Placer { layout: survey.layout, margin, em, taken: marks }, placed = List<Label>()
   for at in 0..survey.layout.footprints.size {
-    label = board.name_for(at)
-    board.taken.push(label.frame)
+    label = placer.name_for(at)
+    placer.taken.push(label.frame)
     placed.push(label)
   }
 
@@ -199,7 +199,7 @@ fn length_of(side: Side) -> Text {
 pub fn cuts(survey: Survey, letter: F64, margin: F64) -> List<Cut> {
   em = letter * cut_scale
   taken = names(survey, letter, margin, letter).map(name => name.frame)
-  var board = Board { layout: survey.layout, margin, em, taken }
+  var placer = Placer { layout: survey.layout, margin, em, taken }
   var found = List<Cut>()
   var short = List<Side>()
   for side in survey.outline.filter(side => side.length() > 0.05) {
@@ -213,8 +213,8 @@ pub fn cuts(survey: Survey, letter: F64, margin: F64) -> List<Cut> {
       },
     }
 
-    if side.length() >= letter * 4.0 and board.is_free(frame) {
-      board.taken.push(frame)
+    if side.length() >= letter * 4.0 and placer.is_free(frame) {
+      placer.taken.push(frame)
       found.push(Cut { side, length: text, center: frame.center, tag: none })
     } else {
       short.push(side)
@@ -225,13 +225,13 @@ pub fn cuts(survey: Survey, letter: F64, margin: F64) -> List<Cut> {
 
   // A letter mustn't hide the spot that another one points to.
   for side in short {
-    board.taken.push(Frame { center: middle_of(side), half: Spot { x: 0.6, y: 0.6 } * em })
+    placer.taken.push(Frame { center: middle_of(side), half: Spot { x: 0.6, y: 0.6 } * em })
   }
 
   for number, side in short {
     text = letters_for(number)
-    frame = board.frame_near(middle_of(side), half_of(text, em), side.wall.direction)
-    board.taken.push(frame)
+    frame = placer.frame_near(middle_of(side), half_of(text, em), side.wall.direction)
+    placer.taken.push(frame)
     tag = Label { text, frame, points_to: middle_of(side) }
     found.push(Cut { side, length: length_of(side), center: frame.center, tag })
   }

@@ -1,10 +1,10 @@
 // Fields for lengths, which take feet, inches or meters.
 import widgets/toasts
 import ../rules/item
-import ../rules/length { Rounding, Unit }
+import ../rules/length { Round, Unit }
 
 // What a field accepts. `bare` is the unit of a number that's typed without one.
-pub data Limits { least: Int, most: Int, bare: Unit = :feet, rounding: Rounding = :up }
+pub data Limits { least: Int, most: Int, bare: Unit = :feet, round: Round = :up }
 
 pub const any_depth = Limits { least: 1, most: item.max_depth, bare: :inches }
 
@@ -36,7 +36,7 @@ pub view LengthField(
   fn enter(typed: Str) {
     @problem = none
     if typed.is_blank() and may_be_blank { return on.clear() }
-    match length.read(typed, bare: limits.bare, rounding: limits.rounding) {
+    match length.read(typed, bare: limits.bare, round: limits.round) {
       some(number) if limits.least <= number <= limits.most => on.enter(number)
       some(_) => @problem =
         "Not changed. It has to be from {limits.show(limits.least)} to {limits.show(limits.most)}."

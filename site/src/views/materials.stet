@@ -98,8 +98,8 @@ view Line(title: Str, cost: shopping.Dollars, children: view()) {
   </li>
 }
 
-const any_board = Limits { least: 12, most: 480, rounding: :down }
-const any_board_height = Limits { least: 1, most: 48, bare: :inches, rounding: :down }
+const any_board = Limits { least: 12, most: 480, round: :down }
+const any_board_height = Limits { least: 1, most: 48, bare: :inches, round: :down }
 
 view SupplyFields(supplies: Supplies) {
   <div class="pair">

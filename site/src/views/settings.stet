@@ -7,7 +7,7 @@ import ../state/edits
 import ../state/yard
 import ./length_field { LengthField, Limits }
 
-const any_side = Limits { least: plan.min_side, most: item.max_inches, rounding: :down }
+const any_side = Limits { least: plan.min_side, most: item.max_inches, round: :down }
 
 pub view Settings() {
   <div class="panel form">

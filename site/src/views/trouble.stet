@@ -68,7 +68,7 @@ view Run(from: Item, to: Item) {
 
 // A pass mark or an exclamation mark, at the corner of each piece.
 pub view Marks(survey: Survey) {
-  letter = drawing.Sheet(survey.layout).letter
+  letter = drawing.Metrics(survey.layout).letter
 
   for at in survey.pieces() key at {
     spot = labels.mark_for(survey.layout, at, letter)

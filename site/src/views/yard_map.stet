@@ -13,7 +13,7 @@ import ./drawing
 import ./trouble
 import ../rules/pieces { Pieces }
 
-live sheet = drawing.Sheet(yard.survey.layout)
+live metrics = drawing.Metrics(yard.survey.layout)
 
 // The drawing is small on a phone, so its names are made larger.
 live name_scale = if viewport.width <= 576 { 1.6 } else { 1.0 }
@@ -36,7 +36,7 @@ fn grab(event: PointerEvent, at: Size, grip: Grip) {
 }
 
 pub view YardMap() {
-  <div class="stage" style.--aspect={@sheet.width / @sheet.height}>
+  <div class="stage" style.--aspect={@metrics.width / @metrics.height}>
     <Zoomable label="Plan of the yard" fills={true}><Picture/></Zoomable>
   </div>
 }
@@ -45,8 +45,8 @@ view Picture() {
   <svg
     class="drawing map"
     class.dragging={dragging.is_dragging}
-    viewBox={@sheet.view_box()}
-    font-size={@sheet.letter}
+    viewBox={@metrics.view_box()}
+    font-size={@metrics.letter}
     on.pointermove={dragging.follow(event)}
     on.keydown={commands.press_on_drawing(event)}
     on.pointerup={dragging.finish(event.id)}
@@ -92,14 +92,15 @@ view Movable(item: Item, at: Size) {
 
 // A little larger than the item, so that even a thin fence is easy to take hold of.
 view Bounds(item: Item, ...rect) {
-  width = F64(item.width) + @sheet.letter
-  length = if item.kind.is_round { width } else { F64(item.length) + @sheet.letter }
-  rounding = if item.kind.is_round { width / 2.0 } else { @sheet.letter / 2.0 }
+  width = F64(item.width) + @metrics.letter
+  length = if item.kind.is_round { width } else { F64(item.length) + @metrics.letter }
+  rounding = if item.kind.is_round { width / 2.0 } else { @metrics.letter / 2.0 }
   <rect x={-width / 2.0} y={-length / 2.0} width={width} height={length} rx={rounding} .../>
 }
 
 view Selection(item: Item, at: Size) {
-  top = -F64(if item.kind.is_round { item.width } else { item.length }) / 2.0 - @sheet.letter / 2.0
+  top = -F64(if item.kind.is_round { item.width } else { item.length }) / 2.0
+    - @metrics.letter / 2.0
 
   for part in yard.current.parts_of(at) key part {
     if part == at or selection.is_alone { continue }
@@ -109,12 +110,12 @@ view Selection(item: Item, at: Size) {
   <g class="selection" transform={drawing.placement(item)}>
     <Bounds item={item}/>
     if item.can_turn() {
-      <path d="M0 {top}v{-@sheet.letter * 1.5}"/>
+      <path d="M0 {top}v{-@metrics.letter * 1.5}"/>
       <circle
         class="handle"
         tabindex="-1"
-        cy={top - @sheet.letter * 2.2}
-        r={@sheet.letter * 0.7}
+        cy={top - @metrics.letter * 2.2}
+        r={@metrics.letter * 0.7}
         on.pointerdown={grab(event, at, :handle)}
         // This keeps the pointer, as it does in `Movable`.
         on.pointermove={}
