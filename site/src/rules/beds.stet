@@ -8,8 +8,8 @@ import ./zones { Footprint }
 // `stride` is how many directions apart a bed's walls are. Inside one big bed, the zones need no
 // boards of their own, so they keep their curves.
 pub table Outline | label: Str       | stride: Int {
-  snug            | "Cut corners"    | shape.quarter_turn / 2
-  square          | "Square corners" | shape.quarter_turn
+  snug            | "Cut corners"    | 9
+  square          | "Square corners" | 18
   single          | "One big bed"    | 1
 }
 
@@ -25,7 +25,7 @@ spec fn Bed.surrounds(self, zone: Shape) -> Bool {
 }
 
 // Whether it has all of the walls that its outline calls for, evenly spaced and square to its
-// piece. The numbers are written out, so that a slip in the table can't change them too.
+// piece.
 spec fn Bed.has_sides(self, turn: Direction, outline: Outline) -> Bool {
   (count, apart) = match outline {
     :square => (4, 18)
