@@ -111,6 +111,26 @@ test "the verdict is worded for however many pieces pass" {
   expect verdict(open_yard(climbers[..count])) == words
 }
 
+test "the steps in README.md lead from an empty yard to its verdict, bags and boards" {
+  tab = open_tab("/")
+  tab.click("Start your own yard")
+  enter(tab, "Yard, left to right", "30")
+  enter(tab, "Yard, top to bottom", "25")
+  tab.click("Add climber")
+  expect verdict(tab) == "1 of 1 piece needs attention"
+
+  enter(tab, "Width", "4")
+  enter(tab, "Length", "4")
+  enter(tab, "Fall height", "5")
+  enter(tab, "Clear space all round", "6")
+  expect verdict(tab) == "The piece passes"
+
+  tab.click("Materials")
+  tab.click("Square corners")
+  expect tab.texts(css(".receipt strong"))
+    == ["120 bags of mulch", "$510.00", "16 boards of 8 ft", "$200.00", "Total", "$710.00"]
+}
+
 test "the example can be mended from end to end" {
   tab = open_tab("/")
   tab.click("Edit Seesaw")
