@@ -52,12 +52,12 @@ It's also proved that the warnings, the beds, the order and the bill come from t
 
 | Subject | Proved | Only tested |
 |-|-|-|
-| Warnings | Rules 1 to 5 | Zones that are clearly apart get no warning. |
-| Playsets | Rules 6 to 8 | Parts that only touch get no warning. |
-| Mulch | Rules 9 to 12 | The square feet, cubic feet and cubic yards are right. |
-| Boards and the bill | Rule 13 | The edge is found and measured correctly. |
-| Edits | Rule 14 | The search finds a clear spot, for a new item too. |
-| Pressing and dragging | Nothing | Rules 15 and 16 hold. |
+| Warnings (1 to 5) | A piece that passes has all its figures and its clear space. | Zones that are clearly apart get no warning. |
+| Playsets (6 to 8) | Joining hides nothing outside, and moving keeps the shape. | Parts that only touch get no warning. |
+| Mulch (9 to 12) | The bags fill every bed to its depth. | The square feet, cubic feet and cubic yards are right. |
+| Boards (13) | The boards cover the edge as it's measured. | The edge is found and measured correctly. |
+| Edits (14) | An edit changes only what it's meant to. | The search finds a clear spot, for a new item too. |
+| Dragging (15, 16) | Nothing is proved about the pointer. | A click only selects, and a drag follows the pointer. |
 
 These are only tested too:
 
@@ -93,8 +93,8 @@ A *tick* says that a piece's mulch is already down.
 2. **A fall hits nothing.** If a piece passes, a child who lands in any of its zones is inside the
    yard, off any off-limits ground, and on no other item but a part of its own playset.
 3. **Zones overlap without a warning only when both are marked as shareable.** Two separate pieces
-   get the warning exactly when their zones meet and aren't both shareable. An arc or a run-out is
-   never shared.
+   get the warning exactly when their zones meet and aren't both shareable. If either passes, their
+   children can land on the same ground only when both are marked, and never in an arc or a run-out.
 4. **A piece with a figure that's blank or 0 never passes.** It gets a warning for each one that it
    needs, and a new piece starts with none filled in. The verdict asks for attention exactly when
    something has a warning. The totals count as unfinished exactly when a figure is missing, or a
@@ -263,8 +263,8 @@ A *tick* says that a piece's mulch is already down.
 ### Pressing and dragging
 
 - A press is only a click or a tap until the pointer has gone more than 4 px from where it went
-  down, or 15 px for a finger or a pen. That goes for the handle too. From then on it's a drag,
-  measured from where it went down, even if it comes back close.
+  down, or 15 px for a finger or a pen. Until then it selects, on the handle too. From then on it's
+  a drag, measured from where it went down, even if it comes back close.
 - A drag moves a piece in steps of 3 in, and the handle turns it to face the pointer. The pointer is
   measured in the window, so a scroll or a zoom during a drag moves nothing. A press doesn't scroll
   to its piece.
