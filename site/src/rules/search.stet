@@ -190,7 +190,13 @@ pub fn add_piece(edit yard: Plan, name: Str, parts: [Item]) -> Addition {
   // The search changes nothing about an item but its place and its turn.
   claim if parts.size == 1 {
     added = yard.items[count]
-    added == Item { ..parts[0], name: added.name, x: added.x, y: added.y, turn: added.turn }
+    added == Item {
+      ..parts[0],
+      name: (old yard).unused_name(name),
+      x: added.x,
+      y: added.y,
+      turn: added.turn,
+    }
   }
 
   first = yard.items.size
