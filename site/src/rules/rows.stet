@@ -93,6 +93,16 @@ spec fn are_alike(beds: [Bed], y: Place, other: Place) -> Bool {
   }
 }
 
+// `span_of` needs millions of these for a large yard. Making each afresh is slower, and now and
+// then many times slower in Chromium.
+const arrows = List.filled_by(shape.directions, direction => shape.arrow(direction))
+
+fn arrow_of(wall: Wall) -> shape.Point {
+  claim result == shape.arrow(wall.direction) by { cases wall.direction }
+
+  arrows[wall.direction]
+}
+
 fn span_of(bed: Bed, row: Row, width: Place) -> Span {
   claim every x: Int {
     (result.from <= x < result.to)
@@ -104,7 +114,7 @@ fn span_of(bed: Bed, row: Row, width: Place) -> Span {
 
   var span = Span { from: 0, to: width }
   for wall in bed.walls {
-    arrow = shape.arrow(wall.direction)
+    arrow = arrow_of(wall)
     corner = match row {
       :outside(y) => min(arrow.x, 0) + outside_height(arrow, y) * arrow.y
       // Taking off 1 lets a speck touch the wall.
